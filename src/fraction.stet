@@ -1,0 +1,67 @@
+// Exact fractions. A quantity passes through several unit conversions and bundles before it's
+// priced, and rounding on the way would show up as a difference that neither estimate has.
+import big { Integer }
+
+// Always in lowest terms with a positive denominator, so equal numbers are `==`.
+pub type Fraction { numerator: Integer, denominator: Integer }
+
+pub Fraction is Equal
+
+pub fn Fraction.new(whole: Int) -> Fraction {
+  Fraction { numerator: Integer.from_int(whole), denominator: Integer.from_int(1) }
+}
+
+pub fn Fraction.of_decimal<D: Decimal>(number: D) -> Fraction {
+  Fraction(number.units).over(Fraction(10.pow(D.places)))
+}
+
+fn in_lowest_terms(numerator: Integer, denominator: Integer) -> Fraction {
+  require not denominator.is_zero()
+
+  common = Integer.from_sign_and_magnitude(
+    denominator.negative,
+    numerator.magnitude.gcd(denominator.magnitude),
+  )
+  Fraction { numerator: divide(numerator, common), denominator: divide(denominator, common) }
+}
+
+// Rounds halves away from zero, as invoices do.
+fn divide(number: Integer, divisor: Integer) -> Integer {
+  number.div_rounded(divisor, :half_up) else panic("a denominator is never zero")
+}
+
+pub fn Fraction.plus(self, other: Fraction) -> Fraction {
+  in_lowest_terms(
+    @numerator.mul(other.denominator).add(other.numerator.mul(@denominator)),
+    @denominator.mul(other.denominator),
+  )
+}
+
+pub fn Fraction.minus(self, other: Fraction) -> Fraction {
+  @plus(Fraction { numerator: other.numerator.neg(), denominator: other.denominator })
+}
+
+pub fn Fraction.times(self, other: Fraction) -> Fraction {
+  in_lowest_terms(@numerator.mul(other.numerator), @denominator.mul(other.denominator))
+}
+
+pub fn Fraction.over(self, divisor: Fraction) -> Fraction {
+  require not divisor.is_zero()
+
+  in_lowest_terms(@numerator.mul(divisor.denominator), @denominator.mul(divisor.numerator))
+}
+
+pub fn Fraction.is_zero(self) -> Bool { @numerator.is_zero() }
+pub fn Fraction.is_negative(self) -> Bool { @numerator.negative }
+
+// Returns the nearest whole number, or none if that's too large for an Int.
+pub fn Fraction.rounded(self) -> Int? { divide(@numerator, @denominator).to_int() }
+
+// Writes the number for people, to at most four places.
+pub fn Fraction.text(self) -> Text {
+  scaled = divide(@numerator.mul_int(10_000), @denominator)
+  digits = scaled.abs().decimal().pad_start(5, '0')
+  point = digits.size - 4
+  sign = if scaled.negative { "-" } else { "" }
+  "{sign}{digits[..point]}.{digits[point..]}".without_trailing_zeros().with_commas()
+}

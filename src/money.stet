@@ -1,0 +1,69 @@
+// Amounts of money, and numbers as people type them.
+import decimal
+import ./fraction { Fraction }
+
+// One line's amount is an Int, so no sum of lines can overflow this.
+pub type Cents = i128
+
+// A quantity, a unit price or a percentage.
+pub type Number = Decimal(6)
+
+// Reads a number such as 1200.5, $1,200.50, -$75 or ($75.00), as a count of its last place. It's
+// never rounded. A comma has to separate thousands, so 12,50 isn't mistaken for 1250.
+pub fn read_number(text: Str, places: Int) -> Int? {
+  credit = text.strip_prefix("-") else text.strip_prefix("(")?.strip_suffix(")")
+  plain = (credit else text).trim_prefix("$")
+  digits = plain.replace(",", "")
+  if not digits.bytes.all(byte => byte.is_digit() or byte == '.') { return none }
+  if plain != digits and plain != digits.with_commas() { return none }
+
+  count = try decimal.read(digits, places)
+  if credit is none { count } else { -count }
+}
+
+// Rounds to the nearest cent, or returns none if the amount is too large for an Int.
+pub fn to_cents(dollars: Fraction) -> Int? { dollars.times(Fraction(100)).rounded() }
+
+pub fn dollars(amount: Cents) -> Text { with_symbol(decimal.text(amount, 2)) }
+
+pub fn signed_dollars(amount: Cents) -> Text {
+  if amount > 0 { "+{dollars(amount)}" } else { dollars(amount) }
+}
+
+// Writes a unit price, with more than two places only if it has them.
+pub fn price_text(price: Number) -> Text {
+  (whole, places) = price.text().without_trailing_zeros().cut('.')
+  with_symbol("{whole}.{(places else "").pad_end(2, '0')}")
+}
+
+fn with_symbol(number: Str) -> Text {
+  if number.strip_prefix("-") is some(rest) {
+    "-${rest.with_commas()}"
+  } else {
+    "${number.with_commas()}"
+  }
+}
+
+test read_number {
+  "1200.5", 2    => 120050
+  "$1,200.50", 2 => 120050
+  "-$75", 2      => -7500
+  "($75.00)", 2  => -7500
+  "12,50", 2     => none
+  "1.005", 2     => none
+  "--5", 2       => none
+  "1e3", 2       => none
+  "", 2          => none
+}
+
+test signed_dollars {
+  123456 => "+$1,234.56"
+  -5     => "-$0.05"
+  0      => "$0.00"
+}
+
+test price_text {
+  1200.0 => "$1,200.00"
+  0.385  => "$0.385"
+  -2.5   => "-$2.50"
+}
