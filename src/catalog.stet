@@ -1,0 +1,193 @@
+// The catalog says which names mean the same thing, and what each bundle includes. It has no
+// prices.
+import graph
+import json { Json }
+import ./fraction { Fraction }
+import ./money { Number }
+import ./names
+import ./units { Measure }
+
+type Name = Text where not names.key(it).is_empty(), "needs a letter or a digit"
+type Positive = Number where it > 0, "must be more than 0"
+
+data CatalogFile is Json {
+  tasks: List<TaskEntry> = [],
+  bundles: List<BundleEntry> = [],
+  rooms: List<Synonyms> = [],
+  markups: List<Synonyms> = [],
+}
+
+// `other_units` says how many of `unit` there are in one of each, as in {"roll": 4}.
+data TaskEntry {
+  name: Name,
+  unit: Name,
+  aliases: List<Name> = [],
+  other_units: Map<Text, Positive> = Map(),
+}
+
+data BundleEntry { name: Name, unit: Name, aliases: List<Name> = [], includes: List<Included> }
+  where not includes.is_empty(), "has to include something"
+
+// The quantity is in the included item's own unit, for one unit of the bundle.
+data Included { item: Name, quantity: Positive? }
+
+data Synonyms { name: Name, aliases: List<Name> = [] }
+
+pub data InvalidCatalog { message: Text }
+
+// One task of a line, and how much of it there is, if that's known.
+pub data Part { task: Text, measure: Measure? }
+
+pub type Form = task | bundle | unknown
+
+// What a line of an estimate comes to. No task is in `parts` twice.
+pub data Contents { name: Text, form: Form, parts: List<Part> }
+
+// A task or a bundle. `parts` holds the tasks in one `unit` of it, with inner bundles unpacked.
+type Item { form: Form, unit: Text, other_units: Map<Text, Fraction>, parts: List<Part> }
+
+// Each of the last three Maps leads from the key of a name or an alias to the name.
+pub type Catalog {
+  items: Map<Text, Item> = Map(),
+  work_names: Map<Text, Text> = Map(),
+  room_names: Map<Text, Text> = Map(),
+  markup_names: Map<Text, Text> = Map(),
+}
+
+pub fn read(source: Str) -> Catalog {
+  file = json.decode_strict<CatalogFile>(source) catch e { fail InvalidCatalog { message: "{e}" } }
+  var catalog = Catalog {}
+  for task in file.tasks { add_names(edit catalog.work_names, task.name, task.aliases) }
+  for bundle in file.bundles {
+    add_names(edit catalog.work_names, bundle.name, bundle.aliases)
+  }
+
+  for room in file.rooms { add_names(edit catalog.room_names, room.name, room.aliases) }
+  for markup in file.markups {
+    add_names(edit catalog.markup_names, markup.name, markup.aliases)
+  }
+
+  for key, name in catalog.markup_names {
+    if catalog.work_names.has(key) {
+      fail InvalidCatalog { message: "the markup \"{name}\" shares a name with a task or a bundle" }
+    }
+  }
+
+  for task in file.tasks { catalog.add_task(task) }
+  for bundle in catalog.innermost_first(file.bundles) { catalog.add_bundle(bundle) }
+  catalog
+}
+
+fn add_names(edit known: Map<Text, Text>, name: Str, aliases: [Name]) {
+  for spelling in [Text(name)] + aliases {
+    if known.has(names.key(spelling)) {
+      fail InvalidCatalog { message: "the name \"{spelling}\" is used twice" }
+    }
+  }
+
+  known[names.key(name)] = name
+  for alias in aliases { known[names.key(alias)] = name }
+}
+
+fn Catalog.add_task(edit self, task: TaskEntry) {
+  unit = units.symbol(task.unit)
+  one = Measure { quantity: Fraction(1), unit }
+  var other_units = Map<Text, Fraction>()
+  for written, size in task.other_units {
+    other = units.symbol(written)
+    if other_units.has(other) or one.count_in(other) is not none {
+      fail InvalidCatalog { message: "\"{task.name}\" already has a size for \"{written}\"" }
+    }
+
+    other_units[other] = Fraction.of_decimal(size)
+  }
+
+  parts: List<Part> = [Part { task: task.name, measure: one }]
+  @items[task.name] = Item { form: :task, unit, other_units, parts }
+}
+
+// Orders the bundles so that each comes after those that it includes.
+fn Catalog.innermost_first(self, bundles: [BundleEntry]) -> List<BundleEntry> {
+  var positions = Map<Text, Int>(), edges = List<(Int, Int)>()
+  for at, bundle in bundles { positions[bundle.name] = at }
+  for at, bundle in bundles {
+    for included in bundle.includes {
+      name = @work_names.get(names.key(included.item)) else {
+        message = "\"{bundle.name}\" includes \"{included.item}\", which isn't a task or a bundle"
+        fail InvalidCatalog { message }
+      }
+
+      if positions.get(name) is some(inner) { edges.push((at, inner)) }
+    }
+  }
+
+  match graph.dependency_order(positions.values(), edges) {
+    :sorted(order) => order.map(at => bundles[at])
+    :cycle(cycle) => fail InvalidCatalog { message: "\"{bundles[cycle[0]].name}\" includes itself" }
+  }
+}
+
+fn Catalog.add_bundle(edit self, bundle: BundleEntry) {
+  var totals = Map<Text, Measure?>()
+  for included in bundle.includes {
+    inner = @items[@work_names[names.key(included.item)]]
+    for part in inner.parts {
+      measure = scaled(part.measure, included.quantity.map(count => Fraction.of_decimal(count)))
+      totals[part.task] = if totals.get(part.task) is some(had) {
+        added(had, measure)
+      } else {
+        measure
+      }
+    }
+  }
+
+  parts = totals.map((task, measure) => Part { task, measure })
+  unit = units.symbol(bundle.unit)
+  @items[bundle.name] = Item { form: :bundle, unit, other_units: Map(), parts }
+}
+
+fn scaled(measure: Measure?, count: Fraction?) -> Measure? { (try measure).times(try count) }
+
+// Both are in the task's own unit.
+fn added(first: Measure?, second: Measure?) -> Measure? {
+  Measure { quantity: (try first).quantity.plus((try second).quantity), unit: (try first).unit }
+}
+
+// Turns a line's description into tasks. A lump sum has no measure, and so nor do its tasks. Work
+// that the catalog doesn't know is a task of its own, which matches only the same words.
+pub fn Catalog.unpack(self, description: Str, measure: Measure?) -> Contents {
+  key = names.key(description)
+  name = @work_names.get(key) else {
+    part = Part { task: key, measure: measure?.in_base_unit() }
+    return Contents { name: description, form: :unknown, parts: [part] }
+  }
+
+  item = @items[name]
+  Contents { name, form: item.form, parts: item.parts_in(name, measure) }
+}
+
+fn Item.parts_in(self, name: Str, measure: Measure?) -> List<Part> {
+  written = measure else return @parts.map(part => Part { task: part.task, measure: none })
+  if @count_of(written) is some(count) and @parts.any(part => part.measure is not none) {
+    return @parts.map(part => Part { task: part.task, measure: scaled(part.measure, count) })
+  }
+
+  // The tasks' own quantities can't be worked out, but two lines for this item in the same kind of
+  // unit can still be compared with each other.
+  var own = written.in_base_unit()
+  if @form is :bundle { own.unit += " of {name}" }
+  @parts.map(part => Part { task: part.task, measure: own })
+}
+
+fn Item.count_of(self, measure: Measure) -> Fraction? {
+  measure.count_in(@unit) else @other_units.get(measure.unit)?.times(measure.quantity)
+}
+
+// A key that's the same for all the names of one room.
+pub fn Catalog.room_key(self, written: Str) -> Text {
+  key = names.key(written)
+  if @room_names.get(key) is some(name) { names.key(name) } else { key }
+}
+
+// The catalog's name for a markup, or none if it has no such markup.
+pub fn Catalog.markup_name(self, written: Str) -> Str? { @markup_names.get(names.key(written)) }

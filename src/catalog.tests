@@ -1,0 +1,85 @@
+const example: [u8] = embed "../example/catalog.json"
+
+fn example_catalog() -> Catalog { read(example.utf8() else panic("the example is UTF-8")) }
+
+fn unpacked(catalog: Catalog, description: Str, quantity: Int, unit: Str) -> Text {
+  contents = catalog.unpack(description, Measure { quantity: Fraction(quantity), unit })
+  contents.parts.map(part => "{part.task}: {part.measure?.text() else "?"}").join(", ")
+}
+
+fn refusal(source: Str) -> Text {
+  _ = read(source) catch e { return e.message }
+  "accepted"
+}
+
+test "a task is found by an alias, and converted to its own unit" {
+  catalog = example_catalog()
+  expect unpacked(catalog, "tear-off SHINGLES", 2450, "SF") == "Shingle removal: 24.5 SQ"
+  expect unpacked(catalog, "Felt underlayment", 6, "ROLL") == "Roofing felt: 24 SQ"
+}
+
+test "a bundle unpacks to its tasks, through inner bundles" {
+  catalog = example_catalog()
+  expect unpacked(catalog, "Carpet and pad", 90, "SF") == "Carpet: 90 SF, Carpet pad: 90 SF"
+  expect unpacked(catalog, "Replace ceiling", 2, "SY")
+    == "Drywall removal: 18 SF, Drywall: 18 SF, Primer: 18 SF, Paint: 18 SF"
+}
+
+test "a task that a bundle reaches twice is added up, unless a quantity is missing" {
+  source = `
+    {"tasks": [{"name": "a", "unit": "SF"}, {"name": "b", "unit": "LF"}],
+    "bundles": [
+      {"name": "outer", "unit": "EA", "includes": [
+        {"item": "inner", "quantity": 2}, {"item": "a", "quantity": 0.5}, {"item": "b"}]},
+      {"name": "inner", "unit": "EA", "includes": [
+        {"item": "a", "quantity": 3}, {"item": "b", "quantity": 1}]}]}
+    `
+  catalog = read(source)
+  expect unpacked(catalog, "outer", 10, "EA") == "a: 65 SF, b: ?"
+}
+
+test "a quantity that can't be converted keeps its own unit" {
+  catalog = example_catalog()
+  expect unpacked(catalog, "Paint", 3, "HR") == "Paint: 3 HR"
+  expect unpacked(catalog, "Cabinets and counters", 1, "EA")
+    == "Cabinets: 1 EA of Cabinets and counters, Countertop: 1 EA of Cabinets and counters"
+}
+
+test "a lump sum's tasks have no quantities" {
+  parts = example_catalog().unpack("Replace roof", none).parts
+  expect parts.size == 3 and parts.all(part => part.measure is none)
+}
+
+test "work that isn't in the catalog is a task of its own" {
+  expect unpacked(example_catalog(), "Blue Tarp", 2, "SQ") == "blue tarp: 200 SF"
+  expect example_catalog().unpack("Blue Tarp", none).form is :unknown
+}
+
+test "rooms and markups have aliases" {
+  catalog = example_catalog()
+  expect catalog.room_key("MBR") == catalog.room_key("primary  bedroom")
+  expect catalog.markup_name("O & P") == "Overhead and profit"
+  expect catalog.markup_name("Paint") is none
+}
+
+test "a catalog that contradicts itself is refused" {
+  expect refusal(
+    `{"tasks": [{"name": "a", "unit": "SF"}, {"name": "b", "unit": "SF", "aliases": ["A"]}]}`
+  ) == `the name "A" is used twice`
+  expect refusal(`{"tasks": [{"name": "a", "unit": "SF"}], "markups": [{"name": "a"}]}`)
+    == `the markup "a" shares a name with a task or a bundle`
+  expect refusal(`{"tasks": [{"name": "a", "unit": "SF", "other_units": {"SQ": 90}}]}`)
+    == `"a" already has a size for "SQ"`
+  expect refusal(`{"bundles": [{"name": "a", "unit": "SF", "includes": [{"item": "b"}]}]}`)
+    == `"a" includes "b", which isn't a task or a bundle`
+  expect refusal(`{"bundles": [{"name": "a", "unit": "SF", "includes": [{"item": "a"}]}]}`)
+    == `"a" includes itself`
+}
+
+test "an empty bundle, a zero quantity and a misspelled field are refused" {
+  expect refusal(`{"bundles": [{"name": "a", "unit": "SF", "includes": []}]}`)
+    .contains("has to include something")
+  expect refusal(`{"tasks": [{"name": "a", "unit": "SF", "other_units": {"roll": 0}}]}`)
+    .contains("must be more than 0")
+  expect refusal(`{"bundels": []}`).contains("bundels")
+}
