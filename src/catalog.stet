@@ -38,7 +38,7 @@ pub data InvalidCatalog { message: Text }
 // One task of a line, and how much of it there is, if that's known.
 pub data Part { task: Text, measure: Measure? }
 
-pub type Form = task | bundle | unknown
+pub type Form = task | bundle | markup | unknown
 
 // What a line of an estimate comes to. No task is in `parts` twice.
 pub data Contents { name: Text, form: Form, parts: List<Part> }
@@ -189,5 +189,19 @@ pub fn Catalog.room_key(self, written: Str) -> Text {
   if @room_names.get(key) is some(name) { names.key(name) } else { key }
 }
 
-// The catalog's name for a markup, or none if it has no such markup.
-pub fn Catalog.markup_name(self, written: Str) -> Str? { @markup_names.get(names.key(written)) }
+pub fn Catalog.has_work(self, description: Str) -> Bool { @work_names.has(names.key(description)) }
+
+pub fn Catalog.has_markup(self, description: Str) -> Bool {
+  @markup_names.has(names.key(description))
+}
+
+// A markup counts as one task, so that it finds the other estimate's as any work does.
+pub fn Catalog.unpack_markup(self, description: Str) -> Contents {
+  key = names.key(description)
+  name = @markup_names.get(key) else description
+  Contents {
+    name,
+    form: :markup,
+    parts: [Part { task: @markup_names.get(key) else key, measure: none }],
+  }
+}

@@ -1,6 +1,4 @@
-const example: [u8] = embed "../example/catalog.json"
-
-fn example_catalog() -> Catalog { read(example.utf8() else panic("the example is UTF-8")) }
+import ./samples { example_catalog }
 
 fn unpacked(catalog: Catalog, description: Str, quantity: Int, unit: Str) -> Text {
   contents = catalog.unpack(description, Measure { quantity: Fraction(quantity), unit })
@@ -58,8 +56,8 @@ test "work that isn't in the catalog is a task of its own" {
 test "rooms and markups have aliases" {
   catalog = example_catalog()
   expect catalog.room_key("MBR") == catalog.room_key("primary  bedroom")
-  expect catalog.markup_name("O & P") == "Overhead and profit"
-  expect catalog.markup_name("Paint") is none
+  expect catalog.unpack_markup("O & P").name == "Overhead and profit"
+  expect catalog.has_markup("tax") and not catalog.has_markup("Paint")
 }
 
 test "a catalog that contradicts itself is refused" {

@@ -1,0 +1,177 @@
+// Reads an estimate from CSV.
+import csv
+import unicode
+import ./catalog { Catalog, Contents }
+import ./fraction { Fraction }
+import ./money { Cents, Number }
+import ./names
+import ./units { Measure }
+
+pub table Side | title: Str {
+  adjuster     | "Adjuster"
+  contractor   | "Contractor"
+}
+
+pub fn Side.other(self) -> Side {
+  if self is :adjuster { :contractor } else { :adjuster }
+}
+
+// A lump sum has nowhere to hold a quantity or a unit price.
+pub type Pricing = lump_sum | measured(Rate) | percent(Number)
+
+pub data Rate { measure: Measure, unit_price: Number }
+
+pub fn Rate.exact_dollars(self) -> Fraction {
+  @measure.quantity.times(Fraction.of_decimal(@unit_price))
+}
+
+// The key of the room that stands for the whole house.
+pub const whole_house = "general"
+
+pub data Line {
+  side: Side,
+  row: Size,   // as a spreadsheet numbers it
+  room: Text,  // as written
+  room_key: Text,
+  description: Text,
+  contents: Contents,
+  pricing: Pricing,
+  amount: Int,  // in cents
+}
+
+pub fn Line.is_markup(self) -> Bool { @contents.form is :markup }
+
+// What the work comes to, before markup.
+pub fn subtotal(lines: [Line]) -> Cents {
+  lines.sum(line => if line.is_markup() { i128(0) } else { i128(line.amount) })
+}
+
+pub fn total(lines: [Line]) -> Cents { lines.sum(line => i128(line.amount)) }
+
+pub data InvalidEstimate { row: Size, message: Text }
+
+// A row's cells, each of which has been read but not yet compared with the others.
+type Row {
+  number: Size,
+  room: Text,
+  item: Text,
+  quantity: Number?,
+  unit: Text,
+  unit_price: Number?,
+  amount: Int?,
+}
+
+fn Row.invalid(self, message: Str) -> InvalidEstimate { InvalidEstimate { row: @number, message } }
+
+pub fn read(source: Str, side: Side, known: Catalog) -> List<Line> {
+  rows = read_rows(source) catch csv.ParseError(e) {
+    fail InvalidEstimate { row: e.line, message: "{e.kind.message()}" }
+  }
+
+  rows.map(row => row.to_line(side, known))
+}
+
+table column_named(key: Str) -> Str {
+  "description" => "item"
+  "qty"         => "quantity"
+  else          => key
+}
+
+fn read_rows(source: Str) -> List<Row> {
+  var reader = csv.named_reader(source, ','), rows = List<Row>()
+  reader.rename_columns(name => column_named(names.key(name)))
+  for column in ["room", "item", "quantity", "unit", "unit price"] {
+    if not reader.names.has(column) {
+      fail InvalidEstimate { row: 1, message: "there's no \"{column}\" column" }
+    }
+  }
+
+  while reader.next() {
+    if reader.row.all(text => text.is_blank()) { continue }
+    rows.push(Row {
+      number: reader.row_number,
+      room: cell(reader, "room"),
+      item: cell(reader, "item"),
+      quantity: number_in(reader, "quantity", Number.places).map(count => Number.units(count)),
+      unit: cell(reader, "unit"),
+      unit_price: number_in(reader, "unit price", Number.places).map(count => Number.units(count)),
+      amount: number_in(reader, "amount", 2),
+    })
+  }
+
+  rows
+}
+
+// The amount column may be missing, which is the same as leaving it empty.
+fn cell(reader: csv.Reader, column: Str) -> Text { unicode.trim(reader.get(column) else "") }
+
+fn number_in(reader: csv.Reader, column: Str, places: Int) -> Int? {
+  text = cell(reader, column)
+  if text.is_empty() { return none }
+  count = money.read_number(text, places) else {
+    message =
+      "the {column} \"{text}\" isn't a number, is too large or has over {places} decimal places"
+    fail InvalidEstimate { row: reader.row_number, message }
+  }
+
+  count
+}
+
+fn Row.to_line(self, side: Side, known: Catalog) -> Line {
+  if names.key(@item).is_empty() { fail @invalid("the item is missing") }
+  if names.key(@room).is_empty() {
+    fail @invalid("the room is missing (the whole house is \"General\")")
+  }
+
+  (pricing, amount) = @priced()
+  measure: Measure? = if pricing is :measured(rate) { rate.measure } else { none }
+  Line {
+    side,
+    row: @number,
+    room: @room,
+    room_key: known.room_key(@room),
+    description: @item,
+    contents: known.unpack(@item, measure),
+    pricing,
+    amount,
+  }
+}
+
+// An amount with no unit price is a lump sum even if it has a quantity, since dividing one by the
+// other would invent a price.
+fn Row.priced(self) -> (Pricing, Int) {
+  unit_price = @unit_price
+    else return (:lump_sum, @amount else fail @invalid("it needs a unit price or an amount"))
+
+  unit = units.symbol(@unit)
+  if unit == units.lump_sum {
+    count = Fraction.of_decimal(@quantity else Number.units(1_000_000))
+    return (:lump_sum, @checked_amount(count.times(Fraction.of_decimal(unit_price))))
+  }
+
+  quantity = @quantity else fail @invalid("a unit price needs a quantity")
+  if unit.is_empty() { fail @invalid("a unit price needs a unit") }
+  if unit_price < 0 {
+    fail @invalid(
+      "the unit price is negative (write a negative quantity, or a credit as a lump sum)"
+    )
+  }
+
+  rate = Rate { measure: Measure { quantity: Fraction.of_decimal(quantity), unit }, unit_price }
+  (:measured(rate), @checked_amount(rate.exact_dollars()))
+}
+
+// A written amount stands if it's within a cent, since its author may round another way.
+fn Row.checked_amount(self, exact_dollars: Fraction) -> Int {
+  computed = money.to_cents(exact_dollars) else fail @invalid("the amount is too large")
+  written = @amount else return computed
+  if not is_within_a_cent(written, computed) {
+    fail @invalid(
+      "the amount is {money.dollars(written)}, but the quantity and the unit price make {money.dollars(computed)}"
+    )
+  }
+
+  written
+}
+
+pub fn is_within_a_cent(a: Cents, b: Cents) -> Bool { -1 <= a - b <= 1 }

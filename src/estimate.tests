@@ -1,0 +1,61 @@
+import ./samples { csv_of, example_catalog, lines_of }
+
+fn only_line(row: Str) -> Line { lines_of(:adjuster, [row])[0] }
+
+fn refusal(source: Str) -> Text {
+  _ = read(source, :adjuster, example_catalog()) catch InvalidEstimate(e) {
+    return "{e.row}: {e.message}"
+  }
+
+  "accepted"
+}
+
+fn refusal_of(rows: [Str]) -> Text { refusal(csv_of(rows)) }
+
+test "a measured line's amount is its quantity times its price, to the nearest cent" {
+  expect only_line(`MBR,Paint,"1,000.5",sq ft,$1.01,`).amount == 101051
+  expect only_line("Hall,Paint,-40,SF,1.25,").amount == -5000
+}
+
+test "a written amount stands if it's within a cent" {
+  expect only_line("Hall,Paint,0.5,SF,1.01,0.50").amount == 50
+  expect refusal_of(["Hall,Paint,10,SF,1,10.02"])
+    == "2: the amount is $10.02, but the quantity and the unit price make $10.00"
+}
+
+test "a line with no unit price, or whose unit is LS, is a lump sum" {
+  line = only_line(
+    each(
+      "Roof,Replace roof,,,,900",
+      "Roof,Replace roof,24,SQ,,900",
+      "Roof,Replace roof,1,LS,900,",
+      "Roof,Replace roof,,lump sum,900,900",
+    )
+  )
+  expect line.pricing is :lump_sum and line.amount == 90000
+  expect line.contents.parts.all(part => part.measure is none)
+}
+
+test "a spreadsheet's export is read, with its own headings, extra columns and empty rows" {
+  source =
+    "\u{feff}Description,Notes,Room,Qty,Unit,Unit Price\r\n,,,,,\r\nPaint,wet, Hall ,10,SF,2\r\n"
+  [line] = read(source, :contractor, example_catalog()) else panic("there's one line")
+  expect line.row == 3 and line.room == "Hall" and line.amount == 2000
+}
+
+test "a row that can't be priced is refused" {
+  expect refusal_of(["Hall,Paint,10,SF,,"]) == "2: it needs a unit price or an amount"
+  expect refusal_of(["Hall,Paint,,SF,1,"]) == "2: a unit price needs a quantity"
+  expect refusal_of(["Hall,Paint,10,,1,"]) == "2: a unit price needs a unit"
+  expect refusal_of(["Hall,,10,SF,1,"]) == "2: the item is missing"
+  expect refusal_of([",Paint,10,SF,1,"]).starts_with("2: the room is missing")
+  expect refusal_of(["Hall,Paint,10,SF,-1,"]).starts_with("2: the unit price is negative")
+  expect refusal_of(["Hall,Paint,ten,SF,1,"]).starts_with(`2: the quantity "ten" isn't a number`)
+  expect refusal_of(["Hall,Paint,9000000000000,SF,9000000000000,"]) == "2: the amount is too large"
+}
+
+test "a file that isn't an estimate is refused" {
+  expect refusal("") == `1: there's no "room" column`
+  expect refusal("room,item,quantity,unit,amount\n") == `1: there's no "unit price" column`
+  expect refusal_of(["Hall,Paint"]).starts_with("2: ")
+}
