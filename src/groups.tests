@@ -1,0 +1,45 @@
+import ./samples { example_catalog, lines_of }
+
+fn lump_sums(side: Side, items: [Str]) -> List<Line> {
+  rows = items.map(item => "{item},,,,1")
+  lines_of(side, rows.map(row => row[..]))
+}
+
+// Names each line by its side and its position, as in a1.
+fn labels(lines: [Line]) -> Text {
+  lines.map(line => "{line.side.name[..1]}{line.row - 1}").join(" ")
+}
+
+fn aligned(adjuster: [Str], contractor: [Str]) -> Text {
+  lines = lump_sums(:adjuster, adjuster) + lump_sums(:contractor, contractor)
+  alignment = align(lines, rooms.pair(lines, example_catalog(), []))
+  "{alignment.groups.map(group => labels(group)).join(", ")} | {labels(alignment.alone)}"
+}
+
+test "a bundle is grouped with the lines that it includes" {
+  expect aligned(["Roof,Replace roof"], ["Roof,RFG TEAR", "Roof,Ridge vent", "Roof,Shingles"])
+    == "a1 c1 c3 | c2"
+}
+
+test "bundles that overlap make one group" {
+  expect aligned(["Den,Prime and paint", "Den,Drywall"], ["Den,Replace ceiling", "Den,Paint"])
+    == "a1 a2 c1 c2 | "
+}
+
+test "work in different rooms is kept apart" {
+  expect aligned(["Den,Paint", "Hall,Paint"], ["Hall,Paint", "Porch,Paint", "Den,Paint"])
+    == "a1 c3, a2 c1 | c2"
+}
+
+test "work for the whole house meets that work in every room" {
+  expect aligned(["General,Paint"], ["Hall,Paint", "Den,Prime and paint", "Den,Carpet"])
+    == "a1 c1 c2 | c3"
+}
+
+test "lines of one estimate aren't grouped with each other alone" {
+  expect aligned(["Roof,Replace roof", "Roof,Roofing felt"], ["Roof,Shingles"]) == "a1 c1 | a2"
+}
+
+test "work that isn't in the catalog meets the same words" {
+  expect aligned(["Roof,Blue tarp", "Roof,Flashing"], ["Roof,blue-tarp"]) == "a1 c1 | a2"
+}
