@@ -1,0 +1,128 @@
+// Separates measurement from price in a group of measured lines. One side's lines are stretched to
+// the other side's quantities, at their own written prices. What that adds is due to measurement,
+// and the rest of the gap is due to price. So a bundle's price is never shared out among its tasks.
+import ./estimate { Line, Side }
+import ./fraction { Fraction }
+import ./names
+import ./tally { Tally }
+
+// Both amounts are exact dollars, and are positive where the contractor is higher.
+pub data Variance { priced_by: Side, measurement: Fraction, price: Fraction }
+
+// Uses the adjuster's prices if it can. Returns none if the units don't convert, if there's no
+// quantity to compare, or if neither side's lines can be stretched to the other's quantities.
+pub fn of(lines: [Line]) -> Variance? {
+  require lines.all(line => line.pricing is :measured(_))
+
+  tallies = tally.by_task(lines)
+  if tallies.any((_, task) => task.has_unit_clash()) { return none }
+  if not tallies.any((_, task) => task.is_comparable()) { return none }
+
+  adjuster = items_of(lines, :adjuster, tallies)
+  contractor = items_of(lines, :contractor, tallies)
+  if stretched_value(adjuster, contractor) is some(value) {
+    return Variance {
+      priced_by: :adjuster,
+      measurement: value.minus(value_of(adjuster)),
+      price: value_of(contractor).minus(value),
+    }
+  }
+
+  value = try stretched_value(contractor, adjuster)
+  Variance {
+    priced_by: :contractor,
+    measurement: value_of(contractor).minus(value),
+    price: value.minus(value_of(adjuster)),
+  }
+}
+
+// All of one side's lines for one task or bundle. It has only the quantities that can be compared.
+type Item { dollars: Fraction, quantities: Map<Text, Fraction> = Map() }
+
+fn items_of(lines: [Line], side: Side, tallies: Map<Text, Tally>) -> Map<Text, Item> {
+  var items = Map<Text, Item>()
+  for line in lines {
+    if line.side != side { continue }
+    :measured(rate) = line.pricing else panic("only measured lines are split")
+    edit item = items.get_or_insert(names.key(line.contents.name), Item { dollars: Fraction(0) })
+    item.dollars = item.dollars.plus(rate.exact_dollars())
+    for part in line.contents.parts {
+      if part.measure is some(measure) and tallies[part.task].is_comparable() {
+        add(edit item.quantities, part.task, measure.quantity)
+      }
+    }
+  }
+
+  items
+}
+
+fn add(edit quantities: Map<Text, Fraction>, task: Str, more: Fraction) {
+  edit quantity = quantities.get_or_insert(task, Fraction(0))
+  quantity = quantity.plus(more)
+}
+
+fn value_of(items: Map<Text, Item>) -> Fraction {
+  var value = Fraction(0)
+  for _, item in items { value = value.plus(item.dollars) }
+  value
+}
+
+// What `own` would cost if each item were stretched so that the tasks add up to the other side's
+// quantities, or none if they don't.
+fn stretched_value(own: Map<Text, Item>, other: Map<Text, Item>) -> Fraction? {
+  var value = Fraction(0), waiting = copy own, left = Map<Text, Fraction>()
+  for _, item in other {
+    for task, quantity in item.quantities { add(edit left, task, quantity) }
+  }
+
+  while not waiting.is_empty() {
+    for (name, factor) in try next_factors(waiting, left, other) {
+      item = waiting.swap_remove(name) else panic("a factor is for an item that's waiting")
+      value = value.plus(item.dollars.times(factor))
+      for task, quantity in item.quantities {
+        left[task] = left[task].minus(quantity.times(factor))
+      }
+    }
+  }
+
+  if left.all((_, quantity) => quantity.is_zero()) { value } else { none }
+}
+
+// Returns the factors of one or more waiting items. An item that's the last to have a task has to
+// supply all that's left of it.
+fn next_factors(
+  waiting: Map<Text, Item>,
+  left: Map<Text, Fraction>,
+  other: Map<Text, Item>,
+) -> List<(Text, Fraction)>? {
+  var suppliers = Map<Text, Int>(), factors = List<(Text, Fraction)>()
+  for _, item in waiting {
+    for task, _ in item.quantities { suppliers.increment(task) }
+  }
+
+  for name, item in waiting {
+    if item.quantities.is_empty() {
+      factors.push((name, Fraction(1)))
+    } else if item.quantities.keys().first_where(task => suppliers[task] == 1) is some(task) {
+      factors.push((name, try stretch(item.quantities[task], left[task])))
+    }
+  }
+
+  if not factors.is_empty() { return factors }
+
+  // Every task has several suppliers, as when a bundle's tasks are all itemized too. So the widest
+  // bundle follows the other side's lines for that bundle, or stays as it is if there are none.
+  name = try waiting.keys().max_by(name => (waiting[name].quantities.size, name[..]))
+  twin = other.get(name) else return [(name, Fraction(1))]
+  task = waiting[name].quantities.keys()[0]
+  [(name, try stretch(waiting[name].quantities[task], twin.quantities[task]))]
+}
+
+// The factor that turns one quantity into another. Nothing can't be stretched, and work can't be
+// turned into a deduction.
+fn stretch(own: Fraction, wanted: Fraction) -> Fraction? {
+  if own == wanted { return Fraction(1) }
+  if own.is_zero() { return none }
+  factor = wanted.over(own)
+  if factor.is_negative() { none } else { factor }
+}
