@@ -1,0 +1,54 @@
+import ./samples { example_catalog, lines_of }
+
+fn found(adjuster: [Str], contractor: [Str]) -> Text {
+  lines = lines_of(:adjuster, adjuster) + lines_of(:contractor, contractor)
+  find(lines, rooms.pair(lines, example_catalog(), []))
+    .map(difference => "{difference.cause.name} {money.signed_dollars(difference.amount)}")
+    .join(", ")
+}
+
+const roof = "Roof,Replace roof,20,SQ,400,"
+const removal = "Roof,RFG TEAR,20,SQ,60,"
+const felt = "Roof,Roofing felt,5,roll,160,"
+const shingles = "Roof,Shingles,2000,SF,3,"
+
+test "a bundle agrees with its tasks in other units" {
+  expect found([roof], [removal, felt, shingles]) == "rounding $0.00"
+}
+
+test "omissions, measurements and prices are ranked by size, whichever side is higher" {
+  adjuster = ["Den,Paint,100,SF,1,", "Den,Carpet,100,SF,3,"]
+  contractor = ["Den,Paint,120,SF,1.50,", "Den,Baseboard,10,LF,4,"]
+  expect found(adjuster, contractor)
+    == "omitted -$300.00, unit_price +$60.00, omitted +$40.00, measurement +$20.00"
+}
+
+test "a task that's only in one side's bundle isn't called omitted or given a price" {
+  expect found([roof], [removal, shingles]) == "bundle_scope -$800.00"
+}
+
+test "a bundle is omitted if the other side has none of it" {
+  expect found([roof], ["Roof,Gutters,10,LF,9,"]) == "omitted -$8,000.00, omitted +$90.00"
+}
+
+test "one lump sum makes its whole group one difference" {
+  expect found([roof], ["Roof,RFG TEAR,,,,2000", felt, "Roof,Shingles,30,SQ,300,"])
+    == "lump_sum +$3,800.00"
+}
+
+test "units that don't convert are compared as a whole" {
+  expect found(["Den,Paint,100,SF,1,"], ["Den,Paint,3,HR,50,"]) == "inseparable +$50.00"
+}
+
+test "cents lost to rounding aren't blamed on a price" {
+  halves = ["Den,Paint,0.5,SF,1.01,", "Den,Paint,0.5,SF,1.01,"]
+  expect found(["Den,Paint,1,SF,1.01,"], halves) == "rounding +$0.01"
+  expect found(["Den,Paint,2,SF,1.01,"], halves) == "measurement -$1.00"
+}
+
+test "a measurement that's too large to value is refused" {
+  expect found(
+    ["Den,Paint,1,SF,9000000000000,"],
+    ["Den,Paint,9000000000000,SF,1,"],
+  ) fails TooLarge { .. }
+}
