@@ -44,6 +44,10 @@ pub fn Tally.has_unit_clash(self) -> Bool {
   }
 }
 
+pub fn Tally.lacks_a_quantity(self) -> Bool {
+  @adjuster.extent is :unstated or @contractor.extent is :unstated
+}
+
 // One side lacks the task, or charges for it on top of a bundle that has an unstated amount of it.
 pub fn Tally.differs_in_scope(self) -> Bool {
   Side.all.any(side => {

@@ -1,0 +1,109 @@
+// The sentences that explain a difference.
+import ./differences { Difference }
+import ./estimate { Line, Side }
+import ./money
+import ./rooms { Rooms }
+import ./tally { Extent, Tally }
+
+// Names the rooms and the work, as in "Roof: Replace roof".
+pub fn subject(lines: [Line], rooms: Rooms) -> Text {
+  widest = lines.max_by(line => line.contents.parts.size) else panic("a difference has a line")
+  tasks = Set.of(widest.contents.parts.map(part => part.task))
+  has_all = lines.all(line => line.contents.parts.all(part => tasks.has(part.task)))
+  work = if has_all { widest.contents.name } else { "{widest.contents.name}, and related work" }
+
+  var room_names = Map<Text, Text>()
+  for line in lines {
+    _ = room_names.get_or_insert(rooms.place_of(line), line.room)
+  }
+
+  "{room_names.values().join(", ")}: {work}"
+}
+
+// Says why the difference is there.
+pub fn reasons(difference: Difference) -> List<Text> {
+  lines = difference.lines[..]
+  match difference.cause {
+    :omitted => ["The {lines[0].side.other().name} doesn't have this work here."]
+    :measurement(side) => quantities(lines) + ["Valued at the {side.name}'s prices."]
+    :unit_price(side) => [repricing(difference, side)]
+    :bundle_scope(side) => [
+      repricing(difference, side),
+      "That mixes scope and price, since the tasks in a bundle have no prices of their own.",
+    ]
+    :lump_sum => ["A lump sum has no unit prices, so this work is compared only as a whole."]
+    :inseparable => quantities(lines)
+      + ["These quantities can't be lined up, so this work is compared only as a whole."]
+    :rounding => ["The quantities and prices agree, but the lines were rounded differently."]
+  }
+}
+
+// Lists the tasks whose quantities differ. Those that differ alike share a sentence.
+fn quantities(lines: [Line]) -> List<Text> {
+  var tasks_by_wording = Map<Text, List<Text>>()
+  for task, counts in tally.by_task(lines) {
+    if counts.adjuster.extent == counts.contractor.extent and not counts.has_unit_clash() {
+      continue
+    }
+
+    adjuster = extent_text(counts.adjuster.extent) else continue
+    contractor = extent_text(counts.contractor.extent) else continue
+    wording = "the adjuster has {adjuster}, and the contractor {contractor}"
+    tasks_by_wording.get_or_insert(wording, []).push(task)
+  }
+
+  tasks_by_wording.map((wording, tasks) => "{tasks.join(", ")}: {wording}.")
+}
+
+fn extent_text(extent: Extent) -> Text? {
+  match extent {
+    :measured(measure) => measure.text()
+    :mixed => "several units"
+    :absent | :unstated => none
+  }
+}
+
+fn repricing(difference: Difference, priced_by: Side) -> Text {
+  measured_by = priced_by.other()
+  written = estimate.total(difference.lines.filter(line => line.side == measured_by))
+  repriced = if priced_by is :adjuster {
+    written - difference.amount
+  } else {
+    written + difference.amount
+  }
+
+  "At the {measured_by.name}'s quantities, the {priced_by.name}'s prices come to "
+    + "{money.dollars(repriced)}, against the {measured_by.name}'s {money.dollars(written)}."
+}
+
+// Points out what the two sides of a group don't have in common.
+pub fn scope_notes(lines: [Line]) -> List<Text> {
+  if lines.size == 1 { return [] }
+
+  tallies = tally.by_task(lines)
+  var notes = List<Text>()
+  for side in Side.all {
+    if tasks_where(tallies, counts => counts.share(side.other()).extent is :absent) is some(tasks) {
+      notes.push("The {side.name}'s bundle also includes: {tasks}.")
+    }
+
+    if tasks_where(tallies, counts => counts.share(side).is_doubled()) is some(tasks) {
+      notes.push("The {side.name} has this both in a bundle and on its own: {tasks}.")
+    }
+  }
+
+  if lines.any(line => line.pricing is :lump_sum) { return notes }
+
+  if tasks_where(tallies, counts => counts.lacks_a_quantity()) is some(tasks) {
+    notes.push(
+      "The catalog doesn't say how much of this is in the bundle, so it isn't measured: {tasks}."
+    )
+  }
+
+  notes
+}
+
+fn tasks_where(tallies: Map<Text, Tally>, matches: fn(Tally) -> Bool) -> Text? {
+  tasks = tallies.filter_map((task, counts) => if matches(counts) { task } else { none })
+  if tasks.is_empty() { none } else { tasks.join(", ") }
+}
