@@ -1,0 +1,77 @@
+NEGOTIATION SHEET
+
+Adjuster's estimate    $16,991.00
+Contractor's estimate  $20,834.00
+Gap                    +$3,843.00
+
+A plus means that the contractor is higher, and a minus that the adjuster is.
+
+WHERE THE GAP COMES FROM
+
+Omitted work    -$369.00
+Measurement   +$1,370.00
+Unit price    +$1,495.00
+Bundle scope     -$45.00
+Lump sum      +$1,392.00
+Total         +$3,843.00
+
+DIFFERENCES, LARGEST FIRST
+
+1. +$1,495.00  Unit price  Roof: Replace roof
+    At the contractor's quantities, the adjuster's prices come to $10,660.00, against the
+    contractor's $12,155.00.
+      Adjuster row 2    Replace roof                24 SQ at $410.00     $9,840.00
+      Contractor row 2  Tear off shingles           26 SQ at $85.00      $2,210.00
+      Contractor row 3  Felt underlayment           6.5 ROLL at $150.00    $975.00
+      Contractor row 4  Install laminated shingles  2,600 SF at $3.45    $8,970.00
+
+2. +$1,392.00  Lump sum  Kitchen: Cabinets and counters
+    A lump sum has no unit prices, so this work is compared only as a whole.
+      Adjuster row 6     Cabinets               14 LF at $210.00  $2,940.00
+      Adjuster row 7     Countertop             14 LF at $62.00     $868.00
+      Contractor row 11  Cabinets and counters  lump sum          $5,200.00
+
+3. -$1,020.00  Omitted work  Roof: Gutters
+    The contractor doesn't have this work here.
+      Adjuster row 3  Gutters  120 LF at $8.50  $1,020.00
+
+4. +$820.00  Measurement  Roof: Replace roof
+    Shingle removal, Roofing felt, Shingles: the adjuster has 24 SQ, and the contractor 26
+    SQ.
+    Valued at the adjuster's prices.
+    The lines are under item 1.
+
+5. +$651.00  Omitted work  Roof: Drip edge
+    The adjuster doesn't have this work here.
+      Contractor row 5  Drip edge  210 LF at $3.10  $651.00
+
+6. +$550.00  Measurement  General: Dumpster
+    Dumpster: the adjuster has 1 EA, and the contractor 2 EA.
+    Valued at the adjuster's prices.
+      Adjuster row 8     Dumpster       1 EA at $550.00    $550.00
+      Contractor row 12  Dumpster load  2 EA at $550.00  $1,100.00
+
+7. -$45.00  Bundle scope  Master bedroom: Replace ceiling
+    At the contractor's quantities, the adjuster's prices come to $1,008.00, against the
+    contractor's $963.00.
+    That mixes scope and price, since the tasks in a bundle have no prices of their own.
+    The adjuster's bundle also includes: Primer.
+      Adjuster row 4    Replace ceiling          180 SF at $5.60  $1,008.00
+      Contractor row 6  Tear out wet drywall     180 SF at $1.10    $198.00
+      Contractor row 7  Hang and finish drywall  180 SF at $3.20    $576.00
+      Contractor row 8  Paint, two coats         180 SF at $1.05    $189.00
+
+NO DIFFERENCE IN DOLLARS
+
+Master bedroom: Carpet and pad
+      Adjuster row 5     Carpet and pad  20 SY at $38.25  $765.00
+      Contractor row 9   Carpet          180 SF at $3.50  $630.00
+      Contractor row 10  Carpet pad      180 SF at $0.75  $135.00
+
+ROOMS
+
+Adjuster        Contractor
+Roof            Roof
+Master bedroom  Primary bedroom
+Kitchen         Kitchen
+General         Job site
