@@ -6,3 +6,5 @@ Master bedroom,Carpet and pad,20,SY,38.25,
 Kitchen,Cabinets,14,LF,210.00,
 Kitchen,Countertop,14,LF,62.00,
 General,Dumpster,1,EA,550.00,
+,Overhead,10,%,,
+,Profit,10,%,,

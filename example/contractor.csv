@@ -10,3 +10,4 @@ Primary bedroom,Carpet,180,SF,3.50,
 Primary bedroom,Carpet pad,180,SF,0.75,
 Kitchen,Cabinets and counters,,LS,,"5,200.00"
 Job site,Dumpster load,2,EA,550.00,
+,O&P,25,%,,

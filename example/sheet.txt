@@ -1,8 +1,8 @@
 NEGOTIATION SHEET
 
-Adjuster's estimate    $16,991.00
-Contractor's estimate  $20,834.00
-Gap                    +$3,843.00
+Adjuster's estimate    $20,389.20
+Contractor's estimate  $26,042.50
+Gap                    +$5,653.30
 
 A plus means that the contractor is higher, and a minus that the adjuster is.
 
@@ -11,9 +11,10 @@ WHERE THE GAP COMES FROM
 Omitted work    -$369.00
 Measurement   +$1,370.00
 Unit price    +$1,495.00
+Markup        +$1,810.30
 Bundle scope     -$45.00
 Lump sum      +$1,392.00
-Total         +$3,843.00
+Total         +$5,653.30
 
 DIFFERENCES, LARGEST FIRST
 
@@ -31,27 +32,38 @@ DIFFERENCES, LARGEST FIRST
       Adjuster row 7     Countertop             14 LF at $62.00     $868.00
       Contractor row 11  Cabinets and counters  lump sum          $5,200.00
 
-3. -$1,020.00  Omitted work  Roof: Gutters
+3. +$1,041.70  Markup  Overhead and profit
+    The rates differ. This is what that comes to on the contractor's work.
+      Adjuster row 9     Overhead  10%  $1,699.10
+      Adjuster row 10    Profit    10%  $1,699.10
+      Contractor row 13  O&P       25%  $5,208.50
+
+4. -$1,020.00  Omitted work  Roof: Gutters
     The contractor doesn't have this work here.
       Adjuster row 3  Gutters  120 LF at $8.50  $1,020.00
 
-4. +$820.00  Measurement  Roof: Replace roof
+5. +$820.00  Measurement  Roof: Replace roof
     Shingle removal, Roofing felt, Shingles: the adjuster has 24 SQ, and the contractor 26
     SQ.
     Valued at the adjuster's prices.
     The lines are under item 1.
 
-5. +$651.00  Omitted work  Roof: Drip edge
+6. +$768.60  Markup  Overhead and profit
+    This is the adjuster's rate on the other differences, so it goes away as they're
+    settled.
+    The lines are under item 3.
+
+7. +$651.00  Omitted work  Roof: Drip edge
     The adjuster doesn't have this work here.
       Contractor row 5  Drip edge  210 LF at $3.10  $651.00
 
-6. +$550.00  Measurement  General: Dumpster
+8. +$550.00  Measurement  General: Dumpster
     Dumpster: the adjuster has 1 EA, and the contractor 2 EA.
     Valued at the adjuster's prices.
       Adjuster row 8     Dumpster       1 EA at $550.00    $550.00
       Contractor row 12  Dumpster load  2 EA at $550.00  $1,100.00
 
-7. -$45.00  Bundle scope  Master bedroom: Replace ceiling
+9. -$45.00  Bundle scope  Master bedroom: Replace ceiling
     At the contractor's quantities, the adjuster's prices come to $1,008.00, against the
     contractor's $963.00.
     That mixes scope and price, since the tasks in a bundle have no prices of their own.

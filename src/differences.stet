@@ -1,6 +1,8 @@
 // Accounts for the gap between the estimates, as a ranked list of differences.
 import ./estimate { Line, Side }
+import ./fraction { Fraction }
 import ./groups
+import ./markup { Subtotals }
 import ./money { Cents }
 import ./rooms { Rooms }
 import ./tally
@@ -12,6 +14,9 @@ pub type Cause =
   | measurement(Side)
   | unit_price(Side)
   | bundle_scope(Side)  // price and scope together, since a bundle's tasks have no prices
+  | markup
+  | markup_rate
+  | markup_carried  // the same rate, on a different subtotal
   | lump_sum
   | inseparable
   | rounding
@@ -20,7 +25,7 @@ pub type Cause =
 // differences may share.
 pub data Difference { cause: Cause, amount: Cents, lines: List<Line> }
 
-// A measurement at the other side's prices came to more than an Int holds.
+// One side's prices, applied to the other's work, came to more than an Int holds.
 pub data TooLarge { line: Line }
 
 // How much higher the contractor's lines are than the adjuster's.
@@ -31,9 +36,10 @@ pub fn gap(lines: [Line]) -> Cents {
 // A group that agrees gets a difference of nothing, so that every line is in the result.
 pub fn find(lines: [Line], rooms: Rooms) -> List<Difference> {
   alignment = groups.align(lines, rooms)
+  subtotals = Subtotals(lines)
   var found = List<Difference>()
-  for group in alignment.groups { found += of_group(group) }
-  for line in alignment.alone { found.push(as_a_whole([line], :omitted)) }
+  for group in alignment.groups { found += of_group(group, subtotals) }
+  for line in alignment.alone { found.push(of_lone_line(line)) }
   found.sort_by(difference => -difference.amount.abs())
   found
 }
@@ -42,9 +48,25 @@ fn as_a_whole(lines: [Line], cause: Cause) -> Difference {
   Difference { cause, amount: gap(lines), lines }
 }
 
-fn of_group(lines: [Line]) -> List<Difference> {
-  if lines.any(line => line.pricing is :lump_sum) { return [as_a_whole(lines, :lump_sum)] }
+fn of_lone_line(line: Line) -> Difference {
+  as_a_whole([line], if line.is_markup() { :markup } else { :omitted })
+}
 
+fn of_group(lines: [Line], subtotals: Subtotals) -> List<Difference> {
+  is_markup = lines.any(line => line.is_markup())
+  if lines.any(line => line.pricing is :lump_sum) {
+    return [as_a_whole(lines, if is_markup { :markup } else { :lump_sum })]
+  }
+
+  if is_markup { of_markup(lines, subtotals) } else { of_measured_work(lines) }
+}
+
+fn of_markup(lines: [Line], subtotals: Subtotals) -> List<Difference> {
+  split = markup.split(lines, subtotals) else return [as_a_whole(lines, :markup)]
+  in_two(lines, (:markup_carried, split.carried), (:markup_rate, split.rate))
+}
+
+fn of_measured_work(lines: [Line]) -> List<Difference> {
   split = variance.of(lines) else return [as_a_whole(lines, :inseparable)]
   measurement = Cause.measurement(split.priced_by)
   price = if tally.by_task(lines).any((_, task) => task.differs_in_scope()) {
@@ -53,23 +75,22 @@ fn of_group(lines: [Line]) -> List<Difference> {
     Cause.unit_price(split.priced_by)
   }
 
-  // Each line was rounded to a cent. Those cents go with a real difference, and never make a price
-  // or a measurement that's exactly the same look different.
-  match (split.measurement.is_zero(), split.price.is_zero()) {
-    (true, true) => [as_a_whole(lines, :rounding)]
-    (true, false) => [as_a_whole(lines, price)]
-    (false, true) => [as_a_whole(lines, measurement)]
-    (false, false) => {
-      amount = money.to_cents(split.measurement) else fail TooLarge { line: lines[0] }
-      in_two(lines, measurement, amount, price)
-    }
-  }
+  in_two(lines, (measurement, split.measurement), (price, split.price))
 }
 
-// The second difference takes whatever the first leaves of the group's gap.
-fn in_two(lines: [Line], first: Cause, amount: Cents, second: Cause) -> List<Difference> {
-  [
-    Difference { cause: first, amount, lines },
-    Difference { cause: second, amount: gap(lines) - amount, lines },
-  ]
+// Divides a group's gap between two causes, given the exact dollars of each. The lines were rounded
+// to cents, and those cents never go to a cause that's exactly nothing.
+fn in_two(lines: [Line], first: (Cause, Fraction), second: (Cause, Fraction)) -> List<Difference> {
+  match (first.1.is_zero(), second.1.is_zero()) {
+    (true, true) => [as_a_whole(lines, :rounding)]
+    (true, false) => [as_a_whole(lines, second.0)]
+    (false, true) => [as_a_whole(lines, first.0)]
+    (false, false) => {
+      amount = money.to_cents(first.1) else fail TooLarge { line: lines[0] }
+      [
+        Difference { cause: first.0, amount, lines },
+        Difference { cause: second.0, amount: gap(lines) - amount, lines },
+      ]
+    }
+  }
 }

@@ -52,3 +52,23 @@ test "a measurement that's too large to value is refused" {
     ["Den,Paint,9000000000000,SF,1,"],
   ) fails TooLarge { .. }
 }
+
+fn found_with_markup(adjuster: [Str], contractor: [Str]) -> Text {
+  found(["Den,Paint,1000,SF,1,"] + adjuster, ["Den,Paint,1000,SF,2,"] + contractor)
+    .trim_prefix("unit_price +$1,000.00, ")
+}
+
+test "a higher rate of markup is told apart from markup on the other differences" {
+  expect found_with_markup([",Overhead,10,%,,", ",Profit,10,%,,"], [",O&P,25,%,,"])
+    == "markup_carried +$200.00, markup_rate +$100.00"
+  expect found_with_markup([",Tax,7,%,,"], [",Sales tax,7,%,,140"]) == "markup_carried +$70.00"
+}
+
+test "markup that isn't a share of all the work is compared as a whole" {
+  expect found_with_markup([",Tax,7,%,,"], [",Tax,7,%,,100"]) == "markup +$30.00"
+  expect found_with_markup([",O&P,20,%,,"], [",O&P,,,,500"]) == "markup +$300.00"
+}
+
+test "markup that one side lacks isn't omitted work" {
+  expect found_with_markup([], [",Contingency,5,%,,"]) == "markup +$100.00"
+}

@@ -68,7 +68,9 @@ pub fn read(source: Str, side: Side, known: Catalog) -> List<Line> {
     fail InvalidEstimate { row: e.line, message: "{e.kind.message()}" }
   }
 
-  rows.map(row => row.to_line(side, known))
+  work = rows.filter(row => not row.is_markup(known)).map(row => row.to_work(side, known))
+  base = total(work)
+  work + rows.filter(row => row.is_markup(known)).map(row => row.to_markup(side, known, base))
 }
 
 table column_named(key: Str) -> Str {
@@ -88,6 +90,10 @@ fn read_rows(source: Str) -> List<Row> {
 
   while reader.next() {
     if reader.row.all(text => text.is_blank()) { continue }
+    if names.key(cell(reader, "item")).is_empty() {
+      fail InvalidEstimate { row: reader.row_number, message: "the item is missing" }
+    }
+
     rows.push(Row {
       number: reader.row_number,
       room: cell(reader, "room"),
@@ -117,8 +123,9 @@ fn number_in(reader: csv.Reader, column: Str, places: Int) -> Int? {
   count
 }
 
-fn Row.to_line(self, side: Side, known: Catalog) -> Line {
-  if names.key(@item).is_empty() { fail @invalid("the item is missing") }
+fn Row.is_markup(self, known: Catalog) -> Bool { @unit == "%" or known.has_markup(@item) }
+
+fn Row.to_work(self, side: Side, known: Catalog) -> Line {
   if names.key(@room).is_empty() {
     fail @invalid("the room is missing (the whole house is \"General\")")
   }
@@ -135,6 +142,38 @@ fn Row.to_line(self, side: Side, known: Catalog) -> Line {
     pricing,
     amount,
   }
+}
+
+// A markup is compared for the estimate as a whole, whatever room it's written under.
+fn Row.to_markup(self, side: Side, known: Catalog, base: Cents) -> Line {
+  if known.has_work(@item) { fail @invalid("a task or a bundle can't be a percentage") }
+
+  (pricing, amount) = if @unit == "%" { @priced_as_percent(known, base) } else { @priced() }
+  Line {
+    side,
+    row: @number,
+    room: @room,
+    room_key: whole_house,
+    description: @item,
+    contents: known.unpack_markup(@item),
+    pricing,
+    amount,
+  }
+}
+
+// A written amount stands, since the percentage may be of something other than all the work.
+fn Row.priced_as_percent(self, known: Catalog, base: Cents) -> (Pricing, Int) {
+  percent = @quantity else fail @invalid("a percentage goes in the quantity column")
+  if @amount is some(amount) { return (:percent(percent), amount) }
+
+  is_for_one_room = not @room.is_empty() and known.room_key(@room) != whole_house
+  if is_for_one_room or @unit_price is not none {
+    fail @invalid("a percentage of anything but all the work needs its amount")
+  }
+
+  amount = money.to_cents(money.percent_of(Fraction.of_decimal(percent), base))
+    else fail @invalid("the amount is too large")
+  (:percent(percent), amount)
 }
 
 // An amount with no unit price is a lump sum even if it has a quantity, since dividing one by the
@@ -165,7 +204,7 @@ fn Row.priced(self) -> (Pricing, Int) {
 fn Row.checked_amount(self, exact_dollars: Fraction) -> Int {
   computed = money.to_cents(exact_dollars) else fail @invalid("the amount is too large")
   written = @amount else return computed
-  if not is_within_a_cent(written, computed) {
+  if not money.is_within_a_cent(written, computed) {
     fail @invalid(
       "the amount is {money.dollars(written)}, but the quantity and the unit price make {money.dollars(computed)}"
     )
@@ -173,5 +212,3 @@ fn Row.checked_amount(self, exact_dollars: Fraction) -> Int {
 
   written
 }
-
-pub fn is_within_a_cent(a: Cents, b: Cents) -> Bool { -1 <= a - b <= 1 }

@@ -59,3 +59,18 @@ test "a file that isn't an estimate is refused" {
   expect refusal("room,item,quantity,unit,amount\n") == `1: there's no "unit price" column`
   expect refusal_of(["Hall,Paint"]).starts_with("2: ")
 }
+
+test "a percentage is of all the work, wherever it's written, unless it has an amount" {
+  lines = lines_of(:adjuster, [
+    ",Overhead,10,%,,", "Den,Paint,100,SF,1.05,", ",Tax,7,%,,2", ",Profit,,,,5",
+  ])
+  expect lines.map(line => line.amount) == [10500, 1050, 200, 500]
+  expect subtotal(lines) == 10500 and total(lines) == 12250
+}
+
+test "a percentage that can't be worked out is refused" {
+  expect refusal_of([",Tax,,%,,"]) == "2: a percentage goes in the quantity column"
+  expect refusal_of(["Den,Paint,10,%,,5"]) == "2: a task or a bundle can't be a percentage"
+  expect refusal_of([each("Den,Tax,7,%,,", ",Tax,7,%,500,")])
+    == "2: a percentage of anything but all the work needs its amount"
+}

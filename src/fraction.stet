@@ -7,8 +7,8 @@ pub type Fraction { numerator: Integer, denominator: Integer }
 
 pub Fraction is Equal
 
-pub fn Fraction.new(whole: Int) -> Fraction {
-  Fraction { numerator: Integer.from_int(whole), denominator: Integer.from_int(1) }
+pub fn Fraction.new(whole: i128) -> Fraction {
+  Fraction { numerator: Integer.from_i128(whole), denominator: Integer.from_int(1) }
 }
 
 pub fn Fraction.of_decimal<D: Decimal>(number: D) -> Fraction {

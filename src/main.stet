@@ -68,8 +68,7 @@ fn run(options: Options) {
   }
 
   found = differences.find(lines, paired) catch e {
-    message =
-      "the {e.line.side.name}'s row {e.line.row}: the difference in measurement is too large"
+    message = "the {e.line.side.name}'s row {e.line.row}: the difference is too large to work out"
     fail Failure { exit_code: invalid_input, message }
   }
 

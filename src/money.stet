@@ -24,6 +24,13 @@ pub fn read_number(text: Str, places: Int) -> Int? {
 // Rounds to the nearest cent, or returns none if the amount is too large for an Int.
 pub fn to_cents(dollars: Fraction) -> Int? { dollars.times(Fraction(100)).rounded() }
 
+// The result is in dollars.
+pub fn percent_of(percent: Fraction, amount: Cents) -> Fraction {
+  percent.times(Fraction(amount)).over(Fraction(10_000))
+}
+
+pub fn is_within_a_cent(a: Cents, b: Cents) -> Bool { -1 <= a - b <= 1 }
+
 pub fn dollars(amount: Cents) -> Text { with_symbol(decimal.text(amount, 2)) }
 
 pub fn signed_dollars(amount: Cents) -> Text {

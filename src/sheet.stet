@@ -16,6 +16,7 @@ table Heading  | label: Str      | is_always_shown: Bool {
   omitted      | "Omitted work"  | true
   measurement  | "Measurement"   | true
   unit_price   | "Unit price"    | true
+  markup       | "Markup"        | true
   bundle_scope | "Bundle scope"  | false
   lump_sum     | "Lump sum"      | false
   inseparable  | "Not separable" | false
@@ -23,13 +24,14 @@ table Heading  | label: Str      | is_always_shown: Bool {
 }
 
 table heading_of(cause: Cause) -> Heading {
-  :omitted         => :omitted
-  :measurement(_)  => :measurement
-  :unit_price(_)   => :unit_price
-  :bundle_scope(_) => :bundle_scope
-  :lump_sum        => :lump_sum
-  :inseparable     => :inseparable
-  :rounding        => :rounding
+  :omitted                                   => :omitted
+  :measurement(_)                            => :measurement
+  :unit_price(_)                             => :unit_price
+  :bundle_scope(_)                           => :bundle_scope
+  :markup or :markup_rate or :markup_carried => :markup
+  :lump_sum                                  => :lump_sum
+  :inseparable                               => :inseparable
+  :rounding                                  => :rounding
 }
 
 pub fn render(lines: [Line], rooms: Rooms, found: [Difference]) -> Text {

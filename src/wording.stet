@@ -8,6 +8,8 @@ import ./tally { Extent, Tally }
 // Names the rooms and the work, as in "Roof: Replace roof".
 pub fn subject(lines: [Line], rooms: Rooms) -> Text {
   widest = lines.max_by(line => line.contents.parts.size) else panic("a difference has a line")
+  if widest.is_markup() { return widest.contents.name }
+
   tasks = Set.of(widest.contents.parts.map(part => part.task))
   has_all = lines.all(line => line.contents.parts.all(part => tasks.has(part.task)))
   work = if has_all { widest.contents.name } else { "{widest.contents.name}, and related work" }
@@ -30,6 +32,14 @@ pub fn reasons(difference: Difference) -> List<Text> {
     :bundle_scope(side) => [
       repricing(difference, side),
       "That mixes scope and price, since the tasks in a bundle have no prices of their own.",
+    ]
+    :markup if lines.size == 1 => ["The {lines[0].side.other().name} doesn't add this."]
+    :markup => [
+      "These aren't all percentages of all the work, so they're compared only as a whole.",
+    ]
+    :markup_rate => ["The rates differ. This is what that comes to on the contractor's work."]
+    :markup_carried => [
+      "This is the adjuster's rate on the other differences, so it goes away as they're settled.",
     ]
     :lump_sum => ["A lump sum has no unit prices, so this work is compared only as a whole."]
     :inseparable => quantities(lines)
@@ -78,7 +88,7 @@ fn repricing(difference: Difference, priced_by: Side) -> Text {
 
 // Points out what the two sides of a group don't have in common.
 pub fn scope_notes(lines: [Line]) -> List<Text> {
-  if lines.size == 1 { return [] }
+  if lines.size == 1 or lines.any(line => line.is_markup()) { return [] }
 
   tallies = tally.by_task(lines)
   var notes = List<Text>()
