@@ -8,3 +8,4 @@ Kitchen,Countertop,14,LF,62.00,
 General,Dumpster,1,EA,550.00,
 ,Overhead,10,%,,
 ,Profit,10,%,,
+,Total,,,,"20,389.20"

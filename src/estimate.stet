@@ -68,9 +68,26 @@ pub fn read(source: Str, side: Side, known: Catalog) -> List<Line> {
     fail InvalidEstimate { row: e.line, message: "{e.kind.message()}" }
   }
 
-  work = rows.filter(row => not row.is_markup(known)).map(row => row.to_work(side, known))
+  items = rows.filter(row => not row.is_total())
+  work = items.filter(row => not row.is_markup(known)).map(row => row.to_work(side, known))
   base = total(work)
-  work + rows.filter(row => row.is_markup(known)).map(row => row.to_markup(side, known, base))
+  markups = items.filter(row => row.is_markup(known)).map(row => row.to_markup(side, known, base))
+
+  var by_room = Map<Text, Cents>()
+  for line in work { by_room.get_or_insert(line.room_key, 0) += line.amount }
+  for row in rows.filter(row => row.is_total()) {
+    row.check_total(
+      if not row.room.is_empty() {
+        by_room.get(known.room_key(row.room)) else 0
+      } else if names.key(row.item) == "subtotal" {
+        base
+      } else {
+        base + total(markups)
+      }
+    )
+  }
+
+  work + markups
 }
 
 table column_named(key: Str) -> Str {
@@ -121,6 +138,18 @@ fn number_in(reader: csv.Reader, column: Str, places: Int) -> Int? {
   }
 
   count
+}
+
+// Without this, a spreadsheet's own total would be taken for a lump sum, and counted again.
+fn Row.is_total(self) -> Bool { names.key(@item)[..] is "subtotal" | "total" | "grand total" }
+
+fn Row.check_total(self, sum: Cents) {
+  written = @amount else fail @invalid("a total needs an amount")
+  if written != sum {
+    fail @invalid(
+      "the total is {money.dollars(written)}, but its lines add up to {money.dollars(sum)}"
+    )
+  }
 }
 
 fn Row.is_markup(self, known: Catalog) -> Bool { @unit == "%" or known.has_markup(@item) }

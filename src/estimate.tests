@@ -74,3 +74,13 @@ test "a percentage that can't be worked out is refused" {
   expect refusal_of([each("Den,Tax,7,%,,", ",Tax,7,%,500,")])
     == "2: a percentage of anything but all the work needs its amount"
 }
+
+test "totals are checked, and aren't counted as work" {
+  work = ["Den,Paint,100,SF,1,", "Hall,Paint,50,SF,1,", ",Tax,10,%,,"]
+  expect lines_of(:adjuster, work + ["den,Total,,,,100", ",Subtotal,,,,150", ",TOTAL,,,,165"]).size
+    == 3
+  expect refusal_of(work + [",Total,,,,165.01"])
+    == "5: the total is $165.01, but its lines add up to $165.00"
+  expect refusal_of(work + ["Hall,Subtotal,,,,150"])
+    == "5: the total is $150.00, but its lines add up to $50.00"
+}
