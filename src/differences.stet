@@ -1,7 +1,8 @@
 // Accounts for the gap between the estimates, as a ranked list of differences.
+import ./doubts { Doubt, Leads }
 import ./estimate { Line, Side }
 import ./fraction { Fraction }
-import ./groups
+import ./groups { Index }
 import ./markup { Subtotals }
 import ./money { Cents }
 import ./rooms { Rooms }
@@ -11,6 +12,7 @@ import ./variance
 // A Side here is the one whose prices valued the measurement.
 pub type Cause =
   | omitted
+  | unresolved(Doubt)
   | measurement(Side)
   | unit_price(Side)
   | bundle_scope(Side)  // price and scope together, since a bundle's tasks have no prices
@@ -35,11 +37,16 @@ pub fn gap(lines: [Line]) -> Cents {
 
 // A group that agrees gets a difference of nothing, so that every line is in the result.
 pub fn find(lines: [Line], rooms: Rooms) -> List<Difference> {
-  alignment = groups.align(lines, rooms)
+  index = Index(lines, rooms)
+  alignment = groups.align(lines, index, rooms)
+  leads = Leads(lines, alignment.groups, index, rooms)
   subtotals = Subtotals(lines)
   var found = List<Difference>()
   for group in alignment.groups { found += of_group(group, subtotals) }
-  for line in alignment.alone { found.push(of_lone_line(line)) }
+  for line in alignment.alone {
+    found.push(of_lone_line(line, leads.doubt_about(line, rooms)))
+  }
+
   found.sort_by(difference => -difference.amount.abs())
   found
 }
@@ -48,8 +55,10 @@ fn as_a_whole(lines: [Line], cause: Cause) -> Difference {
   Difference { cause, amount: gap(lines), lines }
 }
 
-fn of_lone_line(line: Line) -> Difference {
-  as_a_whole([line], if line.is_markup() { :markup } else { :omitted })
+fn of_lone_line(line: Line, doubt: Doubt?) -> Difference {
+  if line.is_markup() { return as_a_whole([line], :markup) }
+
+  as_a_whole([line], if doubt is some(reason) { :unresolved(reason) } else { :omitted })
 }
 
 fn of_group(lines: [Line], subtotals: Subtotals) -> List<Difference> {

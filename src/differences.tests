@@ -72,3 +72,32 @@ test "markup that isn't a share of all the work is compared as a whole" {
 test "markup that one side lacks isn't omitted work" {
   expect found_with_markup([], [",Contingency,5,%,,"]) == "markup +$100.00"
 }
+
+test "work that a bundle includes isn't called omitted when it's written under another room" {
+  expect found([roof], [removal, shingles, "Exterior,Roofing felt,20,SQ,30,"])
+    == "bundle_scope -$800.00, unresolved +$600.00"
+  expect found([roof], ["Exterior,Shingles,20,SQ,300,"])
+    == "unresolved -$8,000.00, unresolved +$6,000.00"
+}
+
+test "a bundle that's answered in its own room doesn't excuse another room" {
+  expect found([roof], [roof, "Shed,Shingles,2,SQ,300,"]) == "omitted +$600.00, rounding $0.00"
+}
+
+test "but one that's only half answered may include a room that the other side adds" {
+  expect found([roof], ["Roof,Replace roof,10,SQ,400,", "Back slope,Shingles,10,SQ,300,"])
+    == "measurement -$4,000.00, unresolved +$3,000.00"
+}
+
+test "work that the catalog doesn't know isn't called omitted, and nor is what it may include" {
+  room = each("Roof", "General", "Exterior")
+  expect found([roof], ["{room},New roof complete,,,,9000"])
+    == "unresolved +$9,000.00, unresolved -$8,000.00"
+}
+
+test "unknown work casts no doubt on other rooms, or once it's matched" {
+  tarp = "Den,Tarp,1,EA,50,"
+  expect found([roof, "Den,Paint,1,SF,1,"], ["Den,Paint,1,SF,1,", tarp])
+    == "omitted -$8,000.00, unresolved +$50.00, rounding $0.00"
+  expect found([tarp, "Den,Paint,1,SF,1,"], [tarp]) == "omitted -$1.00, rounding $0.00"
+}

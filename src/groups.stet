@@ -38,8 +38,7 @@ pub fn Index.counterparts(self, line: Line, task: Str, rooms: Rooms) -> List<Siz
 // Each group has lines from both estimates. A line that meets no other is alone.
 pub data Alignment { groups: List<List<Line>>, alone: List<Line> }
 
-pub fn align(lines: [Line], rooms: Rooms) -> Alignment {
-  index = Index(lines, rooms)
+pub fn align(lines: [Line], index: Index, rooms: Rooms) -> Alignment {
   labels = group_labels(lines, index, rooms)
   var groups = Map<Size, List<Line>>(), alone = List<Line>()
   for at, line in lines {

@@ -12,7 +12,8 @@ fn labels(lines: [Line]) -> Text {
 
 fn aligned(adjuster: [Str], contractor: [Str]) -> Text {
   lines = lump_sums(:adjuster, adjuster) + lump_sums(:contractor, contractor)
-  alignment = align(lines, rooms.pair(lines, example_catalog(), []))
+  paired = rooms.pair(lines, example_catalog(), [])
+  alignment = align(lines, Index(lines, paired), paired)
   "{alignment.groups.map(group => labels(group)).join(", ")} | {labels(alignment.alone)}"
 }
 

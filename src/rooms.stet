@@ -55,6 +55,11 @@ pub fn pair(lines: [Line], known: Catalog, told: [Pair]) -> Rooms {
 
 pub fn Rooms.place_of(self, line: Line) -> Text { @place_of_key(line.room_key) }
 
+// The line is in a room that only its own estimate has.
+pub fn Rooms.is_unpaired(self, line: Line) -> Bool {
+  @by_place.get(@place_of(line)) is some(room) and room.only_side() is not none
+}
+
 fn Rooms.place_of_key(self, key: Str) -> Text { @moved.get(key) else key }
 
 fn Rooms.place_named(self, name: Str, known: Catalog) -> Text {

@@ -20,11 +20,13 @@ table Heading  | label: Str      | is_always_shown: Bool {
   bundle_scope | "Bundle scope"  | false
   lump_sum     | "Lump sum"      | false
   inseparable  | "Not separable" | false
+  unresolved   | "To clarify"    | false
   rounding     | "Rounding"      | false
 }
 
 table heading_of(cause: Cause) -> Heading {
   :omitted                                   => :omitted
+  :unresolved(_)                             => :unresolved
   :measurement(_)                            => :measurement
   :unit_price(_)                             => :unit_price
   :bundle_scope(_)                           => :bundle_scope

@@ -36,6 +36,13 @@ pub fn Tally.is_comparable(self) -> Bool {
     and first.unit == second.unit
 }
 
+// True unless the side is known to have no more of the task than the other side has.
+pub fn Tally.may_have_more(self, side: Side) -> Bool {
+  :measured(own) = @share(side).extent else return true
+  :measured(other) = @share(side.other()).extent else return true
+  own.unit != other.unit or other.quantity.minus(own.quantity).is_negative()
+}
+
 pub fn Tally.has_unit_clash(self) -> Bool {
   match (@adjuster.extent, @contractor.extent) {
     (:measured(first), :measured(second)) => first.unit != second.unit

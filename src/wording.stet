@@ -1,5 +1,6 @@
 // The sentences that explain a difference.
 import ./differences { Difference }
+import ./doubts { Citation, Doubt }
 import ./estimate { Line, Side }
 import ./money
 import ./rooms { Rooms }
@@ -27,6 +28,7 @@ pub fn reasons(difference: Difference) -> List<Text> {
   lines = difference.lines[..]
   match difference.cause {
     :omitted => ["The {lines[0].side.other().name} doesn't have this work here."]
+    :unresolved(doubt) => [doubt_text(doubt)]
     :measurement(side) => quantities(lines) + ["Valued at the {side.name}'s prices."]
     :unit_price(side) => [repricing(difference, side)]
     :bundle_scope(side) => [
@@ -46,6 +48,21 @@ pub fn reasons(difference: Difference) -> List<Text> {
       + ["These quantities can't be lined up, so this work is compared only as a whole."]
     :rounding => ["The quantities and prices agree, but the lines were rounded differently."]
   }
+}
+
+fn doubt_text(doubt: Doubt) -> Text {
+  match doubt {
+    :not_in_catalog =>
+      "This isn't in the catalog, so the other estimate may have it in other words."
+    :in_other_room(other) => "This may be the same work as {citation(other)}, under another room. "
+      + "If the rooms are the same, join them with --pair."
+    :near_unknown_work(other) =>
+      "This may be part of {citation(other)}, which isn't in the catalog."
+  }
+}
+
+fn citation(line: Citation) -> Text {
+  "the {line.side.name}'s row {line.row} ({line.room}: {line.description})"
 }
 
 // Lists the tasks whose quantities differ. Those that differ alike share a sentence.

@@ -42,3 +42,8 @@ test "units that don't convert are both shown" {
   expect said(["Den,Paint,100,SF,1,"], ["Den,Paint,3,HR,50,"])[1]
     == "Paint: the adjuster has 100 SF, and the contractor 3 HR."
 }
+
+test "a doubt names the line to look at" {
+  expect said(["Roof,Gutters,100,LF,9,"], ["Roof,Exterior repairs,,,,500"])[1]
+    == "This may be part of the contractor's row 2 (Roof: Exterior repairs), which isn't in the catalog."
+}

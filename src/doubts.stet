@@ -1,0 +1,82 @@
+// Calling work omitted accuses the other side of leaving it out. This finds the reasons to hold
+// back, for a line that meets nothing in the other estimate.
+import ./estimate { Line, Side, whole_house }
+import ./groups { Index }
+import ./rooms { Rooms }
+import ./tally
+
+// The line in the other estimate that may cover the work.
+pub data Citation { side: Side, row: Size, room: Text, description: Text }
+
+fn cite(line: Line) -> Citation {
+  Citation { side: line.side, row: line.row, room: line.room, description: line.description }
+}
+
+pub type Doubt = not_in_catalog | in_other_room(Citation) | near_unknown_work(Citation)
+
+// Work in one estimate that the other doesn't answer, or not in full.
+type Lead =
+  | unanswered(task: Text)
+  | surplus_in_bundle(task: Text)
+  | unknown_in(place: Text)
+  | unknown_anywhere
+  | unknown_in_unpaired_room
+
+pub type Leads { citations: Map<(Side, Lead), Citation> = Map() }
+
+pub fn Leads.new(lines: [Line], groups: [List<Line>], index: Index, rooms: Rooms) -> Leads {
+  var leads = Leads {}
+  for line in lines {
+    for part in line.contents.parts {
+      if not index.counterparts(line, part.task, rooms).is_empty() { continue }
+      leads.add(line, :unanswered(part.task))
+      if line.contents.form is not :unknown { continue }
+      leads.add(line, :unknown_in(rooms.place_of(line)))
+      leads.add(line, :unknown_anywhere)
+      if rooms.is_unpaired(line) { leads.add(line, :unknown_in_unpaired_room) }
+    }
+  }
+
+  for group in groups { leads.add_surpluses(group) }
+  leads
+}
+
+fn Leads.add(edit self, line: Line, lead: Lead) { @citations[(line.side, lead)] = cite(line) }
+
+// A roof that's bundled on one side may be written a slope at a time on the other, and only one of
+// the slopes is then paired with it.
+fn Leads.add_surpluses(edit self, group: [Line]) {
+  tallies = tally.by_task(group)
+  for line in group {
+    if line.contents.form is not :bundle { continue }
+    for part in line.contents.parts {
+      if tallies[part.task].may_have_more(line.side) { @add(line, :surplus_in_bundle(part.task)) }
+    }
+  }
+}
+
+pub fn Leads.doubt_about(self, line: Line, rooms: Rooms) -> Doubt? {
+  other = line.side.other()
+  is_unpaired = rooms.is_unpaired(line)
+  for part in line.contents.parts {
+    if @citations.get((other, :unanswered(part.task))) is some(found) {
+      return :in_other_room(found)
+    }
+
+    if is_unpaired and @citations.get((other, :surplus_in_bundle(part.task))) is some(found) {
+      return :in_other_room(found)
+    }
+  }
+
+  if line.contents.form is :unknown { return :not_in_catalog }
+
+  place = rooms.place_of(line)
+  var nearby: List<Lead> = [:unknown_in(place), :unknown_in(whole_house)]
+  if place == whole_house { nearby.push(:unknown_anywhere) }
+  if is_unpaired { nearby.push(:unknown_in_unpaired_room) }
+  for lead in nearby {
+    if @citations.get((other, lead)) is some(found) { return :near_unknown_work(found) }
+  }
+
+  none
+}
