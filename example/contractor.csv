@@ -8,6 +8,8 @@ Primary bedroom,Hang and finish drywall,180,SF,3.20,
 Primary bedroom,"Paint, two coats",180,SF,1.05,
 Primary bedroom,Carpet,180,SF,3.50,
 Primary bedroom,Carpet pad,180,SF,0.75,
+Family room,Seal and prime,420,SF,0.60,
+Family room,"Paint, two coats",420,SF,1.05,
 Kitchen,Cabinets and counters,,LS,,"5,200.00"
 Job site,Dumpster load,2,EA,550.00,
 ,O&P,25,%,,

@@ -1,8 +1,8 @@
 NEGOTIATION SHEET
 
-Adjuster's estimate    $20,389.20
-Contractor's estimate  $26,042.50
-Gap                    +$5,653.30
+Adjuster's estimate    $21,120.00
+Contractor's estimate  $26,908.75
+Gap                    +$5,788.75
 
 A plus means that the contractor is higher, and a minus that the adjuster is.
 
@@ -10,11 +10,11 @@ WHERE THE GAP COMES FROM
 
 Omitted work    -$369.00
 Measurement   +$1,370.00
-Unit price    +$1,495.00
-Markup        +$1,810.30
+Unit price    +$1,579.00
+Markup        +$1,861.75
 Bundle scope     -$45.00
 Lump sum      +$1,392.00
-Total         +$5,653.30
+Total         +$5,788.75
 
 DIFFERENCES, LARGEST FIRST
 
@@ -28,15 +28,15 @@ DIFFERENCES, LARGEST FIRST
 
 2. +$1,392.00  Lump sum  Kitchen: Cabinets and counters
     A lump sum has no unit prices, so this work is compared only as a whole.
-      Adjuster row 6     Cabinets               14 LF at $210.00  $2,940.00
-      Adjuster row 7     Countertop             14 LF at $62.00     $868.00
-      Contractor row 11  Cabinets and counters  lump sum          $5,200.00
+      Adjuster row 7     Cabinets               14 LF at $210.00  $2,940.00
+      Adjuster row 8     Countertop             14 LF at $62.00     $868.00
+      Contractor row 13  Cabinets and counters  lump sum          $5,200.00
 
-3. +$1,041.70  Markup  Overhead and profit
+3. +$1,076.35  Markup  Overhead and profit
     The rates differ. This is what that comes to on the contractor's work.
-      Adjuster row 9     Overhead  10%  $1,699.10
-      Adjuster row 10    Profit    10%  $1,699.10
-      Contractor row 13  O&P       25%  $5,208.50
+      Adjuster row 10    Overhead  10%  $1,760.00
+      Adjuster row 11    Profit    10%  $1,760.00
+      Contractor row 15  O&P       25%  $5,381.75
 
 4. -$1,020.00  Omitted work  Roof: Gutters
     The contractor doesn't have this work here.
@@ -48,7 +48,7 @@ DIFFERENCES, LARGEST FIRST
     Valued at the adjuster's prices.
     The lines are under item 1.
 
-6. +$768.60  Markup  Overhead and profit
+6. +$785.40  Markup  Overhead and profit
     This is the adjuster's rate on the other differences, so it goes away as they're
     settled.
     The lines are under item 3.
@@ -60,10 +60,17 @@ DIFFERENCES, LARGEST FIRST
 8. +$550.00  Measurement  General: Dumpster
     Dumpster: the adjuster has 1 EA, and the contractor 2 EA.
     Valued at the adjuster's prices.
-      Adjuster row 8     Dumpster       1 EA at $550.00    $550.00
-      Contractor row 12  Dumpster load  2 EA at $550.00  $1,100.00
+      Adjuster row 9     Dumpster       1 EA at $550.00    $550.00
+      Contractor row 14  Dumpster load  2 EA at $550.00  $1,100.00
 
-9. -$45.00  Bundle scope  Master bedroom: Replace ceiling
+9. +$84.00  Unit price  Den: Prime and paint
+    At the contractor's quantities, the adjuster's prices come to $609.00, against the
+    contractor's $693.00.
+      Adjuster row 6     Prime and paint   420 SF at $1.45  $609.00
+      Contractor row 11  Seal and prime    420 SF at $0.60  $252.00
+      Contractor row 12  Paint, two coats  420 SF at $1.05  $441.00
+
+10. -$45.00  Bundle scope  Master bedroom: Replace ceiling
     At the contractor's quantities, the adjuster's prices come to $1,008.00, against the
     contractor's $963.00.
     That mixes scope and price, since the tasks in a bundle have no prices of their own.
@@ -85,5 +92,6 @@ ROOMS
 Adjuster        Contractor
 Roof            Roof
 Master bedroom  Primary bedroom
+Den             Family room      guessed from the work
 Kitchen         Kitchen
 General         Job site

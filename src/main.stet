@@ -16,6 +16,7 @@ data Options {
   contractor: cli.File,   // the contractor's estimate, as CSV
   catalog: cli.File,      // the tasks and bundles, as JSON
   pairs: List<PairText>,  // treat two room names as one room
+  no_guess: Bool,         // don't guess which rooms are the same
 }
 
 Options is cli.Cli {
@@ -60,12 +61,14 @@ fn run(options: Options) {
   known = read_catalog(options.catalog)
   lines = read_estimate(options.adjuster, :adjuster, known)
     + read_estimate(options.contractor, :contractor, known)
-  paired = rooms.pair(lines, known, options.pairs.map(text => to_pair(text))) catch e {
+  var paired = rooms.pair(lines, known, options.pairs.map(text => to_pair(text))) catch e {
     fail Failure {
       exit_code: cannot_start,
       message: "--pair: neither estimate has a room \"{e.name}\"",
     }
   }
+
+  if not options.no_guess { paired.guess(lines) }
 
   found = differences.find(lines, paired) catch e {
     message = "the {e.line.side.name}'s row {e.line.row}: the difference is too large to work out"

@@ -40,6 +40,15 @@ test "--pair joins two rooms" with scenarios {
   })
 }
 
+test "a guess is marked, and --no-guess turns it off" with scenarios {
+  with_example(() => {
+    write_file("a.csv", csv_of(["Den,Prime and paint,10,SF,1,"]))
+    write_file("c.csv", csv_of(["Study,Prime and paint,10,SF,2,"]))
+    expect run_command(compare).stdout.ends_with("Den       Study       guessed from the work\n")
+    expect run_command("{compare} --no-guess").stdout.contains("1. +$20.00  To clarify  Study:")
+  })
+}
+
 test "an estimate's text can't control the terminal" with scenarios {
   with_example(() => {
     write_file("a.csv", csv_of(["D\u{1b}en,Ta\u{1b}rp,10,SF,1,"]))

@@ -1,9 +1,10 @@
 // Decides which rooms of the two estimates are the same room.
 import ./catalog { Catalog }
 import ./estimate { Line, Side, whole_house }
+import ./names
 
 // Why a room's names were put together.
-pub type Basis = same_name | told
+pub type Basis = same_name | told | similar_name | similar_work
 
 // The lists hold each estimate's names for the room, as they were first written.
 pub data Room {
@@ -44,9 +45,9 @@ pub fn pair(lines: [Line], known: Catalog, told: [Pair]) -> Rooms {
     }
   }
 
-  for names in told {
-    first = rooms.place_named(names.first, known)
-    second = rooms.place_named(names.second, known)
+  for both in told {
+    first = rooms.place_named(both.first, known)
+    second = rooms.place_named(both.second, known)
     rooms.merge(first, second, :told)
   }
 
@@ -85,4 +86,62 @@ fn Rooms.merge(edit self, first: Str, second: Str, basis: Basis) {
   }
 
   @moved[gone] = kept
+}
+
+// A room that only one estimate has, and the words of its name.
+type Leftover { place: Text, side: Side, words: Set<Text>, tasks: Set<Text> = Set() }
+
+// Pairs the rooms that are left over, where there's just one way to do it.
+pub fn Rooms.guess(edit self, lines: [Line]) {
+  // "Roof front" and "Roof back" may both be the other side's "Roof".
+  by_name = @leftovers(lines)
+  for room in by_name {
+    if only_match(room, by_name, is_named_after) is some(at) {
+      @merge(@place_of_key(by_name[at].place), @place_of_key(room.place), :similar_name)
+    }
+  }
+
+  by_work = @leftovers(lines)
+  matches = by_work.map(room => only_match(room, by_work, has_similar_work))
+  for at, room in by_work {
+    if matches[at] is some(other) and at < other and matches[other] == at {
+      @merge(room.place, by_work[other].place, :similar_work)
+    }
+  }
+}
+
+fn Rooms.leftovers(self, lines: [Line]) -> List<Leftover> {
+  var found = Map<Text, Leftover>()
+  for line in lines {
+    place = @place_of(line)
+    if place == whole_house or not @is_unpaired(line) { continue }
+    words = Set.of(names.key(line.room).words().map(word => Text(word)))
+    edit room = found.get_or_insert(place, Leftover { place, side: line.side, words })
+    for part in line.contents.parts { room.tasks.add(part.task) }
+  }
+
+  found.values()
+}
+
+// The position of the other side's room that fits, if exactly one does.
+fn only_match(room: Leftover, all: [Leftover], fits: fn(Leftover, Leftover) -> Bool) -> Size? {
+  var found: Size? = none
+  for at, other in all {
+    if other.side == room.side or not fits(room, other) { continue }
+    if found is not none { return none }
+    found = at
+  }
+
+  found
+}
+
+fn is_named_after(room: Leftover, other: Leftover) -> Bool {
+  room.words.has_all(other.words) and room.tasks.has_any(other.tasks)
+}
+
+// One shared task says little, since nearly every room is painted.
+fn has_similar_work(room: Leftover, other: Leftover) -> Bool {
+  shared = room.tasks.count(task => other.tasks.has(task))
+  in_either = room.tasks.size + other.tasks.size - shared
+  shared >= 2 and 2 * shared >= in_either
 }

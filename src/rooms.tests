@@ -6,7 +6,8 @@ fn painted(side: Side, room_names: [Str]) -> List<Line> {
 }
 
 fn summary(lines: [Line], told: [Pair] = []) -> Text {
-  rooms = pair(lines, example_catalog(), told)
+  var rooms = pair(lines, example_catalog(), told)
+  rooms.guess(lines)
   rooms.by_place
     .map((_, room) => "{room.adjuster_names.join("+")}={room.contractor_names.join("+")}")
     .join(", ")
@@ -37,4 +38,32 @@ test "a pair has to name rooms that the estimates have" {
   expect summary(painted(:adjuster, ["Hall"]), [
     Pair { first: "Hall", second: "Hal" },
   ]) fails NoSuchRoom { name: "Hal" }
+}
+
+test "rooms that are named after one of the other side's are guessed to be it" {
+  expect summary(painted(:adjuster, ["Roof"]) + painted(:contractor, ["Roof - front", "Back roof"]))
+    == "Roof=Roof - front+Back roof"
+  expect summary(painted(:adjuster, ["Guest bath"]) + painted(:contractor, ["Bath (guest)"]))
+    == "Guest bath=Bath (guest)"
+}
+
+test "a name isn't enough if the room is taken, or has other work" {
+  expect summary(painted(:adjuster, ["Bedroom"]) + painted(:contractor, ["Bedroom", "Bedroom 2"]))
+    == "Bedroom=Bedroom, =Bedroom 2"
+  expect summary(painted(:adjuster, ["Hall"]) + lines_of(:contractor, ["Hall bath,Cabinets,,,,1"]))
+    == "Hall=, =Hall bath"
+}
+
+test "rooms with much the same work are guessed to be one, unless another fits too" {
+  den = lines_of(:adjuster, ["Den,Prime and paint,,,,1", "Den,Carpet,,,,1"])
+  study = lines_of(:contractor, ["Study,Primer,,,,1", "Study,Paint,,,,1"])
+  expect summary(den + study) == "Den=Study"
+  expect summary(den + study + lines_of(:contractor, ["Loft,Prime and paint,,,,1"]))
+    == "Den=, =Study, =Loft"
+}
+
+test "the whole house is never guessed to be a room" {
+  general = lines_of(:adjuster, ["General,Prime and paint,,,,1"])
+  expect summary(general + lines_of(:contractor, ["General store,Prime and paint,,,,1"]))
+    == "General=, =General store"
 }

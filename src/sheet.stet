@@ -160,5 +160,7 @@ fn room_note(room: Room) -> Text {
   match room.basis {
     :same_name => ""
     :told => "paired by --pair"
+    :similar_name => "guessed from the names"
+    :similar_work => "guessed from the work"
   }
 }
