@@ -1,6 +1,6 @@
 // Accounts for the gap between the estimates, as a ranked list of differences.
 import ./doubts { Doubt, Leads }
-import ./estimate { Line, Side }
+import ./estimate { Line, Side, exact_gap, exact_total }
 import ./fraction { Fraction }
 import ./groups { Index }
 import ./markup { Subtotals }
@@ -32,21 +32,44 @@ pub data TooLarge { line: Line }
 
 // How much higher the contractor's lines are than the adjuster's.
 pub fn gap(lines: [Line]) -> Cents {
+  claim result == exact_gap(lines)
+
   lines.sum(line => if line.side is :contractor { i128(line.amount) } else { -i128(line.amount) })
 }
 
+spec fn sum_of(found: [Difference]) -> Int { found.sum(difference => difference.amount) }
+
 // A group that agrees gets a difference of nothing, so that every line is in the result.
 pub fn find(lines: [Line], rooms: Rooms) -> List<Difference> {
+  // The differences add up to the gap, and the largest comes first.
+  claim if succeeds {
+    sum_of(result) == exact_total(lines, :contractor) - exact_total(lines, :adjuster)
+  }
+
+  claim if succeeds {
+    every at in 1..result.size { result[at - 1].amount.abs() >= result[at].amount.abs() }
+  }
+
   index = Index(lines, rooms)
   alignment = groups.align(lines, index, rooms)
   leads = Leads(lines, alignment.groups, index, rooms)
   subtotals = Subtotals(lines)
   var found = List<Difference>()
-  for group in alignment.groups { found += of_group(group, subtotals) }
-  for line in alignment.alone {
+  for at, group in alignment.groups {
+    invariant sum_of(found) == alignment.groups[..at].sum(done => exact_gap(done))
+
+    found += of_group(group, subtotals)
+  }
+
+  spec of_groups = sum_of(found)
+  for at, line in alignment.alone {
+    invariant sum_of(found) == of_groups + exact_gap(alignment.alone[..at])
+
     found.push(of_lone_line(line, leads.doubt_about(line, rooms)))
   }
 
+  prove sum_of(found) == exact_gap(lines)
+  proof estimate.gap_is_difference_of_totals(lines)
   found.sort_by(difference => -difference.amount.abs())
   found
 }
@@ -56,12 +79,16 @@ fn as_a_whole(lines: [Line], cause: Cause) -> Difference {
 }
 
 fn of_lone_line(line: Line, doubt: Doubt?) -> Difference {
+  claim result.amount == exact_gap([line])
+
   if line.is_markup() { return as_a_whole([line], :markup) }
 
   as_a_whole([line], if doubt is some(reason) { :unresolved(reason) } else { :omitted })
 }
 
 fn of_group(lines: [Line], subtotals: Subtotals) -> List<Difference> {
+  claim if succeeds { sum_of(result) == exact_gap(lines) }
+
   is_markup = lines.any(line => line.is_markup())
   if lines.any(line => line.pricing is :lump_sum) {
     return [as_a_whole(lines, if is_markup { :markup } else { :lump_sum })]

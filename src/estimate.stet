@@ -48,6 +48,26 @@ pub fn subtotal(lines: [Line]) -> Cents {
 
 pub fn total(lines: [Line]) -> Cents { lines.sum(line => i128(line.amount)) }
 
+// The contractor's lines less the adjuster's, for claims.
+pub spec fn exact_gap(lines: [Line]) -> Int {
+  lines.sum(line => if line.side == :contractor { line.amount } else { -line.amount })
+}
+
+pub spec fn exact_total(lines: [Line], side: Side) -> Int {
+  lines.sum(line => if line.side == side { line.amount } else { 0 })
+}
+
+pub proof fn gap_is_difference_of_totals(lines: [Line]) {
+  claim exact_gap(lines) == exact_total(lines, :contractor) - exact_total(lines, :adjuster)
+}
+
+// The total that the sheet prints for one estimate.
+pub fn total_of(lines: [Line], side: Side) -> Cents {
+  claim result == exact_total(lines, side)
+
+  total(lines.filter(line => line.side == side))
+}
+
 pub data InvalidEstimate { row: Size, message: Text }
 
 // A row's cells, each of which has been read but not yet compared with the others.

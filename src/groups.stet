@@ -2,7 +2,7 @@
 // and are in the same room or either is for the whole house. A group is all the lines that are
 // linked by meeting.
 import graph { UnionFind }
-import ./estimate { Line, Side, whole_house }
+import ./estimate { Line, Side, exact_gap, whole_house }
 import ./rooms { Rooms }
 
 // A task of one estimate in one place, or in any place if that's none.
@@ -39,6 +39,8 @@ pub fn Index.counterparts(self, line: Line, task: Str, rooms: Rooms) -> List<Siz
 pub data Alignment { groups: List<List<Line>>, alone: List<Line> }
 
 pub fn align(lines: [Line], index: Index, rooms: Rooms) -> Alignment {
+  claim result.groups.sum(group => exact_gap(group)) + exact_gap(result.alone) == exact_gap(lines)
+
   labels = group_labels(lines, index, rooms)
   var groups = Map<Size, List<Line>>(), alone = List<Line>()
   for at, line in lines {

@@ -52,8 +52,8 @@ fn section(title: Str, body: Str) -> Text {
 }
 
 fn totals(lines: [Line]) -> Text {
-  adjuster = estimate.total(lines.filter(line => line.side is :adjuster))
-  contractor = estimate.total(lines.filter(line => line.side is :contractor))
+  adjuster = estimate.total_of(lines, :adjuster)
+  contractor = estimate.total_of(lines, :contractor)
   rows: List<List<Text>> = [
     ["Adjuster's estimate", dollars(adjuster)],
     ["Contractor's estimate", dollars(contractor)],

@@ -92,7 +92,7 @@ fn extent_text(extent: Extent) -> Text? {
 
 fn repricing(difference: Difference, priced_by: Side) -> Text {
   measured_by = priced_by.other()
-  written = estimate.total(difference.lines.filter(line => line.side == measured_by))
+  written = estimate.total_of(difference.lines, measured_by)
   repriced = if priced_by is :adjuster {
     written - difference.amount
   } else {
