@@ -39,6 +39,19 @@ pub fn gap(lines: [Line]) -> Cents {
 
 spec fn sum_of(found: [Difference]) -> Int { found.sum(difference => difference.amount) }
 
+spec fn is_fair(difference: Difference, lines: [Line], rooms: Rooms) -> Bool {
+  if difference.cause is :omitted {
+    every line in difference.lines { groups.meets_nothing(line, lines, rooms) }
+  }
+}
+
+spec fn keeps_lump_sums_whole(difference: Difference) -> Bool {
+  if difference.lines.any(line => line.pricing is :lump_sum) {
+    difference.amount == exact_gap(difference.lines)
+      and difference.cause is :lump_sum | :markup | :omitted | :unresolved(_)
+  }
+}
+
 // A group that agrees gets a difference of nothing, so that every line is in the result.
 pub fn find(lines: [Line], rooms: Rooms) -> List<Difference> {
   // The differences add up to the gap, and the largest comes first.
@@ -48,6 +61,16 @@ pub fn find(lines: [Line], rooms: Rooms) -> List<Difference> {
 
   claim if succeeds {
     every at in 1..result.size { result[at - 1].amount.abs() >= result[at].amount.abs() }
+  }
+
+  // Work is never called omitted if the other side has any of it there, bundled or not.
+  claim if succeeds {
+    every difference in result { is_fair(difference, lines, rooms) }
+  }
+
+  // A lump sum is only ever compared as a whole.
+  claim if succeeds {
+    every difference in result { keeps_lump_sums_whole(difference) }
   }
 
   index = Index(lines, rooms)
@@ -80,6 +103,7 @@ fn as_a_whole(lines: [Line], cause: Cause) -> Difference {
 
 fn of_lone_line(line: Line, doubt: Doubt?) -> Difference {
   claim result.amount == exact_gap([line])
+  claim identical(result.lines, [line]) and keeps_lump_sums_whole(result)
 
   if line.is_markup() { return as_a_whole([line], :markup) }
 
@@ -88,6 +112,11 @@ fn of_lone_line(line: Line, doubt: Doubt?) -> Difference {
 
 fn of_group(lines: [Line], subtotals: Subtotals) -> List<Difference> {
   claim if succeeds { sum_of(result) == exact_gap(lines) }
+  claim if succeeds {
+    every difference in result {
+      difference.cause is not :omitted and keeps_lump_sums_whole(difference)
+    }
+  }
 
   is_markup = lines.any(line => line.is_markup())
   if lines.any(line => line.pricing is :lump_sum) {
