@@ -1,0 +1,211 @@
+// Tests the rules in NOTES.md on generated estimates, against a model that has its own copy of the
+// bundles and reads the printed sheet.
+import decimal
+import ./differences
+import ./samples { example_catalog, lines_of }
+
+type Place = den | hall | general
+
+// Each letter is a task. The price is in cents for a square foot, and a bundle's is the sum of its
+// tasks' prices.
+table Work | item: Str         | tasks: Str | cents: Int {
+  removal  | "Drywall removal" | "r"        | 110
+  drywall  | "Drywall"         | "d"        | 320
+  primer   | "Primer"          | "s"        | 60
+  paint    | "Paint"           | "p"        | 105
+  finish   | "Prime and paint" | "sp"       | 165
+  ceiling  | "Replace ceiling" | "rdsp"     | 595
+  unknown  | "Tarp"            | "t"        | 30
+}
+
+table Unit    | symbol: Str | feet: Int {
+  square_feet | "SF"        | 1
+  yards       | "SY"        | 9
+  squares     | "SQ"        | 100
+}
+
+type Style = measured(Unit) | hourly | lump_sum
+type Hundredths = Int where -500 <= it <= 50_000
+type Price = Int where 0 <= it <= 900
+
+data Entry {
+  side: Side,
+  place: Place,
+  work: Work,
+  style: Style,
+  quantity: Hundredths,
+  price: Price,
+}
+
+type Entries = List<Entry> where it.size <= 10
+
+fn hundredths(count: Int) -> Text { decimal.text(count, 2) }
+
+fn Entry.csv(self) -> Text {
+  numbers = match @style {
+    :measured(unit) => "{hundredths(@quantity)},{unit.symbol},{hundredths(@price)},"
+    :hourly => "{hundredths(@quantity)},HR,{hundredths(@price)},"
+    :lump_sum => ",,,{hundredths(@quantity)}"
+  }
+
+  "{@place.name},{@work.item},{numbers}"
+}
+
+fn Entry.cents(self) -> Int {
+  if @style is :lump_sum { return @quantity }
+  @quantity.sign() * (((@quantity * @price).abs() + 50) / 100)
+}
+
+fn read_rows(side: Side, rows: [Text]) -> List<Line> { lines_of(side, rows.map(row => row[..])) }
+
+fn sheet_for(entries: [Entry], adjuster_percent: Int, contractor_percent: Int) -> Text {
+  var lines = List<Line>()
+  for (side, percent) in [
+    (Side.adjuster, adjuster_percent),
+    (Side.contractor, contractor_percent),
+  ] {
+    var rows = entries.filter(entry => entry.side == side).map(entry => entry.csv())
+    rows.push(",O&P,{percent},%,,")
+    lines += read_rows(side, rows)
+  }
+
+  paired = rooms.pair(lines, example_catalog(), [])
+  render(lines, paired, differences.find(lines, paired))
+}
+
+fn model_total(entries: [Entry], side: Side, percent: Int) -> Int {
+  work = entries.filter(entry => entry.side == side).sum(entry => entry.cents())
+  work + work.sign() * ((work.abs() * percent + 50) / 100)
+}
+
+fn compared(lines: [Line]) -> List<Difference> {
+  differences.find(lines, rooms.pair(lines, example_catalog(), []))
+}
+
+// The name of the entry at this position, as the sheet cites it.
+fn citation(entries: [Entry], at: Size) -> Text {
+  "{entries[at].side.title} row {entries[..at].count(entry => entry.side == entries[at].side) + 2} "
+}
+
+fn faces(a: Entry, b: Entry) -> Bool {
+  a.side != b.side and (a.place == b.place or a.place == :general or b.place == :general)
+}
+
+fn is_answered(entry: Entry, task: u8, entries: [Entry]) -> Bool {
+  entries.any(other => faces(entry, other) and other.work.tasks.has(task))
+}
+
+fn printed_cents(word: Str) -> Int {
+  word.replace("$", "").replace(",", "").replace(".", "").to_int() else panic("not an amount")
+}
+
+type Percent = Int where 0 <= it <= 30
+
+test "the printed differences add up to the gap, largest first" (
+  entries: Entries,
+  first: Percent,
+  second: Percent,
+) {
+  gap = model_total(entries, :contractor, second) - model_total(entries, :adjuster, first)
+  printed = sheet_for(entries, first, second).lines().map(row => Text(row))
+  amounts = printed
+    .filter(row => row.get(0) is some(byte) and byte.is_digit())
+    .map(row => printed_cents(row.words().list()[1]))
+  expect amounts.sum() == gap
+  expect amounts.map(amount => -amount.abs()).is_sorted()
+
+  summary_start = printed.find("WHERE THE GAP COMES FROM") else panic("there's a summary")
+  summary_end = printed.find_where(row => row.starts_with("Total")) else panic("there's a total")
+  last_words = printed.map(row => Text(row.words().last() else ""))
+  expect last_words[summary_start + 2..summary_end].sum(word => printed_cents(word)) == gap
+  expect printed_cents(last_words[summary_end]) == gap and printed_cents(last_words[4]) == gap
+}
+
+// The paragraphs of the sheet that cite an entry.
+fn paragraphs_citing(sheet: Str, cited: Str) -> List<Str> {
+  sheet.split_text("\n\n").filter(paragraph => paragraph.contains(cited))
+}
+
+test "every line is printed once, with all the lines that it meets" (entries: Entries) {
+  sheet = sheet_for(entries, 0, 0)
+  for at, entry in entries {
+    expect sheet.count(citation(entries, at)) == 1
+    paragraph = paragraphs_citing(sheet, citation(entries, at))[0]
+    for other_at, other in entries {
+      if faces(entry, other) and entry.work.tasks.bytes.any(task => other.work.tasks.has(task)) {
+        expect paragraph.contains(citation(entries, other_at))
+      }
+    }
+  }
+}
+
+test "work is called omitted only if the other side can't have it" (entries: Entries) {
+  sheet = sheet_for(entries, 0, 0)
+  for at, entry in entries {
+    is_called_omitted = paragraphs_citing(sheet, citation(entries, at))[0].contains("Omitted work")
+    others = entries.filter(other => other.side != entry.side)
+    sharing = others.filter(other => entry.work.tasks.bytes.any(task => other.work.tasks.has(task)))
+    if is_called_omitted {
+      expect entry.work != :unknown and not sharing.any(other => faces(entry, other))
+      for task in entry.work.tasks.bytes {
+        expect sharing.all(
+          other => not other.work.tasks.has(task) or is_answered(other, task, entries)
+        )
+      }
+    }
+
+    if sharing.is_empty() and entry.cents() != 0 and entries.all(other => other.work != :unknown) {
+      expect is_called_omitted
+    }
+  }
+}
+
+test "a lump sum is printed without a unit price, and its group isn't split" (entries: Entries) {
+  sheet = sheet_for(entries, 0, 0)
+  for at, entry in entries {
+    if entry.style is not :lump_sum { continue }
+    paragraph = paragraphs_citing(sheet, citation(entries, at))[0]
+    row = paragraph.lines().first_where(row => row.contains(citation(entries, at)))
+      else panic("it's cited")
+    expect row.contains("lump sum") and not row.contains(" at ")
+    expect ["Measurement", "Unit price", "Bundle scope"].all(label => not paragraph.contains(label))
+    rank = paragraph.cut('.').0
+    expect not sheet.contains("under item {rank}.")
+  }
+}
+
+// How one side writes a job. 900 square feet is a whole number of every unit.
+data Writing { unit: Unit, is_itemized: Bool }
+type Lots = Int where 1 <= it <= 5
+data Job { place: Place, work: Work, lots: Lots, adjuster: Writing, contractor: Writing }
+type Jobs = List<Job> where it.size <= 6
+
+fn written(jobs: [Job], side: Side, size_factor: Int = 1, price_factor: Int = 1) -> List<Line> {
+  var rows = List<Text>()
+  for job in jobs {
+    Writing { unit, is_itemized } = if side is :adjuster { job.adjuster } else { job.contractor }
+    for work in Work.all {
+      is_own_task = work.tasks.size == 1 and job.work.tasks.contains(work.tasks)
+      if (if is_itemized { is_own_task } else { work == job.work }) {
+        quantity = job.lots * size_factor * 900 / unit.feet
+        price = hundredths(work.cents * price_factor * unit.feet)
+        rows.push("{job.place.name},{work.item},{quantity},{unit.symbol},{price},")
+      }
+    }
+  }
+
+  read_rows(side, rows)
+}
+
+test "the same work shows no difference, however it's bundled and whatever its units" (jobs: Jobs) {
+  expect compared(written(jobs, :adjuster) + written(jobs, :contractor))
+    .all(difference => difference.amount == 0)
+}
+
+test "larger quantities are only measurement, and higher prices are only price" (jobs: Jobs) {
+  adjuster = written(jobs, :adjuster)
+  expect compared(adjuster + written(jobs, :contractor, size_factor: 2))
+    .all(difference => difference.cause is :measurement(_))
+  expect compared(adjuster + written(jobs, :contractor, price_factor: 2))
+    .all(difference => difference.cause is :unit_price(_))
+}
