@@ -1,0 +1,47 @@
+#!/bin/sh
+# Runs the built program, $PROGRAM, on far more than a house: 2,000 rooms, a third of them named
+# differently on each side, and one bundle of 2,000 tasks. Then it adds up what was printed.
+set -eu
+
+awk 'BEGIN {
+  tasks = "{\"name\": \"Task 0\", \"unit\": \"SF\"}"
+  all = "{\"item\": \"Task 0\", \"quantity\": 1}"
+  bundles = ""
+  print "room,item,quantity,unit,unit_price" > "a.csv"
+  print "room,item,quantity,unit,unit_price" > "c.csv"
+  print "Annex,Everything,100,SF,2000" > "a.csv"
+  adjuster = 20000000
+  for (n = 1; n < 2000; n++) {
+    tasks = tasks ", {\"name\": \"Task " n "\", \"unit\": \"SF\"}"
+    all = all ", {\"item\": \"Task " n "\", \"quantity\": 1}"
+  }
+
+  for (n = 0; n < 400; n++) {
+    parts = "{\"item\": \"Task " 5 * n "\", \"quantity\": 1}"
+    for (k = 1; k < 5; k++) parts = parts ", {\"item\": \"Task " 5 * n + k "\", \"quantity\": 1}"
+    bundles = bundles "{\"name\": \"Bundle " n "\", \"unit\": \"SF\", \"includes\": [" parts "]}, "
+  }
+
+  bundles = bundles "{\"name\": \"Everything\", \"unit\": \"SF\", \"includes\": [" all "]}"
+  print "{\"tasks\": [" tasks "], \"bundles\": [" bundles "]}" > "catalog.json"
+
+  for (room = 0; room < 2000; room++) {
+    print "Annex,Task " room "," 100 + room ",SF,1.01" > "c.csv"
+    contractor += (100 + room) * 101
+    for (n = 0; n < 4; n++) {
+      bundle = (room * 7 + n * 101) % 400
+      print "Room " room ",Bundle " bundle "," 100 + n ",SF,5.25" > "a.csv"
+      adjuster += (100 + n) * 525
+      for (k = 0; k < 5; k++) {
+        print (room % 3 ? "Room " room : "Area " room) ",Task " 5 * bundle + k "," 11 + k ",SY,9.99" > "c.csv"
+        contractor += (11 + k) * 999
+      }
+    }
+  }
+
+  printf "%.0f\n", contractor - adjuster > "gap"
+}'
+
+"$PROGRAM" a.csv c.csv --catalog catalog.json > sheet.txt
+awk '/^[0-9]+\. / { gsub(/[$,.]/, "", $2); sum += $2 } END { printf "%.0f\n", sum }' sheet.txt | diff gap -
+test "$(grep -cE '^ +(Adjuster|Contractor) row ' sheet.txt)" = 50001
