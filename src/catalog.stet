@@ -183,10 +183,14 @@ fn Item.count_of(self, measure: Measure) -> Fraction? {
   measure.count_in(@unit) else @other_units.get(measure.unit)?.times(measure.quantity)
 }
 
+// The key of the room that stands for the whole house.
+pub const whole_house = "general"
+
 // A key that's the same for all the names of one room.
 pub fn Catalog.room_key(self, written: Str) -> Text {
   key = names.key(written)
-  if @room_names.get(key) is some(name) { names.key(name) } else { key }
+  name = @room_names.get(key) else return key
+  if @room_names.get(whole_house) == name { whole_house } else { names.key(name) }
 }
 
 pub fn Catalog.has_work(self, description: Str) -> Bool { @work_names.has(names.key(description)) }

@@ -60,6 +60,11 @@ test "rooms and markups have aliases" {
   expect catalog.has_markup("tax") and not catalog.has_markup("Paint")
 }
 
+test "General is the whole house even where it's another name's alias" {
+  catalog = read(`{"rooms": [{"name": "Whole house", "aliases": ["General"]}]}`)
+  expect catalog.room_key(each("Whole house", "General")) == whole_house
+}
+
 test "a catalog that contradicts itself is refused" {
   expect refusal(
     `{"tasks": [{"name": "a", "unit": "SF"}, {"name": "b", "unit": "SF", "aliases": ["A"]}]}`

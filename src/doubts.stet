@@ -1,6 +1,7 @@
 // Calling work omitted accuses the other side of leaving it out. This finds the reasons to hold
 // back, for a line that meets nothing in the other estimate.
-import ./estimate { Line, Side, whole_house }
+import ./catalog { whole_house }
+import ./estimate { Line, Side }
 import ./groups { Index }
 import ./rooms { Rooms }
 import ./tally

@@ -1,7 +1,7 @@
 // Reads an estimate from CSV.
 import csv
 import unicode
-import ./catalog { Catalog, Contents }
+import ./catalog { Catalog, Contents, whole_house }
 import ./fraction { Fraction }
 import ./money { Cents, Number }
 import ./names
@@ -24,9 +24,6 @@ pub data Rate { measure: Measure, unit_price: Number }
 pub fn Rate.exact_dollars(self) -> Fraction {
   @measure.quantity.times(Fraction.of_decimal(@unit_price))
 }
-
-// The key of the room that stands for the whole house.
-pub const whole_house = "general"
 
 pub data Line {
   side: Side,

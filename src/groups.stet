@@ -2,7 +2,8 @@
 // and are in the same room or either is for the whole house. A group is all the lines that are
 // linked by meeting.
 import graph { UnionFind }
-import ./estimate { Line, Side, exact_gap, whole_house }
+import ./catalog { whole_house }
+import ./estimate { Line, Side, exact_gap }
 import ./rooms { Rooms }
 
 pub spec fn meets(line: Line, other: Line, rooms: Rooms) -> Bool {

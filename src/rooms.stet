@@ -1,6 +1,6 @@
 // Decides which rooms of the two estimates are the same room.
-import ./catalog { Catalog }
-import ./estimate { Line, Side, whole_house }
+import ./catalog { Catalog, whole_house }
+import ./estimate { Line, Side }
 import ./names
 
 // Why a room's names were put together.
