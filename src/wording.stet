@@ -35,7 +35,7 @@ pub fn reasons(difference: Difference) -> List<Text> {
       repricing(difference, side),
       "That mixes scope and price, since the tasks in a bundle have no prices of their own.",
     ]
-    :markup if lines.size == 1 => ["The {lines[0].side.other().name} doesn't add this."]
+    :markup if lines.size == 1 => ["The {lines[0].side.other().name} has no markup by this name."]
     :markup => [
       "These aren't all percentages of all the work, so they're compared only as a whole.",
     ]

@@ -47,3 +47,8 @@ test "a doubt names the line to look at" {
   expect said(["Roof,Gutters,100,LF,9,"], ["Roof,Exterior repairs,,,,500"])[1]
     == "This may be part of the contractor's row 2 (Roof: Exterior repairs), which isn't in the catalog."
 }
+
+test "markup that has no counterpart says only that the name is missing" {
+  expect said(["Den,Paint,100,SF,1,"], ["Den,Paint,100,SF,1,", ",Supervision,5,%,,"])
+    == ["Supervision", "The adjuster has no markup by this name."]
+}
