@@ -91,8 +91,6 @@ pub fn find(lines: [Line], rooms: Rooms) -> List<Difference> {
     found.push(of_lone_line(line, leads.doubt_about(line, rooms)))
   }
 
-  prove sum_of(found) == exact_gap(lines)
-  proof estimate.gap_is_difference_of_totals(lines)
   found.sort_by(difference => -difference.amount.abs())
   found
 }

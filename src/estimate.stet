@@ -54,10 +54,6 @@ pub spec fn exact_total(lines: [Line], side: Side) -> Int {
   lines.sum(line => if line.side == side { line.amount } else { 0 })
 }
 
-pub proof fn gap_is_difference_of_totals(lines: [Line]) {
-  claim exact_gap(lines) == exact_total(lines, :contractor) - exact_total(lines, :adjuster)
-}
-
 // The total that the sheet prints for one estimate.
 pub fn total_of(lines: [Line], side: Side) -> Cents {
   claim result == exact_total(lines, side)

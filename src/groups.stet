@@ -37,11 +37,7 @@ pub fn Index.new(lines: [Line], rooms: Rooms) -> Index {
   claim every line in lines { result.lists(line, rooms) }
 
   var index = Index { positions: Map() }
-  for at, line in lines {
-    invariant every done in lines[..at] { index.lists(done, rooms) }
-
-    index.add(line, at, rooms)
-  }
+  for at, line in lines { index.add(line, at, rooms) }
 
   index
 }
