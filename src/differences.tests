@@ -67,6 +67,7 @@ test "a higher rate of markup is told apart from markup on the other differences
 test "markup that isn't a share of all the work is compared as a whole" {
   expect found_with_markup([",Tax,7,%,,"], [",Tax,7,%,,100"]) == "markup +$30.00"
   expect found_with_markup([",O&P,20,%,,"], [",O&P,,,,500"]) == "markup +$300.00"
+  expect found_with_markup([",O&P,20,%,,"], [",O&P,5,HR,80,"]) == "markup +$200.00"
 }
 
 test "markup that one side lacks isn't omitted work" {

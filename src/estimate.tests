@@ -83,4 +83,5 @@ test "totals are checked, and aren't counted as work" {
     == "5: the total is $165.01, but its lines add up to $165.00"
   expect refusal_of(work + ["Hall,Subtotal,,,,150"])
     == "5: the total is $150.00, but its lines add up to $50.00"
+  expect refusal_of(work + [",Total,,,,"]) == "5: a total needs an amount"
 }

@@ -1,4 +1,5 @@
-import ./samples { example_catalog, lines_of }
+import ./catalog
+import ./samples { csv_of, example_catalog, lines_of }
 
 // Everything that's said about the largest difference.
 fn said(adjuster: [Str], contractor: [Str]) -> List<Text> {
@@ -51,4 +52,33 @@ test "a doubt names the line to look at" {
 test "markup that has no counterpart says only that the name is missing" {
   expect said(["Den,Paint,100,SF,1,"], ["Den,Paint,100,SF,1,", ",Supervision,5,%,,"])
     == ["Supervision", "The adjuster has no markup by this name."]
+}
+
+// A roof bundle that includes drip edge, but doesn't say how much.
+fn differences_with_drip_edge(contractor: [Str]) -> List<Difference> {
+  source = `
+    {"tasks": [{"name": "Shingles", "unit": "SQ"}, {"name": "Drip edge", "unit": "LF"}],
+     "bundles": [{"name": "Roof", "unit": "SQ",
+       "includes": [{"item": "Shingles", "quantity": 1}, {"item": "Drip edge"}]}]}
+    `
+  known = catalog.read(source)
+  lines = estimate.read(csv_of(["Roof,Roof,20,SQ,420,"]), :adjuster, known)
+    + estimate.read(csv_of(contractor), :contractor, known)
+  differences.find(lines, rooms.pair(lines, known, []))
+}
+
+test "a task with no quantity in its bundle counts toward price, and the sheet says so" {
+  found = differences_with_drip_edge(["Roof,Shingles,24,SQ,400,", "Roof,Drip edge,150,LF,4,"])
+  expect found.map(difference => "{difference.cause.name} {difference.amount}")
+    == ["measurement 168000", "unit_price 12000"]
+  expect scope_notes(found[0].lines) == [
+    "The catalog doesn't say how much of this is in the bundle, so it isn't measured: Drip edge.",
+  ]
+}
+
+test "that task is scope if it's charged on top of the bundle, and can't be split alone" {
+  edge = "Roof,Drip edge,150,LF,4,"
+  on_top = differences_with_drip_edge(["Roof,Roof,20,SQ,420,", edge])
+  expect on_top.size == 1 and on_top[0].cause is :bundle_scope(_) and on_top[0].amount == 60000
+  expect differences_with_drip_edge([edge])[0].cause is :inseparable
 }
