@@ -3,6 +3,7 @@
 ## Open questions
 - **Can a whole bundle be omitted?** "Work included in a bundle is never called omitted" is read as: work that the other estimate has inside a bundle is never called omitted. If one side prices a roof and the other has no roofing at all, that bundle is called omitted, at its written amount.
 - **Whose prices value a measurement?** SPEC.md doesn't say. The adjuster's are used where they can be, which moves dollars between "measurement" and "unit price" but never changes their sum.
+- **Does a bundle cover other rooms?** It's taken to cover its own room. The same task in another room is still called omitted if the bundle's own room has that task too. The exception is a room that only one side has, while the bundle has a quantity to spare, which is "To clarify".
 
 ## Rules that must always hold
 1. The listed differences add up to the gap between the estimates, to the cent.
@@ -11,3 +12,20 @@
 4. No line of either estimate is left off the sheet, or counted twice.
 5. The same work, in the same amount and at the same price, shows no difference, however it's bundled and whatever its units.
 6. The largest difference comes first.
+
+## Other rules
+- A measured line's amount is its quantity times its unit price, with half a cent rounded away from zero. A written amount stands if it's within a cent of that, and is refused otherwise. A written total has to be exact.
+- Numbers may have a `$`, commas between thousands, and a minus or parentheses. An amount has at most two decimal places, and other numbers six. They're never rounded as they're read. An amount that overflows 64 bits of cents is refused.
+- A deduction is a negative quantity, and a credit is a negative lump sum. A negative unit price on a measured line is refused, since it could mean either.
+- Every line of work needs a room. A blank one is refused, and isn't copied from the row above.
+- The columns `item` and `quantity` may be headed `description` and `qty`.
+- A percentage that names a room or has a unit price needs its own amount. A markup that isn't a percentage of all the work is compared as a whole.
+- Work that isn't in the catalog is compared with a line that has the same words.
+- Rooms pair by name or alias, then by `--pair`, and then by guess. Only rooms that one side has are guessed at, and never General.
+- A room is guessed by name if its name has all the words of exactly one room on the other side, and they share a task. Several rooms may join one this way.
+- Two rooms are guessed by work if they share at least two tasks, those are at least half of all their tasks, and neither has another such match.
+- Work that each side has in a room where the other doesn't is "To clarify" on both sides, and not omitted twice.
+- An unmatched line that isn't in the catalog turns the other side's omissions into "To clarify" in its room and in General. If it's in General, it does so everywhere, and if its room is unpaired, in the other side's unpaired rooms too.
+- A task whose quantity the catalog leaves out of a bundle isn't measured, so it counts toward price. If a side charges for it on top of that bundle, it's "Bundle scope".
+- A group with no difference in dollars is listed after the ranked items, with no number.
+- The catalog is refused if it uses a name twice, has an unknown field, or has a bundle that's empty, includes itself or includes something unknown.
