@@ -1,8 +1,9 @@
 // Tests the rules in NOTES.md on generated estimates, against a model that has its own copy of the
 // bundles and reads the printed sheet.
 import decimal
+import ./catalog
 import ./differences
-import ./samples { example_catalog, lines_of }
+import ./samples { csv_of, example_catalog, lines_of }
 
 type Place = den | hall | general
 
@@ -208,4 +209,51 @@ test "larger quantities are only measurement, and higher prices are only price" 
     .all(difference => difference.cause is :measurement(_))
   expect compared(adjuster + written(jobs, :contractor, price_factor: 2))
     .all(difference => difference.cause is :unit_price(_))
+}
+
+// Standard units, other spellings of them, and units that the program doesn't know.
+type Letters = ls | lot | sf | sy | sq | lf | ft | ea | gal | sheet
+
+table Mark | text: Str {
+  nothing  | ""
+  dot      | "."
+  slash    | "/"
+  dash     | "-"
+  space    | " "
+  spaced   | ". "
+  unbroken | "\u{a0}"
+}
+
+data Spelling { letters: Letters, between: Mark, after: Mark, is_upper: Bool }
+
+fn Spelling.punctuated(self) -> Text {
+  text = @letters.name.char_list().map(letter => "{letter}").join(@between.text) + @after.text
+  if @is_upper { text.upper_ascii() } else { text }
+}
+
+// The units are in each place that a catalog or an estimate has one. A refusal is an answer too.
+fn answer_with_units(units: [Text]) -> Text {
+  template = `
+    {"tasks": [{"name": "Paint", "unit": "<0>", "other_units": {"<1>": 4}}],
+     "bundles": [{"name": "Finish", "unit": "<2>", "includes": [{"item": "Paint", "quantity": 2}]}]}
+    `
+  source = template.replace("<0>", units[0]).replace("<1>", units[1]).replace("<2>", units[2])
+  known = catalog.read(source) catch _ { return "refused" }
+  var lines = List<Line>()
+  for (side, unit, price) in [(Side.adjuster, units[3], 2), (Side.contractor, units[4], 3)] {
+    rows = csv_of([
+      "Den,Paint,{price}0,{unit},{price},",
+      "Hall,Finish,{price}0,{unit},{price},",
+      "Shed,Tarp,{price}0,{unit},{price},",
+    ])
+    lines += estimate.read(rows, side, known)
+  }
+
+  paired = rooms.pair(lines, known, [])
+  render(lines, paired, differences.find(lines, paired))
+}
+
+test "punctuation between a unit's letters never changes the sheet" (spellings: [Spelling; 5]) {
+  expect answer_with_units(spellings.map(spelling => spelling.punctuated()))
+    == answer_with_units(spellings.map(spelling => Text(spelling.letters.name)))
 }
