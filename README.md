@@ -53,6 +53,7 @@ It's a CSV file with these columns, in any order. `amount` may be left out, and 
 - A line whose unit is `%`, or that the catalog lists as a markup, is a markup. A percentage is of all the work, unless the line gives its own amount.
 - A `Total` or `Subtotal` row is checked and not counted. With a room, it's that room's total.
 - SF, SY and SQ convert to each other, and so do CF and CY. Any other unit matches itself.
+- A unit that's written as single letters with punctuation or spaces between them, such as `L.S.`, `L/S` or `s. f.`, is those letters together. That goes for the catalog too.
 
 ## The catalog
 It's JSON, and has no prices. [example/catalog.json](example/catalog.json) is a fuller one.

@@ -24,12 +24,22 @@ table Standard | symbol: Str | base: Str | size: Int | spellings: Str {
 
 // The one spelling of a unit that's compared and printed.
 pub fn symbol(written: Str) -> Text {
-  key = names.key(written)
+  key = with_initials_joined(names.key(written))
   for unit in Standard.all {
     if unit.spellings.split(',').has(key) { return unit.symbol }
   }
 
   unicode.upper(key)
+}
+
+// The key of "L.S." is "l s", which is the unit "ls". A key with a longer word or a digit is left
+// alone.
+fn with_initials_joined(key: Str) -> Text {
+  if key.words().all(word => is_one_letter(word)) { key.replace(" ", "") } else { key }
+}
+
+fn is_one_letter(word: Str) -> Bool {
+  unicode.grapheme_count(word) == 1 and unicode.is_letter(word.char_list()[0])
 }
 
 // The same measure in the smallest unit of its kind.
@@ -56,6 +66,12 @@ test symbol {
   "sq"       => "SQ"
   "Lump sum" => "LS"
   "roll"     => "ROLL"
+  "s. f."    => "SF"
+  "м.п."     => "МП"
+  "M.B.F."   => "MBF"
+  "m. ft."   => "M FT"
+  "2 x 4"    => "2 X 4"
+  "."        => ""
 }
 
 fn converted(quantity: Int, from: Str, to: Str) -> Text? {
