@@ -85,3 +85,92 @@ test "totals are checked, and aren't counted as work" {
     == "5: the total is $150.00, but its lines add up to $50.00"
   expect refusal_of(work + [",Total,,,,"]) == "5: a total needs an amount"
 }
+
+table TotalWord | text: Str     | is_before_markup: Bool {
+  total         | "total"       | false
+  totals        | "totals"      | false
+  grand_total   | "grand total" | false
+  subtotal      | "subtotal"    | true
+  subtotals     | "subtotals"   | true
+  sub_total     | "sub total"   | true
+  sub_totals    | "sub totals"  | true
+}
+
+// Each of these rooms has work in `three_rooms`, and the last is there under an alias.
+table Area | text: Str        | dollars: Int {
+  den      | "Den"            | 100
+  cellar   | "Sub-floor 2"    | 20
+  bedroom  | "Master bedroom" | 80
+}
+
+const three_rooms: List<Text> = [
+  "Den,Paint,100,SF,1,",
+  "Sub floor 2,Paint,,,,20",
+  ",Tax,10,%,,",
+  "MBR,Tarp,2,EA,40,",
+]
+
+type Scope = no_room | room(Area) | room_first(Area) | room_last(Area)
+
+table Gap | text: Str {
+  space   | " "
+  dash    | "-"
+  colon   | ": "
+  dashes  | " -- "
+}
+
+type Position = Int where 0 <= it <= 4
+data TotalRow { word: TotalWord, scope: Scope, gap: Gap, is_upper: Bool, position: Position }
+
+fn TotalRow.dollars(self) -> Int {
+  match @scope {
+    :no_room => if @word.is_before_markup { 200 } else { 220 }
+    :room(area) | :room_first(area) | :room_last(area) => area.dollars
+  }
+}
+
+fn TotalRow.added_to_three_rooms(self, dollars: Int) -> Text {
+  (room, words) = match @scope {
+    :no_room => ("", "{@word.text}")
+    :room(area) => (area.text, "{@word.text}")
+    :room_first(area) => (area.text, "{area.text} {@word.text}")
+    :room_last(area) => (area.text, "{@word.text} {area.text}")
+  }
+
+  item = words.replace(" ", @gap.text)
+  var rows = three_rooms
+  rows.insert(@position, "{room},{if @is_upper { item.upper_ascii() } else { item }},,,,{dollars}")
+  csv_of(rows.map(row => row[..]))
+}
+
+test "a total row never changes what an estimate comes to, and has to be right" (row: TotalRow) {
+  right = row.dollars()
+  lines = read(row.added_to_three_rooms(right), :adjuster, example_catalog())
+  expect lines.size == 4 and total(lines) == 22000
+  expect refusal(row.added_to_three_rooms(right + 1))
+    == "{row.position + 2}: the total is ${right + 1}.00, but its lines add up to ${right}.00"
+}
+
+test "a total's words with anything but the row's own room are work" (word: TotalWord) {
+  item = each(
+    "TOTAL master bedroom cleanup",
+    "Clean master bedroom TOTAL",
+    "Master bedroom TOTAL master bedroom",
+    "Master TOTAL bedroom",
+    "Master bedroomTOTAL",
+    "TOTALmaster bedroom",
+    "Bedroom TOTAL",
+    "MBR TOTAL",
+    "TOTAL den",
+  ).replace("TOTAL", word.text)
+  expect only_line("Master bedroom,{item},,,,80").amount == 8000
+}
+
+test "a name in the catalog is work if it has the room in it, and a bare total never is" {
+  source = `
+    {"tasks": [{"name": "Den total", "unit": "EA"}, {"name": "Totals", "unit": "EA"}],
+     "markups": [{"name": "Total den"}]}
+    `
+  rows = csv_of(["Den,Den total,,,,80", "Den,Totals,,,,80", "Den,Total den,,,,80"])
+  expect read(rows, :adjuster, catalog.read(source)).map(line => line.description) == ["Den total"]
+}
