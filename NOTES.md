@@ -9,7 +9,7 @@
 1. The listed differences add up to the gap between the estimates, to the cent.
 2. Work included in a bundle is never called omitted.
 3. A lump sum is compared only as a whole, and is never given a unit price, however its unit's letters are punctuated.
-4. No line of either estimate is left off the sheet, or counted twice.
+4. No line of either estimate is left off the sheet, or counted twice. A total row never changes what an estimate comes to.
 5. The same work, in the same amount and at the same price, shows no difference, however it's bundled and whatever its units.
 6. The largest difference comes first.
 

@@ -81,18 +81,18 @@ pub fn read(source: Str, side: Side, known: Catalog) -> List<Line> {
     fail InvalidEstimate { row: e.line, message: "{e.kind.message()}" }
   }
 
-  items = rows.filter(row => not row.is_total())
+  items = rows.filter(row => not row.is_total(known))
   work = items.filter(row => not row.is_markup(known)).map(row => row.to_work(side, known))
   base = total(work)
   markups = items.filter(row => row.is_markup(known)).map(row => row.to_markup(side, known, base))
 
   var by_room = Map<Text, Cents>()
   for line in work { by_room.get_or_insert(line.room_key, 0) += line.amount }
-  for row in rows.filter(row => row.is_total()) {
+  for row in rows.filter(row => row.is_total(known)) {
     row.check_total(
       if not row.room.is_empty() {
         by_room.get(known.room_key(row.room)) else 0
-      } else if names.key(row.item) == "subtotal" {
+      } else if is_subtotal_name(names.key(row.item)) {
         base
       } else {
         base + total(markups)
@@ -154,7 +154,25 @@ fn number_in(reader: csv.Reader, column: Str, places: Int) -> Int? {
 }
 
 // Without this, a spreadsheet's own total would be taken for a lump sum, and counted again.
-fn Row.is_total(self) -> Bool { names.key(@item)[..] is "subtotal" | "total" | "grand total" }
+fn Row.is_total(self, known: Catalog) -> Bool {
+  item = names.key(@item)
+  if not item.contains("total") { return false }  // This is only for speed.
+  if is_total_name(item) { return true }
+
+  // "Roof total" is the total of the room Roof, but the catalog may have a bundle "Total roof".
+  room = names.key(@room)
+  names_its_room =
+    is_total_name(item.trim_prefix("{room} ")) or is_total_name(item.trim_suffix(" {room}"))
+  names_its_room and not known.has_work(@item)
+}
+
+fn is_total_name(key: Str) -> Bool {
+  key is "total" | "totals" | "grand total" or is_subtotal_name(key)
+}
+
+fn is_subtotal_name(key: Str) -> Bool {
+  key is "subtotal" | "subtotals" | "sub total" | "sub totals"
+}
 
 fn Row.check_total(self, sum: Cents) {
   written = @amount else fail @invalid("a total needs an amount")
