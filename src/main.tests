@@ -291,3 +291,156 @@ test "a total that names its room is checked" with scenarios {
     },
   )
 }
+
+test "a garage roof isn't omitted while the roof bundle has some to spare" with scenarios {
+  with_estimates(
+    ["Roof,Replace roof,30,SQ,400,", "Garage,Paint,100,SF,1,"],
+    ["Roof,Replace roof,24,SQ,400,", "Garage,Replace roof,6,SQ,400,", "Garage,Paint,100,SF,1,"],
+    () => {
+      expect_sheet("""
+        NEGOTIATION SHEET
+
+        Adjuster's estimate    $12,100.00
+        Contractor's estimate  $12,100.00
+        Gap                         $0.00
+
+        A plus means that the contractor is higher, and a minus that the adjuster is.
+
+        WHERE THE GAP COMES FROM
+
+        Omitted work       $0.00
+        Measurement   -$2,400.00
+        Unit price         $0.00
+        Markup             $0.00
+        To clarify    +$2,400.00
+        Total              $0.00
+
+        DIFFERENCES, LARGEST FIRST
+
+        1. -$2,400.00  Measurement  Roof: Replace roof
+            Tear off, Shingles: the adjuster has 30 SQ, and the contractor 24 SQ.
+            Valued at the adjuster's prices.
+              Adjuster row 2    Replace roof  30 SQ at $400.00  $12,000.00
+              Contractor row 2  Replace roof  24 SQ at $400.00   $9,600.00
+
+        2. +$2,400.00  To clarify  Garage: Replace roof
+            This may be the same work as the adjuster's row 2 (Roof: Replace roof), under another
+            room. If the rooms are the same, join them with --pair.
+              Contractor row 3  Replace roof  6 SQ at $400.00  $2,400.00
+
+        NO DIFFERENCE IN DOLLARS
+
+        Garage: Paint
+              Adjuster row 3    Paint  100 SF at $1.00  $100.00
+              Contractor row 4  Paint  100 SF at $1.00  $100.00
+
+        ROOMS
+
+        Adjuster  Contractor
+        Roof      Roof
+        Garage    Garage
+        """)
+    },
+  )
+}
+
+test "a garage roof is omitted if the roof bundle has nothing to spare" with scenarios {
+  with_estimates(
+    ["Roof,Replace roof,24,SQ,400,", "Garage,Paint,100,SF,1,"],
+    ["Roof,Replace roof,24,SQ,400,", "Garage,Replace roof,6,SQ,400,", "Garage,Paint,100,SF,1,"],
+    () => {
+      expect_sheet("""
+        NEGOTIATION SHEET
+
+        Adjuster's estimate     $9,700.00
+        Contractor's estimate  $12,100.00
+        Gap                    +$2,400.00
+
+        A plus means that the contractor is higher, and a minus that the adjuster is.
+
+        WHERE THE GAP COMES FROM
+
+        Omitted work  +$2,400.00
+        Measurement        $0.00
+        Unit price         $0.00
+        Markup             $0.00
+        Total         +$2,400.00
+
+        DIFFERENCES, LARGEST FIRST
+
+        1. +$2,400.00  Omitted work  Garage: Replace roof
+            The adjuster doesn't have this work here.
+              Contractor row 3  Replace roof  6 SQ at $400.00  $2,400.00
+
+        NO DIFFERENCE IN DOLLARS
+
+        Roof: Replace roof
+              Adjuster row 2    Replace roof  24 SQ at $400.00  $9,600.00
+              Contractor row 2  Replace roof  24 SQ at $400.00  $9,600.00
+
+        Garage: Paint
+              Adjuster row 3    Paint  100 SF at $1.00  $100.00
+              Contractor row 4  Paint  100 SF at $1.00  $100.00
+
+        ROOMS
+
+        Adjuster  Contractor
+        Roof      Roof
+        Garage    Garage
+        """)
+    },
+  )
+}
+
+test "a bundle that's a lump sum may have some to spare" with scenarios {
+  with_estimates(
+    ["Roof,Shingles,24,SQ,300,", "Garage,Shingles,6,SQ,300,", "Garage,Paint,100,SF,1,"],
+    ["Roof,Replace roof,,LS,,14000", "Garage,Paint,100,SF,1,"],
+    () => {
+      expect_sheet("""
+        NEGOTIATION SHEET
+
+        Adjuster's estimate     $9,100.00
+        Contractor's estimate  $14,100.00
+        Gap                    +$5,000.00
+
+        A plus means that the contractor is higher, and a minus that the adjuster is.
+
+        WHERE THE GAP COMES FROM
+
+        Omitted work       $0.00
+        Measurement        $0.00
+        Unit price         $0.00
+        Markup             $0.00
+        Lump sum      +$6,800.00
+        To clarify    -$1,800.00
+        Total         +$5,000.00
+
+        DIFFERENCES, LARGEST FIRST
+
+        1. +$6,800.00  Lump sum  Roof: Replace roof
+            A lump sum has no unit prices, so this work is compared only as a whole.
+            The contractor's bundle also includes: Tear off.
+              Adjuster row 2    Shingles      24 SQ at $300.00   $7,200.00
+              Contractor row 2  Replace roof  lump sum          $14,000.00
+
+        2. -$1,800.00  To clarify  Garage: Shingles
+            This may be the same work as the contractor's row 2 (Roof: Replace roof), under another
+            room. If the rooms are the same, join them with --pair.
+              Adjuster row 3  Shingles  6 SQ at $300.00  $1,800.00
+
+        NO DIFFERENCE IN DOLLARS
+
+        Garage: Paint
+              Adjuster row 4    Paint  100 SF at $1.00  $100.00
+              Contractor row 3  Paint  100 SF at $1.00  $100.00
+
+        ROOMS
+
+        Adjuster  Contractor
+        Roof      Roof
+        Garage    Garage
+        """)
+    },
+  )
+}
