@@ -1,0 +1,150 @@
+// Tests when a bundle elsewhere casts doubt on work in the garage, against a model that tries every
+// set of rooms.
+import ./differences { Cause }
+import ./samples { example_catalog, lines_of }
+
+// What the contractor's last line is called, or the adjuster's if the sides are swapped.
+fn cause_of_last(adjuster: [Str], contractor: [Str], is_swapped: Bool = false) -> Cause {
+  side: Side = if is_swapped { :adjuster } else { :contractor }
+  lines = lines_of(side.other(), adjuster) + lines_of(side, contractor)
+  differences.find(lines, rooms.pair(lines, example_catalog(), []))
+      .first_where(
+        found => found.lines.any(line => line.side == side and line.row == contractor.size + 1)
+      )?.cause
+    else panic("every line is in a difference")
+}
+
+type Place = den | hall | attic | general
+
+// Each letter is a task.
+table Work | item: Str         | tasks: Str {
+  finish   | "Prime and paint" | "sp"
+  paint    | "Paint"           | "p"
+  primer   | "Primer"          | "s"
+}
+
+// These are few and small, so that the two sides often have just the same.
+table Amount | cells: Str | feet: Int? {
+  nine       | "9,SF,1,"  | 9
+  a_yard     | "1,SY,9,"  | 9
+  eighteen   | "18,SF,1," | 18
+  three      | "3,SY,9,"  | 27
+  nothing    | "0,SF,1,"  | 0
+  deduction  | "-9,SF,1," | -9
+  hours      | "2,HR,1,"  | none
+  lump_sum   | ",,,5"     | none
+}
+
+data Entry { place: Place, work: Work, amount: Amount }
+type Entries = List<Entry> where it.size <= 5
+
+fn Entry.csv(self) -> Text { "{@place.name},{@work.item},{@amount.cells}" }
+
+// Every entry has the same task.
+fn may_exceed(own: [Entry], other: [Entry]) -> Bool {
+  both = own + other
+  if own.is_empty() { return false }
+  if both.any(entry => entry.amount is :lump_sum) { return true }
+  if both.any(entry => entry.amount is :hours) {
+    // Hours of a bundle aren't hours of one of its tasks.
+    are_alike = both.all(entry => entry.amount is :hours and entry.work == own[0].work)
+    return not are_alike or own.size > other.size
+  }
+
+  own.sum(entry => entry.amount.feet else 0) > other.sum(entry => entry.amount.feet else 0)
+}
+
+// A room can be short of matches by itself, or along with others that need the same General work.
+fn may_spare(room: Place, own: [Entry], other: [Entry]) -> Bool {
+  for first in [room, :den, :hall, :attic] {
+    for second in [room, :den, :hall, :attic] {
+      together = Set.of([room, first, second])
+      each_needs_more = together.all(
+        place => may_exceed(
+          own.filter(entry => entry.place == place),
+          other.filter(entry => entry.place == place),
+        )
+      )
+      is_short = may_exceed(
+        own.filter(entry => together.has(entry.place)),
+        other.filter(entry => together.has(entry.place) or entry.place is :general),
+      )
+      if is_short and (together.size == 1 or each_needs_more) { return true }
+    }
+  }
+
+  false
+}
+
+fn model_cause(garage: Work, adjuster: [Entry], contractor: [Entry]) -> Str {
+  for task in garage.tasks.bytes {
+    own = adjuster.filter(entry => entry.work.tasks.has(task))
+    other = contractor.filter(entry => entry.work.tasks.has(task))
+    for entry in own {
+      is_unanswered = other.all(theirs => theirs.place != entry.place and theirs.place != :general)
+      is_spare = entry.work is :finish and may_spare(entry.place, own, other)
+      if is_unanswered or is_spare { return "unresolved" }
+    }
+  }
+
+  "omitted"
+}
+
+// Both sides have the `shared` entries, so that a bundle often has nothing to spare.
+test "work is omitted just if no bundle may have it to spare, whether or not its room is paired" (
+  shared: Entries,
+  adjusters_own: Entries,
+  contractors_own: Entries,
+  garage: Work,
+) {
+  // The adjuster's work for the whole house would meet the garage's.
+  adjuster = (shared + adjusters_own).filter(entry => entry.place is not :general)
+  contractor = shared + contractors_own
+  var adjuster_rows = adjuster.map(entry => entry.csv())
+  if each(false, true) { adjuster_rows.push("Garage,Gutters,1,LF,1,") }
+  contractor_rows = contractor.map(entry => entry.csv()) + ["Garage,{garage.item},9,SF,1,"]
+  cause = cause_of_last(
+    adjuster_rows.map(row => row[..]),
+    contractor_rows.map(row => row[..]),
+    each(false, true),
+  )
+  expect cause.name == model_cause(garage, adjuster, contractor)
+}
+
+fn garage_paint(adjuster: [Str], contractor: [Str]) -> Text {
+  paired = each("Garage,Gutters,1,LF,1,", "Shed,Gutters,1,LF,1,")
+  match cause_of_last(adjuster + [paired], contractor + ["Garage,Paint,5,SF,1,"]) {
+    :unresolved(:in_other_room(bundle)) => "may be in {bundle.room}"
+    other => other.name
+  }
+}
+
+const den = "Den,Prime and paint,20,SF,2,"
+const hall = "Hall,Prime and paint,10,SF,2,"
+
+test "a bundle's spare work isn't used up by another room that's in the same group" {
+  link = each("General,Primer,30,SF,1,", "General,Paint,1,SF,1,")
+  expect garage_paint([den, hall], [link, "Den,Paint,10,SF,1,", "Hall,Paint,20,SF,1,"])
+    == "may be in Den"
+}
+
+test "a bundle that's matched in full has nothing to spare, whatever its group has" {
+  expect garage_paint([den, "Hall,Paint,10,SF,1,"], [den, "General,Paint,5,SF,1,"]) == "omitted"
+}
+
+test "work under General matches the bundles of several rooms, but only once" {
+  expect garage_paint([den, hall], ["General,Paint,30,SF,1,"]) == "omitted"
+  expect garage_paint([den, hall], ["General,Paint,29,SF,1,"]) == "may be in Hall"
+}
+
+test "a deduction under General may leave a bundle with some to spare" {
+  expect garage_paint([den], [den, "General,Paint,-5,SF,1,"]) == "may be in Den"
+}
+
+test "a bundle may have some to spare if the catalog doesn't say how much it has" {
+  kitchen = "Kitchen,Cabinets and counters,1,EA,900,"
+  expect cause_of_last(
+    [kitchen, "Garage,Paint,1,SF,1,"],
+    ["Kitchen,Cabinets,14,LF,50,", "Garage,Cabinets,4,LF,50,"],
+  ) is :unresolved(:in_other_room(_))
+}
