@@ -3,11 +3,10 @@
 ## Open questions
 - **Can a whole bundle be omitted?** "Work included in a bundle is never called omitted" is read as: work that the other estimate has inside a bundle is never called omitted. If one side prices a roof and the other has no roofing at all, that bundle is called omitted, at its written amount.
 - **Whose prices value a measurement?** SPEC.md doesn't say. The adjuster's are used where they can be, which moves dollars between "measurement" and "unit price" but never changes their sum.
-- **Does a bundle cover other rooms?** It's taken to cover its own room. The same task in another room is still called omitted if the bundle's own room has that task too. The exception is a room that only one side has, while the bundle has a quantity to spare, which is "To clarify".
 
 ## Rules that must always hold
 1. The listed differences add up to the gap between the estimates, to the cent.
-2. Work included in a bundle is never called omitted.
+2. Work included in a bundle is never called omitted, and nor is work that the other side's bundle may have some of to spare.
 3. A lump sum is compared only as a whole, and is never given a unit price, however its unit's letters are punctuated.
 4. No line of either estimate is left off the sheet, or counted twice. A total row never changes what an estimate comes to.
 5. The same work, in the same amount and at the same price, shows no difference, however it's bundled and whatever its units.
@@ -25,6 +24,7 @@
 - A room is guessed by name if its name has all the words of exactly one room on the other side, and they share a task. Several rooms may join one this way.
 - Two rooms are guessed by work if they share at least two tasks, those are at least half of all their tasks, and neither has another such match.
 - Work that each side has in a room where the other doesn't is "To clarify" on both sides, and not omitted twice.
+- What a bundle has to spare is worked out for its own room, even if General joins that room to others in one group. The other side's work under General matches what the rooms have left over, and counts once for all of them. If it falls short, any of those rooms may have the spare work.
 - An unmatched line that isn't in the catalog turns the other side's omissions into "To clarify" in its room and in General. If it's in General, it does so everywhere, and if its room is unpaired, in the other side's unpaired rooms too.
 - A task whose quantity the catalog leaves out of a bundle isn't measured, so it counts toward price. If a side charges for it on top of that bundle, it's "Bundle scope".
 - A group with no difference in dollars is listed after the ranked items, with no number.

@@ -35,8 +35,10 @@ A plus means that the contractor is higher. The last table shows how the rooms w
 | Bundle scope | As Unit price, but one side's bundle includes more, so scope and price are mixed. |
 | Lump sum | A lump sum, and all the work that it overlaps, compared as a whole. |
 | Not separable | The units don't convert or the bundles don't line up, so the work is compared as a whole. |
-| To clarify | It may be omitted, but it isn't in the catalog, or the other side may have it under another room or in a line that the catalog doesn't know. Add an alias or a `--pair` to settle it. |
+| To clarify | It may be omitted, but it isn't in the catalog, or the other side may have it under another room, in a bundle with some to spare, or in a line that the catalog doesn't know. Add an alias or a `--pair` to settle it. |
 | Rounding | Cents by which lines that agree were rounded differently. |
+
+The files can't say what a bundle was meant to cover. So work with no match in its room is "To clarify" whenever the other side has any of its tasks in a bundle elsewhere, and has, or may have, more of that task there than is matched. "May have" means a lump sum, an unstated quantity, or units that don't convert. It doesn't matter whether the room is paired. If the bundle has nothing to spare, the work is still omitted.
 
 ## An estimate
 It's a CSV file with these columns, in any order. `amount` may be left out, and other columns are ignored.
@@ -82,4 +84,4 @@ These are proved of the list of differences, for any two estimates that it's mad
 - A line is never called omitted if the other estimate has any of its tasks, bundled or not, in the same room or for the whole house. Unpacking the bundles and pairing the rooms are only tested.
 - A difference that has a lump sum in it is the whole gap between its lines, and is never called a measurement or a unit price. Recognizing a lump sum in the file is only tested.
 
-The rest is only tested, by examples and on generated estimates: reading the files, printing the sheet, that each line is printed exactly once, that work which really is omitted is called so, the "To clarify" cases, and how a gap is divided between measurement, price and markup. A script runs 50,000 lines through the built program, which takes about a second.
+The rest is only tested, by examples and on generated estimates: reading the files, printing the sheet, that each line is printed exactly once, that work which really is omitted is called so, that a total row is never counted, the "To clarify" cases, including what a bundle has to spare, and how a gap is divided between measurement, price and markup. A script runs 50,000 lines through the built program, which takes about a second.

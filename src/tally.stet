@@ -6,19 +6,27 @@ import ./units { Measure }
 // it, and mixed if that side's own units don't convert.
 pub type Extent = absent | measured(Measure) | unstated | mixed
 
-fn Extent.plus(self, more: Measure?) -> Extent {
-  measure = more else return if self is :mixed { :mixed } else { :unstated }
-  match self {
-    :absent => :measured(measure)
-    :measured(sum) if sum.unit == measure.unit =>
+fn Extent.plus(self, more: Extent) -> Extent {
+  match (self, more) {
+    (:absent, _) => more
+    (_, :absent) => self
+    (:measured(sum), :measured(measure)) if sum.unit == measure.unit =>
       :measured(Measure { quantity: sum.quantity.plus(measure.quantity), unit: sum.unit })
-    :measured(_) | :mixed => :mixed
-    :unstated => :unstated
+    (:measured(_), :measured(_)) | (:mixed, _) | (_, :mixed) => :mixed
+    (:unstated, _) | (_, :unstated) => :unstated
   }
 }
 
 // One side's lines for a task.
 pub data Share { extent: Extent = :absent, is_itemized: Bool = false, is_bundled: Bool = false }
+
+fn Share.plus(self, more: Share) -> Share {
+  Share {
+    extent: @extent.plus(more.extent),
+    is_itemized: @is_itemized or more.is_itemized,
+    is_bundled: @is_bundled or more.is_bundled,
+  }
+}
 
 // The side has the task in a bundle, and also charges for it on a line of its own.
 pub fn Share.is_doubled(self) -> Bool { @is_itemized and @is_bundled }
@@ -27,6 +35,10 @@ pub data Tally { adjuster: Share = Share {}, contractor: Share = Share {} }
 
 pub fn Tally.share(self, side: Side) -> read Share {
   if side is :adjuster { @adjuster } else { @contractor }
+}
+
+pub fn Tally.plus(self, more: Tally) -> Tally {
+  Tally { adjuster: @adjuster.plus(more.adjuster), contractor: @contractor.plus(more.contractor) }
 }
 
 // Both sides have a quantity, in the same unit.
@@ -38,9 +50,13 @@ pub fn Tally.is_comparable(self) -> Bool {
 
 // True unless the side is known to have no more of the task than the other side has.
 pub fn Tally.may_have_more(self, side: Side) -> Bool {
-  :measured(own) = @share(side).extent else return true
-  :measured(other) = @share(side.other()).extent else return true
-  own.unit != other.unit or other.quantity.minus(own.quantity).is_negative()
+  match (@share(side).extent, @share(side.other()).extent) {
+    (:absent, _) => false
+    (:measured(own), :absent) => not own.quantity.is_zero() and not own.quantity.is_negative()
+    (:measured(own), :measured(other)) =>
+      own.unit != other.unit or other.quantity.minus(own.quantity).is_negative()
+    (:unstated | :mixed, _) | (_, :unstated | :mixed) => true
+  }
 }
 
 pub fn Tally.has_unit_clash(self) -> Bool {
@@ -69,7 +85,8 @@ pub fn by_task(lines: [Line]) -> Map<Text, Tally> {
     for part in line.contents.parts {
       edit tally = tallies.get_or_insert(part.task, Tally {})
       edit share = if line.side is :adjuster { tally.adjuster } else { tally.contractor }
-      share.extent = share.extent.plus(part.measure)
+      extent: Extent = if part.measure is some(measure) { :measured(measure) } else { :unstated }
+      share.extent = share.extent.plus(extent)
       if line.contents.form is :bundle { share.is_bundled = true } else { share.is_itemized = true }
     }
   }
