@@ -1,15 +1,14 @@
 # Notes
 
 ## Open questions
-- **Can a whole bundle be omitted?** "Work included in a bundle is never called omitted" is read as: work that the other estimate has inside a bundle is never called omitted. If one side prices a roof and the other has no roofing at all, that bundle is called omitted, at its written amount.
-- **Whose prices value a measurement?** SPEC.md doesn't say. The adjuster's are used where they can be, which moves dollars between "measurement" and "unit price" but never changes their sum.
+None.
 
 ## Rules that must always hold
 1. The listed differences add up to the gap between the estimates, to the cent.
 2. Work included in a bundle is never called omitted, and nor is work that the other side's bundle may have some of to spare.
 3. A lump sum is compared only as a whole, and is never given a unit price, however its unit's letters are punctuated.
 4. No line of either estimate is left off the sheet, or counted twice. A total row never changes what an estimate comes to.
-5. The same work, in the same amount and at the same price, shows no difference, however it's bundled and whatever its units.
+5. The same work, in the same amount and at the same price, shows no difference, however it's bundled and whatever its units, apart from the cents under "Rounding".
 6. The largest difference comes first.
 
 ## Other rules
@@ -19,6 +18,7 @@
 - Every line of work needs a room. A blank one is refused, and isn't copied from the row above.
 - The columns `item` and `quantity` may be headed `description` and `qty`.
 - A percentage that names a room or has a unit price needs its own amount. A markup that isn't a percentage of all the work is compared as a whole.
+- A whole bundle is omitted, at its written amount, if the other side has none of its work.
 - Work that isn't in the catalog is compared with a line that has the same words.
 - Rooms pair by name or alias, then by `--pair`, and then by guess. Only rooms that one side has are guessed at, and never General.
 - A room is guessed by name if its name has all the words of exactly one room on the other side, and they share a task. Several rooms may join one this way.

@@ -203,6 +203,19 @@ test "the same work shows no difference, however it's bundled and whatever its u
     .all(difference => difference.amount == 0)
 }
 
+type Pieces = List<Hundredths> where 1 <= it.size <= 6
+
+test "the same work in several lines differs only by the cents that were rounded" (
+  pieces: Pieces,
+  price: Price,
+) {
+  whole = "Den,Prime and paint,{hundredths(pieces.sum(piece => piece))},SF,{hundredths(price)},"
+  parts = pieces.map(piece => "Den,Prime and paint,{hundredths(piece)},SF,{hundredths(price)},")
+  [difference] = compared(read_rows(:adjuster, [whole]) + read_rows(:contractor, parts))
+    else panic("the lines are one group")
+  expect difference.cause is :rounding and 2 * difference.amount.abs() <= pieces.size + 1
+}
+
 test "larger quantities are only measurement, and higher prices are only price" (jobs: Jobs) {
   adjuster = written(jobs, :adjuster)
   expect compared(adjuster + written(jobs, :contractor, size_factor: 2))
