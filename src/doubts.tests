@@ -7,11 +7,11 @@ import ./samples { example_catalog, lines_of }
 fn cause_of_last(adjuster: [Str], contractor: [Str], is_swapped: Bool = false) -> Cause {
   side: Side = if is_swapped { :adjuster } else { :contractor }
   lines = lines_of(side.other(), adjuster) + lines_of(side, contractor)
-  differences.find(lines, rooms.pair(lines, example_catalog(), []))
-      .first_where(
-        found => found.lines.any(line => line.side == side and line.row == contractor.size + 1)
-      )?.cause
+  found = differences.find(lines, rooms.pair(lines, example_catalog(), []))
+  last_row = contractor.size + 1
+  at = found.find_where(item => item.lines.any(line => line.side == side and line.row == last_row))
     else panic("every line is in a difference")
+  found[at].cause
 }
 
 type Place = den | hall | attic | general
