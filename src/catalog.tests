@@ -1,3 +1,4 @@
+import ./recipes { Recipes, Work, bundles }
 import ./samples { example_catalog }
 
 fn unpacked(catalog: Catalog, description: Str, quantity: Int, unit: Str) -> Text {
@@ -85,4 +86,33 @@ test "an empty bundle, a zero quantity and a misspelled field are refused" {
   expect refusal(`{"tasks": [{"name": "a", "unit": "SF", "other_units": {"roll": 0}}]}`)
     .contains("must be more than 0")
   expect refusal(`{"bundels": []}`).contains("bundels")
+}
+
+type Lots = Int where -9 <= it <= 9
+
+test "any bundle unpacks to just the tasks that it includes, in their quantities" (
+  drawn: Recipes,
+  lots: Lots,
+) {
+  known = drawn.catalog()
+  for bundle in bundles {
+    included = drawn.tasks_of(bundle)
+    lump_sum = known.unpack(bundle.item, none)
+    expect lump_sum.parts.map(part => part.task).sorted()
+      == included.map(task => Text(task.item)).sorted()
+    expect lump_sum.form is :bundle and lump_sum.parts.all(part => part.measure is none)
+
+    written = Measure { quantity: Fraction(lots), unit: bundle.unit }
+    parts = known.unpack(bundle.alias(), written).parts
+    expect parts.size == included.size
+    for task in included {
+      part = parts.first_where(part => part.task == task.item) else panic("a task was lost")
+      if included.all(other => drawn.count(bundle, other) is none) {
+        expect part.measure?.unit == "SF of {bundle.item}"
+      } else {
+        expect part.measure == drawn.count(bundle, task)
+          .map(count => Measure { quantity: Fraction(count * lots), unit: task.unit })
+      }
+    }
+  }
 }
