@@ -1,5 +1,6 @@
 // These tests run the real main on a simulated machine.
 import server/scenarios { CommandResult, run_command, start_command, write_file }
+import ./houses { House, Model }
 import ./samples { catalog_json, csv_of }
 
 const adjuster_csv: [u8] = embed "../example/adjuster.csv"
@@ -443,4 +444,73 @@ test "a bundle that's a lump sum may have some to spare" with scenarios {
         """)
     },
   )
+}
+
+// A paragraph of the sheet. It has no rank or heading if there's no difference in dollars.
+data Item { rank: Int?, cents: Int, heading: Text, cited: List<Text>, lines_under: Int? }
+
+fn cells_of(row: Str) -> List<Text> {
+  row.split_text("  ").map(cell => Text(cell.trim())).filter(cell => not cell.is_empty())
+}
+
+fn read_item(paragraph: Str) -> Item {
+  rows = paragraph.lines().map(row => cells_of(row))
+  (rank, amount) = rows[0][0].cut_text(". ")
+  Item {
+    rank: rank.to_int(),
+    cents: amount?.replace("$", "").replace(",", "").replace(".", "").to_int() else 0,
+    heading: rows[0].get(1) else "",
+    cited: rows[1..].filter(cells => cells.size == 4).map(cells => cells[0]),
+    lines_under: paragraph.cut_text("The lines are under item ").1?.cut('.').0.to_int(),
+  }
+}
+
+fn read_room_row(row: Str) -> Text {
+  cells_of(row).map(cell => cell.split_text(" + ").list().sorted().join(" + ")).join("|")
+}
+
+fn expect_groups_of(model: Model, items: [Item]) {
+  for at, entry in model.entries {
+    [item] = items.filter(item => item.cited.has(model.citation(at)))
+      else panic("a line isn't under exactly one item")
+    group = model.group_of(at)
+    expect item.cited.sorted() == group.map(member => model.citation(member)).sorted()
+
+    rest = items.filter(other => other.lines_under is not none and other.lines_under == item.rank)
+    expect item.cents + rest.sum(other => other.cents)
+      == group.sum(member => model.entries[member].gap())
+    if group.size == 1 {
+      expect item.heading == model.lone_heading(entry)
+    } else if group.any(member => model.entries[member].is_lump_sum()) {
+      expect rest.is_empty() and (item.cents == 0 or item.heading == "Lump sum")
+    } else {
+      expect item.heading is not "Omitted work" | "To clarify" | "Lump sum"
+    }
+  }
+}
+
+test "the sheet agrees with a model, for any catalog, --pair and guess" (house: House)
+    with scenarios {
+  model = Model(house)
+  with_example(() => {
+    write_file("a.csv", model.csv(:adjuster))
+    write_file("c.csv", model.csv(:contractor))
+    write_file("catalog.json", house.recipes.json())
+    run = run_command("{compare}{model.options()}")
+    expect run.exit_code == 0 and run.stderr == ""
+
+    (above, rooms) = run.stdout.cut_text("\nROOMS\n\n")
+    expect (rooms?.cut('\n').1 else "").lines().map(row => read_room_row(row)).sorted()
+      == model.room_rows()
+
+    items =
+      above.split_text("\n\n").filter(text => text.contains("\n    ")).map(text => read_item(text))
+    expect items.sum(item => item.cents) == model.entries.sum(entry => entry.gap())
+    expect items.map(item => -item.cents.abs()).is_sorted()
+    for at, item in items {
+      expect item.rank == if item.cents == 0 { none } else { at + 1 }
+    }
+
+    expect_groups_of(model, items)
+  })
 }

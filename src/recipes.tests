@@ -83,6 +83,7 @@ pub fn Recipes.json(self) -> Text {
     includes = @inclusions(bundle).map(inclusion => inclusion.json()).join(", ")
     "\{{bundle.fields()}, \"includes\": [{includes}]}"
   })
+
   `{"tasks": [TASKS], "bundles": [BUNDLES], "rooms": [{"name": "Den", "aliases": ["Lounge"]}]}`
     .replace("TASKS", tasks.map(task => "\{{task.fields()}}").join(", "))
     .replace("BUNDLES", bundle_entries.join(", "))

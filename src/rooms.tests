@@ -67,3 +67,16 @@ test "the whole house is never guessed to be a room" {
   expect summary(general + lines_of(:contractor, ["General store,Prime and paint,,,,1"]))
     == "General=, =General store"
 }
+
+test "the shared tasks have to be at least half of all the two rooms' tasks" {
+  den = lines_of(:adjuster, ["Den,Prime and paint,,,,1"])
+  expect summary(den + lines_of(:contractor, ["Study,Replace ceiling,,,,1"])) == "Den=Study"
+  expect summary(den + lines_of(:contractor, ["Study,Replace ceiling,,,,1", "Study,Carpet,,,,1"]))
+    == "Den=, =Study"
+}
+
+test "a room's only match isn't guessed if that one has another match" {
+  adjuster = lines_of(:adjuster, ["Den,Prime and paint,,,,1", "Loft,Prime and paint,,,,1"])
+  expect summary(adjuster + lines_of(:contractor, ["Study,Prime and paint,,,,1"]))
+    == "Den=, Loft=, =Study"
+}
