@@ -48,6 +48,10 @@ pub fn Tally.is_comparable(self) -> Bool {
     and first.unit == second.unit
 }
 
+pub fn Tally.differs_in_quantity(self) -> Bool {
+  @is_comparable() and @adjuster.extent != @contractor.extent
+}
+
 // True unless the side is known to have no more of the task than the other side has.
 pub fn Tally.may_have_more(self, side: Side) -> Bool {
   match (@share(side).extent, @share(side.other()).extent) {

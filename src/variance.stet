@@ -20,6 +20,13 @@ pub fn of(lines: [Line]) -> Variance? {
 
   adjuster = items_of(lines, :adjuster, tallies)
   contractor = items_of(lines, :contractor, tallies)
+
+  // Stretching could trade a bundle for its tasks, and call what that costs a measurement.
+  if not tallies.any((_, task) => task.differs_in_quantity()) {
+    price = value_of(contractor).minus(value_of(adjuster))
+    return Variance { priced_by: :adjuster, measurement: Fraction(0), price }
+  }
+
   if stretched_value(adjuster, contractor) is some(value) {
     return Variance {
       priced_by: :adjuster,

@@ -1,4 +1,8 @@
-import ./samples { lines_of }
+import decimal
+import ./differences { Difference }
+import ./recipes { Recipes, Work }
+import ./samples { csv_of, lines_of }
+import ./rooms
 
 fn split(adjuster: [Str], contractor: [Str]) -> Text? {
   found = try of(lines_of(:adjuster, adjuster) + lines_of(:contractor, contractor))
@@ -65,8 +69,217 @@ test "so do a bundle and all of its tasks" {
     == "measurement 60, price 0, by adjuster"
 }
 
+test "the same quantities aren't a measurement because one side has more of them in a bundle" {
+  adjuster = ["Den,Prime and paint,100,SF,1.50,", "Den,Primer,10,SF,1,", "Den,Paint,10,SF,1,"]
+  contractor = ["Den,Prime and paint,10,SF,2,", "Den,Primer,100,SF,0.75,", "Den,Paint,100,SF,0.75,"]
+  expect split(adjuster, contractor) == "measurement 0, price 0, by adjuster"
+}
+
 test "bundles that can't be stretched to each other aren't split" {
   adjuster = ["Den,Replace ceiling,100,SF,6,", "Den,Primer,50,SF,1,"]
   contractor = ["Den,Prime and paint,80,SF,2,", "Den,Drywall,100,SF,3,"]
   expect split(adjuster, contractor) is none
+}
+
+// The rest of these tests draw the catalog too. Most need every quantity in it to be stated.
+fn stated(drawn: Recipes) -> Recipes {
+  var recipes = drawn
+  for edit ingredients in recipes.includes {
+    for edit ingredient in ingredients { ingredient.is_unstated = false }
+  }
+
+  recipes
+}
+
+type Quantity = Int where 1 <= it <= 40
+type Price = Int where 0 <= it <= 900
+
+// The price is in cents for one of the work's unit.
+data Entry { work: Work, quantity: Int, price: Int }
+
+fn compared(drawn: Recipes, adjuster: [Entry], contractor: [Entry]) -> List<Difference> {
+  known = drawn.catalog()
+  var lines = List<Line>()
+  for (side, entries) in [(Side.adjuster, adjuster), (Side.contractor, contractor)] {
+    rows = entries.map(
+      entry => "Den,{entry.work.item},{entry.quantity},{entry.work.unit},{decimal.text(entry.price, 2)},"
+    )
+    lines += estimate.read(csv_of(rows.map(row => row[..])), side, known)
+  }
+
+  differences.find(lines, rooms.pair(lines, known, []))
+}
+
+// The cents that are put down to measurement, and those that are put down to price.
+fn divided(found: [Difference]) -> (i128, i128) {
+  (
+    found
+      .filter(difference => difference.cause is :measurement(_))
+      .sum(difference => difference.amount),
+    found
+      .filter(difference => difference.cause is :unit_price(_))
+      .sum(difference => difference.amount),
+  )
+}
+
+fn cents_of(entries: [Entry]) -> Int { entries.sum(entry => entry.quantity * entry.price) }
+
+fn Recipes.per_unit(self, work: Work, task: Work) -> Int {
+  @count(work, task) else panic("every quantity is stated")
+}
+
+data Quote { quantity: Quantity, price: Price }
+
+test "each side's own quantity and price for the same work are told apart" (
+  drawn: Recipes,
+  work: Work,
+  adjuster: Quote,
+  contractor: Quote,
+) {
+  found = compared(
+    drawn,
+    [Entry { work, quantity: adjuster.quantity, price: adjuster.price }],
+    [Entry { work, quantity: contractor.quantity, price: contractor.price }],
+  )
+  (measurement, price) = divided(found)
+  expect measurement == (contractor.quantity - adjuster.quantity) * adjuster.price
+  expect price == (contractor.price - adjuster.price) * contractor.quantity
+}
+
+// Each task is itemized at `size` bundles' worth, and `extra` more of its own unit.
+data Itemized { extra: Extra, price: Price }
+type Extra = Int where 0 <= it <= 2
+
+test "a bundle's price values the measurement only if its tasks all differ alike" (
+  drawn: Recipes,
+  bundle: Quote,
+  size: Quantity,
+  quotes: [Itemized; 4],
+) {
+  recipes = stated(drawn)
+  whole = Entry {
+    work: each(Work.small, :medium, :large),
+    quantity: bundle.quantity,
+    price: bundle.price,
+  }
+
+  parts = recipes.tasks_of(whole.work).map(task => Entry {
+    work: task,
+    quantity: size * recipes.per_unit(whole.work, task) + quotes[Int(task)].extra,
+    price: quotes[Int(task)].price,
+  })
+
+  gap = cents_of(parts) - cents_of([whole])
+  at_task_prices = cents_of(parts)
+    - parts.sum(part => whole.quantity * recipes.per_unit(whole.work, part.work) * part.price)
+
+  // The first task has `has / each_needs` bundles' worth.
+  (has, each_needs) = (parts[0].quantity, recipes.per_unit(whole.work, parts[0].work))
+  differ_alike =
+    parts.all(part => part.quantity * each_needs == has * recipes.per_unit(whole.work, part.work))
+  (measurement, price) = divided(compared(recipes, [whole], parts))
+  expect measurement + price == gap
+  if differ_alike {
+    error = measurement * each_needs - (has - whole.quantity * each_needs) * whole.price
+    expect 2 * error.abs() <= each_needs
+  } else {
+    expect measurement == at_task_prices
+  }
+
+  // The adjuster's own tasks can always be stretched to a bundle.
+  expect divided(compared(recipes, parts, [whole]))
+    == (i128(-at_task_prices), i128(at_task_prices - gap))
+}
+
+// Bit n of `opened` says whether the side writes out what a bundle includes, n levels down.
+type Opened = Int where 0 <= it <= 7
+data Job { work: Work, quantity: Quantity, adjuster: Opened, contractor: Opened }
+type Jobs = List<Job> where 1 <= it.size <= 5
+type PriceList = [Price; 8]
+
+fn written(recipes: Recipes, work: Work, quantity: Int, opened: Int, prices: [Int]) -> List<Entry> {
+  if opened % 2 == 0 or recipes.tasks_of(work).has(work) {
+    return [Entry { work, quantity, price: prices[Int(work)] }]
+  }
+
+  recipes.inclusions(work).flat_map(
+    inclusion => written(
+      recipes,
+      inclusion.work,
+      quantity * (inclusion.count else panic("every quantity is stated")),
+      opened / 2,
+      prices,
+    )
+  )
+}
+
+// A price for each kind of work, at which a bundle costs just what its tasks do.
+fn adding_up(recipes: Recipes, prices: PriceList) -> List<Int> {
+  Work.all.map(
+    work => recipes.tasks_of(work).sum(task => recipes.per_unit(work, task) * prices[Int(task)])
+  )
+}
+
+test "the same work at the same prices agrees, however each side bundles it" (
+  drawn: Recipes,
+  jobs: Jobs,
+  task_prices: PriceList,
+) {
+  recipes = stated(drawn)
+  prices = adding_up(recipes, task_prices)
+  adjuster = jobs.flat_map(job => written(recipes, job.work, job.quantity, job.adjuster, prices))
+  contractor =
+    jobs.flat_map(job => written(recipes, job.work, job.quantity, job.contractor, prices))
+  expect compared(recipes, adjuster, contractor)
+    .all(difference => difference.cause is :rounding and difference.amount == 0)
+}
+
+test "the same quantities are never a measurement, whatever each bundle costs" (
+  drawn: Recipes,
+  jobs: Jobs,
+  first: PriceList,
+  second: PriceList,
+) {
+  recipes = stated(drawn)
+  adjuster = jobs.flat_map(
+    job => written(recipes, job.work, job.quantity, job.adjuster, first.map(price => Int(price)))
+  )
+  contractor = jobs.flat_map(
+    job => written(recipes, job.work, job.quantity, job.contractor, second.map(price => Int(price)))
+  )
+  expect compared(recipes, adjuster, contractor)
+    .all(difference => difference.cause is :unit_price(_) | :rounding)
+}
+
+test "a measurement is each task's extra quantity at the prices of the side that it names" (
+  drawn: Recipes,
+  jobs: Jobs,
+  remeasured: [Quantity; 5],
+  task_prices: [PriceList; 2],
+) {
+  recipes = stated(drawn)
+  prices = task_prices.map(list => adding_up(recipes, list))
+  var adjuster = List<Entry>(), contractor = List<Entry>()
+  for at, job in jobs {
+    adjuster += written(recipes, job.work, job.quantity, job.adjuster, prices[0])
+    contractor += written(recipes, job.work, remeasured[at], job.contractor, prices[1])
+  }
+
+  for difference in compared(recipes, adjuster, contractor) {
+    // What the gap would be if both sides charged the adjuster's prices, and then the contractor's.
+    at_prices = Side.all.map(side => difference.lines.sum(line => {
+      entry = if line.side is :adjuster { adjuster[line.row - 2] } else { contractor[line.row - 2] }
+      (if line.side is :adjuster { -1 } else { 1 }) * entry.quantity
+        * prices[Int(side)][Int(entry.work)]
+    }))
+
+    gap = differences.gap(difference.lines)
+    expect match difference.cause {
+      :measurement(side) => difference.amount == at_prices[Int(side)]
+      :unit_price(side) => difference.amount == gap - at_prices[Int(side)]
+      :rounding => gap == 0 and at_prices.has(0)
+      :inseparable => difference.lines.size > 2
+      else => false
+    }
+  }
 }
