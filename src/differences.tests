@@ -64,6 +64,30 @@ test "a higher rate of markup is told apart from markup on the other differences
   expect found_with_markup([",Tax,7,%,,"], [",Sales tax,7,%,,140"]) == "markup_carried +$70.00"
 }
 
+type Dollars = Int where 1 <= it <= 5000
+type Percent = Int where 0 <= it <= 30
+data MarkedUp { work: Dollars, overhead: Percent, profit: Percent }
+
+fn MarkedUp.lines(self, side: Side) -> List<Line> {
+  lines_of(side, ["Den,Paint,,,,{@work}", ",Overhead,{@overhead},%,,", ",Profit,{@profit},%,,"])
+}
+
+test "any two rates of markup are told apart from what they carry" (
+  adjuster: MarkedUp,
+  contractor: MarkedUp,
+) {
+  lines = adjuster.lines(:adjuster) + contractor.lines(:contractor)
+  all = find(lines, rooms.pair(lines, example_catalog(), []))
+  rate = adjuster.overhead + adjuster.profit
+  expect sum_for(all, :markup_carried) == rate * (contractor.work - adjuster.work)
+  expect sum_for(all, :markup_rate)
+    == (contractor.overhead + contractor.profit - rate) * contractor.work
+}
+
+fn sum_for(all: [Difference], cause: Cause) -> Cents {
+  all.filter(difference => difference.cause == cause).sum(difference => difference.amount)
+}
+
 test "markup that isn't a share of all the work is compared as a whole" {
   expect found_with_markup([",Tax,7,%,,"], [",Tax,7,%,,100"]) == "markup +$30.00"
   expect found_with_markup([",O&P,20,%,,"], [",O&P,,,,500"]) == "markup +$300.00"
