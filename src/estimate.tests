@@ -30,6 +30,8 @@ test "a line with no unit price, or whose unit is LS, is a lump sum" {
       "Roof,Replace roof,24,SQ,,900",
       "Roof,Replace roof,1,LS,900,",
       "Roof,Replace roof,,lump sum,900,900",
+      "Roof,Replace roof,1,Lump-sum,900,",
+      "Roof,Replace roof,1,LumpSum,900,",
     )
   )
   expect line.pricing is :lump_sum and line.amount == 90000

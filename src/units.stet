@@ -19,7 +19,7 @@ table Standard | symbol: Str | base: Str | size: Int | spellings: Str {
   each_one     | "EA"        | "EA"      | 1         | "each"
   hour         | "HR"        | "HR"      | 1         | "hrs,hour,hours"
   day          | "DAY"       | "DAY"     | 1         | "da,days"
-  lump         | "LS"        | "LS"      | 1         | "lump,lump sum,lot"
+  lump         | "LS"        | "LS"      | 1         | "lump,lump sum,lumpsum,lot"
 }
 
 // The one spelling of a unit that's compared and printed.
