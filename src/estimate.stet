@@ -38,6 +38,10 @@ pub data Line {
 
 pub fn Line.is_markup(self) -> Bool { @contents.form is :markup }
 
+pub spec fn Line.has_task(self, task: Str) -> Bool {
+  @contents.parts.any(part => part.task == task)
+}
+
 // What the work comes to, before markup.
 pub fn subtotal(lines: [Line]) -> Cents {
   lines.sum(line => if line.is_markup() { i128(0) } else { i128(line.amount) })
