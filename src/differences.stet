@@ -23,9 +23,12 @@ pub type Cause =
   | inseparable
   | rounding
 
+// How much of its group's gap a difference is. A smaller portion doesn't list the lines again.
+pub type Portion = whole | larger | smaller
+
 // The amount is positive where the contractor is higher. `lines` is the whole group, which two
 // differences may share.
-pub data Difference { cause: Cause, amount: Cents, lines: List<Line> }
+pub data Difference { cause: Cause, amount: Cents, lines: List<Line>, portion: Portion }
 
 // One side's prices, applied to the other's work, came to more than an Int holds.
 pub data TooLarge { line: Line }
@@ -38,6 +41,38 @@ pub fn gap(lines: [Line]) -> Cents {
 }
 
 spec fn sum_of(found: [Difference]) -> Int { found.sum(difference => difference.amount) }
+
+pub spec fn times_listed(line: Line, found: [Difference]) -> Int {
+  found.sum(difference => if difference.portion is :smaller {
+    0
+  } else {
+    difference.lines.count_of(line)
+  })
+}
+
+spec fn divide_one_gap(larger: Difference, smaller: Difference) -> Bool {
+  larger.portion is :larger
+    and smaller.portion is :smaller
+    and larger.lines == smaller.lines
+    and larger.amount + smaller.amount == exact_gap(larger.lines)
+    and max(larger.amount, -larger.amount) >= max(smaller.amount, -smaller.amount)
+}
+
+spec fn accounts_for_its_lines(difference: Difference, found: [Difference]) -> Bool {
+  match difference.portion {
+    :whole => difference.amount == exact_gap(difference.lines)
+    :larger => any other in found { divide_one_gap(difference, other) }
+    :smaller => any other in found { divide_one_gap(other, difference) }
+  }
+}
+
+spec fn has_all_that_it_meets(difference: Difference, lines: [Line], rooms: Rooms) -> Bool {
+  difference.lines.size > 0 and every line in difference.lines {
+    every other in lines {
+      if groups.meets(line, other, rooms) { difference.lines.has(other) }
+    }
+  }
+}
 
 spec fn is_fair(difference: Difference, lines: [Line], rooms: Rooms) -> Bool {
   if difference.cause is :omitted {
@@ -63,6 +98,20 @@ pub fn find(lines: [Line], rooms: Rooms) -> List<Difference> {
     every at in 1..result.size { result[at - 1].amount.abs() >= result[at].amount.abs() }
   }
 
+  // Each line is listed exactly once, with all the lines that it meets.
+  claim if succeeds {
+    every line: Line { times_listed(line, result) == lines.count_of(line) }
+  }
+
+  claim if succeeds {
+    every difference in result { has_all_that_it_meets(difference, lines, rooms) }
+  }
+
+  // A difference is the gap between its own lines, or else it and one other add up to that.
+  claim if succeeds {
+    every difference in result { accounts_for_its_lines(difference, result) }
+  }
+
   // Work is never called omitted if the other side has any of it there, bundled or not.
   claim if succeeds {
     every difference in result { is_fair(difference, lines, rooms) }
@@ -80,6 +129,12 @@ pub fn find(lines: [Line], rooms: Rooms) -> List<Difference> {
   var found = List<Difference>()
   for at, group in alignment.groups {
     invariant sum_of(found) == alignment.groups[..at].sum(done => exact_gap(done))
+    invariant every one: Line {
+      times_listed(one, found) == alignment.groups[..at].sum(done => done.count_of(one))
+    }
+
+    invariant every difference in found { has_all_that_it_meets(difference, lines, rooms) }
+    invariant every difference in found { accounts_for_its_lines(difference, found) }
 
     found += of_group(group, subtotals)
   }
@@ -87,6 +142,13 @@ pub fn find(lines: [Line], rooms: Rooms) -> List<Difference> {
   spec of_groups = sum_of(found)
   for at, line in alignment.alone {
     invariant sum_of(found) == of_groups + exact_gap(alignment.alone[..at])
+    invariant every one: Line {
+      times_listed(one, found)
+        == alignment.groups.sum(group => group.count_of(one)) + alignment.alone[..at].count_of(one)
+    }
+
+    invariant every difference in found { has_all_that_it_meets(difference, lines, rooms) }
+    invariant every difference in found { accounts_for_its_lines(difference, found) }
 
     found.push(of_lone_line(line, leads.doubt_about(line, rooms)))
   }
@@ -96,11 +158,11 @@ pub fn find(lines: [Line], rooms: Rooms) -> List<Difference> {
 }
 
 fn as_a_whole(lines: [Line], cause: Cause) -> Difference {
-  Difference { cause, amount: gap(lines), lines }
+  Difference { cause, amount: gap(lines), lines, portion: :whole }
 }
 
 fn of_lone_line(line: Line, doubt: Doubt?) -> Difference {
-  claim result.amount == exact_gap([line])
+  claim result.amount == exact_gap([line]) and result.portion is :whole
   claim identical(result.lines, [line]) and keeps_lump_sums_whole(result)
 
   if line.is_markup() { return as_a_whole([line], :markup) }
@@ -110,6 +172,16 @@ fn of_lone_line(line: Line, doubt: Doubt?) -> Difference {
 
 fn of_group(lines: [Line], subtotals: Subtotals) -> List<Difference> {
   claim if succeeds { sum_of(result) == exact_gap(lines) }
+  claim if succeeds {
+    every line: Line { times_listed(line, result) == lines.count_of(line) }
+  }
+
+  claim if succeeds {
+    every difference in result {
+      difference.lines == lines and accounts_for_its_lines(difference, result)
+    }
+  }
+
   claim if succeeds {
     every difference in result {
       difference.cause is not :omitted and keeps_lump_sums_whole(difference)
@@ -150,9 +222,16 @@ fn in_two(lines: [Line], first: (Cause, Fraction), second: (Cause, Fraction)) ->
     (false, true) => [as_a_whole(lines, first.0)]
     (false, false) => {
       amount = money.to_cents(first.1) else fail TooLarge { line: lines[0] }
+      rest = gap(lines) - amount
+      portions: (Portion, Portion) = if i128(amount).abs() >= rest.abs() {
+        (:larger, :smaller)
+      } else {
+        (:smaller, :larger)
+      }
+
       [
-        Difference { cause: first.0, amount, lines },
-        Difference { cause: second.0, amount: gap(lines) - amount, lines },
+        Difference { cause: first.0, amount, lines, portion: portions.0 },
+        Difference { cause: second.0, amount: rest, lines, portion: portions.1 },
       ]
     }
   }

@@ -83,19 +83,18 @@ fn entries(found: [Difference], rooms: Rooms) -> Text {
   for at, difference in found {
     lines = difference.lines[..]
     group = (lines[0].side, lines[0].row)
-    earlier = copy rank_of_group.get(group)
-    rank_of_group[group] = at + 1
+    if difference.portion is :larger { rank_of_group[group] = at + 1 }
     subject = printf.replace_control_chars(wording.subject(lines, rooms))
     if difference.amount != 0 {
       title = "{at + 1}. {signed_dollars(difference.amount)}  {heading_of(difference.cause).label}"
-      sources = if earlier is some(rank) {
-        sentences(["The lines are under item {rank}."])
+      sources = if difference.portion is :smaller {
+        sentences(["The lines are under item {rank_of_group[group]}."])
       } else {
         evidence(lines)
       }
 
       ranked.push("{title}  {subject}\n{sentences(wording.reasons(difference))}{sources}")
-    } else if earlier is none {
+    } else if difference.portion is not :smaller {
       agreed.push("{subject}\n{evidence(lines)}")
     }
   }
