@@ -1,12 +1,18 @@
 // Adds up how much of each task the two sides of a group have.
+import ./catalog { Part }
 import ./estimate { Line, Side }
+import ./fraction { Scale }
 import ./units { Measure }
+
+part proofs/tally
 
 // How much of a task one side has. It's unstated if a lump sum or a bundle gives no quantity for
 // it, and mixed if that side's own units don't convert.
 pub type Extent = absent | measured(Measure) | unstated | mixed
 
 fn Extent.plus(self, more: Extent) -> Extent {
+  claim result.is_sum_of(self, more)
+
   match (self, more) {
     (:absent, _) => more
     (_, :absent) => self
@@ -38,6 +44,8 @@ pub fn Tally.share(self, side: Side) -> read Share {
 }
 
 pub fn Tally.plus(self, more: Tally) -> Tally {
+  claim result.is_sum_of(self, more)
+
   Tally { adjuster: @adjuster.plus(more.adjuster), contractor: @contractor.plus(more.contractor) }
 }
 
@@ -54,6 +62,16 @@ pub fn Tally.differs_in_quantity(self) -> Bool {
 
 // True unless the side is known to have no more of the task than the other side has.
 pub fn Tally.may_have_more(self, side: Side) -> Bool {
+  claim if @has(side) and not result { @extent(side) is :measured(own) and @is_in(own.unit) }
+
+  claim every unit: Text {
+    every scale: Scale {
+      if @has(side) and @is_in(unit) and @fits(scale) { result == (@excess(side, scale) > 0) }
+    }
+  }
+
+  claim if result { @has(side) }
+
   match (@share(side).extent, @share(side.other()).extent) {
     (:absent, _) => false
     (:measured(own), :absent) => not own.quantity.is_zero() and not own.quantity.is_negative()
@@ -83,17 +101,111 @@ pub fn Tally.differs_in_scope(self) -> Bool {
   })
 }
 
+// Wherever these parts have the task, they state how much, and in this unit.
+pub spec fn are_in(parts: [Part], task: Str, unit: Str) -> Bool {
+  every part in parts {
+    if part.task == task { part.measure is some(measure) and measure.unit == unit }
+  }
+}
+
+// Each quantity in the lines is a whole number of the scale's parts.
+pub spec fn all_fit(lines: [Line], scale: Scale) -> Bool {
+  every line in lines { parts_fit(line.contents.parts, scale) }
+}
+
+spec fn parts_fit(parts: [Part], scale: Scale) -> Bool {
+  every part in parts {
+    if part.measure is some(measure) { measure.quantity.fits(scale) }
+  }
+}
+
+spec fn quantity_of(parts: [Part], task: Str, scale: Scale) -> Int {
+  parts.sum(part => if part.task == task and part.measure is some(measure) {
+    measure.quantity.in_parts(scale)
+  } else {
+    0
+  })
+}
+
+// What a line adds to the side's lead over the other side.
+pub spec fn excess_of(line: Line, side: Side, task: Str, scale: Scale) -> Int {
+  quantity = quantity_of(line.contents.parts, task, scale)
+  if line.side == side { quantity } else { -quantity }
+}
+
+pub spec fn tally_in(tallies: Map<Text, Tally>, task: Str) -> Tally {
+  tallies.get(task) else Tally {}
+}
+
+// The tally says just what the lines do about who has the task, in what unit, and who has more.
+pub spec fn Tally.adds_up(self, lines: [Line], task: Str) -> Bool {
+  (every side: Side {
+    @has(side) == any line in lines { line.side == side and line.has_task(task) }
+  })
+    and (every unit: Text {
+      @is_in(unit) == every line in lines { are_in(line.contents.parts, task, unit) }
+    })
+    and every scale: Scale {
+      if all_fit(lines, scale) {
+        @fits(scale) and every side: Side {
+          if @is_known() {
+            @excess(side, scale) == lines.sum(line => excess_of(line, side, task, scale))
+          }
+        }
+      }
+    }
+}
+
 pub fn by_task(lines: [Line]) -> Map<Text, Tally> {
+  claim every task: Text { tally_in(result, task).adds_up(lines, task) }
+
   var tallies = Map<Text, Tally>()
-  for line in lines {
-    for part in line.contents.parts {
-      edit tally = tallies.get_or_insert(part.task, Tally {})
-      edit share = if line.side is :adjuster { tally.adjuster } else { tally.contractor }
-      extent: Extent = if part.measure is some(measure) { :measured(measure) } else { :unstated }
-      share.extent = share.extent.plus(extent)
-      if line.contents.form is :bundle { share.is_bundled = true } else { share.is_itemized = true }
+  for at, line in lines {
+    invariant every task: Text { tally_in(tallies, task).adds_up(lines[..at], task) }
+
+    spec before = tallies
+    add_line(edit tallies, line)
+    prove every task: Text { tally_in(tallies, task).adds_up(lines[..at + 1], task) } by {
+      one_more_line(tally_in(before, task), tally_in(tallies, task), lines[..at], line, task)
+      prove lines[..at + 1] == lines[..at] + [line]
     }
   }
 
   tallies
+}
+
+fn add_line(edit tallies: Map<Text, Tally>, line: Line) {
+  claim every task: Text {
+    tally_in(tallies, task)
+      .has_added(tally_in(old tallies, task), line.side, line.contents.parts, task)
+  }
+
+  for at, part in line.contents.parts {
+    invariant every task: Text {
+      tally_in(tallies, task)
+        .has_added(tally_in(old tallies, task), line.side, line.contents.parts[..at], task)
+    }
+
+    spec before = tallies
+    edit tally = tallies.get_or_insert(part.task, Tally {})
+    edit share = if line.side is :adjuster { tally.adjuster } else { tally.contractor }
+    extent: Extent = if part.measure is some(measure) { :measured(measure) } else { :unstated }
+    share.extent = share.extent.plus(extent)
+    if line.contents.form is :bundle { share.is_bundled = true } else { share.is_itemized = true }
+    prove every task: Text {
+      tally_in(tallies, task)
+        .has_added(tally_in(old tallies, task), line.side, line.contents.parts[..at + 1], task)
+    } by {
+      one_more_part(
+        tally_in(old tallies, task),
+        tally_in(before, task),
+        tally_in(tallies, task),
+        line.side,
+        line.contents.parts[..at],
+        part,
+        task,
+      )
+      prove line.contents.parts[..at + 1] == line.contents.parts[..at] + [part]
+    }
+  }
 }
