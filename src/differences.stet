@@ -76,7 +76,9 @@ spec fn has_all_that_it_meets(difference: Difference, lines: [Line], rooms: Room
 
 spec fn is_fair(difference: Difference, lines: [Line], rooms: Rooms) -> Bool {
   if difference.cause is :omitted {
-    every line in difference.lines { groups.meets_nothing(line, lines, rooms) }
+    every line in difference.lines {
+      groups.meets_nothing(line, lines, rooms) and doubts.is_beyond_doubt(line, lines, rooms)
+    }
   }
 }
 
@@ -112,7 +114,8 @@ pub fn find(lines: [Line], rooms: Rooms) -> List<Difference> {
     every difference in result { accounts_for_its_lines(difference, result) }
   }
 
-  // Work is never called omitted if the other side has any of it there, bundled or not.
+  // Work is never called omitted if the other side has any of it there, bundled or not, or may have
+  // it under another room, to spare in a bundle, or in words that the catalog doesn't know.
   claim if succeeds {
     every difference in result { is_fair(difference, lines, rooms) }
   }
@@ -124,6 +127,7 @@ pub fn find(lines: [Line], rooms: Rooms) -> List<Difference> {
 
   index = Index(lines, rooms)
   alignment = groups.align(lines, index, rooms)
+  proof doubts.every_group_is_there(alignment, lines, rooms)
   leads = Leads(lines, alignment.groups, index, rooms)
   subtotals = Subtotals(lines)
   var found = List<Difference>()
@@ -164,6 +168,7 @@ fn as_a_whole(lines: [Line], cause: Cause) -> Difference {
 fn of_lone_line(line: Line, doubt: Doubt?) -> Difference {
   claim result.amount == exact_gap([line]) and result.portion is :whole
   claim identical(result.lines, [line]) and keeps_lump_sums_whole(result)
+  claim (result.cause is :omitted) == (doubt is none and not line.is_markup())
 
   if line.is_markup() { return as_a_whole([line], :markup) }
 

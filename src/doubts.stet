@@ -1,10 +1,83 @@
 // Calling work omitted accuses the other side of leaving it out. This finds the reasons to hold
 // back, for a line that meets nothing in the other estimate.
-import ./catalog { whole_house }
+import ./catalog { Part, whole_house }
 import ./estimate { Line, Side }
-import ./groups { Index }
+import ./fraction { Scale }
+import ./groups { Alignment, Index, faces, is_complete, meets, meets_nothing }
 import ./rooms { Rooms }
-import ./tally { Tally }
+import ./tally { Tally, all_fit, are_in, excess_of, tally_in }
+
+part proofs/doubts
+
+// The other estimate has this task of the line's, in the same room or for the whole house.
+pub spec fn is_answered(line: Line, task: Str, lines: [Line], rooms: Rooms) -> Bool {
+  any other in lines { faces(line, other, rooms) and other.has_task(task) }
+}
+
+spec fn is_near(line: Line, place: Str, rooms: Rooms) -> Bool {
+  rooms.place_of(line) == place or rooms.place_of(line) == whole_house
+}
+
+// In this place and General, every quantity of the task is stated, they're all in one unit, and the
+// side's add up to no more than the other side's.
+spec fn has_none_to_spare(
+  side: Side,
+  place: Str,
+  task: Str,
+  unit: Str,
+  lines: [Line],
+  rooms: Rooms,
+) -> Bool {
+  (every line in lines {
+    if is_near(line, place, rooms) { are_in(line.contents.parts, task, unit) }
+  })
+    and every scale: Scale {
+      if all_fit(lines, scale) {
+        lines.sum(line => if is_near(line, place, rooms) {
+          excess_of(line, side, task, scale)
+        } else {
+          0
+        }) <= 0
+      }
+    }
+}
+
+spec fn is_matched_in_full(bundle: Line, part: Part, lines: [Line], rooms: Rooms) -> Bool {
+  part.measure is some(measure)
+    and has_none_to_spare(
+      bundle.side,
+      rooms.place_of(bundle),
+      part.task,
+      measure.unit,
+      lines,
+      rooms,
+    )
+}
+
+// `other` may be the line's work under another room, or have some of it to spare in a bundle.
+spec fn may_have_it_elsewhere(other: Line, line: Line, lines: [Line], rooms: Rooms) -> Bool {
+  any part in other.contents.parts {
+    line.has_task(part.task)
+      and (not is_answered(other, part.task, lines, rooms)
+        or (other.contents.form is :bundle and not is_matched_in_full(other, part, lines, rooms)))
+  }
+}
+
+// `other` isn't in the catalog, nothing answers it, and it may be in the line's room.
+spec fn may_have_it_in_other_words(other: Line, line: Line, lines: [Line], rooms: Rooms) -> Bool {
+  other.contents.form is :unknown
+    and (faces(line, other, rooms) or (rooms.is_unpaired(line) and rooms.is_unpaired(other)))
+    and any part in other.contents.parts { not is_answered(other, part.task, lines, rooms) }
+}
+
+pub spec fn is_beyond_doubt(line: Line, lines: [Line], rooms: Rooms) -> Bool {
+  line.contents.form is not :unknown and every other in lines {
+    if other.side != line.side {
+      not may_have_it_elsewhere(other, line, lines, rooms)
+        and not may_have_it_in_other_words(other, line, lines, rooms)
+    }
+  }
+}
 
 // The line in the other estimate that may cover the work.
 pub data Citation { side: Side, row: Size, room: Text, description: Text }
@@ -23,63 +96,163 @@ type Lead =
   | unknown_anywhere
   | unknown_in_unpaired_room
 
+type ByRoom = Map<Text, Map<Text, Tally>>
+type Pools = Map<(Side, Text), Tally>
+
 pub type Leads { citations: Map<(Side, Lead), Citation> = Map() }
 
 pub fn Leads.new(lines: [Line], groups: [List<Line>], index: Index, rooms: Rooms) -> Leads {
+  proved require index.is_for(lines, rooms), are_all_the_groups(groups, lines, rooms)
+  claim result.are_for(lines, rooms)
+
   var leads = Leads {}
-  for line in lines {
-    for part in line.contents.parts {
-      if not index.counterparts(line, part.task, rooms).is_empty() { continue }
-      leads.add(line, :unanswered(part.task))
-      if line.contents.form is not :unknown { continue }
-      leads.add(line, :unknown_in(rooms.place_of(line)))
-      leads.add(line, :unknown_anywhere)
-      if rooms.is_unpaired(line) { leads.add(line, :unknown_in_unpaired_room) }
+  for at, line in lines {
+    invariant every done in lines[..at] {
+      every part in done.contents.parts {
+        is_answered(done, part.task, lines, rooms) or leads.has_unanswered(done, part.task, rooms)
+      }
+    }
+
+    spec before = leads
+    for next, part in line.contents.parts {
+      invariant leads.keeps(before)
+      invariant every done in line.contents.parts[..next] {
+        is_answered(line, done.task, lines, rooms) or leads.has_unanswered(line, done.task, rooms)
+      }
+
+      if index.counterparts(line, part.task, rooms).is_empty() {
+        leads.add_unanswered(line, part.task, rooms)
+      }
     }
   }
 
-  for group in groups { leads.add_surpluses(group, rooms) }
+  spec unanswered = leads
+  for at, group in groups {
+    invariant leads.keeps(unanswered)
+    invariant every done in groups[..at] {
+      every line in done { leads.has_surpluses(line, done, rooms) }
+    }
+
+    leads.add_surpluses(group, rooms)
+  }
+
+  proof a_group_is_enough(leads, groups, lines, rooms)
   leads
 }
 
-fn Leads.add(edit self, line: Line, lead: Lead) { @citations[(line.side, lead)] = cite(line) }
+fn Leads.add(edit self, line: Line, lead: Lead) {
+  claim @has(line.side, lead) and @keeps(old self)
+
+  @citations[(line.side, lead)] = cite(line)
+}
+
+fn Leads.add_unanswered(edit self, line: Line, task: Str, rooms: Rooms) {
+  claim @has_unanswered(line, task, rooms) and @keeps(old self)
+
+  @add(line, :unanswered(task))
+  if line.contents.form is not :unknown { return }
+  @add(line, :unknown_in(rooms.place_of(line)))
+  @add(line, :unknown_anywhere)
+  if rooms.is_unpaired(line) { @add(line, :unknown_in_unpaired_room) }
+}
 
 // A roof that's bundled on one side may be written a slope at a time on the other, and only one of
 // the slopes is then paired with it.
 fn Leads.add_surpluses(edit self, group: [Line], rooms: Rooms) {
+  claim @keeps(old self) and every line in group { @has_surpluses(line, group, rooms) }
+
   // General can join several rooms into one group, but they don't match each other's work.
-  var by_room = Map<Text, Map<Text, Tally>>()
-  for place, lines in group.group_by(line => rooms.place_of(line)) {
-    by_room[place] = tally.by_task(lines)
+  var by_room = tallies_by_room(group, rooms)
+  general = by_room.swap_remove(whole_house) else Map()
+  prove are_tallies_of(by_room, group, rooms)
+  prove every task: Text {
+    tally_in(general, task).adds_up(lines_in(whole_house, group, rooms), task)
   }
 
-  general = by_room.swap_remove(whole_house) else Map()
+  prove every line in group {
+    by_room.has(rooms.place_of(line)) == (rooms.place_of(line) != whole_house)
+  }
+
   pools = pool_surpluses(by_room)
-  for line in group {
+  for at, line in group {
+    invariant @keeps(old self) and every done in group[..at] { @has_surpluses(done, group, rooms) }
+
     if line.contents.form is not :bundle { continue }
 
     // A bundle for the whole house meets its tasks wherever they are, so it leaves none alone.
     tallies = by_room.get(rooms.place_of(line)) else continue
-    for part in line.contents.parts {
+    spec before = self
+    for next, part in line.contents.parts {
+      invariant @keeps(before)
+      invariant every done in line.contents.parts[..next] {
+        @has(line.side, :surplus_in_bundle(done.task))
+          or is_matched_in_full(line, done, group, rooms)
+      }
+
       room = tallies[part.task]
       to_match = if room.may_have_more(line.side) { pools[(line.side, part.task)] } else { room }
-      if to_match.plus(general.get(part.task) else Tally {}).may_have_more(line.side) {
+      prove stands_for(to_match, room, line.side, by_room)
+      with_general = to_match.plus(general.get(part.task) else Tally {})
+      if with_general.may_have_more(line.side) {
         @add(line, :surplus_in_bundle(part.task))
+      } else {
+        proof nothing_is_spare(
+          line,
+          part,
+          to_match,
+          tally_in(general, part.task),
+          with_general,
+          by_room,
+          group,
+          rooms,
+        )
       }
     }
   }
 }
 
+fn tallies_by_room(group: [Line], rooms: Rooms) -> ByRoom {
+  claim are_tallies_of(result, group, rooms)
+  claim every line in group { result.has(rooms.place_of(line)) }
+
+  var by_room = ByRoom()
+  for place, lines in group.group_by(line => rooms.place_of(line)) {
+    invariant are_tallies_of(by_room, group, rooms)
+
+    prove identical(lines, lines_in(place, group, rooms))
+    by_room[place] = tally.by_task(lines)
+  }
+
+  by_room
+}
+
 // Adds up the rooms where a side may have more of a task, since the other side's work under General
 // has to match all of them.
-fn pool_surpluses(by_room: Map<Text, Map<Text, Tally>>) -> Map<(Side, Text), Tally> {
-  var pools = Map<(Side, Text), Tally>()
+fn pool_surpluses(by_room: ByRoom) -> Pools {
+  claim every _, tallies in by_room { are_pooled(tallies, result, by_room) }
+
+  var pools = Pools()
   for _, tallies in by_room {
+    invariant are_sound(pools, by_room)
+    invariant every place, done in by_room { _rest.has(place) or are_pooled(done, pools, by_room) }
+
+    spec before_room = pools
     for task, room in tallies {
-      for side in Side.all {
+      invariant are_sound(pools, by_room) and have_grown(pools, before_room, by_room)
+      invariant every name, done in tallies {
+        _rest.has(name) or every side: Side { is_pooled(done, side, name, pools, by_room) }
+      }
+
+      spec before_task = pools
+      for at, side in Side.all {
+        invariant are_sound(pools, by_room) and have_grown(pools, before_task, by_room)
+        invariant every done in Side.all[..at] { is_pooled(room, done, task, pools, by_room) }
+
         if not room.may_have_more(side) { continue }
+        spec before = pools
         edit pool = pools.get_or_insert((side, task), Tally {})
         pool = pool.plus(room)
+        proof a_pool_grows(before, pools, room, side, task, by_room)
       }
     }
   }
@@ -88,6 +261,12 @@ fn pool_surpluses(by_room: Map<Text, Map<Text, Tally>>) -> Map<(Side, Text), Tal
 }
 
 pub fn Leads.doubt_about(self, line: Line, rooms: Rooms) -> Doubt? {
+  claim every lines: List<Line> {
+    if result is none and @are_for(lines, rooms) and meets_nothing(line, lines, rooms) {
+      is_beyond_doubt(line, lines, rooms)
+    }
+  }
+
   other = line.side.other()
   for part in line.contents.parts {
     if @citations.get((other, :unanswered(part.task))) is some(found) {

@@ -95,6 +95,11 @@ fn Index.add(edit self, line: Line, at: Size, rooms: Rooms) {
 // are none. The others are reached through those, so a group needs no link for every pair.
 pub fn Index.counterparts(self, line: Line, task: Str, rooms: Rooms) -> List<Size> {
   claim every at: Size { result.has(at) == @leads_to(at, line, task, rooms) }
+  claim every lines: List<Line> {
+    if @is_for(lines, rooms) and result.size > 0 {
+      any other in lines { faces(line, other, rooms) and other.has_task(task) }
+    }
+  }
 
   side = line.side.other()
   place = rooms.place_of(line)
