@@ -54,11 +54,88 @@ pub type Catalog {
   markup_names: Map<Text, Text> = Map(),
 }
 
+pub spec fn has_task(parts: [Part], task: Str) -> Bool { parts.any(part => part.task == task) }
+
+// The work that goes by this key is the task, or a bundle that unpacks to it.
+spec fn Catalog.gives(self, key: Str, task: Str) -> Bool {
+  @work_names.get(key) is some(name)
+    and @items.get(name) is some(item)
+    and has_task(item.parts, task)
+}
+
+spec fn leads_to(known: Map<Text, Text>, spelling: Str, name: Str) -> Bool {
+  known.get(names.key(spelling)) == name
+}
+
+spec fn knows_names(known: Map<Text, Text>, name: Str, aliases: [Name]) -> Bool {
+  leads_to(known, name, name) and every alias in aliases { leads_to(known, alias, name) }
+}
+
+spec fn Catalog.has_task_entry(self, entry: TaskEntry) -> Bool {
+  @items.get(entry.name) is some(item)
+    and item.form is :task
+    and every task: Text { has_task(item.parts, task) == (task == entry.name) }
+}
+
+spec fn Catalog.any_gives(self, includes: [Included], task: Str) -> Bool {
+  any included in includes { @gives(names.key(included.item), task) }
+}
+
+spec fn Catalog.is_ready(self, included: Included) -> Bool {
+  @work_names.get(names.key(included.item)) is some(name) and @items.has(name)
+}
+
+// The bundle has the tasks of everything that it includes, and no others. That goes for its inner
+// bundles too, so nothing is lost at any depth.
+spec fn Catalog.has_in_full(self, bundle: BundleEntry) -> Bool {
+  @items.get(bundle.name) is some(item)
+    and item.form is :bundle
+    and (every included in bundle.includes { @is_ready(included) })
+    and every task: Text {
+      has_task(item.parts, task) == @any_gives(bundle.includes, task)
+    }
+}
+
+spec fn Catalog.extends(self, before: Catalog) -> Bool {
+  identical(@work_names, before.work_names) and every name: Text {
+    if before.items.has(name) { identical(@items.get(name), before.items.get(name)) }
+  }
+}
+
 pub fn read(source: Str) -> Catalog {
   file = json.decode_strict<CatalogFile>(source) catch e { fail InvalidCatalog { message: "{e}" } }
+  from_file(file)
+}
+
+fn from_file(file: CatalogFile) -> Catalog {
+  // Each name and alias leads to its own task or bundle, and each bundle is unpacked in full.
+  claim if succeeds {
+    every task in file.tasks {
+      knows_names(result.work_names, task.name, task.aliases) and result.has_task_entry(task)
+    }
+  }
+
+  claim if succeeds {
+    every bundle in file.bundles {
+      knows_names(result.work_names, bundle.name, bundle.aliases) and result.has_in_full(bundle)
+    }
+  }
+
   var catalog = Catalog {}
-  for task in file.tasks { add_names(edit catalog.work_names, task.name, task.aliases) }
-  for bundle in file.bundles {
+  for at, task in file.tasks {
+    invariant every done in file.tasks[..at] {
+      knows_names(catalog.work_names, done.name, done.aliases)
+    }
+
+    add_names(edit catalog.work_names, task.name, task.aliases)
+  }
+
+  for at, bundle in file.bundles {
+    invariant every done in file.tasks { knows_names(catalog.work_names, done.name, done.aliases) }
+    invariant every done in file.bundles[..at] {
+      knows_names(catalog.work_names, done.name, done.aliases)
+    }
+
     add_names(edit catalog.work_names, bundle.name, bundle.aliases)
   }
 
@@ -73,23 +150,52 @@ pub fn read(source: Str) -> Catalog {
     }
   }
 
-  for task in file.tasks { catalog.add_task(task) }
-  for bundle in catalog.innermost_first(file.bundles) { catalog.add_bundle(bundle) }
+  spec named = catalog
+  for at, task in file.tasks {
+    invariant identical(catalog.work_names, named.work_names)
+    invariant every done in file.tasks[..at] { catalog.has_task_entry(done) }
+
+    catalog.add_task(task)
+  }
+
+  spec with_tasks = catalog
+  ordered = catalog.innermost_first(file.bundles)
+  for at, bundle in ordered {
+    invariant catalog.extends(with_tasks)
+    invariant every done in ordered[..at] { catalog.has_in_full(done) }
+
+    catalog.add_bundle(bundle)
+  }
+
   catalog
 }
 
 fn add_names(edit known: Map<Text, Text>, name: Str, aliases: [Name]) {
-  for spelling in [Text(name)] + aliases {
+  claim if succeeds { knows_names(known, name, aliases) }
+  claim every key: Text {
+    if (old known).has(key) { known.get(key) == (old known).get(key) }
+  }
+
+  spellings = [Text(name)] + aliases
+  for at, spelling in spellings {
+    invariant every done in spellings[..at] { not known.has(names.key(done)) }
+
     if known.has(names.key(spelling)) {
       fail InvalidCatalog { message: "the name \"{spelling}\" is used twice" }
     }
   }
 
+  prove spellings[0] == name and every at, alias in aliases { spellings[at + 1] == alias }
+  prove not known.has(names.key(name))
+  prove every alias in aliases { not known.has(names.key(alias)) }
   known[names.key(name)] = name
   for alias in aliases { known[names.key(alias)] = name }
 }
 
 fn Catalog.add_task(edit self, task: TaskEntry) {
+  require not @items.has(task.name)
+  claim if succeeds { @has_task_entry(task) and @extends(old self) }
+
   unit = units.symbol(task.unit)
   one = Measure { quantity: Fraction(1), unit }
   var other_units = Map<Text, Fraction>()
@@ -108,6 +214,10 @@ fn Catalog.add_task(edit self, task: TaskEntry) {
 
 // Orders the bundles so that each comes after those that it includes.
 fn Catalog.innermost_first(self, bundles: [BundleEntry]) -> List<BundleEntry> {
+  claim if succeeds {
+    every bundle in bundles { result.has(bundle) }
+  }
+
   var positions = Map<Text, Int>(), edges = List<(Int, Int)>()
   for at, bundle in bundles { positions[bundle.name] = at }
   for at, bundle in bundles {
@@ -121,17 +231,31 @@ fn Catalog.innermost_first(self, bundles: [BundleEntry]) -> List<BundleEntry> {
     }
   }
 
-  match graph.dependency_order(positions.values(), edges) {
+  all = List.filled_by(bundles.size, at => Int(at))
+  match graph.dependency_order(all, edges) {
+    // The library's order isn't proved to have every bundle.
+    :sorted(order) if order.sorted() != all => panic("an order has each bundle once")
     :sorted(order) => order.map(at => bundles[at])
     :cycle(cycle) => fail InvalidCatalog { message: "\"{bundles[cycle[0]].name}\" includes itself" }
   }
 }
 
 fn Catalog.add_bundle(edit self, bundle: BundleEntry) {
+  require not @items.has(bundle.name)
+  claim @has_in_full(bundle) and @extends(old self)
+
   var totals = Map<Text, Measure?>()
-  for included in bundle.includes {
+  for at, included in bundle.includes {
+    invariant every done in bundle.includes[..at] { @is_ready(done) }
+    invariant every task: Text { totals.has(task) == @any_gives(bundle.includes[..at], task) }
+
     inner = @items[@work_names[names.key(included.item)]]
-    for part in inner.parts {
+    spec before = totals
+    for next, part in inner.parts {
+      invariant every task: Text {
+        totals.has(task) == (before.has(task) or has_task(inner.parts[..next], task))
+      }
+
       measure = scaled(part.measure, included.quantity.map(count => Fraction.of_decimal(count)))
       totals[part.task] = if totals.get(part.task) is some(had) {
         added(had, measure)
@@ -153,9 +277,25 @@ fn added(first: Measure?, second: Measure?) -> Measure? {
   Measure { quantity: (try first).quantity.plus((try second).quantity), unit: (try first).unit }
 }
 
+pub spec fn Catalog.unpacks_to(self, description: Str, contents: Contents) -> Bool {
+  key = names.key(description)
+  if @work_names.get(key) is some(name) {
+    @items.get(name) is some(item)
+      and contents.form == item.form
+      and every task: Text { has_task(contents.parts, task) == @gives(key, task) }
+  } else {
+    contents.form is :unknown and contents.parts.size == 1 and contents.parts[0].task == key
+  }
+}
+
 // Turns a line's description into tasks. A lump sum has no measure, and so nor do its tasks. Work
 // that the catalog doesn't know is a task of its own, which matches only the same words.
 pub fn Catalog.unpack(self, description: Str, measure: Measure?) -> Contents {
+  claim @unpacks_to(description, result)
+  claim if measure is none {
+    every part in result.parts { part.measure is none }
+  }
+
   key = names.key(description)
   name = @work_names.get(key) else {
     part = Part { task: key, measure: measure?.in_base_unit() }

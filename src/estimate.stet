@@ -38,9 +38,7 @@ pub data Line {
 
 pub fn Line.is_markup(self) -> Bool { @contents.form is :markup }
 
-pub spec fn Line.has_task(self, task: Str) -> Bool {
-  @contents.parts.any(part => part.task == task)
-}
+pub spec fn Line.has_task(self, task: Str) -> Bool { catalog.has_task(@contents.parts, task) }
 
 // What the work comes to, before markup.
 pub fn subtotal(lines: [Line]) -> Cents {
