@@ -83,10 +83,74 @@ pub fn read(source: Str, side: Side, known: Catalog) -> List<Line> {
     fail InvalidEstimate { row: e.line, message: "{e.kind.message()}" }
   }
 
+  from_rows(rows, side, known)
+}
+
+spec fn Row.is_lump_sum(self) -> Bool {
+  @unit != "%" and (@unit_price is none or units.symbol(@unit) == "LS")
+}
+
+spec fn Line.is_read_from(self, row: Row, side: Side, known: Catalog) -> Bool {
+  @side == side
+    and @row == row.number
+    and @description == row.item
+    and (if row.amount is some(written) { @amount == written })
+    and (@pricing is :lump_sum) == row.is_lump_sum()
+    and (if row.is_lump_sum() {
+      every part in @contents.parts { part.measure is none }
+    })
+    and if row.is_markup(known) {
+      @is_markup()
+    } else {
+      @room_key == known.room_key(row.room) and known.unpacks_to(row.item, @contents)
+    }
+}
+
+fn from_rows(rows: [Row], side: Side, known: Catalog) -> List<Line> {
+  // Each row makes exactly one line, except that a total makes none.
+  claim if succeeds {
+    every number: Size {
+      result.count(line => line.row == number)
+        == rows.count(row => row.number == number and not row.is_total(known))
+    }
+  }
+
+  // A line has all its row's tasks and any written amount, and is a lump sum just if its row is.
+  claim if succeeds {
+    every line in result {
+      any row in rows {
+        not row.is_total(known) and line.is_read_from(row, side, known)
+      }
+    }
+  }
+
   items = rows.filter(row => not row.is_total(known))
-  work = items.filter(row => not row.is_markup(known)).map(row => row.to_work(side, known))
+  work_rows = items.filter(row => not row.is_markup(known))
+  markup_rows = items.filter(row => row.is_markup(known))
+  work = work_rows.map(row => row.to_work(side, known))
   base = total(work)
-  markups = items.filter(row => row.is_markup(known)).map(row => row.to_markup(side, known, base))
+  markups = markup_rows.map(row => row.to_markup(side, known, base))
+  prove every at, line in work { line.is_read_from(work_rows[at], side, known) }
+  prove every at, line in markups { line.is_read_from(markup_rows[at], side, known) }
+  prove every row in work_rows { rows.has(row) and not row.is_total(known) }
+  prove every row in markup_rows { rows.has(row) and not row.is_total(known) }
+  prove every number: Size {
+    items.count(row => row.number == number)
+      == rows.count(row => row.number == number and not row.is_total(known))
+  }
+
+  prove every number: Size {
+    work_rows.count(row => row.number == number) + markup_rows.count(row => row.number == number)
+      == items.count(row => row.number == number)
+  }
+
+  prove every number: Size {
+    work.count(line => line.row == number) == work_rows.count(row => row.number == number)
+  }
+
+  prove every number: Size {
+    markups.count(line => line.row == number) == markup_rows.count(row => row.number == number)
+  }
 
   var by_room = Map<Text, Cents>()
   for line in work { by_room.get_or_insert(line.room_key, 0) += line.amount }
@@ -188,6 +252,9 @@ fn Row.check_total(self, sum: Cents) {
 fn Row.is_markup(self, known: Catalog) -> Bool { @unit == "%" or known.has_markup(@item) }
 
 fn Row.to_work(self, side: Side, known: Catalog) -> Line {
+  proved require not @is_markup(known)
+  claim if succeeds { result.is_read_from(self, side, known) }
+
   if names.key(@room).is_empty() {
     fail @invalid("the room is missing (the whole house is \"General\")")
   }
@@ -208,6 +275,9 @@ fn Row.to_work(self, side: Side, known: Catalog) -> Line {
 
 // A markup is compared for the estimate as a whole, whatever room it's written under.
 fn Row.to_markup(self, side: Side, known: Catalog, base: Cents) -> Line {
+  proved require @is_markup(known)
+  claim if succeeds { result.is_read_from(self, side, known) }
+
   if known.has_work(@item) { fail @invalid("a task or a bundle can't be a percentage") }
 
   (pricing, amount) = if @unit == "%" { @priced_as_percent(known, base) } else { @priced() }
