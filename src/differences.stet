@@ -82,7 +82,7 @@ spec fn is_fair(difference: Difference, lines: [Line], rooms: Rooms) -> Bool {
   }
 }
 
-spec fn keeps_lump_sums_whole(difference: Difference) -> Bool {
+pub spec fn keeps_lump_sums_whole(difference: Difference) -> Bool {
   if difference.lines.any(line => line.pricing is :lump_sum) {
     difference.amount == exact_gap(difference.lines)
       and difference.cause is :lump_sum | :markup | :omitted | :unresolved(_)

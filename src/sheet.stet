@@ -2,11 +2,13 @@
 import printf
 import unicode
 import unicode/wrapping
-import ./differences { Cause, Difference }
+import ./differences { Cause, Difference, keeps_lump_sums_whole }
 import ./estimate { Line, Side }
 import ./money { Cents, dollars, signed_dollars }
 import ./rooms { Basis, Room, Rooms }
 import ./wording
+
+part proofs/sheet
 
 const text_width = 88.0
 const indent = "    "
@@ -36,19 +38,44 @@ table heading_of(cause: Cause) -> Heading {
   :rounding                                  => :rounding
 }
 
+// Only what was found to be omitted is headed so.
+claim every cause: Cause {
+  (heading_of(cause).label == "Omitted work") == (cause is :omitted)
+}
+
+// The text has the difference's rank, dollars and heading unless it's nothing, and has the table of
+// its lines unless they go under a larger portion.
+spec fn shows(text: Str, difference: Difference, rank: Size) -> Bool {
+  (if difference.amount != 0 { text.contains(title(rank, difference)) })
+    and if difference.portion is not :smaller { text.contains(line_table(difference.lines)) }
+}
+
 pub fn render(lines: [Line], rooms: Rooms, found: [Difference]) -> Text {
-  [
+  proved require every difference in found { keeps_lump_sums_whole(difference) }
+  claim every at, difference in found { shows(result, difference, at + 1) }
+
+  spaced([
     section("NEGOTIATION SHEET", totals(lines)),
     section("WHERE THE GAP COMES FROM", summary(found)),
     entries(found, rooms),
     section("ROOMS", room_table(rooms)),
-  ]
-    .filter(text => not text.is_empty())
-    .join("\n")
+  ])
 }
 
-fn section(title: Str, body: Str) -> Text {
-  if body.is_empty() { "" } else { "{title}\n\n{body}" }
+// Puts a blank line between the texts that aren't empty.
+fn spaced(texts: [Text]) -> Text {
+  claim every text in texts { carries(result, text) }
+
+  kept = texts.filter(text => not text.is_empty())
+  proof a_join_carries_each(kept, "\n")
+  kept.join("\n")
+}
+
+fn section(heading: Str, body: Str) -> Text {
+  claim carries(result, body)
+
+  proof a_sum_carries_both("{heading}\n\n", body)
+  if body.is_empty() { "" } else { "{heading}\n\n{body}" }
 }
 
 fn totals(lines: [Line]) -> Text {
@@ -79,43 +106,99 @@ fn summary(found: [Difference]) -> Text {
 
 // A group's lines are printed once, under its largest difference.
 fn entries(found: [Difference], rooms: Rooms) -> Text {
+  proved require every difference in found { keeps_lump_sums_whole(difference) }
+  claim every at, difference in found { shows(result, difference, at + 1) }
+
   var ranked = List<Text>(), agreed = List<Text>(), rank_of_group = Map<(Side, Size), Int>()
   for at, difference in found {
+    invariant every done, earlier in found[..at] {
+      is_among(ranked, earlier, done + 1) or is_among(agreed, earlier, done + 1)
+    }
+
     lines = difference.lines[..]
     group = (lines[0].side, lines[0].row)
     if difference.portion is :larger { rank_of_group[group] = at + 1 }
     subject = printf.replace_control_chars(wording.subject(lines, rooms))
     if difference.amount != 0 {
-      title = "{at + 1}. {signed_dollars(difference.amount)}  {heading_of(difference.cause).label}"
       sources = if difference.portion is :smaller {
         sentences(["The lines are under item {rank_of_group[group]}."])
       } else {
         evidence(lines)
       }
 
-      ranked.push("{title}  {subject}\n{sentences(wording.reasons(difference))}{sources}")
+      ranked.push(ranked_entry(at + 1, difference, subject, sources))
     } else if difference.portion is not :smaller {
-      agreed.push("{subject}\n{evidence(lines)}")
+      agreed.push(agreed_entry(lines, subject))
     }
   }
 
-  [
-    section("DIFFERENCES, LARGEST FIRST", ranked.join("\n")),
-    section("NO DIFFERENCE IN DOLLARS", agreed.join("\n")),
-  ]
-    .filter(text => not text.is_empty())
-    .join("\n")
+  spaced([
+    section("DIFFERENCES, LARGEST FIRST", spaced(ranked)),
+    section("NO DIFFERENCE IN DOLLARS", spaced(agreed)),
+  ])
+}
+
+fn ranked_entry(rank: Size, difference: Difference, subject: Str, sources: Str) -> Text {
+  proved require keeps_lump_sums_whole(difference)
+  claim result.contains(title(rank, difference)) and carries(result, sources)
+
+  start = title(rank, difference)
+  middle = "{subject}\n{sentences(wording.reasons(difference))}"
+  proof a_sum_carries_both(start, middle)
+  proof a_sum_carries_both("{start}{middle}", sources)
+  "{start}{middle}{sources}"
+}
+
+fn agreed_entry(lines: [Line], subject: Str) -> Text {
+  claim result.contains(line_table(lines))
+
+  sources = evidence(lines)
+  proof a_sum_carries_both("{subject}\n", sources)
+  "{subject}\n{sources}"
+}
+
+fn title(rank: Size, difference: Difference) -> Text {
+  // A lump sum is never under a heading that would give it a quantity or a unit price.
+  claim if keeps_lump_sums_whole(difference)
+      and difference.lines.any(line => line.pricing is :lump_sum) {
+    any label in ["Lump sum", "Markup", "Omitted work", "To clarify"] {
+      result == "{rank}. {signed_dollars(difference.amount)}  {label}  "
+    }
+  }
+
+  "{rank}. {signed_dollars(difference.amount)}  {heading_of(difference.cause).label}  "
 }
 
 fn evidence(lines: [Line]) -> Text {
-  rows: List<List<Text>> = lines.map(line => [
+  claim result.contains(line_table(lines))
+
+  (notes, grid) = (sentences(wording.scope_notes(lines)), line_table(lines))
+  proof a_sum_carries_both(notes, grid)
+  notes + grid
+}
+
+fn line_table(lines: [Line]) -> Text {
+  grid = unicode.format_table(cells(lines), [:left, :left, :left, :right])
+  grid.lines().map(row => "{indent}  {row}\n").join("")
+}
+
+fn cells(lines: [Line]) -> List<List<Text>> {
+  claim result.size == lines.size
+
+  // A lump sum's row has its own amount, and no quantity or unit price.
+  claim every at, line in lines {
+    if line.pricing is :lump_sum {
+      result[at]
+        == ["{line.side.title} row {line.row}", line.description, "lump sum", dollars(line.amount)]
+    }
+  }
+
+  lines.map(line => [
     "{line.side.title} row {line.row}",
     line.description,
     pricing_text(line),
     dollars(line.amount),
   ])
-  grid = unicode.format_table(rows, [:left, :left, :left, :right])
-  sentences(wording.scope_notes(lines)) + grid.lines().map(row => "{indent}  {row}\n").join("")
 }
 
 fn pricing_text(line: Line) -> Text {

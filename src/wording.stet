@@ -1,5 +1,5 @@
 // The sentences that explain a difference.
-import ./differences { Difference }
+import ./differences { Difference, keeps_lump_sums_whole }
 import ./doubts { Citation, Doubt }
 import ./estimate { Line, Side }
 import ./money
@@ -25,6 +25,8 @@ pub fn subject(lines: [Line], rooms: Rooms) -> Text {
 
 // Says why the difference is there.
 pub fn reasons(difference: Difference) -> List<Text> {
+  proved require keeps_lump_sums_whole(difference)
+
   lines = difference.lines[..]
   match difference.cause {
     :omitted => ["The {lines[0].side.other().name} doesn't have this work here."]
@@ -67,6 +69,8 @@ fn citation(line: Citation) -> Text {
 
 // Lists the tasks whose quantities differ. Those that differ alike share a sentence.
 fn quantities(lines: [Line]) -> List<Text> {
+  proved require every line in lines { line.pricing is not :lump_sum }
+
   var tasks_by_wording = Map<Text, List<Text>>()
   for task, counts in tally.by_task(lines) {
     if counts.adjuster.extent == counts.contractor.extent and not counts.has_unit_clash() {
@@ -91,6 +95,8 @@ fn extent_text(extent: Extent) -> Text? {
 }
 
 fn repricing(difference: Difference, priced_by: Side) -> Text {
+  proved require every line in difference.lines { line.pricing is not :lump_sum }
+
   measured_by = priced_by.other()
   written = estimate.total_of(difference.lines, measured_by)
   repriced = if priced_by is :adjuster {
