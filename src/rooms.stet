@@ -27,6 +27,7 @@ pub fn Room.only_side(self) -> Side? {
 // A place is the key that stands for all the names of one room. `moved` has the place of each room
 // key that isn't a place itself.
 pub type Rooms { pub readonly by_place: Map<Text, Room> = Map(), moved: Map<Text, Text> = Map() }
+  claim not @moved.has(whole_house)
 
 // Two names that the user says are one room.
 pub data Pair { first: Text, second: Text }
@@ -55,6 +56,12 @@ pub fn pair(lines: [Line], known: Catalog, told: [Pair]) -> Rooms {
 }
 
 pub fn Rooms.place_of(self, line: Line) -> Text { @place_of_key(line.room_key) }
+
+// The claims about groups and omitted work speak of places, and no --pair or guess can weaken them.
+pub proof fn pairing_only_joins_rooms(rooms: Rooms, line: Line, other: Line) {
+  claim if line.room_key == other.room_key { rooms.place_of(line) == rooms.place_of(other) }
+  claim if line.room_key == whole_house { rooms.place_of(line) == whole_house }
+}
 
 // The line is in a room that only its own estimate has.
 pub fn Rooms.is_unpaired(self, line: Line) -> Bool {
