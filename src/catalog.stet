@@ -150,9 +150,7 @@ fn from_file(file: CatalogFile) -> Catalog {
     }
   }
 
-  spec named = catalog
   for at, task in file.tasks {
-    invariant identical(catalog.work_names, named.work_names)
     invariant every done in file.tasks[..at] { catalog.has_task_entry(done) }
 
     catalog.add_task(task)
@@ -176,17 +174,12 @@ fn add_names(edit known: Map<Text, Text>, name: Str, aliases: [Name]) {
     if (old known).has(key) { known.get(key) == (old known).get(key) }
   }
 
-  spellings = [Text(name)] + aliases
-  for at, spelling in spellings {
-    invariant every done in spellings[..at] { not known.has(names.key(done)) }
-
+  for spelling in [Text(name)] + aliases {
     if known.has(names.key(spelling)) {
       fail InvalidCatalog { message: "the name \"{spelling}\" is used twice" }
     }
   }
 
-  prove spellings[0] == name and every at, alias in aliases { spellings[at + 1] == alias }
-  prove not known.has(names.key(name))
   prove every alias in aliases { not known.has(names.key(alias)) }
   known[names.key(name)] = name
   for alias in aliases { known[names.key(alias)] = name }

@@ -233,7 +233,6 @@ fn pool_surpluses(by_room: ByRoom) -> Pools {
 
   var pools = Pools()
   for _, tallies in by_room {
-    invariant are_sound(pools, by_room)
     invariant every place, done in by_room { _rest.has(place) or are_pooled(done, pools, by_room) }
 
     spec before_room = pools

@@ -85,8 +85,6 @@ fn Fraction.negated(self) -> Fraction {
     if @fits(scale) {
       result.fits(scale) and result.in_parts(scale) == -@in_parts(scale)
     }
-  } by {
-    parts_are(result, -@in_parts(scale), scale)
   }
 
   Fraction { numerator: @numerator.neg(), denominator: @denominator }

@@ -64,12 +64,7 @@ pub fn Index.new(lines: [Line], rooms: Rooms) -> Index {
   claim result.is_for(lines, rooms)
 
   var index = Index { positions: Map() }
-  for at, line in lines {
-    invariant index.points_into(lines, rooms)
-    invariant every done in lines[..at] { index.lists(done, rooms) }
-
-    index.add(line, at, rooms)
-  }
+  for at, line in lines { index.add(line, at, rooms) }
 
   index
 }
@@ -178,11 +173,7 @@ fn group_labels(lines: [Line], index: Index, rooms: Rooms) -> List<Size> {
   claim result.size == lines.size and keeps_together(result, lines, rooms)
 
   var linked = UnionFind()
-  for at, line in lines {
-    invariant every done in 0..at { is_linked(linked, done, lines[done], index, rooms) }
-
-    link(edit linked, at, line, index, rooms)
-  }
+  for at, line in lines { link(edit linked, at, line, index, rooms) }
 
   prove every a, line in lines {
     every b, other in lines {
@@ -200,11 +191,8 @@ fn group_labels(lines: [Line], index: Index, rooms: Rooms) -> List<Size> {
 fn link(edit linked: UnionFind, at: Size, line: Line, index: Index, rooms: Rooms) {
   claim is_linked(linked, at, line, index, rooms) and only_joins(old linked, linked)
 
-  for done, part in line.contents.parts {
+  for part in line.contents.parts {
     invariant only_joins(old linked, linked)
-    invariant every earlier in line.contents.parts[..done] {
-      is_linked_by(earlier.task, linked, at, line, index, rooms)
-    }
 
     spec before = linked
     counterparts = index.counterparts(line, part.task, rooms)

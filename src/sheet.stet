@@ -8,8 +8,6 @@ import ./money { Cents, dollars, signed_dollars }
 import ./rooms { Basis, Room, Rooms }
 import ./wording
 
-part proofs/sheet
-
 const text_width = 88.0
 const indent = "    "
 
@@ -50,6 +48,18 @@ spec fn shows(text: Str, difference: Difference, rank: Size) -> Bool {
     and if difference.portion is not :smaller { text.contains(line_table(difference.lines)) }
 }
 
+spec fn is_among(texts: [Text], difference: Difference, rank: Size) -> Bool {
+  (difference.amount == 0 and difference.portion is :smaller)
+    or any text in texts { shows(text, difference, rank) }
+}
+
+// Whatever is in the piece is in the whole.
+spec fn carries(whole: [u8], piece: [u8]) -> Bool {
+  every part: Text {
+    if piece.contains(part) { whole.contains(part) }
+  }
+}
+
 pub fn render(lines: [Line], rooms: Rooms, found: [Difference]) -> Text {
   proved require every difference in found { keeps_lump_sums_whole(difference) }
   claim every at, difference in found { shows(result, difference, at + 1) }
@@ -66,15 +76,12 @@ pub fn render(lines: [Line], rooms: Rooms, found: [Difference]) -> Text {
 fn spaced(texts: [Text]) -> Text {
   claim every text in texts { carries(result, text) }
 
-  kept = texts.filter(text => not text.is_empty())
-  proof a_join_carries_each(kept, "\n")
-  kept.join("\n")
+  texts.filter(text => not text.is_empty()).join("\n")
 }
 
 fn section(heading: Str, body: Str) -> Text {
   claim carries(result, body)
 
-  proof a_sum_carries_both("{heading}\n\n", body)
   if body.is_empty() { "" } else { "{heading}\n\n{body}" }
 }
 
@@ -142,19 +149,13 @@ fn ranked_entry(rank: Size, difference: Difference, subject: Str, sources: Str) 
   proved require keeps_lump_sums_whole(difference)
   claim result.contains(title(rank, difference)) and carries(result, sources)
 
-  start = title(rank, difference)
-  middle = "{subject}\n{sentences(wording.reasons(difference))}"
-  proof a_sum_carries_both(start, middle)
-  proof a_sum_carries_both("{start}{middle}", sources)
-  "{start}{middle}{sources}"
+  "{title(rank, difference)}{subject}\n{sentences(wording.reasons(difference))}{sources}"
 }
 
 fn agreed_entry(lines: [Line], subject: Str) -> Text {
   claim result.contains(line_table(lines))
 
-  sources = evidence(lines)
-  proof a_sum_carries_both("{subject}\n", sources)
-  "{subject}\n{sources}"
+  "{subject}\n{evidence(lines)}"
 }
 
 fn title(rank: Size, difference: Difference) -> Text {
@@ -172,9 +173,7 @@ fn title(rank: Size, difference: Difference) -> Text {
 fn evidence(lines: [Line]) -> Text {
   claim result.contains(line_table(lines))
 
-  (notes, grid) = (sentences(wording.scope_notes(lines)), line_table(lines))
-  proof a_sum_carries_both(notes, grid)
-  notes + grid
+  sentences(wording.scope_notes(lines)) + line_table(lines)
 }
 
 fn line_table(lines: [Line]) -> Text {

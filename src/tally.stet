@@ -167,7 +167,6 @@ pub fn by_task(lines: [Line]) -> Map<Text, Tally> {
     add_line(edit tallies, line)
     prove every task: Text { tally_in(tallies, task).adds_up(lines[..at + 1], task) } by {
       one_more_line(tally_in(before, task), tally_in(tallies, task), lines[..at], line, task)
-      prove lines[..at + 1] == lines[..at] + [line]
     }
   }
 

@@ -55,20 +55,6 @@ pub proof fn every_group_is_there(alignment: Alignment, lines: [Line], rooms: Ro
   require every group in alignment.groups { is_complete(group, lines, rooms) }
   require every line in alignment.alone { meets_nothing(line, lines, rooms) }
   claim are_all_the_groups(alignment.groups, lines, rooms)
-
-  prove every line in lines {
-    alignment.alone.has(line) or any group in alignment.groups { group.has(line) }
-  } by {
-    count_of_positive(lines, line)
-    count_of_positive(alignment.alone, line)
-    if not alignment.groups.any(group => group.has(line)) {
-      prove every group in alignment.groups { group.count_of(line) == 0 } by {
-        count_of_positive(group, line)
-      }
-
-      prove alignment.groups.sum(group => group.count_of(line)) == 0
-    }
-  }
 }
 
 proof fn a_group_is_enough(leads: Leads, all: [List<Line>], lines: [Line], rooms: Rooms) {
@@ -83,9 +69,7 @@ proof fn a_group_is_enough(leads: Leads, all: [List<Line>], lines: [Line], rooms
     }
   } by {
     if is_answered(line, part.task, lines, rooms) {
-      prove not meets_nothing(line, lines, rooms)
       if all.first_where(group => group.has(line)) is some(group) {
-        prove leads.has_surplus(line, part, group, rooms)
         if is_matched_in_full(line, part, group, rooms) and rooms.place_of(line) != whole_house {
           matched_in_its_group(line, part, group, lines, rooms)
         }
@@ -111,18 +95,12 @@ proof fn matched_in_its_group(
   place = rooms.place_of(bundle)
   if lines.first_where(other => faces(bundle, other, rooms) and other.has_task(part.task))
       is some(answer) {
-    prove meets(bundle, answer, rooms) and group.has(answer)
     prove every line in lines {
       if is_near(line, place, rooms) and line.has_task(part.task) { group.has(line) }
-    } by {
-      prove meets(bundle, line, rooms) or meets(answer, line, rooms)
     }
   }
 
-  prove every line in group { lines.has(line) } by {
-    count_of_positive(group, line)
-    count_of_positive(lines, line)
-  }
+  prove every line in group { lines.has(line) }
 
   prove every scale: Scale {
     lines.sum(line => if is_near(line, place, rooms) {
@@ -138,10 +116,6 @@ proof fn matched_in_its_group(
   } by {
     prove every line in lines {
       line.has_task(part.task) or excess_of(line, bundle.side, part.task, scale) == 0
-    } by {
-      if not line.has_task(part.task) {
-        tally.no_task_is_no_excess(line, bundle.side, part.task, scale)
-      }
     }
 
     only_the_group_counts(group, lines, line => if is_near(line, place, rooms) {
@@ -158,10 +132,7 @@ proof fn only_the_group_counts(group: [Line], lines: [Line], term: fn(Line) -> I
   claim lines.sum(term) == group.sum(term)
 
   members = lines.filter(line => group.has(line))
-  prove every line in members + group { members.count_of(line) == group.count_of(line) }
   permutation_sum(members, group, term)
-  filter_sum(lines, line => group.has(line), term)
-  sum_same(lines, term, line => if group.has(line) { term(line) } else { 0 })
 }
 
 spec fn lines_in(place: Str, group: [Line], rooms: Rooms) -> [Line] {

@@ -16,10 +16,6 @@ proof fn parts_add_up(a: Fraction, b: Fraction, sum: Fraction, scale: Scale) {
 
   count = a.in_parts(scale) + b.in_parts(scale)
   common = a.denominator.value() * b.denominator.value()
-  over_common =
-    a.numerator.value() * b.denominator.value() + b.numerator.value() * a.denominator.value()
-  prove common > 0
-  prove count * common == over_common * scale.parts
   prove count * sum.denominator.value() * common == sum.numerator.value() * scale.parts * common
   parts_are(sum, count, scale)
 }

@@ -69,11 +69,8 @@ proof fn joined_through_the_index(
   here: Text? = if place == whole_house { none } else { place }
   own = Entry { side: lines[a].side, place, task }
   theirs = Entry { side: lines[b].side, place: here, task }
-  prove index.lists(lines[a], rooms) and index.lists(lines[b], rooms)
-  prove index.positions.has(own) and index.positions.has(theirs)
   neighbor = index.positions[own]
   target = index.positions[theirs]
-  prove neighbor < lines.size and has_entry(lines[neighbor], own, rooms)
   prove index.leads_to(neighbor, lines[b], task, rooms)
     and is_linked_by(task, linked, b, lines[b], index, rooms)
   prove index.leads_to(target, lines[a], task, rooms)
@@ -166,11 +163,7 @@ proof fn line_joins_its_group(
   prove has_label(lines[at], labels[at], labels, lines, rooms)
 
   had = before.get(labels[at]) else []
-  prove had.has(lines[at]) or not lines[..at].has(lines[at])
-  prove had.count_of(lines[at]) == lines[..at].count_of(lines[at]) by {
-    count_of_positive(had, lines[at])
-    count_of_positive(lines[..at], lines[at])
-  }
+  prove had.count_of(lines[at]) == lines[..at].count_of(lines[at])
 
   prove lines[..at + 1] == lines[..at] + [lines[at]]
 }

@@ -99,8 +99,3 @@ proof fn one_more_line(before: Tally, after: Tally, lines: [Line], line: Line, t
   require before.adds_up(lines, task), after.has_added(before, line.side, line.contents.parts, task)
   claim after.adds_up(lines + [line], task)
 }
-
-pub proof fn no_task_is_no_excess(line: Line, side: Side, task: Str, scale: Scale) {
-  require not line.has_task(task)
-  claim excess_of(line, side, task, scale) == 0
-}
