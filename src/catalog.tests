@@ -17,6 +17,11 @@ test "a task is found by an alias, and converted to its own unit" {
   expect unpacked(catalog, "Felt underlayment", 6, "ROLL") == "Roofing felt: 24 SQ"
 }
 
+test "another unit is counted as it's written, even if it's a standard one" {
+  catalog = read(`{"tasks": [{"name": "Gravel", "unit": "SF", "other_units": {"CY": 80}}]}`)
+  expect unpacked(catalog, "Gravel", 2, "CY") == "Gravel: 160 SF"
+}
+
 test "a bundle unpacks to its tasks, through inner bundles" {
   catalog = example_catalog()
   expect unpacked(catalog, "Carpet and pad", 90, "SF") == "Carpet: 90 SF, Carpet pad: 90 SF"

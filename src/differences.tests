@@ -94,6 +94,14 @@ test "markup that isn't a share of all the work is compared as a whole" {
   expect found_with_markup([",O&P,20,%,,"], [",O&P,5,HR,80,"]) == "markup +$200.00"
 }
 
+test "a percentage that's rounded another way is still of all the work" {
+  expect found_with_markup([",Tax,7,%,,"], [",Tax,7,%,,140.01"]) == "markup_carried +$70.01"
+}
+
+test "markup is compared whatever room it's written under" {
+  expect found_with_markup(["Den,O&P,,,,200"], ["Hall,O&P,,,,500"]) == "markup +$300.00"
+}
+
 test "markup that one side lacks isn't omitted work" {
   expect found_with_markup([], [",Contingency,5,%,,"]) == "markup +$100.00"
 }

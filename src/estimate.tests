@@ -30,6 +30,9 @@ test "a line with no unit price, or whose unit is LS, is a lump sum" {
       "Roof,Replace roof,24,SQ,,900",
       "Roof,Replace roof,1,LS,900,",
       "Roof,Replace roof,,lump sum,900,900",
+      "Roof,Replace roof,2,LS,450,",
+      "Roof,Replace roof,1,lot,900,",
+      "Roof,Replace roof,1,Lump,900,",
       "Roof,Replace roof,1,Lump-sum,900,",
       "Roof,Replace roof,1,LumpSum,900,",
     )
@@ -49,7 +52,7 @@ test "a row that can't be priced is refused" {
   expect refusal_of(["Hall,Paint,10,SF,,"]) == "2: it needs a unit price or an amount"
   expect refusal_of(["Hall,Paint,,SF,1,"]) == "2: a unit price needs a quantity"
   expect refusal_of(["Hall,Paint,10,,1,"]) == "2: a unit price needs a unit"
-  expect refusal_of(["Hall,,10,SF,1,"]) == "2: the item is missing"
+  expect refusal_of([each("Hall,,10,SF,1,", ",,,,,500")]) == "2: the item is missing"
   expect refusal_of([",Paint,10,SF,1,"]).starts_with("2: the room is missing")
   expect refusal_of(["Hall,Paint,10,SF,-1,"]).starts_with("2: the unit price is negative")
   expect refusal_of(["Hall,Paint,ten,SF,1,"]).starts_with(`2: the quantity "ten" isn't a number`)
@@ -70,8 +73,17 @@ test "a percentage is of all the work, wherever it's written, unless it has an a
   expect subtotal(lines) == 10500 and total(lines) == 12250
 }
 
+test "a percentage under General is of all the work" {
+  expect lines_of(:adjuster, [
+    "Den,Paint,100,SF,1,",
+    "{each("General", "Job site")},Tax,7,%,,",
+  ])[1].amount == 700
+}
+
 test "a percentage that can't be worked out is refused" {
   expect refusal_of([",Tax,,%,,"]) == "2: a percentage goes in the quantity column"
+  expect refusal_of(["Den,Paint,,,,9000000000000", ",Tax,9000000000000,%,,"])
+    == "3: the amount is too large"
   expect refusal_of(["Den,Paint,10,%,,5"]) == "2: a task or a bundle can't be a percentage"
   expect refusal_of([each("Den,Tax,7,%,,", ",Tax,7,%,500,")])
     == "2: a percentage of anything but all the work needs its amount"
@@ -85,6 +97,8 @@ test "totals are checked, and aren't counted as work" {
     == "5: the total is $165.01, but its lines add up to $165.00"
   expect refusal_of(work + ["Hall,Subtotal,,,,150"])
     == "5: the total is $150.00, but its lines add up to $50.00"
+  expect refusal_of(work + ["Attic,Total,,,,150"])
+    == "5: the total is $150.00, but its lines add up to $0.00"
   expect refusal_of(work + [",Total,,,,"]) == "5: a total needs an amount"
 }
 

@@ -75,6 +75,15 @@ test "a mistake in an input ends with 1, and says where it is" with scenarios {
   })
 }
 
+test "a difference that's too large to work out ends with 1" with scenarios {
+  with_estimates(["Den,Paint,1,SF,9000000000000,"], ["Den,Paint,9000000000000,SF,1,"], () => {
+    expect run_command(compare) == CommandResult {
+      exit_code: 1,
+      stderr: "reconcile: the adjuster's row 2: the difference is too large to work out\n",
+    }
+  })
+}
+
 test "a mistake on the command line ends with 2" with scenarios {
   with_example(() => {
     expect run_command("a.csv x -c catalog.json")

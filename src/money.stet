@@ -63,6 +63,13 @@ test read_number {
   "", 2          => none
 }
 
+test is_within_a_cent {
+  98, 100  => false
+  99, 100  => true
+  101, 100 => true
+  102, 100 => false
+}
+
 test signed_dollars {
   123456 => "+$1,234.56"
   -5     => "-$0.05"

@@ -175,6 +175,40 @@ test "a lump sum is printed without a unit price, and its group isn't split" (en
   }
 }
 
+fn sheet_of(adjuster: [Str], contractor: [Str]) -> Text {
+  lines = lines_of(:adjuster, adjuster) + lines_of(:contractor, contractor)
+  render(lines, rooms.pair(lines, example_catalog(), []), compared(lines))
+}
+
+test "a group is printed once when either of its portions rounds to nothing" {
+  sheet = sheet_of(
+    ["Den,Paint,100,SF,1,"],
+    [
+      each(
+        "Den,Paint,100.001,SF,2,",
+        "Den,Paint,200,SF,1.000001,",
+        "Den,Paint,100.001,SF,1.000001,",
+      ),
+    ],
+  )
+  expect sheet.count("Adjuster row 2") == 1 and not sheet.contains("under item")
+}
+
+test "a group whose portions are equal is printed under the first" {
+  sheet = sheet_of(["Den,Paint,100,SF,2,"], ["Den,Paint,200,SF,1,"])
+  expect sheet.contains("1. +$200.00  Measurement") and sheet.contains("2. -$200.00  Unit price")
+  expect sheet.count("Adjuster row 2") == 1 and sheet.contains("The lines are under item 1.")
+}
+
+test "what's neither measurement nor price has a heading of its own" {
+  expect sheet_of(["Den,Paint,100,SF,1,"], ["Den,Paint,3,HR,50,"])
+    .contains("1. +$50.00  Not separable  Den: Paint")
+  expect sheet_of(["Den,Paint,1,SF,1.01,"], ["Den,Paint,0.5,SF,1.01,", "Den,Paint,0.5,SF,1.01,"])
+    .contains("1. +$0.01  Rounding  Den: Paint\n    The quantities and prices agree")
+  expect sheet_of([",O&P,,,,200"], [",O&P,,,,500"])
+    .contains("1. +$300.00  Markup  Overhead and profit\n    These aren't all percentages")
+}
+
 // How one side writes a job. 900 square feet is a whole number of every unit.
 data Writing { unit: Unit, is_itemized: Bool }
 type Lots = Int where 1 <= it <= 5

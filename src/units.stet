@@ -64,6 +64,7 @@ pub fn Measure.text(self) -> Text { "{@quantity.text()} {@unit}" }
 test symbol {
   "sq. ft."  => "SF"
   "sq"       => "SQ"
+  "sqyd"     => "SY"
   "Lump sum" => "LS"
   "roll"     => "ROLL"
   "s. f."    => "SF"

@@ -21,6 +21,15 @@ test "several lines for one task are stretched together" {
     == "measurement -150, price 50, by adjuster"
 }
 
+test "so are lines that call it by different names" {
+  expect split(["Den,Primer,100,SF,1,", "Den,Seal and prime,100,SF,2,"], ["Den,Primer,100,SF,2,"])
+    == "measurement -150, price 50, by adjuster"
+}
+
+test "work isn't stretched into a deduction" {
+  expect split(["Den,Paint,10,SF,1,"], ["Den,Paint,-10,SF,1,"]) is none
+}
+
 test "a bundle is stretched if its tasks all differ alike" {
   itemized = [
     "Roof,RFG TEAR,24,SQ,70,",
@@ -57,6 +66,14 @@ test "units that don't convert aren't split" {
   expect split(["Roof,Replace roof,1,EA,9000,"], ["Roof,Shingles,20,SQ,300,"]) is none
 }
 
+test "nor is a group in which only some of them convert" {
+  bundle = "Den,Prime and paint,100,SF,2,"
+  itemized: List<Str> = ["Den,Primer,120,SF,1,", "Den,Paint,3,HR,50,"]
+  expect split([bundle], itemized) is none
+  expect split([bundle], itemized + ["Den,Paint,120,SF,1,"]) is none
+  expect split(itemized + ["Den,Paint,120,SF,1,"], [bundle]) is none
+}
+
 test "overlapping bundles at the same prices differ only in measurement" {
   adjuster = ["Den,Replace ceiling,100,SF,6,", "Den,Prime and paint,300,SF,2,"]
   contractor = ["Den,Prime and paint,310,SF,2,", "Den,Replace ceiling,120,SF,6,"]
@@ -67,6 +84,12 @@ test "so do a bundle and all of its tasks" {
   tasks = ["Den,Primer,10,SF,1,", "Den,Paint,10,SF,3,"]
   expect split(tasks + ["Den,Prime and paint,50,SF,2,"], tasks + ["Den,Prime and paint,80,SF,2,"])
     == "measurement 60, price 0, by adjuster"
+}
+
+test "a bundle that only one side has stays as it is, if that side's tasks can be stretched" {
+  adjuster = ["Den,Prime and paint,50,SF,2,", "Den,Primer,10,SF,1,", "Den,Paint,10,SF,3,"]
+  expect split(adjuster, ["Den,Primer,70,SF,1,", "Den,Paint,80,SF,3,"])
+    == "measurement 70, price 100, by adjuster"
 }
 
 test "the same quantities aren't a measurement because one side has more of them in a bundle" {

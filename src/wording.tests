@@ -55,15 +55,15 @@ test "markup that has no counterpart says only that the name is missing" {
 }
 
 // A roof bundle that includes drip edge, but doesn't say how much.
-fn differences_with_drip_edge(contractor: [Str]) -> List<Difference> {
+fn differences_with_drip_edge(other: [Str], bundled_by: Side = :adjuster) -> List<Difference> {
   source = `
     {"tasks": [{"name": "Shingles", "unit": "SQ"}, {"name": "Drip edge", "unit": "LF"}],
      "bundles": [{"name": "Roof", "unit": "SQ",
        "includes": [{"item": "Shingles", "quantity": 1}, {"item": "Drip edge"}]}]}
     `
   known = catalog.read(source)
-  lines = estimate.read(csv_of(["Roof,Roof,20,SQ,420,"]), :adjuster, known)
-    + estimate.read(csv_of(contractor), :contractor, known)
+  lines = estimate.read(csv_of(["Roof,Roof,20,SQ,420,"]), bundled_by, known)
+    + estimate.read(csv_of(other), bundled_by.other(), known)
   differences.find(lines, rooms.pair(lines, known, []))
 }
 
@@ -74,6 +74,15 @@ test "a task with no quantity in its bundle counts toward price, and the sheet s
   expect scope_notes(found[0].lines) == [
     "The catalog doesn't say how much of this is in the bundle, so it isn't measured: Drip edge.",
   ]
+}
+
+test "the adjuster's own line for that task isn't stretched" {
+  found = differences_with_drip_edge(
+    ["Roof,Shingles,24,SQ,400,", "Roof,Drip edge,150,LF,4,"],
+    :contractor,
+  )
+  expect found.map(difference => "{difference.cause.name} {difference.amount}")
+    == ["measurement -160000", "unit_price -20000"]
 }
 
 test "that task is scope if it's charged on top of the bundle, and can't be split alone" {

@@ -12,3 +12,11 @@ code=0
 "$PROGRAM" adjuster.csv missing.csv --catalog catalog.json 2> errors || code=$?
 test "$code" = 2
 grep -q 'no such file or folder' errors
+
+# Only some systems have a device that's always full.
+if [ -w /dev/full ]; then
+  code=0
+  "$PROGRAM" adjuster.csv contractor.csv --catalog catalog.json > /dev/full 2> errors || code=$?
+  test "$code" = 3
+  grep -q 'the sheet is incomplete' errors
+fi
