@@ -44,6 +44,7 @@ claim every cause: Cause {
 // The text has the difference's rank, dollars and heading unless it's nothing, and has the table of
 // its lines unless they go under a larger portion.
 spec fn shows(text: Str, difference: Difference, rank: Size) -> Bool {
+  opaque
   (if difference.amount != 0 { text.contains(title(rank, difference)) })
     and if difference.portion is not :smaller { text.contains(line_table(difference.lines)) }
 }
@@ -73,10 +74,11 @@ pub fn render(lines: [Line], rooms: Rooms, found: [Difference]) -> Text {
 }
 
 // Puts a blank line between the texts that aren't empty.
-fn spaced(texts: [Text]) -> Text {
-  claim every text in texts { carries(result, text) }
+fn spaced(take texts: List<Text>) -> Text {
+  claim every text in old texts { carries(result, text) }
 
-  texts.filter(text => not text.is_empty()).join("\n")
+  texts.retain(text => not text.is_empty())
+  texts.join("\n")
 }
 
 fn section(heading: Str, body: Str) -> Text {
@@ -115,47 +117,63 @@ fn summary(found: [Difference]) -> Text {
 fn entries(found: [Difference], rooms: Rooms) -> Text {
   proved require every difference in found { keeps_lump_sums_whole(difference) }
   claim every at, difference in found { shows(result, difference, at + 1) }
+  claim evidence.calls.size == found.count(difference => difference.portion is not :smaller)
 
-  var ranked = List<Text>(), agreed = List<Text>(), rank_of_group = Map<(Side, Size), Int>()
+  var ranked = List<Text>(), agreed = List<Text>(), rank_of_group = Ranks()
   for at, difference in found {
+    invariant evidence.calls.size == found[..at].count(earlier => earlier.portion is not :smaller)
     invariant every done, earlier in found[..at] {
       is_among(ranked, earlier, done + 1) or is_among(agreed, earlier, done + 1)
     }
 
-    lines = difference.lines[..]
-    group = (lines[0].side, lines[0].row)
-    if difference.portion is :larger { rank_of_group[group] = at + 1 }
-    subject = printf.replace_control_chars(wording.subject(lines, rooms))
+    if difference.portion is :larger { rank_of_group[group_of(difference)] = at + 1 }
     if difference.amount != 0 {
-      sources = if difference.portion is :smaller {
-        sentences(["The lines are under item {rank_of_group[group]}."])
-      } else {
-        evidence(lines)
-      }
-
-      ranked.push(ranked_entry(at + 1, difference, subject, sources))
+      ranked.push(ranked_entry(at + 1, difference, rank_of_group, rooms))
+      prove shows(ranked[ranked.size - 1], difference, at + 1)
     } else if difference.portion is not :smaller {
-      agreed.push(agreed_entry(lines, subject))
+      agreed.push(agreed_entry(difference.lines, rooms))
+      prove shows(agreed[agreed.size - 1], difference, at + 1)
     }
   }
 
+  prove every text in ranked { carries(ranked.join("\n"), text) }
+  prove every text in agreed { carries(agreed.join("\n"), text) }
   spaced([
-    section("DIFFERENCES, LARGEST FIRST", spaced(ranked)),
-    section("NO DIFFERENCE IN DOLLARS", spaced(agreed)),
+    section("DIFFERENCES, LARGEST FIRST", ranked.join("\n")),
+    section("NO DIFFERENCE IN DOLLARS", agreed.join("\n")),
   ])
 }
 
-fn ranked_entry(rank: Size, difference: Difference, subject: Str, sources: Str) -> Text {
-  proved require keeps_lump_sums_whole(difference)
-  claim result.contains(title(rank, difference)) and carries(result, sources)
+// A group is known by its first line.
+type Ranks = Map<(Side, Size), Int>
 
-  "{title(rank, difference)}{subject}\n{sentences(wording.reasons(difference))}{sources}"
+fn group_of(difference: Difference) -> (Side, Size) {
+  (difference.lines[0].side, difference.lines[0].row)
 }
 
-fn agreed_entry(lines: [Line], subject: Str) -> Text {
-  claim result.contains(line_table(lines))
+fn ranked_entry(rank: Size, difference: Difference, rank_of_group: Ranks, rooms: Rooms) -> Text {
+  proved require keeps_lump_sums_whole(difference)
+  claim shows(result, difference, rank)
+  claim evidence.calls.size == if difference.portion is :smaller { 0 } else { 1 }
 
-  "{subject}\n{evidence(lines)}"
+  sources = if difference.portion is :smaller {
+    sentences(["The lines are under item {rank_of_group[group_of(difference)]}."])
+  } else {
+    evidence(difference.lines)
+  }
+
+  "{title(rank, difference)}{subject(difference.lines, rooms)}\n{sentences(wording.reasons(difference))}{sources}"
+}
+
+fn agreed_entry(lines: [Line], rooms: Rooms) -> Text {
+  claim result.contains(line_table(lines))
+  claim evidence.calls.size == 1
+
+  "{subject(lines, rooms)}\n{evidence(lines)}"
+}
+
+fn subject(lines: [Line], rooms: Rooms) -> Text {
+  printf.replace_control_chars(wording.subject(lines, rooms))
 }
 
 fn title(rank: Size, difference: Difference) -> Text {
