@@ -1,7 +1,7 @@
 # Notes
 
 ## Open questions
-None.
+- Should rooms that General joins into one group be measured one by one? Today a task's quantities are added up across them, and valued at the average price. So if the adjuster has paint at $1 in the den and $2 in the hall, and some under General, more paint in the den alone shows partly as Unit price, though no price differs.
 
 ## Rules that must always hold
 1. The listed differences add up to the gap between the estimates, to the cent.
@@ -26,6 +26,8 @@ None.
 - Work that each side has in a room where the other doesn't is "To clarify" on both sides, and not omitted twice.
 - What a bundle has to spare is worked out for its own room, even if General joins that room to others in one group. The other side's work under General matches what the rooms have left over, and counts once for all of them. If it falls short, any of those rooms may have the spare work.
 - An unmatched line that isn't in the catalog turns the other side's omissions into "To clarify" in its room and in General. If it's in General, it does so everywhere, and if its room is unpaired, in the other side's unpaired rooms too.
+- If every task that both sides measure comes to the same quantity in a group, none of its gap is measurement, however each side bundles it.
+- The units `Lump`, `Lump sum`, `Lumpsum` and `Lot` are `LS`.
 - A task whose quantity the catalog leaves out of a bundle isn't measured, so it counts toward price. If a side charges for it on top of that bundle, it's "Bundle scope".
 - A group with no difference in dollars is listed after the ranked items, with no number.
 - The catalog is refused if it uses a name twice, has an unknown field, or has a bundle that's empty, includes itself or includes something unknown.

@@ -79,9 +79,46 @@ It's JSON, and has no prices. [example/catalog.json](example/catalog.json) is a 
 A bundle may include tasks and other bundles. Each `quantity` is in the included item's unit, for one unit of the bundle, and is left out if it varies. `other_units` says here that a roll is 4 SQ. Names match whatever their case and punctuation.
 
 ## What's proved, and what's tested
-These are proved of the list of differences, for any two estimates that it's made for:
-- The differences add up to the contractor's total less the adjuster's, to the cent, and the largest comes first.
-- A line is never called omitted if the other estimate has any of its tasks, bundled or not, in the same room or for the whole house. Unpacking the bundles and pairing the rooms are only tested.
-- A difference that has a lump sum in it is the whole gap between its lines, and is never called a measurement or a unit price. Recognizing a lump sum in the file is only tested.
+### Proved
+These hold whenever a sheet is made, for any catalog, estimates and pairing of rooms.
 
-The rest is only tested, by examples and on generated estimates: reading the files, printing the sheet, that each line is printed exactly once, that work which really is omitted is called so, that a total row is never counted, the "To clarify" cases, including what a bundle has to spare, and how a gap is divided between measurement, price and markup. A script runs 50,000 lines through the built program, which takes about a second.
+**The gap**
+- The differences add up to the contractor's total less the adjuster's, to the cent, and the largest comes first.
+- Each difference is the gap between its own lines, or else it and one other add up to that.
+
+**The lines**
+- Each row of an estimate makes exactly one line, and a total row makes none. A written amount is the line's amount.
+- Each line is in exactly one group. That group has every line of the other estimate that shares a task with it, in the same room or for the whole house.
+- The sheet makes one table of lines for each group and includes it, along with the opening of each ranked item.
+
+**Omitted work**
+- A bundle unpacks to all the tasks that it includes, at any depth, and to no others. Its aliases do the same.
+- A line is never called omitted if it isn't in the catalog, or if the other estimate has:
+  - any of its tasks, bundled or not, in the same room or for the whole house
+  - any of its tasks in another room, where nothing matches that task
+  - any of its tasks in a bundle elsewhere, unless that task's quantities in the bundle's room and General are all stated, are in one unit, and add up to no more on the bundle's side
+  - an unmatched line that isn't in the catalog, in the same room or where either line is for the whole house, or where both are in unpaired rooms
+- No `--pair` or guess splits a room, or stops General from being the whole house.
+
+**Lump sums**
+- A row is read as a lump sum just if it isn't a percentage, and has no unit price or has the unit `LS`. None of its tasks is given a quantity.
+- A group with a lump sum in it is one difference, for the whole gap between its lines. It's never headed Measurement, Unit price or Bundle scope, and no sentence reprices it or compares its quantities.
+- A lump sum's row in the table says "lump sum" where a quantity and a unit price would be.
+
+### Where the proofs stop
+They begin once the CSV and the JSON have been read, and end at the cells of each table and the text that holds them. They take these as they find them, so these are only tested:
+- reading the files' cells and numbers, matching names, and recognizing a total, a markup or a unit's spelling, such as `L.S.`
+- working out an amount that isn't written, and how much of each task a line has
+- which rooms are paired by an alias, a `--pair` or a guess
+- writing dollars, the sentences, the totals and summary, the columns, and passing each step's answer to the next in src/main.stet
+
+### Only tested
+- That work which really is omitted is called so, and that a valid input isn't refused.
+- That work under General counts only once across several rooms' bundles. The proof takes one room at a time.
+- That a group has only lines that are linked to each other.
+- How a gap is divided between measurement, price and markup, and that the same work shows no difference.
+
+Besides examples, the tests draw catalogs, estimates, `--pair`s and rooms to guess, and compare the command's sheet with a plain model's. They also draw each side's own quantities, prices and bundling. A script runs 50,000 lines through the built program, which takes about a second.
+
+### Checked at run time
+Two answers from libraries aren't proved: the order in which bundles are unpacked, and the common factor that reduces a fraction. Each is checked on every use, and a wrong one would stop the program.
