@@ -89,7 +89,7 @@ These hold whenever a sheet is made, for any catalog, estimates and pairing of r
 **The lines**
 - Each row of an estimate makes exactly one line, and a total row makes none. A written amount is the line's amount.
 - Each line is in exactly one group. That group has every line of the other estimate that shares a task with it, in the same room or for the whole house.
-- The sheet makes one table of lines for each group and includes it, along with the opening of each ranked item.
+- The sheet makes one table for each group, with a row for each of its lines that cites it and gives its amount.
 
 **Omitted work**
 - A bundle unpacks to all the tasks that it includes, at any depth, and to no others. Its aliases do the same.
@@ -110,7 +110,8 @@ They begin once the CSV and the JSON have been read, and end at the cells of eac
 - reading the files' cells and numbers, matching names, and recognizing a total, a markup or a unit's spelling, such as `L.S.`
 - working out an amount that isn't written, and how much of each task a line has
 - which rooms are paired by an alias, a `--pair` or a guess
-- writing dollars, the sentences, the totals and summary, the columns, and passing each step's answer to the next in src/main.stet
+- turning a table's cells into text, and writing dollars, each item's rank and sentences, the totals and the summary
+- passing each step's answer to the next, in src/main.stet
 
 ### Only tested
 - That work which really is omitted is called so, and that a valid input isn't refused.

@@ -201,6 +201,10 @@ fn line_table(lines: [Line]) -> Text {
 
 fn cells(lines: [Line]) -> List<List<Text>> {
   claim result.size == lines.size
+  claim every at, line in lines {
+    result[at].first() == "{line.side.title} row {line.row}"
+      and result[at].last() == dollars(line.amount)
+  }
 
   // A lump sum's row has its own amount, and no quantity or unit price.
   claim every at, line in lines {
