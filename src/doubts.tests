@@ -148,3 +148,17 @@ test "a bundle may have some to spare if the catalog doesn't say how much it has
     ["Kitchen,Cabinets,14,LF,50,", "Garage,Cabinets,4,LF,50,"],
   ) is :unresolved(:in_other_room(_))
 }
+
+test "the same number of bundles on each side doesn't say how much of a task they have" {
+  expect cause_of_last(
+    ["Kitchen,Cabinets and counters,1,EA,9000,"],
+    ["Kitchen,Cabinets and counters,1,EA,5000,", "Pantry,Cabinets,20,LF,200,"],
+  ) is :unresolved(:in_other_room(_))
+}
+
+test "nor does a bundle's quantity in a unit that the catalog can't convert" {
+  expect cause_of_last(
+    ["Roof,Replace roof,1,EA,12000,"],
+    ["Roof,Replace roof,1,EA,9600,", "Garage,Shingles,6,SQ,400,"],
+  ) is :unresolved(:in_other_room(_))
+}
