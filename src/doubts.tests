@@ -46,8 +46,8 @@ fn may_exceed(own: [Entry], other: [Entry]) -> Bool {
   if own.is_empty() { return false }
   if both.any(entry => entry.amount is :lump_sum) { return true }
   if both.any(entry => entry.amount is :hours) {
-    // Hours of a bundle aren't hours of one of its tasks.
-    are_alike = both.all(entry => entry.amount is :hours and entry.work == own[0].work)
+    // Hours of a bundle don't say how much it has of any of its tasks.
+    are_alike = both.all(entry => entry.amount is :hours and entry.work is not :finish)
     return not are_alike or own.size > other.size
   }
 

@@ -208,27 +208,15 @@ fn Model.is_answered(self, entry: Entry, task: Work) -> Bool {
   @entries.any(other => @faces(entry, other) and @has(other, task))
 }
 
-// A bundle that states no quantities is counted in bundles, and so compares only with its own kind.
-fn Model.measure(self, entry: Entry, task: Work) -> (Work, Int)? {
-  quantity = try entry.amount.quantity
-  is_vague = @recipes.tasks_of(entry.work).all(its => @recipes.count(entry.work, its) is none)
-  if is_vague {
-    (entry.work, quantity)
-  } else {
-    (task, quantity * try @recipes.count(entry.work, task))
-  }
-}
-
 // How much more of the task the side has in these entries, or none if that can't be told.
 fn Model.excess(self, entries: [Entry], side: Side, task: Work) -> Int? {
-  var excess = 0, kinds = Set<Work>()
+  var excess = 0
   for entry in entries.filter(entry => @has(entry, task)) {
-    (kind, quantity) = try @measure(entry, task)
-    kinds.add(kind)
+    quantity = (try entry.amount.quantity) * try @recipes.count(entry.work, task)
     excess += if entry.side == side { quantity } else { -quantity }
   }
 
-  if kinds.size > 1 { none } else { excess }
+  excess
 }
 
 fn Model.may_exceed(self, entries: [Entry], side: Side, task: Work) -> Bool {
