@@ -38,7 +38,7 @@ A plus means that the contractor is higher. The last table shows how the rooms w
 | To clarify | It may be omitted, but it isn't in the catalog, or the other side may have it under another room, in a bundle with some to spare, or in a line that the catalog doesn't know. Add an alias or a `--pair` to settle it. |
 | Rounding | Cents by which lines that agree were rounded differently. |
 
-The files can't say what a bundle was meant to cover. So work with no match in its room is "To clarify" whenever the other side has any of its tasks in a bundle elsewhere, and has, or may have, more of that task there than is matched. "May have" means a lump sum, an unstated quantity, or units that don't convert. It doesn't matter whether the room is paired. If the bundle has nothing to spare, the work is still omitted.
+The files can't say what a bundle was meant to cover. So work with no match in its room is "To clarify" whenever the other side has any of its tasks in a bundle elsewhere, and has, or may have, more of that task there than is matched. "May have" means a lump sum, an unstated quantity, or units that don't convert, even if both sides have the same number of that bundle. It doesn't matter whether the room is paired. If the bundle has nothing to spare, the work is still omitted.
 
 ## An estimate
 It's a CSV file with these columns, in any order. `amount` may be left out, and other columns are ignored.

@@ -35,8 +35,9 @@ data Synonyms { name: Name, aliases: List<Name> = [] }
 
 pub data InvalidCatalog { message: Text }
 
-// One task of a line, and how much of it there is, if that's known.
-pub data Part { task: Text, measure: Measure? }
+// One task of a line, and how much of it there is, if that's known. A measure that `counts_bundles`
+// is the bundle's own. It can be compared with the same bundle's, but says nothing of the task.
+pub data Part { task: Text, measure: Measure?, counts_bundles: Bool = false }
 
 pub type Form = task | bundle | markup | unknown
 
@@ -308,8 +309,9 @@ fn Item.parts_in(self, name: Str, measure: Measure?) -> List<Part> {
   // The tasks' own quantities can't be worked out, but two lines for this item in the same kind of
   // unit can still be compared with each other.
   var own = written.in_base_unit()
-  if @form is :bundle { own.unit += " of {name}" }
-  @parts.map(part => Part { task: part.task, measure: own })
+  counts_bundles = @form is :bundle
+  if counts_bundles { own.unit += " of {name}" }
+  @parts.map(part => Part { task: part.task, measure: own, counts_bundles })
 }
 
 fn Item.count_of(self, measure: Measure) -> Fraction? {

@@ -43,7 +43,8 @@ spec fn has_none_to_spare(
 }
 
 spec fn is_matched_in_full(bundle: Line, part: Part, lines: [Line], rooms: Rooms) -> Bool {
-  part.measure is some(measure)
+  not part.counts_bundles
+    and part.measure is some(measure)
     and has_none_to_spare(
       bundle.side,
       rooms.place_of(bundle),
@@ -193,7 +194,7 @@ fn Leads.add_surpluses(edit self, group: [Line], rooms: Rooms) {
       to_match = if room.may_have_more(line.side) { pools[(line.side, part.task)] } else { room }
       prove stands_for(to_match, room, line.side, by_room)
       with_general = to_match.plus(general.get(part.task) else Tally {})
-      if with_general.may_have_more(line.side) {
+      if part.counts_bundles or with_general.may_have_more(line.side) {
         @add(line, :surplus_in_bundle(part.task))
       } else {
         proof nothing_is_spare(

@@ -222,6 +222,7 @@ proof fn nothing_is_spare(
   require by_room.get(rooms.place_of(bundle)) is some(tallies)
     and stands_for(to_match, tally_in(tallies, part.task), bundle.side, by_room)
   require both.is_sum_of(to_match, general), not both.may_have_more(bundle.side)
+  require not part.counts_bundles
   claim is_matched_in_full(bundle, part, group, rooms)
 
   (place, side, task) = (rooms.place_of(bundle), bundle.side, part.task)
