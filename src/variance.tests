@@ -30,6 +30,12 @@ test "work isn't stretched into a deduction" {
   expect split(["Den,Paint,10,SF,1,"], ["Den,Paint,-10,SF,1,"]) is none
 }
 
+test "a deduction at another price doesn't change what more of the work costs" {
+  cabinets = "Kitchen,Cabinets,14,LF,210,"
+  expect split([cabinets, "Kitchen,Cabinets,-12,LF,50,"], [cabinets])
+    == "measurement 2,520, price -1,920, by adjuster"
+}
+
 test "a bundle is stretched if its tasks all differ alike" {
   itemized = [
     "Roof,RFG TEAR,24,SQ,70,",
