@@ -312,3 +312,21 @@ test "a measurement is each task's extra quantity at the prices of the side that
     }
   }
 }
+
+type AnyQuantity = Int where -40 <= it <= 40
+type Quotes = List<(AnyQuantity, Price)> where 1 <= it.size <= 4
+
+test "a measurement is never valued above or below all the prices that its side wrote" (
+  drawn: Recipes,
+  work: Work,
+  quotes: [Quotes; 2],
+) {
+  entries = quotes.map(side => side.map(((quantity, price)) => Entry { work, quantity, price }))
+  extra = entries[1].sum(entry => entry.quantity) - entries[0].sum(entry => entry.quantity)
+  for difference in compared(drawn, entries[0], entries[1]) {
+    :measurement(side) = difference.cause else continue
+    at_each_price = entries[Int(side)].map(entry => extra * entry.price)
+    expect at_each_price.any(cents => cents <= difference.amount)
+    expect at_each_price.any(cents => cents >= difference.amount)
+  }
+}
