@@ -27,6 +27,7 @@
 - What a bundle has to spare is worked out for its own room, even if General joins that room to others in one group. The other side's work under General matches what the rooms have left over, and counts once for all of them. If it falls short, any of those rooms may have the spare work.
 - An unmatched line that isn't in the catalog turns the other side's omissions into "To clarify" in its room and in General. If it's in General, it does so everywhere, and if its room is unpaired, in the other side's unpaired rooms too.
 - If every task that both sides measure comes to the same quantity in a group, none of its gap is measurement, however each side bundles it.
+- Where a side has several lines for one task or bundle, a measurement is valued at their average price. Deductions are left out of that average, unless they outweigh the work, and then the work is.
 - The units `Lump`, `Lump sum`, `Lumpsum` and `Lot` are `LS`.
 - A task whose quantity the catalog leaves out of a bundle isn't measured, so it counts toward price. If a side charges for it on top of that bundle, it's "Bundle scope".
 - A group with no difference in dollars is listed after the ranked items, with no number.

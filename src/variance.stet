@@ -43,21 +43,47 @@ pub fn of(lines: [Line]) -> Variance? {
   }
 }
 
+// Some lines for one task or bundle. Their size is how much they have of its first comparable task.
+type Sum { size: Fraction, dollars: Fraction }
+
 // All of one side's lines for one task or bundle. It has only the quantities that can be compared.
-type Item { dollars: Fraction, quantities: Map<Text, Fraction> = Map() }
+type Item { work: Sum, deductions: Sum, quantities: Map<Text, Fraction> = Map() }
+
+fn Item.new() -> Item {
+  nothing = Sum { size: Fraction(0), dollars: Fraction(0) }
+  Item { work: nothing, deductions: nothing }
+}
+
+fn Item.dollars(self) -> Fraction { @work.dollars.plus(@deductions.dollars) }
+
+// Only the work is stretched, or only the deductions if they outweigh it. The net dollars over the
+// net quantity could be far from any price that was written.
+fn Item.stretched_dollars(self, factor: Fraction) -> Fraction {
+  if factor == Fraction(1) { return @dollars() }
+
+  net = @work.size.plus(@deductions.size)
+  stretched = if net.is_negative() { @deductions } else { @work }
+  extra = net.times(factor).minus(net)
+  @dollars().plus(stretched.dollars.times(extra).over(stretched.size))
+}
 
 fn items_of(lines: [Line], side: Side, tallies: Map<Text, Tally>) -> Map<Text, Item> {
   var items = Map<Text, Item>()
   for line in lines {
     if line.side != side { continue }
     :measured(rate) = line.pricing else panic("only measured lines are split")
-    edit item = items.get_or_insert(names.key(line.contents.name), Item { dollars: Fraction(0) })
-    item.dollars = item.dollars.plus(rate.exact_dollars())
+    edit item = items.get_or_insert(names.key(line.contents.name), Item())
+    var size: Fraction? = none
     for part in line.contents.parts {
       if part.measure is some(measure) and tallies[part.task].is_comparable() {
         add(edit item.quantities, part.task, measure.quantity)
+        if size is none { size = measure.quantity }
       }
     }
+
+    edit sum = if rate.measure.quantity.is_negative() { item.deductions } else { item.work }
+    sum.size = sum.size.plus(size else Fraction(0))
+    sum.dollars = sum.dollars.plus(rate.exact_dollars())
   }
 
   items
@@ -70,7 +96,7 @@ fn add(edit quantities: Map<Text, Fraction>, task: Str, more: Fraction) {
 
 fn value_of(items: Map<Text, Item>) -> Fraction {
   var value = Fraction(0)
-  for _, item in items { value = value.plus(item.dollars) }
+  for _, item in items { value = value.plus(item.dollars()) }
   value
 }
 
@@ -85,7 +111,7 @@ fn stretched_value(own: Map<Text, Item>, other: Map<Text, Item>) -> Fraction? {
   while not waiting.is_empty() {
     for (name, factor) in try next_factors(waiting, left, other) {
       item = waiting.swap_remove(name) else panic("a factor is for an item that's waiting")
-      value = value.plus(item.dollars.times(factor))
+      value = value.plus(item.stretched_dollars(factor))
       for task, quantity in item.quantities {
         left[task] = left[task].minus(quantity.times(factor))
       }
