@@ -35,6 +35,10 @@ test "a line with no unit price, or whose unit is LS, is a lump sum" {
       "Roof,Replace roof,1,Lump,900,",
       "Roof,Replace roof,1,Lump-sum,900,",
       "Roof,Replace roof,1,LumpSum,900,",
+      "Roof,Replace roof,1,L. Sum,900,",
+      "Roof,Replace roof,1,LSUM,900,",
+      "Roof,Replace roof,2,lump sums,450,",
+      "Roof,Replace roof,2,lots,450,",
     )
   )
   expect line.pricing is :lump_sum and line.amount == 90000
