@@ -194,3 +194,11 @@ test "a name in the catalog is work if it has the room in it, and a bare total n
   rows = csv_of(["Den,Den total,,,,80", "Den,Totals,,,,80", "Den,Total den,,,,80"])
   expect read(rows, :adjuster, catalog.read(source)).map(line => line.description) == ["Den total"]
 }
+
+// Each letter has its own mark after it.
+test "a lump sum is read as one wherever its unit's letters are parted" (gaps: [Gap?; 8]) {
+  letters = each("ls", "lsum", "lump", "lumpsum", "lumpsums", "lot", "lots")
+  var unit = ""
+  for at, letter in letters.char_list() { unit.add("{letter}{gaps[at]?.text else ""}") }
+  expect only_line("Roof,Replace roof,1,{unit},900,").pricing is :lump_sum
+}
