@@ -10,8 +10,8 @@ pub data Measure { quantity: Fraction, unit: Text }
 pub const lump_sum = "LS"
 
 table Standard | symbol: Str | base: Str | size: Int | spellings: Str {
-  square_foot  | "SF"        | "SF"      | 1         | "sq ft,sqft,square foot,square feet"
-  square_yard  | "SY"        | "SF"      | 9         | "sq yd,sqyd,square yard,square yards"
+  square_foot  | "SF"        | "SF"      | 1         | "sq ft,square foot,square feet"
+  square_yard  | "SY"        | "SF"      | 9         | "sq yd,square yard,square yards"
   square       | "SQ"        | "SF"      | 100       | "square,squares"
   linear_foot  | "LF"        | "LF"      | 1         | "ft,foot,feet,lin ft,linear foot,linear feet"
   cubic_foot   | "CF"        | "CF"      | 1         | "cu ft,cubic foot,cubic feet"
@@ -19,14 +19,16 @@ table Standard | symbol: Str | base: Str | size: Int | spellings: Str {
   each_one     | "EA"        | "EA"      | 1         | "each"
   hour         | "HR"        | "HR"      | 1         | "hrs,hour,hours"
   day          | "DAY"       | "DAY"     | 1         | "da,days"
-  lump         | "LS"        | "LS"      | 1         | "lump,lump sum,lumpsum,lot"
+  lump         | "LS"        | "LS"      | 1         | "lump,lump sum,lump sums,l sum,lot,lots"
 }
 
-// The one spelling of a unit that's compared and printed.
+// The one spelling of a unit that's compared and printed. A standard unit is known by its letters,
+// wherever they're parted.
 pub fn symbol(written: Str) -> Text {
   key = with_initials_joined(names.key(written))
+  letters = key.replace(" ", "")
   for unit in Standard.all {
-    if unit.spellings.split(',').has(key) { return unit.symbol }
+    if unit.spellings.replace(" ", "").split(',').has(letters) { return unit.symbol }
   }
 
   unicode.upper(key)
@@ -65,6 +67,7 @@ test symbol {
   "sq. ft."  => "SF"
   "sq"       => "SQ"
   "sqyd"     => "SY"
+  "CUYD"     => "CY"
   "Lump sum" => "LS"
   "roll"     => "ROLL"
   "s. f."    => "SF"
