@@ -56,7 +56,10 @@ test read_number {
   "$1,200.50", 2 => 120050
   "-$75", 2      => -7500
   "($75.00)", 2  => -7500
+  "$(75.00)", 2  => -7500
+  "$-75", 2      => -7500
   "12,50", 2     => none
+  "0,385", 6     => none
   "1.005", 2     => none
   "--5", 2       => none
   "1e3", 2       => none
