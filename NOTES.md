@@ -13,7 +13,7 @@
 
 ## Other rules
 - A measured line's amount is its quantity times its unit price, with half a cent rounded away from zero. A written amount stands if it's within a cent of that, and is refused otherwise. A written total has to be exact.
-- Numbers may have a `$`, commas between thousands, and a minus or parentheses. An amount has at most two decimal places, and other numbers six. They're never rounded as they're read. An amount that overflows 64 bits of cents is refused.
+- Numbers may have a `$`, commas between thousands, and a minus or parentheses on either side of the `$`. A decimal comma, as in `12,50` or `0,385`, is refused. An amount has at most two decimal places, and other numbers six. They're never rounded as they're read. An amount that overflows 64 bits of cents is refused.
 - A deduction is a negative quantity, and a credit is a negative lump sum. A negative unit price on a measured line is refused, since it could mean either.
 - Every line of work needs a room. A blank one is refused, and isn't copied from the row above.
 - The columns `item` and `quantity` may be headed `description` and `qty`.

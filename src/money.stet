@@ -8,14 +8,17 @@ pub type Cents = i128
 // A quantity, a unit price or a percentage.
 pub type Number = Decimal(6)
 
-// Reads a number such as 1200.5, $1,200.50, -$75 or ($75.00), as a count of its last place. It's
-// never rounded. A comma has to separate thousands, so 12,50 isn't mistaken for 1250.
+// Reads a number such as 1200.5, $1,200.50, -$75 or $(75.00), as a count of its last place. It's
+// never rounded. A comma has to separate thousands, so 12,50 and 0,385 aren't taken as whole
+// numbers.
 pub fn read_number(text: Str, places: Int) -> Int? {
-  credit = text.strip_prefix("-") else text.strip_prefix("(")?.strip_suffix(")")
-  plain = (credit else text).trim_prefix("$")
+  if text.count("$") > 1 { return none }
+  signed = text.trim_prefix("$")
+  credit = signed.strip_prefix("-") else signed.strip_prefix("(")?.strip_suffix(")")
+  plain = (credit else signed).trim_prefix("$")
   digits = plain.replace(",", "")
   if not digits.bytes.all(byte => byte.is_digit() or byte == '.') { return none }
-  if plain != digits and plain != digits.with_commas() { return none }
+  if plain != digits and (plain != digits.with_commas() or plain.starts_with("0")) { return none }
 
   count = try decimal.read(digits, places)
   if credit is none { count } else { -count }
@@ -62,6 +65,7 @@ test read_number {
   "0,385", 6     => none
   "1.005", 2     => none
   "--5", 2       => none
+  "$-$5", 2      => none
   "1e3", 2       => none
   "", 2          => none
 }
