@@ -22,6 +22,11 @@ test "another unit is counted as it's written, even if it's a standard one" {
   expect unpacked(catalog, "Gravel", 2, "CY") == "Gravel: 160 SF"
 }
 
+test "a size that's given for SQ serves for SF too" {
+  catalog = read(`{"tasks": [{"name": "Felt", "unit": "roll", "other_units": {"SQ": 0.25}}]}`)
+  expect unpacked(catalog, "Felt", 2600, "SF") == "Felt: 6.5 ROLL"
+}
+
 test "a bundle unpacks to its tasks, through inner bundles" {
   catalog = example_catalog()
   expect unpacked(catalog, "Carpet and pad", 90, "SF") == "Carpet: 90 SF, Carpet pad: 90 SF"
