@@ -100,6 +100,33 @@ test "an empty bundle, a zero quantity and a misspelled field are refused" {
 
 type Lots = Int where -9 <= it <= 9
 
+table Named | symbol: Str {
+  feet      | "SF"
+  squares   | "SQ"
+  yards     | "CY"
+  cubic     | "CF"
+  roll      | "ROLL"
+}
+
+test "a quantity unpacks alike in all the units that convert, whichever the catalog names" (
+  own: Named,
+  other: Named,
+  lots: Lots,
+) {
+  one = Measure { quantity: Fraction(1), unit: own.symbol }
+  if one.count_in(other.symbol) is not none { return }  // Such a catalog is refused.
+
+  source = `
+    {"tasks": [{"name": "a", "unit": "OWN", "other_units": {"OTHER": 3}}],
+     "bundles": [{"name": "b", "unit": "OWN", "includes": [{"item": "a", "quantity": 2}]}]}
+    `
+  known = read(source.replace("OWN", own.symbol).replace("OTHER", other.symbol))
+  item = each("a", "b")
+  expect unpacked(known, item, 9 * lots, "SQ") == unpacked(known, item, 900 * lots, "SF")
+  expect unpacked(known, item, 9 * lots, "SQ") == unpacked(known, item, 100 * lots, "SY")
+  expect unpacked(known, item, lots, "CY") == unpacked(known, item, 27 * lots, "CF")
+}
+
 test "any bundle unpacks to just the tasks that it includes, in their quantities" (
   drawn: Recipes,
   lots: Lots,
