@@ -29,6 +29,7 @@
 - If every task that both sides measure comes to the same quantity in a group, none of its gap is measurement, however each side bundles it.
 - Where a side has several lines for one task or bundle, a measurement is valued at their average price. Deductions are left out of that average, unless they outweigh the work, and then the work is.
 - The units `Lump`, `Lump sum`, `L. sum` and `Lot` are `LS`, and so are `Lump sums` and `Lots`. Spaces and punctuation don't matter in these, or in the names of the units that convert, so `LSUM` is `LS` and `CUYD` is `CY`.
+- A size in `other_units` serves for the units that convert to it, unless they have their own. If several could serve, the first does.
 - A task whose quantity the catalog leaves out of a bundle isn't measured, so it counts toward price. If a side charges for it on top of that bundle, it's "Bundle scope".
 - A group with no difference in dollars is listed after the ranked items, with no number.
 - The catalog is refused if it uses a name twice, has an unknown field, or has a bundle that's empty, includes itself or includes something unknown.

@@ -315,7 +315,14 @@ fn Item.parts_in(self, name: Str, measure: Measure?) -> List<Part> {
 }
 
 fn Item.count_of(self, measure: Measure) -> Fraction? {
-  measure.count_in(@unit) else @other_units.get(measure.unit)?.times(measure.quantity)
+  if measure.count_in(@unit) is some(count) { return count }
+  if @other_units.get(measure.unit) is some(size) { return size.times(measure.quantity) }
+
+  for unit, size in @other_units {
+    if measure.count_in(unit) is some(count) { return size.times(count) }
+  }
+
+  none
 }
 
 // The key of the room that stands for the whole house.

@@ -27,6 +27,13 @@ test "a size that's given for SQ serves for SF too" {
   expect unpacked(catalog, "Felt", 2600, "SF") == "Felt: 6.5 ROLL"
 }
 
+test "a unit's own size comes before one that it converts to" {
+  catalog =
+    read(`{"tasks": [{"name": "Felt", "unit": "roll", "other_units": {"SF": 0.01, "SQ": 2}}]}`)
+  expect unpacked(catalog, "Felt", 1, "SQ") == "Felt: 2 ROLL"
+  expect unpacked(catalog, "Felt", 100, "SY") == "Felt: 9 ROLL"
+}
+
 test "a bundle unpacks to its tasks, through inner bundles" {
   catalog = example_catalog()
   expect unpacked(catalog, "Carpet and pad", 90, "SF") == "Carpet: 90 SF, Carpet pad: 90 SF"
