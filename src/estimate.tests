@@ -1,4 +1,4 @@
-import ./samples { csv_of, example_catalog, lines_of }
+import ./samples { csv_of, example_catalog, header, lines_of }
 
 fn only_line(row: Str) -> Line { lines_of(:adjuster, [row])[0] }
 
@@ -50,6 +50,15 @@ test "a spreadsheet's export is read, with its own headings, extra columns and e
     "\u{feff}Description,Notes,Room,Qty,Unit,Unit Price\r\n,,,,,\r\nPaint,wet, Hall ,10,SF,2\r\n"
   [line] = read(source, :contractor, example_catalog()) else panic("there's one line")
   expect line.row == 3 and line.room == "Hall" and line.amount == 2000
+}
+
+test "columns that are ignored may have the same words" {
+  expect refusal("{header},Dep %,Dep $\nDen,Paint,10,SF,2,,5,1\n") == "accepted"
+}
+
+test "a broken row is cited by its row, even below a cell of several lines" {
+  expect refusal("{header},Notes\nDen,Paint,10,SF,2,,\"wet\nand peeling\"\nDen,Paint\n")
+    == "3: a row has a different number of cells than the header"
 }
 
 test "a row that can't be priced is refused" {
