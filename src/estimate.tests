@@ -211,3 +211,45 @@ test "a lump sum is read as one wherever its unit's letters are parted" (gaps: [
   for at, letter in letters.char_list() { unit.add("{letter}{gaps[at]?.text else ""}") }
   expect only_line("Roof,Replace roof,1,{unit},900,").pricing is :lump_sum
 }
+
+table Extra | heading: Str | cell: Str {
+  notes     | "Notes"      | "\"wet,\nand peeling\""
+  percent   | "Dep %"      | "5"
+  dollars   | "Dep $"      | "1.00"
+  number    | "#"          | "1"
+  unnamed   | ""           | ""
+}
+
+type Extras = List<(Position, Extra)> where it.size <= 4
+
+table Ending  | row: Str {
+  sound       | "Hall,Paint,5,SF,1,"
+  bad_number  | "Hall,Paint,five,SF,1,"
+  short       | "Hall,Paint,5,SF,1"
+  long        | "Hall,Paint,5,SF,1,,"
+  stray_quote | "Hall,1/2\" drywall,5,SF,1,"
+  open_quote  | "Hall,Paint,5,SF,1,\""
+}
+
+// The lines that are read, or the refusal.
+fn reading(extras: Extras, ending: Ending) -> Text {
+  rows = [header, "Den,Paint,10,SF,2,", ending.row]
+  var cells = rows.map(row => row.split(',').map(cell => Text(cell)))
+  for (at, extra) in extras {
+    for row, edit its in cells {
+      its.insert(at, if row == 0 { extra.heading } else { extra.cell })
+    }
+  }
+
+  source = cells.map(row => row.join(",")).join("\n\n")
+  lines = read(source, :adjuster, example_catalog()) catch _ { return refusal(source) }
+  lines.map(line => "{line.row} {line.room} {line.description} {line.amount}").join(", ")
+}
+
+test "other columns never change what's read, or which row is refused" (
+  extras: Extras,
+  ending: Ending,
+) {
+  expect reading(extras, ending) == reading([], ending)
+  expect reading(extras, ending).starts_with(if ending is :sound { "3 Den" } else { "5: " })
+}
