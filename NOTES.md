@@ -16,7 +16,7 @@
 - Numbers may have a `$`, commas between thousands, and a minus or parentheses on either side of the `$`. A decimal comma, as in `12,50` or `0,385`, is refused. An amount has at most two decimal places, and other numbers six. They're never rounded as they're read. An amount that overflows 64 bits of cents is refused.
 - A deduction is a negative quantity, and a credit is a negative lump sum. A negative unit price on a measured line is refused, since it could mean either.
 - Every line of work needs a room. A blank one is refused, and isn't copied from the row above.
-- The columns `item` and `quantity` may be headed `description` and `qty`.
+- The columns `item` and `quantity` may be headed `description` and `qty`. The headings are the first row that isn't empty. A file is refused if two of them could be one column that's read, as `Item #` and `Description` could.
 - A percentage that names a room or has a unit price needs its own amount. A markup that isn't a percentage of all the work is compared as a whole.
 - A whole bundle is omitted, at its written amount, if the other side has none of its work.
 - Work that isn't in the catalog is compared with a line that has the same words.

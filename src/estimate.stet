@@ -79,11 +79,7 @@ type Row {
 fn Row.invalid(self, message: Str) -> InvalidEstimate { InvalidEstimate { row: @number, message } }
 
 pub fn read(source: Str, side: Side, known: Catalog) -> List<Line> {
-  rows = read_rows(source) catch csv.ParseError(e) {
-    fail InvalidEstimate { row: e.line, message: "{e.kind.message()}" }
-  }
-
-  from_rows(rows, side, known)
+  from_rows(read_rows(source), side, known)
 }
 
 spec fn Row.is_lump_sum(self) -> Bool {
@@ -175,45 +171,93 @@ table column_named(key: Str) -> Str {
   else          => key
 }
 
+const required_columns: List<Text> = ["room", "item", "quantity", "unit", "unit price"]
+
+// Where each column that's read is, and how many columns there are in all.
+type Header { positions: Map<Text, Size>, width: Size }
+
+fn Header.new(headings: [Text], number: Size) -> Header {
+  var positions = Map<Text, Size>()
+  for at, heading in headings {
+    column = Text(column_named(names.key(heading)))
+    if not required_columns.has(column) and column != "amount" { continue }
+    if positions.has(column) {
+      fail InvalidEstimate { row: number, message: "two columns could be the \"{column}\" column" }
+    }
+
+    positions[column] = at
+  }
+
+  for column in required_columns {
+    if not positions.has(column) { fail no_column(column, number) }
+  }
+
+  Header { positions, width: headings.size }
+}
+
+fn no_column(column: Str, number: Size) -> InvalidEstimate {
+  InvalidEstimate { row: number, message: "there's no \"{column}\" column" }
+}
+
 fn read_rows(source: Str) -> List<Row> {
-  var reader = csv.named_reader(source, ','), rows = List<Row>()
-  reader.rename_columns(name => column_named(names.key(name)))
-  for column in ["room", "item", "quantity", "unit", "unit price"] {
-    if not reader.names.has(column) {
-      fail InvalidEstimate { row: 1, message: "there's no \"{column}\" column" }
+  var reader = csv.reader_with_blank_lines(source.trim_prefix("\u{feff}"), ',')
+  var header: Header? = none, rows = List<Row>(), number: Size = 0
+  loop {
+    number += 1
+    has_row = reader.next() catch e {
+      fail InvalidEstimate { row: number, message: "{e.kind.message()}" }
     }
-  }
 
-  while reader.next() {
+    if not has_row { break }
     if reader.row.all(text => text.is_blank()) { continue }
-    if names.key(cell(reader, "item")).is_empty() {
-      fail InvalidEstimate { row: reader.row_number, message: "the item is missing" }
+    if header is some(columns) {
+      rows.push(columns.read_row(reader.row, number))
+    } else {
+      header = Header(reader.row, number)
     }
-
-    rows.push(Row {
-      number: reader.row_number,
-      room: cell(reader, "room"),
-      item: cell(reader, "item"),
-      quantity: number_in(reader, "quantity", Number.places).map(count => Number.units(count)),
-      unit: cell(reader, "unit"),
-      unit_price: number_in(reader, "unit price", Number.places).map(count => Number.units(count)),
-      amount: number_in(reader, "amount", 2),
-    })
   }
 
+  if header is none { fail no_column("room", 1) }
   rows
 }
 
-// The amount column may be missing, which is the same as leaving it empty.
-fn cell(reader: csv.Reader, column: Str) -> Text { unicode.trim(reader.get(column) else "") }
+fn Header.read_row(self, cells: [Text], number: Size) -> Row {
+  if cells.size != @width {
+    message = "a row has a different number of cells than the header"
+    fail InvalidEstimate { row: number, message }
+  }
 
-fn number_in(reader: csv.Reader, column: Str, places: Int) -> Int? {
-  text = cell(reader, column)
+  item = @cell(cells, "item")
+  if names.key(item).is_empty() {
+    fail InvalidEstimate { row: number, message: "the item is missing" }
+  }
+
+  quantity = @number_in(cells, "quantity", Number.places, number)
+  unit_price = @number_in(cells, "unit price", Number.places, number)
+  Row {
+    number,
+    room: @cell(cells, "room"),
+    item,
+    quantity: quantity.map(count => Number.units(count)),
+    unit: @cell(cells, "unit"),
+    unit_price: unit_price.map(count => Number.units(count)),
+    amount: @number_in(cells, "amount", 2, number),
+  }
+}
+
+// The amount column may be missing, which is the same as leaving it empty.
+fn Header.cell(self, cells: [Text], column: Str) -> Text {
+  at = @positions.get(column) else return ""
+  unicode.trim(cells[at])
+}
+
+fn Header.number_in(self, cells: [Text], column: Str, places: Int, row: Size) -> Int? {
+  text = @cell(cells, column)
   if text.is_empty() { return none }
   count = money.read_number(text, places) else {
     message =
       "the {column} \"{text}\" isn't a number, is too large or has over {places} decimal places"
-    fail InvalidEstimate { row: reader.row_number, message }
+    fail InvalidEstimate { row, message }
   }
 
   count

@@ -56,6 +56,11 @@ test "columns that are ignored may have the same words" {
   expect refusal("{header},Dep %,Dep $\nDen,Paint,10,SF,2,,5,1\n") == "accepted"
 }
 
+test "a column that's read can't be there twice" {
+  expect refusal("{header},Description\n") == `1: two columns could be the "item" column`
+  expect refusal("\n{header},Amount $\n") == `2: two columns could be the "amount" column`
+}
+
 test "a broken row is cited by its row, even below a cell of several lines" {
   expect refusal("{header},Notes\nDen,Paint,10,SF,2,,\"wet\nand peeling\"\nDen,Paint\n")
     == "3: a row has a different number of cells than the header"
