@@ -120,6 +120,13 @@ test "totals are checked, and aren't counted as work" {
   expect refusal_of(work + [",Total,,,,"]) == "5: a total needs an amount"
 }
 
+test "a room's total may include the markup that's written under the room" {
+  den = ["Den,Paint,100,SF,1,", "Den,Tax,7,%,,7"]
+  expect refusal_of(den + ["Den,Total,,,,107"]) == "accepted"
+  expect refusal_of(den + ["Den,Total,,,,108"])
+    == "4: the total is $108.00, but its lines add up to $107.00"
+}
+
 table TotalWord | text: Str     | is_before_markup: Bool {
   total         | "total"       | false
   totals        | "totals"      | false
