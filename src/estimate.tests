@@ -192,6 +192,28 @@ test "a total row never changes what an estimate comes to, and has to be right" 
     == "{row.position + 2}: the total is ${right + 1}.00, but its lines add up to ${right}.00"
 }
 
+type Dollars = Int where -2 <= it <= 4
+data Charge { area: Area?, is_markup: Bool, dollars: Dollars }
+type Charges = List<Charge> where it.size <= 6
+
+test "a room's total is accepted just if it's that room's lines, with or without their markup" (
+  charges: Charges,
+  area: Area,
+  word: TotalWord,
+) {
+  rows = charges.map(charge => {
+    room = charge.area?.text else if charge.is_markup { "" } else { "General" }
+    "{room},{if charge.is_markup { "Tax" } else { "Paint" }},,,,{charge.dollars}"
+  })
+
+  own = charges.filter(charge => charge.area == area)
+  sums = [own, own.filter(charge => not charge.is_markup)].map(all => all.sum(one => one.dollars))
+  for written in -12..=24 {
+    with_total = rows + ["{area.text},{word.text},,,,{written}"]
+    expect (refusal_of(with_total.map(row => row[..])) == "accepted") == sums.has(written)
+  }
+}
+
 test "a total's words with anything but the row's own room are work" (word: TotalWord) {
   item = each(
     "TOTAL master bedroom cleanup",
