@@ -53,7 +53,7 @@ It's a CSV file with these columns, in any order. `amount` may be left out, and 
 - A line with no unit price, or whose unit is `LS`, is a lump sum.
 - The room `General` is the whole house. Its work is compared with the same work in any room.
 - A line whose unit is `%`, or that the catalog lists as a markup, is a markup. A percentage is of all the work, unless the line gives its own amount.
-- A total row is checked and not counted. Whatever its case and punctuation, its item is `Total`, `Totals`, `Grand total`, `Subtotal`, `Subtotals`, `Sub total` or `Sub totals`. With a room, it's that room's total. With none, the four "sub" spellings are the work before markup, and the others are the whole estimate.
+- A total row is checked and not counted. Whatever its case and punctuation, its item is `Total`, `Totals`, `Grand total`, `Subtotal`, `Subtotals`, `Sub total` or `Sub totals`. With a room, it's that room's total, with or without any markup that's written under the room. With none, the four "sub" spellings are the work before markup, and the others are the whole estimate.
 - A total may also have its own room just before or after it, as that row writes the room: `Roof total` or `Totals: Roof`. But that's work if the catalog lists it as a task or a bundle. Anything else is counted as work, such as `Total den cleanup`, or a total that calls its room by another name.
 - SF, SY and SQ convert to each other, and so do CF and CY. Any other unit matches itself.
 - A unit that's written as single letters with punctuation or spaces between them, such as `L.S.`, `L/S` or `s. f.`, is those letters together. That goes for the catalog too.

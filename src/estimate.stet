@@ -148,12 +148,15 @@ fn from_rows(rows: [Row], side: Side, known: Catalog) -> List<Line> {
     markups.count(line => line.row == number) == markup_rows.count(row => row.number == number)
   }
 
-  var by_room = Map<Text, Cents>()
-  for line in work { by_room.get_or_insert(line.room_key, 0) += line.amount }
+  (work_by_room, markup_by_room) = (totals_by_room(work, known), totals_by_room(markups, known))
   for row in rows.filter(row => row.is_total(known)) {
     row.check_total(
       if not row.room.is_empty() {
-        by_room.get(known.room_key(row.room)) else 0
+        // A room's total may come before or after the markup that's written under the room.
+        room = known.room_key(row.room)
+        its_work = work_by_room.get(room) else 0
+        is_before_markup = row.amount is some(written) and written == its_work
+        if is_before_markup { its_work } else { its_work + (markup_by_room.get(room) else 0) }
       } else if is_subtotal_name(names.key(row.item)) {
         base
       } else {
@@ -163,6 +166,15 @@ fn from_rows(rows: [Row], side: Side, known: Catalog) -> List<Line> {
   }
 
   work + markups
+}
+
+fn totals_by_room(lines: [Line], known: Catalog) -> Map<Text, Cents> {
+  var by_room = Map<Text, Cents>()
+  for line in lines {
+    by_room.get_or_insert(known.room_key(line.room), 0) += line.amount
+  }
+
+  by_room
 }
 
 table column_named(key: Str) -> Str {
