@@ -209,6 +209,11 @@ test "what's neither measurement nor price has a heading of its own" {
     .contains("1. +$300.00  Markup  Overhead and profit\n    These aren't all percentages")
 }
 
+test "a line's quantity is quoted in full" {
+  expect sheet_of(["Roof,Shingles,24.333333,SQ,400,"], ["Roof,Shingles,24.3333,SQ,400,"])
+    .contains("24.333333 SQ at $400.00")
+}
+
 // How one side writes a job. 900 square feet is a whole number of every unit.
 data Writing { unit: Unit, is_itemized: Bool }
 type Lots = Int where 1 <= it <= 5
