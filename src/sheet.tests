@@ -214,6 +214,13 @@ test "a line's quantity is quoted in full" {
     .contains("24.333333 SQ at $400.00")
 }
 
+test "a row's quantity and unit price read back as they were written" (quantity: i32, price: u32) {
+  row = "Den,Paint,{decimal.text(Int(quantity), 6)},SF,{decimal.text(Int(price), 6)},"
+  quoted = cells(lines_of(:adjuster, [row]))[0][2]
+  [first, "SF", "at", last] = quoted.words().list() else panic("a measured line has four words")
+  expect money.read_number(first, 6) == Int(quantity) and money.read_number(last, 6) == Int(price)
+}
+
 // How one side writes a job. 900 square feet is a whole number of every unit.
 data Writing { unit: Unit, is_itemized: Bool }
 type Lots = Int where 1 <= it <= 5
