@@ -119,11 +119,11 @@ pub fn Fraction.is_negative(self) -> Bool {
 // Returns the nearest whole number, or none if that's too large for an Int.
 pub fn Fraction.rounded(self) -> Int? { divide(@numerator, @denominator).to_int() }
 
-// Writes the number for people, to at most four places.
-pub fn Fraction.text(self) -> Text {
-  scaled = divide(@numerator.mul_int(10_000), @denominator)
-  digits = scaled.abs().decimal().pad_start(5, '0')
-  point = digits.size - 4
+// Writes the number for people, to at most this many places.
+pub fn Fraction.text(self, places: Int = 4) -> Text {
+  scaled = divide(@numerator.mul_int(10.pow(places)), @denominator)
+  digits = scaled.abs().decimal().pad_start(places + 1, '0')
+  point = digits.size - places
   sign = if scaled.negative { "-" } else { "" }
   "{sign}{digits[..point]}.{digits[point..]}".without_trailing_zeros().with_commas()
 }

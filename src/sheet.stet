@@ -225,7 +225,10 @@ fn cells(lines: [Line]) -> List<List<Text>> {
 fn pricing_text(line: Line) -> Text {
   match line.pricing {
     :lump_sum => "lump sum"
-    :measured(rate) => "{rate.measure.text()} at {money.price_text(rate.unit_price)}"
+    :measured(rate) => {
+      quantity = rate.measure.quantity.text(money.Number.places)
+      "{quantity} {rate.measure.unit} at {money.price_text(rate.unit_price)}"
+    }
     :percent(percent) => "{percent.text().without_trailing_zeros()}%"
   }
 }
