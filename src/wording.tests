@@ -54,6 +54,10 @@ test "markup that has no counterpart says only that the name is missing" {
     == ["Supervision", "The adjuster has no markup by this name."]
 }
 
+test "work that's compared with a markup is named as that markup" {
+  expect said(["Den,Supervision,10,HR,50,"], [",Supervision,5,%,,5"])[0] == "Supervision"
+}
+
 // A roof bundle that includes drip edge, but doesn't say how much.
 fn differences_with_drip_edge(other: [Str], bundled_by: Side = :adjuster) -> List<Difference> {
   source = `
