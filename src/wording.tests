@@ -58,6 +58,29 @@ test "work that's compared with a markup is named as that markup" {
   expect said(["Den,Supervision,10,HR,50,"], [",Supervision,5,%,,5"])[0] == "Supervision"
 }
 
+type Supervision = in_den | in_general | percent | percent_of_den
+
+table supervision_row(kind: Supervision) -> Str {
+  :in_den         => "Den,Supervision,10,HR,50,"
+  :in_general     => "General,Supervision,,,,70"
+  :percent        => ",Supervision,5,%,,5"
+  :percent_of_den => "Den,Supervision,5,%,,5"
+}
+
+type Supervisions = List<Supervision> where 1 <= it.size <= 3
+
+test "an item names rooms just if it isn't markup" (sides: [Supervisions; 2]) {
+  lines =
+    Side.all.flat_map(side => lines_of(side, sides[Int(side)].map(kind => supervision_row(kind))))
+  paired = rooms.pair(lines, example_catalog(), [])
+  for difference in differences.find(lines, paired) {
+    is_markup = difference.cause is :markup | :markup_rate | :markup_carried
+    if difference.amount != 0 {
+      expect (subject(difference.lines, paired) == "Supervision") == is_markup
+    }
+  }
+}
+
 // A roof bundle that includes drip edge, but doesn't say how much.
 fn differences_with_drip_edge(other: [Str], bundled_by: Side = :adjuster) -> List<Difference> {
   source = `
