@@ -19,7 +19,7 @@
 - The columns `item` and `quantity` may be headed `description` and `qty`. The headings are the first row that isn't empty. A file is refused if two of them could be one column that's read, as `Item #` and `Description` could.
 - A percentage that names a room or has a unit price needs its own amount. A markup that isn't a percentage of all the work is compared as a whole.
 - A whole bundle is omitted, at its written amount, if the other side has none of its work.
-- Work that isn't in the catalog is compared with a line that has the same words.
+- Work that isn't in the catalog is compared with a line that has the same words. If that line is a percentage, they're compared as a whole, under Markup.
 - Rooms pair by name or alias, then by `--pair`, and then by guess. Only rooms that one side has are guessed at, and never General.
 - A room is guessed by name if its name has all the words of exactly one room on the other side, and they share a task. Several rooms may join one this way.
 - Two rooms are guessed by work if they share at least two tasks, those are at least half of all their tasks, and neither has another such match.

@@ -8,9 +8,9 @@ import ./tally { Extent, Tally }
 
 // Names the rooms and the work, as in "Roof: Replace roof".
 pub fn subject(lines: [Line], rooms: Rooms) -> Text {
-  widest = lines.max_by(line => line.contents.parts.size) else panic("a difference has a line")
-  if widest.is_markup() { return widest.contents.name }
+  if lines.first_where(line => line.is_markup()) is some(markup) { return markup.contents.name }
 
+  widest = lines.max_by(line => line.contents.parts.size) else panic("a difference has a line")
   tasks = Set.of(widest.contents.parts.map(part => part.task))
   has_all = lines.all(line => line.contents.parts.all(part => tasks.has(part.task)))
   work = if has_all { widest.contents.name } else { "{widest.contents.name}, and related work" }
