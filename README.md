@@ -76,7 +76,7 @@ It's JSON, and has no prices. [example/catalog.json](example/catalog.json) is a 
       "markups": [{"name": "Overhead and profit", "aliases": ["O&P", "Overhead", "Profit"]}]
     }
 
-A bundle may include tasks and other bundles. Each `quantity` is in the included item's unit, for one unit of the bundle, and is left out if it varies. `other_units` says here that a roll is 4 SQ. Names match whatever their case and punctuation.
+A bundle may include tasks and other bundles. Each `quantity` is in the included item's unit, for one unit of the bundle, and is left out if it varies. `other_units` says here that a roll is 4 SQ. Names match whatever their case, and punctuation counts as a space. So `Tear-off` is `tear off`, but `Tearoff` needs an alias, as `Owners suite` does to be `Owner's suite`.
 
 ## What's proved, and what's tested
 ### Proved
@@ -108,7 +108,7 @@ These hold whenever a sheet is made, for any catalog, estimates and pairing of r
 ### Where the proofs stop
 They begin once the CSV and the JSON have been read, and end at the cells of each table and the text that holds them. They take these as they find them, so these are only tested:
 - reading the files' cells and numbers, matching names, and recognizing a total, a markup or a unit's spelling, such as `L.S.`
-- working out an amount that isn't written, and how much of each task a line has
+- working out an amount that isn't written, and how much of each task a line has, or that this isn't known
 - which rooms are paired by an alias, a `--pair` or a guess
 - turning a table's cells into text, and writing dollars, each item's rank and sentences, the totals and the summary
 - passing each step's answer to the next, in src/main.stet
@@ -119,7 +119,7 @@ They begin once the CSV and the JSON have been read, and end at the cells of eac
 - That a group has only lines that are linked to each other.
 - How a gap is divided between measurement, price and markup, and that the same work shows no difference.
 
-Besides examples, the tests draw catalogs, estimates, `--pair`s and rooms to guess, and compare the command's sheet with a plain model's. They also draw each side's own quantities, prices and bundling. A script runs 50,000 lines through the built program, which takes about a second.
+Besides examples, the tests draw catalogs, estimates, `--pair`s and rooms to guess, and compare the command's sheet with a plain model's. They also draw each side's own quantities, prices, deductions and bundling. A script runs 50,000 lines through the built program, which takes about a second.
 
 ### Checked at run time
 Two answers from libraries aren't proved: the order in which bundles are unpacked, and the common factor that reduces a fraction. Each is checked on every use, and a wrong one would stop the program.
