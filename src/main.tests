@@ -455,6 +455,140 @@ test "a bundle that's a lump sum may have some to spare" with scenarios {
   )
 }
 
+const house_catalog = `
+  {"tasks": [
+     {"name": "Tear off", "unit": "SQ"}, {"name": "Felt", "unit": "SQ"},
+     {"name": "Shingles", "unit": "SQ"}, {"name": "Drywall", "unit": "SF"},
+     {"name": "Primer", "unit": "SF"}, {"name": "Paint", "unit": "SF"},
+     {"name": "Cabinets", "unit": "LF"}, {"name": "Gutters", "unit": "LF"}],
+   "bundles": [
+     {"name": "Replace roof", "unit": "SQ", "includes": [{"item": "Tear off", "quantity": 1},
+       {"item": "Felt", "quantity": 1}, {"item": "Shingles", "quantity": 1}]},
+     {"name": "Replace ceiling", "unit": "SF", "includes": [{"item": "Drywall", "quantity": 1},
+       {"item": "Primer", "quantity": 1}, {"item": "Paint", "quantity": 1}]}],
+   "rooms": [{"name": "Master bedroom", "aliases": ["MBR"]}]}
+  `
+
+fn with_house_catalog(adjuster: [Str], contractor: [Str], scene: fn()) {
+  with_estimates(adjuster, contractor, () => {
+    write_file("catalog.json", house_catalog)
+    scene()
+  })
+}
+
+test "more paint isn't valued as more of a ceiling" with scenarios {
+  with_house_catalog(["Den,Replace ceiling,180,SF,5.60,"], ["Den,Paint,600,SF,1.05,"], () => {
+    expect_sheet("""
+      NEGOTIATION SHEET
+
+      Adjuster's estimate    $1,008.00
+      Contractor's estimate    $630.00
+      Gap                     -$378.00
+
+      A plus means that the contractor is higher, and a minus that the adjuster is.
+
+      WHERE THE GAP COMES FROM
+
+      Omitted work     $0.00
+      Measurement   +$441.00
+      Unit price       $0.00
+      Markup           $0.00
+      Bundle scope  -$819.00
+      Total         -$378.00
+
+      DIFFERENCES, LARGEST FIRST
+
+      1. -$819.00  Bundle scope  Den: Replace ceiling
+          At the adjuster's quantities, the contractor's prices come to $189.00, against the
+          adjuster's $1,008.00.
+          That mixes scope and price, since the tasks in a bundle have no prices of their own.
+          The adjuster's bundle also includes: Drywall, Primer.
+            Adjuster row 2    Replace ceiling  180 SF at $5.60  $1,008.00
+            Contractor row 2  Paint            600 SF at $1.05    $630.00
+
+      2. +$441.00  Measurement  Den: Replace ceiling
+          Paint: the adjuster has 180 SF, and the contractor 600 SF.
+          Valued at the contractor's prices.
+          The lines are under item 1.
+
+      ROOMS
+
+      Adjuster  Contractor
+      Den       Den
+      """)
+  })
+}
+
+test "a bundle with more work in it gives way only where it would be stretched" with scenarios {
+  with_house_catalog(
+    ["Roof,Replace roof,24,SQ,410,", "Den,Replace ceiling,180,SF,5.60,", "Den,Paint,100,SF,1.00,"],
+    [
+      "Roof,Tear off,26,SQ,85,",
+      "Roof,Shingles,26,SQ,345,",
+      "Den,Drywall,180,SF,3.00,",
+      "Den,Paint,480,SF,1.05,",
+    ],
+    () => {
+      expect_sheet("""
+        NEGOTIATION SHEET
+
+        Adjuster's estimate    $10,948.00
+        Contractor's estimate  $12,224.00
+        Gap                    +$1,276.00
+
+        A plus means that the contractor is higher, and a minus that the adjuster is.
+
+        WHERE THE GAP COMES FROM
+
+        Omitted work       $0.00
+        Measurement   +$1,060.00
+        Unit price         $0.00
+        Markup             $0.00
+        Bundle scope    +$216.00
+        Total         +$1,276.00
+
+        DIFFERENCES, LARGEST FIRST
+
+        1. +$860.00  Measurement  Roof: Replace roof
+            Tear off, Shingles: the adjuster has 24 SQ, and the contractor 26 SQ.
+            Valued at the contractor's prices.
+            The adjuster's bundle also includes: Felt.
+              Adjuster row 2    Replace roof  24 SQ at $410.00  $9,840.00
+              Contractor row 2  Tear off      26 SQ at $85.00   $2,210.00
+              Contractor row 3  Shingles      26 SQ at $345.00  $8,970.00
+
+        2. +$480.00  Bundle scope  Roof: Replace roof
+            At the adjuster's quantities, the contractor's prices come to $10,320.00, against the
+            adjuster's $9,840.00.
+            That mixes scope and price, since the tasks in a bundle have no prices of their own.
+            The lines are under item 1.
+
+        3. -$264.00  Bundle scope  Den: Replace ceiling
+            At the contractor's quantities, the adjuster's prices come to $1,308.00, against the
+            contractor's $1,044.00.
+            That mixes scope and price, since the tasks in a bundle have no prices of their own.
+            The adjuster's bundle also includes: Primer.
+            The adjuster has this both in a bundle and on its own: Paint.
+              Adjuster row 3    Replace ceiling  180 SF at $5.60  $1,008.00
+              Adjuster row 4    Paint            100 SF at $1.00    $100.00
+              Contractor row 4  Drywall          180 SF at $3.00    $540.00
+              Contractor row 5  Paint            480 SF at $1.05    $504.00
+
+        4. +$200.00  Measurement  Den: Replace ceiling
+            Paint: the adjuster has 280 SF, and the contractor 480 SF.
+            Valued at the adjuster's prices.
+            The lines are under item 3.
+
+        ROOMS
+
+        Adjuster  Contractor
+        Roof      Roof
+        Den       Den
+        """)
+    },
+  )
+}
+
 // A paragraph of the sheet. It has no rank or heading if there's no difference in dollars.
 data Item { rank: Int?, cents: Int, heading: Text, cited: List<Text>, lines_under: Int? }
 
