@@ -313,6 +313,60 @@ test "a measurement is each task's extra quantity at the prices of the side that
   }
 }
 
+// What the contractor's extra quantities come to at these prices, over the tasks that both sides
+// have.
+fn Recipes.extra_of_shared_tasks(self, sides: [List<Entry>], prices: PriceList) -> Int {
+  recipes.tasks.sum(task => {
+    has = sides.map(side => side.sum(entry => entry.quantity * @per_unit(entry.work, task)))
+    if has.has(0) { 0 } else { (has[1] - has[0]) * prices[Int(task)] }
+  })
+}
+
+// Each side's bundles cost just what their tasks do, so a task has a price even inside one.
+fn expect_only_shared_work_measured(
+  recipes: Recipes,
+  sides: [List<(Work, Int)>],
+  task_prices: [PriceList; 2],
+) {
+  entries = Side.all.map(side => {
+    prices = adding_up(recipes, task_prices[Int(side)])
+    sides[Int(side)].map(((work, quantity)) => Entry { work, quantity, price: prices[Int(work)] })
+  })
+
+  for difference in compared(recipes, entries[0], entries[1]) {
+    in_group = Side.all.map(
+      side => difference.lines
+        .filter(line => line.side == side)
+        .map(line => entries[Int(side)][line.row - 2])
+    )
+    extra = task_prices.map(prices => recipes.extra_of_shared_tasks(in_group, prices))
+    gap = differences.gap(difference.lines)
+    match difference.cause {
+      :measurement(side) => expect difference.amount == extra[Int(side)]
+      :unit_price(side) | :bundle_scope(side) => expect difference.amount == gap - extra[Int(side)]
+      :rounding => expect gap == 0 and extra.has(0)
+      else => expect difference.lines.size == 1
+    }
+  }
+}
+
+type Works = List<(Work, Quantity)> where 1 <= it.size <= 3
+
+// A side that has no bundles can always value a measurement task by task.
+test "a measurement has no price for work that one side lacks, if either side is itemized" (
+  drawn: Recipes,
+  bundled: Works,
+  itemized: [Quantity?; 4],
+  task_prices: [PriceList; 2],
+) {
+  var sides: List<List<(Work, Int)>> = [
+    bundled.map(((work, quantity)) => (work, Int(quantity))),
+    recipes.tasks.filter_map(task => (task, Int(try itemized[Int(task)]))),
+  ]
+  if each(false, true) { sides.reverse() }
+  expect_only_shared_work_measured(stated(drawn), sides, task_prices)
+}
+
 type AnyQuantity = Int where -40 <= it <= 40
 type Quotes = List<(AnyQuantity, Price)> where 1 <= it.size <= 4
 
