@@ -1,7 +1,6 @@
 # Notes
 
 ## Open questions
-- Should a bundle's price value a measurement when the other side lacks some of its tasks? Today it does. A $5.60 ceiling bundle of 180 SF, against only 600 SF of paint at $1.05, shows +$2,352 of Measurement and -$2,730 of Bundle scope, as if there were 420 SF more drywall too. The other side's prices would give +$441 and -$819. But they'd also be used for a roof of 24 SQ against 26 SQ without felt, where today's answer is sound.
 - Should rooms that General joins into one group be measured one by one? Today a task's quantities are added up across them, and valued at the average price. So if the adjuster has paint at $1 in the den and $2 in the hall, and some under General, more paint in the den alone shows partly as Unit price, though no price differs. And a $5 lump sum for paint under General makes all the house's paint one Lump sum.
 - Should a lump sum that isn't a bundle hold back "Omitted work" too? Today it doesn't once it's matched. `Den, Repairs` at $5,000, against `Den, Repairs` at $1,000 and $4,000 of paint, calls the paint omitted. So are a garage's shingles, against a lump sum for `Roof, Shingles`. They could be "To clarify".
 - Should a row be refused if it looks like a total but isn't spelled as one? Today `General, Estimate total` or `MBR, Master bedroom total` is counted as work, as README.md says. That inflates the estimate and the gap, and shows only as an item "To clarify". It could be refused when it has the word "total" and the amount of its room or its estimate.
@@ -14,6 +13,7 @@
 4. No line of either estimate is left off the sheet, or counted twice. A total row never changes what an estimate comes to.
 5. The same work, in the same amount and at the same price, shows no difference, however it's bundled and whatever its units, apart from the cents under "Rounding".
 6. The largest difference comes first.
+7. A measurement includes no price for work that only one side has, if either side's prices can value it without.
 
 ## Other rules
 - A measured line's amount is its quantity times its unit price, with half a cent rounded away from zero. A written amount stands if it's within a cent of that, and is refused otherwise. A written total has to be exact.

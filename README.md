@@ -29,7 +29,7 @@ A plus means that the contractor is higher. The last table shows how the rooms w
 | Heading | Meaning |
 |-|-|
 | Omitted work | One side has this work in a room, and the other has none of it there. |
-| Measurement | The quantities differ. That's valued at the adjuster's prices, or at the contractor's if the adjuster's bundle doesn't fit the contractor's quantities. |
+| Measurement | The quantities differ. That's valued at the adjuster's prices, or at the contractor's if the adjuster's bundle doesn't fit the contractor's quantities or has work that the contractor lacks. |
 | Unit price | What's left once the quantities are made equal. A bundle's price is never shared out among its tasks. |
 | Markup | A different rate, the same rate on a different subtotal, or a markup that one side lacks. |
 | Bundle scope | As Unit price, but one side's bundle includes more, so scope and price are mixed. |
@@ -37,6 +37,8 @@ A plus means that the contractor is higher. The last table shows how the rooms w
 | Not separable | The units don't convert or the bundles don't line up, so the work is compared as a whole. |
 | To clarify | It may be omitted, but it isn't in the catalog, or the other side may have it under another room, in a bundle with some to spare, or in a line that the catalog doesn't know. Add an alias or a `--pair` to settle it. |
 | Rounding | Cents by which lines that agree were rounded differently. |
+
+More or less of a bundle is more or less of all its tasks. So if the adjuster's prices would value more or less of a bundle with a task that the contractor lacks in that group, the contractor's are used. A $5.60 ceiling of 180 SF, against 600 SF of paint at $1.05, is +$441 of Measurement and -$819 of Bundle scope. That has a limit: the contractor's prices may not fit the adjuster's quantities, or may do the same thing the other way round. A bundle's whole price then values the measurement, the adjuster's if it fits, so the measurement includes work that only one side has.
 
 The files can't say what a bundle was meant to cover. So work with no match in its room is "To clarify" whenever the other side has any of its tasks in a bundle elsewhere, and has, or may have, more of that task there than is matched. "May have" means a lump sum, an unstated quantity, or units that don't convert, even if both sides have the same number of that bundle. It doesn't matter whether the room is paired. If the bundle has nothing to spare, the work is still omitted.
 
@@ -117,7 +119,7 @@ They begin once the CSV and the JSON have been read, and end at the cells of eac
 - That work which really is omitted is called so, and that a valid input isn't refused.
 - That work under General counts only once across several rooms' bundles. The proof takes one room at a time.
 - That a group has only lines that are linked to each other.
-- How a gap is divided between measurement, price and markup, and that the same work shows no difference.
+- How a gap is divided between measurement, price and markup, including whose prices value a measurement, and that the same work shows no difference.
 
 Besides examples, the tests draw catalogs, estimates, `--pair`s and rooms to guess, and compare the command's sheet with a plain model's. They also draw each side's own quantities, prices, deductions and bundling. A script runs 50,000 lines through the built program, which takes about a second.
 

@@ -9,8 +9,8 @@ import ./tally { Tally }
 // Both amounts are exact dollars, and are positive where the contractor is higher.
 pub data Variance { priced_by: Side, measurement: Fraction, price: Fraction }
 
-// Uses the adjuster's prices if it can. Returns none if the units don't convert, if there's no
-// quantity to compare, or if neither side's lines can be stretched to the other's quantities.
+// Returns none if the units don't convert, if there's no quantity to compare, or if neither side's
+// lines can be stretched to the other's quantities.
 pub fn of(lines: [Line]) -> Variance? {
   require lines.all(line => line.pricing is :measured(_))
 
@@ -27,27 +27,42 @@ pub fn of(lines: [Line]) -> Variance? {
     return Variance { priced_by: :adjuster, measurement: Fraction(0), price }
   }
 
-  if stretched_value(adjuster, contractor) is some(value) {
-    return Variance {
-      priced_by: :adjuster,
-      measurement: value.minus(value_of(adjuster)),
-      price: value_of(contractor).minus(value),
-    }
+  Repricing { side, value, .. } = try fairest_repricing(adjuster, contractor)
+  (from_adjuster, to_contractor) =
+    (value.minus(value_of(adjuster)), value_of(contractor).minus(value))
+  match side {
+    :adjuster => Variance { priced_by: side, measurement: from_adjuster, price: to_contractor }
+    :contractor => Variance { priced_by: side, measurement: to_contractor, price: from_adjuster }
   }
+}
 
-  value = try stretched_value(contractor, adjuster)
-  Variance {
-    priced_by: :contractor,
-    measurement: value_of(contractor).minus(value),
-    price: value.minus(value_of(adjuster)),
-  }
+// What one side's lines come to at the other side's quantities.
+type Repricing { side: Side, value: Fraction, stretches_unshared_work: Bool }
+
+// More or less of a bundle is more or less of all its tasks, even those that the other side lacks.
+// Prices that avoid that come first, and then the adjuster's come before the contractor's.
+fn fairest_repricing(adjuster: Items, contractor: Items) -> Repricing? {
+  first = reprice(:adjuster, adjuster, contractor)
+  if first?.stretches_unshared_work == false { return first }
+
+  second = reprice(:contractor, contractor, adjuster)
+  if second?.stretches_unshared_work == false { return second }
+
+  first else second
 }
 
 // Some lines for one task or bundle. Their size is how much they have of its first comparable task.
 type Sum { size: Fraction, dollars: Fraction }
 
 // All of one side's lines for one task or bundle. It has only the quantities that can be compared.
-type Item { work: Sum, deductions: Sum, quantities: Map<Text, Fraction> = Map() }
+type Item {
+  work: Sum,
+  deductions: Sum,
+  quantities: Map<Text, Fraction> = Map(),
+  has_unshared_work: Bool = false,  // The other side lacks one of its tasks.
+}
+
+type Items = Map<Text, Item>
 
 fn Item.new() -> Item {
   nothing = Sum { size: Fraction(0), dollars: Fraction(0) }
@@ -67,15 +82,17 @@ fn Item.stretched_dollars(self, factor: Fraction) -> Fraction {
   @dollars().plus(stretched.dollars.times(extra).over(stretched.size))
 }
 
-fn items_of(lines: [Line], side: Side, tallies: Map<Text, Tally>) -> Map<Text, Item> {
-  var items = Map<Text, Item>()
+fn items_of(lines: [Line], side: Side, tallies: Map<Text, Tally>) -> Items {
+  var items = Items()
   for line in lines {
     if line.side != side { continue }
     :measured(rate) = line.pricing else panic("only measured lines are split")
     edit item = items.get_or_insert(names.key(line.contents.name), Item())
     var size: Fraction? = none
     for part in line.contents.parts {
-      if part.measure is some(measure) and tallies[part.task].is_comparable() {
+      counts = tallies[part.task]
+      if counts.share(side.other()).extent is :absent { item.has_unshared_work = true }
+      if part.measure is some(measure) and counts.is_comparable() {
         add(edit item.quantities, part.task, measure.quantity)
         if size is none { size = measure.quantity }
       }
@@ -94,16 +111,17 @@ fn add(edit quantities: Map<Text, Fraction>, task: Str, more: Fraction) {
   quantity = quantity.plus(more)
 }
 
-fn value_of(items: Map<Text, Item>) -> Fraction {
+fn value_of(items: Items) -> Fraction {
   var value = Fraction(0)
   for _, item in items { value = value.plus(item.dollars()) }
   value
 }
 
-// What `own` would cost if each item were stretched so that the tasks add up to the other side's
-// quantities, or none if they don't.
-fn stretched_value(own: Map<Text, Item>, other: Map<Text, Item>) -> Fraction? {
-  var value = Fraction(0), waiting = copy own, left = Map<Text, Fraction>()
+// Stretches each of the side's own items so that the tasks add up to the other side's quantities.
+// Returns none if they don't.
+fn reprice(side: Side, own: Items, other: Items) -> Repricing? {
+  var repricing = Repricing { side, value: Fraction(0), stretches_unshared_work: false }
+  var waiting = copy own, left = Map<Text, Fraction>()
   for _, item in other {
     for task, quantity in item.quantities { add(edit left, task, quantity) }
   }
@@ -111,22 +129,26 @@ fn stretched_value(own: Map<Text, Item>, other: Map<Text, Item>) -> Fraction? {
   while not waiting.is_empty() {
     for (name, factor) in try next_factors(waiting, left, other) {
       item = waiting.swap_remove(name) else panic("a factor is for an item that's waiting")
-      value = value.plus(item.stretched_dollars(factor))
+      repricing.value = repricing.value.plus(item.stretched_dollars(factor))
+      if item.has_unshared_work and factor != Fraction(1) {
+        repricing.stretches_unshared_work = true
+      }
+
       for task, quantity in item.quantities {
         left[task] = left[task].minus(quantity.times(factor))
       }
     }
   }
 
-  if left.all((_, quantity) => quantity.is_zero()) { value } else { none }
+  if left.all((_, quantity) => quantity.is_zero()) { repricing } else { none }
 }
 
 // Returns the factors of one or more waiting items. An item that's the last to have a task has to
 // supply all that's left of it.
 fn next_factors(
-  waiting: Map<Text, Item>,
+  waiting: Items,
   left: Map<Text, Fraction>,
-  other: Map<Text, Item>,
+  other: Items,
 ) -> List<(Text, Fraction)>? {
   var suppliers = Map<Text, Int>(), factors = List<(Text, Fraction)>()
   for _, item in waiting {

@@ -1,11 +1,14 @@
 import decimal
+import ./catalog { Catalog }
 import ./differences { Difference }
 import ./recipes { Recipes, Work }
-import ./samples { csv_of, lines_of }
+import ./samples { csv_of, example_catalog }
 import ./rooms
 
-fn split(adjuster: [Str], contractor: [Str]) -> Text? {
-  found = try of(lines_of(:adjuster, adjuster) + lines_of(:contractor, contractor))
+fn split(adjuster: [Str], contractor: [Str], known: Catalog = example_catalog()) -> Text? {
+  lines = estimate.read(csv_of(adjuster), :adjuster, known)
+    + estimate.read(csv_of(contractor), :contractor, known)
+  found = try of(lines)
   "measurement {found.measurement.text()}, price {found.price.text()}, by {found.priced_by.name}"
 }
 
@@ -48,6 +51,43 @@ test "a bundle is stretched if its tasks all differ alike" {
 test "otherwise the itemized side's prices are used" {
   itemized = ["Roof,RFG TEAR,20,SQ,70,", "Roof,Roofing felt,20,SQ,40,", "Roof,Shingles,23,SQ,300,"]
   expect split([roof], itemized) == "measurement 900, price 200, by contractor"
+}
+
+test "they're used too if the bundle has a task that they lack, and it would grow or shrink" {
+  ceiling = "Den,Replace ceiling,180,SF,5.60,"
+  expect split([ceiling], ["Den,Paint,600,SF,1.05,"])
+    == "measurement 441, price -819, by contractor"
+  expect split([ceiling], ["Den,Prime and paint,80,SF,2,"])
+    == "measurement -200, price -648, by contractor"
+}
+
+test "such a bundle still values a measurement if the other side's prices don't fit" {
+  expect split([roof], ["Roof,Shingles,0,SQ,300,"]) == "measurement -8,000, price 0, by adjuster"
+  expect split(["Roof,Shingles,0,SQ,300,"], [roof]) == "measurement 8,000, price 0, by contractor"
+}
+
+// Each of these bundles has paint, and a task that the other lacks.
+fn split_of_finishes(adjuster: [Str], contractor: [Str]) -> Text? {
+  source = `
+    {"tasks": [{"name": "Paint", "unit": "SF"}, {"name": "Drywall", "unit": "SF"},
+       {"name": "Trim", "unit": "LF"}],
+     "bundles": [
+       {"name": "Ceiling", "unit": "SF",
+        "includes": [{"item": "Drywall", "quantity": 1}, {"item": "Paint", "quantity": 1}]},
+       {"name": "Finish", "unit": "SF",
+        "includes": [{"item": "Trim"}, {"item": "Paint", "quantity": 1}]}]}
+    `
+  split(adjuster, contractor, catalog.read(source))
+}
+
+test "or if the other side's would stretch a bundle like that too" {
+  expect split_of_finishes(["Den,Ceiling,100,SF,5,"], ["Den,Finish,300,SF,2,"])
+    == "measurement 1,000, price -900, by adjuster"
+}
+
+test "a task with no quantity in its bundle is one that the other side can lack" {
+  expect split_of_finishes(["Den,Finish,100,SF,2,"], ["Den,Paint,300,SF,1,"])
+    == "measurement 200, price -100, by contractor"
 }
 
 test "a task that's charged on top of its bundle is a larger quantity" {
