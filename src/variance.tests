@@ -85,6 +85,13 @@ test "or if the other side's would stretch a bundle like that too" {
     == "measurement 1,000, price -900, by adjuster"
 }
 
+test "but not if a side's own line for the task can take the whole difference" {
+  with_paint = ["Den,Ceiling,100,SF,5,", "Den,Paint,50,SF,1,"]
+  finish = ["Den,Finish,300,SF,2,"]
+  expect split_of_finishes(with_paint, finish) == "measurement 150, price -100, by adjuster"
+  expect split_of_finishes(finish, with_paint) == "measurement -150, price 100, by contractor"
+}
+
 test "a task with no quantity in its bundle is one that the other side can lack" {
   expect split_of_finishes(["Den,Finish,100,SF,2,"], ["Den,Paint,300,SF,1,"])
     == "measurement 200, price -100, by contractor"
