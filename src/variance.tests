@@ -414,6 +414,29 @@ test "a measurement has no price for work that one side lacks, if either side is
   expect_only_shared_work_measured(stated(drawn), sides, task_prices)
 }
 
+test "nor if a side has its own line for each shared task, whatever the bundles are called" (
+  drawn: Recipes,
+  bundle_size: Quantity,
+  itemized: [Quantity; 4],
+  task_prices: [PriceList; 2],
+) {
+  recipes = stated(drawn)
+  (own, other) = (each(Work.small, :medium, :large), each(Work.small, :medium, :large))
+  other_tasks = recipes.tasks_of(other)
+  if recipes.tasks_of(own).all(task => other_tasks.has(task)) { return }
+
+  var own_lines: List<(Work, Int)> = [(own, bundle_size)]
+  for task in other_tasks.filter(task => recipes.tasks_of(own).has(task)) {
+    own_lines.push((task, itemized[Int(task)]))
+  }
+
+  // The other side has enough of each task that the first side's bundle needn't shrink.
+  enough = bundle_size * recipes.tasks_of(own).sum(task => recipes.per_unit(own, task))
+  var sides: List<List<(Work, Int)>> = [own_lines, [(other, enough)]]
+  if each(false, true) { sides.reverse() }
+  expect_only_shared_work_measured(recipes, sides, task_prices)
+}
+
 type AnyQuantity = Int where -40 <= it <= 40
 type Quotes = List<(AnyQuantity, Price)> where 1 <= it.size <= 4
 
