@@ -38,7 +38,7 @@ A plus means that the contractor is higher. The last table shows how the rooms w
 | To clarify | It may be omitted, but it isn't in the catalog, or the other side may have it under another room, in a bundle with some to spare, or in a line that the catalog doesn't know. Add an alias or a `--pair` to settle it. |
 | Rounding | Cents by which lines that agree were rounded differently. |
 
-More or less of a bundle is more or less of all its tasks. So if the adjuster's prices would value more or less of a bundle with a task that the contractor lacks in that group, the contractor's are used. A $5.60 ceiling of 180 SF, against 600 SF of paint at $1.05, is +$441 of Measurement and -$819 of Bundle scope. That has a limit: the contractor's prices may not fit the adjuster's quantities, or may do the same thing the other way round. A bundle's whole price then values the measurement, the adjuster's if it fits, so the measurement includes work that only one side has.
+More or less of a bundle is more or less of all its tasks. So if the adjuster's prices would value more or less of a bundle with a task that the contractor lacks in that group, the contractor's are used. A $5.60 ceiling of 180 SF, against 600 SF of paint at $1.05, is +$441 of Measurement and -$819 of Bundle scope. That has a limit: the contractor's prices may not fit the adjuster's quantities, or may do the same thing the other way round. Unless a side's other lines can take the whole difference, a bundle's whole price then values it, the adjuster's if that fits. The measurement then includes work that only one side has.
 
 The files can't say what a bundle was meant to cover. So work with no match in its room is "To clarify" whenever the other side has any of its tasks in a bundle elsewhere, and has, or may have, more of that task there than is matched. "May have" means a lump sum, an unstated quantity, or units that don't convert, even if both sides have the same number of that bundle. It doesn't matter whether the room is paired. If the bundle has nothing to spare, the work is still omitted.
 

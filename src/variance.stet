@@ -48,7 +48,11 @@ fn fairest_repricing(adjuster: Items, contractor: Items) -> Repricing? {
   second = reprice(:contractor, contractor, adjuster)
   if second?.stretches_unshared_work == false { return second }
 
-  first else second
+  // A side's other lines may be able to take the whole difference.
+  last_resort = try (first else second)
+  reprice(:adjuster, adjuster, contractor, holds_unshared_work: true)
+    else reprice(:contractor, contractor, adjuster, holds_unshared_work: true)
+    else last_resort
 }
 
 // Some lines for one task or bundle. Their size is how much they have of its first comparable task.
@@ -119,7 +123,7 @@ fn value_of(items: Items) -> Fraction {
 
 // Stretches each of the side's own items so that the tasks add up to the other side's quantities.
 // Returns none if they don't.
-fn reprice(side: Side, own: Items, other: Items) -> Repricing? {
+fn reprice(side: Side, own: Items, other: Items, holds_unshared_work: Bool = false) -> Repricing? {
   var repricing = Repricing { side, value: Fraction(0), stretches_unshared_work: false }
   var waiting = copy own, left = Map<Text, Fraction>()
   for _, item in other {
@@ -127,7 +131,7 @@ fn reprice(side: Side, own: Items, other: Items) -> Repricing? {
   }
 
   while not waiting.is_empty() {
-    for (name, factor) in try next_factors(waiting, left, other) {
+    for (name, factor) in try next_factors(waiting, left, other, holds_unshared_work) {
       item = waiting.swap_remove(name) else panic("a factor is for an item that's waiting")
       repricing.value = repricing.value.plus(item.stretched_dollars(factor))
       if item.has_unshared_work and factor != Fraction(1) {
@@ -149,6 +153,7 @@ fn next_factors(
   waiting: Items,
   left: Map<Text, Fraction>,
   other: Items,
+  holds_unshared_work: Bool,
 ) -> List<(Text, Fraction)>? {
   var suppliers = Map<Text, Int>(), factors = List<(Text, Fraction)>()
   for _, item in waiting {
@@ -156,7 +161,7 @@ fn next_factors(
   }
 
   for name, item in waiting {
-    if item.quantities.is_empty() {
+    if item.quantities.is_empty() or (holds_unshared_work and item.has_unshared_work) {
       factors.push((name, Fraction(1)))
     } else if item.quantities.keys().first_where(task => suppliers[task] == 1) is some(task) {
       factors.push((name, try stretch(item.quantities[task], left[task])))
