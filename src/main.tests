@@ -589,6 +589,29 @@ test "a bundle with more work in it gives way only where it would be stretched" 
   )
 }
 
+fn expect_taken_for_a_total(source: Str) {
+  message = `this looks like a total, so remove it, call it "Total" `
+    + "(with no room, if it's for the whole estimate), or add it to the catalog if it's work"
+  expect run_command(compare)
+    == CommandResult { exit_code: 1, stderr: "reconcile: {source}: {message}\n" }
+}
+
+test "an estimate's total in other words is refused" with scenarios {
+  with_house_catalog(
+    ["Den,Paint,100,SF,1.00,", "General,Estimate total,,,,100"],
+    ["Den,Paint,100,SF,2.00,"],
+    () => { expect_taken_for_a_total("a.csv: row 3") },
+  )
+}
+
+test "so is a total that calls its room by another name" with scenarios {
+  with_house_catalog(
+    ["MBR,Paint,100,SF,1.00,"],
+    ["MBR,Paint,100,SF,2.00,", "MBR,Totals: Master bedroom,1,LS,200,"],
+    () => { expect_taken_for_a_total("c.csv: row 3") },
+  )
+}
+
 // A paragraph of the sheet. It has no rank or heading if there's no difference in dollars.
 data Item { rank: Int?, cents: Int, heading: Text, cited: List<Text>, lines_under: Int? }
 
