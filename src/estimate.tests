@@ -2,10 +2,8 @@ import ./samples { csv_of, example_catalog, header, lines_of }
 
 fn only_line(row: Str) -> Line { lines_of(:adjuster, [row])[0] }
 
-fn refusal(source: Str) -> Text {
-  _ = read(source, :adjuster, example_catalog()) catch InvalidEstimate(e) {
-    return "{e.row}: {e.message}"
-  }
+fn refusal(source: Str, known: Catalog = example_catalog()) -> Text {
+  _ = read(source, :adjuster, known) catch InvalidEstimate(e) { return "{e.row}: {e.message}" }
 
   "accepted"
 }
@@ -236,6 +234,46 @@ test "a name in the catalog is work if it has the room in it, and a bare total n
     `
   rows = csv_of(["Den,Den total,,,,80", "Den,Totals,,,,80", "Den,Total den,,,,80"])
   expect read(rows, :adjuster, catalog.read(source)).map(line => line.description) == ["Den total"]
+}
+
+// None of these names a room of the test's, and only the first four speak of a total.
+type Word = total | totals | subtotal | subtotals | estimate | cleanup | totaled | teetotal
+type Words = List<Word> where 2 <= it.size <= 4
+
+table Charging | cells: Str   | is_lump_sum: Bool {
+  amount       | ",,,80"      | true
+  credit       | ",,,-80"     | true
+  no_price     | "2,EA,,80"   | true
+  lump_sum     | "2,L.S.,40," | true
+  no_amount    | ",,,"        | true
+  measured     | "2,EA,40,"   | false
+  percent      | "5,%,,80"    | false
+}
+
+table Listing | json: Str {
+  unlisted    | `{}`
+  room        | `{"rooms": [{"name": "ITEM"}]}`
+  task        | `{"tasks": [{"name": "ITEM", "unit": "EA"}]}`
+  alias       | `{"tasks": [{"name": "Paint", "unit": "EA", "aliases": ["ITEM"]}]}`
+  markup      | `{"markups": [{"name": "ITEM"}]}`
+}
+
+test "a row is refused as a total just if it's a lump sum, is unlisted and reads like one" (
+  words: Words,
+  gap: Gap,
+  is_upper: Bool,
+  charging: Charging,
+  listing: Listing,
+) {
+  plain = words.map(word => word.name).join(" ")
+  item = (if is_upper { plain.upper_ascii() } else { plain }).replace(" ", gap.text)
+  rows =
+    csv_of(["Den,Tarp,,,,80", "{each("Den", "General", "")},{item}{gap.text},{charging.cells}"])
+  known = catalog.read(listing.json.replace("ITEM", plain))
+  reads_like_one = words[0] is :totals | :subtotal | :subtotals
+    or words[words.size - 1] is :total | :totals | :subtotal | :subtotals
+  expect refusal(rows, known).starts_with("3: this looks like a total")
+    == (charging.is_lump_sum and listing is :unlisted | :room and reads_like_one)
 }
 
 // Each letter has its own mark after it.
