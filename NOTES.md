@@ -1,9 +1,9 @@
 # Notes
 
 ## Open questions
+- Should `Sub-total for den` be refused, as `Subtotal for den` is? Today it's counted as work, since punctuation counts as a space and its first word is then `sub`. So is `Grand total due`.
 - Should rooms that General joins into one group be measured one by one? Today a task's quantities are added up across them, and valued at the average price. So if the adjuster has paint at $1 in the den and $2 in the hall, and some under General, more paint in the den alone shows partly as Unit price, though no price differs. And a $5 lump sum for paint under General makes all the house's paint one Lump sum.
 - Should a lump sum that isn't a bundle hold back "Omitted work" too? Today it doesn't once it's matched. `Den, Repairs` at $5,000, against `Den, Repairs` at $1,000 and $4,000 of paint, calls the paint omitted. So are a garage's shingles, against a lump sum for `Roof, Shingles`. They could be "To clarify".
-- Should a row be refused if it looks like a total but isn't spelled as one? Today `General, Estimate total` or `MBR, Master bedroom total` is counted as work, as README.md says. That inflates the estimate and the gap, and shows only as an item "To clarify". It could be refused when it has the word "total" and the amount of its room or its estimate.
 - Are the units `Job`, `Allowance` and `Bid` lump sums? Today they're ordinary units, so 1 Job at $9,000 against 1 Job at $12,000 is "Unit price".
 
 ## Rules that must always hold

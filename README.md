@@ -56,7 +56,9 @@ It's a CSV file with these columns, in any order. `amount` may be left out, and 
 - The room `General` is the whole house. Its work is compared with the same work in any room.
 - A line whose unit is `%`, or that the catalog lists as a markup, is a markup. A percentage is of all the work, unless the line gives its own amount.
 - A total row is checked and not counted. Whatever its case and punctuation, its item is `Total`, `Totals`, `Grand total`, `Subtotal`, `Subtotals`, `Sub total` or `Sub totals`. With a room, it's that room's total, with or without any markup that's written under the room. With none, the four "sub" spellings are the work before markup, and the others are the whole estimate.
-- A total may also have its own room just before or after it, as that row writes the room: `Roof total` or `Totals: Roof`. But that's work if the catalog lists it as a task or a bundle. Anything else is counted as work, such as `Total den cleanup`, or a total that calls its room by another name.
+- A total may also have its own room just before or after it, as that row writes the room: `Roof total` or `Totals: Roof`. But that's work if the catalog lists it as a task or a bundle.
+- Any other lump sum that isn't in the catalog is refused if it looks like a total, whatever its room and amount. That means its item's last word is `total`, `totals`, `subtotal` or `subtotals`, or its first word is one of the last three, as in `Estimate total`. Remove it, call it `Total`, or add it to the catalog if it's work.
+- That has a limit. `Total den cleanup` is still work, and so a total that's worded like it, such as `Total due` or `Sub-total for den`, is counted as work too.
 - SF, SY and SQ convert to each other, and so do CF and CY. Any other unit matches itself.
 - A unit that's written as single letters with punctuation or spaces between them, such as `L.S.`, `L/S` or `s. f.`, is those letters together. That goes for the catalog too.
 
@@ -109,7 +111,7 @@ These hold whenever a sheet is made, for any catalog, estimates and pairing of r
 
 ### Where the proofs stop
 They begin once the CSV and the JSON have been read, and end at the cells of each table and the text that holds them. They take these as they find them, so these are only tested:
-- reading the files' cells and numbers, matching names, and recognizing a total, a markup or a unit's spelling, such as `L.S.`
+- reading the files' cells and numbers, matching names, and recognizing a total, a row that looks like one, a markup or a unit's spelling, such as `L.S.`
 - working out an amount that isn't written, and how much of each task a line has, or that this isn't known
 - which rooms are paired by an alias, a `--pair` or a guess
 - turning a table's cells into text, and writing dollars, each item's rank and sentences, the totals and the summary

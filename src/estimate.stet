@@ -296,6 +296,17 @@ fn is_subtotal_name(key: Str) -> Bool {
   key is "subtotal" | "subtotals" | "sub total" | "sub totals"
 }
 
+// It may be a total in other words, but there's no telling of what. A first word "total" isn't
+// enough, since that often means "complete".
+fn Row.looks_like_a_total(self, known: Catalog) -> Bool {
+  item = names.key(@item)
+  (first, last) = (item.words().first(), item.words().last())
+  (last is some("total" | "totals" | "subtotal" | "subtotals")
+      or first is some("totals" | "subtotal" | "subtotals"))
+    and (@unit_price is none or units.symbol(@unit) == units.lump_sum)
+    and not known.has_work(@item)
+}
+
 fn Row.check_total(self, sum: Cents) {
   written = @amount else fail @invalid("a total needs an amount")
   if written != sum {
@@ -310,6 +321,13 @@ fn Row.is_markup(self, known: Catalog) -> Bool { @unit == "%" or known.has_marku
 fn Row.to_work(self, side: Side, known: Catalog) -> Line {
   proved require not @is_markup(known)
   claim if succeeds { result.is_read_from(self, side, known) }
+
+  if @looks_like_a_total(known) {
+    fail @invalid(
+      `this looks like a total, so remove it, call it "Total" `
+        + "(with no room, if it's for the whole estimate), or add it to the catalog if it's work"
+    )
+  }
 
   if names.key(@room).is_empty() {
     fail @invalid("the room is missing (the whole house is \"General\")")

@@ -212,19 +212,25 @@ test "a room's total is accepted just if it's that room's lines, with or without
   }
 }
 
-test "a total's words with anything but the row's own room are work" (word: TotalWord) {
-  item = each(
-    "TOTAL master bedroom cleanup",
-    "Clean master bedroom TOTAL",
-    "Master bedroom TOTAL master bedroom",
-    "Master TOTAL bedroom",
-    "Master bedroomTOTAL",
-    "TOTALmaster bedroom",
-    "Bedroom TOTAL",
-    "MBR TOTAL",
-    "TOTAL den",
-  ).replace("TOTAL", word.text)
-  expect only_line("Master bedroom,{item},,,,80").amount == 8000
+test "a total's words with anything but the row's own room are work or refused" (word: TotalWord) {
+  is_refused_first = word is :totals | :subtotal | :subtotals
+  (item, is_refused) = each(
+    ("TOTAL master bedroom cleanup", is_refused_first),
+    ("Clean master bedroom TOTAL", true),
+    ("Master bedroom TOTAL master bedroom", false),
+    ("Master TOTAL bedroom", false),
+    ("Master bedroomTOTAL", word is :grand_total | :sub_total | :sub_totals),
+    ("TOTALmaster bedroom", false),
+    ("Bedroom TOTAL", true),
+    ("MBR TOTAL", true),
+    ("TOTAL den", is_refused_first),
+  )
+  row = "Master bedroom,{item.replace("TOTAL", word.text)},,,,80"
+  if is_refused {
+    expect refusal_of([row]).starts_with("2: this looks like a total")
+  } else {
+    expect only_line(row).amount == 8000
+  }
 }
 
 test "a name in the catalog is work if it has the room in it, and a bare total never is" {
