@@ -283,8 +283,22 @@ test "a row is refused as a total just if it's a lump sum, is unlisted and reads
 }
 
 // Each letter has its own mark after it.
-test "a lump sum is read as one wherever its unit's letters are parted" (gaps: [Gap?; 8]) {
-  letters = each("ls", "lsum", "lump", "lumpsum", "lumpsums", "lot", "lots")
+test "a lump sum is read as one wherever its unit's letters are parted" (gaps: [Gap?; 10]) {
+  letters = each(
+    "ls",
+    "lsum",
+    "lump",
+    "lumpsum",
+    "lumpsums",
+    "lot",
+    "lots",
+    "job",
+    "jobs",
+    "allowance",
+    "allowances",
+    "bid",
+    "bids",
+  )
   var unit = ""
   for at, letter in letters.char_list() { unit.add("{letter}{gaps[at]?.text else ""}") }
   expect only_line("Roof,Replace roof,1,{unit},900,").pricing is :lump_sum

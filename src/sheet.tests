@@ -312,6 +312,14 @@ fn answer_with_units(units: [Text]) -> Text {
   render(lines, paired, differences.find(lines, paired))
 }
 
+test "a lump sum's spelling never changes the sheet, in an estimate or the catalog" (
+  others: [Letters?; 5],
+) {
+  spelling = each("Lot", "Job", "JOBS", "allowance", "Allowances", "Bid", "bids")
+  expect answer_with_units(others.map(letters => Text(letters?.name else spelling)))
+    == answer_with_units(others.map(letters => Text(letters?.name else "LS")))
+}
+
 test "punctuation between a unit's letters never changes the sheet" (spellings: [Spelling; 5]) {
   expect answer_with_units(spellings.map(spelling => spelling.punctuated()))
     == answer_with_units(spellings.map(spelling => Text(spelling.letters.name)))
