@@ -4,7 +4,6 @@
 - Should `Sub-total for den` be refused, as `Subtotal for den` is? Today it's counted as work, since punctuation counts as a space and its first word is then `sub`. So is `Grand total due`.
 - Should rooms that General joins into one group be measured one by one? Today a task's quantities are added up across them, and valued at the average price. So if the adjuster has paint at $1 in the den and $2 in the hall, and some under General, more paint in the den alone shows partly as Unit price, though no price differs. And a $5 lump sum for paint under General makes all the house's paint one Lump sum.
 - Should a lump sum that isn't a bundle hold back "Omitted work" too? Today it doesn't once it's matched. `Den, Repairs` at $5,000, against `Den, Repairs` at $1,000 and $4,000 of paint, calls the paint omitted. So are a garage's shingles, against a lump sum for `Roof, Shingles`. They could be "To clarify".
-- Are the units `Job`, `Allowance` and `Bid` lump sums? Today they're ordinary units, so 1 Job at $9,000 against 1 Job at $12,000 is "Unit price".
 
 ## Rules that must always hold
 1. The listed differences add up to the gap between the estimates, to the cent.
@@ -33,7 +32,7 @@
 - If every task that both sides measure comes to the same quantity in a group, none of its gap is measurement, however each side bundles it.
 - Before a bundle's price values a measurement with work in it that the other side lacks, each side is tried with such bundles left as they are and its other lines taking the whole difference, the adjuster first.
 - Where a side has several lines for one task or bundle, a measurement is valued at their average price. Deductions are left out of that average, unless they outweigh the work, and then the work is.
-- The units `Lump`, `Lump sum`, `L. sum` and `Lot` are `LS`, and so are `Lump sums` and `Lots`. Spaces and punctuation don't matter in these, or in the names of the units that convert, so `LSUM` is `LS` and `CUYD` is `CY`.
+- Spaces and punctuation don't matter in the spellings of `LS`, or in the names of the units that convert, so `LSUM` is `LS` and `CUYD` is `CY`.
 - A size in `other_units` serves for the units that convert to it, unless they have their own. If several could serve, the first does.
 - A task whose quantity the catalog leaves out of a bundle isn't measured, so it counts toward price. If a side charges for it on top of that bundle, it's "Bundle scope".
 - A group with no difference in dollars is listed after the ranked items, with no number.

@@ -52,7 +52,7 @@ It's a CSV file with these columns, in any order. `amount` may be left out, and 
     ,O&P,20,%,,
     ,Total,,,,"18,708.00"
 
-- A line with no unit price, or whose unit is `LS`, is a lump sum.
+- A line with no unit price, or whose unit is `LS`, is a lump sum. `Lump` and `L. sum` are spellings of `LS`, and so are `Lump sum`, `Lot`, `Job`, `Allowance` and `Bid`, and their plurals.
 - The room `General` is the whole house. Its work is compared with the same work in any room.
 - A line whose unit is `%`, or that the catalog lists as a markup, is a markup. A percentage is of all the work, unless the line gives its own amount.
 - A total row is checked and not counted. Whatever its case and punctuation, its item is `Total`, `Totals`, `Grand total`, `Subtotal`, `Subtotals`, `Sub total` or `Sub totals`. With a room, it's that room's total, with or without any markup that's written under the room. With none, the four "sub" spellings are the work before markup, and the others are the whole estimate.

@@ -9,6 +9,9 @@ pub data Measure { quantity: Fraction, unit: Text }
 
 pub const lump_sum = "LS"
 
+const lump_sum_spellings =
+  "lump,lump sum,lump sums,l sum,lot,lots,job,jobs,allowance,allowances,bid,bids"
+
 table Standard | symbol: Str | base: Str | size: Int | spellings: Str {
   square_foot  | "SF"        | "SF"      | 1         | "sq ft,square foot,square feet"
   square_yard  | "SY"        | "SF"      | 9         | "sq yd,square yard,square yards"
@@ -19,7 +22,7 @@ table Standard | symbol: Str | base: Str | size: Int | spellings: Str {
   each_one     | "EA"        | "EA"      | 1         | "each"
   hour         | "HR"        | "HR"      | 1         | "hrs,hour,hours"
   day          | "DAY"       | "DAY"     | 1         | "da,days"
-  lump         | "LS"        | "LS"      | 1         | "lump,lump sum,lump sums,l sum,lot,lots"
+  lump         | "LS"        | "LS"      | 1         | lump_sum_spellings
 }
 
 // The one spelling of a unit that's compared and printed. A standard unit is known by its letters,
