@@ -676,6 +676,120 @@ test "a job, an allowance and a bid are lump sums" with scenarios {
   )
 }
 
+test "work isn't omitted in a room where the other side's lump sum is the larger" with scenarios {
+  with_house_catalog(
+    ["Den,Repairs,,LS,,5000", "Den,Drywall,100,SF,3.00,", "Roof,Tear off,20,SQ,60,"],
+    [
+      "Den,Repairs,,LS,,1000",
+      "Den,Paint,1900,SF,2.00,",
+      "Roof,Tear off,20,SQ,60,",
+      "Roof,Gutters,50,LF,8,",
+    ],
+    () => {
+      expect_sheet("""
+        NEGOTIATION SHEET
+
+        Adjuster's estimate    $6,500.00
+        Contractor's estimate  $6,400.00
+        Gap                     -$100.00
+
+        A plus means that the contractor is higher, and a minus that the adjuster is.
+
+        WHERE THE GAP COMES FROM
+
+        Omitted work    +$100.00
+        Measurement        $0.00
+        Unit price         $0.00
+        Markup             $0.00
+        Lump sum      -$4,000.00
+        To clarify    +$3,800.00
+        Total           -$100.00
+
+        DIFFERENCES, LARGEST FIRST
+
+        1. -$4,000.00  Lump sum  Den: Repairs
+            A lump sum has no unit prices, so this work is compared only as a whole.
+              Adjuster row 2    Repairs  lump sum  $5,000.00
+              Contractor row 2  Repairs  lump sum  $1,000.00
+
+        2. +$3,800.00  To clarify  Den: Paint
+            This may be part of the adjuster's row 2 (Den: Repairs), which isn't in the catalog.
+              Contractor row 3  Paint  1,900 SF at $2.00  $3,800.00
+
+        3. +$400.00  Omitted work  Roof: Gutters
+            The adjuster doesn't have this work here.
+              Contractor row 5  Gutters  50 LF at $8.00  $400.00
+
+        4. -$300.00  Omitted work  Den: Drywall
+            The contractor doesn't have this work here.
+              Adjuster row 3  Drywall  100 SF at $3.00  $300.00
+
+        NO DIFFERENCE IN DOLLARS
+
+        Roof: Tear off
+              Adjuster row 4    Tear off  20 SQ at $60.00  $1,200.00
+              Contractor row 4  Tear off  20 SQ at $60.00  $1,200.00
+
+        ROOMS
+
+        Adjuster  Contractor
+        Den       Den
+        Roof      Roof
+        """)
+    },
+  )
+}
+
+test "a permit fee doesn't blur the house, nor a lump sum for a task another room" with scenarios {
+  with_house_catalog(
+    ["General,Permit fee,,LS,,450", "Roof,Shingles,,LS,,9000"],
+    ["General,Permit fee,,LS,,425", "Roof,Shingles,20,SQ,350,", "Garage,Shingles,6,SQ,350,"],
+    () => {
+      expect_sheet("""
+        NEGOTIATION SHEET
+
+        Adjuster's estimate    $9,450.00
+        Contractor's estimate  $9,525.00
+        Gap                      +$75.00
+
+        A plus means that the contractor is higher, and a minus that the adjuster is.
+
+        WHERE THE GAP COMES FROM
+
+        Omitted work  +$2,100.00
+        Measurement        $0.00
+        Unit price         $0.00
+        Markup             $0.00
+        Lump sum      -$2,025.00
+        Total            +$75.00
+
+        DIFFERENCES, LARGEST FIRST
+
+        1. +$2,100.00  Omitted work  Garage: Shingles
+            The adjuster doesn't have this work here.
+              Contractor row 4  Shingles  6 SQ at $350.00  $2,100.00
+
+        2. -$2,000.00  Lump sum  Roof: Shingles
+            A lump sum has no unit prices, so this work is compared only as a whole.
+              Adjuster row 3    Shingles  lump sum          $9,000.00
+              Contractor row 3  Shingles  20 SQ at $350.00  $7,000.00
+
+        3. -$25.00  Lump sum  General: Permit fee
+            A lump sum has no unit prices, so this work is compared only as a whole.
+              Adjuster row 2    Permit fee  lump sum  $450.00
+              Contractor row 2  Permit fee  lump sum  $425.00
+
+        ROOMS
+
+        Adjuster  Contractor
+        General   General
+        Roof      Roof
+        -         Garage      only in the contractor's estimate
+        """)
+    },
+  )
+}
+
 // A paragraph of the sheet. It has no rank or heading if there's no difference in dollars.
 data Item { rank: Int?, cents: Int, heading: Text, cited: List<Text>, lines_under: Int? }
 
