@@ -82,6 +82,12 @@ spec fn is_fair(difference: Difference, lines: [Line], rooms: Rooms) -> Bool {
   }
 }
 
+spec fn is_fair_to(difference: Difference, group: [Line], rooms: Rooms) -> Bool {
+  if difference.cause is :omitted {
+    every line in difference.lines { not doubts.may_be_in_a_lump_sum(line, group, rooms) }
+  }
+}
+
 pub spec fn keeps_lump_sums_whole(difference: Difference) -> Bool {
   if difference.lines.any(line => line.pricing is :lump_sum) {
     difference.amount == exact_gap(difference.lines)
@@ -118,6 +124,13 @@ pub fn find(lines: [Line], rooms: Rooms) -> List<Difference> {
   // it under another room, to spare in a bundle, or in words that the catalog doesn't know.
   claim if succeeds {
     every difference in result { is_fair(difference, lines, rooms) }
+  }
+
+  // Nor if it may be in a lump sum of the other side's that comes to more than its match.
+  claim if succeeds {
+    every difference in result {
+      every other in result { is_fair_to(difference, other.lines, rooms) }
+    }
   }
 
   // A lump sum is only ever compared as a whole.

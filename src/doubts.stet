@@ -1,7 +1,7 @@
 // Calling work omitted accuses the other side of leaving it out. This finds the reasons to hold
 // back, for a line that meets nothing in the other estimate.
 import ./catalog { Part, whole_house }
-import ./estimate { Line, Side }
+import ./estimate { Line, Side, exact_total }
 import ./fraction { Scale }
 import ./groups { Alignment, Index, faces, is_complete, meets, meets_nothing }
 import ./rooms { Rooms }
@@ -77,6 +77,23 @@ pub spec fn is_beyond_doubt(line: Line, lines: [Line], rooms: Rooms) -> Bool {
       not may_have_it_elsewhere(other, line, lines, rooms)
         and not may_have_it_in_other_words(other, line, lines, rooms)
     }
+  }
+}
+
+// The line is a lump sum that isn't in the catalog. It's matched, and its side comes to more.
+spec fn may_cover_more(line: Line, group: [Line]) -> Bool {
+  line.pricing is :lump_sum
+    and line.contents.form is :unknown
+    and (any other in group { other.side != line.side })
+    and exact_total(group, line.side) > exact_total(group, line.side.other())
+}
+
+// The other side has such a lump sum in this group, in the line's own room.
+pub spec fn may_be_in_a_lump_sum(line: Line, group: [Line], rooms: Rooms) -> Bool {
+  any other in group {
+    other.side != line.side
+      and rooms.place_of(other) == rooms.place_of(line)
+      and may_cover_more(other, group)
   }
 }
 

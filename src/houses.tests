@@ -48,6 +48,16 @@ type Pairs = List<(Name, Name)> where it.size <= 3
 
 pub data House { recipes: Recipes, own: Entries, echoes: Echoes, pairs: Pairs, no_guess: Bool }
 
+// A lump sum that the catalog doesn't know, and the other side's own line for the same words.
+data Repairs { entry: Entry, room: Name?, amount: Amount, dollars: Dollars }
+pub type AllRepairs = List<Repairs> where it.size <= 3
+
+fn Repairs.entries(self) -> List<Entry> {
+  lump_sum = Entry { ..@entry, work: :tarp, amount: :lump_sum }
+  room = @room else @entry.room
+  [lump_sum, Entry { side: @entry.side.other(), room, work: :tarp, amount: @amount, dollars: @dollars }]
+}
+
 // A place is a set of room names, and is known by any one of them.
 pub type Model {
   recipes: Recipes,
@@ -58,8 +68,8 @@ pub type Model {
   notes: Map<Name, Text> = Map(),
 }
 
-pub fn Model.new(house: House) -> Model {
-  entries = house.own + house.echoes.flat_map(echo => [
+pub fn Model.new(house: House, repairs: AllRepairs = []) -> Model {
+  entries = house.own + repairs.flat_map(one => one.entries()) + house.echoes.flat_map(echo => [
     echo.entry,
     Entry { ..echo.entry, side: echo.entry.side.other(), room: echo.room else echo.entry.room },
   ])
@@ -230,6 +240,15 @@ fn Model.may_spare(self, bundle: Entry, task: Work) -> Bool {
   @may_exceed(rooms + @work_in(:general), bundle.side, task)
 }
 
+// The entry is a matched lump sum that the catalog doesn't know, and its side comes to more.
+fn Model.may_cover_more(self, at: Size) -> Bool {
+  entry = @entries[at]
+  group = @group_of(at)
+  gap = group.sum(member => @entries[member].gap())
+  is_higher = if entry.side is :contractor { gap > 0 } else { gap < 0 }
+  entry.work is :tarp and entry.is_lump_sum() and group.size > 1 and is_higher
+}
+
 // The heading for an entry that's in a group of its own.
 pub fn Model.lone_heading(self, entry: Entry) -> Str {
   if entry.work is :tarp { return "To clarify" }
@@ -242,6 +261,11 @@ pub fn Model.lone_heading(self, entry: Entry) -> Str {
 
     is_near = @faces(entry, other) or (@is_unpaired(entry.room) and @is_unpaired(other.room))
     if other.work is :tarp and is_near and not @is_answered(other, :tarp) { return "To clarify" }
+  }
+
+  for at, other in @entries {
+    is_here = other.side != entry.side and @place(other.room) == @place(entry.room)
+    if is_here and @may_cover_more(at) { return "To clarify" }
   }
 
   "Omitted work"

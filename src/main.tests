@@ -1,6 +1,6 @@
 // These tests run the real main on a simulated machine.
 import server/scenarios { CommandResult, run_command, start_command, write_file }
-import ./houses { House, Model }
+import ./houses { AllRepairs, House, Model }
 import ./samples { catalog_json, csv_of }
 
 const adjuster_csv: [u8] = embed "../example/adjuster.csv"
@@ -833,9 +833,7 @@ fn expect_groups_of(model: Model, items: [Item]) {
   }
 }
 
-test "the sheet agrees with a model, for any catalog, --pair and guess" (house: House)
-    with scenarios {
-  model = Model(house)
+fn expect_agreement(house: House, model: Model) {
   with_example(() => {
     write_file("a.csv", model.csv(:adjuster))
     write_file("c.csv", model.csv(:contractor))
@@ -857,4 +855,16 @@ test "the sheet agrees with a model, for any catalog, --pair and guess" (house: 
 
     expect_groups_of(model, items)
   })
+}
+
+test "the sheet agrees with a model, for any catalog, --pair and guess" (house: House)
+    with scenarios {
+  expect_agreement(house, Model(house))
+}
+
+test "the sheet agrees with the model when an unknown lump sum is matched" (
+  house: House,
+  repairs: AllRepairs,
+) with scenarios {
+  expect_agreement(house, Model(house, repairs))
 }
