@@ -3,11 +3,10 @@
 ## Open questions
 - Should `Sub-total for den` be refused, as `Subtotal for den` is? Today it's counted as work, since punctuation counts as a space and its first word is then `sub`. So is `Grand total due`.
 - Should rooms that General joins into one group be measured one by one? Today a task's quantities are added up across them, and valued at the average price. So if the adjuster has paint at $1 in the den and $2 in the hall, and some under General, more paint in the den alone shows partly as Unit price, though no price differs. And a $5 lump sum for paint under General makes all the house's paint one Lump sum.
-- Should a lump sum that isn't a bundle hold back "Omitted work" too? Today it doesn't once it's matched. `Den, Repairs` at $5,000, against `Den, Repairs` at $1,000 and $4,000 of paint, calls the paint omitted. So are a garage's shingles, against a lump sum for `Roof, Shingles`. They could be "To clarify".
 
 ## Rules that must always hold
 1. The listed differences add up to the gap between the estimates, to the cent.
-2. Work included in a bundle is never called omitted, and nor is work that the other side's bundle may have some of to spare.
+2. Work included in a bundle is never called omitted, and nor is work that the other side's bundle may have some of to spare. Nor is work in a room where the other side has a matched lump sum that isn't in the catalog, and comes to more in that lump sum's group.
 3. A lump sum is compared only as a whole, and is never given a unit price, however its unit's letters are punctuated.
 4. No line of either estimate is left off the sheet, or counted twice. A total row never changes what an estimate comes to.
 5. The same work, in the same amount and at the same price, shows no difference, however it's bundled and whatever its units, apart from the cents under "Rounding".

@@ -42,6 +42,8 @@ More or less of a bundle is more or less of all its tasks. So if the adjuster's 
 
 The files can't say what a bundle was meant to cover. So work with no match in its room is "To clarify" whenever the other side has any of its tasks in a bundle elsewhere, and has, or may have, more of that task there than is matched. "May have" means a lump sum, an unstated quantity, or units that don't convert, even if both sides have the same number of that bundle. It doesn't matter whether the room is paired. If the bundle has nothing to spare, the work is still omitted.
 
+A lump sum that isn't in the catalog, such as `Repairs`, may cover more on one side than on the other. So if it's matched, and its side comes to more in that group, the other side's unmatched work in its room is "To clarify". Paired rooms are one room, and here General is a room like any other, so a permit fee doesn't blur the whole house. Any other reason to clarify the work is given first. A lump sum for one of the catalog's tasks speaks only for that task in its own room.
+
 ## An estimate
 It's a CSV file with these columns, in any order. `amount` may be left out, and other columns are ignored.
 
@@ -102,6 +104,7 @@ These hold whenever a sheet is made, for any catalog, estimates and pairing of r
   - any of its tasks in another room, where nothing matches that task
   - any of its tasks in a bundle elsewhere, unless that task's quantities in the bundle's room and General are all stated, are in one unit, and add up to no more on the bundle's side
   - an unmatched line that isn't in the catalog, in the same room or where either line is for the whole house, or where both are in unpaired rooms
+  - a matched lump sum that isn't in the catalog, in the same room, if that estimate comes to more in the lump sum's group
 - No `--pair` or guess splits a room, or stops General from being the whole house.
 
 **Lump sums**

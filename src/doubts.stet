@@ -113,6 +113,7 @@ type Lead =
   | unknown_in(place: Text)
   | unknown_anywhere
   | unknown_in_unpaired_room
+  | larger_lump_sum_in(place: Text)
 
 type ByRoom = Map<Text, Map<Text, Tally>>
 type Pools = Map<(Side, Text), Tally>
@@ -122,6 +123,7 @@ pub type Leads { citations: Map<(Side, Lead), Citation> = Map() }
 pub fn Leads.new(lines: [Line], groups: [List<Line>], index: Index, rooms: Rooms) -> Leads {
   proved require index.is_for(lines, rooms), are_all_the_groups(groups, lines, rooms)
   claim result.are_for(lines, rooms)
+  claim every group in groups { result.has_lump_sums(group, rooms) }
 
   var leads = Leads {}
   for at, line in lines {
@@ -151,7 +153,10 @@ pub fn Leads.new(lines: [Line], groups: [List<Line>], index: Index, rooms: Rooms
       every line in done { leads.has_surpluses(line, done, rooms) }
     }
 
+    invariant every done in groups[..at] { leads.has_lump_sums(done, rooms) }
+
     leads.add_surpluses(group, rooms)
+    leads.add_lump_sums(group, rooms)
   }
 
   proof a_group_is_enough(leads, groups, lines, rooms)
@@ -229,6 +234,25 @@ fn Leads.add_surpluses(edit self, group: [Line], rooms: Rooms) {
   }
 }
 
+// "Repairs" on both sides needn't be the same repairs. The side that comes to more may have put
+// work in its lump sum that the other side itemizes.
+fn Leads.add_lump_sums(edit self, group: [Line], rooms: Rooms) {
+  claim @keeps(old self) and @has_lump_sums(group, rooms)
+
+  if not group.any(line => is_unknown_lump_sum(line)) { return }
+
+  totals = Side.all.map(side => estimate.total_of(group, side))
+  for line in group {
+    if is_unknown_lump_sum(line) and totals[Int(line.side)] > totals[Int(line.side.other())] {
+      @add(line, :larger_lump_sum_in(rooms.place_of(line)))
+    }
+  }
+}
+
+fn is_unknown_lump_sum(line: Line) -> Bool {
+  line.pricing is :lump_sum and line.contents.form is :unknown
+}
+
 fn tallies_by_room(group: [Line], rooms: Rooms) -> ByRoom {
   claim are_tallies_of(result, group, rooms)
   claim every line in group { result.has(rooms.place_of(line)) }
@@ -284,6 +308,12 @@ pub fn Leads.doubt_about(self, line: Line, rooms: Rooms) -> Doubt? {
     }
   }
 
+  claim every group: List<Line> {
+    if result is none and @has_lump_sums(group, rooms) {
+      not may_be_in_a_lump_sum(line, group, rooms)
+    }
+  }
+
   other = line.side.other()
   for part in line.contents.parts {
     if @citations.get((other, :unanswered(part.task))) is some(found) {
@@ -301,6 +331,7 @@ pub fn Leads.doubt_about(self, line: Line, rooms: Rooms) -> Doubt? {
   var nearby: List<Lead> = [:unknown_in(place), :unknown_in(whole_house)]
   if place == whole_house { nearby.push(:unknown_anywhere) }
   if rooms.is_unpaired(line) { nearby.push(:unknown_in_unpaired_room) }
+  nearby.push(:larger_lump_sum_in(place))
   for lead in nearby {
     if @citations.get((other, lead)) is some(found) { return :near_unknown_work(found) }
   }

@@ -1,5 +1,5 @@
 // Tests when a bundle elsewhere casts doubt on work in the garage, against a model that tries every
-// set of rooms.
+// set of rooms, and then when a lump sum does.
 import ./differences { Cause }
 import ./samples { example_catalog, lines_of }
 
@@ -161,4 +161,55 @@ test "nor does a bundle's quantity in a unit that the catalog can't convert" {
     ["Roof,Replace roof,1,EA,12000,"],
     ["Roof,Replace roof,1,EA,9600,", "Garage,Shingles,6,SQ,400,"],
   ) is :unresolved(:in_other_room(_))
+}
+
+// What's said of the last line: the row that may cover it, or else what it's called.
+fn doubt_about_last(adjuster: [Str], contractor: [Str]) -> Text {
+  match cause_of_last(adjuster, contractor, each(false, true)) {
+    :unresolved(:near_unknown_work(other)) => "part of row {other.row}"
+    :unresolved(doubt) => doubt.name
+    other => other.name
+  }
+}
+
+const repairs = "Den,Repairs,,,,5000"
+const fewer_repairs = "Den,Repairs,,,,1000"
+const den_paint = "Den,Paint,100,SF,2,"
+
+test "a matched lump sum may cover other work only if its side comes to more in that group" {
+  expect doubt_about_last([repairs], ["Den,Repairs,,,,4999.99", den_paint]) == "part of row 2"
+  expect doubt_about_last([repairs], [repairs, den_paint]) == "omitted"
+  expect doubt_about_last([fewer_repairs], [repairs, den_paint]) == "omitted"
+  expect doubt_about_last([repairs], [fewer_repairs, "General,Repairs,,,,4000", den_paint])
+    == "omitted"
+  expect doubt_about_last([fewer_repairs, "Den,Repairs,1,HR,50,"], [fewer_repairs, den_paint])
+    == "part of row 2"
+}
+
+test "it may be matched by a measured line or a percentage, but has to be a lump sum itself" {
+  answer = each("Den,Repairs,10,HR,50,", ",Repairs,5,%,,10")
+  expect doubt_about_last([repairs], [answer, den_paint]) == "part of row 2"
+  expect doubt_about_last(["Den,Repairs,100,HR,50,"], [fewer_repairs, den_paint]) == "omitted"
+}
+
+test "it speaks only for its own room, and General is a room like any other" {
+  (general, dumpster) = ("General,Repairs,,,,5000", "Job site,Dumpster,1,EA,550,")
+  expect doubt_about_last([general], [fewer_repairs, dumpster]) == "part of row 2"
+  expect doubt_about_last([general], [fewer_repairs, den_paint]) == "omitted"
+  expect doubt_about_last([repairs], [fewer_repairs, dumpster]) == "omitted"
+  expect doubt_about_last([repairs], [fewer_repairs, "Hall,Paint,100,SF,2,"]) == "omitted"
+}
+
+test "a lump sum for one of the catalog's tasks covers no other task" {
+  expect doubt_about_last(["Den,Drywall,,,,5000"], ["Den,Drywall,,,,1000", den_paint]) == "omitted"
+}
+
+test "any other reason for doubt comes before a matched lump sum" {
+  expect doubt_about_last(["General,Extras,,,,9", repairs], [fewer_repairs, den_paint])
+    == "part of row 2"
+  expect doubt_about_last(["Den,Extras,,,,9", repairs], [fewer_repairs, den_paint])
+    == "part of row 2"
+  expect doubt_about_last([repairs, "Hall,Paint,100,SF,2,"], [fewer_repairs, den_paint])
+    == "in_other_room"
+  expect doubt_about_last([repairs], [fewer_repairs, "Den,Tarp,1,EA,50,"]) == "not_in_catalog"
 }

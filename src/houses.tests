@@ -55,7 +55,10 @@ pub type AllRepairs = List<Repairs> where it.size <= 3
 fn Repairs.entries(self) -> List<Entry> {
   lump_sum = Entry { ..@entry, work: :tarp, amount: :lump_sum }
   room = @room else @entry.room
-  [lump_sum, Entry { side: @entry.side.other(), room, work: :tarp, amount: @amount, dollars: @dollars }]
+  [
+    lump_sum,
+    Entry { side: @entry.side.other(), room, work: :tarp, amount: @amount, dollars: @dollars },
+  ]
 }
 
 // A place is a set of room names, and is known by any one of them.

@@ -28,6 +28,12 @@ spec fn Leads.has_surpluses(self, line: Line, group: [Line], rooms: Rooms) -> Bo
   every part in line.contents.parts { @has_surplus(line, part, group, rooms) }
 }
 
+pub spec fn Leads.has_lump_sums(self, group: [Line], rooms: Rooms) -> Bool {
+  every line in group {
+    if may_cover_more(line, group) { @has(line.side, :larger_lump_sum_in(rooms.place_of(line))) }
+  }
+}
+
 pub spec fn Leads.are_for(self, lines: [Line], rooms: Rooms) -> Bool {
   every line in lines {
     every part in line.contents.parts {
