@@ -2,7 +2,6 @@
 
 ## Open questions
 - Should `Sub-total for den` be refused, as `Subtotal for den` is? Today it's counted as work, since punctuation counts as a space and its first word is then `sub`. So is `Grand total due`.
-- Should rooms that General joins into one group be measured one by one? Today a task's quantities are added up across them, and valued at the average price. So if the adjuster has paint at $1 in the den and $2 in the hall, and some under General, more paint in the den alone shows partly as Unit price, though no price differs. And a $5 lump sum for paint under General makes all the house's paint one Lump sum.
 
 ## Rules that must always hold
 1. The listed differences add up to the gap between the estimates, to the cent.
@@ -30,7 +29,7 @@
 - An unmatched line that isn't in the catalog turns the other side's omissions into "To clarify" in its room and in General. If it's in General, it does so everywhere, and if its room is unpaired, in the other side's unpaired rooms too.
 - If every task that both sides measure comes to the same quantity in a group, none of its gap is measurement, however each side bundles it.
 - Before a bundle's price values a measurement with work in it that the other side lacks, each side is tried with such bundles left as they are and its other lines taking the whole difference, the adjuster first.
-- Where a side has several lines for one task or bundle, a measurement is valued at their average price. Deductions are left out of that average, unless they outweigh the work, and then the work is.
+- Where a side has several lines for one task or bundle, a measurement is valued at their average price. Deductions are left out of that average, unless they outweigh the work, and then the work is. Neither a deduction nor a line with a quantity of 0 makes the sheet say "average prices".
 - Spaces and punctuation don't matter in the spellings of `LS`, or in the names of the units that convert, so `LSUM` is `LS` and `CUYD` is `CY`.
 - A size in `other_units` serves for the units that convert to it, unless they have their own. If several could serve, the first does.
 - A task whose quantity the catalog leaves out of a bundle isn't measured, so it counts toward price. If a side charges for it on top of that bundle, it's "Bundle scope".

@@ -40,6 +40,8 @@ A plus means that the contractor is higher. The last table shows how the rooms w
 
 More or less of a bundle is more or less of all its tasks. So if the adjuster's prices would value more or less of a bundle with a task that the contractor lacks in that group, the contractor's are used. A $5.60 ceiling of 180 SF, against 600 SF of paint at $1.05, is +$441 of Measurement and -$819 of Bundle scope. That has a limit: the contractor's prices may not fit the adjuster's quantities, or may do the same thing the other way round. Unless a side's other lines can take the whole difference, a bundle's whole price then values it, the adjuster's if that fits. The measurement then includes work that only one side has.
 
+The files can't say which room General's work belongs to, so the rooms that it joins stay in one group, which is one Lump sum if it has a lump sum in it. If the side that values a measurement has a task or a bundle in that group at more than one price, once units are converted and deductions aside, the sheet says "Valued at the adjuster's average prices" (or the contractor's). Part of a measurement can then show as Unit price, even though no price differs. Moving General's line to its room avoids joining the rooms.
+
 The files can't say what a bundle was meant to cover. So work with no match in its room is "To clarify" whenever the other side has any of its tasks in a bundle elsewhere, and has, or may have, more of that task there than is matched. "May have" means a lump sum, an unstated quantity, or units that don't convert, even if both sides have the same number of that bundle. It doesn't matter whether the room is paired. If the bundle has nothing to spare, the work is still omitted.
 
 A lump sum that isn't in the catalog, such as `Repairs`, may cover more on one side than on the other. So if it's matched, and its side comes to more in that group, the other side's unmatched work in its room is "To clarify". Paired rooms are one room, and here General is a room like any other, so a permit fee doesn't blur the whole house. Any other reason to clarify the work is given first. A lump sum for one of the catalog's tasks speaks only for that task in its own room.

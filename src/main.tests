@@ -790,6 +790,56 @@ test "a permit fee doesn't blur the house, nor a lump sum for a task another roo
   )
 }
 
+test "rooms that General joins are valued at an average, and the sheet says so" with scenarios {
+  with_house_catalog(
+    ["Den,Paint,100,SF,1.00,", "Hall,Paint,100,SF,2.00,", "General,Paint,10,SF,1.00,"],
+    ["Den,Paint,300,SF,1.00,", "Hall,Paint,100,SF,2.00,", "General,Paint,10,SF,1.00,"],
+    () => {
+      expect_sheet("""
+        NEGOTIATION SHEET
+
+        Adjuster's estimate     $310.00
+        Contractor's estimate   $510.00
+        Gap                    +$200.00
+
+        A plus means that the contractor is higher, and a minus that the adjuster is.
+
+        WHERE THE GAP COMES FROM
+
+        Omitted work     $0.00
+        Measurement   +$295.24
+        Unit price     -$95.24
+        Markup           $0.00
+        Total         +$200.00
+
+        DIFFERENCES, LARGEST FIRST
+
+        1. +$295.24  Measurement  Den, Hall, General: Paint
+            Paint: the adjuster has 210 SF, and the contractor 410 SF.
+            Valued at the adjuster's average prices.
+              Adjuster row 2    Paint  100 SF at $1.00  $100.00
+              Adjuster row 3    Paint  100 SF at $2.00  $200.00
+              Adjuster row 4    Paint  10 SF at $1.00    $10.00
+              Contractor row 2  Paint  300 SF at $1.00  $300.00
+              Contractor row 3  Paint  100 SF at $2.00  $200.00
+              Contractor row 4  Paint  10 SF at $1.00    $10.00
+
+        2. -$95.24  Unit price  Den, Hall, General: Paint
+            At the contractor's quantities, the adjuster's prices come to $605.24, against the
+            contractor's $510.00.
+            The lines are under item 1.
+
+        ROOMS
+
+        Adjuster  Contractor
+        Den       Den
+        Hall      Hall
+        General   General
+        """)
+    },
+  )
+}
+
 // A paragraph of the sheet. It has no rank or heading if there's no difference in dollars.
 data Item { rank: Int?, cents: Int, heading: Text, cited: List<Text>, lines_under: Int? }
 

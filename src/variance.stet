@@ -36,6 +36,24 @@ pub fn of(lines: [Line]) -> Variance? {
   }
 }
 
+// The side has some task or bundle at more than one price, so a measurement is valued at an
+// average. Deductions don't count, and nor does a quantity of nothing.
+pub fn has_several_prices(lines: [Line], side: Side) -> Bool {
+  var prices = Map<Text, (Fraction, Text)>()
+  for line in lines {
+    :measured(rate) = line.pricing else continue
+    quantity = rate.measure.quantity
+    if line.side != side or quantity.is_negative() or quantity.is_zero() { continue }
+
+    // A task's measure is already converted, so its price is in the same unit on every line.
+    measure = line.contents.parts.filter_map(part => part.measure)[0]
+    price = (rate.exact_dollars().over(measure.quantity), measure.unit)
+    if prices.get_or_insert(names.key(line.contents.name), price) != price { return true }
+  }
+
+  false
+}
+
 // What one side's lines come to at the other side's quantities.
 type Repricing { side: Side, value: Fraction, stretches_unshared_work: Bool }
 

@@ -5,6 +5,7 @@ import ./estimate { Line, Side }
 import ./money
 import ./rooms { Rooms }
 import ./tally { Extent, Tally }
+import ./variance
 
 // Names the rooms and the work, as in "Roof: Replace roof".
 pub fn subject(lines: [Line], rooms: Rooms) -> Text {
@@ -31,7 +32,7 @@ pub fn reasons(difference: Difference) -> List<Text> {
   match difference.cause {
     :omitted => ["The {lines[0].side.other().name} doesn't have this work here."]
     :unresolved(doubt) => [doubt_text(doubt)]
-    :measurement(side) => quantities(lines) + ["Valued at the {side.name}'s prices."]
+    :measurement(side) => quantities(lines) + [valuation(lines, side)]
     :unit_price(side) => [repricing(difference, side)]
     :bundle_scope(side) => [
       repricing(difference, side),
@@ -50,6 +51,11 @@ pub fn reasons(difference: Difference) -> List<Text> {
       + ["These quantities can't be lined up, so this work is compared only as a whole."]
     :rounding => ["The quantities and prices agree, but the lines were rounded differently."]
   }
+}
+
+fn valuation(lines: [Line], side: Side) -> Text {
+  prices = if variance.has_several_prices(lines, side) { "average prices" } else { "prices" }
+  "Valued at the {side.name}'s {prices}."
 }
 
 fn doubt_text(doubt: Doubt) -> Text {

@@ -1,3 +1,4 @@
+import decimal
 import ./catalog
 import ./samples { csv_of, example_catalog, lines_of }
 
@@ -19,6 +20,65 @@ test "a measurement gives both quantities in the catalog's unit" {
       "Carpet, Carpet pad: the adjuster has 90 SF, and the contractor 99 SF.",
       "Valued at the adjuster's prices.",
     ]
+}
+
+// The measurement's last sentence, if there's a measurement.
+fn valued(adjuster: [Str], contractor: [Str]) -> Text? {
+  lines = lines_of(:adjuster, adjuster) + lines_of(:contractor, contractor)
+  found = differences.find(lines, rooms.pair(lines, example_catalog(), []))
+  reasons(try found.first_where(difference => difference.cause is :measurement(_))).last()
+}
+
+const plain = "Valued at the adjuster's prices."
+const average = "Valued at the adjuster's average prices."
+
+test "only the side that values a measurement can make it an average" {
+  two_prices: List<Str> = ["Den,Paint,100,SF,1,", "Den,Paint,100,SF,2,"]
+  expect valued(["Den,Paint,50,SF,1,"], two_prices) == plain
+  expect valued(["Den,Replace ceiling,50,SF,5,"], two_prices)
+    == "Valued at the contractor's average prices."
+}
+
+test "each task or bundle has its own price, whatever it's called" {
+  more = ["Den,Prime and paint,500,SF,2,"]
+  bundle = "Den,Prime and paint,100,SF,3,"
+  primer = "Den,Primer,100,SF,1,"
+  expect valued([bundle, primer, "Den,Paint,100,SF,2,"], more) == plain
+  expect valued([primer, "Den,Seal and prime,5,SF,2,", "Den,Paint,100,SF,2,"], more) == average
+  expect valued([bundle, "Den,Prime and paint,10,SY,27,"], more) == plain
+  expect valued([bundle, "Den,Prime and paint,10,SY,3,"], more) == average
+  expect valued(["Den,Tarp,9,SF,1,", "Den,TARP,1,SY,9,"], ["Den,Tarp,90,SF,1,"]) == plain
+  expect valued(["Den,Tarp,9,SF,1,", "Den,TARP,1,SY,1,"], ["Den,Tarp,90,SF,1,"]) == average
+}
+
+table FeltUnit | text: Str | feet: Int {
+  foot         | "SF"      | 1
+  yard         | "SY"      | 9
+  square       | "SQ"      | 100
+  roll         | "roll"    | 400
+}
+
+type Count = Int where -2 <= it <= 3
+type CentsPerFoot = Int where 0 <= it <= 2
+data Felt { count: Count, unit: FeltUnit, price: CentsPerFoot }
+type Felts = List<Felt> where it.size <= 4
+
+test "it's an average just if the work has several prices, once units are converted" (
+  drawn: Felts,
+) {
+  felts = drawn + [Felt { count: 1, unit: :foot, price: 1 }]
+  rows = felts.map(felt => {
+    price = decimal.text(felt.price * felt.unit.feet, 2)
+    "Roof,Roofing felt,{felt.count},{felt.unit.text},{price},"
+  })
+
+  sentence = valued(rows.map(row => row[..]), ["Roof,Roofing felt,100,SQ,1,"])
+  prices = Set.of(felts.filter(felt => felt.count > 0).map(felt => felt.price))
+  match felts.sum(felt => felt.count * felt.unit.feet).sign() {
+    1 => expect sentence == if prices.size > 1 { average } else { plain }
+    0 => expect sentence == "Valued at the contractor's prices."
+    else => expect sentence is none  // Work and a net deduction can't be stretched to each other.
+  }
 }
 
 test "a price is shown at one side's quantities" {
