@@ -152,6 +152,9 @@ pub fn find(lines: [Line], rooms: Rooms) -> List<Difference> {
 
     invariant every difference in found { has_all_that_it_meets(difference, lines, rooms) }
     invariant every difference in found { accounts_for_its_lines(difference, found) }
+    invariant every difference in found {
+      difference.cause is not :omitted and leads.has_lump_sums(difference.lines, rooms)
+    }
 
     found += of_group(group, subtotals)
   }
@@ -166,6 +169,12 @@ pub fn find(lines: [Line], rooms: Rooms) -> List<Difference> {
 
     invariant every difference in found { has_all_that_it_meets(difference, lines, rooms) }
     invariant every difference in found { accounts_for_its_lines(difference, found) }
+    invariant every difference in found { leads.has_lump_sums(difference.lines, rooms) }
+    invariant every difference in found {
+      every group: List<Line> {
+        if leads.has_lump_sums(group, rooms) { is_fair_to(difference, group, rooms) }
+      }
+    }
 
     found.push(of_lone_line(line, leads.doubt_about(line, rooms)))
   }
