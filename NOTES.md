@@ -1,6 +1,7 @@
 # Notes
 
 ## Open questions
+- When both sides' prices would measure work that only one side has, should a side's other lines be tried before a bundle's price is used? Today they are, since rule 7 asks for it. A $5 ceiling of 100 SF and 50 SF of paint at $1, against 300 SF of a bundle of paint and trim, is +$150 of Measurement. At the ceiling's price it would be +$750.
 - Should `Sub-total for den` be refused, as `Subtotal for den` is? Today it's counted as work, since punctuation counts as a space and its first word is then `sub`. So is `Grand total due`.
 
 ## Rules that must always hold
@@ -28,7 +29,6 @@
 - What a bundle has to spare is worked out for its own room, even if General joins that room to others in one group. The other side's work under General matches what the rooms have left over, and counts once for all of them. If it falls short, any of those rooms may have the spare work.
 - An unmatched line that isn't in the catalog turns the other side's omissions into "To clarify" in its room and in General. If it's in General, it does so everywhere, and if its room is unpaired, in the other side's unpaired rooms too.
 - If every task that both sides measure comes to the same quantity in a group, none of its gap is measurement, however each side bundles it.
-- Before a bundle's price values a measurement with work in it that the other side lacks, each side is tried with such bundles left as they are and its other lines taking the whole difference, the adjuster first.
 - Where a side has several lines for one task or bundle, a measurement is valued at their average price. Deductions are left out of that average, unless they outweigh the work, and then the work is. Neither a deduction nor a line with a quantity of 0 makes the sheet say "average prices".
 - Spaces and punctuation don't matter in the spellings of `LS`, or in the names of the units that convert, so `LSUM` is `LS` and `CUYD` is `CY`.
 - A size in `other_units` serves for the units that convert to it, unless they have their own. If several could serve, the first does.

@@ -29,7 +29,7 @@ A plus means that the contractor is higher. The last table shows how the rooms w
 | Heading | Meaning |
 |-|-|
 | Omitted work | One side has this work in a room, and the other has none of it there. |
-| Measurement | The quantities differ. That's valued at the adjuster's prices, or at the contractor's if the adjuster's bundle doesn't fit the contractor's quantities or has work that the contractor lacks. |
+| Measurement | The quantities differ. That's valued at the adjuster's prices, or at the contractor's if the adjuster's bundle doesn't fit the contractor's quantities or would bring in work that the contractor lacks. |
 | Unit price | What's left once the quantities are made equal. A bundle's price is never shared out among its tasks. |
 | Markup | A different rate, the same rate on a different subtotal, or a markup that one side lacks. |
 | Bundle scope | As Unit price, but one side's bundle includes more, so scope and price are mixed. |
@@ -38,7 +38,7 @@ A plus means that the contractor is higher. The last table shows how the rooms w
 | To clarify | It may be omitted, but it isn't in the catalog, or the other side may have it under another room, in a bundle with some to spare, or in a line that the catalog doesn't know. Add an alias or a `--pair` to settle it. |
 | Rounding | Cents by which lines that agree were rounded differently. |
 
-More or less of a bundle is more or less of all its tasks. So if the adjuster's prices would value more or less of a bundle with a task that the contractor lacks in that group, the contractor's are used. A $5.60 ceiling of 180 SF, against 600 SF of paint at $1.05, is +$441 of Measurement and -$819 of Bundle scope. That has a limit: the contractor's prices may not fit the adjuster's quantities, or may do the same thing the other way round. Unless a side's other lines can take the whole difference, a bundle's whole price then values it, the adjuster's if that fits. The measurement then includes work that only one side has.
+More or less of a bundle is more or less of all its tasks. So if the adjuster's prices would value more or less of a bundle with a task that the contractor lacks in that group, the contractor's are used. A $5.60 ceiling of 180 SF, against 600 SF of paint at $1.05, is +$441 of Measurement and -$819 of Bundle scope. That has a limit: the contractor's prices may not fit the adjuster's quantities, or may do the same thing the other way round. Each side's other lines are then tried, the adjuster's first, with such bundles left as they are. If they don't fit either, a bundle's whole price is used, the adjuster's if it fits, and the measurement includes work that only one side has. Where several bundles overlap, not every way to fit them is tried.
 
 The files can't say which room General's work belongs to, so the rooms that it joins stay in one group, which is one Lump sum if it has a lump sum in it. If the side that values a measurement has a task or a bundle in that group at more than one price, once units are converted and deductions aside, the sheet says "Valued at the adjuster's average prices" (or the contractor's). Part of a measurement can then show as Unit price, even though no price differs. Moving General's line to its room avoids joining the rooms.
 
