@@ -1,17 +1,18 @@
 # Notes
 
 ## Open questions
-- When both sides' prices would measure work that only one side has, should a side's other lines be tried before a bundle's price is used? Today they are, since rule 7 asks for it. A $5 ceiling of 100 SF and 50 SF of paint at $1, against 300 SF of a bundle of paint and trim, is +$150 of Measurement. At the ceiling's price it would be +$750.
-- Should `Sub-total for den` be refused, as `Subtotal for den` is? Today it's counted as work, since punctuation counts as a space and its first word is then `sub`. So is `Grand total due`.
+- Should `adjuster's prices` be read as `adjuster prices`, since the sheet words it that way? Today it's refused as another value, and the message lists the ones that are read.
 
 ## Rules that must always hold
-1. The listed differences add up to the gap between the estimates, to the cent.
+1. The listed differences add up to the gap between the estimates, to the cent. With `--agreed`, that's the gap now.
 2. Work included in a bundle is never called omitted, and nor is work that the other side's bundle may have some of to spare. Nor is work in a room where the other side has a matched lump sum that isn't in the catalog, and comes to more in that lump sum's group.
-3. A lump sum is compared only as a whole, and is never given a unit price, however its unit's letters are punctuated.
+3. A lump sum is compared and agreed only as a whole, and is never given a unit price, however its unit's letters are punctuated.
 4. No line of either estimate is left off the sheet, or counted twice. A total row never changes what an estimate comes to.
 5. The same work, in the same amount and at the same price, shows no difference, however it's bundled and whatever its units, apart from the cents under "Rounding".
 6. The largest difference comes first.
 7. A measurement includes no price for work that only one side has, if either side's prices can value it without.
+8. Taking one side on every group brings both estimates to that side's written total, to the cent.
+9. An agreement moves only its own group and the percentages.
 
 ## Other rules
 - A measured line's amount is its quantity times its unit price, with half a cent rounded away from zero. A written amount stands if it's within a cent of that, and is refused otherwise. A written total has to be exact.
@@ -35,3 +36,9 @@
 - A task whose quantity the catalog leaves out of a bundle isn't measured, so it counts toward price. If a side charges for it on top of that bundle, it's "Bundle scope".
 - A group with no difference in dollars is listed after the ranked items, with no number.
 - The catalog is refused if it uses a name twice, has an unknown field, or has a bundle that's empty, includes itself or includes something unknown.
+- An agreed amount is written as an estimate's amount is, so it may be negative. A file of agreements with only its headings is accepted, and moves nothing.
+- A group's two rows are judged together. So its prices have to fit only if they're used at the other side's quantities, and any refusal of the pair gives the later row. A row that can't be read, isn't on the sheet or is a repeat is reported first.
+- Whether a percentage is of all the work is decided for each line, from its estimate as written, and no agreement changes that. Each line is rounded by itself. Any other percentage keeps its amount if its estimate's written work is zero.
+- Where one group has both work and a markup, the lines that a side uses count as what they are, and an agreed amount is all markup.
+- Once quantities are agreed, what's open is Unit price, Bundle scope or Rounding, by the same rules as any other group. Once prices are, it's Measurement. Once a side's percentage is, it's Markup.
+- A markup has moved if either side's total for its group has. If it has moved to the same amount on both sides and isn't named, it's not under AGREED.
