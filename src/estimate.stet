@@ -1,10 +1,9 @@
 // Reads an estimate from CSV.
-import csv
-import unicode
 import ./catalog { Catalog, Contents, whole_house }
 import ./fraction { Fraction }
 import ./money { Cents, Number }
 import ./names
+import ./spreadsheet { Cells, Columns, InvalidRow }
 import ./units { Measure }
 
 pub table Side | title: Str {
@@ -63,8 +62,6 @@ pub fn total_of(lines: [Line], side: Side) -> Cents {
   total(lines.filter(line => line.side == side))
 }
 
-pub data InvalidEstimate { row: Size, message: Text }
-
 // A row's cells, each of which has been read but not yet compared with the others.
 type Row {
   number: Size,
@@ -76,10 +73,10 @@ type Row {
   amount: Int?,
 }
 
-fn Row.invalid(self, message: Str) -> InvalidEstimate { InvalidEstimate { row: @number, message } }
+fn Row.invalid(self, message: Str) -> InvalidRow { InvalidRow { row: @number, message } }
 
 pub fn read(source: Str, side: Side, known: Catalog) -> List<Line> {
-  from_rows(read_rows(source), side, known)
+  from_rows(spreadsheet.read(source, columns, read_row), side, known)
 }
 
 spec fn Row.is_lump_sum(self) -> Bool {
@@ -177,101 +174,34 @@ fn totals_by_room(lines: [Line], known: Catalog) -> Map<Text, Cents> {
   by_room
 }
 
-table column_named(key: Str) -> Str {
-  "description" => "item"
-  "qty"         => "quantity"
-  else          => key
+const columns = Columns {
+  required: ["room", "item", "quantity", "unit", "unit price"],
+  optional: ["amount"],
 }
 
-const required_columns: List<Text> = ["room", "item", "quantity", "unit", "unit price"]
+fn read_row(cells: Cells) -> Row {
+  item = cells.text("item")
+  if names.key(item).is_empty() { fail cells.invalid("the item is missing") }
 
-// Where each column that's read is, and how many columns there are in all.
-type Header { positions: Map<Text, Size>, width: Size }
-
-fn Header.new(headings: [Text], number: Size) -> Header {
-  var positions = Map<Text, Size>()
-  for at, heading in headings {
-    column = Text(column_named(names.key(heading)))
-    if not required_columns.has(column) and column != "amount" { continue }
-    if positions.has(column) {
-      fail InvalidEstimate { row: number, message: "two columns could be the \"{column}\" column" }
-    }
-
-    positions[column] = at
-  }
-
-  for column in required_columns {
-    if not positions.has(column) { fail no_column(column, number) }
-  }
-
-  Header { positions, width: headings.size }
-}
-
-fn no_column(column: Str, number: Size) -> InvalidEstimate {
-  InvalidEstimate { row: number, message: "there's no \"{column}\" column" }
-}
-
-fn read_rows(source: Str) -> List<Row> {
-  var reader = csv.reader_with_blank_lines(source.trim_prefix("\u{feff}"), ',')
-  var header: Header? = none, rows = List<Row>(), number: Size = 0
-  loop {
-    number += 1
-    has_row = reader.next() catch e {
-      fail InvalidEstimate { row: number, message: "{e.kind.message()}" }
-    }
-
-    if not has_row { break }
-    if reader.row.all(text => text.is_blank()) { continue }
-    if header is some(columns) {
-      rows.push(columns.read_row(reader.row, number))
-    } else {
-      header = Header(reader.row, number)
-    }
-  }
-
-  if header is none { fail no_column("room", 1) }
-  rows
-}
-
-fn Header.read_row(self, cells: [Text], number: Size) -> Row {
-  if cells.size != @width {
-    message = "a row has a different number of cells than the header"
-    fail InvalidEstimate { row: number, message }
-  }
-
-  item = @cell(cells, "item")
-  if names.key(item).is_empty() {
-    fail InvalidEstimate { row: number, message: "the item is missing" }
-  }
-
-  quantity = @number_in(cells, "quantity", Number.places, number)
-  unit_price = @number_in(cells, "unit price", Number.places, number)
+  quantity = number_in(cells, "quantity", Number.places)
+  unit_price = number_in(cells, "unit price", Number.places)
   Row {
-    number,
-    room: @cell(cells, "room"),
+    number: cells.row,
+    room: cells.text("room"),
     item,
     quantity: quantity.map(count => Number.units(count)),
-    unit: @cell(cells, "unit"),
+    unit: cells.text("unit"),
     unit_price: unit_price.map(count => Number.units(count)),
-    amount: @number_in(cells, "amount", 2, number),
+    amount: number_in(cells, "amount", 2),
   }
 }
 
-// The amount column may be missing, which is the same as leaving it empty.
-fn Header.cell(self, cells: [Text], column: Str) -> Text {
-  at = @positions.get(column) else return ""
-  unicode.trim(cells[at])
-}
-
-fn Header.number_in(self, cells: [Text], column: Str, places: Int, row: Size) -> Int? {
-  text = @cell(cells, column)
+fn number_in(cells: Cells, column: Str, places: Int) -> Int? {
+  text = cells.text(column)
   if text.is_empty() { return none }
-  count = money.read_number(text, places) else {
-    message =
-      "the {column} \"{text}\" isn't a number, is too large or has over {places} decimal places"
-    fail InvalidEstimate { row, message }
-  }
-
+  count = money.read_number(text, places) else fail cells.invalid(
+    "the {column} \"{text}\" isn't a number, is too large or has over {places} decimal places"
+  )
   count
 }
 

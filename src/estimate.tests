@@ -3,7 +3,7 @@ import ./samples { csv_of, example_catalog, header, lines_of }
 fn only_line(row: Str) -> Line { lines_of(:adjuster, [row])[0] }
 
 fn refusal(source: Str, known: Catalog = example_catalog()) -> Text {
-  _ = read(source, :adjuster, known) catch InvalidEstimate(e) { return "{e.row}: {e.message}" }
+  _ = read(source, :adjuster, known) catch InvalidRow(e) { return "{e.row}: {e.message}" }
 
   "accepted"
 }
