@@ -35,6 +35,11 @@ pub data Line {
   amount: Int,  // in cents
 }
 
+// How the sheet cites a line.
+pub type LineId = (Side, Size)
+
+pub fn Line.id(self) -> LineId { (@side, @row) }
+
 pub fn Line.is_markup(self) -> Bool { @contents.form is :markup }
 
 pub spec fn Line.has_task(self, task: Str) -> Bool { catalog.has_task(@contents.parts, task) }

@@ -3,7 +3,7 @@ import printf
 import unicode
 import unicode/wrapping
 import ./differences { Cause, Difference, keeps_lump_sums_whole }
-import ./estimate { Line, Side }
+import ./estimate { Line, LineId, Side }
 import ./money { Cents, dollars, signed_dollars }
 import ./rooms { Basis, Room, Rooms }
 import ./wording
@@ -145,11 +145,9 @@ fn entries(found: [Difference], rooms: Rooms) -> Text {
 }
 
 // A group is known by its first line.
-type Ranks = Map<(Side, Size), Int>
+type Ranks = Map<LineId, Int>
 
-fn group_of(difference: Difference) -> (Side, Size) {
-  (difference.lines[0].side, difference.lines[0].row)
-}
+fn group_of(difference: Difference) -> LineId { difference.lines[0].id() }
 
 fn ranked_entry(rank: Size, difference: Difference, rank_of_group: Ranks, rooms: Rooms) -> Text {
   proved require keeps_lump_sums_whole(difference)

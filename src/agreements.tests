@@ -1,0 +1,32 @@
+import ./spreadsheet { InvalidRow }
+
+test "the file is read as an estimate is" {
+  source = "\u{feff}\r\nNote,AGREED, Line \r\nmet on site,\"$4,500\",Contractor row 5\r\n,,\r\n"
+    + ", adjuster ,Adjuster row 3\r\n"
+  expect read(source) == [
+    Agreement { row: 3, line: (:contractor, 5), terms: :amount(450000) },
+    Agreement { row: 5, line: (:adjuster, 3), terms: :figures(:adjuster) },
+  ]
+}
+
+test "a file with only its headings agrees nothing" { expect read("line,agreed\n").is_empty() }
+
+fn refusal(source: Str) -> Text {
+  _ = read(source) catch InvalidRow(e) { return "{e.row}: {e.message}" }
+  "accepted"
+}
+
+test "a file of the wrong shape is refused" {
+  expect refusal("") == `1: there's no "line" column`
+  expect refusal("line,note\n") == `1: there's no "agreed" column`
+  expect refusal("line,agreed,Line\n") == `1: two columns could be the "line" column`
+  expect refusal("line,agreed\nAdjuster row 2,$4,500\n")
+    == "2: a row has a different number of cells than the header"
+}
+
+test "a line or a value that can't be read is refused" {
+  expect refusal("line,agreed\n\nRoof,adjuster\n")
+    == `3: the line "Roof" isn't on the sheet (write it as in "Adjuster row 2")`
+  expect refusal("line,agreed\nAdjuster row 2,half\n").starts_with(`2: "half" isn't an amount`)
+  expect refusal("line,agreed\nAdjuster row 2,\n").starts_with(`2: "" isn't an amount`)
+}
