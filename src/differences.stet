@@ -1,6 +1,6 @@
 // Accounts for the gap between the estimates, as a ranked list of differences.
 import ./doubts { Doubt, Leads }
-import ./estimate { Line, Side, exact_gap, exact_total }
+import ./estimate { Line, Side, TooLarge, exact_gap, exact_total }
 import ./fraction { Fraction }
 import ./groups { Index }
 import ./markup { Subtotals }
@@ -29,9 +29,6 @@ pub type Portion = whole | larger | smaller
 // The amount is positive where the contractor is higher. `lines` is the whole group, which two
 // differences may share.
 pub data Difference { cause: Cause, amount: Cents, lines: List<Line>, portion: Portion }
-
-// One side's prices, applied to the other's work, came to more than an Int holds.
-pub data TooLarge { line: Line }
 
 // How much higher the contractor's lines are than the adjuster's.
 pub fn gap(lines: [Line]) -> Cents {

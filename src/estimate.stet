@@ -40,6 +40,9 @@ pub type LineId = (Side, Size)
 
 pub fn Line.id(self) -> LineId { (@side, @row) }
 
+// One side's prices or percentage, applied to other work, came to more than an Int holds.
+pub data TooLarge { line: Line }
+
 pub fn Line.is_markup(self) -> Bool { @contents.form is :markup }
 
 pub spec fn Line.has_task(self, task: Str) -> Bool { catalog.has_task(@contents.parts, task) }

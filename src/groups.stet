@@ -122,6 +122,11 @@ fn Index.is_alone(self, line: Line, rooms: Rooms) -> Bool {
 // Each group has lines from both estimates. A line that meets no other is alone.
 pub data Alignment { groups: List<List<Line>>, alone: List<Line> }
 
+// The groups, and then each lone line as a group of its own.
+pub fn Alignment.all(self) -> List<[Line]> {
+  @groups.map(group => group[..]) + List.filled_by(@alone.size, at => @alone[at..at + 1])
+}
+
 pub fn align(lines: [Line], index: Index, rooms: Rooms) -> Alignment {
   proved require index.is_for(lines, rooms)
 
