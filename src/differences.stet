@@ -1,11 +1,13 @@
 // Accounts for the gap between the estimates, as a ranked list of differences.
+import ./agreements { Agreement }
 import ./doubts { Doubt, Leads }
-import ./estimate { Line, Side, TooLarge, exact_gap, exact_total }
+import ./estimate { Line, Side, TooLarge, exact_total }
 import ./fraction { Fraction }
 import ./groups { Index }
-import ./markup { Subtotals }
+import ./markup
 import ./money { Cents }
 import ./rooms { Rooms }
+import ./rounds { Round, Standing }
 import ./tally
 import ./variance
 
@@ -27,14 +29,32 @@ pub type Cause =
 pub type Portion = whole | larger | smaller
 
 // The amount is positive where the contractor is higher. `lines` is the whole group, which two
-// differences may share.
-pub data Difference { cause: Cause, amount: Cents, lines: List<Line>, portion: Portion }
+// differences may share, and `now` is where both sides stand on it.
+pub data Difference {
+  cause: Cause,
+  amount: Cents,
+  lines: List<Line>,
+  now: Standing,
+  portion: Portion,
+}
 
-// How much higher the contractor's lines are than the adjuster's.
-pub fn gap(lines: [Line]) -> Cents {
-  claim result == exact_gap(lines)
+// What one estimate comes to now. A group counts once, under its larger portion if it has two.
+pub fn total_now(found: [Difference], side: Side) -> Cents {
+  claim result == exact_total_now(found, side)
 
-  lines.sum(line => if line.side is :contractor { i128(line.amount) } else { -i128(line.amount) })
+  found.sum(difference => if difference.portion is :smaller {
+    0
+  } else {
+    difference.now.of_side(side)
+  })
+}
+
+spec fn exact_total_now(found: [Difference], side: Side) -> Int {
+  found.sum(difference => match (difference.portion, side) {
+    (:smaller, _) => 0
+    (_, :adjuster) => difference.now.adjuster
+    (_, :contractor) => difference.now.contractor
+  })
 }
 
 spec fn sum_of(found: [Difference]) -> Int { found.sum(difference => difference.amount) }
@@ -51,13 +71,14 @@ spec fn divide_one_gap(larger: Difference, smaller: Difference) -> Bool {
   larger.portion is :larger
     and smaller.portion is :smaller
     and larger.lines == smaller.lines
-    and larger.amount + smaller.amount == exact_gap(larger.lines)
+    and larger.now == smaller.now
+    and larger.amount + smaller.amount == larger.now.exact_gap()
     and max(larger.amount, -larger.amount) >= max(smaller.amount, -smaller.amount)
 }
 
 spec fn accounts_for_its_lines(difference: Difference, found: [Difference]) -> Bool {
   match difference.portion {
-    :whole => difference.amount == exact_gap(difference.lines)
+    :whole => difference.amount == difference.now.exact_gap()
     :larger => any other in found { divide_one_gap(difference, other) }
     :smaller => any other in found { divide_one_gap(other, difference) }
   }
@@ -87,20 +108,29 @@ spec fn is_fair_to(difference: Difference, group: [Line], rooms: Rooms) -> Bool 
 
 pub spec fn keeps_lump_sums_whole(difference: Difference) -> Bool {
   if difference.lines.any(line => line.pricing is :lump_sum) {
-    difference.amount == exact_gap(difference.lines)
+    difference.amount == difference.now.exact_gap()
       and difference.cause is :lump_sum | :markup | :omitted | :unresolved(_)
   }
 }
 
 // A group that agrees gets a difference of nothing, so that every line is in the result.
-pub fn find(lines: [Line], rooms: Rooms) -> List<Difference> {
-  // The differences add up to the gap, and the largest comes first.
+pub fn find(lines: [Line], rooms: Rooms, agreed: [Agreement] = []) -> List<Difference> {
+  // The differences add up to the gap now, and the largest comes first.
   claim if succeeds {
-    sum_of(result) == exact_total(lines, :contractor) - exact_total(lines, :adjuster)
+    sum_of(result) == exact_total_now(result, :contractor) - exact_total_now(result, :adjuster)
   }
 
   claim if succeeds {
     every at in 1..result.size { result[at - 1].amount.abs() >= result[at].amount.abs() }
+  }
+
+  // With nothing agreed, both sides stand as written, in all and on each group.
+  claim if succeeds and agreed.is_empty() {
+    every side: Side { exact_total_now(result, side) == exact_total(lines, side) }
+  }
+
+  claim if succeeds and agreed.is_empty() {
+    every difference in result { difference.now.is_as_written(difference.lines) }
   }
 
   // Each line is listed exactly once, with all the lines that it meets.
@@ -112,7 +142,7 @@ pub fn find(lines: [Line], rooms: Rooms) -> List<Difference> {
     every difference in result { has_all_that_it_meets(difference, lines, rooms) }
   }
 
-  // A difference is the gap between its own lines, or else it and one other add up to that.
+  // A difference is the gap now in its own group, or else it and one other add up to that.
   claim if succeeds {
     every difference in result { accounts_for_its_lines(difference, result) }
   }
@@ -139,10 +169,9 @@ pub fn find(lines: [Line], rooms: Rooms) -> List<Difference> {
   alignment = groups.align(lines, index, rooms)
   proof doubts.every_group_is_there(alignment, lines, rooms)
   leads = Leads(lines, alignment.groups, index, rooms)
-  subtotals = Subtotals(lines)
+  round = Round(alignment.all(), agreed)
   var found = List<Difference>()
   for at, group in alignment.groups {
-    invariant sum_of(found) == alignment.groups[..at].sum(done => exact_gap(done))
     invariant every one: Line {
       times_listed(one, found) == alignment.groups[..at].sum(done => done.count_of(one))
     }
@@ -153,12 +182,10 @@ pub fn find(lines: [Line], rooms: Rooms) -> List<Difference> {
       difference.cause is not :omitted and leads.has_lump_sums(difference.lines, rooms)
     }
 
-    found += of_group(group, subtotals)
+    found += of_group(group, round.standings[at], round)
   }
 
-  spec of_groups = sum_of(found)
   for at, line in alignment.alone {
-    invariant sum_of(found) == of_groups + exact_gap(alignment.alone[..at])
     invariant every one: Line {
       times_listed(one, found)
         == alignment.groups.sum(group => group.count_of(one)) + alignment.alone[..at].count_of(one)
@@ -173,36 +200,43 @@ pub fn find(lines: [Line], rooms: Rooms) -> List<Difference> {
       }
     }
 
-    found.push(of_lone_line(line, leads.doubt_about(line, rooms)))
+    now = round.standings[alignment.groups.size + at]
+    found.push(of_lone_line(line, now, leads.doubt_about(line, rooms)))
   }
 
   found.sort_by(difference => -difference.amount.abs())
   found
 }
 
-fn as_a_whole(lines: [Line], cause: Cause) -> Difference {
-  Difference { cause, amount: gap(lines), lines, portion: :whole }
+fn as_a_whole(lines: [Line], now: Standing, cause: Cause) -> Difference {
+  Difference { cause, amount: now.gap(), lines, now, portion: :whole }
 }
 
-fn of_lone_line(line: Line, doubt: Doubt?) -> Difference {
-  claim result.amount == exact_gap([line]) and result.portion is :whole
+// Both sides use the same figures, so only a percentage can still differ.
+fn of_named_group(lines: [Line], now: Standing) -> Difference { as_a_whole(lines, now, :markup) }
+
+fn of_lone_line(line: Line, now: Standing, doubt: Doubt?) -> Difference {
+  claim result.amount == now.exact_gap() and result.now == now and result.portion is :whole
   claim identical(result.lines, [line]) and keeps_lump_sums_whole(result)
-  claim (result.cause is :omitted) == (doubt is none and not line.is_markup())
+  claim (result.cause is :omitted) == (now.deal is none and doubt is none and not line.is_markup())
 
-  if line.is_markup() { return as_a_whole([line], :markup) }
+  if now.deal is not none { return of_named_group([line], now) }
+  if line.is_markup() { return as_a_whole([line], now, :markup) }
 
-  as_a_whole([line], if doubt is some(reason) { :unresolved(reason) } else { :omitted })
+  as_a_whole([line], now, if doubt is some(reason) { :unresolved(reason) } else { :omitted })
 }
 
-fn of_group(lines: [Line], subtotals: Subtotals) -> List<Difference> {
-  claim if succeeds { sum_of(result) == exact_gap(lines) }
+fn of_group(lines: [Line], now: Standing, round: Round) -> List<Difference> {
+  claim if succeeds { sum_of(result) == now.exact_gap() }
   claim if succeeds {
     every line: Line { times_listed(line, result) == lines.count_of(line) }
   }
 
   claim if succeeds {
     every difference in result {
-      difference.lines == lines and accounts_for_its_lines(difference, result)
+      difference.lines == lines
+        and difference.now == now
+        and accounts_for_its_lines(difference, result)
     }
   }
 
@@ -212,21 +246,24 @@ fn of_group(lines: [Line], subtotals: Subtotals) -> List<Difference> {
     }
   }
 
+  if now.deal is not none { return [of_named_group(lines, now)] }
+
   is_markup = lines.any(line => line.is_markup())
   if lines.any(line => line.pricing is :lump_sum) {
-    return [as_a_whole(lines, if is_markup { :markup } else { :lump_sum })]
+    return [as_a_whole(lines, now, if is_markup { :markup } else { :lump_sum })]
   }
 
-  if is_markup { of_markup(lines, subtotals) } else { of_measured_work(lines) }
+  if is_markup { of_markup(lines, now, round) } else { of_measured_work(lines, now) }
 }
 
-fn of_markup(lines: [Line], subtotals: Subtotals) -> List<Difference> {
-  split = markup.split(lines, subtotals) else return [as_a_whole(lines, :markup)]
-  in_two(lines, (:markup_carried, split.carried), (:markup_rate, split.rate))
+fn of_markup(lines: [Line], now: Standing, round: Round) -> List<Difference> {
+  split =
+    markup.split(lines, round.written, round.now) else return [as_a_whole(lines, now, :markup)]
+  in_two(lines, now, (:markup_carried, split.carried), (:markup_rate, split.rate))
 }
 
-fn of_measured_work(lines: [Line]) -> List<Difference> {
-  split = variance.of(lines) else return [as_a_whole(lines, :inseparable)]
+fn of_measured_work(lines: [Line], now: Standing) -> List<Difference> {
+  split = variance.of(lines) else return [as_a_whole(lines, now, :inseparable)]
   measurement = Cause.measurement(split.priced_by)
   price = if tally.by_task(lines).any((_, task) => task.differs_in_scope()) {
     Cause.bundle_scope(split.priced_by)
@@ -234,19 +271,24 @@ fn of_measured_work(lines: [Line]) -> List<Difference> {
     Cause.unit_price(split.priced_by)
   }
 
-  in_two(lines, (measurement, split.measurement), (price, split.price))
+  in_two(lines, now, (measurement, split.measurement), (price, split.price))
 }
 
 // Divides a group's gap between two causes, given the exact dollars of each. The lines were rounded
 // to cents, and those cents never go to a cause that's exactly nothing.
-fn in_two(lines: [Line], first: (Cause, Fraction), second: (Cause, Fraction)) -> List<Difference> {
+fn in_two(
+  lines: [Line],
+  now: Standing,
+  first: (Cause, Fraction),
+  second: (Cause, Fraction),
+) -> List<Difference> {
   match (first.1.is_zero(), second.1.is_zero()) {
-    (true, true) => [as_a_whole(lines, :rounding)]
-    (true, false) => [as_a_whole(lines, second.0)]
-    (false, true) => [as_a_whole(lines, first.0)]
+    (true, true) => [as_a_whole(lines, now, :rounding)]
+    (true, false) => [as_a_whole(lines, now, second.0)]
+    (false, true) => [as_a_whole(lines, now, first.0)]
     (false, false) => {
       amount = money.to_cents(first.1) else fail TooLarge { line: lines[0] }
-      rest = gap(lines) - amount
+      rest = now.gap() - amount
       portions: (Portion, Portion) = if i128(amount).abs() >= rest.abs() {
         (:larger, :smaller)
       } else {
@@ -254,8 +296,8 @@ fn in_two(lines: [Line], first: (Cause, Fraction), second: (Cause, Fraction)) ->
       }
 
       [
-        Difference { cause: first.0, amount, lines, portion: portions.0 },
-        Difference { cause: second.0, amount: rest, lines, portion: portions.1 },
+        Difference { cause: first.0, amount, lines, now, portion: portions.0 },
+        Difference { cause: second.0, amount: rest, lines, now, portion: portions.1 },
       ]
     }
   }

@@ -1,8 +1,8 @@
-import ./samples { example_catalog, lines_of }
+import ./samples { agreements_of, example_catalog, lines_of }
 
-fn found(adjuster: [Str], contractor: [Str]) -> Text {
+fn found(adjuster: [Str], contractor: [Str], agreed: [Str] = []) -> Text {
   lines = lines_of(:adjuster, adjuster) + lines_of(:contractor, contractor)
-  find(lines, rooms.pair(lines, example_catalog(), []))
+  find(lines, rooms.pair(lines, example_catalog(), []), agreements_of(agreed))
     .map(difference => "{difference.cause.name} {money.signed_dollars(difference.amount)}")
     .join(", ")
 }
@@ -133,4 +133,36 @@ test "unknown work casts no doubt on other rooms, or once it's matched" {
   expect found([roof, "Den,Paint,1,SF,1,"], ["Den,Paint,1,SF,1,", tarp])
     == "omitted -$8,000.00, unresolved +$50.00, rounding $0.00"
   expect found([tarp, "Den,Paint,1,SF,1,"], [tarp]) == "omitted -$1.00, rounding $0.00"
+}
+
+const adjuster_paint = "Den,Paint,1000,SF,1,"
+const contractor_paint = "Den,Paint,1500,SF,2,"
+
+test "a named group is one difference, for what's left of its gap" {
+  expect found([adjuster_paint, roof], [contractor_paint], ["Adjuster row 2,1200"])
+    == "omitted -$8,000.00, markup $0.00"
+  expect found([adjuster_paint, roof], [contractor_paint], ["Adjuster row 3,adjuster"])
+    == "unit_price +$1,500.00, measurement +$500.00, markup $0.00"
+  expect found(
+    [adjuster_paint, ",O&P,10,%,,"],
+    ["Den,Paint,1000,SF,2,", ",O&P,20,%,,"],
+    ["Adjuster row 3,contractor"],
+  ) == "unit_price +$1,000.00, markup +$200.00"
+}
+
+test "other markup is compared on the work now" {
+  expect found(
+    [adjuster_paint, ",O&P,10,%,,"],
+    [contractor_paint, "Roof,Gutters,10,LF,10,", ",O&P,20,%,,"],
+    ["Adjuster row 2,1200"],
+  ) == "markup_rate +$130.00, omitted +$100.00, markup_carried +$10.00, markup $0.00"
+}
+
+// With no work left, 7% of all of it and 7% of its materials are both nothing.
+test "an agreement doesn't turn a tax on materials into a percentage of all the work" {
+  expect found(
+    [adjuster_paint, ",Tax,7,%,,30"],
+    ["Roof,Gutters,10,LF,10,", ",Tax,7,%,,"],
+    ["Adjuster row 2,contractor"],
+  ) == "omitted +$100.00, markup +$7.00, markup $0.00"
 }

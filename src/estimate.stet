@@ -47,9 +47,9 @@ pub fn Line.is_markup(self) -> Bool { @contents.form is :markup }
 
 pub spec fn Line.has_task(self, task: Str) -> Bool { catalog.has_task(@contents.parts, task) }
 
-// What the work comes to, before markup.
-pub fn subtotal(lines: [Line]) -> Cents {
-  lines.sum(line => if line.is_markup() { i128(0) } else { i128(line.amount) })
+// What one side's work comes to, before markup.
+pub fn subtotal(lines: [Line], side: Side) -> Cents {
+  lines.sum(line => if line.side != side or line.is_markup() { i128(0) } else { i128(line.amount) })
 }
 
 pub fn total(lines: [Line]) -> Cents { lines.sum(line => i128(line.amount)) }
@@ -57,6 +57,13 @@ pub fn total(lines: [Line]) -> Cents { lines.sum(line => i128(line.amount)) }
 // The contractor's lines less the adjuster's, for claims.
 pub spec fn exact_gap(lines: [Line]) -> Int {
   lines.sum(line => if line.side == :contractor { line.amount } else { -line.amount })
+}
+
+// How much higher the contractor's lines are than the adjuster's, as written.
+pub fn gap(lines: [Line]) -> Cents {
+  claim result == exact_gap(lines)
+
+  lines.sum(line => if line.side is :contractor { i128(line.amount) } else { -i128(line.amount) })
 }
 
 pub spec fn exact_total(lines: [Line], side: Side) -> Int {

@@ -86,7 +86,7 @@ test "a percentage is of all the work, wherever it's written, unless it has an a
     ",Overhead,10,%,,", "Den,Paint,100,SF,1.05,", ",Tax,7,%,,2", ",Profit,,,,5",
   ])
   expect lines.map(line => line.amount) == [10500, 1050, 200, 500]
-  expect subtotal(lines) == 10500 and total(lines) == 12250
+  expect subtotal(lines, :adjuster) == 10500 and total(lines) == 12250
 }
 
 test "a percentage under General is of all the work" {

@@ -1,20 +1,23 @@
-// reconcile ADJUSTER CONTRACTOR --catalog FILE
+// reconcile ADJUSTER CONTRACTOR --catalog FILE [--agreed FILE]
 //
 // Reads the files, and prints the negotiation sheet. Only this module uses ports.
 import cli
 import io
 import system
+import ./agreements { Agreement }
 import ./catalog { Catalog }
 import ./differences
-import ./estimate { Line, Side }
+import ./estimate { Line, Side, TooLarge }
 import ./rooms { Pair }
 import ./sheet
+import ./spreadsheet { InvalidRow }
 
 // Aligns two storm repair estimates, and prints where they differ, largest first.
 data Options {
   adjuster: cli.File,     // the adjuster's estimate, as CSV
   contractor: cli.File,   // the contractor's estimate, as CSV
   catalog: cli.File,      // the tasks and bundles, as JSON
+  agreed: cli.File?,      // what's been agreed so far, as CSV
   pairs: List<PairText>,  // treat two room names as one room
   no_guess: Bool,         // don't guess which rooms are the same
 }
@@ -23,6 +26,7 @@ Options is cli.Cli {
   adjuster as "ADJUSTER",
   contractor as "CONTRACTOR",
   catalog as "-c --catalog FILE",
+  agreed as "--agreed FILE",
   pairs as "--pair ROOM=ROOM"
 }
 
@@ -50,11 +54,21 @@ fn read_catalog(file: cli.File) -> Catalog {
   }
 }
 
+fn refusal(file: cli.File, invalid: InvalidRow) -> Failure {
+  Failure {
+    exit_code: invalid_input,
+    message: "{file.text()}: row {invalid.row}: {invalid.message}",
+  }
+}
+
 fn read_estimate(file: cli.File, side: Side, known: Catalog) -> List<Line> {
   source = read_file(file)
-  estimate.read(source, side, known) catch e {
-    fail Failure { exit_code: invalid_input, message: "{file.text()}: row {e.row}: {e.message}" }
-  }
+  estimate.read(source, side, known) catch e { fail refusal(file, e) }
+}
+
+fn read_agreements(file: cli.File) -> List<Agreement> {
+  source = read_file(file)
+  agreements.read(source) catch e { fail refusal(file, e) }
 }
 
 fn run(options: Options) {
@@ -70,12 +84,19 @@ fn run(options: Options) {
 
   if not options.no_guess { paired.guess(lines) }
 
-  found = differences.find(lines, paired) catch e {
-    message = "the {e.line.side.name}'s row {e.line.row}: the difference is too large to work out"
-    fail Failure { exit_code: invalid_input, message }
+  agreed: List<Agreement> = if options.agreed is some(file) { read_agreements(file) } else { [] }
+  found = differences.find(lines, paired, agreed) catch e {
+    fail match e {
+      InvalidRow(invalid) =>
+        refusal(options.agreed else panic("only an agreement is refused"), invalid)
+      TooLarge { line } => Failure {
+        exit_code: invalid_input,
+        message: "the {line.side.name}'s row {line.row}: the difference is too large to work out",
+      }
+    }
   }
 
-  text = sheet.render(lines, paired, found)
+  text = sheet.render(lines, paired, found, shows_now: options.agreed is not none)
   io.with_stdout(add => add(text)) catch e {
     fail Failure { exit_code: output_lost, message: "the sheet is incomplete: {e.text()}" }
   }

@@ -918,3 +918,138 @@ test "the sheet agrees with the model when an unknown lump sum is matched" (
 ) with scenarios {
   expect_agreement(house, Model(house, repairs))
 }
+
+const storm_catalog = `
+  {"tasks": [
+     {"name": "Tear off", "unit": "SQ"}, {"name": "Felt", "unit": "SQ"},
+     {"name": "Shingles", "unit": "SQ"}, {"name": "Drywall", "unit": "SF"},
+     {"name": "Primer", "unit": "SF"}, {"name": "Paint", "unit": "SF"},
+     {"name": "Cabinets", "unit": "LF"}, {"name": "Gutters", "unit": "LF"}],
+   "bundles": [
+     {"name": "Replace roof", "unit": "SQ", "includes": [{"item": "Tear off", "quantity": 1},
+       {"item": "Felt", "quantity": 1}, {"item": "Shingles", "quantity": 1}]},
+     {"name": "Prime and paint", "unit": "SF",
+      "includes": [{"item": "Primer", "quantity": 1}, {"item": "Paint", "quantity": 1}]}],
+   "markups": [{"name": "O&P", "aliases": ["Overhead", "Profit"]}, {"name": "Tax"},
+     {"name": "Service fee"}]}
+  `
+
+fn with_storm_catalog(adjuster: [Str], contractor: [Str], scene: fn()) {
+  with_estimates(adjuster, contractor, () => {
+    write_file("catalog.json", storm_catalog)
+    scene()
+  })
+}
+
+fn next_round(agreed: Str) -> CommandResult {
+  write_file("agreed.csv", agreed)
+  run_command("{compare} --agreed agreed.csv")
+}
+
+fn expect_next_sheet(agreed: Str, printed: Str) {
+  expect next_round(agreed) == CommandResult { stdout: "{printed}\n" }
+}
+
+const adjuster_house: List<Str> = [
+  "Roof,Replace roof,24,SQ,410,",
+  "Roof,Gutters,120,LF,8.50,",
+  "Kitchen,Cabinets,14,LF,210,",
+  "Den,Paint,400,SF,1,",
+  ",O&P,20,%,,",
+]
+
+const contractor_house: List<Str> = [
+  "Roof,Tear off,26,SQ,85,",
+  "Roof,Felt,26,SQ,37.50,",
+  "Roof,Shingles,2600,SF,3.45,",
+  "Kitchen,Cabinets,,LS,,5200",
+  "Den,Paint,400,SF,1.25,",
+  "Den,Drywall,100,SF,3,",
+  ",O&P,25,%,,",
+]
+
+test "--agreed prints the gap that's left, and what's agreed in the order named" with scenarios {
+  with_storm_catalog(adjuster_house, contractor_house, () => {
+    agreed = """
+      line,agreed,note
+      Contractor row 5,"$4,500.00",met on site
+      Adjuster row 3,adjuster,
+      Contractor row 7,adjuster,old damage
+      """
+    expect_next_sheet(agreed, """
+      NEGOTIATION SHEET
+
+                             As written         Now
+      Adjuster's estimate    $17,040.00  $18,912.00
+      Contractor's estimate  $22,693.75  $22,718.75
+      Gap                    +$5,653.75  +$3,806.75
+
+      A plus means that the contractor is higher, and a minus that the adjuster is.
+
+      WHERE THE GAP COMES FROM
+
+      Omitted work       $0.00
+      Measurement     +$820.00
+      Unit price    +$1,595.00
+      Markup        +$1,391.75
+      Total         +$3,806.75
+
+      DIFFERENCES, LARGEST FIRST
+
+      1. +$1,495.00  Unit price  Roof: Replace roof
+          At the contractor's quantities, the adjuster's prices come to $10,660.00, against the
+          contractor's $12,155.00.
+            Adjuster row 2    Replace roof  24 SQ at $410.00   $9,840.00
+            Contractor row 2  Tear off      26 SQ at $85.00    $2,210.00
+            Contractor row 3  Felt          26 SQ at $37.50      $975.00
+            Contractor row 4  Shingles      2,600 SF at $3.45  $8,970.00
+
+      2. +$908.75  Markup  O&P
+          The rates differ. This is what that comes to on the contractor's work.
+          The adjuster is now at $3,152.00, and the contractor at $4,543.75.
+            Adjuster row 6    O&P  20%  $2,840.00
+            Contractor row 8  O&P  25%  $4,538.75
+
+      3. +$820.00  Measurement  Roof: Replace roof
+          Tear off, Felt, Shingles: the adjuster has 24 SQ, and the contractor 26 SQ.
+          Valued at the adjuster's prices.
+          The lines are under item 1.
+
+      4. +$483.00  Markup  O&P
+          This is the adjuster's rate on the other differences, so it goes away as they're
+          settled.
+          The lines are under item 2.
+
+      5. +$100.00  Unit price  Den: Paint
+          At the contractor's quantities, the adjuster's prices come to $400.00, against the
+          contractor's $500.00.
+            Adjuster row 5    Paint  400 SF at $1.00  $400.00
+            Contractor row 6  Paint  400 SF at $1.25  $500.00
+
+      AGREED
+
+      Kitchen: Cabinets
+          Agreed: $4,500.00.
+          Both are now at $4,500.00.
+            Adjuster row 4    Cabinets  14 LF at $210.00  $2,940.00
+            Contractor row 5  Cabinets  lump sum          $5,200.00
+
+      Roof: Gutters
+          Agreed: the adjuster's figures.
+          Both are now at $1,020.00.
+            Adjuster row 3  Gutters  120 LF at $8.50  $1,020.00
+
+      Den: Drywall
+          Agreed: the adjuster's figures.
+          Both are now at $0.00.
+            Contractor row 7  Drywall  100 SF at $3.00  $300.00
+
+      ROOMS
+
+      Adjuster  Contractor
+      Roof      Roof
+      Kitchen   Kitchen
+      Den       Den
+      """)
+  })
+}

@@ -7,14 +7,7 @@ import ./money { Cents }
 // The work that each estimate marks up.
 pub data Subtotals { adjuster: Cents, contractor: Cents }
 
-pub fn Subtotals.new(lines: [Line]) -> Subtotals {
-  Subtotals {
-    adjuster: estimate.subtotal(lines.filter(line => line.side is :adjuster)),
-    contractor: estimate.subtotal(lines.filter(line => line.side is :contractor)),
-  }
-}
-
-pub fn Subtotals.of_side(self, side: Side) -> Cents {
+fn Subtotals.of_side(self, side: Side) -> Cents {
   if side is :adjuster { @adjuster } else { @contractor }
 }
 
@@ -47,17 +40,17 @@ pub fn follow(line: Line, work: Cents, written: Subtotals) -> Int? {
 // what the adjuster's rate adds to the other differences, and goes away when they're settled.
 pub data Split { carried: Fraction, rate: Fraction }
 
-// Returns none unless every line is a percentage of all the work.
-pub fn split(lines: [Line], subtotals: Subtotals) -> Split? {
+// Values the rates on the work now. Returns none unless every line is a percentage of all the work.
+pub fn split(lines: [Line], written: Subtotals, now: Subtotals) -> Split? {
   var adjuster = Fraction(0), contractor = Fraction(0)
   for line in lines {
-    percent = try percent_of_all_the_work(line, subtotals)
+    percent = try percent_of_all_the_work(line, written)
     edit rate = if line.side is :adjuster { adjuster } else { contractor }
     rate = rate.plus(percent)
   }
 
   Split {
-    carried: money.percent_of(adjuster, subtotals.contractor - subtotals.adjuster),
-    rate: money.percent_of(contractor.minus(adjuster), subtotals.contractor),
+    carried: money.percent_of(adjuster, now.contractor - now.adjuster),
+    rate: money.percent_of(contractor.minus(adjuster), now.contractor),
   }
 }

@@ -3,7 +3,7 @@ import ./samples { lines_of }
 // What a markup comes to on so many cents of work, if its estimate had `written` dollars of it.
 fn followed(written: Str, row: Str, work: Int) -> Int? {
   lines = lines_of(:adjuster, ["Den,Paint,,,,{written}", row])
-  follow(lines[1], work, Subtotals(lines))
+  follow(lines[1], work, Subtotals { adjuster: lines[0].amount, contractor: 0 })
 }
 
 test "a percentage of all the work is worked out again, even if it was rounded another way" {

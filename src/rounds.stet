@@ -1,6 +1,6 @@
 // Works out where both sides stand on each group, given what they've agreed so far.
 import ./agreements { Agreement, Terms }
-import ./estimate { Line, LineId, Side, TooLarge }
+import ./estimate { Line, LineId, Side, TooLarge, exact_total }
 import ./markup { Subtotals }
 import ./money { Cents }
 import ./spreadsheet { InvalidRow }
@@ -17,6 +17,14 @@ pub fn Standing.of_side(self, side: Side) -> Cents {
 
 // How much higher the contractor is than the adjuster.
 pub fn Standing.gap(self) -> Cents { @contractor - @adjuster }
+
+pub spec fn Standing.exact_gap(self) -> Int { @contractor - @adjuster }
+
+pub spec fn Standing.is_as_written(self, group: [Line]) -> Bool {
+  @deal is none
+    and @adjuster == exact_total(group, :adjuster)
+    and @contractor == exact_total(group, :contractor)
+}
 
 // There's a standing for each group, in their order.
 pub data Round { standings: List<Standing>, written: Subtotals, now: Subtotals }
@@ -82,9 +90,7 @@ fn work_of(plans: [Plan]) -> Subtotals {
 
 fn Basis.subtotal(self, lines: [Line]) -> Cents {
   match self {
-    :lines_of(side) => lines.sum(
-      line => i128(if line.side == side and not line.is_markup() { line.amount } else { 0 })
-    )
+    :lines_of(side) => estimate.subtotal(lines, side)
     :work(cents) => cents
     :markup(_) => 0
   }

@@ -61,12 +61,12 @@ spec fn carries(whole: [u8], piece: [u8]) -> Bool {
   }
 }
 
-pub fn render(lines: [Line], rooms: Rooms, found: [Difference]) -> Text {
+pub fn render(lines: [Line], rooms: Rooms, found: [Difference], shows_now: Bool = false) -> Text {
   proved require every difference in found { keeps_lump_sums_whole(difference) }
   claim every at, difference in found { shows(result, difference, at + 1) }
 
   spaced([
-    section("NEGOTIATION SHEET", totals(lines)),
+    section("NEGOTIATION SHEET", totals(lines, found, shows_now)),
     section("WHERE THE GAP COMES FROM", summary(found)),
     entries(found, rooms),
     section("ROOMS", room_table(rooms)),
@@ -87,16 +87,23 @@ fn section(heading: Str, body: Str) -> Text {
   if body.is_empty() { "" } else { "{heading}\n\n{body}" }
 }
 
-fn totals(lines: [Line]) -> Text {
-  adjuster = estimate.total_of(lines, :adjuster)
-  contractor = estimate.total_of(lines, :contractor)
-  rows: List<List<Text>> = [
-    ["Adjuster's estimate", dollars(adjuster)],
-    ["Contractor's estimate", dollars(contractor)],
-    ["Gap", signed_dollars(contractor - adjuster)],
-  ]
-  unicode.format_table(rows, [:left, :right])
+fn totals(lines: [Line], found: [Difference], shows_now: Bool) -> Text {
+  var rows: List<List<Text>> = [["Adjuster's estimate"], ["Contractor's estimate"], ["Gap"]]
+  add_totals(edit rows, side => estimate.total_of(lines, side))
+  if shows_now {
+    add_totals(edit rows, side => differences.total_now(found, side))
+    rows.insert(0, ["", "As written", "Now"])
+  }
+
+  unicode.format_table(rows, [:left, :right, :right])
     + "\nA plus means that the contractor is higher, and a minus that the adjuster is.\n"
+}
+
+fn add_totals(edit rows: List<List<Text>>, total_of: fn(Side) -> Cents) {
+  (adjuster, contractor) = (total_of(:adjuster), total_of(:contractor))
+  rows[0].push(dollars(adjuster))
+  rows[1].push(dollars(contractor))
+  rows[2].push(signed_dollars(contractor - adjuster))
 }
 
 fn summary(found: [Difference]) -> Text {
@@ -119,11 +126,14 @@ fn entries(found: [Difference], rooms: Rooms) -> Text {
   claim every at, difference in found { shows(result, difference, at + 1) }
   claim evidence.calls.size == found.count(difference => difference.portion is not :smaller)
 
-  var ranked = List<Text>(), agreed = List<Text>(), rank_of_group = Ranks()
+  var ranked = List<Text>()
+  var agreed = List<(Size, Text)>()
+  var level = List<Text>()
+  var rank_of_group = Ranks()
   for at, difference in found {
     invariant evidence.calls.size == found[..at].count(earlier => earlier.portion is not :smaller)
     invariant every done, earlier in found[..at] {
-      is_among(ranked, earlier, done + 1) or is_among(agreed, earlier, done + 1)
+      is_among(ranked, earlier, done + 1) or is_among(level, earlier, done + 1)
     }
 
     if difference.portion is :larger { rank_of_group[group_of(difference)] = at + 1 }
@@ -131,16 +141,25 @@ fn entries(found: [Difference], rooms: Rooms) -> Text {
       ranked.push(ranked_entry(at + 1, difference, rank_of_group, rooms))
       prove shows(ranked[ranked.size - 1], difference, at + 1)
     } else if difference.portion is not :smaller {
-      agreed.push(agreed_entry(difference.lines, rooms))
-      prove shows(agreed[agreed.size - 1], difference, at + 1)
+      entry = unranked_entry(difference, rooms)
+      prove shows(entry, difference, at + 1)
+      if difference.now.deal is some(deal) {
+        agreed.push((deal.first_row, entry))
+      } else {
+        level.push(entry)
+      }
     }
   }
 
+  agreed.sort_by(((first_row, _)) => first_row)
+  in_order = agreed.map(((_, entry)) => entry)
   prove every text in ranked { carries(ranked.join("\n"), text) }
-  prove every text in agreed { carries(agreed.join("\n"), text) }
+  prove every text in in_order { carries(in_order.join("\n"), text) }
+  prove every text in level { carries(level.join("\n"), text) }
   spaced([
     section("DIFFERENCES, LARGEST FIRST", ranked.join("\n")),
-    section("NO DIFFERENCE IN DOLLARS", agreed.join("\n")),
+    section("AGREED", in_order.join("\n")),
+    section("NO DIFFERENCE IN DOLLARS", level.join("\n")),
   ])
 }
 
@@ -157,17 +176,17 @@ fn ranked_entry(rank: Size, difference: Difference, rank_of_group: Ranks, rooms:
   sources = if difference.portion is :smaller {
     sentences(["The lines are under item {rank_of_group[group_of(difference)]}."])
   } else {
-    evidence(difference.lines)
+    evidence(difference)
   }
 
   "{title(rank, difference)}{subject(difference.lines, rooms)}\n{sentences(wording.reasons(difference))}{sources}"
 }
 
-fn agreed_entry(lines: [Line], rooms: Rooms) -> Text {
-  claim result.contains(line_table(lines))
+fn unranked_entry(difference: Difference, rooms: Rooms) -> Text {
+  claim result.contains(line_table(difference.lines))
   claim evidence.calls.size == 1
 
-  "{subject(lines, rooms)}\n{evidence(lines)}"
+  "{subject(difference.lines, rooms)}\n{evidence(difference)}"
 }
 
 fn subject(lines: [Line], rooms: Rooms) -> Text {
@@ -186,10 +205,11 @@ fn title(rank: Size, difference: Difference) -> Text {
   "{rank}. {signed_dollars(difference.amount)}  {heading_of(difference.cause).label}  "
 }
 
-fn evidence(lines: [Line]) -> Text {
-  claim result.contains(line_table(lines))
+fn evidence(difference: Difference) -> Text {
+  claim result.contains(line_table(difference.lines))
 
-  sentences(wording.scope_notes(lines)) + line_table(lines)
+  lines = difference.lines[..]
+  sentences(wording.progress(difference) + wording.scope_notes(lines)) + line_table(lines)
 }
 
 fn line_table(lines: [Line]) -> Text {

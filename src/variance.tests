@@ -349,7 +349,7 @@ test "a measurement is each task's extra quantity at the prices of the side that
         * prices[Int(side)][Int(entry.work)]
     }))
 
-    gap = differences.gap(difference.lines)
+    gap = estimate.gap(difference.lines)
     expect match difference.cause {
       :measurement(side) => difference.amount == at_prices[Int(side)]
       :unit_price(side) => difference.amount == gap - at_prices[Int(side)]
@@ -387,7 +387,7 @@ fn expect_only_shared_work_measured(
         .map(line => entries[Int(side)][line.row - 2])
     )
     extra = task_prices.map(prices => recipes.extra_of_shared_tasks(in_group, prices))
-    gap = differences.gap(difference.lines)
+    gap = estimate.gap(difference.lines)
     match difference.cause {
       :measurement(side) => expect difference.amount == extra[Int(side)]
       :unit_price(side) | :bundle_scope(side) => expect difference.amount == gap - extra[Int(side)]

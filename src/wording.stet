@@ -1,9 +1,11 @@
 // The sentences that explain a difference.
+import ./agreements { Terms }
 import ./differences { Difference, keeps_lump_sums_whole }
 import ./doubts { Citation, Doubt }
 import ./estimate { Line, Side }
 import ./money
 import ./rooms { Rooms }
+import ./rounds { Standing }
 import ./tally { Extent, Tally }
 import ./variance
 
@@ -24,9 +26,11 @@ pub fn subject(lines: [Line], rooms: Rooms) -> Text {
   "{room_names.values().join(", ")}: {work}"
 }
 
-// Says why the difference is there.
+// Says why the difference is there. For a named group, `progress` says what's agreed instead.
 pub fn reasons(difference: Difference) -> List<Text> {
   proved require keeps_lump_sums_whole(difference)
+
+  if difference.now.deal is not none { return [] }
 
   lines = difference.lines[..]
   match difference.cause {
@@ -51,6 +55,31 @@ pub fn reasons(difference: Difference) -> List<Text> {
       + ["These quantities can't be lined up, so this work is compared only as a whole."]
     :rounding => ["The quantities and prices agree, but the lines were rounded differently."]
   }
+}
+
+// Says where both sides are now, for a group that's named or a markup that has moved.
+pub fn progress(difference: Difference) -> List<Text> {
+  Difference { lines, now, .. } = difference
+  if now.deal is some(deal) {
+    return ["Agreed: {terms_text(deal.terms)}.", standing_text(now)]
+  }
+
+  has_moved = lines.any(line => line.is_markup())
+    and Side.all.any(side => now.of_side(side) != estimate.total_of(lines, side))
+  if has_moved { [standing_text(now)] } else { [] }
+}
+
+fn terms_text(terms: Terms) -> Text {
+  match terms {
+    :figures(side) => "the {side.name}'s figures"
+    :amount(cents) => money.dollars(cents)
+  }
+}
+
+fn standing_text(now: Standing) -> Text {
+  (adjuster, contractor) = (money.dollars(now.adjuster), money.dollars(now.contractor))
+  if now.gap() == 0 { return "Both are now at {adjuster}." }
+  "The adjuster is now at {adjuster}, and the contractor at {contractor}."
 }
 
 fn valuation(lines: [Line], side: Side) -> Text {
