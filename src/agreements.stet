@@ -5,7 +5,21 @@ import ./names
 import ./spreadsheet { Cells, Columns }
 
 // What both sides use for a group.
-pub type Terms = figures(Side) | amount(cents: Int)
+pub type Terms =
+  | figures(Side)
+  | amount(cents: Int)
+  | quantities(Side)  // each at its own prices
+  | prices(Side)      // each at its own quantities
+  | both(quantities: Side, prices: Side)
+
+// What two rows for one group come to, or none if a group can't have both.
+pub fn Terms.and_also(self, other: Terms) -> Terms? {
+  match (self, other) {
+    (:quantities(measured_by), :prices(priced_by))
+      | (:prices(priced_by), :quantities(measured_by)) => :both(measured_by, priced_by)
+    else => none
+  }
+}
 
 // One row of the file. It's about the whole group that its line is in.
 pub data Agreement { row: Size, line: LineId, terms: Terms }
@@ -20,7 +34,8 @@ fn read_row(cells: Cells) -> Agreement {
     "the line \"{cited}\" isn't on the sheet (write it as in \"Adjuster row 2\")"
   )
   terms = read_terms(agreed) else fail cells.invalid(
-    "\"{agreed}\" isn't an amount in dollars and cents, or \"adjuster\" or \"contractor\""
+    "\"{agreed}\" isn't an amount in dollars and cents, or \"adjuster\" or \"contractor\", "
+      + "which may be followed by \"quantities\" or \"prices\""
   )
   Agreement { row: cells.row, line, terms }
 }
@@ -34,7 +49,14 @@ fn read_line(text: Str) -> LineId? {
 // An amount is tried first, since its punctuation matters.
 fn read_terms(text: Str) -> Terms? {
   if money.read_number(text, 2) is some(cents) { return :amount(cents) }
-  :figures(try Side.from_name(names.key(text)))
+
+  key = names.key(text)
+  match key.words().list() {
+    [side] => :figures(try Side.from_name(side))
+    [side, "quantities"] => :quantities(try Side.from_name(side))
+    [side, "prices"] => :prices(try Side.from_name(side))
+    else => none
+  }
 }
 
 test read_line {
@@ -49,15 +71,19 @@ test read_line {
 }
 
 test read_terms {
-  "adjuster"      => :figures(:adjuster)
-  "(Contractor.)" => :figures(:contractor)
-  "$4,500.00"     => :amount(450000)
-  "0"             => :amount(0)
-  "-75"           => :amount(-7500)
-  "($75.50)"      => :amount(-7550)
-  "12,50"         => none
-  "1.005"         => none
-  "20%"           => none
-  "split"         => none
-  ""              => none
+  "adjuster"             => :figures(:adjuster)
+  "(Contractor.)"        => :figures(:contractor)
+  "Adjuster: QUANTITIES" => :quantities(:adjuster)
+  "contractor_prices"    => :prices(:contractor)
+  "adjuster's prices"    => none
+  "prices"               => none
+  "$4,500.00"            => :amount(450000)
+  "0"                    => :amount(0)
+  "-75"                  => :amount(-7500)
+  "($75.50)"             => :amount(-7550)
+  "12,50"                => none
+  "1.005"                => none
+  "20%"                  => none
+  "split"                => none
+  ""                     => none
 }

@@ -1,5 +1,5 @@
 // Accounts for the gap between the estimates, as a ranked list of differences.
-import ./agreements { Agreement }
+import ./agreements { Agreement, Terms }
 import ./doubts { Doubt, Leads }
 import ./estimate { Line, Side, TooLarge, exact_total }
 import ./fraction { Fraction }
@@ -212,15 +212,25 @@ fn as_a_whole(lines: [Line], now: Standing, cause: Cause) -> Difference {
   Difference { cause, amount: now.gap(), lines, now, portion: :whole }
 }
 
-// Both sides use the same figures, so only a percentage can still differ.
-fn of_named_group(lines: [Line], now: Standing) -> Difference { as_a_whole(lines, now, :markup) }
+// A named group is one difference, for whatever its terms leave open.
+fn of_named_group(lines: [Line], now: Standing, terms: Terms) -> Difference {
+  cause: Cause = match terms {
+    :quantities(side) if variance.of(lines, side.other())?.price.is_zero() == true => :rounding
+    :quantities(side) => price_cause(lines, side.other())
+    :prices(side) => :measurement(side)
+    // Both sides use the same figures, so only a percentage can still differ.
+    :figures(_) | :amount(_) | :both(_, _) => :markup
+  }
+
+  as_a_whole(lines, now, cause)
+}
 
 fn of_lone_line(line: Line, now: Standing, doubt: Doubt?) -> Difference {
   claim result.amount == now.exact_gap() and result.now == now and result.portion is :whole
   claim identical(result.lines, [line]) and keeps_lump_sums_whole(result)
   claim (result.cause is :omitted) == (now.deal is none and doubt is none and not line.is_markup())
 
-  if now.deal is not none { return of_named_group([line], now) }
+  if now.deal is some(deal) { return of_named_group([line], now, deal.terms) }
   if line.is_markup() { return as_a_whole([line], now, :markup) }
 
   as_a_whole([line], now, if doubt is some(reason) { :unresolved(reason) } else { :omitted })
@@ -246,7 +256,7 @@ fn of_group(lines: [Line], now: Standing, round: Round) -> List<Difference> {
     }
   }
 
-  if now.deal is not none { return [of_named_group(lines, now)] }
+  if now.deal is some(deal) { return [of_named_group(lines, now, deal.terms)] }
 
   is_markup = lines.any(line => line.is_markup())
   if lines.any(line => line.pricing is :lump_sum) {
@@ -265,13 +275,13 @@ fn of_markup(lines: [Line], now: Standing, round: Round) -> List<Difference> {
 fn of_measured_work(lines: [Line], now: Standing) -> List<Difference> {
   split = variance.of(lines) else return [as_a_whole(lines, now, :inseparable)]
   measurement = Cause.measurement(split.priced_by)
-  price = if tally.by_task(lines).any((_, task) => task.differs_in_scope()) {
-    Cause.bundle_scope(split.priced_by)
-  } else {
-    Cause.unit_price(split.priced_by)
-  }
-
+  price = price_cause(lines, split.priced_by)
   in_two(lines, now, (measurement, split.measurement), (price, split.price))
+}
+
+fn price_cause(lines: [Line], priced_by: Side) -> Cause {
+  differs_in_scope = tally.by_task(lines).any((_, task) => task.differs_in_scope())
+  if differs_in_scope { :bundle_scope(priced_by) } else { :unit_price(priced_by) }
 }
 
 // Divides a group's gap between two causes, given the exact dollars of each. The lines were rounded

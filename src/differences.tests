@@ -166,3 +166,15 @@ test "an agreement doesn't turn a tax on materials into a percentage of all the 
     ["Adjuster row 2,contractor"],
   ) == "omitted +$100.00, markup +$7.00, markup $0.00"
 }
+
+test "what's still open is named as it would be for any other group" {
+  expect found([adjuster_paint], [contractor_paint], ["Adjuster row 2,adjuster quantities"])
+    == "unit_price +$1,000.00"
+  expect found([adjuster_paint], [contractor_paint], ["Adjuster row 2,contractor prices"])
+    == "measurement +$1,000.00"
+
+  halves = ["Den,Paint,0.5,SF,1.01,", "Den,Paint,0.5,SF,1.01,"]
+  side = each("adjuster", "contractor")
+  expect found(["Den,Paint,1,SF,1.01,"], halves, ["Adjuster row 2,{side} quantities"])
+    == "rounding +$0.01"
+}

@@ -1,7 +1,7 @@
 // These tests run the real main on a simulated machine.
 import server/scenarios { CommandResult, run_command, start_command, write_file }
 import ./houses { AllRepairs, House, Model }
-import ./samples { catalog_json, csv_of }
+import ./samples { agreed_csv, catalog_json, csv_of }
 
 const adjuster_csv: [u8] = embed "../example/adjuster.csv"
 const contractor_csv: [u8] = embed "../example/contractor.csv"
@@ -1051,5 +1051,135 @@ test "--agreed prints the gap that's left, and what's agreed in the order named"
       Kitchen   Kitchen
       Den       Den
       """)
+  })
+}
+
+test "quantities and prices are agreed apart, or together" with scenarios {
+  with_storm_catalog(
+    [
+      "Den,Paint,100,SF,1,", "Hall,Paint,100,SF,1,", "Attic,Paint,100,SF,1.10,",
+      "Loft,Paint,100,SF,1,", "Study,Paint,100,SF,1,", "Porch,Paint,100,SF,1,",
+    ],
+    [
+      "Den,Paint,300,SF,2,", "Hall,Paint,250,SF,2.50,", "Attic,Paint,300,SF,2,",
+      "Loft,Paint,300,SF,2,", "Study,Paint,300,SF,2,", "Porch,Paint,300,SF,1,",
+    ],
+    () => {
+      agreed = """
+        line,agreed
+        Adjuster row 7,contractor quantities
+        Adjuster row 6,contractor prices
+        Adjuster row 2,contractor quantities
+        Adjuster row 3,adjuster quantities
+        Adjuster row 4,adjuster prices
+        Adjuster row 5,contractor prices
+        Contractor row 6,adjuster quantities
+        """
+      expect_next_sheet(agreed, """
+        NEGOTIATION SHEET
+
+                               As written         Now
+        Adjuster's estimate       $610.00   $1,210.00
+        Contractor's estimate   $3,325.00   $2,280.00
+        Gap                    +$2,715.00  +$1,070.00
+
+        A plus means that the contractor is higher, and a minus that the adjuster is.
+
+        WHERE THE GAP COMES FROM
+
+        Omitted work       $0.00
+        Measurement     +$620.00
+        Unit price      +$450.00
+        Markup             $0.00
+        Total         +$1,070.00
+
+        DIFFERENCES, LARGEST FIRST
+
+        1. +$400.00  Measurement  Loft: Paint
+            Agreed: the contractor's prices.
+            The adjuster is now at $200.00, and the contractor at $600.00.
+              Adjuster row 5    Paint  100 SF at $1.00  $100.00
+              Contractor row 5  Paint  300 SF at $2.00  $600.00
+
+        2. +$300.00  Unit price  Den: Paint
+            Agreed: the contractor's quantities.
+            The adjuster is now at $300.00, and the contractor at $600.00.
+              Adjuster row 2    Paint  100 SF at $1.00  $100.00
+              Contractor row 2  Paint  300 SF at $2.00  $600.00
+
+        3. +$220.00  Measurement  Attic: Paint
+            Agreed: the adjuster's prices.
+            The adjuster is now at $110.00, and the contractor at $330.00.
+              Adjuster row 4    Paint  100 SF at $1.10  $110.00
+              Contractor row 4  Paint  300 SF at $2.00  $600.00
+
+        4. +$150.00  Unit price  Hall: Paint
+            Agreed: the adjuster's quantities.
+            The adjuster is now at $100.00, and the contractor at $250.00.
+              Adjuster row 3    Paint  100 SF at $1.00  $100.00
+              Contractor row 3  Paint  250 SF at $2.50  $625.00
+
+        AGREED
+
+        Porch: Paint
+            Agreed: the contractor's quantities.
+            Both are now at $300.00.
+              Adjuster row 7    Paint  100 SF at $1.00  $100.00
+              Contractor row 7  Paint  300 SF at $1.00  $300.00
+
+        Study: Paint
+            Agreed: the adjuster's quantities and the contractor's prices.
+            Both are now at $200.00.
+              Adjuster row 6    Paint  100 SF at $1.00  $100.00
+              Contractor row 6  Paint  300 SF at $2.00  $600.00
+
+        ROOMS
+
+        Adjuster  Contractor
+        Den       Den
+        Hall      Hall
+        Attic     Attic
+        Loft      Loft
+        Study     Study
+        Porch     Porch
+        """)
+    },
+  )
+}
+
+fn expect_refusal(agreed: [Str], message: Str) {
+  expect next_round(agreed_csv(agreed))
+    == CommandResult { exit_code: 1, stderr: "reconcile: agreed.csv: {message}\n" }
+}
+
+test "a lump sum's prices can't be agreed" with scenarios {
+  with_storm_catalog(adjuster_house, contractor_house, () => {
+    expect_refusal(
+      ["Adjuster row 3,adjuster", "Adjuster row 4,adjuster prices"],
+      "row 3: this line's group has a lump sum, so it can be agreed only as a whole",
+    )
+  })
+}
+
+test "nor can quantities that the other side's prices don't fit" with scenarios {
+  with_storm_catalog(
+    ["Roof,Replace roof,20,SQ,400,"],
+    ["Roof,Tear off,22,SQ,80,", "Roof,Felt,22,SQ,40,", "Roof,Shingles,25,SQ,330,"],
+    () => {
+      expect_refusal(
+        ["Contractor row 4,contractor quantities"],
+        "row 2: the adjuster's prices don't fit the contractor's quantities",
+      )
+    },
+  )
+}
+
+test "a group can't have both quantities and an amount" with scenarios {
+  with_storm_catalog(adjuster_house, contractor_house, () => {
+    expect_refusal(
+      ["Adjuster row 2,contractor quantities", "Adjuster row 3,adjuster", "Contractor row 4,11000"],
+      "row 4: row 2 already names this line's group, "
+        + "which may have two rows only if one agrees quantities and the other prices",
+    )
   })
 }

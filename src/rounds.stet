@@ -4,9 +4,13 @@ import ./estimate { Line, LineId, Side, TooLarge, exact_total }
 import ./markup { Subtotals }
 import ./money { Cents }
 import ./spreadsheet { InvalidRow }
+import ./tally
+import ./variance
 
-// What's agreed for one group, and the row that first names it.
-pub data Deal { terms: Terms, first_row: Size }
+// What's agreed for one group, and the rows that name it, which may be one and the same.
+pub data Deal { terms: Terms, first_row: Size, last_row: Size }
+
+fn Deal.refusal(self, message: Str) -> InvalidRow { InvalidRow { row: @last_row, message } }
 
 // What each side is now at for one group.
 pub data Standing { adjuster: Cents, contractor: Cents, deal: Deal? }
@@ -51,14 +55,19 @@ fn deals_by_group(groups: [[Line]], agreed: [Agreement]) -> Map<Size, Deal> {
   for Agreement { row, line, terms } in agreed {
     at = positions.get(line)
       else fail InvalidRow { row, message: "{line.0.title} row {line.1} isn't on the sheet" }
-    if deals.get(at) is some(earlier) {
-      fail InvalidRow { row, message: "row {earlier.first_row} already names this line's group" }
-    }
-
-    deals[at] = Deal { terms, first_row: row }
+    deal = Deal { terms, first_row: row, last_row: row }
+    deals[at] = if deals.get(at) is some(earlier) { joined(earlier, deal) } else { deal }
   }
 
   deals
+}
+
+fn joined(earlier: Deal, later: Deal) -> Deal {
+  terms = earlier.terms.and_also(later.terms) else fail later.refusal(
+    "row {earlier.last_row} already names this line's group, "
+      + "which may have two rows only if one agrees quantities and the other prices"
+  )
+  Deal { terms, first_row: earlier.first_row, last_row: later.last_row }
 }
 
 // What a side uses for a group: one estimate's lines, or an amount that stays as it is.
@@ -72,13 +81,50 @@ type Plan {
 }
 
 fn plan_for(lines: [Line], deal: Deal) -> Plan {
-  basis: Basis = match deal.terms {
-    :figures(side) => :lines_of(side)
+  Plan {
+    lines,
+    deal,
+    adjuster: basis_for(:adjuster, lines, deal),
+    contractor: basis_for(:contractor, lines, deal),
+  }
+}
+
+fn basis_for(side: Side, lines: [Line], deal: Deal) -> Basis {
+  match deal.terms {
+    :figures(chosen) => :lines_of(chosen)
     :amount(cents) if lines.any(line => line.is_markup()) => :markup(cents)
     :amount(cents) => :work(cents)
+    :quantities(measured_by) => :work(value_of(lines, measured_by, side, deal))
+    :prices(priced_by) => :work(value_of(lines, side, priced_by, deal))
+    :both(measured_by, priced_by) => :work(value_of(lines, measured_by, priced_by, deal))
+  }
+}
+
+// What a group comes to at one side's quantities and one side's prices.
+fn value_of(lines: [Line], measured_by: Side, priced_by: Side, deal: Deal) -> Cents {
+  if why_only_whole(lines) is some(reason) {
+    fail deal.refusal("this line's group has {reason}, so it can be agreed only as a whole")
   }
 
-  Plan { lines, deal, adjuster: basis, contractor: basis }
+  own = estimate.total_of(lines, priced_by)
+  if measured_by == priced_by { return own }
+
+  split = variance.of(lines, priced_by) else fail deal.refusal(
+    "the {priced_by.name}'s prices don't fit the {measured_by.name}'s quantities"
+  )
+  measurement = split.measurement_in(estimate.gap(lines))
+    else fail deal.refusal("the amount is too large to work out")
+  if priced_by is :adjuster { own + measurement } else { own - measurement }
+}
+
+fn why_only_whole(lines: [Line]) -> Str? {
+  if lines.any(line => line.is_markup()) { return "a markup" }
+  if lines.any(line => line.pricing is :lump_sum) { return "a lump sum" }
+  if tally.by_task(lines).any((_, task) => task.is_one_sided()) {
+    return "a task that one side lacks"
+  }
+
+  none
 }
 
 fn work_of(plans: [Plan]) -> Subtotals {

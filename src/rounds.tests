@@ -62,9 +62,12 @@ test "a line that isn't on the sheet is refused" {
     == "row 3: Contractor row {row} isn't on the sheet"
 }
 
+const repeated = "already names this line's group, "
+  + "which may have two rows only if one agrees quantities and the other prices"
+
 test "a group can't be agreed twice, even in the same words" {
   expect stood([paint], ["Adjuster row 2,5", "{each("Adjuster", "Contractor")} row 2,5"])
-    == "row 3: row 2 already names this line's group"
+    == "row 3: row 2 {repeated}"
 }
 
 test "a percentage that comes to too much is refused" {
@@ -72,4 +75,77 @@ test "a percentage that comes to too much is refused" {
     [paint, ([",O&P,200,%,,"], [])],
     ["Adjuster row 2,90000000000000000"],
   ) fails TooLarge { .. }
+}
+
+// Agrees each of these for the one group.
+fn agreeing(group: Rows, values: [Str]) -> Text {
+  rows = values.map(value => "Adjuster row 2,{value}")
+  stood([group], rows.map(row => row[..]))
+}
+
+test "each side keeps its own prices or quantities, unless those are agreed too" {
+  expect agreeing(paint, ["adjuster quantities"]) == "$100.00 $200.00"
+  expect agreeing(paint, ["contractor quantities"]) == "$300.00 $600.00"
+  expect agreeing(paint, ["adjuster prices"]) == "$100.00 $300.00"
+  expect agreeing(paint, ["contractor prices"]) == "$200.00 $600.00"
+  expect agreeing(paint, ["adjuster quantities", "contractor prices"]) == "$200.00 $200.00"
+  expect agreeing(paint, ["adjuster prices", "contractor quantities"]) == "$300.00 $300.00"
+  expect agreeing(paint, ["contractor prices", "contractor quantities"]) == "$600.00 $600.00"
+}
+
+test "any other repeat is refused at the later row" {
+  value = each("adjuster", "5", "adjuster prices", "contractor prices")
+  expect agreeing(paint, ["adjuster prices", value]) == "row 3: row 2 {repeated}"
+  expect agreeing(paint, [value, "adjuster prices"]) == "row 3: row 2 {repeated}"
+  expect agreeing(paint, ["adjuster prices", "adjuster quantities", value])
+    == "row 4: row 3 {repeated}"
+}
+
+test "the cents that lines were rounded by don't keep equal prices apart" {
+  halves: Rows = (["Den,Paint,2,SF,1.01,"], ["Den,Paint,0.5,SF,1.01,", "Den,Paint,0.5,SF,1.01,"])
+  expect agreeing(halves, ["contractor quantities"]) == "$1.02 $1.02"
+  expect agreeing(halves, ["adjuster quantities"]) == "$2.02 $2.02"
+}
+
+test "a side's written amount is moved, and isn't worked out afresh" {
+  rounded_up: Rows = (["Den,Paint,100,SF,1,100.01"], ["Den,Paint,300,SF,2,599.99"])
+  expect agreeing(rounded_up, ["contractor quantities"]) == "$300.01 $599.99"
+  expect agreeing(rounded_up, ["adjuster quantities"]) == "$100.01 $199.99"
+}
+
+test "some groups can be agreed only as a whole" {
+  (group, reason): (Rows, Str) = each(
+    ((["Den,Paint,100,SF,1,"], ["Den,Paint,,,,600"]), "a lump sum"),
+    (overhead, "a markup"),
+    (([",O&P,2,HR,50,"], [",O&P,3,HR,60,"]), "a markup"),
+    ((["Den,Cleanup,1,EA,50,"], [",Cleanup,5,%,,"]), "a markup"),
+    (gutters, "a task that one side lacks"),
+    ((["Den,Prime and paint,9,SF,2,"], ["Den,Paint,9,SF,1,"]), "a task that one side lacks"),
+  )
+  why = "this line's group has {reason}, so it can be agreed only as a whole"
+  side = each("adjuster", "contractor")
+  expect agreeing(group, ["{side} {each("quantities", "prices")}"]) == "row 2: {why}"
+  expect agreeing(group, ["adjuster quantities", "{side} prices"]) == "row 3: {why}"
+}
+
+test "prices have to fit only where they're needed" {
+  uneven: Rows =
+    (["Den,Prime and paint,100,SF,2,"], ["Den,Primer,100,SF,1,", "Den,Paint,150,SF,2,"])
+  why = "the adjuster's prices don't fit the contractor's quantities"
+  expect agreeing(uneven, [each("contractor quantities", "adjuster prices")]) == "row 2: {why}"
+  expect agreeing(uneven, ["contractor quantities", "adjuster prices"]) == "row 3: {why}"
+  expect agreeing(uneven, ["adjuster quantities"]) == "$200.00 $300.00"
+  expect agreeing(uneven, ["contractor quantities", "contractor prices"]) == "$400.00 $400.00"
+  expect agreeing(uneven, ["adjuster prices", "adjuster quantities"]) == "$200.00 $200.00"
+}
+
+test "prices don't fit units that don't convert, nor can nothing be stretched" {
+  group: Rows = ([each("Den,Paint,3,HR,50,", "Den,Paint,0,SF,1,")], ["Den,Paint,100,SF,1,"])
+  expect agreeing(group, ["adjuster prices"])
+    == "row 2: the adjuster's prices don't fit the contractor's quantities"
+}
+
+test "prices that come to too much at the other side's quantities are refused" {
+  huge: Rows = (["Den,Paint,1,SF,9000000000000,"], ["Den,Paint,9000000000000,SF,1,"])
+  expect agreeing(huge, ["adjuster prices"]) == "row 2: the amount is too large to work out"
 }

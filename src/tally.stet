@@ -93,6 +93,10 @@ pub fn Tally.lacks_a_quantity(self) -> Bool {
   @adjuster.extent is :unstated or @contractor.extent is :unstated
 }
 
+pub fn Tally.is_one_sided(self) -> Bool {
+  @adjuster.extent is :absent or @contractor.extent is :absent
+}
+
 // One side lacks the task, or charges for it on top of a bundle that has an unstated amount of it.
 pub fn Tally.differs_in_scope(self) -> Bool {
   Side.all.any(side => {

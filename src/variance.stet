@@ -3,15 +3,23 @@
 // and the rest of the gap is due to price. So a bundle's price is never shared out among its tasks.
 import ./estimate { Line, Side }
 import ./fraction { Fraction }
+import ./money { Cents }
 import ./names
 import ./tally { Tally }
 
 // Both amounts are exact dollars, and are positive where the contractor is higher.
 pub data Variance { priced_by: Side, measurement: Fraction, price: Fraction }
 
+// The cents of the group's gap that the sheet calls Measurement, or none if that's too large. The
+// cents by which the lines were rounded never go to a cause that's exactly nothing.
+pub fn Variance.measurement_in(self, gap: Cents) -> Cents? {
+  if @price.is_zero() and not @measurement.is_zero() { return gap }
+  i128(try money.to_cents(@measurement))
+}
+
 // Returns none if the units don't convert, if there's no quantity to compare, or if neither side's
-// lines can be stretched to the other's quantities.
-pub fn of(lines: [Line]) -> Variance? {
+// lines can be stretched to the other's quantities. With `priced_by`, only that side's are tried.
+pub fn of(lines: [Line], priced_by: Side? = none) -> Variance? {
   require lines.all(line => line.pricing is :measured(_))
 
   tallies = tally.by_task(lines)
@@ -24,10 +32,15 @@ pub fn of(lines: [Line]) -> Variance? {
   // Stretching could trade a bundle for its tasks, and call what that costs a measurement.
   if not tallies.any((_, task) => task.differs_in_quantity()) {
     price = value_of(contractor).minus(value_of(adjuster))
-    return Variance { priced_by: :adjuster, measurement: Fraction(0), price }
+    return Variance { priced_by: priced_by else :adjuster, measurement: Fraction(0), price }
   }
 
-  Repricing { side, value, .. } = try fairest_repricing(adjuster, contractor)
+  Repricing { side, value, .. } = try match priced_by {
+    none => fairest_repricing(adjuster, contractor)
+    some(:adjuster) => reprice(:adjuster, adjuster, contractor)
+    some(:contractor) => reprice(:contractor, contractor, adjuster)
+  }
+
   (from_adjuster, to_contractor) =
     (value.minus(value_of(adjuster)), value_of(contractor).minus(value))
   match side {

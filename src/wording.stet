@@ -73,6 +73,10 @@ fn terms_text(terms: Terms) -> Text {
   match terms {
     :figures(side) => "the {side.name}'s figures"
     :amount(cents) => money.dollars(cents)
+    :quantities(side) => "the {side.name}'s quantities"
+    :prices(side) => "the {side.name}'s prices"
+    :both(measured_by, priced_by) =>
+      "the {measured_by.name}'s quantities and the {priced_by.name}'s prices"
   }
 }
 
