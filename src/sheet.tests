@@ -3,7 +3,7 @@
 import decimal
 import ./catalog
 import ./differences
-import ./samples { csv_of, example_catalog, lines_of }
+import ./samples { agreements_of, csv_of, example_catalog, lines_of }
 
 type Place = den | hall | general
 
@@ -323,4 +323,92 @@ test "a lump sum's spelling never changes the sheet, in an estimate or the catal
 test "punctuation between a unit's letters never changes the sheet" (spellings: [Spelling; 5]) {
   expect answer_with_units(spellings.map(spelling => spelling.punctuated()))
     == answer_with_units(spellings.map(spelling => Text(spelling.letters.name)))
+}
+
+// Each side's lines, with a markup of every kind. The tarp is compared with any work of that name.
+fn marked_up(entries: [Entry], percents: [Percent; 2]) -> List<Line> {
+  var lines = List<Line>()
+  for side in Side.all {
+    percent = percents[Int(side)]
+    var rows = entries.filter(entry => entry.side == side).map(entry => entry.csv())
+    rows += [",O&P,{percent},%,,", ",Tax,7,%,,{percent}.01", ",Profit,,LS,,{percent}"]
+    if percent % 2 == 1 { rows.push(",Tarp,{percent},%,,") }
+    lines += read_rows(side, rows)
+  }
+
+  lines
+}
+
+fn next_round(lines: [Line], named: [Difference], value: Str) -> List<Difference> {
+  rows = named.map(group => "{group.lines[0].side.title} row {group.lines[0].row},{value}")
+  agreed = agreements_of(rows.map(row => row[..]))
+  differences.find(lines, rooms.pair(lines, example_catalog(), []), agreed)
+}
+
+fn one_for_each_group(found: [Difference]) -> List<Difference> {
+  found.filter(difference => difference.portion is not :smaller)
+}
+
+test "taking one side on every group brings both estimates to its total" (
+  entries: Entries,
+  percents: [Percent; 2],
+  taken: Side,
+) {
+  lines = marked_up(entries, percents)
+  found = next_round(lines, one_for_each_group(compared(lines)), taken.name)
+  expect Side.all.all(side => differences.total_now(found, side) == estimate.total_of(lines, taken))
+
+  sheet = render(lines, rooms.pair(lines, example_catalog(), []), found, shows_now: true)
+  expect not sheet.contains("DIFFERENCE")
+  expect lines.all(line => sheet.count("{line.side.title} row {line.row} ") == 1)
+}
+
+test "an agreement moves only its own group and the percentages" (
+  entries: Entries,
+  percents: [Percent; 2],
+  pick: u8,
+) {
+  lines = marked_up(entries, percents)
+  before = compared(lines)
+  named = before[Int(pick) % before.size]
+  after = next_round(lines, [named], each("adjuster", "contractor", "123.45"))
+  expect after.filter(other => is_apart_from(named, other))
+    == before.filter(other => is_apart_from(named, other))
+}
+
+fn is_apart_from(named: Difference, other: Difference) -> Bool {
+  other.lines != named.lines and other.lines.all(line => line.pricing is not :percent(_))
+}
+
+// The contractor has each of these too, with its own quantity and price.
+data Remeasured {
+  entry: Entry,
+  unit: Unit,
+  quantity: Hundredths,
+  price: Price,
+  is_same_price: Bool,
+}
+
+type AllRemeasured = List<Remeasured> where it.size <= 4
+
+test "quantities settle just the Measurement, and prices all the rest" (all: AllRemeasured) {
+  entries = all.flat_map(one => {
+    first = Entry { ..one.entry, side: :adjuster, style: :measured(one.unit) }
+    price = if one.is_same_price { first.price } else { one.price }
+    [first, Entry { ..first, side: :contractor, quantity: one.quantity, price }]
+  })
+
+  lines = marked_up(entries, [0, 0])
+  before = compared(lines)
+  for named in before {
+    :measurement(priced_by) | :unit_price(priced_by) = named.cause else continue
+    value = if named.cause is :measurement(_) {
+      "{priced_by.name} prices"
+    } else {
+      "{priced_by.other().name} quantities"
+    }
+
+    left = next_round(lines, [named], value).filter(after => after.lines == named.lines)
+    expect left.map(after => (after.cause, after.amount)) == [(named.cause, named.amount)]
+  }
 }

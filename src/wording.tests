@@ -1,6 +1,6 @@
 import decimal
 import ./catalog
-import ./samples { csv_of, example_catalog, lines_of }
+import ./samples { agreements_of, csv_of, example_catalog, lines_of }
 
 // Everything that's said about the largest difference.
 fn said(adjuster: [Str], contractor: [Str]) -> List<Text> {
@@ -142,7 +142,11 @@ test "an item names rooms just if it isn't markup" (sides: [Supervisions; 2]) {
 }
 
 // A roof bundle that includes drip edge, but doesn't say how much.
-fn differences_with_drip_edge(other: [Str], bundled_by: Side = :adjuster) -> List<Difference> {
+fn differences_with_drip_edge(
+  other: [Str],
+  bundled_by: Side = :adjuster,
+  agreed: [Str] = [],
+) -> List<Difference> {
   source = `
     {"tasks": [{"name": "Shingles", "unit": "SQ"}, {"name": "Drip edge", "unit": "LF"}],
      "bundles": [{"name": "Roof", "unit": "SQ",
@@ -151,7 +155,7 @@ fn differences_with_drip_edge(other: [Str], bundled_by: Side = :adjuster) -> Lis
   known = catalog.read(source)
   lines = estimate.read(csv_of(["Roof,Roof,20,SQ,420,"]), bundled_by, known)
     + estimate.read(csv_of(other), bundled_by.other(), known)
-  differences.find(lines, rooms.pair(lines, known, []))
+  differences.find(lines, rooms.pair(lines, known, []), agreements_of(agreed))
 }
 
 test "a task with no quantity in its bundle counts toward price, and the sheet says so" {
@@ -177,4 +181,12 @@ test "that task is scope if it's charged on top of the bundle, and can't be spli
   on_top = differences_with_drip_edge(["Roof,Roof,20,SQ,420,", edge])
   expect on_top.size == 1 and on_top[0].cause is :bundle_scope(_) and on_top[0].amount == 60000
   expect differences_with_drip_edge([edge])[0].cause is :inseparable
+}
+
+test "it's still scope once the quantities are agreed" {
+  [open] = differences_with_drip_edge(
+    ["Roof,Roof,24,SQ,420,", "Roof,Drip edge,150,LF,4,"],
+    agreed: ["Adjuster row 2,contractor quantities"],
+  ) else panic("a named group is one difference")
+  expect open.cause is :bundle_scope(_) and open.amount == 60000 and reasons(open).is_empty()
 }
