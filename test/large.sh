@@ -45,3 +45,23 @@ awk 'BEGIN {
 "$PROGRAM" a.csv c.csv --catalog catalog.json > sheet.txt
 awk '/^[0-9]+\. / { gsub(/[$,.]/, "", $2); sum += $2 } END { printf "%.0f\n", sum }' sheet.txt | diff gap -
 test "$(grep -cE '^ +(Adjuster|Contractor) row ' sheet.txt)" = 50001
+
+# Agrees this for every group on that sheet, or the contractor's figures for a line that's alone.
+agree() {
+  awk -v value="$1" 'BEGIN { print "line,agreed" }
+    /^ +(Adjuster|Contractor) row / { lines++; last = $1 " row " $3 }
+    /^$/ && lines { print last "," (lines > 1 ? value : "contractor"); lines = 0 }
+  ' sheet.txt > agreed.csv
+  "$PROGRAM" a.csv c.csv --catalog catalog.json --agreed agreed.csv > next.txt
+  test "$(grep -cE '^ +(Adjuster|Contractor) row ' next.txt)" = 50001
+}
+
+agree contractor
+awk 'NR == 4 { now = $4 } NR == 5 { exit !(now == $3 && $4 == $3) }' next.txt
+test "$(grep -c '^[0-9]' next.txt)" = 0
+
+# The contractor's lines are single tasks, so its prices fit any quantities.
+agree "contractor prices"
+awk '/^[0-9]+\. / { gsub(/[$,.]/, "", $2); sum += $2; if ($3 != "Measurement") exit 1 }
+  /^Gap / { gsub(/[$,.]/, "", $3); gap = $3 }
+  END { if (gap == 0 || sum != gap + 0) exit 1 }' next.txt

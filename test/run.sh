@@ -3,10 +3,13 @@
 set -eu
 
 example=$(dirname "$0")/../example
-cp "$example/adjuster.csv" "$example/contractor.csv" "$example/catalog.json" .
+cp "$example/adjuster.csv" "$example/contractor.csv" "$example/catalog.json" "$example/agreed.csv" .
 
 "$PROGRAM" adjuster.csv contractor.csv --catalog catalog.json > sheet.txt
 diff "$example/sheet.txt" sheet.txt
+
+"$PROGRAM" adjuster.csv contractor.csv --catalog catalog.json --agreed agreed.csv > next-sheet.txt
+diff "$example/next-sheet.txt" next-sheet.txt
 
 code=0
 "$PROGRAM" adjuster.csv missing.csv --catalog catalog.json 2> errors || code=$?
