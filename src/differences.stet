@@ -7,9 +7,11 @@ import ./groups { Index }
 import ./markup
 import ./money { Cents }
 import ./rooms { Rooms }
-import ./rounds { Round, Standing }
+import ./rounds { Round, Standing, are_standings_of }
 import ./tally
 import ./variance
+
+part proofs/differences
 
 // A Side here is the one whose prices valued the measurement.
 pub type Cause =
@@ -67,6 +69,16 @@ pub spec fn times_listed(line: Line, found: [Difference]) -> Int {
   })
 }
 
+// The differences count each of these standings once, and add up to their gaps.
+spec fn stand_for(found: [Difference], standings: [Standing]) -> Bool {
+  exact_total_now(found, :adjuster) == standings.sum(standing => standing.adjuster)
+    and exact_total_now(found, :contractor) == standings.sum(standing => standing.contractor)
+    and sum_of(found) == exact_total_now(found, :contractor) - exact_total_now(found, :adjuster)
+    and every standing in standings {
+      any difference in found { difference.now == standing }
+    }
+}
+
 spec fn divide_one_gap(larger: Difference, smaller: Difference) -> Bool {
   larger.portion is :larger
     and smaller.portion is :smaller
@@ -109,6 +121,7 @@ spec fn is_fair_to(difference: Difference, group: [Line], rooms: Rooms) -> Bool 
 pub spec fn keeps_lump_sums_whole(difference: Difference) -> Bool {
   if difference.lines.any(line => line.pricing is :lump_sum) {
     difference.amount == difference.now.exact_gap()
+      and not difference.now.is_agreed_in_parts()
       and difference.cause is :lump_sum | :markup | :omitted | :unresolved(_)
   }
 }
@@ -131,6 +144,22 @@ pub fn find(lines: [Line], rooms: Rooms, agreed: [Agreement] = []) -> List<Diffe
 
   claim if succeeds and agreed.is_empty() {
     every difference in result { difference.now.is_as_written(difference.lines) }
+  }
+
+  // An agreement moves only its own group and the percentages.
+  claim if succeeds {
+    every difference in result {
+      difference.now.moves_only_if_agreed(difference.lines, agreed)
+    }
+  }
+
+  // Taking one side on every group brings both estimates to that side's written total.
+  claim if succeeds {
+    every taken: Side {
+      if every difference in result { difference.now.takes(taken) } {
+        every side: Side { exact_total_now(result, side) == exact_total(lines, taken) }
+      }
+    }
   }
 
   // Each line is listed exactly once, with all the lines that it meets.
@@ -160,7 +189,7 @@ pub fn find(lines: [Line], rooms: Rooms, agreed: [Agreement] = []) -> List<Diffe
     }
   }
 
-  // A lump sum is only ever compared as a whole.
+  // A lump sum is only ever compared or agreed as a whole.
   claim if succeeds {
     every difference in result { keeps_lump_sums_whole(difference) }
   }
@@ -169,9 +198,15 @@ pub fn find(lines: [Line], rooms: Rooms, agreed: [Agreement] = []) -> List<Diffe
   alignment = groups.align(lines, index, rooms)
   proof doubts.every_group_is_there(alignment, lines, rooms)
   leads = Leads(lines, alignment.groups, index, rooms)
-  round = Round(alignment.all(), agreed)
+  all = alignment.all()
+  round = Round(all, agreed)
   var found = List<Difference>()
   for at, group in alignment.groups {
+    invariant stand_for(found, round.standings[..at])
+    invariant every difference in found {
+      difference.now.moves_only_if_agreed(difference.lines, agreed)
+    }
+
     invariant every one: Line {
       times_listed(one, found) == alignment.groups[..at].sum(done => done.count_of(one))
     }
@@ -186,6 +221,11 @@ pub fn find(lines: [Line], rooms: Rooms, agreed: [Agreement] = []) -> List<Diffe
   }
 
   for at, line in alignment.alone {
+    invariant stand_for(found, round.standings[..alignment.groups.size + at])
+    invariant every difference in found {
+      difference.now.moves_only_if_agreed(difference.lines, agreed)
+    }
+
     invariant every one: Line {
       times_listed(one, found)
         == alignment.groups.sum(group => group.count_of(one)) + alignment.alone[..at].count_of(one)
@@ -204,7 +244,9 @@ pub fn find(lines: [Line], rooms: Rooms, agreed: [Agreement] = []) -> List<Diffe
     found.push(of_lone_line(line, now, leads.doubt_about(line, rooms)))
   }
 
+  prove stand_for(found, round.standings)
   found.sort_by(difference => -difference.amount.abs())
+  proof totals_follow_the_groups(found, round.standings, all, lines, agreed)
   found
 }
 
@@ -226,6 +268,7 @@ fn of_named_group(lines: [Line], now: Standing, terms: Terms) -> Difference {
 }
 
 fn of_lone_line(line: Line, now: Standing, doubt: Doubt?) -> Difference {
+  proved require now.keeps_lump_sums_whole([line])
   claim result.amount == now.exact_gap() and result.now == now and result.portion is :whole
   claim identical(result.lines, [line]) and keeps_lump_sums_whole(result)
   claim (result.cause is :omitted) == (now.deal is none and doubt is none and not line.is_markup())
@@ -237,7 +280,8 @@ fn of_lone_line(line: Line, now: Standing, doubt: Doubt?) -> Difference {
 }
 
 fn of_group(lines: [Line], now: Standing, round: Round) -> List<Difference> {
-  claim if succeeds { sum_of(result) == now.exact_gap() }
+  proved require now.keeps_lump_sums_whole(lines)
+  claim if succeeds { stand_for(result, [now]) }
   claim if succeeds {
     every line: Line { times_listed(line, result) == lines.count_of(line) }
   }

@@ -3,7 +3,7 @@
 // linked by meeting.
 import graph { UnionFind }
 import ./catalog { whole_house }
-import ./estimate { Line, Side, exact_gap }
+import ./estimate { Line, Side, exact_total }
 import ./rooms { Rooms }
 
 part proofs/groups
@@ -124,6 +124,14 @@ pub data Alignment { groups: List<List<Line>>, alone: List<Line> }
 
 // The groups, and then each lone line as a group of its own.
 pub fn Alignment.all(self) -> List<[Line]> {
+  claim result.size == @groups.size + @alone.size
+  claim every at, group in @groups { identical(result[at], group[..]) }
+  claim every at, line in @alone { identical(result[@groups.size + at], [line][..]) }
+  claim every side: Side {
+    result.sum(group => exact_total(group, side))
+      == @groups.sum(group => exact_total(group, side)) + exact_total(@alone, side)
+  }
+
   @groups.map(group => group[..]) + List.filled_by(@alone.size, at => @alone[at..at + 1])
 }
 
@@ -143,7 +151,10 @@ pub fn align(lines: [Line], index: Index, rooms: Rooms) -> Alignment {
   }
 
   claim every line in result.alone { meets_nothing(line, lines, rooms) }
-  claim result.groups.sum(group => exact_gap(group)) + exact_gap(result.alone) == exact_gap(lines)
+  claim every side: Side {
+    result.groups.sum(group => exact_total(group, side)) + exact_total(result.alone, side)
+      == exact_total(lines, side)
+  }
 
   labels = group_labels(lines, index, rooms)
   var groups = Map<Size, List<Line>>(), alone = List<Line>()
@@ -153,8 +164,11 @@ pub fn align(lines: [Line], index: Index, rooms: Rooms) -> Alignment {
         == lines[..at].count_of(one)
     }
 
-    invariant groups.values().sum(group => exact_gap(group)) + exact_gap(alone)
-      == exact_gap(lines[..at])
+    invariant every side: Side {
+      groups.values().sum(group => exact_total(group, side)) + exact_total(alone, side)
+        == exact_total(lines[..at], side)
+    }
+
     invariant every lone in alone { meets_nothing(lone, lines, rooms) }
     invariant is_sorted_by_label(groups, at, labels, lines, rooms)
 

@@ -7,7 +7,7 @@ import ./money { Cents }
 // The work that each estimate marks up.
 pub data Subtotals { adjuster: Cents, contractor: Cents }
 
-fn Subtotals.of_side(self, side: Side) -> Cents {
+pub fn Subtotals.of_side(self, side: Side) -> Cents {
   if side is :adjuster { @adjuster } else { @contractor }
 }
 

@@ -30,29 +30,116 @@ pub spec fn Standing.is_as_written(self, group: [Line]) -> Bool {
     and @contractor == exact_total(group, :contractor)
 }
 
+pub spec fn Standing.takes(self, side: Side) -> Bool {
+  @deal is some(deal) and deal.terms == :figures(side)
+}
+
+pub spec fn Standing.is_agreed_in_parts(self) -> Bool {
+  @deal is some(deal) and deal.terms is not :figures(_) | :amount(_)
+}
+
+spec fn is_named(group: [Line], agreed: [Agreement]) -> Bool {
+  any line in group {
+    any agreement in agreed { agreement.line == (line.side, line.row) }
+  }
+}
+
+// A group that no row names stands as written, unless it has a percentage and something is agreed.
+pub spec fn Standing.moves_only_if_agreed(self, group: [Line], agreed: [Agreement]) -> Bool {
+  if not is_named(group, agreed) {
+    @deal is none
+      and if agreed.is_empty() or every line in group { line.pricing is not :percent(_) } {
+        @is_as_written(group)
+      }
+  }
+}
+
+pub spec fn Standing.keeps_lump_sums_whole(self, group: [Line]) -> Bool {
+  if group.any(line => line.pricing is :lump_sum) { not @is_agreed_in_parts() }
+}
+
+pub spec fn are_standings_of(standings: [Standing], groups: [[Line]], agreed: [Agreement]) -> Bool {
+  standings.size == groups.size
+    and (every at, standing in standings {
+      standing.moves_only_if_agreed(groups[at], agreed)
+        and standing.keeps_lump_sums_whole(groups[at])
+    })
+    // With one side taken on every group, even the percentages come to what that side wrote.
+    and every taken: Side {
+      if every standing in standings { standing.takes(taken) } {
+        every at, standing in standings {
+          standing.adjuster == exact_total(groups[at], taken)
+            and standing.contractor == exact_total(groups[at], taken)
+        }
+      }
+    }
+}
+
 // There's a standing for each group, in their order.
 pub data Round { standings: List<Standing>, written: Subtotals, now: Subtotals }
 
 pub fn Round.new(groups: [[Line]], agreed: [Agreement]) -> Round {
+  claim if succeeds { are_standings_of(result.standings, groups, agreed) }
+
   var plans = groups.map(lines => Plan { lines })
   written = work_of(plans)
-  for at, deal in deals_by_group(groups, agreed) { plans[at] = plan_for(groups[at], deal) }
+  spec unagreed = plans
+  for at, deal in deals_by_group(groups, agreed) {
+    invariant plans.size == groups.size
+    invariant every next, plan in plans { plan.is_for(groups[next], agreed) }
+    invariant if agreed.is_empty() { identical(plans, unagreed) }
+
+    plans[at] = plan_for(groups[at], deal)
+  }
 
   // The work has to be settled first, since the percentages follow it.
   now = work_of(plans)
-  Round { standings: plans.map(plan => plan.standing(written, now)), written, now }
+  prove if agreed.is_empty() { now == written }
+  prove every taken: Side {
+    if every plan in plans { plan.takes(taken) } {
+      now.adjuster == written.of_side(taken) and now.contractor == written.of_side(taken)
+    }
+  }
+
+  var standings = List<Standing>()
+  for at, plan in plans {
+    invariant standings.size == at
+    invariant every done, standing in standings { plans[done].gives(standing, written, now) }
+
+    standings.push(plan.standing(written, now))
+  }
+
+  Round { standings, written, now }
+}
+
+spec fn lead_to_groups(positions: Map<LineId, Size>, groups: [[Line]]) -> Bool {
+  every id, at in positions {
+    at < groups.size and any line in groups[at] { id == (line.side, line.row) }
+  }
 }
 
 // Each key is a group's position.
 fn deals_by_group(groups: [[Line]], agreed: [Agreement]) -> Map<Size, Deal> {
+  claim if succeeds {
+    every at, _ in result { at < groups.size and is_named(groups[at], agreed) }
+  }
+
   var deals = Map<Size, Deal>(), positions = Map<LineId, Size>()
   if agreed.is_empty() { return deals }  // This is only for speed.
 
   for at, group in groups {
-    for line in group { positions[line.id()] = at }
+    invariant lead_to_groups(positions, groups)
+
+    for line in group {
+      invariant lead_to_groups(positions, groups)
+
+      positions[line.id()] = at
+    }
   }
 
   for Agreement { row, line, terms } in agreed {
+    invariant every at, _ in deals { at < groups.size and is_named(groups[at], agreed) }
+
     at = positions.get(line)
       else fail InvalidRow { row, message: "{line.0.title} row {line.1} isn't on the sheet" }
     deal = Deal { terms, first_row: row, last_row: row }
@@ -80,7 +167,30 @@ type Plan {
   contractor: Basis = :lines_of(:contractor),
 }
 
+spec fn Plan.takes(self, side: Side) -> Bool {
+  @deal is some(deal) and deal.terms == :figures(side)
+}
+
+spec fn Plan.follows(self, deal: Deal) -> Bool {
+  match deal.terms {
+    :figures(side) => @adjuster == :lines_of(side) and @contractor == :lines_of(side)
+    :amount(_) => true
+    else => every line in @lines { line.pricing is not :lump_sum }
+  }
+}
+
+spec fn Plan.is_for(self, group: [Line], agreed: [Agreement]) -> Bool {
+  identical(@lines, group) and match @deal {
+    some(deal) => is_named(group, agreed) and @follows(deal)
+    none => @adjuster == :lines_of(:adjuster) and @contractor == :lines_of(:contractor)
+  }
+}
+
 fn plan_for(lines: [Line], deal: Deal) -> Plan {
+  claim if succeeds {
+    identical(result.lines, lines) and result.deal == deal and result.follows(deal)
+  }
+
   Plan {
     lines,
     deal,
@@ -102,6 +212,10 @@ fn basis_for(side: Side, lines: [Line], deal: Deal) -> Basis {
 
 // What a group comes to at one side's quantities and one side's prices.
 fn value_of(lines: [Line], measured_by: Side, priced_by: Side, deal: Deal) -> Cents {
+  claim if succeeds {
+    every line in lines { line.pricing is not :lump_sum }
+  }
+
   if why_only_whole(lines) is some(reason) {
     fail deal.refusal("this line's group has {reason}, so it can be agreed only as a whole")
   }
@@ -142,7 +256,30 @@ fn Basis.subtotal(self, lines: [Line]) -> Cents {
   }
 }
 
+// An estimate's lines come to what it wrote, unless they have a percentage and the work differs.
+spec fn Basis.may_come_to(
+  self,
+  total: Cents,
+  lines: [Line],
+  work: Cents,
+  written: Subtotals,
+) -> Bool {
+  if self is :lines_of(side) {
+    if work == written.of_side(side) or every line in lines { line.pricing is not :percent(_) } {
+      total == exact_total(lines, side)
+    }
+  }
+}
+
+spec fn Plan.gives(self, standing: Standing, written: Subtotals, now: Subtotals) -> Bool {
+  standing.deal == @deal
+    and @adjuster.may_come_to(standing.adjuster, @lines, now.adjuster, written)
+    and @contractor.may_come_to(standing.contractor, @lines, now.contractor, written)
+}
+
 fn Plan.standing(self, written: Subtotals, now: Subtotals) -> Standing {
+  claim if succeeds { @gives(result, written, now) }
+
   Standing {
     adjuster: @adjuster.total(@lines, now.adjuster, written),
     contractor: @contractor.total(@lines, now.contractor, written),
@@ -152,6 +289,8 @@ fn Plan.standing(self, written: Subtotals, now: Subtotals) -> Standing {
 
 // `work` is all the work of the side that uses this basis, whichever side wrote the lines.
 fn Basis.total(self, lines: [Line], work: Cents, written: Subtotals) -> Cents {
+  claim if succeeds { @may_come_to(result, lines, work, written) }
+
   match self {
     :lines_of(side) => {
       var total: Cents = 0

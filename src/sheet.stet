@@ -133,7 +133,9 @@ fn entries(found: [Difference], rooms: Rooms) -> Text {
   for at, difference in found {
     invariant evidence.calls.size == found[..at].count(earlier => earlier.portion is not :smaller)
     invariant every done, earlier in found[..at] {
-      is_among(ranked, earlier, done + 1) or is_among(level, earlier, done + 1)
+      is_among(ranked, earlier, done + 1)
+        or is_among(level, earlier, done + 1)
+        or is_among(agreed.map(named => named.1), earlier, done + 1)
     }
 
     if difference.portion is :larger { rank_of_group[group_of(difference)] = at + 1 }
