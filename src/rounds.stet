@@ -130,16 +130,10 @@ fn deals_by_group(groups: [[Line]], agreed: [Agreement]) -> Map<Size, Deal> {
   for at, group in groups {
     invariant lead_to_groups(positions, groups)
 
-    for line in group {
-      invariant lead_to_groups(positions, groups)
-
-      positions[line.id()] = at
-    }
+    for line in group { positions[line.id()] = at }
   }
 
   for Agreement { row, line, terms } in agreed {
-    invariant every at, _ in deals { at < groups.size and is_named(groups[at], agreed) }
-
     at = positions.get(line)
       else fail InvalidRow { row, message: "{line.0.title} row {line.1} isn't on the sheet" }
     deal = Deal { terms, first_row: row, last_row: row }

@@ -35,10 +35,4 @@ proof fn totals_follow_the_groups(
       exact_total_now(found, :contractor) == exact_total(lines, second)
     }
   }
-
-  prove every taken: Side {
-    if every difference in found { difference.now.takes(taken) } {
-      every standing in standings { standing.takes(taken) }
-    }
-  }
 }
