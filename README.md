@@ -18,10 +18,11 @@ That prints [example/sheet.txt](example/sheet.txt), where a typical item is:
 | Option | Meaning |
 |-|-|
 | `-c`, `--catalog FILE` | The tasks and bundles. It's required. |
+| `--agreed FILE` | What's been agreed so far. It prints [the next round's sheet](#the-next-round). |
 | `--pair "Den=Family room"` | These two names are one room. Repeat it to join more. |
 | `--no-guess` | Don't guess which of the leftover rooms are the same. |
 
-It exits with 0 if it printed the sheet, 1 for a mistake in an estimate or the catalog, 2 for a wrong command line or a file that can't be read as UTF-8, and 3 if the sheet couldn't be written.
+It exits with 0 if it printed the sheet, 1 for a mistake in an estimate, the catalog or what's agreed, 2 for a wrong command line or a file that can't be read as UTF-8, and 3 if the sheet couldn't be written.
 
 ## Reading the sheet
 A plus means that the contractor is higher. The last table shows how the rooms were paired, and marks each guess, so check it first.
@@ -45,6 +46,48 @@ The files can't say which room General's work belongs to, so the rooms that it j
 The files can't say what a bundle was meant to cover. So work with no match in its room is "To clarify" whenever the other side has any of its tasks in a bundle elsewhere, and has, or may have, more of that task there than is matched. "May have" means a lump sum, an unstated quantity, or units that don't convert, even if both sides have the same number of that bundle. It doesn't matter whether the room is paired. If the bundle has nothing to spare, the work is still omitted.
 
 A lump sum that isn't in the catalog, such as `Repairs`, may cover more on one side than on the other. So if it's matched, and its side comes to more in that group, the other side's unmatched work in its room is "To clarify". Paired rooms are one room, and here General is a room like any other, so a permit fee doesn't blur the whole house. Any other reason to clarify the work is given first. A lump sum for one of the catalog's tasks speaks only for that task in its own room.
+
+## The next round
+After a call, write down what was agreed, and add `--agreed FILE`. It's CSV, read as an estimate is, with the columns `line` and `agreed`. This is [example/agreed.csv](example/agreed.csv):
+
+    line,agreed,note
+    Contractor row 13,"$4,500.00",met on site
+    Adjuster row 2,contractor quantities,measured again
+    Adjuster row 3,adjuster,
+
+    out/reconcile example/adjuster.csv example/contractor.csv -c example/catalog.json --agreed example/agreed.csv
+
+That prints [example/next-sheet.txt](example/next-sheet.txt), which has:
+
+                           As written         Now
+    Adjuster's estimate    $21,120.00  $22,934.40
+    Contractor's estimate  $26,908.75  $27,308.75
+    Gap                    +$5,788.75  +$4,374.35
+
+    1. +$1,495.00  Unit price  Roof: Replace roof
+        Agreed: the contractor's quantities.
+        The adjuster is now at $10,660.00, and the contractor at $12,155.00.
+
+The summary and the ranked items account for the gap now, and the tables still show the lines as written. A named group goes under AGREED if both sides are now equal, in the order first named. Otherwise it's one ranked item, under the heading of what's still open. Other markup is compared on the work now, and says where both sides are if it has moved.
+
+A `line` names its whole group. Case doesn't matter in words, and punctuation counts as a space.
+
+| `agreed` | Meaning |
+|-|-|
+| `adjuster` or `contractor` | Both sides use that side's lines for the group, or nothing if it has none. |
+| An amount | Both sides are at that amount. It counts as work, unless the group has a markup. |
+| `adjuster quantities` or `contractor quantities` | Both use those quantities, each at its own prices. |
+| `adjuster prices` or `contractor prices` | Both use those prices, each at its own quantities. |
+
+A group may have two rows only if one agrees quantities and the other prices. One side's prices at the other's quantities come to that side's own amount, moved by the Measurement as the sheet would value it at those prices. So for 100 SF at $1 against 300 SF at $2, the adjuster's quantities at the contractor's prices are $200.
+
+Quantities and prices are refused for a group that has a lump sum, a markup or a task that one side lacks, or if the prices needed don't fit the quantities. So is any other value, any other repeat, and a `line` that isn't on the sheet.
+
+A percentage follows the work of the side that uses it. A percentage of all the work is worked out again on the work now. Any other is multiplied by the work now, over its own estimate's written work. Either kind keeps its amount if those two are equal, and markup in dollars never follows.
+
+There are two limits:
+- **A tax on materials follows all the work.** The files don't say which work is materials, so agreeing to more labor raises that tax too. Agree an amount for the tax if that matters.
+- **Revising an estimate can shift its rows.** A `line` is only a row number, so it may then name another group, and nothing warns of that. Check the file against the new sheet.
 
 ## An estimate
 It's a CSV file with these columns, in any order. `amount` may be left out, and other columns are ignored.
@@ -88,11 +131,16 @@ A bundle may include tasks and other bundles. Each `quantity` is in the included
 
 ## What's proved, and what's tested
 ### Proved
-These hold whenever a sheet is made, for any catalog, estimates and pairing of rooms.
+These hold whenever a sheet is made, for any catalog, estimates, pairing of rooms and agreements.
 
 **The gap**
-- The differences add up to the contractor's total less the adjuster's, to the cent, and the largest comes first.
-- Each difference is the gap between its own lines, or else it and one other add up to that.
+- The differences add up to the contractor's total now less the adjuster's, to the cent, and the largest comes first.
+- Each difference is the gap now in its own group, or else it and one other add up to that.
+- With nothing agreed, both sides are now as written, on each group and in all.
+
+**Agreements**
+- A group that no row names stays at its written amounts, unless it has a percentage.
+- If the sheet has the same side's figures agreed for every group, both estimates are now at that side's written total, to the cent. That each row reaches its group is only tested.
 
 **The lines**
 - Each row of an estimate makes exactly one line, and a total row makes none. A written amount is the line's amount.
@@ -111,7 +159,7 @@ These hold whenever a sheet is made, for any catalog, estimates and pairing of r
 
 **Lump sums**
 - A row is read as a lump sum just if it isn't a percentage, and has no unit price or has the unit `LS`. None of its tasks is given a quantity.
-- A group with a lump sum in it is one difference, for the whole gap between its lines. It's never headed Measurement, Unit price or Bundle scope, and no sentence reprices it or compares its quantities.
+- A group with a lump sum in it is one difference, for the whole of its gap, and its quantities or prices are never agreed. It's never headed Measurement, Unit price or Bundle scope, and no sentence reprices it or compares its quantities.
 - A lump sum's row in the table says "lump sum" where a quantity and a unit price would be.
 
 ### Where the proofs stop
@@ -125,10 +173,11 @@ They begin once the CSV and the JSON have been read, and end at the cells of eac
 ### Only tested
 - That work which really is omitted is called so, and that a valid input isn't refused.
 - That work under General counts only once across several rooms' bundles. The proof takes one room at a time.
+- What the other agreements and the percentages come to, which rows are refused, and the order under AGREED.
 - That a group has only lines that are linked to each other.
 - How a gap is divided between measurement, price and markup, including whose prices value a measurement, and that the same work shows no difference.
 
-Besides examples, the tests draw catalogs, estimates, `--pair`s and rooms to guess, and compare the command's sheet with a plain model's. They also draw each side's own quantities, prices, deductions and bundling. A script runs 50,000 lines through the built program, which takes about a second.
+Besides examples, the tests draw catalogs, estimates, `--pair`s and rooms to guess, and compare the command's sheet with a plain model's. They also draw each side's own quantities, prices, deductions and bundling, and compare the next round's sheet with a model's on drawn agreements. A script runs 50,000 lines through the built program, with nothing agreed and with every group named, and each run takes about a second.
 
 ### Checked at run time
 Two answers from libraries aren't proved: the order in which bundles are unpacked, and the common factor that reduces a fraction. Each is checked on every use, and a wrong one would stop the program.
