@@ -1,11 +1,11 @@
 # Notes
 
 ## Open questions
-- Should `adjuster's prices` be read as `adjuster prices`, since the sheet words it that way? Today it's refused as another value, and the message lists the ones that are read.
+- Should rule 2 give way once the bundle or the matched lump sum is settled? The ticket "Stop asking about lines that are settled" says that no settled line is a reason to clarify other work, but doesn't name rule 2, whose start is in SPEC.md too. So today rule 2 wins: such work stays "To clarify" until it's agreed itself, since the settled amount may already pay for it.
 
 ## Rules that must always hold
 1. The listed differences add up to the gap between the estimates, to the cent. With `--agreed`, that's the gap now.
-2. Work included in a bundle is never called omitted, and nor is work that the other side's bundle may have some of to spare. Nor is work in a room where the other side has a matched lump sum that isn't in the catalog, and comes to more in that lump sum's group.
+2. Work included in a bundle is never called omitted, and nor is work that the other side's bundle may have some of to spare. Nor is work in a room where the other side has a matched lump sum that isn't in the catalog, and comes to more in that lump sum's group. This goes by the estimates as written, whatever is agreed.
 3. A lump sum is compared and agreed only as a whole, and is never given a unit price, however its unit's letters are punctuated.
 4. No line of either estimate is left off the sheet, or counted twice. A total row never changes what an estimate comes to.
 5. The same work, in the same amount and at the same price, shows no difference, however it's bundled and whatever its units, apart from the cents under "Rounding".
@@ -13,6 +13,8 @@
 7. A measurement includes no price for work that only one side has, if either side's prices can value it without.
 8. Taking one side on every group brings both estimates to that side's written total, to the cent.
 9. An agreement moves only its own group and the percentages.
+10. That a line is settled changes only other items' headings and reasons, and never their dollars, groups or ranks.
+11. Both wordings of an agreement give the same sheet.
 
 ## Other rules
 - A measured line's amount is its quantity times its unit price, with half a cent rounded away from zero. A written amount stands if it's within a cent of that, and is refused otherwise. A written total has to be exact.
@@ -21,14 +23,14 @@
 - Every line of work needs a room. A blank one is refused, and isn't copied from the row above.
 - The columns `item` and `quantity` may be headed `description` and `qty`. The headings are the first row that isn't empty. A file is refused if two of them could be one column that's read, as `Item #` and `Description` could.
 - A percentage that names a room or has a unit price needs its own amount. A markup that isn't a percentage of all the work is compared as a whole.
-- A whole bundle is omitted, at its written amount, if the other side has none of its work.
+- A whole bundle is omitted, at its written amount, if the other side has none of its work, or has it only on settled lines in other rooms, which rule 2 doesn't cover.
 - Work that isn't in the catalog is compared with a line that has the same words. If that line is a percentage, they're compared as a whole, under Markup.
 - Rooms pair by name or alias, then by `--pair`, and then by guess. Only rooms that one side has are guessed at, and never General.
 - A room is guessed by name if its name has all the words of exactly one room on the other side, and they share a task. Several rooms may join one this way.
 - Two rooms are guessed by work if they share at least two tasks, those are at least half of all their tasks, and neither has another such match.
-- Work that each side has in a room where the other doesn't is "To clarify" on both sides, and not omitted twice.
+- Work that each side has in a room where the other doesn't is "To clarify" on both sides, and not omitted twice. Once one side's is settled, the other's is omitted, unless rule 2 or another reason holds it back.
 - What a bundle has to spare is worked out for its own room, even if General joins that room to others in one group. The other side's work under General matches what the rooms have left over, and counts once for all of them. If it falls short, any of those rooms may have the spare work.
-- An unmatched line that isn't in the catalog turns the other side's omissions into "To clarify" in its room and in General. If it's in General, it does so everywhere, and if its room is unpaired, in the other side's unpaired rooms too.
+- An unmatched line that isn't in the catalog turns the other side's omissions into "To clarify" in its room and in General. If it's in General, it does so everywhere, and if its room is unpaired, in the other side's unpaired rooms too. It stops once it's settled.
 - If every task that both sides measure comes to the same quantity in a group, none of its gap is measurement, however each side bundles it.
 - Where a side has several lines for one task or bundle, a measurement is valued at their average price. Deductions are left out of that average, unless they outweigh the work, and then the work is. Neither a deduction nor a line with a quantity of 0 makes the sheet say "average prices".
 - Spaces and punctuation don't matter in the spellings of `LS`, or in the names of the units that convert, so `LSUM` is `LS` and `CUYD` is `CY`.
@@ -42,3 +44,5 @@
 - Where one group has both work and a markup, the lines that a side uses count as what they are, and an agreed amount is all markup.
 - Once quantities are agreed, what's open is Unit price, Bundle scope or Rounding, by the same rules as any other group. Once prices are, it's Measurement. Once a side's percentage is, it's Markup.
 - A markup has moved if either side's total for its group has. If it has moved to the same amount on both sides and isn't named, it's not under AGREED.
+- A line is settled if its group is under AGREED. One that's named but still differs isn't. A settled line is cited only if the work would otherwise be omitted against rule 2.
+- The sheet's wording of an agreement needs its `'s`, and only that wording may have `the`. So `the adjuster`, `adjuster figures` and `adjusters prices` are refused, and so are quantities and prices in one cell.
