@@ -79,6 +79,8 @@ A `line` names its whole group. Case doesn't matter in words, and punctuation co
 | `adjuster quantities` or `contractor quantities` | Both use those quantities, each at its own prices. |
 | `adjuster prices` or `contractor prices` | Both use those prices, each at its own quantities. |
 
+The sheet's own wording is read too, with or without `the` before it. `adjuster's figures`, `adjuster's quantities` and `adjuster's prices` mean `adjuster`, `adjuster quantities` and `adjuster prices`, and likewise for the contractor.
+
 A group may have two rows only if one agrees quantities and the other prices. One side's prices at the other's quantities come to that side's own amount, moved by the Measurement as the sheet would value it at those prices. So for 100 SF at $1 against 300 SF at $2, the adjuster's quantities at the contractor's prices are $200.
 
 Quantities and prices are refused for a group that has a lump sum, a markup or a task that one side lacks, or if the prices needed don't fit the quantities. So is any other value, any other repeat, and a `line` that isn't on the sheet.

@@ -46,15 +46,18 @@ fn read_line(text: Str) -> LineId? {
   (try Side.from_name(side), try Size.of(try digits.parse_digits(10)))
 }
 
-// An amount is tried first, since its punctuation matters.
+// An amount is tried first, since its punctuation matters. In a key, "adjuster's" is two words.
 fn read_terms(text: Str) -> Terms? {
   if money.read_number(text, 2) is some(cents) { return :amount(cents) }
 
   key = names.key(text)
   match key.words().list() {
-    [side] => :figures(try Side.from_name(side))
-    [side, "quantities"] => :quantities(try Side.from_name(side))
-    [side, "prices"] => :prices(try Side.from_name(side))
+    [side] | [side, "s", "figures"] | ["the", side, "s", "figures"] =>
+      :figures(try Side.from_name(side))
+    [side, "quantities"] | [side, "s", "quantities"] | ["the", side, "s", "quantities"] =>
+      :quantities(try Side.from_name(side))
+    [side, "prices"] | [side, "s", "prices"] | ["the", side, "s", "prices"] =>
+      :prices(try Side.from_name(side))
     else => none
   }
 }
@@ -75,7 +78,7 @@ test read_terms {
   "(Contractor.)"        => :figures(:contractor)
   "Adjuster: QUANTITIES" => :quantities(:adjuster)
   "contractor_prices"    => :prices(:contractor)
-  "adjuster's prices"    => none
+  "adjuster's prices"    => :prices(:adjuster)
   "prices"               => none
   "$4,500.00"            => :amount(450000)
   "0"                    => :amount(0)

@@ -30,3 +30,29 @@ test "a line or a value that can't be read is refused" {
   expect refusal("line,agreed\nAdjuster row 2,half\n").starts_with(`2: "half" isn't an amount`)
   expect refusal("line,agreed\nAdjuster row 2,\n").starts_with(`2: "" isn't an amount`)
 }
+
+test "the sheet's own wording means the same as the short one" {
+  side = each("adjuster", "Contractor")
+  (short, long) = each(("", "figures"), ("quantities", "quantities"), ("prices", "PRICES."))
+  terms = read_terms("{side} {short}") else panic("the short wording is read")
+  expect read_terms("{each("", "the ", "The  ")}{side}{each("'s", "’s", "'S")} {long}") == terms
+}
+
+test "no other wording is read" {
+  value = each(
+    "the adjuster",
+    "adjuster's",
+    "the adjuster's",
+    "adjuster figures",
+    "the adjuster prices",
+    "adjusters prices",
+    "adjusters' prices",
+    "the adjuster's estimate",
+    "the owner's prices",
+    "the the adjuster's prices",
+    "the prices",
+    "the $500",
+    "the adjuster's quantities and the contractor's prices",
+  )
+  expect read_terms(value) is none
+}
