@@ -1,7 +1,7 @@
 // Accounts for the gap between the estimates, as a ranked list of differences.
 import ./agreements { Agreement, Terms }
 import ./doubts { Doubt, Leads }
-import ./estimate { Line, Side, TooLarge, exact_total }
+import ./estimate { Line, LineId, Side, TooLarge, exact_total }
 import ./fraction { Fraction }
 import ./groups { Index }
 import ./markup
@@ -104,10 +104,24 @@ spec fn has_all_that_it_meets(difference: Difference, lines: [Line], rooms: Room
   }
 }
 
-spec fn is_fair(difference: Difference, lines: [Line], rooms: Rooms) -> Bool {
+spec fn is_under_agreed(id: LineId, found: [Difference]) -> Bool {
+  any difference in found {
+    difference.now.deal is not none
+      and difference.amount == 0
+      and any line in difference.lines { id == (line.side, line.row) }
+  }
+}
+
+spec fn is_fair(difference: Difference, found: [Difference], lines: [Line], rooms: Rooms) -> Bool {
   if difference.cause is :omitted {
     every line in difference.lines {
-      groups.meets_nothing(line, lines, rooms) and doubts.is_beyond_doubt(line, lines, rooms)
+      groups.meets_nothing(line, lines, rooms)
+        and line.contents.form is not :unknown
+        and every other in lines {
+          if doubts.may_have_it(other, line, lines, rooms) {
+            other.contents.form is not :bundle and is_under_agreed((other.side, other.row), found)
+          }
+        }
     }
   }
 }
@@ -177,9 +191,10 @@ pub fn find(lines: [Line], rooms: Rooms, agreed: [Agreement] = []) -> List<Diffe
   }
 
   // Work is never called omitted if the other side has any of it there, bundled or not, or may have
-  // it under another room, to spare in a bundle, or in words that the catalog doesn't know.
+  // it under another room, to spare in a bundle, or in words that the catalog doesn't know. Only a
+  // line that's under AGREED, and isn't a bundle, is let off.
   claim if succeeds {
-    every difference in result { is_fair(difference, lines, rooms) }
+    every difference in result { is_fair(difference, result, lines, rooms) }
   }
 
   // Nor if it may be in a lump sum of the other side's that comes to more than its match.
@@ -197,9 +212,9 @@ pub fn find(lines: [Line], rooms: Rooms, agreed: [Agreement] = []) -> List<Diffe
   index = Index(lines, rooms)
   alignment = groups.align(lines, index, rooms)
   proof doubts.every_group_is_there(alignment, lines, rooms)
-  leads = Leads(lines, alignment.groups, index, rooms)
   all = alignment.all()
   round = Round(all, agreed)
+  leads = Leads(lines, alignment.groups, index, rooms, round.settled_lines(all))
   var found = List<Difference>()
   for at, group in alignment.groups {
     invariant stand_for(found, round.standings[..at])

@@ -1,7 +1,7 @@
 // Calling work omitted accuses the other side of leaving it out. This finds the reasons to hold
 // back, for a line that meets nothing in the other estimate.
 import ./catalog { Part, whole_house }
-import ./estimate { Line, Side, exact_total }
+import ./estimate { Line, LineId, Side, exact_total }
 import ./fraction { Scale }
 import ./groups { Alignment, Index, faces, is_complete, meets, meets_nothing }
 import ./rooms { Rooms }
@@ -71,12 +71,19 @@ spec fn may_have_it_in_other_words(other: Line, line: Line, lines: [Line], rooms
     and any part in other.contents.parts { not is_answered(other, part.task, lines, rooms) }
 }
 
-pub spec fn is_beyond_doubt(line: Line, lines: [Line], rooms: Rooms) -> Bool {
+pub spec fn may_have_it(other: Line, line: Line, lines: [Line], rooms: Rooms) -> Bool {
+  other.side != line.side
+    and (may_have_it_elsewhere(other, line, lines, rooms)
+      or may_have_it_in_other_words(other, line, lines, rooms))
+}
+
+spec fn is_let_off(line: Line, settled: Set<LineId>) -> Bool {
+  line.contents.form is not :bundle and settled.has((line.side, line.row))
+}
+
+spec fn is_beyond_doubt(line: Line, lines: [Line], rooms: Rooms, settled: Set<LineId>) -> Bool {
   line.contents.form is not :unknown and every other in lines {
-    if other.side != line.side {
-      not may_have_it_elsewhere(other, line, lines, rooms)
-        and not may_have_it_in_other_words(other, line, lines, rooms)
-    }
+    if may_have_it(other, line, lines, rooms) { is_let_off(other, settled) }
   }
 }
 
@@ -118,14 +125,27 @@ type Lead =
 type ByRoom = Map<Text, Map<Text, Tally>>
 type Pools = Map<(Side, Text), Tally>
 
-pub type Leads { citations: Map<(Side, Lead), Citation> = Map() }
+type Status = open | settled
 
-pub fn Leads.new(lines: [Line], groups: [List<Line>], index: Index, rooms: Rooms) -> Leads {
+// A settled line gives no lead, unless it's a bundle or a larger lump sum. What's agreed for those
+// may already pay for the work, which is never called omitted (rule 2 in NOTES.md).
+pub type Leads {
+  pub readonly settled: Set<LineId>,
+  citations: Map<(Side, Lead, Status), Citation> = Map(),
+}
+
+pub fn Leads.new(
+  lines: [Line],
+  groups: [List<Line>],
+  index: Index,
+  rooms: Rooms,
+  take settled: Set<LineId>,
+) -> Leads {
   proved require index.is_for(lines, rooms), are_all_the_groups(groups, lines, rooms)
-  claim result.are_for(lines, rooms)
+  claim result.are_for(lines, rooms) and identical(result.settled, old settled)
   claim every group in groups { result.has_lump_sums(group, rooms) }
 
-  var leads = Leads {}
+  var leads = Leads { settled }
   for at, line in lines {
     invariant every done in lines[..at] {
       every part in done.contents.parts {
@@ -166,11 +186,18 @@ pub fn Leads.new(lines: [Line], groups: [List<Line>], index: Index, rooms: Rooms
 fn Leads.add(edit self, line: Line, lead: Lead) {
   claim @has(line.side, lead) and @keeps(old self)
 
-  @citations[(line.side, lead)] = cite(line)
+  status = @status_of(line)
+  @citations[(line.side, lead, status)] = cite(line)
+}
+
+fn Leads.status_of(self, line: Line) -> Status {
+  if @settled.has(line.id()) { :settled } else { :open }
 }
 
 fn Leads.add_unanswered(edit self, line: Line, task: Str, rooms: Rooms) {
   claim @has_unanswered(line, task, rooms) and @keeps(old self)
+
+  if @status_of(line) is :settled and line.contents.form is not :bundle { return }
 
   @add(line, :unanswered(task))
   if line.contents.form is not :unknown { return }
@@ -304,7 +331,7 @@ fn pool_surpluses(by_room: ByRoom) -> Pools {
 pub fn Leads.doubt_about(self, line: Line, rooms: Rooms) -> Doubt? {
   claim every lines: List<Line> {
     if result is none and @are_for(lines, rooms) and meets_nothing(line, lines, rooms) {
-      is_beyond_doubt(line, lines, rooms)
+      is_beyond_doubt(line, lines, rooms, @settled)
     }
   }
 
@@ -314,13 +341,17 @@ pub fn Leads.doubt_about(self, line: Line, rooms: Rooms) -> Doubt? {
     }
   }
 
+  @doubt_from(:open, line, rooms) else @doubt_from(:settled, line, rooms)
+}
+
+fn Leads.doubt_from(self, status: Status, line: Line, rooms: Rooms) -> Doubt? {
   other = line.side.other()
   for part in line.contents.parts {
-    if @citations.get((other, :unanswered(part.task))) is some(found) {
+    if @citations.get((other, :unanswered(part.task), status)) is some(found) {
       return :in_other_room(found)
     }
 
-    if @citations.get((other, :surplus_in_bundle(part.task))) is some(found) {
+    if @citations.get((other, :surplus_in_bundle(part.task), status)) is some(found) {
       return :in_other_room(found)
     }
   }
@@ -333,7 +364,7 @@ pub fn Leads.doubt_about(self, line: Line, rooms: Rooms) -> Doubt? {
   if rooms.is_unpaired(line) { nearby.push(:unknown_in_unpaired_room) }
   nearby.push(:larger_lump_sum_in(place))
   for lead in nearby {
-    if @citations.get((other, lead)) is some(found) { return :near_unknown_work(found) }
+    if @citations.get((other, lead, status)) is some(found) { return :near_unknown_work(found) }
   }
 
   none

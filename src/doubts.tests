@@ -1,13 +1,18 @@
 // Tests when a bundle elsewhere casts doubt on work in the garage, against a model that tries every
-// set of rooms, and then when a lump sum does.
+// set of rooms, then when a lump sum does, and then what's left of that once lines are settled.
 import ./differences { Cause }
-import ./samples { example_catalog, lines_of }
+import ./samples { agreements_of, example_catalog, lines_of }
 
 // What the contractor's last line is called, or the adjuster's if the sides are swapped.
-fn cause_of_last(adjuster: [Str], contractor: [Str], is_swapped: Bool = false) -> Cause {
+fn cause_of_last(
+  adjuster: [Str],
+  contractor: [Str],
+  is_swapped: Bool = false,
+  agreed: [Str] = [],
+) -> Cause {
   side: Side = if is_swapped { :adjuster } else { :contractor }
   lines = lines_of(side.other(), adjuster) + lines_of(side, contractor)
-  found = differences.find(lines, rooms.pair(lines, example_catalog(), []))
+  found = differences.find(lines, rooms.pair(lines, example_catalog(), []), agreements_of(agreed))
   last_row = contractor.size + 1
   at = found.find_where(item => item.lines.any(line => line.side == side and line.row == last_row))
     else panic("every line is in a difference")
@@ -212,4 +217,66 @@ test "any other reason for doubt comes before a matched lump sum" {
   expect doubt_about_last([repairs, "Hall,Paint,100,SF,2,"], [fewer_repairs, den_paint])
     == "in_other_room"
   expect doubt_about_last([repairs], [fewer_repairs, "Den,Tarp,1,EA,50,"]) == "not_in_catalog"
+}
+
+// What's agreed for some of one side's rows.
+data Deal { side: Side, value: Text }
+
+fn each_deal() -> Deal {
+  Deal { side: each(Side.all), value: each("adjuster", "contractor", "0", "75") }
+}
+
+// The row that's cited for the last of the `other` side's lines, or else what that line is called.
+fn Deal.cited(self, own: [Str], other: [Str], rows: [Int]) -> Text {
+  agreed = rows.map(row => "{@side.title} row {row},{@value}")
+  match cause_of_last(own, other, @side is :contractor, agreed.map(row => row[..])) {
+    :unresolved(:in_other_room(line) | :near_unknown_work(line)) => "row {line.row}"
+    cause => cause.name
+  }
+}
+
+const loft_paint = "Loft,Paint,5,SF,1,"
+
+test "a settled line is no reason to clarify work, whatever was agreed for it" {
+  deal = each_deal()
+  line = each(den_paint, "Den,Paint,,,,90", "Loft,Tarp,1,EA,9,", "General,Extras,,,,9", repairs)
+  expect deal.cited([line], [loft_paint], []) == "row 2"
+  expect deal.cited([line], [loft_paint], [2]) == "omitted"
+}
+
+test "a whole bundle is omitted once the other side's task in another room is settled" {
+  deal = each_deal()
+  expect deal.cited([den_paint], [hall], [2]) == "omitted"
+}
+
+test "a settled bundle still keeps its work from being called omitted" {
+  deal = each_deal()
+
+  // Nothing matches its paint, and then only some of it is matched.
+  expect deal.cited([den], [loft_paint], [2]) == "row 2"
+  expect deal.cited([den], ["Den,Primer,20,SF,1,", loft_paint], [2]) == "row 2"
+  expect deal.cited([den], ["Den,Paint,10,SF,1,", loft_paint], [2]) == "row 2"
+  expect deal.cited([den], [den, loft_paint], [2]) == "omitted"
+}
+
+test "so does a settled lump sum that's matched, if it was written as the larger" {
+  deal = each_deal()
+  expect deal.cited([repairs], [fewer_repairs, den_paint], [2]) == "row 2"
+  expect deal.cited([fewer_repairs], [repairs, den_paint], [2]) == "omitted"
+}
+
+test "a settled bundle or lump sum is cited only if there's no other reason" {
+  deal = each_deal()
+  expect deal.cited([den, hall], [loft_paint], []) == "row 3"
+  expect deal.cited([den, hall], [loft_paint], [3]) == "row 2"
+  expect deal.cited([den, "General,Extras,,,,9"], [loft_paint], [2]) == "row 3"
+  expect deal.cited([hall, repairs], [fewer_repairs, den_paint], [2]) == "row 3"
+  expect deal.cited([hall, den_paint], [loft_paint], [2, 3]) == "row 2"
+}
+
+test "a group that's named isn't settled while its sides still differ" {
+  (own, other) = ([den, "General,Extras,,,,9"], ["Den,Prime and paint,10,SF,2,", loft_paint])
+  side = each(Side.all)
+  expect Deal { side, value: "adjuster prices" }.cited(own, other, [2]) == "row 2"
+  expect Deal { side, value: "adjuster quantities" }.cited(own, other, [2]) == "row 3"
 }

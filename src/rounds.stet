@@ -22,6 +22,9 @@ pub fn Standing.of_side(self, side: Side) -> Cents {
 // How much higher the contractor is than the adjuster.
 pub fn Standing.gap(self) -> Cents { @contractor - @adjuster }
 
+// The group is under AGREED.
+fn Standing.is_settled(self) -> Bool { @deal is not none and @adjuster == @contractor }
+
 pub spec fn Standing.exact_gap(self) -> Int { @contractor - @adjuster }
 
 pub spec fn Standing.is_as_written(self, group: [Line]) -> Bool {
@@ -110,6 +113,16 @@ pub fn Round.new(groups: [[Line]], agreed: [Agreement]) -> Round {
   }
 
   Round { standings, written, now }
+}
+
+// The groups are those that the round was made for.
+pub fn Round.settled_lines(self, groups: [[Line]]) -> Set<LineId> {
+  var settled = Set<LineId>()
+  for at, standing in @standings {
+    if standing.is_settled() { settled.extend(groups[at].map(line => line.id())) }
+  }
+
+  settled
 }
 
 spec fn lead_to_groups(positions: Map<LineId, Size>, groups: [[Line]]) -> Bool {

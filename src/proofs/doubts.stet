@@ -1,15 +1,19 @@
 // Why the leads miss no reason for doubt.
 part of doubts
 
-spec fn Leads.has(self, side: Side, lead: Lead) -> Bool { @citations.has((side, lead)) }
+spec fn Leads.has(self, side: Side, lead: Lead) -> Bool {
+  @citations.has((side, lead, :open)) or @citations.has((side, lead, :settled))
+}
 
 spec fn Leads.keeps(self, before: Leads) -> Bool {
-  every key: (Side, Lead) {
+  identical(@settled, before.settled) and every key: (Side, Lead, Status) {
     if before.citations.has(key) { @citations.has(key) }
   }
 }
 
 spec fn Leads.has_unanswered(self, line: Line, task: Text, rooms: Rooms) -> Bool {
+  if is_let_off(line, @settled) { return true }
+
   @has(line.side, :unanswered(task))
     and if line.contents.form is :unknown {
       @has(line.side, :unknown_in(rooms.place_of(line)))
