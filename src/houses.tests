@@ -2,7 +2,7 @@
 // The model follows README.md and NOTES.md, and shares no code with the program.
 import ./estimate { Side }
 import ./recipes { Recipes, Work, bundles }
-import ./samples { csv_of }
+import ./samples { agreed_csv, csv_of }
 
 // The catalog makes Lounge an alias of Den.
 table Name | text: Str {
@@ -30,7 +30,7 @@ pub data Entry { side: Side, room: Name, work: Work, amount: Amount, dollars: Do
 pub fn Entry.is_lump_sum(self) -> Bool { @amount is :lump_sum }
 
 // The entry's share of the gap, in cents.
-pub fn Entry.gap(self) -> Int {
+fn Entry.gap(self) -> Int {
   (@amount.quantity else 1) * @dollars * if @side is :contractor { 100 } else { -100 }
 }
 
@@ -61,6 +61,11 @@ fn Repairs.entries(self) -> List<Entry> {
   ]
 }
 
+// What's agreed for the group of one entry. Each of these leaves both sides equal.
+type Value = adjuster | contractor | amount(Dollars)
+pub data Settlement { pick: u8, value: Value }
+pub type Settlements = List<Settlement> where it.size <= 4
+
 // A place is a set of room names, and is known by any one of them.
 pub type Model {
   recipes: Recipes,
@@ -69,6 +74,8 @@ pub type Model {
   no_guess: Bool,
   places: List<Name>,
   notes: Map<Name, Text> = Map(),
+  pub readonly settled: Set<Size> = Set(),
+  agreed_rows: List<Text> = [],
 }
 
 pub fn Model.new(house: House, repairs: AllRepairs = []) -> Model {
@@ -93,7 +100,25 @@ pub fn Model.csv(self, side: Side) -> Text {
 
 pub fn Model.options(self) -> Text {
   @told.map(((first, second)) => " --pair '{first.text}={second.text}'").join("")
-    + if @no_guess { " --no-guess" } else { "" }
+    + (if @no_guess { " --no-guess" } else { "" })
+    + if @agreed_rows.is_empty() { "" } else { " --agreed agreed.csv" }
+}
+
+// A group that's named twice is refused, and main.tests tries that.
+pub fn Model.settle(edit self, settlement: Settlement) {
+  if @entries.is_empty() { return }
+  at = Int(settlement.pick) % @entries.size
+  if @settled.has(at) { return }
+
+  @settled.extend(@group_of(at))
+  value = if settlement.value is :amount(dollars) { "{dollars}" } else { settlement.value.name }
+  @agreed_rows.push("{@citation(at)},{value}")
+}
+
+pub fn Model.agreements(self) -> Text { agreed_csv(@agreed_rows.map(row => row[..])) }
+
+pub fn Model.gap_now(self, at: Size) -> Int {
+  if @settled.has(at) { 0 } else { @entries[at].gap() }
 }
 
 // The name of the entry at this position, as the sheet cites it.
@@ -256,7 +281,9 @@ fn Model.may_cover_more(self, at: Size) -> Bool {
 pub fn Model.lone_heading(self, entry: Entry) -> Str {
   if entry.work is :tarp { return "To clarify" }
 
-  for other in @entries.filter(other => other.side != entry.side) {
+  for at, other in @entries {
+    if other.side == entry.side or (@settled.has(at) and not bundles.has(other.work)) { continue }
+
     for task in @recipes.tasks_of(entry.work).filter(task => @has(other, task)) {
       if not @is_answered(other, task) { return "To clarify" }
       if bundles.has(other.work) and @may_spare(other, task) { return "To clarify" }

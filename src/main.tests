@@ -2,7 +2,7 @@
 import server/scenarios { CommandResult, run_command, start_command, write_file }
 import ./calls { Call, Group }
 import ./money { dollars, signed_dollars }
-import ./houses { AllRepairs, House, Model }
+import ./houses { AllRepairs, House, Model, Settlements }
 import ./samples { agreed_csv, catalog_json, csv_of }
 
 const adjuster_csv: [u8] = embed "../example/adjuster.csv"
@@ -873,9 +873,10 @@ fn expect_groups_of(model: Model, items: [Item]) {
     expect item.cited.sorted() == group.map(member => model.citation(member)).sorted()
 
     rest = items.filter(other => other.lines_under is not none and other.lines_under == item.rank)
-    expect item.cents + rest.sum(other => other.cents)
-      == group.sum(member => model.entries[member].gap())
-    if group.size == 1 {
+    expect item.cents + rest.sum(other => other.cents) == group.sum(member => model.gap_now(member))
+    if model.settled.has(at) {
+      expect item.rank is none
+    } else if group.size == 1 {
       expect item.heading == model.lone_heading(entry)
     } else if group.any(member => model.entries[member].is_lump_sum()) {
       expect rest.is_empty() and (item.cents == 0 or item.heading == "Lump sum")
@@ -890,6 +891,7 @@ fn expect_agreement(house: House, model: Model) {
     write_file("a.csv", model.csv(:adjuster))
     write_file("c.csv", model.csv(:contractor))
     write_file("catalog.json", house.recipes.json())
+    write_file("agreed.csv", model.agreements())
     run = run_command("{compare}{model.options()}")
     expect run.exit_code == 0 and run.stderr == ""
 
@@ -899,7 +901,8 @@ fn expect_agreement(house: House, model: Model) {
 
     items =
       above.split_text("\n\n").filter(text => text.contains("\n    ")).map(text => read_item(text))
-    expect items.sum(item => item.cents) == model.entries.sum(entry => entry.gap())
+    expect items.sum(item => item.cents)
+      == List.filled_by(model.entries.size, at => model.gap_now(at)).sum()
     expect items.map(item => -item.cents.abs()).is_sorted()
     for at, item in items {
       expect item.rank == if item.cents == 0 { none } else { at + 1 }
@@ -919,6 +922,16 @@ test "the sheet agrees with the model when an unknown lump sum is matched" (
   repairs: AllRepairs,
 ) with scenarios {
   expect_agreement(house, Model(house, repairs))
+}
+
+test "the sheet agrees with the model when some groups are settled" (
+  house: House,
+  repairs: AllRepairs,
+  settlements: Settlements,
+) with scenarios {
+  var model = Model(house, repairs)
+  for settlement in settlements { model.settle(settlement) }
+  expect_agreement(house, model)
 }
 
 const storm_catalog = `

@@ -380,6 +380,37 @@ fn is_apart_from(named: Difference, other: Difference) -> Bool {
   other.lines != named.lines and other.lines.all(line => line.pricing is not :percent(_))
 }
 
+type Picks = List<u8> where 1 <= it.size <= 4
+
+test "reasons are chosen as if the settled lines weren't there, and nothing else changes" (
+  entries: Entries,
+  picks: Picks,
+) {
+  lines = marked_up(entries, [0, 0]).filter(line => not line.is_markup())
+  groups = one_for_each_group(compared(lines))
+  named = groups.filter(group => picks.any(pick => groups[Int(pick) % groups.size] == group))
+  settled = named.flat_map(group => group.lines)
+  paired = rooms.pair(lines, example_catalog(), [])
+  without = differences.find(lines.filter(line => not settled.has(line)), paired)
+  before = compared(lines).filter(item => not settled.has(item.lines[0]))
+  after = next_round(lines, named, "12").filter(item => not settled.has(item.lines[0]))
+  expect after.size == before.size and after.size == without.size
+  for at, item in after {
+    expect Difference { ..item, cause: before[at].cause } == before[at]
+    if item == without[at] { continue }
+
+    // Only a bundle or a matched lump sum still holds back work that would be omitted.
+    expect without[at].cause is :omitted and before[at].cause is :unresolved(_)
+    :unresolved(:in_other_room(cited) | :near_unknown_work(cited)) =
+      item.cause else panic("a line is cited")
+    line =
+      settled.first_where(line => line.id() == (cited.side, cited.row)) else panic("it's settled")
+    is_matched = named.any(group => group.lines.has(line) and group.lines.size > 1)
+    expect line.contents.form is :bundle
+      or (line.contents.form is :unknown and line.pricing is :lump_sum and is_matched)
+  }
+}
+
 // The contractor has each of these too, with its own quantity and price.
 data Remeasured {
   entry: Entry,
