@@ -232,6 +232,8 @@ pub fn find(lines: [Line], rooms: Rooms, agreed: [Agreement] = []) -> List<Diffe
       difference.cause is not :omitted and leads.has_lump_sums(difference.lines, rooms)
     }
 
+    invariant every done in 0..at { lists_if_settled(found, all[done], round.standings[done]) }
+
     found += of_group(group, round.standings[at], round)
   }
 
@@ -255,12 +257,26 @@ pub fn find(lines: [Line], rooms: Rooms, agreed: [Agreement] = []) -> List<Diffe
       }
     }
 
+    invariant every done in 0..alignment.groups.size + at {
+      lists_if_settled(found, all[done], round.standings[done])
+    }
+
+    invariant every difference in found {
+      if difference.cause is :omitted {
+        every one in difference.lines {
+          groups.meets_nothing(one, lines, rooms)
+            and doubts.is_beyond_doubt(one, lines, rooms, leads.settled)
+        }
+      }
+    }
+
     now = round.standings[alignment.groups.size + at]
     found.push(of_lone_line(line, now, leads.doubt_about(line, rooms)))
   }
 
   prove stand_for(found, round.standings)
   found.sort_by(difference => -difference.amount.abs())
+  proof settled_lines_are_under_agreed(found, round.standings, all)
   proof totals_follow_the_groups(found, round.standings, all, lines, agreed)
   found
 }
@@ -296,7 +312,10 @@ fn of_lone_line(line: Line, now: Standing, doubt: Doubt?) -> Difference {
 
 fn of_group(lines: [Line], now: Standing, round: Round) -> List<Difference> {
   proved require now.keeps_lump_sums_whole(lines)
-  claim if succeeds { stand_for(result, [now]) }
+  claim if succeeds {
+    stand_for(result, [now]) and lists_if_settled(result, lines, now)
+  }
+
   claim if succeeds {
     every line: Line { times_listed(line, result) == lines.count_of(line) }
   }

@@ -81,7 +81,7 @@ spec fn is_let_off(line: Line, settled: Set<LineId>) -> Bool {
   line.contents.form is not :bundle and settled.has((line.side, line.row))
 }
 
-spec fn is_beyond_doubt(line: Line, lines: [Line], rooms: Rooms, settled: Set<LineId>) -> Bool {
+pub spec fn is_beyond_doubt(line: Line, lines: [Line], rooms: Rooms, settled: Set<LineId>) -> Bool {
   line.contents.form is not :unknown and every other in lines {
     if may_have_it(other, line, lines, rooms) { is_let_off(other, settled) }
   }
@@ -345,6 +345,10 @@ pub fn Leads.doubt_about(self, line: Line, rooms: Rooms) -> Doubt? {
 }
 
 fn Leads.doubt_from(self, status: Status, line: Line, rooms: Rooms) -> Doubt? {
+  claim if result is none {
+    line.contents.form is not :unknown and @have_none_for(line, status, rooms)
+  }
+
   other = line.side.other()
   for part in line.contents.parts {
     if @citations.get((other, :unanswered(part.task), status)) is some(found) {

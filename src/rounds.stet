@@ -23,7 +23,7 @@ pub fn Standing.of_side(self, side: Side) -> Cents {
 pub fn Standing.gap(self) -> Cents { @contractor - @adjuster }
 
 // The group is under AGREED.
-fn Standing.is_settled(self) -> Bool { @deal is not none and @adjuster == @contractor }
+pub fn Standing.is_settled(self) -> Bool { @deal is not none and @adjuster == @contractor }
 
 pub spec fn Standing.exact_gap(self) -> Int { @contractor - @adjuster }
 
@@ -115,10 +115,26 @@ pub fn Round.new(groups: [[Line]], agreed: [Agreement]) -> Round {
   Round { standings, written, now }
 }
 
+pub spec fn is_settled_in(id: LineId, standings: [Standing], groups: [[Line]]) -> Bool {
+  any at, standing in standings {
+    standing.is_settled()
+      and at < groups.size
+      and any line in groups[at] { id == (line.side, line.row) }
+  }
+}
+
 // The groups are those that the round was made for.
 pub fn Round.settled_lines(self, groups: [[Line]]) -> Set<LineId> {
+  claim every id: LineId {
+    if result.has(id) { is_settled_in(id, @standings, groups) }
+  }
+
   var settled = Set<LineId>()
   for at, standing in @standings {
+    invariant every id: LineId {
+      if settled.has(id) { is_settled_in(id, @standings, groups) }
+    }
+
     if standing.is_settled() { settled.extend(groups[at].map(line => line.id())) }
   }
 

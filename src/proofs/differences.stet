@@ -1,5 +1,22 @@
-// Why what holds of each group holds of the totals now.
+// Why what holds of each group holds of the totals now, and why a settled line is under AGREED.
 part of differences
+
+// If the group is settled, it's listed under AGREED.
+spec fn lists_if_settled(found: [Difference], group: [Line], now: Standing) -> Bool {
+  if now.is_settled() {
+    any difference in found {
+      difference.now.deal is not none and difference.amount == 0 and difference.lines == group
+    }
+  }
+}
+
+proof fn settled_lines_are_under_agreed(found: [Difference], standings: [Standing], all: [[Line]]) {
+  require standings.size == all.size
+  require every at, now in standings { lists_if_settled(found, all[at], now) }
+  claim every id: LineId {
+    if rounds.is_settled_in(id, standings, all) { is_under_agreed(id, found) }
+  }
+}
 
 // If both sides stand at one estimate's amount on each group, they do so in all.
 proof fn totals_follow_the_groups(

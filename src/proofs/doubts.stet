@@ -50,6 +50,20 @@ pub spec fn Leads.are_for(self, lines: [Line], rooms: Rooms) -> Bool {
   }
 }
 
+// The other side has no lead with this status that bears on the line.
+spec fn Leads.have_none_for(self, line: Line, status: Status, rooms: Rooms) -> Bool {
+  (other, place) = (line.side.other(), rooms.place_of(line))
+  (every part in line.contents.parts {
+    not @citations.has((other, :unanswered(part.task), status))
+      and not @citations.has((other, :surplus_in_bundle(part.task), status))
+  })
+    and not @citations.has((other, :unknown_in(place), status))
+    and not @citations.has((other, :unknown_in(whole_house), status))
+    and not (place == whole_house and @citations.has((other, :unknown_anywhere, status)))
+    and not (rooms.is_unpaired(line) and @citations.has((other, :unknown_in_unpaired_room, status)))
+    and not @citations.has((other, :larger_lump_sum_in(place), status))
+}
+
 pub spec fn are_all_the_groups(all: [List<Line>], lines: [Line], rooms: Rooms) -> Bool {
   (every group in all { is_complete(group, lines, rooms) }) and every line in lines {
     meets_nothing(line, lines, rooms) or any group in all { group.has(line) }
