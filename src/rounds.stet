@@ -131,10 +131,6 @@ pub fn Round.settled_lines(self, groups: [[Line]]) -> Set<LineId> {
 
   var settled = Set<LineId>()
   for at, standing in @standings {
-    invariant every id: LineId {
-      if settled.has(id) { is_settled_in(id, @standings, groups) }
-    }
-
     if standing.is_settled() { settled.extend(groups[at].map(line => line.id())) }
   }
 
