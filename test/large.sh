@@ -65,3 +65,23 @@ agree "contractor prices"
 awk '/^[0-9]+\. / { gsub(/[$,.]/, "", $2); sum += $2; if ($3 != "Measurement") exit 1 }
   /^Gap / { gsub(/[$,.]/, "", $3); gap = $3 }
   END { if (gap == 0 || sum != gap + 0) exit 1 }' next.txt
+
+# Settles each of one side's lines that are to clarify, and leaves the other side's open.
+settle() {
+  awk -v side="$1" 'BEGIN { print "line,agreed" }
+    /^[0-9]+\. / { is_unclear = $3 == "To" }
+    /^ +(Adjuster|Contractor) row / && is_unclear && $1 == side { print $1 " row " $3 ",0" }
+    /^$/ { is_unclear = 0 }
+  ' sheet.txt > agreed.csv
+  "$PROGRAM" a.csv c.csv --catalog catalog.json --agreed agreed.csv > next.txt
+  settled=$(grep -c ' row ' agreed.csv)
+  left=$(($(grep -c '  To clarify  ' sheet.txt) - settled))
+}
+
+# The adjuster's lines are bundles, so they still hold back the contractor's work.
+settle Adjuster
+test "$(grep -c '  To clarify  ' next.txt)" = "$left"
+
+settle Contractor
+test "$(grep -c '  To clarify  ' next.txt)" = 0
+test "$(grep -c '  Omitted work  ' next.txt)" = "$left"
