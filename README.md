@@ -36,7 +36,7 @@ A plus means that the contractor is higher. The last table shows how the rooms w
 | Bundle scope | As Unit price, but one side's bundle includes more, so scope and price are mixed. |
 | Lump sum | A lump sum, and all the work that it overlaps, compared as a whole. |
 | Not separable | The units don't convert or the bundles don't line up, so the work is compared as a whole. |
-| To clarify | It may be omitted, but it isn't in the catalog, or the other side may have it under another room, in a bundle with some to spare, or in a line that the catalog doesn't know. Add an alias or a `--pair` to settle it. |
+| To clarify | It may be omitted, but it isn't in the catalog, or the other side may have it under another room, in a bundle with some to spare, or in a line that the catalog doesn't know. To clear it, add an alias or a `--pair`, or [settle the line that it cites](#settled-lines). |
 | Rounding | Cents by which lines that agree were rounded differently. |
 
 More or less of a bundle is more or less of all its tasks. So if the adjuster's prices would value more or less of a bundle with a task that the contractor lacks in that group, the contractor's are used. A $5.60 ceiling of 180 SF, against 600 SF of paint at $1.05, is +$441 of Measurement and -$819 of Bundle scope. That has a limit: the contractor's prices may not fit the adjuster's quantities, or may do the same thing the other way round. Each side's other lines are then tried, the adjuster's first, with such bundles left as they are. If they don't fit either, a bundle's whole price is used, the adjuster's if it fits, and the measurement includes work that only one side has. Where several bundles overlap, not every way to fit them is tried.
@@ -90,6 +90,13 @@ A percentage follows the work of the side that uses it. A percentage of all the 
 There are two limits:
 - **A tax on materials follows all the work.** The files don't say which work is materials, so agreeing to more labor raises that tax too. Agree an amount for the tax if that matters.
 - **Revising an estimate can shift its rows.** A `line` is only a row number, so it may then name another group, and nothing warns of that. Check the file against the new sheet.
+
+### Settled lines
+A line is settled if its group is under AGREED, whatever was agreed for it. It's then no longer a reason to clarify other work, so settling the cited line is one more way to clear a "To clarify" item. The item becomes "Omitted work", unless it has another reason, which is then chosen from the lines that aren't settled. Only its heading and reason change, and its dollars move to that heading in the summary.
+
+Some work stays "To clarify" until it's agreed itself:
+- Work that isn't in the catalog.
+- Work that a settled bundle may include, or that a settled lump sum may cover if it's matched, isn't in the catalog, and its side came to more as written. What was agreed may already pay for that work, so it's never called omitted. The settled line is cited only if there's no other reason.
 
 ## An estimate
 It's a CSV file with these columns, in any order. `amount` may be left out, and other columns are ignored.
@@ -153,10 +160,11 @@ These hold whenever a sheet is made, for any catalog, estimates, pairing of room
 - A bundle unpacks to all the tasks that it includes, at any depth, and to no others. Its aliases do the same.
 - A line is never called omitted if it isn't in the catalog, or if the other estimate has:
   - any of its tasks, bundled or not, in the same room or for the whole house
-  - any of its tasks in another room, where nothing matches that task
+  - any of its tasks in another room, where nothing matches that task, on a line that's a bundle or isn't settled
   - any of its tasks in a bundle elsewhere, unless that task's quantities in the bundle's room and General are all stated, are in one unit, and add up to no more on the bundle's side
-  - an unmatched line that isn't in the catalog, in the same room or where either line is for the whole house, or where both are in unpaired rooms
-  - a matched lump sum that isn't in the catalog, in the same room, if that estimate comes to more in the lump sum's group
+  - an unmatched line that isn't in the catalog and isn't settled, in the same room or where either line is for the whole house, or where both are in unpaired rooms
+  - a matched lump sum that isn't in the catalog, in the same room, if that estimate comes to more in the lump sum's group as written
+- Settled here means that the line's group has an agreement and no gap left. That it's then printed under AGREED is only tested.
 - No `--pair` or guess splits a room, or stops General from being the whole house.
 
 **Lump sums**
@@ -175,11 +183,12 @@ They begin once the CSV and the JSON have been read, and end at the cells of eac
 ### Only tested
 - That work which really is omitted is called so, and that a valid input isn't refused.
 - That work under General counts only once across several rooms' bundles. The proof takes one room at a time.
+- That settling a line clears the work that cited it, which line is cited instead, and that both wordings of an agreement give the same sheet.
 - What the other agreements and the percentages come to, which rows are refused, and the order under AGREED.
 - That a group has only lines that are linked to each other.
 - How a gap is divided between measurement, price and markup, including whose prices value a measurement, and that the same work shows no difference.
 
-Besides examples, the tests draw catalogs, estimates, `--pair`s and rooms to guess, and compare the command's sheet with a plain model's. They also draw each side's own quantities, prices, deductions and bundling, and compare the next round's sheet with a model's on drawn agreements. A script runs 50,000 lines through the built program, with nothing agreed and with every group named, and each run takes about a second.
+Besides examples, the tests draw catalogs, estimates, `--pair`s, rooms to guess and groups to settle, and compare the command's sheet with a plain model's. They also draw each side's own quantities, prices, deductions and bundling, and compare the next round's sheet with a model's on drawn agreements. A script runs 50,000 lines through the built program, with nothing agreed, with every group named and with one side's unclear lines settled, and each run takes about a second.
 
 ### Checked at run time
 Two answers from libraries aren't proved: the order in which bundles are unpacked, and the common factor that reduces a fraction. Each is checked on every use, and a wrong one would stop the program.
