@@ -372,8 +372,21 @@ test "an agreement moves only its own group and the percentages" (
   before = compared(lines)
   named = before[Int(pick) % before.size]
   after = next_round(lines, [named], each("adjuster", "contractor", "123.45"))
-  expect after.filter(other => is_apart_from(named, other))
-    == before.filter(other => is_apart_from(named, other))
+  (was, now) = (
+    before.filter(other => is_apart_from(named, other)),
+    after.filter(other => is_apart_from(named, other)),
+  )
+  expect now.size == was.size
+  for at, item in was {
+    // An item that cited the group may get another reason, which a test below checks.
+    cause = if cites(item, named) { now[at].cause } else { item.cause }
+    expect now[at] == Difference { ..item, cause }
+  }
+}
+
+fn cites(item: Difference, group: Difference) -> Bool {
+  item.cause is :unresolved(:in_other_room(cited) | :near_unknown_work(cited))
+    and group.lines.any(line => line.id() == (cited.side, cited.row))
 }
 
 fn is_apart_from(named: Difference, other: Difference) -> Bool {
