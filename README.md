@@ -140,16 +140,17 @@ A bundle may include tasks and other bundles. Each `quantity` is in the included
 
 ## What's proved, and what's tested
 ### Proved
-These hold whenever a sheet is made, for any catalog, estimates, pairing of rooms and agreements.
+These hold whenever a sheet is made, for any catalog, estimates, pairing of rooms and agreements. A group is a set of lines that are compared together, and "now" means after what's been agreed.
 
 **The gap**
-- The differences add up to the contractor's total now less the adjuster's, to the cent, and the largest comes first.
-- Each difference is the gap now in its own group, or else it and one other add up to that.
+- The differences add up to the gap between the two totals now, to the cent, and the largest comes first.
+- Each group's gap now is one difference, or two that add up to it.
 - With nothing agreed, both sides are now as written, on each group and in all.
 
 **Agreements**
 - A group that no row names stays at its written amounts, unless it has a percentage.
-- If the sheet has the same side's figures agreed for every group, both estimates are now at that side's written total, to the cent. That each row reaches its group is only tested.
+- If the same side's figures are agreed for every group, both estimates are now at that side's written total, to the cent.
+- Beyond that, it's only tested that an agreement is applied to the group that it names, and comes to the right amount.
 
 **The lines**
 - Each row of an estimate makes exactly one line, and a total row makes none. A written amount is the line's amount.
@@ -160,31 +161,32 @@ These hold whenever a sheet is made, for any catalog, estimates, pairing of room
 - A bundle unpacks to all the tasks that it includes, at any depth, and to no others. Its aliases do the same.
 - A line is never called omitted if it isn't in the catalog, or if the other estimate has:
   - any of its tasks, bundled or not, in the same room or for the whole house
-  - any of its tasks in another room, where nothing matches that task, on a line that's a bundle or isn't settled
-  - any of its tasks in a bundle elsewhere, unless that task's quantities in the bundle's room and General are all stated, are in one unit, and add up to no more on the bundle's side
-  - an unmatched line that isn't in the catalog and isn't settled, in the same room or where either line is for the whole house, or where both are in unpaired rooms
-  - a matched lump sum that isn't in the catalog, in the same room, if that estimate comes to more in the lump sum's group as written
+  - any of its tasks unmatched in another room, unless that's on a settled line that isn't a bundle
+  - any of its tasks in a bundle elsewhere, unless there's none to spare. That means the task's quantities in the bundle's room and General are all stated, are in one unit, and add up to no more on the bundle's side
+  - unmatched work that isn't in the catalog and isn't settled, if the two are in the same room, either is for the whole house, or both are in unpaired rooms. A percentage is a markup, so it doesn't count here
+  - a matched lump sum that isn't in the catalog, in the same room, if that estimate comes to more in the lump sum's group as written. One under General covers only other work under General
 - Settled here means that the line's group has an agreement and no gap left. That it's then printed under AGREED is only tested.
+- These rules look only at the other estimate. A deduction can be called omitted, even from a bundle in its own estimate.
 - No `--pair` or guess splits a room, or stops General from being the whole house.
 
 **Lump sums**
-- A row is read as a lump sum just if it isn't a percentage, and has no unit price or has the unit `LS`. None of its tasks is given a quantity.
+- A row that isn't a percentage is a lump sum if it has no unit price or has the unit `LS`, and no other row is. None of its tasks is given a quantity.
 - A group with a lump sum in it is one difference, for the whole of its gap, and its quantities or prices are never agreed. It's never headed Measurement, Unit price or Bundle scope, and no sentence reprices it or compares its quantities.
 - A lump sum's row in the table says "lump sum" where a quantity and a unit price would be.
 
 ### Where the proofs stop
-They begin once the CSV and the JSON have been read, and end at the cells of each table and the text that holds them. They take these as they find them, so these are only tested:
+They begin once the CSV and the JSON have been read, and end at the cells of each table and the text that holds them. So these steps are only tested:
 - reading the files' cells and numbers, matching names, and recognizing a total, a row that looks like one, a markup or a unit's spelling, such as `L.S.`
 - working out an amount that isn't written, and how much of each task a line has, or that this isn't known
-- which rooms are paired by an alias, a `--pair` or a guess
-- turning a table's cells into text, and writing dollars, each item's rank and sentences, the totals and the summary
+- which rooms are paired by an alias, a `--pair` or a guess, and which are left unpaired
+- turning a table's cells into text, and writing dollars, each item's rank, heading and sentences (except as under "Lump sums"), the totals and the summary
 - passing each step's answer to the next, in src/main.stet
 
 ### Only tested
 - That work which really is omitted is called so, and that a valid input isn't refused.
 - That work under General counts only once across several rooms' bundles. The proof takes one room at a time.
 - That settling a line clears the work that cited it, which line is cited instead, and that both wordings of an agreement give the same sheet.
-- What the other agreements and the percentages come to, which rows are refused, and the order under AGREED.
+- What the percentages come to after an agreement, which agreements are refused, and the order under AGREED.
 - That a group has only lines that are linked to each other.
 - How a gap is divided between measurement, price and markup, including whose prices value a measurement, and that the same work shows no difference.
 
