@@ -1,11 +1,11 @@
 # Notes
 
 ## Open questions
-- Should rule 2 give way once the bundle or the matched lump sum is settled? The ticket "Stop asking about lines that are settled" says that no settled line is a reason to clarify other work, but doesn't name rule 2, whose start is in SPEC.md too. So today rule 2 wins: such work stays "To clarify" until it's agreed itself, since the settled amount may already pay for it.
+None.
 
 ## Rules that must always hold
 1. The listed differences add up to the gap between the estimates, to the cent. With `--agreed`, that's the gap now.
-2. Work included in a bundle is never called omitted, and nor is work that the other side's bundle may have some of to spare. Nor is work in a room where the other side has a matched lump sum that isn't in the catalog, and comes to more in that lump sum's group. This goes by the estimates as written, whatever is agreed.
+2. Work included in a bundle is never called omitted, and nor is work that the other side's bundle may have some of to spare. Nor is work in a room where the other side has a matched lump sum that isn't in the catalog, and comes to more in that lump sum's group. This goes by the estimates as written, whatever is agreed, even if the bundle or the lump sum is settled at 0.
 3. A lump sum is compared and agreed only as a whole, and is never given a unit price, however its unit's letters are punctuated.
 4. No line of either estimate is left off the sheet, or counted twice. A total row never changes what an estimate comes to.
 5. The same work, in the same amount and at the same price, shows no difference, however it's bundled and whatever its units, apart from the cents under "Rounding".
