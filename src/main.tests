@@ -1989,3 +1989,110 @@ test "work that isn't in the catalog stays to clarify until it's agreed itself" 
     },
   )
 }
+
+const roof_bundle_catalog = `
+  {"tasks": [
+     {"name": "Shingle removal", "unit": "SQ"}, {"name": "Roofing felt", "unit": "SQ"},
+     {"name": "Shingles", "unit": "SQ"}, {"name": "Gutters", "unit": "LF"},
+     {"name": "Carpet", "unit": "SF"}, {"name": "Paint", "unit": "SF"}],
+   "bundles": [{"name": "Replace roof", "unit": "SQ", "includes": [
+     {"item": "Shingle removal", "quantity": 1}, {"item": "Roofing felt", "quantity": 1},
+     {"item": "Shingles", "quantity": 1}]}]}
+  `
+
+fn with_catalog(source: Str, adjuster: [Str], contractor: [Str], scene: fn()) {
+  with_estimates(adjuster, contractor, () => {
+    write_file("catalog.json", source)
+    scene()
+  })
+}
+
+test "a smaller roof costs less, though it's part bundled and part itemized" with scenarios {
+  adjuster = [
+    "Roof,Replace roof,6,SQ,600,",
+    "Roof,Shingle removal,24,SQ,85,",
+    "Roof,Roofing felt,24,SQ,35,",
+    "Roof,Shingles,24,SQ,290,",
+  ]
+  contractor = ["Roof,Replace roof,29,SQ,600,"]
+  with_catalog(roof_bundle_catalog, adjuster, contractor, () => {
+    expect_sheet("""
+      NEGOTIATION SHEET
+
+      Adjuster's estimate    $13,440.00
+      Contractor's estimate  $17,400.00
+      Gap                    +$3,960.00
+
+      A plus means that the contractor is higher, and a minus that the adjuster is.
+
+      WHERE THE GAP COMES FROM
+
+      Omitted work       $0.00
+      Measurement     -$448.00
+      Unit price    +$4,408.00
+      Markup             $0.00
+      Total         +$3,960.00
+
+      DIFFERENCES, LARGEST FIRST
+
+      1. +$4,408.00  Unit price  Roof: Replace roof
+          At the contractor's quantities, the adjuster's prices come to $12,992.00, against the
+          contractor's $17,400.00.
+          The adjuster has this both in a bundle and on its own: Shingle removal, Roofing felt,
+          Shingles.
+            Adjuster row 2    Replace roof     6 SQ at $600.00    $3,600.00
+            Adjuster row 3    Shingle removal  24 SQ at $85.00    $2,040.00
+            Adjuster row 4    Roofing felt     24 SQ at $35.00      $840.00
+            Adjuster row 5    Shingles         24 SQ at $290.00   $6,960.00
+            Contractor row 2  Replace roof     29 SQ at $600.00  $17,400.00
+
+      2. -$448.00  Measurement  Roof: Replace roof
+          Shingle removal, Roofing felt, Shingles: the adjuster has 30 SQ, and the contractor 29
+          SQ.
+          Valued at the adjuster's average prices.
+          The lines are under item 1.
+
+      ROOMS
+
+      Adjuster  Contractor
+      Roof      Roof
+      """)
+
+    expect_next_sheet(agreed_csv(["Adjuster row 2,contractor quantities"]), """
+      NEGOTIATION SHEET
+
+                             As written         Now
+      Adjuster's estimate    $13,440.00  $12,992.00
+      Contractor's estimate  $17,400.00  $17,400.00
+      Gap                    +$3,960.00  +$4,408.00
+
+      A plus means that the contractor is higher, and a minus that the adjuster is.
+
+      WHERE THE GAP COMES FROM
+
+      Omitted work       $0.00
+      Measurement        $0.00
+      Unit price    +$4,408.00
+      Markup             $0.00
+      Total         +$4,408.00
+
+      DIFFERENCES, LARGEST FIRST
+
+      1. +$4,408.00  Unit price  Roof: Replace roof
+          Agreed: the contractor's quantities.
+          The adjuster is now at $12,992.00, and the contractor at $17,400.00.
+          The adjuster has this both in a bundle and on its own: Shingle removal, Roofing felt,
+          Shingles.
+            Adjuster row 2    Replace roof     6 SQ at $600.00    $3,600.00
+            Adjuster row 3    Shingle removal  24 SQ at $85.00    $2,040.00
+            Adjuster row 4    Roofing felt     24 SQ at $35.00      $840.00
+            Adjuster row 5    Shingles         24 SQ at $290.00   $6,960.00
+            Contractor row 2  Replace roof     29 SQ at $600.00  $17,400.00
+
+      ROOMS
+
+      Adjuster  Contractor
+      Roof      Roof
+      """)
+  })
+}
