@@ -2,8 +2,9 @@ import decimal
 import ./catalog { Catalog }
 import ./differences { Difference }
 import ./recipes { Recipes, Work }
-import ./samples { csv_of, example_catalog }
+import ./samples { agreements_of, csv_of, example_catalog }
 import ./rooms
+import ./spreadsheet { InvalidRow }
 
 fn split(adjuster: [Str], contractor: [Str], known: Catalog = example_catalog()) -> Text? {
   lines = estimate.read(csv_of(adjuster), :adjuster, known)
@@ -173,7 +174,12 @@ type Price = Int where 0 <= it <= 900
 // The price is in cents for one of the work's unit.
 data Entry { work: Work, quantity: Int, price: Int }
 
-fn compared(drawn: Recipes, adjuster: [Entry], contractor: [Entry]) -> List<Difference> {
+fn compared(
+  drawn: Recipes,
+  adjuster: [Entry],
+  contractor: [Entry],
+  agreed: [Str] = [],
+) -> List<Difference> {
   known = drawn.catalog()
   var lines = List<Line>()
   for (side, entries) in [(Side.adjuster, adjuster), (Side.contractor, contractor)] {
@@ -183,7 +189,7 @@ fn compared(drawn: Recipes, adjuster: [Entry], contractor: [Entry]) -> List<Diff
     lines += estimate.read(csv_of(rows.map(row => row[..])), side, known)
   }
 
-  differences.find(lines, rooms.pair(lines, known, []))
+  differences.find(lines, rooms.pair(lines, known, []), agreements_of(agreed))
 }
 
 // The cents that are put down to measurement, and those that are put down to price.
@@ -453,4 +459,65 @@ test "a measurement is never valued above or below all the prices that its side 
     expect at_each_price.any(cents => cents <= difference.amount)
     expect at_each_price.any(cents => cents >= difference.amount)
   }
+}
+
+// A side's lines for a bundle and for each of its tasks, at prices that have nothing in common.
+data Mix { bundled: Quantity?, itemized: Quantity?, extras: [Extra; 4], prices: PriceList }
+
+fn Mix.entries(self, recipes: Recipes, bundle: Work) -> List<Entry> {
+  var entries = List<Entry>()
+  if @bundled is some(quantity) {
+    entries.push(Entry { work: bundle, quantity, price: @prices[Int(bundle)] })
+  }
+
+  size = @itemized else return entries
+  entries + recipes.tasks_of(bundle).map(task => Entry {
+    work: task,
+    quantity: size * recipes.per_unit(bundle, task) + @extras[Int(task)],
+    price: @prices[Int(task)],
+  })
+}
+
+fn Recipes.quantity_of(self, task: Work, entries: [Entry]) -> Int {
+  entries.sum(entry => entry.quantity * @per_unit(entry.work, task))
+}
+
+test "at a side's own prices, less work never costs more, nor more work less" (
+  drawn: Recipes,
+  mixes: [Mix; 2],
+) {
+  (recipes, bundle, side) = (stated(drawn), each(Work.small, :medium, :large), each(Side.all))
+  entries = mixes.map(mix => mix.entries(recipes, bundle))
+  (own, other) = (entries[Int(side)], entries[Int(side.other())])
+  if own.is_empty() or other.is_empty() { return }
+
+  agreed = "Adjuster row 2,{side.other().name} quantities"
+  found = compared(recipes, entries[0], entries[1], [agreed]) catch InvalidRow(refusal) {
+    expect refusal.message.contains("prices don't fit")
+    return
+  }
+
+  changes = recipes.tasks_of(bundle)
+    .map(task => recipes.quantity_of(task, other) - recipes.quantity_of(task, own))
+  if changes.all(change => change <= 0) { expect found[0].now.of_side(side) <= cents_of(own) }
+  if changes.all(change => change >= 0) { expect found[0].now.of_side(side) >= cents_of(own) }
+}
+
+test "work that's both bundled and itemized keeps its average price, at any size" (
+  drawn: Recipes,
+  sizes: [Quantity; 3],
+  prices: [PriceList; 2],
+) {
+  (recipes, bundle, side) = (stated(drawn), each(Work.small, :medium, :large), each(Side.all))
+  mixed = Mix { bundled: sizes[0], itemized: sizes[1], extras: [0; 4], prices: prices[0] }
+  var one_way = Mix { bundled: sizes[2], itemized: none, extras: [0; 4], prices: prices[1] }
+  if each(false, true) { swap(edit one_way.bundled, edit one_way.itemized) }
+
+  entries =
+    Side.all.map(one => (if one == side { mixed } else { one_way }).entries(recipes, bundle))
+  agreed = "Adjuster row 2,{side.other().name} quantities"
+  now = compared(recipes, entries[0], entries[1], [agreed])[0].now.of_side(side)
+  own_size = sizes[0] + sizes[1]
+  error = now * own_size - cents_of(entries[Int(side)]) * sizes[2]
+  expect 2 * error.abs() <= own_size
 }
