@@ -15,6 +15,7 @@ None.
 9. An agreement moves only its own group and the percentages.
 10. That a line is settled changes only other items' headings and reasons, and never their dollars, groups or ranks.
 11. Both wordings of an agreement give the same sheet.
+12. Agreeing to less work, at a side's own prices, never raises its amount for that group.
 
 ## Other rules
 - A measured line's amount is its quantity times its unit price, with half a cent rounded away from zero. A written amount stands if it's within a cent of that, and is refused otherwise. A written total has to be exact.
@@ -33,6 +34,8 @@ None.
 - An unmatched line that isn't in the catalog turns the other side's omissions into "To clarify" in its room and in General. If it's in General, it does so everywhere, and if its room is unpaired, in the other side's unpaired rooms too. It stops once it's settled.
 - If every task that both sides measure comes to the same quantity in a group, none of its gap is measurement, however each side bundles it.
 - Where a side has several lines for one task or bundle, a measurement is valued at their average price. Deductions are left out of that average, unless they outweigh the work, and then the work is. Neither a deduction nor a line with a quantity of 0 makes the sheet say "average prices".
+- A deduction doesn't count as having work both bundled and itemized. The average of such work gives way to rule 7, so it's a last resort if the bundle has a task that the other side lacks.
+- Prices that would make less work cost more, or more cost less, don't fit even if that's only by the cents that lines were rounded by.
 - Spaces and punctuation don't matter in the spellings of `LS`, or in the names of the units that convert, so `LSUM` is `LS` and `CUYD` is `CY`.
 - A size in `other_units` serves for the units that convert to it, unless they have their own. If several could serve, the first does.
 - A task whose quantity the catalog leaves out of a bundle isn't measured, so it counts toward price. If a side charges for it on top of that bundle, it's "Bundle scope".

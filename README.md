@@ -41,6 +41,10 @@ A plus means that the contractor is higher. The last table shows how the rooms w
 
 More or less of a bundle is more or less of all its tasks. So if the adjuster's prices would value more or less of a bundle with a task that the contractor lacks in that group, the contractor's are used. A $5.60 ceiling of 180 SF, against 600 SF of paint at $1.05, is +$441 of Measurement and -$819 of Bundle scope. That has a limit: the contractor's prices may not fit the adjuster's quantities, or may do the same thing the other way round. Each side's other lines are then tried, the adjuster's first, with such bundles left as they are. If they don't fit either, a bundle's whole price is used, the adjuster's if it fits, and the measurement includes work that only one side has. Where several bundles overlap, not every way to fit them is tried.
 
+If one side has the same work both bundled and itemized, the other has it just one way, and every shared quantity differs in the same proportion, the first side's prices fit, as "average prices". So 30 SQ for $13,440, part bundled and part itemized, against a bundle of 29 SQ is -$448 of Measurement. If the bundle has a task that the other side lacks, that average is a last resort, as above.
+
+In any group, prices don't fit if they'd make less work cost more, or more work cost less. Less means that some quantity that both sides measure is smaller, and none is larger. That has a limit: where one quantity is smaller and another larger, nothing is ruled out. A measurement, or agreed quantities, can then include what it costs to trade itemized work for a bundle, and can rise though most of the work shrinks. Agree an amount for such a group.
+
 The files can't say which room General's work belongs to, so the rooms that it joins stay in one group, which is one Lump sum if it has a lump sum in it. If the side that values a measurement has a task or a bundle in that group at more than one price, once units are converted and deductions aside, the sheet says "Valued at the adjuster's average prices" (or the contractor's). Part of a measurement can then show as Unit price, even though no price differs. Moving General's line to its room avoids joining the rooms.
 
 The files can't say what a bundle was meant to cover. So work with no match in its room is "To clarify" whenever the other side has any of its tasks in a bundle elsewhere, and has, or may have, more of that task there than is matched. "May have" means a lump sum, an unstated quantity, or units that don't convert, even if both sides have the same number of that bundle. It doesn't matter whether the room is paired. If the bundle has nothing to spare, the work is still omitted.

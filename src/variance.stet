@@ -8,7 +8,16 @@ import ./names
 import ./tally { Tally }
 
 // Both amounts are exact dollars, and are positive where the contractor is higher.
-pub data Variance { priced_by: Side, measurement: Fraction, price: Fraction }
+pub data Variance {
+  priced_by: Side,
+  measurement: Fraction,
+  price: Fraction,
+  method: Method = :item_by_item,
+}
+
+// How a side's items are stretched: all alike, each as far as it needs, or each but those with a
+// task that the other side lacks.
+pub type Method = in_proportion | item_by_item | holding_unshared_work
 
 // The cents of the group's gap that the sheet calls Measurement, or none if that's too large. The
 // cents by which the lines were rounded never go to a cause that's exactly nothing.
@@ -35,23 +44,37 @@ pub fn of(lines: [Line], priced_by: Side? = none) -> Variance? {
     return Variance { priced_by: priced_by else :adjuster, measurement: Fraction(0), price }
   }
 
-  Repricing { side, value, .. } = try match priced_by {
-    none => fairest_repricing(adjuster, contractor)
-    some(:adjuster) => reprice(:adjuster, adjuster, contractor)
-    some(:contractor) => reprice(:contractor, contractor, adjuster)
+  comparison = Comparison {
+    adjuster,
+    contractor,
+    gap: estimate.gap(lines),
+    larger: side_with_more(tallies),
   }
 
-  (from_adjuster, to_contractor) =
-    (value.minus(value_of(adjuster)), value_of(contractor).minus(value))
-  match side {
-    :adjuster => Variance { priced_by: side, measurement: from_adjuster, price: to_contractor }
-    :contractor => Variance { priced_by: side, measurement: to_contractor, price: from_adjuster }
-  }
+  if priced_by is some(side) { comparison.fairest([side]) } else { comparison.fairest(Side.all) }
 }
 
-// The side has some task or bundle at more than one price, so a measurement is valued at an
-// average. Deductions don't count, and nor does a quantity of nothing.
-pub fn has_several_prices(lines: [Line], side: Side) -> Bool {
+// The side that has more of some task that both measure, and less of none.
+fn side_with_more(tallies: Map<Text, Tally>) -> Side? {
+  sides = Side.all.filter(
+    side => tallies.any((_, task) => task.differs_in_quantity() and task.may_have_more(side))
+  )
+  if sides is [side] { side } else { none }
+}
+
+// The side that values this group's measurement does so at an average of its prices.
+pub fn is_averaged(lines: [Line], side: Side) -> Bool {
+  if has_several_prices(lines, side) { return true }
+
+  forms =
+    Set.of(lines.filter_map(line => if line.side == side { line.contents.form } else { none }))
+  if forms.size == 1 { return false }  // This is only for speed.
+  of(lines)?.method == :in_proportion
+}
+
+// The side has some task or bundle at more than one price. Deductions don't count, and nor does a
+// quantity of nothing.
+fn has_several_prices(lines: [Line], side: Side) -> Bool {
   var prices = Map<Text, (Fraction, Text)>()
   for line in lines {
     :measured(rate) = line.pricing else continue
@@ -67,23 +90,40 @@ pub fn has_several_prices(lines: [Line], side: Side) -> Bool {
   false
 }
 
-// What one side's lines come to at the other side's quantities.
-type Repricing { side: Side, value: Fraction, stretches_unshared_work: Bool }
+type Comparison { adjuster: Items, contractor: Items, gap: Cents, larger: Side? }
 
-// More or less of a bundle is more or less of all its tasks, even those that the other side lacks.
-// Prices that avoid that come first, and then the adjuster's come before the contractor's.
-fn fairest_repricing(adjuster: Items, contractor: Items) -> Repricing? {
-  first = reprice(:adjuster, adjuster, contractor)
-  if first?.stretches_unshared_work == false { return first }
+// More or less of a bundle is more or less of all its tasks, even those that the other side lacks,
+// so that's a last resort. Prices that make less work cost more, or more cost less, are never used.
+type Flaw = stretches_unshared_work | runs_backward
+type Repricing { variance: Variance, flaw: Flaw? }
 
-  second = reprice(:contractor, contractor, adjuster)
-  if second?.stretches_unshared_work == false { return second }
+// Prices with no flaw come first, and then the earlier side's come before the later's.
+fn Comparison.fairest(self, sides: [Side]) -> Variance? {
+  var flawed = List<Repricing>()
+  for side in sides {
+    for method in [Method.in_proportion, :item_by_item] {
+      repricing = @reprice(side, method) else continue
+      if repricing.flaw is none { return repricing.variance }
+      flawed.push(repricing)
+    }
+  }
+
+  if flawed.is_empty() { return none }
 
   // A side's other lines may be able to take the whole difference.
-  last_resort = try (first else second)
-  reprice(:adjuster, adjuster, contractor, holds_unshared_work: true)
-    else reprice(:contractor, contractor, adjuster, holds_unshared_work: true)
-    else last_resort
+  for side in sides {
+    repricing = @reprice(side, :holding_unshared_work) else continue
+    if repricing.flaw is none { return repricing.variance }
+  }
+
+  flawed.first_where(repricing => repricing.flaw == :stretches_unshared_work)?.variance
+}
+
+// This goes by the cents that the sheet would show, since rounding can outweigh a tiny measurement.
+fn Comparison.runs_backward(self, variance: Variance) -> Bool {
+  larger = @larger else return false
+  shown = variance.measurement_in(@gap).map(cents => Fraction(cents)) else variance.measurement
+  not shown.is_zero() and shown.is_negative() == (larger is :contractor)
 }
 
 // Some lines for one task or bundle. Their size is how much they have of its first comparable task.
@@ -91,6 +131,7 @@ type Sum { size: Fraction, dollars: Fraction }
 
 // All of one side's lines for one task or bundle. It has only the quantities that can be compared.
 type Item {
+  is_bundle: Bool,
   work: Sum,
   deductions: Sum,
   quantities: Map<Text, Fraction> = Map(),
@@ -99,9 +140,9 @@ type Item {
 
 type Items = Map<Text, Item>
 
-fn Item.new() -> Item {
+fn Item.new(is_bundle: Bool) -> Item {
   nothing = Sum { size: Fraction(0), dollars: Fraction(0) }
-  Item { work: nothing, deductions: nothing }
+  Item { is_bundle, work: nothing, deductions: nothing }
 }
 
 fn Item.dollars(self) -> Fraction { @work.dollars.plus(@deductions.dollars) }
@@ -122,7 +163,8 @@ fn items_of(lines: [Line], side: Side, tallies: Map<Text, Tally>) -> Items {
   for line in lines {
     if line.side != side { continue }
     :measured(rate) = line.pricing else panic("only measured lines are split")
-    edit item = items.get_or_insert(names.key(line.contents.name), Item())
+    edit item =
+      items.get_or_insert(names.key(line.contents.name), Item(line.contents.form is :bundle))
     var size: Fraction? = none
     for part in line.contents.parts {
       counts = tallies[part.task]
@@ -152,30 +194,85 @@ fn value_of(items: Items) -> Fraction {
   value
 }
 
-// Stretches each of the side's own items so that the tasks add up to the other side's quantities.
-// Returns none if they don't.
-fn reprice(side: Side, own: Items, other: Items, holds_unshared_work: Bool = false) -> Repricing? {
-  var repricing = Repricing { side, value: Fraction(0), stretches_unshared_work: false }
-  var waiting = copy own, left = Map<Text, Fraction>()
-  for _, item in other {
-    for task, quantity in item.quantities { add(edit left, task, quantity) }
+fn quantities_of(items: Items) -> Map<Text, Fraction> {
+  var quantities = Map<Text, Fraction>()
+  for _, item in items {
+    for task, quantity in item.quantities { add(edit quantities, task, quantity) }
   }
 
-  while not waiting.is_empty() {
-    for (name, factor) in try next_factors(waiting, left, other, holds_unshared_work) {
-      item = waiting.swap_remove(name) else panic("a factor is for an item that's waiting")
-      repricing.value = repricing.value.plus(item.stretched_dollars(factor))
-      if item.has_unshared_work and factor != Fraction(1) {
-        repricing.stretches_unshared_work = true
-      }
+  quantities
+}
 
+// Stretches each of the side's own items so that the tasks add up to the other side's quantities.
+// Returns none if they don't.
+fn Comparison.reprice(self, side: Side, method: Method) -> Repricing? {
+  own = @items(side)
+  other = @items(side.other())
+  if method is :in_proportion and not is_mixed_against(own, other) { return none }
+
+  var value = Fraction(0), flaw: Flaw? = none
+  var waiting = copy own, left = quantities_of(other)
+  while not waiting.is_empty() {
+    factors = try if method is :in_proportion {
+      common_factors(waiting, left)
+    } else {
+      next_factors(waiting, left, other, method is :holding_unshared_work)
+    }
+
+    for (name, factor) in factors {
+      item = waiting.swap_remove(name) else panic("a factor is for an item that's waiting")
+      value = value.plus(item.stretched_dollars(factor))
+      if item.has_unshared_work and factor != Fraction(1) { flaw = :stretches_unshared_work }
       for task, quantity in item.quantities {
         left[task] = left[task].minus(quantity.times(factor))
       }
     }
   }
 
-  if left.all((_, quantity) => quantity.is_zero()) { repricing } else { none }
+  if not left.all((_, quantity) => quantity.is_zero()) { return none }
+
+  (from_adjuster, to_contractor) =
+    (value.minus(value_of(@adjuster)), value_of(@contractor).minus(value))
+  (measurement, price) = match side {
+    :adjuster => (from_adjuster, to_contractor)
+    :contractor => (to_contractor, from_adjuster)
+  }
+
+  variance = Variance { priced_by: side, measurement, price, method }
+  if @runs_backward(variance) { flaw = :runs_backward }
+  Repricing { variance, flaw }
+}
+
+fn Comparison.items(self, side: Side) -> read Items {
+  if side is :adjuster { @adjuster } else { @contractor }
+}
+
+// One side has some work both bundled and itemized, and the other has it just one way.
+fn is_mixed_against(own: Items, other: Items) -> Bool {
+  tasks = tasks_written_both_ways(own)
+  not tasks.is_empty() and not tasks.has_any(tasks_written_both_ways(other))
+}
+
+// A deduction isn't a second way to write the work.
+fn tasks_written_both_ways(items: Items) -> Set<Text> {
+  var bundled = Set<Text>(), itemized = Set<Text>()
+  for _, item in items {
+    edit tasks = if item.is_bundle { bundled } else { itemized }
+    if not item.work.size.is_zero() { tasks.extend(item.quantities.keys()) }
+  }
+
+  bundled.intersection(itemized)
+}
+
+// Gives all the items that have a quantity one factor, which is what their first task needs.
+fn common_factors(items: Items, wanted: Map<Text, Fraction>) -> List<(Text, Fraction)>? {
+  own = quantities_of(items)
+  task = try own.keys().first_where(task => not own[task].is_zero())
+  factor = try stretch(own[task], wanted[task])
+  items.map((name, item) => {
+    is_nothing = item.quantities.all((_, quantity) => quantity.is_zero())
+    (name, if is_nothing { Fraction(1) } else { factor })
+  })
 }
 
 // Returns the factors of one or more waiting items. An item that's the last to have a task has to

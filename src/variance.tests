@@ -152,6 +152,29 @@ test "the same quantities aren't a measurement because one side has more of them
   expect split(adjuster, contractor) == "measurement 0, price 0, by adjuster"
 }
 
+test "prices that would make less work cost more give way to the other side's" {
+  mixed = ["Den,Prime and paint,10,SF,5,", "Den,Primer,90,SF,1,", "Den,Paint,90,SF,1,"]
+  less = ["Den,Prime and paint,80,SF,3,", "Den,Primer,10,SF,1,", "Den,Paint,10,SF,2,"]
+  expect split(mixed, less) == "measurement -30, price 70, by contractor"
+}
+
+test "the group isn't split if both sides' prices would do that" {
+  mixed = ["Den,Prime and paint,10,SF,5,", "Den,Primer,90,SF,1,", "Den,Paint,90,SF,1,"]
+  less = ["Den,Prime and paint,80,SF,5,", "Den,Primer,10,SF,1,", "Den,Paint,10,SF,1,"]
+  expect split(mixed, less) is none and split(less, mixed) is none
+}
+
+test "nor if the cents that lines were rounded by would" {
+  halves = ["Den,Paint,0.5,SF,1.01,", "Den,Paint,0.5,SF,1.01,"]
+  expect split(["Den,Paint,1.001,SF,1.01,"], halves) is none
+}
+
+test "where one quantity is larger and another smaller, a measurement can trade tasks for a bundle" {
+  mixed = ["Den,Prime and paint,10,SF,5,", "Den,Primer,90,SF,1,", "Den,Paint,90,SF,1,"]
+  uneven = ["Den,Prime and paint,80,SF,5,", "Den,Primer,10,SF,1,", "Den,Paint,21,SF,1,"]
+  expect split(mixed, uneven) == "measurement 201, price 0, by adjuster"
+}
+
 test "bundles that can't be stretched to each other aren't split" {
   adjuster = ["Den,Replace ceiling,100,SF,6,", "Den,Primer,50,SF,1,"]
   contractor = ["Den,Prime and paint,80,SF,2,", "Den,Drywall,100,SF,3,"]
@@ -497,10 +520,14 @@ test "at a side's own prices, less work never costs more, nor more work less" (
     return
   }
 
-  changes = recipes.tasks_of(bundle)
-    .map(task => recipes.quantity_of(task, other) - recipes.quantity_of(task, own))
-  if changes.all(change => change <= 0) { expect found[0].now.of_side(side) <= cents_of(own) }
-  if changes.all(change => change >= 0) { expect found[0].now.of_side(side) >= cents_of(own) }
+  // If neither side has the bundle, each task is a group, and only the first was agreed.
+  tasks = recipes.tasks_of(bundle)
+  in_group = if mixes.all(mix => mix.bundled is none) { 1 } else { tasks.size }
+  changes =
+    tasks[..in_group].map(task => recipes.quantity_of(task, other) - recipes.quantity_of(task, own))
+  now = differences.total_now(found, side)
+  if changes.all(change => change <= 0) { expect now <= cents_of(own) }
+  if changes.all(change => change >= 0) { expect now >= cents_of(own) }
 }
 
 test "work that's both bundled and itemized keeps its average price, at any size" (

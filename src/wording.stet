@@ -87,7 +87,7 @@ fn standing_text(now: Standing) -> Text {
 }
 
 fn valuation(lines: [Line], side: Side) -> Text {
-  prices = if variance.has_several_prices(lines, side) { "average prices" } else { "prices" }
+  prices = if variance.is_averaged(lines, side) { "average prices" } else { "prices" }
   "Valued at the {side.name}'s {prices}."
 }
 

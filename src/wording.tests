@@ -43,12 +43,21 @@ test "each task or bundle has its own price, whatever it's called" {
   more = ["Den,Prime and paint,500,SF,2,"]
   bundle = "Den,Prime and paint,100,SF,3,"
   primer = "Den,Primer,100,SF,1,"
-  expect valued([bundle, primer, "Den,Paint,100,SF,2,"], more) == plain
+  expect valued([bundle, primer, "Den,Paint,110,SF,2,"], more) == plain
   expect valued([primer, "Den,Seal and prime,5,SF,2,", "Den,Paint,100,SF,2,"], more) == average
   expect valued([bundle, "Den,Prime and paint,10,SY,27,"], more) == plain
   expect valued([bundle, "Den,Prime and paint,10,SY,3,"], more) == average
   expect valued(["Den,Tarp,9,SF,1,", "Den,TARP,1,SY,9,"], ["Den,Tarp,90,SF,1,"]) == plain
   expect valued(["Den,Tarp,9,SF,1,", "Den,TARP,1,SY,1,"], ["Den,Tarp,90,SF,1,"]) == average
+}
+
+test "work that's bundled and itemized is averaged if the other side has it one way, in proportion" {
+  mixed = ["Den,Prime and paint,100,SF,3,", "Den,Primer,100,SF,1,", "Den,Paint,100,SF,2,"]
+  bundled: List<Str> = ["Den,Prime and paint,500,SF,2,"]
+  itemized: List<Str> = ["Den,Primer,50,SF,1,", "Den,Paint,50,SF,1,"]
+  expect valued(mixed, bundled) == average and valued(mixed, itemized) == average
+  expect valued(mixed, bundled + itemized) == plain
+  expect valued([mixed[0], "Den,Primer,-10,SF,1,", "Den,Paint,-10,SF,1,"], bundled) == plain
 }
 
 table FeltUnit | text: Str | feet: Int {
