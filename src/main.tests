@@ -101,6 +101,25 @@ test "a mistake on the command line ends with 2" with scenarios {
   })
 }
 
+test "a second --agreed or --catalog is refused, but other options may be repeated" with scenarios {
+  with_example(() => {
+    write_file("call1.csv", agreed_csv(["Adjuster row 2,contractor"]))
+    write_file("call2.csv", agreed_csv(["Adjuster row 3,adjuster"]))
+    for (more, option) in [
+      ("--agreed call1.csv --agreed call2.csv", "--agreed"),
+      ("--agreed=call1.csv --agreed call1.csv", "--agreed"),
+      ("--catalog catalog.json", "--catalog"),
+      ("-c catalog.json", "--catalog"),
+    ] {
+      run = run_command("{compare} {more}")
+      expect run.exit_code == 2 and run.stdout == ""
+      expect run.stderr.contains("{option} was given twice")
+    }
+
+    expect run_command("{compare} --no-guess --no-guess") == run_command("{compare} --no-guess")
+  })
+}
+
 test "a reader that goes away ends the tool with 141" with scenarios {
   with_example(() => {
     process = start_command(compare)
