@@ -22,6 +22,8 @@ That prints [example/sheet.txt](example/sheet.txt), where a typical item is:
 | `--pair "Den=Family room"` | These two names are one room. Repeat it to join more. |
 | `--no-guess` | Don't guess which of the leftover rooms are the same. |
 
+A second `--agreed` or `--catalog` is refused, so keep every call's agreements in one file.
+
 It exits with 0 if it printed the sheet, 1 for a mistake in an estimate, the catalog or what's agreed, 2 for a wrong command line or a file that can't be read as UTF-8, and 3 if the sheet couldn't be written.
 
 ## Reading the sheet

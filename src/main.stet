@@ -103,7 +103,7 @@ fn run(options: Options) {
 }
 
 fn main() -> u8 {
-  options = cli.read<Options>("reconcile") catch e { return cli.report(e) }
+  options = cli.read<Options>("reconcile", reject_repeats: true) catch e { return cli.report(e) }
   run(options) catch e {
     return io.report(e.exit_code, "reconcile: {system.unquoted_line(e.message)}")
   }
