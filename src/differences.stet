@@ -96,10 +96,10 @@ spec fn accounts_for_its_lines(difference: Difference, found: [Difference]) -> B
   }
 }
 
-spec fn has_all_that_it_meets(difference: Difference, lines: [Line], rooms: Rooms) -> Bool {
+spec fn has_all_that_belongs(difference: Difference, lines: [Line], rooms: Rooms) -> Bool {
   difference.lines.size > 0 and every line in difference.lines {
     every other in lines {
-      if groups.meets(line, other, rooms) { difference.lines.has(other) }
+      if groups.belongs_with(line, other, rooms) { difference.lines.has(other) }
     }
   }
 }
@@ -176,13 +176,14 @@ pub fn find(lines: [Line], rooms: Rooms, agreed: [Agreement] = []) -> List<Diffe
     }
   }
 
-  // Each line is listed exactly once, with all the lines that it meets.
+  // Each line is listed exactly once, with all the lines that it meets. A deduction is never
+  // compared or agreed apart from the work that it comes off.
   claim if succeeds {
     every line: Line { times_listed(line, result) == lines.count_of(line) }
   }
 
   claim if succeeds {
-    every difference in result { has_all_that_it_meets(difference, lines, rooms) }
+    every difference in result { has_all_that_belongs(difference, lines, rooms) }
   }
 
   // A difference is the gap now in its own group, or else it and one other add up to that.
@@ -226,7 +227,7 @@ pub fn find(lines: [Line], rooms: Rooms, agreed: [Agreement] = []) -> List<Diffe
       times_listed(one, found) == alignment.groups[..at].sum(done => done.count_of(one))
     }
 
-    invariant every difference in found { has_all_that_it_meets(difference, lines, rooms) }
+    invariant every difference in found { has_all_that_belongs(difference, lines, rooms) }
     invariant every difference in found { accounts_for_its_lines(difference, found) }
     invariant every difference in found {
       difference.cause is not :omitted and leads.has_lump_sums(difference.lines, rooms)
@@ -248,7 +249,7 @@ pub fn find(lines: [Line], rooms: Rooms, agreed: [Agreement] = []) -> List<Diffe
         == alignment.groups.sum(group => group.count_of(one)) + alignment.alone[..at].count_of(one)
     }
 
-    invariant every difference in found { has_all_that_it_meets(difference, lines, rooms) }
+    invariant every difference in found { has_all_that_belongs(difference, lines, rooms) }
     invariant every difference in found { accounts_for_its_lines(difference, found) }
     invariant every difference in found { leads.has_lump_sums(difference.lines, rooms) }
     invariant every difference in found {

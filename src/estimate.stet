@@ -45,6 +45,10 @@ pub data TooLarge { line: Line }
 
 pub fn Line.is_markup(self) -> Bool { @contents.form is :markup }
 
+pub fn Line.is_deduction(self) -> Bool {
+  not @is_markup() and @pricing is :measured(rate) and rate.measure.quantity.is_negative()
+}
+
 pub spec fn Line.has_task(self, task: Str) -> Bool { catalog.has_task(@contents.parts, task) }
 
 // What one side's work comes to, before markup.

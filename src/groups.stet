@@ -8,15 +8,29 @@ import ./rooms { Rooms }
 
 part proofs/groups
 
+spec fn are_near(line: Line, other: Line, rooms: Rooms) -> Bool {
+  rooms.place_of(line) == rooms.place_of(other)
+    or rooms.place_of(line) == whole_house
+    or rooms.place_of(other) == whole_house
+}
+
 pub spec fn faces(line: Line, other: Line, rooms: Rooms) -> Bool {
-  line.side != other.side
-    and (rooms.place_of(line) == rooms.place_of(other)
-      or rooms.place_of(line) == whole_house
-      or rooms.place_of(other) == whole_house)
+  line.side != other.side and are_near(line, other, rooms)
 }
 
 pub spec fn meets(line: Line, other: Line, rooms: Rooms) -> Bool {
   faces(line, other, rooms) and any part in line.contents.parts { other.has_task(part.task) }
+}
+
+pub spec fn comes_off(deduction: Line, other: Line, rooms: Rooms) -> Bool {
+  deduction.is_deduction()
+    and deduction.side == other.side
+    and are_near(deduction, other, rooms)
+    and any part in deduction.contents.parts { other.has_task(part.task) }
+}
+
+pub spec fn belongs_with(line: Line, other: Line, rooms: Rooms) -> Bool {
+  meets(line, other, rooms) or comes_off(line, other, rooms) or comes_off(other, line, rooms)
 }
 
 pub spec fn meets_nothing(line: Line, lines: [Line], rooms: Rooms) -> Bool {

@@ -219,13 +219,16 @@ fn names_in(work: [Entry]) -> Text {
 
 fn Model.has(self, entry: Entry, task: Work) -> Bool { @recipes.tasks_of(entry.work).has(task) }
 
-fn Model.faces(self, a: Entry, b: Entry) -> Bool {
-  a.side != b.side
-    and (@place(a.room) == @place(b.room) or @is_general(a.room) or @is_general(b.room))
+fn Model.are_near(self, a: Entry, b: Entry) -> Bool {
+  @place(a.room) == @place(b.room) or @is_general(a.room) or @is_general(b.room)
 }
 
-fn Model.meets(self, a: Entry, b: Entry) -> Bool {
-  @faces(a, b) and @recipes.tasks_of(a.work).any(task => @has(b, task))
+fn Model.faces(self, a: Entry, b: Entry) -> Bool { a.side != b.side and @are_near(a, b) }
+
+fn Model.are_linked(self, a: Entry, b: Entry) -> Bool {
+  (a.side != b.side or a.amount is :deduction or b.amount is :deduction)
+    and @are_near(a, b)
+    and @recipes.tasks_of(a.work).any(task => @has(b, task))
 }
 
 // The positions of the entries that are linked to this one, in order.
@@ -233,7 +236,7 @@ pub fn Model.group_of(self, at: Size) -> List<Size> {
   var group: List<Size> = [at], done = 0
   while done < group.size {
     for other_at, other in @entries {
-      if not group.has(other_at) and @meets(@entries[group[done]], other) { group.push(other_at) }
+      if not group.has(other_at) and @are_linked(@entries[group[done]], other) { group.push(other_at) }
     }
 
     done += 1
@@ -277,8 +280,25 @@ fn Model.may_cover_more(self, at: Size) -> Bool {
   entry.work is :tarp and entry.is_lump_sum() and group.size > 1 and is_higher
 }
 
-// The heading for an entry that's in a group of its own.
-pub fn Model.lone_heading(self, entry: Entry) -> Str {
+// The heading for a group that only one side has.
+pub fn Model.one_sided_heading(self, group: [Entry]) -> Str {
+  is_clear = group.all(entry => @lone_heading(entry) == "Omitted work")
+    and not Work.all.any(task => @is_overdrawn(group, task))
+  if is_clear { "Omitted work" } else { "To clarify" }
+}
+
+// Work with no stated quantity may be any amount, and a deduction with none may be very little.
+fn Model.is_overdrawn(self, group: [Entry], task: Work) -> Bool {
+  having = group.filter(entry => @has(entry, task))
+  work = having.filter(entry => entry.amount is not :deduction)
+  if work.is_empty() { return not having.is_empty() }
+
+  side = group[0].side
+  @excess(work, side, task) is not none and having.sum(entry => @excess([entry], side, task) else 0) < 0
+}
+
+// What the other estimate makes of an entry that meets nothing in it.
+fn Model.lone_heading(self, entry: Entry) -> Str {
   if entry.work is :tarp { return "To clarify" }
 
   for at, other in @entries {

@@ -895,8 +895,9 @@ fn expect_groups_of(model: Model, items: [Item]) {
     expect item.cents + rest.sum(other => other.cents) == group.sum(member => model.gap_now(member))
     if model.settled.has(at) {
       expect item.rank is none
-    } else if group.size == 1 {
-      expect item.heading == model.lone_heading(entry)
+    } else if group.all(member => model.entries[member].side == entry.side) {
+      heading = model.one_sided_heading(group.map(member => model.entries[member]))
+      expect rest.is_empty() and item.heading == if item.cents == 0 { "" } else { heading }
     } else if group.any(member => model.entries[member].is_lump_sum()) {
       expect rest.is_empty() and (item.cents == 0 or item.heading == "Lump sum")
     } else {
