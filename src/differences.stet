@@ -359,7 +359,7 @@ fn of_measured_work(lines: [Line], now: Standing) -> List<Difference> {
 }
 
 fn price_cause(lines: [Line], priced_by: Side) -> Cause {
-  differs_in_scope = tally.by_task(lines).any((_, task) => task.differs_in_scope())
+  differs_in_scope = tally.of_group(lines).any((_, task) => task.differs_in_scope())
   if differs_in_scope { :bundle_scope(priced_by) } else { :unit_price(priced_by) }
 }
 

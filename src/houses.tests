@@ -236,7 +236,9 @@ pub fn Model.group_of(self, at: Size) -> List<Size> {
   var group: List<Size> = [at], done = 0
   while done < group.size {
     for other_at, other in @entries {
-      if not group.has(other_at) and @are_linked(@entries[group[done]], other) { group.push(other_at) }
+      if not group.has(other_at) and @are_linked(@entries[group[done]], other) {
+        group.push(other_at)
+      }
     }
 
     done += 1
@@ -294,7 +296,8 @@ fn Model.is_overdrawn(self, group: [Entry], task: Work) -> Bool {
   if work.is_empty() { return not having.is_empty() }
 
   side = group[0].side
-  @excess(work, side, task) is not none and having.sum(entry => @excess([entry], side, task) else 0) < 0
+  @excess(work, side, task) is not none
+    and having.sum(entry => @excess([entry], side, task) else 0) < 0
 }
 
 // What the other estimate makes of an entry that meets nothing in it.

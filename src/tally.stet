@@ -177,6 +177,24 @@ pub fn by_task(lines: [Line]) -> Map<Text, Tally> {
   tallies
 }
 
+// The tallies that a group is compared and agreed by. A task that nets to 0, and that the other
+// side lacks, is 0 on both sides.
+pub fn of_group(lines: [Line]) -> Map<Text, Tally> {
+  var tallies = by_task(lines)
+  for _, edit tally in tallies {
+    tally.adjuster.match_a_zero(tally.contractor)
+    tally.contractor.match_a_zero(tally.adjuster)
+  }
+
+  tallies
+}
+
+fn Share.match_a_zero(edit self, other: Share) {
+  if @extent is :absent and other.extent is :measured(net) and net.quantity.is_zero() {
+    @extent = other.extent
+  }
+}
+
 fn add_line(edit tallies: Map<Text, Tally>, line: Line) {
   claim every task: Text {
     tally_in(tallies, task)

@@ -31,7 +31,7 @@ pub fn Variance.measurement_in(self, gap: Cents) -> Cents? {
 pub fn of(lines: [Line], priced_by: Side? = none) -> Variance? {
   require lines.all(line => line.pricing is :measured(_))
 
-  tallies = tally.by_task(lines)
+  tallies = tally.of_group(lines)
   if tallies.any((_, task) => task.has_unit_clash()) { return none }
   if not tallies.any((_, task) => task.is_comparable()) { return none }
 
@@ -212,6 +212,12 @@ fn Comparison.reprice(self, side: Side, method: Method) -> Repricing? {
 
   var value = Fraction(0), flaw: Flaw? = none
   var waiting = copy own, left = quantities_of(other)
+
+  // The other side may have no line for a task that's 0 on both.
+  for _, item in own {
+    for task, _ in item.quantities { _ = left.get_or_insert(task, Fraction(0)) }
+  }
+
   while not waiting.is_empty() {
     factors = try if method is :in_proportion {
       common_factors(waiting, left)

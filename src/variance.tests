@@ -40,6 +40,13 @@ test "a deduction at another price doesn't change what more of the work costs" {
     == "measurement 2,520, price -1,920, by adjuster"
 }
 
+test "a task that's all deducted from a bundle is 0 on both sides" {
+  deducted = [roof, "Roof,RFG TEAR,-20,SQ,70,"]
+  itemized = ["Roof,Roofing felt,24,SQ,40,", "Roof,Shingles,24,SQ,300,"]
+  expect split(deducted, itemized) == "measurement 1,320, price 240, by adjuster"
+  expect split(itemized, deducted) == "measurement -1,360, price -200, by adjuster"
+}
+
 test "a bundle is stretched if its tasks all differ alike" {
   itemized = [
     "Roof,RFG TEAR,24,SQ,70,",

@@ -111,7 +111,7 @@ fn quantities(lines: [Line]) -> List<Text> {
   proved require every line in lines { line.pricing is not :lump_sum }
 
   var tasks_by_wording = Map<Text, List<Text>>()
-  for task, counts in tally.by_task(lines) {
+  for task, counts in tally.of_group(lines) {
     if counts.adjuster.extent == counts.contractor.extent and not counts.has_unit_clash() {
       continue
     }
@@ -152,7 +152,7 @@ fn repricing(difference: Difference, priced_by: Side) -> Text {
 pub fn scope_notes(lines: [Line]) -> List<Text> {
   if lines.size == 1 or lines.any(line => line.is_markup()) { return [] }
 
-  tallies = tally.by_task(lines)
+  tallies = tally.of_group(lines)
   var notes = List<Text>()
   for side in Side.all {
     if tasks_where(tallies, counts => counts.share(side.other()).extent is :absent) is some(tasks) {
