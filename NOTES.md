@@ -1,7 +1,7 @@
 # Notes
 
 ## Open questions
-None.
+- Should work that nets to 0 still hold back the other side's work in another room? Say that the contractor adds and deducts the den's carpet, and the adjuster has carpet in the hall. Today the hall's is "To clarify", since it would be a Measurement if the rooms were one. The ticket "Five faults that misstate what's owed" lets work be omitted against a line with a quantity of 0, but doesn't say that of a net of 0.
 
 ## Rules that must always hold
 1. The listed differences add up to the gap between the estimates, to the cent. With `--agreed`, that's the gap now.
@@ -16,6 +16,7 @@ None.
 10. That a line is settled changes only other items' headings and reasons, and never their dollars, groups or ranks.
 11. Both wordings of an agreement give the same sheet.
 12. Agreeing to less work, at a side's own prices, never raises its amount for that group.
+13. A deduction is never compared or agreed apart from the work that it comes off.
 
 ## Other rules
 - A measured line's amount is its quantity times its unit price, with half a cent rounded away from zero. A written amount stands if it's within a cent of that, and is refused otherwise. A written total has to be exact.
@@ -36,6 +37,9 @@ None.
 - Where a side has several lines for one task or bundle, a measurement is valued at their average price. Deductions are left out of that average, unless they outweigh the work, and then the work is. Neither a deduction nor a line with a quantity of 0 makes the sheet say "average prices".
 - A deduction doesn't count as having work both bundled and itemized. The average of such work gives way to rule 7, so it's a last resort if the bundle has a task that the other side lacks.
 - Prices that would make less work cost more, or more cost less, don't fit even if that's only by the cents that lines were rounded by.
+- A markup with a negative quantity isn't a deduction.
+- A group deducts more of a task than it has if it has none but credits, or if its work is all stated in one unit, and the deductions in that unit come to more. That reason is given before any other. Otherwise a group that one side has takes its first line's reason, with settled lines cited last.
+- A group that only one side has can be agreed only as a whole, even if it nets to 0.
 - Spaces and punctuation don't matter in the spellings of `LS`, or in the names of the units that convert, so `LSUM` is `LS` and `CUYD` is `CY`.
 - A size in `other_units` serves for the units that convert to it, unless they have their own. If several could serve, the first does.
 - A task whose quantity the catalog leaves out of a bundle isn't measured, so it counts toward price. If a side charges for it on top of that bundle, it's "Bundle scope".

@@ -38,7 +38,7 @@ A plus means that the contractor is higher. The last table shows how the rooms w
 | Bundle scope | As Unit price, but one side's bundle includes more, so scope and price are mixed. |
 | Lump sum | A lump sum, and all the work that it overlaps, compared as a whole. |
 | Not separable | The units don't convert or the bundles don't line up, so the work is compared as a whole. |
-| To clarify | It may be omitted, but it isn't in the catalog, or the other side may have it under another room, in a bundle with some to spare, or in a line that the catalog doesn't know. To clear it, add an alias or a `--pair`, or [settle the line that it cites](#settled-lines). |
+| To clarify | It may be omitted, but it isn't in the catalog, or the other side may have it under another room, in a bundle with some to spare, or in a line that the catalog doesn't know. To clear it, add an alias or a `--pair`, or [settle the line that it cites](#settled-lines). Or else it [deducts more work than there is](#deductions). |
 | Rounding | Cents by which lines that agree were rounded differently. |
 
 More or less of a bundle is more or less of all its tasks. So if the adjuster's prices would value more or less of a bundle with a task that the contractor lacks in that group, the contractor's are used. A $5.60 ceiling of 180 SF, against 600 SF of paint at $1.05, is +$441 of Measurement and -$819 of Bundle scope. That has a limit: the contractor's prices may not fit the adjuster's quantities, or may do the same thing the other way round. Each side's other lines are then tried, the adjuster's first, with such bundles left as they are. If they don't fit either, a bundle's whole price is used, the adjuster's if it fits, and the measurement includes work that only one side has. Where several bundles overlap, not every way to fit them is tried.
@@ -52,6 +52,13 @@ The files can't say which room General's work belongs to, so the rooms that it j
 The files can't say what a bundle was meant to cover. So work with no match in its room is "To clarify" whenever the other side has any of its tasks in a bundle elsewhere, and has, or may have, more of that task there than is matched. "May have" means a lump sum, an unstated quantity, or units that don't convert, even if both sides have the same number of that bundle. It doesn't matter whether the room is paired. If the bundle has nothing to spare, the work is still omitted.
 
 A lump sum that isn't in the catalog, such as `Repairs`, may cover more on one side than on the other. So if it's matched, and its side comes to more in that group, the other side's unmatched work in its room is "To clarify". Paired rooms are one room, and here General is a room like any other, so a permit fee doesn't blur the whole house. Any other reason to clarify the work is given first. A lump sum for one of the catalog's tasks speaks only for that task in its own room.
+
+### Deductions
+A deduction is a line of work with a negative quantity. It's grouped with its own side's lines that share a task, in the same room or where either is under General. A task that nets to 0 in a group, and that the other side lacks, is 0 on both sides. So a roof bundle less all its removal is the same work as felt and shingles.
+
+A group that only one side has is one item, at its net amount. It's omitted, unless there's a reason to clarify any of its work. If it, or a lone line, deducts more of a task than it has, it's "To clarify". That can't be told where the work is a lump sum, has an unstated quantity, or is in units that don't convert.
+
+A credit, which is a negative lump sum, isn't a deduction, and joins no lines together.
 
 ## The next round
 After a call, write down what was agreed, and add `--agreed FILE`. It's CSV, read as an estimate is, with the columns `line` and `agreed`. This is [example/agreed.csv](example/agreed.csv):
@@ -161,6 +168,7 @@ These hold whenever a sheet is made, for any catalog, estimates, pairing of room
 **The lines**
 - Each row of an estimate makes exactly one line, and a total row makes none. A written amount is the line's amount.
 - Each line is in exactly one group. That group has every line of the other estimate that shares a task with it, in the same room or for the whole house.
+- A deduction's group also has every such line of its own estimate, so it's never compared or agreed apart from them.
 - The sheet makes one table for each group, with a row for each of its lines that cites it and gives its amount.
 
 **Omitted work**
@@ -172,7 +180,7 @@ These hold whenever a sheet is made, for any catalog, estimates, pairing of room
   - unmatched work that isn't in the catalog and isn't settled, if the two are in the same room, either is for the whole house, or both are in unpaired rooms. A percentage is a markup, so it doesn't count here
   - a matched lump sum that isn't in the catalog, in the same room, if that estimate comes to more in the lump sum's group as written. One under General covers only other work under General
 - Settled here means that the line's group has an agreement and no gap left. That it's then printed under AGREED is only tested.
-- These rules look only at the other estimate. A deduction can be called omitted, even from a bundle in its own estimate.
+- Those rules hold for every line of an omitted group, but look only at the other estimate. That a group which deducts too much isn't omitted is only tested.
 - No `--pair` or guess splits a room, or stops General from being the whole house.
 
 **Lump sums**

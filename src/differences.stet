@@ -215,16 +215,16 @@ pub fn find(lines: [Line], rooms: Rooms, agreed: [Agreement] = []) -> List<Diffe
   proof doubts.every_group_is_there(alignment, lines, rooms)
   all = alignment.all()
   round = Round(all, agreed)
-  leads = Leads(lines, alignment.groups, index, rooms, round.settled_lines(all))
+  leads = Leads(lines, alignment.matched, index, rooms, round.settled_lines(all))
   var found = List<Difference>()
-  for at, group in alignment.groups {
+  for at, group in alignment.matched {
     invariant stand_for(found, round.standings[..at])
     invariant every difference in found {
       difference.now.moves_only_if_agreed(difference.lines, agreed)
     }
 
     invariant every one: Line {
-      times_listed(one, found) == alignment.groups[..at].sum(done => done.count_of(one))
+      times_listed(one, found) == alignment.matched[..at].sum(done => done.count_of(one))
     }
 
     invariant every difference in found { has_all_that_belongs(difference, lines, rooms) }
@@ -238,27 +238,28 @@ pub fn find(lines: [Line], rooms: Rooms, agreed: [Agreement] = []) -> List<Diffe
     found += of_group(group, round.standings[at], round)
   }
 
-  for at, line in alignment.alone {
-    invariant stand_for(found, round.standings[..alignment.groups.size + at])
+  for at, group in alignment.one_sided {
+    invariant stand_for(found, round.standings[..alignment.matched.size + at])
     invariant every difference in found {
       difference.now.moves_only_if_agreed(difference.lines, agreed)
     }
 
     invariant every one: Line {
       times_listed(one, found)
-        == alignment.groups.sum(group => group.count_of(one)) + alignment.alone[..at].count_of(one)
+        == alignment.matched.sum(done => done.count_of(one))
+          + alignment.one_sided[..at].sum(done => done.count_of(one))
     }
 
     invariant every difference in found { has_all_that_belongs(difference, lines, rooms) }
     invariant every difference in found { accounts_for_its_lines(difference, found) }
     invariant every difference in found { leads.has_lump_sums(difference.lines, rooms) }
     invariant every difference in found {
-      every group: List<Line> {
-        if leads.has_lump_sums(group, rooms) { is_fair_to(difference, group, rooms) }
+      every other: List<Line> {
+        if leads.has_lump_sums(other, rooms) { is_fair_to(difference, other, rooms) }
       }
     }
 
-    invariant every done in 0..alignment.groups.size + at {
+    invariant every done in 0..alignment.matched.size + at {
       lists_if_settled(found, all[done], round.standings[done])
     }
 
@@ -271,8 +272,8 @@ pub fn find(lines: [Line], rooms: Rooms, agreed: [Agreement] = []) -> List<Diffe
       }
     }
 
-    now = round.standings[alignment.groups.size + at]
-    found.push(of_lone_line(line, now, leads.doubt_about(line, rooms)))
+    now = round.standings[alignment.matched.size + at]
+    found.push(of_one_sided_group(group, now, leads.doubt_about(group, rooms)))
   }
 
   prove stand_for(found, round.standings)
@@ -299,16 +300,17 @@ fn of_named_group(lines: [Line], now: Standing, terms: Terms) -> Difference {
   as_a_whole(lines, now, cause)
 }
 
-fn of_lone_line(line: Line, now: Standing, doubt: Doubt?) -> Difference {
-  proved require now.keeps_lump_sums_whole([line])
+fn of_one_sided_group(lines: [Line], now: Standing, doubt: Doubt?) -> Difference {
+  proved require now.keeps_lump_sums_whole(lines)
   claim result.amount == now.exact_gap() and result.now == now and result.portion is :whole
-  claim identical(result.lines, [line]) and keeps_lump_sums_whole(result)
-  claim (result.cause is :omitted) == (now.deal is none and doubt is none and not line.is_markup())
+  claim identical(result.lines[..], lines) and keeps_lump_sums_whole(result)
+  claim (result.cause is :omitted)
+    == (now.deal is none and doubt is none and not lines.any(line => line.is_markup()))
 
-  if now.deal is some(deal) { return of_named_group([line], now, deal.terms) }
-  if line.is_markup() { return as_a_whole([line], now, :markup) }
+  if now.deal is some(deal) { return of_named_group(lines, now, deal.terms) }
+  if lines.any(line => line.is_markup()) { return as_a_whole(lines, now, :markup) }
 
-  as_a_whole([line], now, if doubt is some(reason) { :unresolved(reason) } else { :omitted })
+  as_a_whole(lines, now, if doubt is some(reason) { :unresolved(reason) } else { :omitted })
 }
 
 fn of_group(lines: [Line], now: Standing, round: Round) -> List<Difference> {

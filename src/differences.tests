@@ -31,6 +31,13 @@ test "a bundle is omitted if the other side has none of it" {
   expect found([roof], ["Roof,Gutters,10,LF,9,"]) == "omitted -$8,000.00, omitted +$90.00"
 }
 
+test "work that only one side has is omitted at its net amount, unless any of it is in doubt" {
+  net = [roof, "Roof,RFG TEAR,-5,SQ,60,"]
+  expect found([], net) == "omitted +$7,700.00"
+  expect found(["Shed,Shingles,1,SQ,300,"], net) == "unresolved +$7,700.00, unresolved -$300.00"
+  expect found([], ["Den,Paint,,,,-50"]) == "omitted -$50.00"
+}
+
 test "one lump sum makes its whole group one difference" {
   expect found([roof], ["Roof,RFG TEAR,,,,2000", felt, "Roof,Shingles,30,SQ,300,"])
     == "lump_sum +$3,800.00"

@@ -1,5 +1,5 @@
 // Calling work omitted accuses the other side of leaving it out. This finds the reasons to hold
-// back, for a line that meets nothing in the other estimate.
+// back, for a group that only one estimate has.
 import ./catalog { Part, whole_house }
 import ./estimate { Line, LineId, Side, exact_total }
 import ./fraction { Scale }
@@ -111,7 +111,11 @@ fn cite(line: Line) -> Citation {
   Citation { side: line.side, row: line.row, room: line.room, description: line.description }
 }
 
-pub type Doubt = not_in_catalog | in_other_room(Citation) | near_unknown_work(Citation)
+pub type Doubt =
+  | deducts_too_much
+  | not_in_catalog
+  | in_other_room(Citation)
+  | near_unknown_work(Citation)
 
 // Work in one estimate that the other doesn't answer, or not in full.
 type Lead =
@@ -160,9 +164,7 @@ pub fn Leads.new(
         is_answered(line, done.task, lines, rooms) or leads.has_unanswered(line, done.task, rooms)
       }
 
-      if index.counterparts(line, part.task, rooms).is_empty() {
-        leads.add_unanswered(line, part.task, rooms)
-      }
+      if not index.answers(line, part.task, rooms) { leads.add_unanswered(line, part.task, rooms) }
     }
   }
 
@@ -328,20 +330,60 @@ fn pool_surpluses(by_room: ByRoom) -> Pools {
   pools
 }
 
-pub fn Leads.doubt_about(self, line: Line, rooms: Rooms) -> Doubt? {
+pub fn Leads.doubt_about(self, group: [Line], rooms: Rooms) -> Doubt? {
   claim every lines: List<Line> {
-    if result is none and @are_for(lines, rooms) and meets_nothing(line, lines, rooms) {
-      is_beyond_doubt(line, lines, rooms, @settled)
+    every line in group {
+      if result is none and @are_for(lines, rooms) and meets_nothing(line, lines, rooms) {
+        is_beyond_doubt(line, lines, rooms, @settled)
+      }
     }
   }
 
-  claim every group: List<Line> {
-    if result is none and @has_lump_sums(group, rooms) {
-      not may_be_in_a_lump_sum(line, group, rooms)
+  claim every other: List<Line> {
+    if result is none and @has_lump_sums(other, rooms) {
+      every line in group { not may_be_in_a_lump_sum(line, other, rooms) }
     }
   }
 
-  @doubt_from(:open, line, rooms) else @doubt_from(:settled, line, rooms)
+  if deducts_too_much(group) { return :deducts_too_much }
+  @first_doubt(:open, group, rooms) else @first_doubt(:settled, group, rooms)
+}
+
+// The deductions of some task come to more than its work. That can't be told of work that has no
+// quantity or is in other units, and a credit isn't work.
+fn deducts_too_much(group: [Line]) -> Bool {
+  deductions = group.filter(line => line.is_deduction())
+  if deductions.is_empty() { return false }  // This is only for speed.
+
+  var left = tally.by_task(group.filter(line => not line.is_deduction() and not line.is_credit()))
+  for line in deductions {
+    for part in line.contents.parts {
+      edit work = left.get(part.task) else return true
+      edit share = if line.side is :adjuster { work.adjuster } else { work.contractor }
+      if edit share.extent is :measured(rest)
+          and part.measure is some(deducted)
+          and deducted.unit == rest.unit {
+        rest.quantity = rest.quantity.plus(deducted.quantity)
+        if rest.quantity.is_negative() { return true }
+      }
+    }
+  }
+
+  false
+}
+
+fn Leads.first_doubt(self, status: Status, group: [Line], rooms: Rooms) -> Doubt? {
+  claim if result is none {
+    every line in group {
+      line.contents.form is not :unknown and @have_none_for(line, status, rooms)
+    }
+  }
+
+  for line in group {
+    if @doubt_from(status, line, rooms) is some(doubt) { return doubt }
+  }
+
+  none
 }
 
 fn Leads.doubt_from(self, status: Status, line: Line, rooms: Rooms) -> Doubt? {

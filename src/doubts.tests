@@ -1,6 +1,6 @@
 // Tests when a bundle elsewhere casts doubt on work in the garage, against a model that tries every
 // set of rooms, then when a lump sum does, and then what's left of that once lines are settled.
-import ./differences { Cause }
+import ./differences { Cause, Difference }
 import ./samples { agreements_of, example_catalog, lines_of }
 
 // What the contractor's last line is called, or the adjuster's if the sides are swapped.
@@ -10,13 +10,22 @@ fn cause_of_last(
   is_swapped: Bool = false,
   agreed: [Str] = [],
 ) -> Cause {
+  item_of_last(adjuster, contractor, is_swapped, agreed).cause
+}
+
+fn item_of_last(
+  adjuster: [Str],
+  contractor: [Str],
+  is_swapped: Bool,
+  agreed: [Str] = [],
+) -> Difference {
   side: Side = if is_swapped { :adjuster } else { :contractor }
   lines = lines_of(side.other(), adjuster) + lines_of(side, contractor)
   found = differences.find(lines, rooms.pair(lines, example_catalog(), []), agreements_of(agreed))
   last_row = contractor.size + 1
   at = found.find_where(item => item.lines.any(line => line.side == side and line.row == last_row))
     else panic("every line is in a difference")
-  found[at].cause
+  found[at]
 }
 
 type Place = den | hall | attic | general
@@ -108,12 +117,24 @@ test "work is omitted just if no bundle may have it to spare, whether or not its
   var adjuster_rows = adjuster.map(entry => entry.csv())
   if each(false, true) { adjuster_rows.push("Garage,Gutters,1,LF,1,") }
   contractor_rows = contractor.map(entry => entry.csv()) + ["Garage,{garage.item},9,SF,1,"]
-  cause = cause_of_last(
+  item = item_of_last(
     adjuster_rows.map(row => row[..]),
     contractor_rows.map(row => row[..]),
     each(false, true),
   )
-  expect cause.name == model_cause(garage, adjuster, contractor)
+
+  // A deduction under General comes off the garage's work. The model in houses.tests says what
+  // such a group is called.
+  deduction = contractor.find_where(
+    entry => entry.place is :general
+      and entry.amount is :deduction
+      and garage.tasks.bytes.any(task => entry.work.tasks.has(task))
+  )
+  if deduction is some(at) {
+    expect item.lines.any(line => line.row == at + 2 and line.room == "general")
+  } else {
+    expect item.cause.name == model_cause(garage, adjuster, contractor)
+  }
 }
 
 fn garage_paint(adjuster: [Str], contractor: [Str]) -> Text {
@@ -142,8 +163,8 @@ test "work under General matches the bundles of several rooms, but only once" {
   expect garage_paint([den, hall], ["General,Paint,29,SF,1,"]) == "may be in Hall"
 }
 
-test "a deduction under General may leave a bundle with some to spare" {
-  expect garage_paint([den], [den, "General,Paint,-5,SF,1,"]) == "may be in Den"
+test "a deduction under General comes off the garage too, which is then compared with the bundle" {
+  expect garage_paint([den], [den, "General,Paint,-5,SF,1,"]) == "rounding"
 }
 
 test "a bundle may have some to spare if the catalog doesn't say how much it has" {
@@ -217,6 +238,21 @@ test "any other reason for doubt comes before a matched lump sum" {
   expect doubt_about_last([repairs, "Hall,Paint,100,SF,2,"], [fewer_repairs, den_paint])
     == "in_other_room"
   expect doubt_about_last([repairs], [fewer_repairs, "Den,Tarp,1,EA,50,"]) == "not_in_catalog"
+}
+
+test "deducting more than there is comes before any other reason" {
+  too_much = "Den,Paint,-12,SY,1,"
+  expect doubt_about_last([], [too_much]) == "deducts_too_much"
+  expect doubt_about_last(["Hall,Paint,5,SF,1,"], [den_paint, too_much]) == "deducts_too_much"
+  expect doubt_about_last([], [den_paint, "Den,Paint,-1,HR,1,", too_much]) == "deducts_too_much"
+  expect doubt_about_last([], [den_paint, "Den,Prime and paint,-1,SF,1,"]) == "deducts_too_much"
+  expect doubt_about_last([], ["Den,Paint,,,,-5", too_much]) == "deducts_too_much"
+  expect doubt_about_last([], ["Den,Tarp,-1,EA,9,"]) == "deducts_too_much"
+}
+
+test "a deduction isn't too much if there's enough work, or there may be" {
+  work = each(den_paint, "Den,Paint,,,,5", "Den,Paint,1,HR,5,", "General,Paint,1,SQ,5,")
+  expect doubt_about_last([], [work, "Den,Paint,-100,SF,1,"]) == "omitted"
 }
 
 // What's agreed for some of one side's rows.

@@ -49,6 +49,8 @@ pub fn Line.is_deduction(self) -> Bool {
   not @is_markup() and @pricing is :measured(rate) and rate.measure.quantity.is_negative()
 }
 
+pub fn Line.is_credit(self) -> Bool { @pricing is :lump_sum and @amount < 0 }
+
 pub spec fn Line.has_task(self, task: Str) -> Bool { catalog.has_task(@contents.parts, task) }
 
 // What one side's work comes to, before markup.

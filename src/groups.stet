@@ -1,9 +1,9 @@
 // Forms groups of comparable work. Two lines meet if they're in opposite estimates, share a task,
-// and are in the same room or either is for the whole house. A group is all the lines that are
-// linked by meeting.
+// and are in the same room or either is for the whole house. A deduction comes off such lines of
+// its own estimate. A group is all the lines that are linked in those two ways.
 import graph { UnionFind }
 import ./catalog { whole_house }
-import ./estimate { Line, Side, exact_total }
+import ./estimate { Line, LineId, Side, exact_total }
 import ./rooms { Rooms }
 
 part proofs/groups
@@ -37,24 +37,31 @@ pub spec fn meets_nothing(line: Line, lines: [Line], rooms: Rooms) -> Bool {
   every other in lines { not meets(line, other, rooms) }
 }
 
-// The group has all that its lines meet, and any line that it has, it has as often as the
+// The group has all that its lines belong with, and any line that it has, it has as often as the
 // estimates.
 pub spec fn is_complete(group: [Line], lines: [Line], rooms: Rooms) -> Bool {
   every line in group {
     group.count_of(line) == lines.count_of(line) and every other in lines {
-      if meets(line, other, rooms) { group.has(other) }
+      if belongs_with(line, other, rooms) { group.has(other) }
     }
   }
 }
 
-// A task of one estimate in one place, or in any place if that's none.
-type Entry { side: Side, place: Text?, task: Text }
+// All of one estimate's lines, or just its deductions.
+type Kind = any_line(Side) | deduction(Side)
+
+// A task of one kind of line in one place, or in any place if that's none.
+type Entry { kind: Kind, place: Text?, task: Text }
 
 // The position of a line that has each entry.
 pub type Index { positions: Map<Entry, Size> }
 
+spec fn is_of_kind(line: Line, kind: Kind) -> Bool {
+  kind == :any_line(line.side) or (kind == :deduction(line.side) and line.is_deduction())
+}
+
 spec fn has_entry(line: Line, entry: Entry, rooms: Rooms) -> Bool {
-  line.side == entry.side
+  is_of_kind(line, entry.kind)
     and line.has_task(entry.task)
     and (entry.place is none or entry.place == rooms.place_of(line))
 }
@@ -68,9 +75,14 @@ pub spec fn Index.is_for(self, lines: [Line], rooms: Rooms) -> Bool {
 }
 
 spec fn Index.lists(self, line: Line, rooms: Rooms) -> Bool {
+  @lists_as(:any_line(line.side), line, rooms)
+    and if line.is_deduction() { @lists_as(:deduction(line.side), line, rooms) }
+}
+
+spec fn Index.lists_as(self, kind: Kind, line: Line, rooms: Rooms) -> Bool {
   every part in line.contents.parts {
-    @positions.has(Entry { side: line.side, place: rooms.place_of(line), task: part.task })
-      and @positions.has(Entry { side: line.side, place: none, task: part.task })
+    @positions.has(Entry { kind, place: rooms.place_of(line), task: part.task })
+      and @positions.has(Entry { kind, place: none, task: part.task })
   }
 }
 
@@ -78,13 +90,17 @@ pub fn Index.new(lines: [Line], rooms: Rooms) -> Index {
   claim result.is_for(lines, rooms)
 
   var index = Index { positions: Map() }
-  for at, line in lines { index.add(line, at, rooms) }
+  for at, line in lines {
+    index.add(:any_line(line.side), line, at, rooms)
+    if line.is_deduction() { index.add(:deduction(line.side), line, at, rooms) }
+  }
 
   index
 }
 
-fn Index.add(edit self, line: Line, at: Size, rooms: Rooms) {
-  claim @lists(line, rooms)
+fn Index.add(edit self, kind: Kind, line: Line, at: Size, rooms: Rooms) {
+  proved require is_of_kind(line, kind)
+  claim @lists_as(kind, line, rooms)
   claim every entry: Entry {
     if (old self).positions.has(entry) { @positions.has(entry) }
   }
@@ -95,126 +111,157 @@ fn Index.add(edit self, line: Line, at: Size, rooms: Rooms) {
   }
 
   for part in line.contents.parts {
-    @positions[Entry { side: line.side, place: rooms.place_of(line), task: part.task }] = at
-    @positions[Entry { side: line.side, place: none, task: part.task }] = at
+    @positions[Entry { kind, place: rooms.place_of(line), task: part.task }] = at
+    @positions[Entry { kind, place: none, task: part.task }] = at
   }
 }
 
-// Returns the positions of some lines that `line` meets over this task, and is empty only if there
-// are none. The others are reached through those, so a group needs no link for every pair.
-pub fn Index.counterparts(self, line: Line, task: Str, rooms: Rooms) -> List<Size> {
-  claim every at: Size { result.has(at) == @leads_to(at, line, task, rooms) }
+// Returns the positions of some lines of this kind that have the task and are near the place, and
+// is empty only if there are none.
+fn Index.near(self, place: Str, kind: Kind, task: Str) -> List<Size> {
+  claim every at: Size { result.has(at) == @leads_to(at, place, kind, task) }
+
+  here: Text? = if place == whole_house { none } else { place }
+  var found = List<Size>()
+  if @positions.get(Entry { kind, place: here, task }) is some(at) { found.push(at) }
+  if @positions.get(Entry { kind, place: whole_house, task }) is some(at) { found.push(at) }
+  found
+}
+
+// The other estimate has this task in the line's room, or one of the two is for the whole house.
+pub fn Index.answers(self, line: Line, task: Str, rooms: Rooms) -> Bool {
   claim every lines: List<Line> {
-    if @is_for(lines, rooms) and result.size > 0 {
+    if @is_for(lines, rooms) and result {
       any other in lines { faces(line, other, rooms) and other.has_task(task) }
     }
   }
 
-  side = line.side.other()
+  not @near(rooms.place_of(line), :any_line(line.side.other()), task).is_empty()
+}
+
+// Returns the positions of some lines that `line` belongs with. The others are reached through
+// those, so a group needs no link for every pair.
+fn Index.links(self, line: Line, rooms: Rooms) -> List<Size> {
+  claim every at: Size { result.has(at) == @links_to(at, line, rooms) }
+
   place = rooms.place_of(line)
-  here: Text? = if place == whole_house { none } else { place }
   var found = List<Size>()
-  if @positions.get(Entry { side, place: here, task }) is some(at) { found.push(at) }
-  if @positions.get(Entry { side, place: whole_house, task }) is some(at) { found.push(at) }
+  for next, part in line.contents.parts {
+    invariant every at: Size {
+      found.has(at)
+        == any done in line.contents.parts[..next] { @links_by(done.task, at, line, rooms) }
+    }
+
+    found += @near(place, :any_line(line.side.other()), part.task)
+    found += @near(place, :deduction(line.side), part.task)
+    if line.is_deduction() { found += @near(place, :any_line(line.side), part.task) }
+  }
+
   found
 }
 
-fn Index.is_alone(self, line: Line, rooms: Rooms) -> Bool {
-  claim if result {
-    every other: Line {
-      if @lists(other, rooms) { not meets(line, other, rooms) }
-    }
-  }
-
-  claim every lines: List<Line> {
-    if @is_for(lines, rooms) { result == meets_nothing(line, lines, rooms) }
-  }
-
-  line.contents.parts.all(part => @counterparts(line, part.task, rooms).is_empty())
+pub fn is_one_sided(group: [Line]) -> Bool {
+  group.all(line => line.side is :adjuster) or group.all(line => line.side is :contractor)
 }
 
-// Each group has lines from both estimates. A line that meets no other is alone.
-pub data Alignment { groups: List<List<Line>>, alone: List<Line> }
+// A matched group has lines from both estimates. Any other is a lone line, or deductions and the
+// work that they come off.
+pub data Alignment { matched: List<List<Line>>, one_sided: List<List<Line>> }
 
-// The groups, and then each lone line as a group of its own.
 pub fn Alignment.all(self) -> List<[Line]> {
-  claim result.size == @groups.size + @alone.size
-  claim every at, group in @groups { identical(result[at], group[..]) }
-  claim every at, line in @alone { identical(result[@groups.size + at], [line][..]) }
+  claim result.size == @matched.size + @one_sided.size
+  claim every at, group in @matched { identical(result[at], group[..]) }
+  claim every at, group in @one_sided { identical(result[@matched.size + at], group[..]) }
   claim every side: Side {
-    result.sum(group => exact_total(group, side))
-      == @groups.sum(group => exact_total(group, side)) + exact_total(@alone, side)
+    result.sum(group => exact_total(group, side)) == @exact_total_of(side)
   }
 
-  @groups.map(group => group[..]) + List.filled_by(@alone.size, at => @alone[at..at + 1])
+  @matched.map(group => group[..]) + @one_sided.map(group => group[..])
+}
+
+pub spec fn Alignment.exact_total_of(self, side: Side) -> Int {
+  @matched.sum(group => exact_total(group, side))
+    + @one_sided.sum(group => exact_total(group, side))
+}
+
+pub spec fn Alignment.count_of(self, line: Line) -> Int {
+  @matched.sum(group => group.count_of(line)) + @one_sided.sum(group => group.count_of(line))
+}
+
+pub spec fn is_matched(group: [Line], lines: [Line], rooms: Rooms) -> Bool {
+  group.size > 0 and is_complete(group, lines, rooms) and every side: Side {
+    any line in group { line.side == side }
+  }
+}
+
+pub spec fn is_unmatched(group: [Line], lines: [Line], rooms: Rooms) -> Bool {
+  group.size > 0
+    and is_complete(group, lines, rooms)
+    and every line in group { meets_nothing(line, lines, rooms) }
+}
+
+// A line that belongs with nothing shares its group with no other row.
+pub spec fn leaves_lone_lines_alone(group: [Line], lines: [Line], rooms: Rooms) -> Bool {
+  every line in group {
+    if every other in lines { not belongs_with(line, other, rooms) } {
+      every other in group { other.side == line.side and other.row == line.row }
+    }
+  }
 }
 
 pub fn align(lines: [Line], index: Index, rooms: Rooms) -> Alignment {
   proved require index.is_for(lines, rooms)
 
-  // Each line is in exactly one group, or else alone.
-  claim every line: Line {
-    result.groups.sum(group => group.count_of(line)) + result.alone.count_of(line)
-      == lines.count_of(line)
+  // Each line is in exactly one group, and lines that belong together are never kept apart.
+  claim every line: Line { result.count_of(line) == lines.count_of(line) }
+  claim every side: Side { result.exact_total_of(side) == exact_total(lines, side) }
+  claim every group in result.matched {
+    is_matched(group, lines, rooms) and leaves_lone_lines_alone(group, lines, rooms)
   }
 
-  // Lines that meet are never kept apart, and a line is alone just if it meets nothing.
-  claim every group in result.groups { group.size > 0 and is_complete(group, lines, rooms) }
-  claim every group in result.groups {
-    every line in group { not meets_nothing(line, lines, rooms) }
+  claim every group in result.one_sided {
+    is_unmatched(group, lines, rooms) and leaves_lone_lines_alone(group, lines, rooms)
   }
 
-  claim every line in result.alone { meets_nothing(line, lines, rooms) }
-  claim every side: Side {
-    result.groups.sum(group => exact_total(group, side)) + exact_total(result.alone, side)
-      == exact_total(lines, side)
-  }
-
-  labels = group_labels(lines, index, rooms)
-  var groups = Map<Size, List<Line>>(), alone = List<Line>()
-  for at, line in lines {
-    invariant every one: Line {
-      groups.values().sum(group => group.count_of(one)) + alone.count_of(one)
-        == lines[..at].count_of(one)
-    }
-
-    invariant every side: Side {
-      groups.values().sum(group => exact_total(group, side)) + exact_total(alone, side)
-        == exact_total(lines[..at], side)
-    }
-
-    invariant every lone in alone { meets_nothing(lone, lines, rooms) }
-    invariant is_sorted_by_label(groups, at, labels, lines, rooms)
-
-    spec before = groups
-    if index.is_alone(line, rooms) {
-      alone.push(line)
-      proof lone_line_is_in_no_group(groups, at, labels, lines, rooms)
+  numbers = group_numbers(lines, index, rooms)
+  groups = lines.group_by(line => label_of(line, numbers, index, rooms)).values()
+  var alignment = Alignment { matched: [], one_sided: [] }
+  for group in take groups {
+    if is_one_sided(group) {
+      alignment.one_sided.push(group)
     } else {
-      groups.get_or_insert(labels[at], []).push(line)
-      proof line_joins_its_group(before, groups, at, labels, lines, rooms)
+      alignment.matched.push(group)
     }
   }
 
-  proof groups_are_complete(groups, labels, lines, rooms)
-  Alignment { groups: groups.values(), alone }
+  alignment
+}
+
+type Label = linked(number: Size) | alone(LineId)
+
+fn label_of(line: Line, numbers: [Size], index: Index, rooms: Rooms) -> Label {
+  if index.links(line, rooms).first() is some(at) {
+    :linked(numbers[at])
+  } else {
+    :alone(line.id())
+  }
 }
 
 // Returns a number for each line, which is the same for the lines of one group.
-fn group_labels(lines: [Line], index: Index, rooms: Rooms) -> List<Size> {
+fn group_numbers(lines: [Line], index: Index, rooms: Rooms) -> List<Size> {
   proved require index.is_for(lines, rooms)
-  claim result.size == lines.size and keeps_together(result, lines, rooms)
+  claim keeps_together(result, lines, rooms)
 
   var linked = UnionFind()
   for at, line in lines { link(edit linked, at, line, index, rooms) }
 
   prove every a, line in lines {
     every b, other in lines {
-      if meets(line, other, rooms) { are_joined(linked, a, b) }
+      if belongs_with(line, other, rooms) { are_joined(linked, a, b) }
     }
   } by {
-    if meets(line, other, rooms) {
-      lines_that_meet_are_joined(linked, a, b, lines, index, rooms)
+    if belongs_with(line, other, rooms) {
+      lines_that_belong_are_joined(linked, a, b, lines, index, rooms)
     }
   }
 
@@ -224,16 +271,11 @@ fn group_labels(lines: [Line], index: Index, rooms: Rooms) -> List<Size> {
 fn link(edit linked: UnionFind, at: Size, line: Line, index: Index, rooms: Rooms) {
   claim is_linked(linked, at, line, index, rooms) and only_joins(old linked, linked)
 
-  for part in line.contents.parts {
+  links = index.links(line, rooms)
+  for next, other in links {
     invariant only_joins(old linked, linked)
+    invariant every earlier in links[..next] { are_joined(linked, at, earlier) }
 
-    spec before = linked
-    counterparts = index.counterparts(line, part.task, rooms)
-    for next, other in counterparts {
-      invariant only_joins(before, linked)
-      invariant every earlier in counterparts[..next] { are_joined(linked, at, earlier) }
-
-      _ = linked.union(at, other)
-    }
+    _ = linked.union(at, other)
   }
 }

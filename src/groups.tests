@@ -11,10 +11,15 @@ fn labels(lines: [Line]) -> Text {
 }
 
 fn aligned(adjuster: [Str], contractor: [Str]) -> Text {
-  lines = lump_sums(:adjuster, adjuster) + lump_sums(:contractor, contractor)
+  grouped(lump_sums(:adjuster, adjuster) + lump_sums(:contractor, contractor))
+}
+
+fn grouped(lines: [Line]) -> Text {
   paired = rooms.pair(lines, example_catalog(), [])
   alignment = align(lines, Index(lines, paired), paired)
-  "{alignment.groups.map(group => labels(group)).join(", ")} | {labels(alignment.alone)}"
+  [alignment.matched, alignment.one_sided]
+    .map(groups => groups.map(group => labels(group)).join(", "))
+    .join(" | ")
 }
 
 test "a bundle is grouped with the lines that it includes" {
@@ -43,4 +48,16 @@ test "lines of one estimate aren't grouped with each other alone" {
 
 test "work that isn't in the catalog meets the same words" {
   expect aligned(["Roof,Blue tarp", "Roof,Flashing"], ["Roof,blue-tarp"]) == "a1 c1 | a2"
+}
+
+test "a deduction joins its own side's work in its room, and under General" {
+  work: List<Str> = ["Den,Prime and paint,9,SF,2,", "Hall,Paint,9,SF,1,", "Den,Carpet,9,SF,3,"]
+  expect grouped(lines_of(:adjuster, work + ["Den,Paint,-1,SF,1,"])) == " | a1 a4, a2, a3"
+  expect grouped(lines_of(:adjuster, work + ["General,Paint,-1,SF,1,"])) == " | a1 a2 a4, a3"
+  expect grouped(lines_of(:adjuster, ["Den,Paint,-1,SF,1,", "General,Paint,,,,9"])) == " | a1 a2"
+}
+
+test "a credit doesn't, and nor does a negative markup" {
+  expect grouped(lines_of(:adjuster, ["Den,Paint,9,SF,1,", "Den,Paint,,,,-5"])) == " | a1, a2"
+  expect grouped(lines_of(:adjuster, [",O&P,9,HR,1,", ",O&P,-1,HR,1,"])) == " | a1, a2"
 }

@@ -1,6 +1,7 @@
 // Works out where both sides stand on each group, given what they've agreed so far.
 import ./agreements { Agreement, Terms }
 import ./estimate { Line, LineId, Side, TooLarge, exact_total }
+import ./groups { is_one_sided }
 import ./markup { Subtotals }
 import ./money { Cents }
 import ./spreadsheet { InvalidRow }
@@ -253,7 +254,7 @@ fn value_of(lines: [Line], measured_by: Side, priced_by: Side, deal: Deal) -> Ce
 fn why_only_whole(lines: [Line]) -> Str? {
   if lines.any(line => line.is_markup()) { return "a markup" }
   if lines.any(line => line.pricing is :lump_sum) { return "a lump sum" }
-  if tally.of_group(lines).any((_, task) => task.is_one_sided()) {
+  if is_one_sided(lines) or tally.of_group(lines).any((_, task) => task.is_one_sided()) {
     return "a task that one side lacks"
   }
 

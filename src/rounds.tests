@@ -120,12 +120,20 @@ test "some groups can be agreed only as a whole" {
     (([",O&P,2,HR,50,"], [",O&P,3,HR,60,"]), "a markup"),
     ((["Den,Cleanup,1,EA,50,"], [",Cleanup,5,%,,"]), "a markup"),
     (gutters, "a task that one side lacks"),
+    ((["Den,Paint,9,SF,2,", "Den,Paint,-9,SF,1,"], []), "a task that one side lacks"),
     ((["Den,Prime and paint,9,SF,2,"], ["Den,Paint,9,SF,1,"]), "a task that one side lacks"),
   )
   why = "this line's group has {reason}, so it can be agreed only as a whole"
   side = each("adjuster", "contractor")
   expect agreeing(group, ["{side} {each("quantities", "prices")}"]) == "row 2: {why}"
   expect agreeing(group, ["adjuster quantities", "{side} prices"]) == "row 3: {why}"
+}
+
+test "a task that nets to 0 isn't one that the other side lacks" {
+  deducted: Rows =
+    (["Den,Paint,50,SF,1,"], ["Den,Prime and paint,100,SF,3,", "Den,Primer,-100,SF,1,"])
+  expect agreeing(deducted, ["adjuster quantities"]) == "$50.00 $100.00"
+  expect agreeing(deducted, ["adjuster prices"]) == "$50.00 $100.00"
 }
 
 test "prices have to fit only where they're needed" {

@@ -156,9 +156,44 @@ test "work is called omitted only if the other side can't have it" (entries: Ent
     }
 
     if sharing.is_empty() and entry.cents() != 0 and entries.all(other => other.work != :unknown) {
+      paragraph = paragraphs_citing(sheet, citation(entries, at))[0]
+      group = List
+        .filled_by(entries.size, member => member)
+        .filter(member => paragraph.contains(citation(entries, member)))
+        .map(member => entries[member])
+
+      // A deduction may tie the work to some that the other side has, or cancel it.
+      is_matched = group.any(member => member.side != entry.side)
+      expect not is_matched or group.any(member => member.is_deduction())
       expect is_called_omitted
+        == (not is_matched and group.sum(member => member.cents()) != 0 and not is_overdrawn(group))
     }
   }
+}
+
+fn Entry.is_deduction(self) -> Bool { @quantity < 0 and @style is not :lump_sum }
+
+fn Entry.size(self) -> Int {
+  @quantity * if @style is :measured(unit) { unit.feet } else { 1 }
+}
+
+// Hours of a bundle can be set only against hours of the same bundle.
+fn Entry.converts_to(self, other: Entry) -> Bool {
+  match (@style, other.style) {
+    (:measured(_), :measured(_)) => true
+    (:hourly, :hourly) => @work == other.work
+    else => false
+  }
+}
+
+fn is_overdrawn(group: [Entry]) -> Bool {
+  "rdsp".bytes.any(task => {
+    having = group.filter(entry => entry.work.tasks.has(task))
+    work = having.filter(entry => entry.quantity >= 0)
+    first = work.first() else return having.any(entry => entry.is_deduction())
+    work.all(entry => entry.converts_to(first))
+      and having.filter(entry => entry.converts_to(first)).sum(entry => entry.size()) < 0
+  })
 }
 
 test "a lump sum is printed without a unit price, and its group isn't split" (entries: Entries) {

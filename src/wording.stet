@@ -3,6 +3,7 @@ import ./agreements { Terms }
 import ./differences { Difference, keeps_lump_sums_whole }
 import ./doubts { Citation, Doubt }
 import ./estimate { Line, Side }
+import ./groups
 import ./money
 import ./rooms { Rooms }
 import ./rounds { Standing }
@@ -42,7 +43,9 @@ pub fn reasons(difference: Difference) -> List<Text> {
       repricing(difference, side),
       "That mixes scope and price, since the tasks in a bundle have no prices of their own.",
     ]
-    :markup if lines.size == 1 => ["The {lines[0].side.other().name} has no markup by this name."]
+    :markup if groups.is_one_sided(lines) => [
+      "The {lines[0].side.other().name} has no markup by this name.",
+    ]
     :markup => [
       "These aren't all percentages of all the work, so they're compared only as a whole.",
     ]
@@ -93,6 +96,7 @@ fn valuation(lines: [Line], side: Side) -> Text {
 
 fn doubt_text(doubt: Doubt) -> Text {
   match doubt {
+    :deducts_too_much => "This deducts more work than its estimate has here."
     :not_in_catalog =>
       "This isn't in the catalog, so the other estimate may have it in other words."
     :in_other_room(other) => "This may be the same work as {citation(other)}, under another room. "
@@ -150,7 +154,7 @@ fn repricing(difference: Difference, priced_by: Side) -> Text {
 
 // Points out what the two sides of a group don't have in common.
 pub fn scope_notes(lines: [Line]) -> List<Text> {
-  if lines.size == 1 or lines.any(line => line.is_markup()) { return [] }
+  if groups.is_one_sided(lines) or lines.any(line => line.is_markup()) { return [] }
 
   tallies = tally.of_group(lines)
   var notes = List<Text>()

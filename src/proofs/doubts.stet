@@ -71,14 +71,10 @@ pub spec fn are_all_the_groups(all: [List<Line>], lines: [Line], rooms: Rooms) -
 }
 
 pub proof fn every_group_is_there(alignment: Alignment, lines: [Line], rooms: Rooms) {
-  require every line: Line {
-    alignment.groups.sum(group => group.count_of(line)) + alignment.alone.count_of(line)
-      == lines.count_of(line)
-  }
-
-  require every group in alignment.groups { is_complete(group, lines, rooms) }
-  require every line in alignment.alone { meets_nothing(line, lines, rooms) }
-  claim are_all_the_groups(alignment.groups, lines, rooms)
+  require every line: Line { alignment.count_of(line) == lines.count_of(line) }
+  require every group in alignment.matched { is_complete(group, lines, rooms) }
+  require every group in alignment.one_sided { groups.is_unmatched(group, lines, rooms) }
+  claim are_all_the_groups(alignment.matched, lines, rooms)
 }
 
 proof fn a_group_is_enough(leads: Leads, all: [List<Line>], lines: [Line], rooms: Rooms) {
