@@ -2219,3 +2219,26 @@ test "an agreement doesn't take a deduction off twice" with scenarios {
       """)
   })
 }
+
+const drip_edge_catalog = `
+  {"tasks": [
+     {"name": "Shingles", "unit": "SQ"}, {"name": "Felt", "unit": "SQ"},
+     {"name": "Drip edge", "unit": "LF"}],
+   "bundles": [{"name": "Replace roof", "unit": "SQ", "includes": [
+     {"item": "Shingles", "quantity": 1}, {"item": "Felt", "quantity": 1}, {"item": "Drip edge"}]}]}
+  `
+
+test "prices can't be agreed for work on top of a bundle that leaves it unstated" with scenarios {
+  adjuster = ["Roof,Replace roof,24,SQ,410,"]
+  contractor = ["Roof,Replace roof,24,SQ,410,", "Roof,Drip edge,200,LF,3,"]
+  with_catalog(drip_edge_catalog, adjuster, contractor, () => {
+    why =
+      "this line's group has Drip edge on top of a bundle that doesn't say how much it includes, "
+        + "so it can be agreed only as a whole or by quantities alone"
+    side = each("adjuster", "contractor")
+    (prices, quantities) = ("Adjuster row 2,{side} prices", "Adjuster row 2,adjuster quantities")
+    expect_refusal([prices], "row 2: {why}")
+    expect_refusal([prices, quantities], "row 3: {why}")
+    expect next_round(agreed_csv([quantities])).stdout.contains("1. +$600.00  Bundle scope")
+  })
+}
