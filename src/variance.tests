@@ -555,3 +555,38 @@ test "work that's both bundled and itemized keeps its average price, at any size
   error = now * own_size - cents_of(entries[Int(side)]) * sizes[2]
   expect 2 * error.abs() <= own_size
 }
+
+// A bundle costs what its stated tasks do, or has a price of its own if none is stated.
+fn Recipes.price_of(self, work: Work, prices: PriceList) -> Int {
+  costs = @tasks_of(work).filter_map(task => (try @count(work, task)) * prices[Int(task)])
+  if costs.is_empty() { prices[Int(work)] } else { costs.sum() }
+}
+
+test "agreeing prices that are the same already moves nothing, whatever is on top of a bundle" (
+  drawn: Recipes,
+  on_top: Work,
+  sizes: [Quantity; 3],
+  prices: PriceList,
+  sides: [Side; 2],
+) {
+  bundle = each(Work.small, :medium, :large)
+  var entries: List<List<Entry>> = Side.all.map(side => [
+    Entry { work: bundle, quantity: sizes[Int(side)], price: drawn.price_of(bundle, prices) },
+  ])
+  quantity = sizes[2] * each(1, -1)
+  entries[Int(sides[0])].push(Entry {
+    work: on_top,
+    quantity,
+    price: drawn.price_of(on_top, prices),
+  })
+
+  agreed = "Adjuster row 2,{sides[1].name} prices"
+  found = compared(drawn, entries[0], entries[1], [agreed]) catch InvalidRow(_) {
+    expect drawn.tasks_of(on_top).any(task => drawn.tasks_of(bundle).has(task))
+    return
+  }
+
+  for side in Side.all {
+    expect differences.total_now(found, side) == cents_of(entries[Int(side)])
+  }
+}
