@@ -47,6 +47,7 @@
 - The catalog is refused if it uses a name twice, has an unknown field, or has a bundle that's empty, includes itself or includes something unknown.
 - An agreed amount is written as an estimate's amount is, so it may be negative. A file of agreements with only its headings is accepted, and moves nothing.
 - A group's two rows are judged together. So its prices have to fit only if they're used at the other side's quantities, and any refusal of the pair gives the later row. A row that can't be read, isn't on the sheet or is a repeat is reported first.
+- Work on top of a bundle that leaves it unstated rules out prices even if quantities are agreed too. That work may be a deduction or another bundle, even one that states no quantities, and may be anywhere in the group. A bundle in a unit that doesn't convert leaves all its tasks unstated.
 - Whether a percentage is of all the work is decided for each line, from its estimate as written, and no agreement changes that. Each line is rounded by itself. Any other percentage keeps its amount if its estimate's written work is zero.
 - Where one group has both work and a markup, the lines that a side uses count as what they are, and an agreed amount is all markup.
 - Once quantities are agreed, what's open is Unit price, Bundle scope or Rounding, by the same rules as any other group. Once prices are, it's Measurement. Once a side's percentage is, it's Markup.

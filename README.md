@@ -98,6 +98,8 @@ A group may have two rows only if one agrees quantities and the other prices. On
 
 Quantities and prices are refused for a group that has a lump sum, a markup or a task that one side lacks, or if the prices needed don't fit the quantities. So is any other value, any other repeat, and a `line` that isn't on the sheet.
 
+Prices are also refused where a side has a stated quantity of a task on top of a bundle that leaves it unstated, such as 200 LF of drip edge beside a roof that includes some. That work isn't measured, so agreeing prices would add or cancel it. Such a group can be agreed only as a whole, or by quantities alone, which leave that work as it's written.
+
 A percentage follows the work of the side that uses it. A percentage of all the work is worked out again on the work now. Any other is multiplied by the work now, over its own estimate's written work. Either kind keeps its amount if those two are equal, and markup in dollars never follows.
 
 There are two limits:
