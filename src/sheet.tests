@@ -4,6 +4,7 @@ import decimal
 import ./catalog
 import ./differences
 import ./samples { agreements_of, csv_of, example_catalog, lines_of }
+import ./spreadsheet { InvalidRow }
 
 type Place = den | hall | general
 
@@ -490,4 +491,35 @@ test "quantities settle just the Measurement, and prices all the rest" (all: All
     left = next_round(lines, [named], value).filter(after => after.lines == named.lines)
     expect left.map(after => (after.cause, after.amount)) == [(named.cause, named.amount)]
   }
+}
+
+// The items that have any of these lines, or none if the agreement is refused.
+fn items_with(wanted: [Line], lines: [Line], paired: Rooms, agreed: [Str]) -> List<Difference>? {
+  found = differences.find(lines, paired, agreements_of(agreed)) catch InvalidRow(_) { return none }
+  found.filter(item => item.lines.any(line => wanted.has(line)))
+}
+
+type Zeroed = List<Entry> where 1 <= it.size <= 3
+
+test "once rooms are paired, a quantity of 0 is listed alone and changes no other item" (
+  entries: Entries,
+  zeroed: Zeroed,
+  pick: u8,
+) {
+  zeros = zeroed
+    .filter(entry => entry.style is not :lump_sum)
+    .map(entry => Entry { ..entry, quantity: 0 })
+  lines = marked_up(zeros + entries, [10, 21])
+  idle = lines.filter(line => line.pricing is :measured(rate) and rate.measure.quantity.is_zero())
+  rest = lines.filter(line => not idle.has(line))
+  var paired = rooms.pair(lines, example_catalog(), [])
+  paired.guess(lines)
+
+  named = rest[Int(pick) % rest.size]
+  row = "{named.side.title} row {named.row},adjuster {each("", "quantities", "prices")}"
+  agreed: List<Str> = if each(false, true) { [row] } else { [] }
+  expect items_with(rest, lines, paired, agreed) == items_with(rest, rest, paired, agreed)
+
+  alone = items_with(idle, lines, paired, agreed) else return
+  expect alone.size == idle.size and alone.all(item => item.lines.size == 1 and item.amount == 0)
 }
