@@ -17,6 +17,7 @@
 11. Both wordings of an agreement give the same sheet.
 12. Agreeing to less work, at a side's own prices, never raises its amount for that group.
 13. A deduction is never compared or agreed apart from the work that it comes off.
+14. Once rooms are paired, a quantity of 0 changes no other item.
 
 ## Other rules
 - A measured line's amount is its quantity times its unit price, with half a cent rounded away from zero. A written amount stands if it's within a cent of that, and is refused otherwise. A written total has to be exact.
@@ -34,12 +35,14 @@
 - What a bundle has to spare is worked out for its own room, even if General joins that room to others in one group. The other side's work under General matches what the rooms have left over, and counts once for all of them. If it falls short, any of those rooms may have the spare work.
 - An unmatched line that isn't in the catalog turns the other side's omissions into "To clarify" in its room and in General. If it's in General, it does so everywhere, and if its room is unpaired, in the other side's unpaired rooms too. It stops once it's settled.
 - If every task that both sides measure comes to the same quantity in a group, none of its gap is measurement, however each side bundles it.
-- Where a side has several lines for one task or bundle, a measurement is valued at their average price. Deductions are left out of that average, unless they outweigh the work, and then the work is. Neither a deduction nor a line with a quantity of 0 makes the sheet say "average prices".
+- Where a side has several lines for one task or bundle, a measurement is valued at their average price. Deductions are left out of that average, unless they outweigh the work, and then the work is. A deduction doesn't make the sheet say "average prices".
 - A deduction doesn't count as having work both bundled and itemized. The average of such work gives way to rule 7, so it's a last resort if the bundle has a task that the other side lacks.
 - Prices that would make less work cost more, or more cost less, don't fit even if that's only by the cents that lines were rounded by.
 - A markup with a negative quantity isn't a deduction.
 - A group deducts more of a task than it has if it has none but credits, or if its work is all stated in one unit, and the deductions in that unit come to more. That reason is given before any other. Otherwise a group that one side has takes its first line's reason, with settled lines cited last.
-- A group that only one side has can be agreed only as a whole, even if it nets to 0.
+- A group that only one side has can be agreed only as a whole, even if it nets to 0. So can a line with a quantity of 0.
+- A line with a quantity of 0 whose amount is written as a cent is ranked under "Rounding", by rule 1. So are the cents left by work and deductions that cancel exactly, by rule 5.
+- A lump sum or a markup is compared as usual, even if its quantity is 0.
 - Spaces and punctuation don't matter in the spellings of `LS`, or in the names of the units that convert, so `LSUM` is `LS` and `CUYD` is `CY`.
 - A size in `other_units` serves for the units that convert to it, unless they have their own. If several could serve, the first does.
 - A task whose quantity the catalog leaves out of a bundle isn't measured, so it counts toward price. If a side charges for it on top of that bundle, it's "Bundle scope".

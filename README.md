@@ -60,6 +60,9 @@ A group that only one side has is one item, at its net amount. It's omitted, unl
 
 A credit, which is a negative lump sum, isn't a deduction, and joins no lines together.
 
+### A quantity of 0
+A measured line of work with a quantity of 0 includes no work, even if it's a bundle. It's listed alone, under NO DIFFERENCE IN DOLLARS unless it's agreed. It still counts when rooms are paired or guessed. Everything else is then grouped, valued and agreed as without it, so work that faces only such a line can be omitted.
+
 ## The next round
 After a call, write down what was agreed, and add `--agreed FILE`. It's CSV, read as an estimate is, with the columns `line` and `agreed`. This is [example/agreed.csv](example/agreed.csv):
 
@@ -171,6 +174,7 @@ These hold whenever a sheet is made, for any catalog, estimates, pairing of room
 - Each row of an estimate makes exactly one line, and a total row makes none. A written amount is the line's amount.
 - Each line is in exactly one group. That group has every line of the other estimate that shares a task with it, in the same room or for the whole house.
 - A deduction's group also has every such line of its own estimate, so it's never compared or agreed apart from them.
+- A measured line of work with a quantity of 0 has no tasks, and is listed with no other row.
 - The sheet makes one table for each group, with a row for each of its lines that cites it and gives its amount.
 
 **Omitted work**
@@ -203,10 +207,11 @@ They begin once the CSV and the JSON have been read, and end at the cells of eac
 - That work under General counts only once across several rooms' bundles. The proof takes one room at a time.
 - That settling a line clears the work that cited it, which line is cited instead, and that both wordings of an agreement give the same sheet.
 - What the percentages come to after an agreement, which agreements are refused, and the order under AGREED.
-- That a group has only lines that are linked to each other.
+- That a group has only lines that are linked to each other, that a task which nets to 0 is 0 on both sides, and that a quantity of 0 changes no other item.
+- That less work never costs a side more at its own prices. The program checks that of each measurement before it uses it.
 - How a gap is divided between measurement, price and markup, including whose prices value a measurement, and that the same work shows no difference.
 
-Besides examples, the tests draw catalogs, estimates, `--pair`s, rooms to guess and groups to settle, and compare the command's sheet with a plain model's. They also draw each side's own quantities, prices, deductions and bundling, and compare the next round's sheet with a model's on drawn agreements. A script runs 50,000 lines through the built program, with nothing agreed, with every group named and with one side's unclear lines settled, and each run takes about a second.
+Besides examples, the tests draw catalogs, estimates, `--pair`s, rooms to guess and groups to settle, and compare the command's sheet with a plain model's. They also draw each side's own quantities, prices, deductions and bundling, and compare the next round's sheet with a model's on drawn agreements. Others compare a sheet with and without its quantities of 0. A script runs 50,000 lines through the built program, with nothing agreed, with every group named and with one side's unclear lines settled, and each run takes about a second.
 
 ### Checked at run time
 Two answers from libraries aren't proved: the order in which bundles are unpacked, and the common factor that reduces a fraction. Each is checked on every use, and a wrong one would stop the program.

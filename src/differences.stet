@@ -186,6 +186,14 @@ pub fn find(lines: [Line], rooms: Rooms, agreed: [Agreement] = []) -> List<Diffe
     every difference in result { has_all_that_belongs(difference, lines, rooms) }
   }
 
+  // A line that belongs with nothing, such as one with a quantity of 0, is listed with no other
+  // row.
+  claim if succeeds {
+    every difference in result {
+      groups.leaves_lone_lines_alone(difference.lines, lines, rooms)
+    }
+  }
+
   // A difference is the gap now in its own group, or else it and one other add up to that.
   claim if succeeds {
     every difference in result { accounts_for_its_lines(difference, result) }
@@ -228,6 +236,10 @@ pub fn find(lines: [Line], rooms: Rooms, agreed: [Agreement] = []) -> List<Diffe
     }
 
     invariant every difference in found { has_all_that_belongs(difference, lines, rooms) }
+    invariant every difference in found {
+      groups.leaves_lone_lines_alone(difference.lines, lines, rooms)
+    }
+
     invariant every difference in found { accounts_for_its_lines(difference, found) }
     invariant every difference in found {
       difference.cause is not :omitted and leads.has_lump_sums(difference.lines, rooms)
@@ -251,6 +263,10 @@ pub fn find(lines: [Line], rooms: Rooms, agreed: [Agreement] = []) -> List<Diffe
     }
 
     invariant every difference in found { has_all_that_belongs(difference, lines, rooms) }
+    invariant every difference in found {
+      groups.leaves_lone_lines_alone(difference.lines, lines, rooms)
+    }
+
     invariant every difference in found { accounts_for_its_lines(difference, found) }
     invariant every difference in found { leads.has_lump_sums(difference.lines, rooms) }
     invariant every difference in found {
@@ -305,12 +321,29 @@ fn of_one_sided_group(lines: [Line], now: Standing, doubt: Doubt?) -> Difference
   claim result.amount == now.exact_gap() and result.now == now and result.portion is :whole
   claim identical(result.lines[..], lines) and keeps_lump_sums_whole(result)
   claim (result.cause is :omitted)
-    == (now.deal is none and doubt is none and not lines.any(line => line.is_markup()))
+    == (now.deal is none
+      and doubt is none
+      and not lines.any(line => line.is_markup())
+      and not comes_to_nothing(lines))
 
   if now.deal is some(deal) { return of_named_group(lines, now, deal.terms) }
   if lines.any(line => line.is_markup()) { return as_a_whole(lines, now, :markup) }
+  if comes_to_nothing(lines) { return as_a_whole(lines, now, :rounding) }
 
   as_a_whole(lines, now, if doubt is some(reason) { :unresolved(reason) } else { :omitted })
+}
+
+// The quantities and the exact dollars are 0, so only rounding can leave a cent (rule 5 in
+// NOTES.md).
+fn comes_to_nothing(lines: [Line]) -> Bool {
+  var dollars = Fraction(0)
+  for line in lines {
+    :measured(rate) = line.pricing else return false
+    dollars = dollars.plus(rate.exact_dollars())
+  }
+
+  dollars.is_zero()
+    and tally.of_group(lines).all((_, task) => not task.is_one_sided() or task.lacks_a_quantity())
 }
 
 fn of_group(lines: [Line], now: Standing, round: Round) -> List<Difference> {

@@ -38,6 +38,21 @@ test "work that only one side has is omitted at its net amount, unless any of it
   expect found([], ["Den,Paint,,,,-50"]) == "omitted -$50.00"
 }
 
+test "work that faces only a quantity of 0 is omitted" {
+  zeroed = "{each("Roof", "Shed", "General")},{each("Replace roof", "Shingles", "Tarp")},0,SQ,9,"
+  expect found([roof], [zeroed]) == "omitted -$8,000.00, rounding $0.00"
+}
+
+test "a cent that's written for a quantity of 0 stays in the gap" {
+  expect found([], ["Den,Paint,0,SF,1,0.01"]) == "rounding +$0.01"
+}
+
+test "a lump sum or a markup with a quantity of 0 is still compared" {
+  expect found([roof], [each("Roof,Shingles,0,LS,9,", "Roof,Shingles,0,SQ,,0")])
+    == "lump_sum -$8,000.00"
+  expect found([",O&P,0,HR,9,"], [",O&P,1,HR,9,"]) == "markup +$9.00"
+}
+
 test "one lump sum makes its whole group one difference" {
   expect found([roof], ["Roof,RFG TEAR,,,,2000", felt, "Roof,Shingles,30,SQ,300,"])
     == "lump_sum +$3,800.00"

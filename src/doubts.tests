@@ -54,6 +54,8 @@ type Entries = List<Entry> where it.size <= 5
 
 fn Entry.csv(self) -> Text { "{@place.name},{@work.item},{@amount.cells}" }
 
+fn Entry.has(self, task: u8) -> Bool { @amount is not :nothing and @work.tasks.has(task) }
+
 // Every entry has the same task.
 fn may_exceed(own: [Entry], other: [Entry]) -> Bool {
   both = own + other
@@ -92,8 +94,8 @@ fn may_spare(room: Place, own: [Entry], other: [Entry]) -> Bool {
 
 fn model_cause(garage: Work, adjuster: [Entry], contractor: [Entry]) -> Str {
   for task in garage.tasks.bytes {
-    own = adjuster.filter(entry => entry.work.tasks.has(task))
-    other = contractor.filter(entry => entry.work.tasks.has(task))
+    own = adjuster.filter(entry => entry.has(task))
+    other = contractor.filter(entry => entry.has(task))
     for entry in own {
       is_unanswered = other.all(theirs => theirs.place != entry.place and theirs.place != :general)
       is_spare = entry.work is :finish and may_spare(entry.place, own, other)

@@ -1,5 +1,5 @@
 // Reads an estimate from CSV.
-import ./catalog { Catalog, Contents, whole_house }
+import ./catalog { Catalog, Contents, Part, whole_house }
 import ./fraction { Fraction }
 import ./money { Cents, Number }
 import ./names
@@ -32,7 +32,8 @@ pub data Line {
   description: Text,
   contents: Contents,
   pricing: Pricing,
-  amount: Int,  // in cents
+  amount: Int,                    // in cents
+  zeroed_parts: List<Part> = [],  // what a quantity of 0 leaves out, which only rooms go by
 }
 
 // How the sheet cites a line.
@@ -44,6 +45,9 @@ pub fn Line.id(self) -> LineId { (@side, @row) }
 pub data TooLarge { line: Line }
 
 pub fn Line.is_markup(self) -> Bool { @contents.form is :markup }
+
+// Measured work with a quantity of 0 has no tasks, so it's linked to nothing and casts no doubt.
+pub fn Line.is_zeroed(self) -> Bool { @pricing is :measured(_) and @contents.parts.is_empty() }
 
 pub fn Line.is_deduction(self) -> Bool {
   not @is_markup() and @pricing is :measured(rate) and rate.measure.quantity.is_negative()
@@ -116,7 +120,12 @@ spec fn Line.is_read_from(self, row: Row, side: Side, known: Catalog) -> Bool {
     and if row.is_markup(known) {
       @is_markup()
     } else {
-      @room_key == known.room_key(row.room) and known.unpacks_to(row.item, @contents)
+      @room_key == known.room_key(row.room)
+        and if not row.is_lump_sum() and row.quantity == 0 {
+          @is_zeroed()
+        } else {
+          known.unpacks_to(row.item, @contents)
+        }
     }
 }
 
@@ -129,7 +138,8 @@ fn from_rows(rows: [Row], side: Side, known: Catalog) -> List<Line> {
     }
   }
 
-  // A line has all its row's tasks and any written amount, and is a lump sum just if its row is.
+  // A line has any written amount, and is a lump sum just if its row is. It has all its row's
+  // tasks, or none if it's measured work with a quantity of 0.
   claim if succeeds {
     every line in result {
       any row in rows {
@@ -286,15 +296,18 @@ fn Row.to_work(self, side: Side, known: Catalog) -> Line {
 
   (pricing, amount) = @priced()
   measure: Measure? = if pricing is :measured(rate) { rate.measure } else { none }
+  var contents = known.unpack(@item, measure), zeroed_parts = List<Part>()
+  if measure is not none and @quantity == 0 { swap(edit contents.parts, edit zeroed_parts) }
   Line {
     side,
     row: @number,
     room: @room,
     room_key: known.room_key(@room),
     description: @item,
-    contents: known.unpack(@item, measure),
+    contents,
     pricing,
     amount,
+    zeroed_parts,
   }
 }
 

@@ -15,11 +15,12 @@ table Name | text: Str {
   general  | "general"
 }
 
-// A line is a lump sum if it has no quantity. None comes to $0, which would have no heading.
+// A line is a lump sum if it has no quantity.
 table Amount | quantity: Int? {
   one        | 1
   two        | 2
   three      | 3
+  nothing    | 0
   deduction  | -1
   lump_sum   | none
 }
@@ -217,7 +218,9 @@ fn names_in(work: [Entry]) -> Text {
   if names.is_empty() { "-" } else { names.join(" + ") }
 }
 
-fn Model.has(self, entry: Entry, task: Work) -> Bool { @recipes.tasks_of(entry.work).has(task) }
+fn Model.has(self, entry: Entry, task: Work) -> Bool {
+  entry.amount is not :nothing and @recipes.tasks_of(entry.work).has(task)
+}
 
 fn Model.are_near(self, a: Entry, b: Entry) -> Bool {
   @place(a.room) == @place(b.room) or @is_general(a.room) or @is_general(b.room)
@@ -228,7 +231,7 @@ fn Model.faces(self, a: Entry, b: Entry) -> Bool { a.side != b.side and @are_nea
 fn Model.are_linked(self, a: Entry, b: Entry) -> Bool {
   (a.side != b.side or a.amount is :deduction or b.amount is :deduction)
     and @are_near(a, b)
-    and @recipes.tasks_of(a.work).any(task => @has(b, task))
+    and Work.all.any(task => @has(a, task) and @has(b, task))
 }
 
 // The positions of the entries that are linked to this one, in order.
@@ -313,7 +316,7 @@ fn Model.lone_heading(self, entry: Entry) -> Str {
     }
 
     is_near = @faces(entry, other) or (@is_unpaired(entry.room) and @is_unpaired(other.room))
-    if other.work is :tarp and is_near and not @is_answered(other, :tarp) { return "To clarify" }
+    if @has(other, :tarp) and is_near and not @is_answered(other, :tarp) { return "To clarify" }
   }
 
   for at, other in @entries {

@@ -125,6 +125,7 @@ fn Rooms.leftovers(self, lines: [Line]) -> List<Leftover> {
     words = Set.of(names.key(line.room).words().map(word => Text(word)))
     edit room = found.get_or_insert(place, Leftover { place, side: line.side, words })
     for part in line.contents.parts { room.tasks.add(part.task) }
+    for part in line.zeroed_parts { room.tasks.add(part.task) }
   }
 
   found.values()

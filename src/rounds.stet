@@ -262,6 +262,7 @@ fn value_of(lines: [Line], measured_by: Side, priced_by: Side, deal: Deal) -> Ce
 fn why_only_whole(lines: [Line]) -> Str? {
   if lines.any(line => line.is_markup()) { return "a markup" }
   if lines.any(line => line.pricing is :lump_sum) { return "a lump sum" }
+  if lines.any(line => line.is_zeroed()) { return "a quantity of 0" }
   if is_one_sided(lines) or tally.of_group(lines).any((_, task) => task.is_one_sided()) {
     return "a task that one side lacks"
   }

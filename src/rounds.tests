@@ -116,6 +116,7 @@ test "a side's written amount is moved, and isn't worked out afresh" {
 test "some groups can be agreed only as a whole" {
   (group, reason): (Rows, Str) = each(
     ((["Den,Paint,100,SF,1,"], ["Den,Paint,,,,600"]), "a lump sum"),
+    ((["Den,Paint,0,SF,1,"], ["Den,Paint,100,SF,1,"]), "a quantity of 0"),
     (overhead, "a markup"),
     (([",O&P,2,HR,50,"], [",O&P,3,HR,60,"]), "a markup"),
     ((["Den,Cleanup,1,EA,50,"], [",Cleanup,5,%,,"]), "a markup"),
@@ -148,7 +149,8 @@ test "prices have to fit only where they're needed" {
 }
 
 test "prices don't fit units that don't convert, nor can nothing be stretched" {
-  group: Rows = ([each("Den,Paint,3,HR,50,", "Den,Paint,0,SF,1,")], ["Den,Paint,100,SF,1,"])
+  own: List<Str> = each(["Den,Paint,3,HR,50,"], ["Den,Paint,5,SF,1,", "Den,Paint,-5,SF,1,"])
+  group: Rows = (own, ["Den,Paint,100,SF,1,"])
   expect agreeing(group, ["adjuster prices"])
     == "row 2: the adjuster's prices don't fit the contractor's quantities"
 }

@@ -58,6 +58,12 @@ fn Entry.cents(self) -> Int {
   @quantity.sign() * (((@quantity * @price).abs() + 50) / 100)
 }
 
+fn Entry.is_deduction(self) -> Bool { @quantity < 0 and @style is not :lump_sum }
+
+fn Entry.tasks(self) -> Str {
+  if @quantity == 0 and @style is not :lump_sum { "" } else { @work.tasks }
+}
+
 fn read_rows(side: Side, rows: [Text]) -> List<Line> { lines_of(side, rows.map(row => row[..])) }
 
 fn sheet_for(entries: [Entry], adjuster_percent: Int, contractor_percent: Int) -> Text {
@@ -94,7 +100,7 @@ fn faces(a: Entry, b: Entry) -> Bool {
 }
 
 fn is_answered(entry: Entry, task: u8, entries: [Entry]) -> Bool {
-  entries.any(other => faces(entry, other) and other.work.tasks.has(task))
+  entries.any(other => faces(entry, other) and other.tasks().has(task))
 }
 
 fn printed_cents(word: Str) -> Int {
@@ -134,7 +140,7 @@ test "every line is printed once, with all the lines that it meets" (entries: En
     expect sheet.count(citation(entries, at)) == 1
     paragraph = paragraphs_citing(sheet, citation(entries, at))[0]
     for other_at, other in entries {
-      if faces(entry, other) and entry.work.tasks.bytes.any(task => other.work.tasks.has(task)) {
+      if faces(entry, other) and entry.tasks().bytes.any(task => other.tasks().has(task)) {
         expect paragraph.contains(citation(entries, other_at))
       }
     }
@@ -146,12 +152,12 @@ test "work is called omitted only if the other side can't have it" (entries: Ent
   for at, entry in entries {
     is_called_omitted = paragraphs_citing(sheet, citation(entries, at))[0].contains("Omitted work")
     others = entries.filter(other => other.side != entry.side)
-    sharing = others.filter(other => entry.work.tasks.bytes.any(task => other.work.tasks.has(task)))
+    sharing = others.filter(other => entry.tasks().bytes.any(task => other.tasks().has(task)))
     if is_called_omitted {
       expect entry.work != :unknown and not sharing.any(other => faces(entry, other))
-      for task in entry.work.tasks.bytes {
+      for task in entry.tasks().bytes {
         expect sharing.all(
-          other => not other.work.tasks.has(task) or is_answered(other, task, entries)
+          other => not other.tasks().has(task) or is_answered(other, task, entries)
         )
       }
     }
@@ -172,8 +178,6 @@ test "work is called omitted only if the other side can't have it" (entries: Ent
   }
 }
 
-fn Entry.is_deduction(self) -> Bool { @quantity < 0 and @style is not :lump_sum }
-
 fn Entry.size(self) -> Int {
   @quantity * if @style is :measured(unit) { unit.feet } else { 1 }
 }
@@ -189,7 +193,7 @@ fn Entry.converts_to(self, other: Entry) -> Bool {
 
 fn is_overdrawn(group: [Entry]) -> Bool {
   "rdsp".bytes.any(task => {
-    having = group.filter(entry => entry.work.tasks.has(task))
+    having = group.filter(entry => entry.tasks().has(task))
     work = having.filter(entry => entry.quantity >= 0)
     first = work.first() else return having.any(entry => entry.is_deduction())
     work.all(entry => entry.converts_to(first))
@@ -293,9 +297,13 @@ test "the same work in several lines differs only by the cents that were rounded
 ) {
   whole = "Den,Prime and paint,{hundredths(pieces.sum(piece => piece))},SF,{hundredths(price)},"
   parts = pieces.map(piece => "Den,Prime and paint,{hundredths(piece)},SF,{hundredths(price)},")
-  [difference] = compared(read_rows(:adjuster, [whole]) + read_rows(:contractor, parts))
-    else panic("the lines are one group")
-  expect difference.cause is :rounding and 2 * difference.amount.abs() <= pieces.size + 1
+  found = compared(read_rows(:adjuster, [whole]) + read_rows(:contractor, parts))
+
+  // The lines are one group, apart from those with a quantity of 0.
+  zeros = pieces.count(piece => piece == 0) + if pieces.sum(piece => piece) == 0 { 1 } else { 0 }
+  expect found.size == zeros + if pieces.any(piece => piece != 0) { 1 } else { 0 }
+  expect found.all(difference => difference.cause is :rounding)
+  expect 2 * found.sum(difference => difference.amount.abs()) <= pieces.size + 1
 }
 
 test "larger quantities are only measurement, and higher prices are only price" (jobs: Jobs) {

@@ -72,14 +72,12 @@ pub fn is_averaged(lines: [Line], side: Side) -> Bool {
   of(lines)?.method == :in_proportion
 }
 
-// The side has some task or bundle at more than one price. Deductions don't count, and nor does a
-// quantity of nothing.
+// The side has some task or bundle at more than one price. Deductions don't count.
 fn has_several_prices(lines: [Line], side: Side) -> Bool {
   var prices = Map<Text, (Fraction, Text)>()
   for line in lines {
     :measured(rate) = line.pricing else continue
-    quantity = rate.measure.quantity
-    if line.side != side or quantity.is_negative() or quantity.is_zero() { continue }
+    if line.side != side or line.is_deduction() { continue }
 
     // A task's measure is already converted, so its price is in the same unit on every line.
     measure = line.contents.parts.filter_map(part => part.measure)[0]
@@ -175,7 +173,7 @@ fn items_of(lines: [Line], side: Side, tallies: Map<Text, Tally>) -> Items {
       }
     }
 
-    edit sum = if rate.measure.quantity.is_negative() { item.deductions } else { item.work }
+    edit sum = if line.is_deduction() { item.deductions } else { item.work }
     sum.size = sum.size.plus(size else Fraction(0))
     sum.dollars = sum.dollars.plus(rate.exact_dollars())
   }

@@ -70,8 +70,9 @@ test "they're used too if the bundle has a task that they lack, and it would gro
 }
 
 test "such a bundle still values a measurement if the other side's prices don't fit" {
-  expect split([roof], ["Roof,Shingles,0,SQ,300,"]) == "measurement -8,000, price 0, by adjuster"
-  expect split(["Roof,Shingles,0,SQ,300,"], [roof]) == "measurement 8,000, price 0, by contractor"
+  nothing = ["Roof,Shingles,1,SQ,300,", "Roof,Shingles,-1,SQ,300,"]
+  expect split([roof], nothing) == "measurement -8,000, price 0, by adjuster"
+  expect split(nothing, [roof]) == "measurement 8,000, price 0, by contractor"
 }
 
 // Each of these bundles has paint, and a task that the other lacks.
@@ -117,8 +118,8 @@ test "a bundle with no quantities is compared with the same bundle" {
   ) == "measurement 0, price 1,000, by adjuster"
 }
 
-test "a quantity of nothing is valued at the other side's price" {
-  expect split(["Den,Paint,0,SF,1,"], ["Den,Paint,10,SF,2,"])
+test "a quantity that nets to nothing is valued at the other side's price" {
+  expect split(["Den,Paint,5,SF,1,", "Den,Paint,-5,SF,1,"], ["Den,Paint,10,SF,2,"])
     == "measurement 20, price 0, by contractor"
 }
 
