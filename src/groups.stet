@@ -195,9 +195,9 @@ pub spec fn is_matched(group: [Line], lines: [Line], rooms: Rooms) -> Bool {
 }
 
 pub spec fn is_unmatched(group: [Line], lines: [Line], rooms: Rooms) -> Bool {
-  group.size > 0
-    and is_complete(group, lines, rooms)
-    and every line in group { meets_nothing(line, lines, rooms) }
+  group.size > 0 and is_complete(group, lines, rooms) and every line in group {
+    line.side == group[0].side and meets_nothing(line, lines, rooms)
+  }
 }
 
 // A line that belongs with nothing shares its group with no other row.
@@ -223,10 +223,26 @@ pub fn align(lines: [Line], index: Index, rooms: Rooms) -> Alignment {
     is_unmatched(group, lines, rooms) and leaves_lone_lines_alone(group, lines, rooms)
   }
 
-  numbers = group_numbers(lines, index, rooms)
-  groups = lines.group_by(line => label_of(line, numbers, index, rooms)).values()
+  groups = linked_groups(lines, index, rooms)
+  spec all = groups
   var alignment = Alignment { matched: [], one_sided: [] }
-  for group in take groups {
+  for at, group in take groups {
+    invariant every line: Line {
+      alignment.count_of(line) == all[..at].sum(done => done.count_of(line))
+    }
+
+    invariant every side: Side {
+      alignment.exact_total_of(side) == all[..at].sum(done => exact_total(done, side))
+    }
+
+    invariant every done in alignment.matched {
+      is_matched(done, lines, rooms) and leaves_lone_lines_alone(done, lines, rooms)
+    }
+
+    invariant every done in alignment.one_sided {
+      is_unmatched(done, lines, rooms) and leaves_lone_lines_alone(done, lines, rooms)
+    }
+
     if is_one_sided(group) {
       alignment.one_sided.push(group)
     } else {
@@ -237,9 +253,71 @@ pub fn align(lines: [Line], index: Index, rooms: Rooms) -> Alignment {
   alignment
 }
 
+fn linked_groups(lines: [Line], index: Index, rooms: Rooms) -> List<List<Line>> {
+  proved require index.is_for(lines, rooms)
+  claim every line: Line {
+    result.sum(group => group.count_of(line)) == lines.count_of(line)
+  }
+
+  claim every side: Side {
+    result.sum(group => exact_total(group, side)) == exact_total(lines, side)
+  }
+
+  claim every group in result {
+    group.size > 0
+      and is_complete(group, lines, rooms)
+      and leaves_lone_lines_alone(group, lines, rooms)
+  }
+
+  labels = group_labels(lines, index, rooms)
+  var groups = Map<Label, List<Line>>()
+  for at, line in lines {
+    invariant every one: Line {
+      groups.values().sum(group => group.count_of(one)) == lines[..at].count_of(one)
+    }
+
+    invariant every side: Side {
+      groups.values().sum(group => exact_total(group, side)) == exact_total(lines[..at], side)
+    }
+
+    invariant is_sorted_by_label(groups, at, labels, lines)
+
+    spec before = groups
+    groups.get_or_insert(labels[at], []).push(line)
+    proof line_joins_its_group(before, groups, at, labels, lines, rooms)
+  }
+
+  proof groups_are_complete(groups, labels, lines, rooms)
+  groups.values()
+}
+
 type Label = linked(number: Size) | alone(LineId)
 
+// Returns a label for each line, which is the same for the lines of one group.
+fn group_labels(lines: [Line], index: Index, rooms: Rooms) -> List<Label> {
+  proved require index.is_for(lines, rooms)
+  claim are_labels_of(result, lines, rooms)
+
+  numbers = group_numbers(lines, index, rooms)
+  var labels = List<Label>()
+  for at, line in lines {
+    invariant labels.size == at
+      and every done, label in labels { is_label_of(label, lines[done], numbers, lines, rooms) }
+
+    labels.push(label_of(line, numbers, index, rooms))
+  }
+
+  proof labels_follow_the_numbers(labels, numbers, lines, rooms)
+  labels
+}
+
 fn label_of(line: Line, numbers: [Size], index: Index, rooms: Rooms) -> Label {
+  claim every lines: List<Line> {
+    if index.is_for(lines, rooms) and keeps_together(numbers, lines, rooms) {
+      is_label_of(result, line, numbers, lines, rooms)
+    }
+  }
+
   if index.links(line, rooms).first() is some(at) {
     :linked(numbers[at])
   } else {
@@ -247,7 +325,7 @@ fn label_of(line: Line, numbers: [Size], index: Index, rooms: Rooms) -> Label {
   }
 }
 
-// Returns a number for each line, which is the same for the lines of one group.
+// Returns a number for each line, which is the same for lines that belong together.
 fn group_numbers(lines: [Line], index: Index, rooms: Rooms) -> List<Size> {
   proved require index.is_for(lines, rooms)
   claim keeps_together(result, lines, rooms)

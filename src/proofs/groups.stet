@@ -117,3 +117,100 @@ proof fn lines_that_belong_are_joined(
     }
   }
 }
+
+spec fn is_label_of(
+  label: Label,
+  line: Line,
+  numbers: [Size],
+  lines: [Line],
+  rooms: Rooms,
+) -> Bool {
+  if any other in lines { belongs_with(line, other, rooms) } {
+    label is :linked(number) and every at, same in lines {
+      if same == line { numbers.get(at) == number }
+    }
+  } else {
+    label == :alone((line.side, line.row))
+  }
+}
+
+spec fn are_labels_of(labels: [Label], lines: [Line], rooms: Rooms) -> Bool {
+  labels.size == lines.size and every a, line in lines {
+    every b, other in lines {
+      if labels[a] == labels[b] {
+        (line.side == other.side and line.row == other.row)
+          or any third in lines { belongs_with(line, third, rooms) }
+      } else {
+        line != other and not belongs_with(line, other, rooms)
+      }
+    }
+  }
+}
+
+proof fn labels_follow_the_numbers(labels: [Label], numbers: [Size], lines: [Line], rooms: Rooms) {
+  require keeps_together(numbers, lines, rooms), labels.size == lines.size
+  require every at, label in labels { is_label_of(label, lines[at], numbers, lines, rooms) }
+  claim are_labels_of(labels, lines, rooms)
+}
+
+// The line has this label wherever it's written.
+spec fn has_label(line: Line, label: Label, labels: [Label], lines: [Line]) -> Bool {
+  lines.has(line) and every at, same in lines {
+    if same == line { labels.get(at) == label }
+  }
+}
+
+// Each of the first lines is under its label, and nothing else is.
+spec fn is_sorted_by_label(
+  groups: Map<Label, List<Line>>,
+  done: Int,
+  labels: [Label],
+  lines: [Line],
+) -> Bool {
+  opaque
+  0 <= done <= lines.size
+    and labels.size == lines.size
+    and every label, group in groups {
+      group.size > 0 and every member in group {
+        has_label(member, label, labels, lines)
+          and group.count_of(member) == lines[..done].count_of(member)
+      }
+    }
+    and every at in 0..done {
+      groups.get(labels[at]) is some(group) and group.has(lines[at])
+    }
+}
+
+proof fn line_joins_its_group(
+  before: Map<Label, List<Line>>,
+  after: Map<Label, List<Line>>,
+  at: Size,
+  labels: [Label],
+  lines: [Line],
+  rooms: Rooms,
+) {
+  require at < lines.size, are_labels_of(labels, lines, rooms)
+  require is_sorted_by_label(before, at, labels, lines)
+  require after.get(labels[at]) is some(group)
+    and group == (before.get(labels[at]) else []) + [lines[at]]
+  require every label: Label { label == labels[at] or after.get(label) == before.get(label) }
+  claim is_sorted_by_label(after, at + 1, labels, lines)
+
+  prove has_label(lines[at], labels[at], labels, lines)
+
+  had = before.get(labels[at]) else []
+  prove had.count_of(lines[at]) == lines[..at].count_of(lines[at])
+
+  prove lines[..at + 1] == lines[..at] + [lines[at]]
+}
+
+proof fn groups_are_complete(
+  groups: Map<Label, List<Line>>,
+  labels: [Label],
+  lines: [Line],
+  rooms: Rooms,
+) {
+  require are_labels_of(labels, lines, rooms), is_sorted_by_label(groups, lines.size, labels, lines)
+  claim every group in groups.values() { group.size > 0 and is_complete(group, lines, rooms) }
+  claim every group in groups.values() { leaves_lone_lines_alone(group, lines, rooms) }
+}
