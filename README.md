@@ -211,7 +211,7 @@ They begin once the CSV and the JSON have been read, and end at the cells of eac
 - That less work never costs a side more at its own prices. The program checks that of each measurement before it uses it.
 - How a gap is divided between measurement, price and markup, including whose prices value a measurement, and that the same work shows no difference.
 
-Besides examples, the tests draw catalogs, estimates, `--pair`s, rooms to guess and groups to settle, and compare the command's sheet with a plain model's. They also draw each side's own quantities, prices, deductions and bundling, and compare the next round's sheet with a model's on drawn agreements. Others compare a sheet with and without its quantities of 0. A script runs 50,000 lines through the built program, with nothing agreed, with every group named and with one side's unclear lines settled, and each run takes about a second.
+Besides examples, the tests draw catalogs, estimates, `--pair`s, rooms to guess and groups to settle, and compare the command's sheet with a plain model's. They also draw each side's own quantities, prices, deductions and bundling, and compare the next round's sheet with a model's on drawn agreements. Others compare a sheet with and without its quantities of 0. A script runs 50,000 lines through the built program, with nothing agreed, with every group named, with one side's unclear lines settled, and with deductions that join every room, and each run takes about a second.
 
 ### Checked at run time
 Two answers from libraries aren't proved: the order in which bundles are unpacked, and the common factor that reduces a fraction. Each is checked on every use, and a wrong one would stop the program.

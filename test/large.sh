@@ -85,3 +85,15 @@ test "$(grep -c '  To clarify  ' next.txt)" = "$left"
 settle Contractor
 test "$(grep -c '  To clarify  ' next.txt)" = 0
 test "$(grep -c '  Omitted work  ' next.txt)" = "$left"
+
+# A deduction of every task under General joins all the rooms, and a zeroed bundle in each room
+# stays apart. Against an empty estimate, the contractor's work is a group for each task.
+awk 'BEGIN { for (n = 0; n < 2000; n++) print "General,Task " n ",-1,SF,1\nRoom " n ",Bundle " n % 400 ",0,SF,5" }' >> c.csv
+"$PROGRAM" a.csv c.csv --catalog catalog.json > next.txt
+test "$(grep -cE '^ +(Adjuster|Contractor) row ' next.txt)" = 54001
+test "$(grep -cE '^[0-9]+\. ' next.txt)" = 2
+test "$(sed '1,/^NO DIFFERENCE/d' next.txt | grep -c ' row ')" = 2000
+
+head -n 1 a.csv > empty.csv
+"$PROGRAM" empty.csv c.csv --catalog catalog.json > next.txt
+test "$(grep -c '  Omitted work  ' next.txt)" = 2000
