@@ -351,7 +351,6 @@ fn link(edit linked: UnionFind, at: Size, line: Line, index: Index, rooms: Rooms
 
   links = index.links(line, rooms)
   for next, other in links {
-    invariant only_joins(old linked, linked)
     invariant every earlier in links[..next] { are_joined(linked, at, earlier) }
 
     _ = linked.union(at, other)

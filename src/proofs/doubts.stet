@@ -134,10 +134,6 @@ proof fn matched_in_its_group(
         0
       })
   } by {
-    prove every line in lines {
-      line.has_task(part.task) or excess_of(line, bundle.side, part.task, scale) == 0
-    }
-
     only_the_group_counts(group, lines, line => if is_near(line, place, rooms) {
       excess_of(line, bundle.side, part.task, scale)
     } else {
