@@ -196,7 +196,7 @@ These hold whenever a sheet is made, for any catalog, estimates, pairing of room
 
 ### Where the proofs stop
 They begin once the CSV and the JSON have been read, and end at the cells of each table and the text that holds them. So these steps are only tested:
-- reading the files' cells and numbers, matching names, and recognizing a total, a row that looks like one, a markup or a unit's spelling, such as `L.S.`
+- reading the files' cells and numbers, matching names, and recognizing a total, a row that looks like one, a deduction, a markup or a unit's spelling, such as `L.S.`
 - working out an amount that isn't written, and how much of each task a line has, or that this isn't known
 - which rooms are paired by an alias, a `--pair` or a guess, and which are left unpaired
 - turning a table's cells into text, and writing dollars, each item's rank, heading and sentences (except as under "Lump sums"), the totals and the summary
