@@ -250,6 +250,8 @@ test "deducting more than there is comes before any other reason" {
   expect doubt_about_last([], [den_paint, "Den,Prime and paint,-1,SF,1,"]) == "deducts_too_much"
   expect doubt_about_last([], ["Den,Paint,,,,-5", too_much]) == "deducts_too_much"
   expect doubt_about_last([], ["Den,Tarp,-1,EA,9,"]) == "deducts_too_much"
+  kitchens = ["Den,Cabinets and counters,1,EA,9,", "Den,Cabinets and counters,-2,EA,9,"]
+  expect doubt_about_last([], kitchens) == "deducts_too_much"
 }
 
 test "a deduction isn't too much if there's enough work, or there may be" {
@@ -301,6 +303,10 @@ test "so does a settled lump sum that's matched, if it was written as the larger
   deal = each_deal()
   expect deal.cited([repairs], [fewer_repairs, den_paint], [2]) == "row 2"
   expect deal.cited([fewer_repairs], [repairs, den_paint], [2]) == "omitted"
+}
+
+test "a lump sum isn't matched by its own side's deduction" {
+  expect each_deal().cited([repairs, "Den,Repairs,-1,HR,50,"], [den_paint], [2]) == "omitted"
 }
 
 test "a settled bundle or lump sum is cited only if there's no other reason" {

@@ -282,7 +282,8 @@ fn Model.may_cover_more(self, at: Size) -> Bool {
   group = @group_of(at)
   gap = group.sum(member => @entries[member].gap())
   is_higher = if entry.side is :contractor { gap > 0 } else { gap < 0 }
-  entry.work is :tarp and entry.is_lump_sum() and group.size > 1 and is_higher
+  is_matched = group.any(member => @entries[member].side != entry.side)
+  entry.work is :tarp and entry.is_lump_sum() and is_matched and is_higher
 }
 
 // The heading for a group that only one side has.
@@ -297,6 +298,17 @@ fn Model.is_overdrawn(self, group: [Entry], task: Work) -> Bool {
   having = group.filter(entry => @has(entry, task))
   work = having.filter(entry => entry.amount is not :deduction)
   if work.is_empty() { return not having.is_empty() }
+
+  // A bundle that states no quantities can still be counted against itself.
+  bundle = work[0].work
+  if @recipes.tasks_of(bundle).all(part => @recipes.count(bundle, part) is none) {
+    return work.all(entry => entry.work == bundle and not entry.is_lump_sum())
+      and having
+          .filter(entry => entry.work == bundle)
+          .filter_map(entry => entry.amount.quantity)
+          .sum()
+        < 0
+  }
 
   side = group[0].side
   @excess(work, side, task) is not none

@@ -169,11 +169,15 @@ test "work is called omitted only if the other side can't have it" (entries: Ent
         .filter(member => paragraph.contains(citation(entries, member)))
         .map(member => entries[member])
 
-      // A deduction may tie the work to some that the other side has, or cancel it.
-      is_matched = group.any(member => member.side != entry.side)
-      expect not is_matched or group.any(member => member.is_deduction())
-      expect is_called_omitted
-        == (not is_matched and group.sum(member => member.cents()) != 0 and not is_overdrawn(group))
+      // A deduction may tie the work to some that the other side has, here or in another room. The
+      // model in houses.tests says what such a group is called.
+      tasks = group.map(member => member.tasks()).join("")
+      if others.any(other => other.tasks().bytes.any(task => tasks.has(task))) {
+        expect group.any(member => member.is_deduction())
+      } else {
+        expect is_called_omitted
+          == (group.sum(member => member.cents()) != 0 and not is_overdrawn(group))
+      }
     }
   }
 }
@@ -462,7 +466,9 @@ test "reasons are chosen as if the settled lines weren't there, and nothing else
       item.cause else panic("a line is cited")
     line =
       settled.first_where(line => line.id() == (cited.side, cited.row)) else panic("it's settled")
-    is_matched = named.any(group => group.lines.has(line) and group.lines.size > 1)
+    is_matched = named.any(
+      group => group.lines.has(line) and group.lines.any(other => other.side != line.side)
+    )
     expect line.contents.form is :bundle
       or (line.contents.form is :unknown and line.pricing is :lump_sum and is_matched)
   }
@@ -479,6 +485,13 @@ data Remeasured {
 
 type AllRemeasured = List<Remeasured> where it.size <= 4
 
+fn lacks_a_task(side: Side, group: [Entry]) -> Bool {
+  "rdsp".bytes.any(task => {
+    having = group.filter(entry => entry.tasks().has(task))
+    having.all(entry => entry.side != side) and having.sum(entry => entry.size()) != 0
+  })
+}
+
 test "quantities settle just the Measurement, and prices all the rest" (all: AllRemeasured) {
   entries = all.flat_map(one => {
     first = Entry { ..one.entry, side: :adjuster, style: :measured(one.unit) }
@@ -494,6 +507,13 @@ test "quantities settle just the Measurement, and prices all the rest" (all: All
       "{priced_by.name} prices"
     } else {
       "{priced_by.other().name} quantities"
+    }
+
+    // A quantity of 0 can leave a side without one of the group's tasks.
+    group = named.lines.map(line => entries.filter(entry => entry.side == line.side)[line.row - 2])
+    if Side.all.any(side => lacks_a_task(side, group)) {
+      expect next_round(lines, [named], value) fails InvalidRow { .. }
+      continue
     }
 
     left = next_round(lines, [named], value).filter(after => after.lines == named.lines)
