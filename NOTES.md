@@ -1,8 +1,5 @@
 # Notes
 
-## Open questions
-- Should work that nets to 0 still hold back the other side's work in another room? Say that the contractor adds and deducts the den's carpet, and the adjuster has carpet in the hall. Today the hall's is "To clarify", since it would be a Measurement if the rooms were one. The ticket "Five faults that misstate what's owed" lets work be omitted against a line with a quantity of 0, but doesn't say that of a net of 0.
-
 ## Rules that must always hold
 1. The listed differences add up to the gap between the estimates, to the cent. With `--agreed`, that's the gap now.
 2. Work included in a bundle is never called omitted, and nor is work that the other side's bundle may have some of to spare. Nor is work in a room where the other side has a matched lump sum that isn't in the catalog, and comes to more in that lump sum's group. This goes by the estimates as written, whatever is agreed, even if the bundle or the lump sum is settled at 0.
@@ -31,7 +28,7 @@
 - Rooms pair by name or alias, then by `--pair`, and then by guess. Only rooms that one side has are guessed at, and never General.
 - A room is guessed by name if its name has all the words of exactly one room on the other side, and they share a task. Several rooms may join one this way.
 - Two rooms are guessed by work if they share at least two tasks, those are at least half of all their tasks, and neither has another such match.
-- Work that each side has in a room where the other doesn't is "To clarify" on both sides, and not omitted twice. Once one side's is settled, the other's is omitted, unless rule 2 or another reason holds it back.
+- Work that each side has in a room where the other doesn't is "To clarify" on both sides, and not omitted twice. Work that nets to 0 still holds back the other side's in that way. Once one side's is settled, the other's is omitted, unless rule 2 or another reason holds it back.
 - What a bundle has to spare is worked out for its own room, even if General joins that room to others in one group. The other side's work under General matches what the rooms have left over, and counts once for all of them. If it falls short, any of those rooms may have the spare work.
 - An unmatched line that isn't in the catalog turns the other side's omissions into "To clarify" in its room and in General. If it's in General, it does so everywhere, and if its room is unpaired, in the other side's unpaired rooms too. It stops once it's settled.
 - If every task that both sides measure comes to the same quantity in a group, none of its gap is measurement, however each side bundles it.
