@@ -93,7 +93,7 @@ pub fn Group.open_heading(self) -> Str {
 pub fn estimate_csv(groups: [Group], side: Side) -> Text {
   rows =
     groups.filter_map(group => "{group.room},{group.item},{numbers(try group.lines[Int(side)])}")
-  csv_of(rows.map(row => row[..]))
+  csv_of(rows)
 }
 
 fn numbers(charge: Charge) -> Text {
@@ -121,7 +121,7 @@ pub fn agreements_csv(groups: [Group]) -> Text {
     }
   }
 
-  agreed_csv(rows.map(row => row[..]))
+  agreed_csv(rows)
 }
 
 pub fn refused_row(groups: [Group]) -> Int? {

@@ -119,11 +119,7 @@ test "work is omitted just if no bundle may have it to spare, whether or not its
   var adjuster_rows = adjuster.map(entry => entry.csv())
   if each(false, true) { adjuster_rows.push("Garage,Gutters,1,LF,1,") }
   contractor_rows = contractor.map(entry => entry.csv()) + ["Garage,{garage.item},9,SF,1,"]
-  item = item_of_last(
-    adjuster_rows.map(row => row[..]),
-    contractor_rows.map(row => row[..]),
-    each(false, true),
-  )
+  item = item_of_last(adjuster_rows, contractor_rows, each(false, true))
 
   // A deduction under General comes off the garage's work. The model in houses.tests says what
   // such a group is called.
@@ -269,7 +265,7 @@ fn each_deal() -> Deal {
 // The row that's cited for the last of the `other` side's lines, or else what that line is called.
 fn Deal.cited(self, own: [Str], other: [Str], rows: [Int]) -> Text {
   agreed = rows.map(row => "{@side.title} row {row},{@value}")
-  match cause_of_last(own, other, @side is :contractor, agreed.map(row => row[..])) {
+  match cause_of_last(own, other, @side is :contractor, agreed) {
     :unresolved(:in_other_room(line) | :near_unknown_work(line)) => "row {line.row}"
     cause => cause.name
   }

@@ -179,7 +179,7 @@ fn TotalRow.added_to_three_rooms(self, dollars: Int) -> Text {
   item = words.replace(" ", @gap.text)
   var rows = three_rooms
   rows.insert(@position, "{room},{if @is_upper { item.upper_ascii() } else { item }},,,,{dollars}")
-  csv_of(rows.map(row => row[..]))
+  csv_of(rows)
 }
 
 test "a total row never changes what an estimate comes to, and has to be right" (row: TotalRow) {
@@ -208,7 +208,7 @@ test "a room's total is accepted just if it's that room's lines, with or without
   sums = [own, own.filter(charge => not charge.is_markup)].map(all => all.sum(one => one.dollars))
   for written in -12..=24 {
     with_total = rows + ["{area.text},{word.text},,,,{written}"]
-    expect (refusal_of(with_total.map(row => row[..])) == "accepted") == sums.has(written)
+    expect (refusal_of(with_total) == "accepted") == sums.has(written)
   }
 }
 

@@ -2,7 +2,7 @@ import ./samples { example_catalog, lines_of }
 
 fn lump_sums(side: Side, items: [Str]) -> List<Line> {
   rows = items.map(item => "{item},,,,1")
-  lines_of(side, rows.map(row => row[..]))
+  lines_of(side, rows)
 }
 
 // Names each line by its side and its position, as in a1.

@@ -96,7 +96,7 @@ pub fn Model.new(house: House, repairs: AllRepairs = []) -> Model {
 
 pub fn Model.csv(self, side: Side) -> Text {
   rows = @entries.filter(entry => entry.side == side).map(entry => entry.csv())
-  csv_of(rows.map(row => row[..]))
+  csv_of(rows)
 }
 
 pub fn Model.options(self) -> Text {
@@ -116,7 +116,7 @@ pub fn Model.settle(edit self, settlement: Settlement) {
   @agreed_rows.push("{@citation(at)},{value}")
 }
 
-pub fn Model.agreements(self) -> Text { agreed_csv(@agreed_rows.map(row => row[..])) }
+pub fn Model.agreements(self) -> Text { agreed_csv(@agreed_rows) }
 
 pub fn Model.gap_now(self, at: Size) -> Int {
   if @settled.has(at) { 0 } else { @entries[at].gap() }

@@ -2,7 +2,7 @@ import ./samples { example_catalog, lines_of }
 
 fn painted(side: Side, room_names: [Str]) -> List<Line> {
   rows = room_names.map(name => "{name},Paint,1,SF,1,")
-  lines_of(side, rows.map(row => row[..]))
+  lines_of(side, rows)
 }
 
 fn summary(lines: [Line], told: [Pair] = []) -> Text {

@@ -80,7 +80,7 @@ test "a percentage that comes to too much is refused" {
 // Agrees each of these for the one group.
 fn agreeing(group: Rows, values: [Str]) -> Text {
   rows = values.map(value => "Adjuster row 2,{value}")
-  stood([group], rows.map(row => row[..]))
+  stood([group], rows)
 }
 
 test "each side keeps its own prices or quantities, unless those are agreed too" {

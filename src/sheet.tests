@@ -64,8 +64,6 @@ fn Entry.tasks(self) -> Str {
   if @quantity == 0 and @style is not :lump_sum { "" } else { @work.tasks }
 }
 
-fn read_rows(side: Side, rows: [Text]) -> List<Line> { lines_of(side, rows.map(row => row[..])) }
-
 fn sheet_for(entries: [Entry], adjuster_percent: Int, contractor_percent: Int) -> Text {
   var lines = List<Line>()
   for (side, percent) in [
@@ -74,7 +72,7 @@ fn sheet_for(entries: [Entry], adjuster_percent: Int, contractor_percent: Int) -
   ] {
     var rows = entries.filter(entry => entry.side == side).map(entry => entry.csv())
     rows.push(",O&P,{percent},%,,")
-    lines += read_rows(side, rows)
+    lines += lines_of(side, rows)
   }
 
   paired = rooms.pair(lines, example_catalog(), [])
@@ -285,7 +283,7 @@ fn written(jobs: [Job], side: Side, size_factor: Int = 1, price_factor: Int = 1)
     }
   }
 
-  read_rows(side, rows)
+  lines_of(side, rows)
 }
 
 test "the same work shows no difference, however it's bundled and whatever its units" (jobs: Jobs) {
@@ -301,7 +299,7 @@ test "the same work in several lines differs only by the cents that were rounded
 ) {
   whole = "Den,Prime and paint,{hundredths(pieces.sum(piece => piece))},SF,{hundredths(price)},"
   parts = pieces.map(piece => "Den,Prime and paint,{hundredths(piece)},SF,{hundredths(price)},")
-  found = compared(read_rows(:adjuster, [whole]) + read_rows(:contractor, parts))
+  found = compared(lines_of(:adjuster, [whole]) + lines_of(:contractor, parts))
 
   // The lines are one group, apart from those with a quantity of 0.
   zeros = pieces.count(piece => piece == 0) + if pieces.sum(piece => piece) == 0 { 1 } else { 0 }
@@ -381,7 +379,7 @@ fn marked_up(entries: [Entry], percents: [Percent; 2]) -> List<Line> {
     var rows = entries.filter(entry => entry.side == side).map(entry => entry.csv())
     rows += [",O&P,{percent},%,,", ",Tax,7,%,,{percent}.01", ",Profit,,LS,,{percent}"]
     if percent % 2 == 1 { rows.push(",Tarp,{percent},%,,") }
-    lines += read_rows(side, rows)
+    lines += lines_of(side, rows)
   }
 
   lines
@@ -389,7 +387,7 @@ fn marked_up(entries: [Entry], percents: [Percent; 2]) -> List<Line> {
 
 fn next_round(lines: [Line], named: [Difference], value: Str) -> List<Difference> {
   rows = named.map(group => "{group.lines[0].side.title} row {group.lines[0].row},{value}")
-  agreed = agreements_of(rows.map(row => row[..]))
+  agreed = agreements_of(rows)
   differences.find(lines, rooms.pair(lines, example_catalog(), []), agreed)
 }
 

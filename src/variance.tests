@@ -217,7 +217,7 @@ fn compared(
     rows = entries.map(
       entry => "Den,{entry.work.item},{entry.quantity},{entry.work.unit},{decimal.text(entry.price, 2)},"
     )
-    lines += estimate.read(csv_of(rows.map(row => row[..])), side, known)
+    lines += estimate.read(csv_of(rows), side, known)
   }
 
   differences.find(lines, rooms.pair(lines, known, []), agreements_of(agreed))

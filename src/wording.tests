@@ -81,7 +81,7 @@ test "it's an average just if the work has several prices, once units are conver
     "Roof,Roofing felt,{felt.count},{felt.unit.text},{price},"
   })
 
-  sentence = valued(rows.map(row => row[..]), ["Roof,Roofing felt,100,SQ,1,"])
+  sentence = valued(rows, ["Roof,Roofing felt,100,SQ,1,"])
   prices = Set.of(felts.filter(felt => felt.count > 0).map(felt => felt.price))
   match felts.sum(felt => felt.count * felt.unit.feet).sign() {
     1 => expect sentence == if prices.size > 1 { average } else { plain }
