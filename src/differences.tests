@@ -1,8 +1,8 @@
-import ./samples { agreements_of, example_catalog, lines_of }
+import ./samples { Estimates }
 
 fn found(adjuster: [Str], contractor: [Str], agreed: [Str] = []) -> Text {
-  lines = lines_of(:adjuster, adjuster) + lines_of(:contractor, contractor)
-  find(lines, rooms.pair(lines, example_catalog(), []), agreements_of(agreed))
+  Estimates(adjuster, contractor)
+    .differences(agreed)
     .map(difference => "{difference.cause.name} {money.signed_dollars(difference.amount)}")
     .join(", ")
 }
@@ -90,16 +90,15 @@ type Dollars = Int where 1 <= it <= 5000
 type Percent = Int where 0 <= it <= 30
 data MarkedUp { work: Dollars, overhead: Percent, profit: Percent }
 
-fn MarkedUp.lines(self, side: Side) -> List<Line> {
-  lines_of(side, ["Den,Paint,,,,{@work}", ",Overhead,{@overhead},%,,", ",Profit,{@profit},%,,"])
+fn MarkedUp.rows(self) -> List<Text> {
+  ["Den,Paint,,,,{@work}", ",Overhead,{@overhead},%,,", ",Profit,{@profit},%,,"]
 }
 
 test "any two rates of markup are told apart from what they carry" (
   adjuster: MarkedUp,
   contractor: MarkedUp,
 ) {
-  lines = adjuster.lines(:adjuster) + contractor.lines(:contractor)
-  all = find(lines, rooms.pair(lines, example_catalog(), []))
+  all = Estimates(adjuster.rows(), contractor.rows()).differences()
   rate = adjuster.overhead + adjuster.profit
   expect sum_for(all, :markup_carried) == rate * (contractor.work - adjuster.work)
   expect sum_for(all, :markup_rate)

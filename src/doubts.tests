@@ -1,7 +1,7 @@
 // Tests when a bundle elsewhere casts doubt on work in the garage, against a model that tries every
 // set of rooms, then when a lump sum does, and then what's left of that once lines are settled.
 import ./differences { Cause, Difference }
-import ./samples { agreements_of, example_catalog, lines_of }
+import ./samples { Estimates }
 
 // What the contractor's last line is called, or the adjuster's if the sides are swapped.
 fn cause_of_last(
@@ -19,13 +19,16 @@ fn item_of_last(
   is_swapped: Bool,
   agreed: [Str] = [],
 ) -> Difference {
-  side: Side = if is_swapped { :adjuster } else { :contractor }
-  lines = lines_of(side.other(), adjuster) + lines_of(side, contractor)
-  found = differences.find(lines, rooms.pair(lines, example_catalog(), []), agreements_of(agreed))
+  (estimates, side) = if is_swapped {
+    (Estimates(contractor, adjuster), Side.adjuster)
+  } else {
+    (Estimates(adjuster, contractor), Side.contractor)
+  }
+
   last_row = contractor.size + 1
-  at = found.find_where(item => item.lines.any(line => line.side == side and line.row == last_row))
+  found = estimates.differences(agreed)
+  found.first_where(item => item.lines.any(line => line.side == side and line.row == last_row))
     else panic("every line is in a difference")
-  found[at]
 }
 
 type Place = den | hall | attic | general

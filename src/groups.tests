@@ -1,9 +1,6 @@
-import ./samples { example_catalog, lines_of }
+import ./samples { Estimates }
 
-fn lump_sums(side: Side, items: [Str]) -> List<Line> {
-  rows = items.map(item => "{item},,,,1")
-  lines_of(side, rows)
-}
+fn lump_sums(items: [Str]) -> List<Text> { items.map(item => "{item},,,,1") }
 
 // Names each line by its side and its position, as in a1.
 fn labels(lines: [Line]) -> Text {
@@ -11,12 +8,11 @@ fn labels(lines: [Line]) -> Text {
 }
 
 fn aligned(adjuster: [Str], contractor: [Str]) -> Text {
-  grouped(lump_sums(:adjuster, adjuster) + lump_sums(:contractor, contractor))
+  grouped(lump_sums(adjuster), lump_sums(contractor))
 }
 
-fn grouped(lines: [Line]) -> Text {
-  paired = rooms.pair(lines, example_catalog(), [])
-  alignment = align(lines, Index(lines, paired), paired)
+fn grouped(adjuster: [Str], contractor: [Str] = []) -> Text {
+  alignment = Estimates(adjuster, contractor).alignment()
   [alignment.matched, alignment.one_sided]
     .map(groups => groups.map(group => labels(group)).join(", "))
     .join(" | ")
@@ -52,12 +48,12 @@ test "work that isn't in the catalog meets the same words" {
 
 test "a deduction joins its own side's work in its room, and under General" {
   work: List<Str> = ["Den,Prime and paint,9,SF,2,", "Hall,Paint,9,SF,1,", "Den,Carpet,9,SF,3,"]
-  expect grouped(lines_of(:adjuster, work + ["Den,Paint,-1,SF,1,"])) == " | a1 a4, a2, a3"
-  expect grouped(lines_of(:adjuster, work + ["General,Paint,-1,SF,1,"])) == " | a1 a2 a4, a3"
-  expect grouped(lines_of(:adjuster, ["Den,Paint,-1,SF,1,", "General,Paint,,,,9"])) == " | a1 a2"
+  expect grouped(work + ["Den,Paint,-1,SF,1,"]) == " | a1 a4, a2, a3"
+  expect grouped(work + ["General,Paint,-1,SF,1,"]) == " | a1 a2 a4, a3"
+  expect grouped(["Den,Paint,-1,SF,1,", "General,Paint,,,,9"]) == " | a1 a2"
 }
 
 test "a credit doesn't, and nor does a negative markup" {
-  expect grouped(lines_of(:adjuster, ["Den,Paint,9,SF,1,", "Den,Paint,,,,-5"])) == " | a1, a2"
-  expect grouped(lines_of(:adjuster, [",O&P,9,HR,1,", ",O&P,-1,HR,1,"])) == " | a1, a2"
+  expect grouped(["Den,Paint,9,SF,1,", "Den,Paint,,,,-5"]) == " | a1, a2"
+  expect grouped([",O&P,9,HR,1,", ",O&P,-1,HR,1,"]) == " | a1, a2"
 }

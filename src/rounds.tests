@@ -1,6 +1,4 @@
-import ./groups { Index }
-import ./rooms
-import ./samples { agreements_of, example_catalog, lines_of }
+import ./samples { Estimates, agreed_csv }
 
 // The two estimates' rows for one group.
 type Rows = (List<Str>, List<Str>)
@@ -8,11 +6,8 @@ type Rows = (List<Str>, List<Str>)
 // Where the adjuster and the contractor stand on each group, with lone lines last, or else why
 // that's refused.
 fn stood(all: [Rows], agreed: [Str]) -> Text {
-  lines = lines_of(:adjuster, all.flat_map(rows => rows.0))
-    + lines_of(:contractor, all.flat_map(rows => rows.1))
-  paired = rooms.pair(lines, example_catalog(), [])
-  alignment = groups.align(lines, Index(lines, paired), paired)
-  round = Round(alignment.all(), agreements_of(agreed)) catch InvalidRow(e) {
+  alignment = Estimates(all.flat_map(rows => rows.0), all.flat_map(rows => rows.1)).alignment()
+  round = Round(alignment.all(), agreements.read(agreed_csv(agreed))) catch InvalidRow(e) {
     return "row {e.row}: {e.message}"
   }
 

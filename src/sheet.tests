@@ -3,7 +3,7 @@
 import decimal
 import ./catalog
 import ./differences
-import ./samples { agreements_of, csv_of, example_catalog, lines_of }
+import ./samples { Estimates, lines_of }
 import ./spreadsheet { InvalidRow }
 
 type Place = den | hall | general
@@ -64,28 +64,20 @@ fn Entry.tasks(self) -> Str {
   if @quantity == 0 and @style is not :lump_sum { "" } else { @work.tasks }
 }
 
-fn sheet_for(entries: [Entry], adjuster_percent: Int, contractor_percent: Int) -> Text {
-  var lines = List<Line>()
-  for (side, percent) in [
-    (Side.adjuster, adjuster_percent),
-    (Side.contractor, contractor_percent),
-  ] {
-    var rows = entries.filter(entry => entry.side == side).map(entry => entry.csv())
-    rows.push(",O&P,{percent},%,,")
-    lines += lines_of(side, rows)
-  }
+fn rows_of(entries: [Entry], side: Side) -> List<Text> {
+  entries.filter(entry => entry.side == side).map(entry => entry.csv())
+}
 
-  paired = rooms.pair(lines, example_catalog(), [])
-  render(lines, paired, differences.find(lines, paired))
+fn with_overhead(entries: [Entry], adjuster_percent: Int, contractor_percent: Int) -> Estimates {
+  Estimates(
+    rows_of(entries, :adjuster) + [",O&P,{adjuster_percent},%,,"],
+    rows_of(entries, :contractor) + [",O&P,{contractor_percent},%,,"],
+  )
 }
 
 fn model_total(entries: [Entry], side: Side, percent: Int) -> Int {
   work = entries.filter(entry => entry.side == side).sum(entry => entry.cents())
   work + work.sign() * ((work.abs() * percent + 50) / 100)
-}
-
-fn compared(lines: [Line]) -> List<Difference> {
-  differences.find(lines, rooms.pair(lines, example_catalog(), []))
 }
 
 // The name of the entry at this position, as the sheet cites it.
@@ -113,7 +105,7 @@ test "the printed differences add up to the gap, largest first" (
   second: Percent,
 ) {
   gap = model_total(entries, :contractor, second) - model_total(entries, :adjuster, first)
-  printed = sheet_for(entries, first, second).lines().map(row => Text(row))
+  printed = with_overhead(entries, first, second).sheet().lines().map(row => Text(row))
   amounts = printed
     .filter(row => row.get(0) is some(byte) and byte.is_digit())
     .map(row => printed_cents(row.words().list()[1]))
@@ -133,7 +125,7 @@ fn paragraphs_citing(sheet: Str, cited: Str) -> List<Str> {
 }
 
 test "every line is printed once, with all the lines that it meets" (entries: Entries) {
-  sheet = sheet_for(entries, 0, 0)
+  sheet = with_overhead(entries, 0, 0).sheet()
   for at, entry in entries {
     expect sheet.count(citation(entries, at)) == 1
     paragraph = paragraphs_citing(sheet, citation(entries, at))[0]
@@ -146,7 +138,7 @@ test "every line is printed once, with all the lines that it meets" (entries: En
 }
 
 test "work is called omitted only if the other side can't have it" (entries: Entries) {
-  sheet = sheet_for(entries, 0, 0)
+  sheet = with_overhead(entries, 0, 0).sheet()
   for at, entry in entries {
     is_called_omitted = paragraphs_citing(sheet, citation(entries, at))[0].contains("Omitted work")
     others = entries.filter(other => other.side != entry.side)
@@ -204,7 +196,7 @@ fn is_overdrawn(group: [Entry]) -> Bool {
 }
 
 test "a lump sum is printed without a unit price, and its group isn't split" (entries: Entries) {
-  sheet = sheet_for(entries, 0, 0)
+  sheet = with_overhead(entries, 0, 0).sheet()
   for at, entry in entries {
     if entry.style is not :lump_sum { continue }
     paragraph = paragraphs_citing(sheet, citation(entries, at))[0]
@@ -217,42 +209,34 @@ test "a lump sum is printed without a unit price, and its group isn't split" (en
   }
 }
 
-fn sheet_of(adjuster: [Str], contractor: [Str]) -> Text {
-  lines = lines_of(:adjuster, adjuster) + lines_of(:contractor, contractor)
-  render(lines, rooms.pair(lines, example_catalog(), []), compared(lines))
-}
-
 test "a group is printed once when either of its portions rounds to nothing" {
-  sheet = sheet_of(
-    ["Den,Paint,100,SF,1,"],
-    [
-      each(
-        "Den,Paint,100.001,SF,2,",
-        "Den,Paint,200,SF,1.000001,",
-        "Den,Paint,100.001,SF,1.000001,",
-      ),
-    ],
-  )
+  nearly =
+    each("Den,Paint,100.001,SF,2,", "Den,Paint,200,SF,1.000001,", "Den,Paint,100.001,SF,1.000001,")
+  sheet = Estimates(["Den,Paint,100,SF,1,"], [nearly]).sheet()
   expect sheet.count("Adjuster row 2") == 1 and not sheet.contains("under item")
 }
 
 test "a group whose portions are equal is printed under the first" {
-  sheet = sheet_of(["Den,Paint,100,SF,2,"], ["Den,Paint,200,SF,1,"])
+  sheet = Estimates(["Den,Paint,100,SF,2,"], ["Den,Paint,200,SF,1,"]).sheet()
   expect sheet.contains("1. +$200.00  Measurement") and sheet.contains("2. -$200.00  Unit price")
   expect sheet.count("Adjuster row 2") == 1 and sheet.contains("The lines are under item 1.")
 }
 
 test "what's neither measurement nor price has a heading of its own" {
-  expect sheet_of(["Den,Paint,100,SF,1,"], ["Den,Paint,3,HR,50,"])
+  expect Estimates(["Den,Paint,100,SF,1,"], ["Den,Paint,3,HR,50,"])
+    .sheet()
     .contains("1. +$50.00  Not separable  Den: Paint")
-  expect sheet_of(["Den,Paint,1,SF,1.01,"], ["Den,Paint,0.5,SF,1.01,", "Den,Paint,0.5,SF,1.01,"])
+  expect Estimates(["Den,Paint,1,SF,1.01,"], ["Den,Paint,0.5,SF,1.01,", "Den,Paint,0.5,SF,1.01,"])
+    .sheet()
     .contains("1. +$0.01  Rounding  Den: Paint\n    The quantities and prices agree")
-  expect sheet_of([",O&P,,,,200"], [",O&P,,,,500"])
+  expect Estimates([",O&P,,,,200"], [",O&P,,,,500"])
+    .sheet()
     .contains("1. +$300.00  Markup  Overhead and profit\n    These aren't all percentages")
 }
 
 test "a line's quantity is quoted in full" {
-  expect sheet_of(["Roof,Shingles,24.333333,SQ,400,"], ["Roof,Shingles,24.3333,SQ,400,"])
+  expect Estimates(["Roof,Shingles,24.333333,SQ,400,"], ["Roof,Shingles,24.3333,SQ,400,"])
+    .sheet()
     .contains("24.333333 SQ at $400.00")
 }
 
@@ -269,7 +253,7 @@ type Lots = Int where 1 <= it <= 5
 data Job { place: Place, work: Work, lots: Lots, adjuster: Writing, contractor: Writing }
 type Jobs = List<Job> where it.size <= 6
 
-fn written(jobs: [Job], side: Side, size_factor: Int = 1, price_factor: Int = 1) -> List<Line> {
+fn written(jobs: [Job], side: Side, size_factor: Int = 1, price_factor: Int = 1) -> List<Text> {
   var rows = List<Text>()
   for job in jobs {
     Writing { unit, is_itemized } = if side is :adjuster { job.adjuster } else { job.contractor }
@@ -283,11 +267,12 @@ fn written(jobs: [Job], side: Side, size_factor: Int = 1, price_factor: Int = 1)
     }
   }
 
-  lines_of(side, rows)
+  rows
 }
 
 test "the same work shows no difference, however it's bundled and whatever its units" (jobs: Jobs) {
-  expect compared(written(jobs, :adjuster) + written(jobs, :contractor))
+  expect Estimates(written(jobs, :adjuster), written(jobs, :contractor))
+    .differences()
     .all(difference => difference.amount == 0)
 }
 
@@ -299,7 +284,7 @@ test "the same work in several lines differs only by the cents that were rounded
 ) {
   whole = "Den,Prime and paint,{hundredths(pieces.sum(piece => piece))},SF,{hundredths(price)},"
   parts = pieces.map(piece => "Den,Prime and paint,{hundredths(piece)},SF,{hundredths(price)},")
-  found = compared(lines_of(:adjuster, [whole]) + lines_of(:contractor, parts))
+  found = Estimates([whole], parts).differences()
 
   // The lines are one group, apart from those with a quantity of 0.
   zeros = pieces.count(piece => piece == 0) + if pieces.sum(piece => piece) == 0 { 1 } else { 0 }
@@ -310,9 +295,11 @@ test "the same work in several lines differs only by the cents that were rounded
 
 test "larger quantities are only measurement, and higher prices are only price" (jobs: Jobs) {
   adjuster = written(jobs, :adjuster)
-  expect compared(adjuster + written(jobs, :contractor, size_factor: 2))
+  expect Estimates(adjuster, written(jobs, :contractor, size_factor: 2))
+    .differences()
     .all(difference => difference.cause is :measurement(_))
-  expect compared(adjuster + written(jobs, :contractor, price_factor: 2))
+  expect Estimates(adjuster, written(jobs, :contractor, price_factor: 2))
+    .differences()
     .all(difference => difference.cause is :unit_price(_))
 }
 
@@ -344,18 +331,12 @@ fn answer_with_units(units: [Text]) -> Text {
     `
   source = template.replace("<0>", units[0]).replace("<1>", units[1]).replace("<2>", units[2])
   known = catalog.read(source) catch _ { return "refused" }
-  var lines = List<Line>()
-  for (side, unit, price) in [(Side.adjuster, units[3], 2), (Side.contractor, units[4], 3)] {
-    rows = csv_of([
-      "Den,Paint,{price}0,{unit},{price},",
-      "Hall,Finish,{price}0,{unit},{price},",
-      "Shed,Tarp,{price}0,{unit},{price},",
-    ])
-    lines += estimate.read(rows, side, known)
-  }
-
-  paired = rooms.pair(lines, known, [])
-  render(lines, paired, differences.find(lines, paired))
+  rows = [(units[3], 2), (units[4], 3)].map(
+    ((unit, price)) => ["Den,Paint", "Hall,Finish", "Shed,Tarp"].map(
+      work => "{work},{price}0,{unit},{price},"
+    )
+  )
+  Estimates(rows[0], rows[1], known).sheet()
 }
 
 test "a lump sum's spelling never changes the sheet, in an estimate or the catalog" (
@@ -372,23 +353,21 @@ test "punctuation between a unit's letters never changes the sheet" (spellings: 
 }
 
 // Each side's lines, with a markup of every kind. The tarp is compared with any work of that name.
-fn marked_up(entries: [Entry], percents: [Percent; 2]) -> List<Line> {
-  var lines = List<Line>()
-  for side in Side.all {
+fn marked_up(entries: [Entry], percents: [Percent; 2]) -> Estimates {
+  sides = Side.all.map(side => {
     percent = percents[Int(side)]
-    var rows = entries.filter(entry => entry.side == side).map(entry => entry.csv())
+    var rows = rows_of(entries, side)
     rows += [",O&P,{percent},%,,", ",Tax,7,%,,{percent}.01", ",Profit,,LS,,{percent}"]
     if percent % 2 == 1 { rows.push(",Tarp,{percent},%,,") }
-    lines += lines_of(side, rows)
-  }
+    rows
+  })
 
-  lines
+  Estimates(sides[0], sides[1])
 }
 
-fn next_round(lines: [Line], named: [Difference], value: Str) -> List<Difference> {
-  rows = named.map(group => "{group.lines[0].side.title} row {group.lines[0].row},{value}")
-  agreed = agreements_of(rows)
-  differences.find(lines, rooms.pair(lines, example_catalog(), []), agreed)
+// The rows that agree one value for each of these groups.
+fn agreeing(named: [Difference], value: Str) -> List<Text> {
+  named.map(group => "{group.lines[0].side.title} row {group.lines[0].row},{value}")
 }
 
 fn one_for_each_group(found: [Difference]) -> List<Difference> {
@@ -400,13 +379,15 @@ test "taking one side on every group brings both estimates to its total" (
   percents: [Percent; 2],
   taken: Side,
 ) {
-  lines = marked_up(entries, percents)
-  found = next_round(lines, one_for_each_group(compared(lines)), taken.name)
-  expect Side.all.all(side => differences.total_now(found, side) == estimate.total_of(lines, taken))
+  estimates = marked_up(entries, percents)
+  agreed = agreeing(one_for_each_group(estimates.differences()), taken.name)
+  found = estimates.differences(agreed)
+  total = estimate.total_of(estimates.lines, taken)
+  expect Side.all.all(side => differences.total_now(found, side) == total)
 
-  sheet = render(lines, rooms.pair(lines, example_catalog(), []), found, shows_now: true)
+  sheet = estimates.sheet(agreed)
   expect not sheet.contains("DIFFERENCE")
-  expect lines.all(line => sheet.count("{line.side.title} row {line.row} ") == 1)
+  expect estimates.lines.all(line => sheet.count("{line.side.title} row {line.row} ") == 1)
 }
 
 test "an agreement moves only its own group and the percentages" (
@@ -414,10 +395,10 @@ test "an agreement moves only its own group and the percentages" (
   percents: [Percent; 2],
   pick: u8,
 ) {
-  lines = marked_up(entries, percents)
-  before = compared(lines)
+  estimates = marked_up(entries, percents)
+  before = estimates.differences()
   named = before[Int(pick) % before.size]
-  after = next_round(lines, [named], each("adjuster", "contractor", "123.45"))
+  after = estimates.differences(agreeing([named], each("adjuster", "contractor", "123.45")))
   (was, now) = (
     before.filter(other => is_apart_from(named, other)),
     after.filter(other => is_apart_from(named, other)),
@@ -445,14 +426,14 @@ test "reasons are chosen as if the settled lines weren't there, and nothing else
   entries: Entries,
   picks: Picks,
 ) {
-  lines = marked_up(entries, [0, 0]).filter(line => not line.is_markup())
-  groups = one_for_each_group(compared(lines))
+  estimates = Estimates(rows_of(entries, :adjuster), rows_of(entries, :contractor))
+  groups = one_for_each_group(estimates.differences())
   named = groups.filter(group => picks.any(pick => groups[Int(pick) % groups.size] == group))
   settled = named.flat_map(group => group.lines)
-  paired = rooms.pair(lines, example_catalog(), [])
-  without = differences.find(lines.filter(line => not settled.has(line)), paired)
-  before = compared(lines).filter(item => not settled.has(item.lines[0]))
-  after = next_round(lines, named, "12").filter(item => not settled.has(item.lines[0]))
+  without = estimates.without(settled).differences()
+  before = estimates.differences().filter(item => not settled.has(item.lines[0]))
+  after =
+    estimates.differences(agreeing(named, "12")).filter(item => not settled.has(item.lines[0]))
   expect after.size == before.size and after.size == without.size
   for at, item in after {
     expect Difference { ..item, cause: before[at].cause } == before[at]
@@ -497,8 +478,8 @@ test "quantities settle just the Measurement, and prices all the rest" (all: All
     [first, Entry { ..first, side: :contractor, quantity: one.quantity, price }]
   })
 
-  lines = marked_up(entries, [0, 0])
-  before = compared(lines)
+  estimates = marked_up(entries, [0, 0])
+  before = estimates.differences()
   for named in before {
     :measurement(priced_by) | :unit_price(priced_by) = named.cause else continue
     value = if named.cause is :measurement(_) {
@@ -510,18 +491,19 @@ test "quantities settle just the Measurement, and prices all the rest" (all: All
     // A quantity of 0 can leave a side without one of the group's tasks.
     group = named.lines.map(line => entries.filter(entry => entry.side == line.side)[line.row - 2])
     if Side.all.any(side => lacks_a_task(side, group)) {
-      expect next_round(lines, [named], value) fails InvalidRow { .. }
+      expect estimates.differences(agreeing([named], value)) fails InvalidRow { .. }
       continue
     }
 
-    left = next_round(lines, [named], value).filter(after => after.lines == named.lines)
+    left =
+      estimates.differences(agreeing([named], value)).filter(after => after.lines == named.lines)
     expect left.map(after => (after.cause, after.amount)) == [(named.cause, named.amount)]
   }
 }
 
 // The items that have any of these lines, or none if the agreement is refused.
-fn items_with(wanted: [Line], lines: [Line], paired: Rooms, agreed: [Str]) -> List<Difference>? {
-  found = differences.find(lines, paired, agreements_of(agreed)) catch InvalidRow(_) { return none }
+fn items_with(wanted: [Line], estimates: Estimates, agreed: [Str]) -> List<Difference>? {
+  found = estimates.differences(agreed) catch InvalidRow(_) { return none }
   found.filter(item => item.lines.any(line => wanted.has(line)))
 }
 
@@ -535,17 +517,18 @@ test "once rooms are paired, a quantity of 0 is listed alone and changes no othe
   zeros = zeroed
     .filter(entry => entry.style is not :lump_sum)
     .map(entry => Entry { ..entry, quantity: 0 })
-  lines = marked_up(zeros + entries, [10, 21])
-  idle = lines.filter(line => line.pricing is :measured(rate) and rate.measure.quantity.is_zero())
-  rest = lines.filter(line => not idle.has(line))
-  var paired = rooms.pair(lines, example_catalog(), [])
-  paired.guess(lines)
+  var estimates = marked_up(zeros + entries, [10, 21])
+  estimates.rooms.guess(estimates.lines)
+  idle = estimates.lines.filter(
+    line => line.pricing is :measured(rate) and rate.measure.quantity.is_zero()
+  )
+  rest = estimates.without(idle)
 
-  named = rest[Int(pick) % rest.size]
+  named = rest.lines[Int(pick) % rest.lines.size]
   row = "{named.side.title} row {named.row},adjuster {each("", "quantities", "prices")}"
   agreed: List<Str> = if each(false, true) { [row] } else { [] }
-  expect items_with(rest, lines, paired, agreed) == items_with(rest, rest, paired, agreed)
+  expect items_with(rest.lines, estimates, agreed) == items_with(rest.lines, rest, agreed)
 
-  alone = items_with(idle, lines, paired, agreed) else return
+  alone = items_with(idle, estimates, agreed) else return
   expect alone.size == idle.size and alone.all(item => item.lines.size == 1 and item.amount == 0)
 }

@@ -2,14 +2,11 @@ import decimal
 import ./catalog { Catalog }
 import ./differences { Difference }
 import ./recipes { Recipes, Work }
-import ./samples { agreements_of, csv_of, example_catalog }
-import ./rooms
+import ./samples { Estimates, example_catalog }
 import ./spreadsheet { InvalidRow }
 
 fn split(adjuster: [Str], contractor: [Str], known: Catalog = example_catalog()) -> Text? {
-  lines = estimate.read(csv_of(adjuster), :adjuster, known)
-    + estimate.read(csv_of(contractor), :contractor, known)
-  found = try of(lines)
+  found = try of(Estimates(adjuster, contractor, known).lines)
   "measurement {found.measurement.text()}, price {found.price.text()}, by {found.priced_by.name}"
 }
 
@@ -205,22 +202,13 @@ type Price = Int where 0 <= it <= 900
 // The price is in cents for one of the work's unit.
 data Entry { work: Work, quantity: Int, price: Int }
 
-fn compared(
-  drawn: Recipes,
-  adjuster: [Entry],
-  contractor: [Entry],
-  agreed: [Str] = [],
-) -> List<Difference> {
-  known = drawn.catalog()
-  var lines = List<Line>()
-  for (side, entries) in [(Side.adjuster, adjuster), (Side.contractor, contractor)] {
-    rows = entries.map(
-      entry => "Den,{entry.work.item},{entry.quantity},{entry.work.unit},{decimal.text(entry.price, 2)},"
-    )
-    lines += estimate.read(csv_of(rows), side, known)
-  }
+fn Entry.csv(self) -> Text {
+  "Den,{@work.item},{@quantity},{@work.unit},{decimal.text(@price, 2)},"
+}
 
-  differences.find(lines, rooms.pair(lines, known, []), agreements_of(agreed))
+fn Recipes.estimates(self, adjuster: [Entry], contractor: [Entry]) -> Estimates {
+  rows = [adjuster, contractor].map(entries => entries.map(entry => entry.csv()))
+  Estimates(rows[0], rows[1], @catalog())
 }
 
 // The cents that are put down to measurement, and those that are put down to price.
@@ -249,12 +237,11 @@ test "each side's own quantity and price for the same work are told apart" (
   adjuster: Quote,
   contractor: Quote,
 ) {
-  found = compared(
-    drawn,
+  estimates = drawn.estimates(
     [Entry { work, quantity: adjuster.quantity, price: adjuster.price }],
     [Entry { work, quantity: contractor.quantity, price: contractor.price }],
   )
-  (measurement, price) = divided(found)
+  (measurement, price) = divided(estimates.differences())
   expect measurement == (contractor.quantity - adjuster.quantity) * adjuster.price
   expect price == (contractor.price - adjuster.price) * contractor.quantity
 }
@@ -290,7 +277,7 @@ test "a bundle's price values the measurement only if its tasks all differ alike
   (has, each_needs) = (parts[0].quantity, recipes.per_unit(whole.work, parts[0].work))
   differ_alike =
     parts.all(part => part.quantity * each_needs == has * recipes.per_unit(whole.work, part.work))
-  (measurement, price) = divided(compared(recipes, [whole], parts))
+  (measurement, price) = divided(recipes.estimates([whole], parts).differences())
   expect measurement + price == gap
   if differ_alike {
     error = measurement * each_needs - (has - whole.quantity * each_needs) * whole.price
@@ -300,7 +287,7 @@ test "a bundle's price values the measurement only if its tasks all differ alike
   }
 
   // The adjuster's own tasks can always be stretched to a bundle.
-  expect divided(compared(recipes, parts, [whole]))
+  expect divided(recipes.estimates(parts, [whole]).differences())
     == (i128(-at_task_prices), i128(at_task_prices - gap))
 }
 
@@ -343,7 +330,8 @@ test "the same work at the same prices agrees, however each side bundles it" (
   adjuster = jobs.flat_map(job => written(recipes, job.work, job.quantity, job.adjuster, prices))
   contractor =
     jobs.flat_map(job => written(recipes, job.work, job.quantity, job.contractor, prices))
-  expect compared(recipes, adjuster, contractor)
+  expect recipes.estimates(adjuster, contractor)
+    .differences()
     .all(difference => difference.cause is :rounding and difference.amount == 0)
 }
 
@@ -360,7 +348,8 @@ test "the same quantities are never a measurement, whatever each bundle costs" (
   contractor = jobs.flat_map(
     job => written(recipes, job.work, job.quantity, job.contractor, second.map(price => Int(price)))
   )
-  expect compared(recipes, adjuster, contractor)
+  expect recipes.estimates(adjuster, contractor)
+    .differences()
     .all(difference => difference.cause is :unit_price(_) | :rounding)
 }
 
@@ -378,7 +367,7 @@ test "a measurement is each task's extra quantity at the prices of the side that
     contractor += written(recipes, job.work, remeasured[at], job.contractor, prices[1])
   }
 
-  for difference in compared(recipes, adjuster, contractor) {
+  for difference in recipes.estimates(adjuster, contractor).differences() {
     // What the gap would be if both sides charged the adjuster's prices, and then the contractor's.
     at_prices = Side.all.map(side => difference.lines.sum(line => {
       entry = if line.side is :adjuster { adjuster[line.row - 2] } else { contractor[line.row - 2] }
@@ -417,7 +406,7 @@ fn expect_only_shared_work_measured(
     sides[Int(side)].map(((work, quantity)) => Entry { work, quantity, price: prices[Int(work)] })
   })
 
-  for difference in compared(recipes, entries[0], entries[1]) {
+  for difference in recipes.estimates(entries[0], entries[1]).differences() {
     in_group = Side.all.map(
       side => difference.lines
         .filter(line => line.side == side)
@@ -484,7 +473,7 @@ test "a measurement is never valued above or below all the prices that its side 
 ) {
   entries = quotes.map(side => side.map(((quantity, price)) => Entry { work, quantity, price }))
   extra = entries[1].sum(entry => entry.quantity) - entries[0].sum(entry => entry.quantity)
-  for difference in compared(drawn, entries[0], entries[1]) {
+  for difference in drawn.estimates(entries[0], entries[1]).differences() {
     :measurement(side) = difference.cause else continue
     at_each_price = entries[Int(side)].map(entry => extra * entry.price)
     expect at_each_price.any(cents => cents <= difference.amount)
@@ -523,7 +512,8 @@ test "at a side's own prices, less work never costs more, nor more work less" (
   if own.is_empty() or other.is_empty() { return }
 
   agreed = "Adjuster row 2,{side.other().name} quantities"
-  found = compared(recipes, entries[0], entries[1], [agreed]) catch InvalidRow(refusal) {
+  found = recipes.estimates(entries[0], entries[1])
+      .differences([agreed]) catch InvalidRow(refusal) {
     expect refusal.message.contains("prices don't fit")
     return
   }
@@ -551,7 +541,7 @@ test "work that's both bundled and itemized keeps its average price, at any size
   entries =
     Side.all.map(one => (if one == side { mixed } else { one_way }).entries(recipes, bundle))
   agreed = "Adjuster row 2,{side.other().name} quantities"
-  now = compared(recipes, entries[0], entries[1], [agreed])[0].now.of_side(side)
+  now = recipes.estimates(entries[0], entries[1]).differences([agreed])[0].now.of_side(side)
   own_size = sizes[0] + sizes[1]
   error = now * own_size - cents_of(entries[Int(side)]) * sizes[2]
   expect 2 * error.abs() <= own_size
@@ -582,7 +572,7 @@ test "agreeing prices that are the same already moves nothing, whatever is on to
   })
 
   agreed = "Adjuster row 2,{sides[1].name} prices"
-  found = compared(drawn, entries[0], entries[1], [agreed]) catch InvalidRow(_) {
+  found = drawn.estimates(entries[0], entries[1]).differences([agreed]) catch InvalidRow(_) {
     expect drawn.tasks_of(on_top).any(task => drawn.tasks_of(bundle).has(task))
     return
   }

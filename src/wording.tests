@@ -1,13 +1,12 @@
 import decimal
 import ./catalog
-import ./samples { agreements_of, csv_of, example_catalog, lines_of }
+import ./samples { Estimates }
 
 // Everything that's said about the largest difference.
 fn said(adjuster: [Str], contractor: [Str]) -> List<Text> {
-  lines = lines_of(:adjuster, adjuster) + lines_of(:contractor, contractor)
-  paired = rooms.pair(lines, example_catalog(), [])
-  largest = differences.find(lines, paired)[0]
-  [subject(largest.lines, paired)] + reasons(largest) + scope_notes(largest.lines)
+  estimates = Estimates(adjuster, contractor)
+  largest = estimates.differences()[0]
+  [subject(largest.lines, estimates.rooms)] + reasons(largest) + scope_notes(largest.lines)
 }
 
 test "a measurement gives both quantities in the catalog's unit" {
@@ -24,8 +23,7 @@ test "a measurement gives both quantities in the catalog's unit" {
 
 // The measurement's last sentence, if there's a measurement.
 fn valued(adjuster: [Str], contractor: [Str]) -> Text? {
-  lines = lines_of(:adjuster, adjuster) + lines_of(:contractor, contractor)
-  found = differences.find(lines, rooms.pair(lines, example_catalog(), []))
+  found = Estimates(adjuster, contractor).differences()
   reasons(try found.first_where(difference => difference.cause is :measurement(_))).last()
 }
 
@@ -139,13 +137,12 @@ table supervision_row(kind: Supervision) -> Str {
 type Supervisions = List<Supervision> where 1 <= it.size <= 3
 
 test "an item names rooms just if it isn't markup" (sides: [Supervisions; 2]) {
-  lines =
-    Side.all.flat_map(side => lines_of(side, sides[Int(side)].map(kind => supervision_row(kind))))
-  paired = rooms.pair(lines, example_catalog(), [])
-  for difference in differences.find(lines, paired) {
+  rows = sides.map(kinds => kinds.map(kind => supervision_row(kind)))
+  estimates = Estimates(rows[0], rows[1])
+  for difference in estimates.differences() {
     is_markup = difference.cause is :markup | :markup_rate | :markup_carried
     if difference.amount != 0 {
-      expect (subject(difference.lines, paired) == "Supervision") == is_markup
+      expect (subject(difference.lines, estimates.rooms) == "Supervision") == is_markup
     }
   }
 }
@@ -161,10 +158,9 @@ fn differences_with_drip_edge(
      "bundles": [{"name": "Roof", "unit": "SQ",
        "includes": [{"item": "Shingles", "quantity": 1}, {"item": "Drip edge"}]}]}
     `
-  known = catalog.read(source)
-  lines = estimate.read(csv_of(["Roof,Roof,20,SQ,420,"]), bundled_by, known)
-    + estimate.read(csv_of(other), bundled_by.other(), known)
-  differences.find(lines, rooms.pair(lines, known, []), agreements_of(agreed))
+  var rows: List<[Str]> = [["Roof,Roof,20,SQ,420,"], other]
+  if bundled_by is :contractor { rows.reverse() }
+  Estimates(rows[0], rows[1], catalog.read(source)).differences(agreed)
 }
 
 test "a task with no quantity in its bundle counts toward price, and the sheet says so" {
