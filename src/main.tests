@@ -3,20 +3,24 @@ import server/scenarios { CommandResult, run_command, start_command, write_file 
 import ./calls { Call, Group }
 import ./money { dollars, signed_dollars }
 import ./houses { AllRepairs, House, Model, Settlements }
-import ./samples { agreed_csv, catalog_json, csv_of }
+import ./samples { agreed_csv, csv_of, example_json, house_catalog }
 
 const adjuster_csv: [u8] = embed "../example/adjuster.csv"
 const contractor_csv: [u8] = embed "../example/contractor.csv"
 const example_sheet: [u8] = embed "../example/sheet.txt"
 const compare = "a.csv c.csv --catalog catalog.json"
 
-fn with_example(scene: fn()) {
+fn with_files(adjuster: [u8], contractor: [u8], catalog: [u8], scene: fn()) {
   scenarios.run(
     main,
     autostart: false,
-    files: [("a.csv", adjuster_csv), ("c.csv", contractor_csv), ("catalog.json", catalog_json)],
+    files: [("a.csv", adjuster), ("c.csv", contractor), ("catalog.json", catalog)],
     scene,
   )
+}
+
+fn with_example(scene: fn()) {
+  with_files(adjuster_csv, contractor_csv, example_json, scene)
 }
 
 test "the example prints its sheet" with scenarios {
@@ -128,21 +132,13 @@ test "a reader that goes away ends the tool with 141" with scenarios {
   })
 }
 
-const roofing_catalog = `
-  {"tasks": [
-     {"name": "Tear off", "unit": "SQ"}, {"name": "Shingles", "unit": "SQ"},
-     {"name": "Paint", "unit": "SF"}, {"name": "Gutters", "unit": "LF"}],
-   "bundles": [{"name": "Replace roof", "unit": "SQ", "aliases": ["Total roof"],
-     "includes": [{"item": "Tear off", "quantity": 1}, {"item": "Shingles", "quantity": 1}]}]}
-  `
-
-fn with_estimates(adjuster: [Str], contractor: [Str], scene: fn()) {
-  with_example(() => {
-    write_file("a.csv", csv_of(adjuster))
-    write_file("c.csv", csv_of(contractor))
-    write_file("catalog.json", roofing_catalog)
-    scene()
-  })
+fn with_estimates(
+  adjuster: [Str],
+  contractor: [Str],
+  catalog: [u8] = house_catalog(),
+  scene: fn(),
+) {
+  with_files(csv_of(adjuster), csv_of(contractor), catalog, scene)
 }
 
 fn expect_sheet(printed: Str) {
@@ -189,7 +185,7 @@ test "dotted units convert and print as the plain ones do" with scenarios {
     ["Den,Paint,100,SF,1.00,", "Roof,Gutters,50,LF,8.00,", "Roof,Tear off,20,SQ,60.00,"],
     ["Den,Paint,12,S.Y.,13.50,", "Roof,Gutters,60,l. f.,8.00,", "Roof,Tear off,1,L/S,1500,"],
     () => {
-      write_file("catalog.json", roofing_catalog.replace(`"SF"`, `"S.F."`))
+      write_file("catalog.json", house_catalog().replace(`"SF"`, `"S.F."`))
       expect_sheet("""
         NEGOTIATION SHEET
 
@@ -259,6 +255,7 @@ test "totals aren't counted, but work with total in its name is" with scenarios 
       "Den,Paint,100,SF,1,",
       "Den,Total den cleanup,,,,80",
     ],
+    house_catalog().replace(`"Overhead", `, ""),  // This markup isn't in the catalog.
     () => {
       expect_sheet("""
         NEGOTIATION SHEET
@@ -327,6 +324,7 @@ test "a garage roof isn't omitted while the roof bundle has some to spare" with 
   with_estimates(
     ["Roof,Replace roof,30,SQ,400,", "Garage,Paint,100,SF,1,"],
     ["Roof,Replace roof,24,SQ,400,", "Garage,Replace roof,6,SQ,400,", "Garage,Paint,100,SF,1,"],
+    house_catalog(:without_felt),
     () => {
       expect_sheet("""
         NEGOTIATION SHEET
@@ -379,6 +377,7 @@ test "a garage roof is omitted if the roof bundle has nothing to spare" with sce
   with_estimates(
     ["Roof,Replace roof,24,SQ,400,", "Garage,Paint,100,SF,1,"],
     ["Roof,Replace roof,24,SQ,400,", "Garage,Replace roof,6,SQ,400,", "Garage,Paint,100,SF,1,"],
+    house_catalog(:without_felt),
     () => {
       expect_sheet("""
         NEGOTIATION SHEET
@@ -427,6 +426,7 @@ test "a bundle that's a lump sum may have some to spare" with scenarios {
   with_estimates(
     ["Roof,Shingles,24,SQ,300,", "Garage,Shingles,6,SQ,300,", "Garage,Paint,100,SF,1,"],
     ["Roof,Replace roof,,LS,,14000", "Garage,Paint,100,SF,1,"],
+    house_catalog(:without_felt),
     () => {
       expect_sheet("""
         NEGOTIATION SHEET
@@ -476,29 +476,8 @@ test "a bundle that's a lump sum may have some to spare" with scenarios {
   )
 }
 
-const house_catalog = `
-  {"tasks": [
-     {"name": "Tear off", "unit": "SQ"}, {"name": "Felt", "unit": "SQ"},
-     {"name": "Shingles", "unit": "SQ"}, {"name": "Drywall", "unit": "SF"},
-     {"name": "Primer", "unit": "SF"}, {"name": "Paint", "unit": "SF"},
-     {"name": "Cabinets", "unit": "LF"}, {"name": "Gutters", "unit": "LF"}],
-   "bundles": [
-     {"name": "Replace roof", "unit": "SQ", "includes": [{"item": "Tear off", "quantity": 1},
-       {"item": "Felt", "quantity": 1}, {"item": "Shingles", "quantity": 1}]},
-     {"name": "Replace ceiling", "unit": "SF", "includes": [{"item": "Drywall", "quantity": 1},
-       {"item": "Primer", "quantity": 1}, {"item": "Paint", "quantity": 1}]}],
-   "rooms": [{"name": "Master bedroom", "aliases": ["MBR"]}]}
-  `
-
-fn with_house_catalog(adjuster: [Str], contractor: [Str], scene: fn()) {
-  with_estimates(adjuster, contractor, () => {
-    write_file("catalog.json", house_catalog)
-    scene()
-  })
-}
-
 test "more paint isn't valued as more of a ceiling" with scenarios {
-  with_house_catalog(["Den,Replace ceiling,180,SF,5.60,"], ["Den,Paint,600,SF,1.05,"], () => {
+  with_estimates(["Den,Replace ceiling,180,SF,5.60,"], ["Den,Paint,600,SF,1.05,"], () => {
     expect_sheet("""
       NEGOTIATION SHEET
 
@@ -541,7 +520,7 @@ test "more paint isn't valued as more of a ceiling" with scenarios {
 }
 
 test "a bundle with more work in it gives way only where it would be stretched" with scenarios {
-  with_house_catalog(
+  with_estimates(
     ["Roof,Replace roof,24,SQ,410,", "Den,Replace ceiling,180,SF,5.60,", "Den,Paint,100,SF,1.00,"],
     [
       "Roof,Tear off,26,SQ,85,",
@@ -618,7 +597,7 @@ fn expect_taken_for_a_total(source: Str) {
 }
 
 test "an estimate's total in other words is refused" with scenarios {
-  with_house_catalog(
+  with_estimates(
     ["Den,Paint,100,SF,1.00,", "General,Estimate total,,,,100"],
     ["Den,Paint,100,SF,2.00,"],
     () => { expect_taken_for_a_total("a.csv: row 3") },
@@ -626,7 +605,7 @@ test "an estimate's total in other words is refused" with scenarios {
 }
 
 test "so is a total that calls its room by another name" with scenarios {
-  with_house_catalog(
+  with_estimates(
     ["MBR,Paint,100,SF,1.00,"],
     ["MBR,Paint,100,SF,2.00,", "MBR,Totals: Master bedroom,1,LS,200,"],
     () => { expect_taken_for_a_total("c.csv: row 3") },
@@ -634,7 +613,7 @@ test "so is a total that calls its room by another name" with scenarios {
 }
 
 test "a job, an allowance and a bid are lump sums" with scenarios {
-  with_house_catalog(
+  with_estimates(
     [
       "Roof,Replace roof,1,Job,9000,",
       "Kitchen,Cabinets,1,allowance,5000,",
@@ -698,7 +677,7 @@ test "a job, an allowance and a bid are lump sums" with scenarios {
 }
 
 test "work isn't omitted in a room where the other side's lump sum is the larger" with scenarios {
-  with_house_catalog(
+  with_estimates(
     ["Den,Repairs,,LS,,5000", "Den,Drywall,100,SF,3.00,", "Roof,Tear off,20,SQ,60,"],
     [
       "Den,Repairs,,LS,,1000",
@@ -762,7 +741,7 @@ test "work isn't omitted in a room where the other side's lump sum is the larger
 }
 
 test "a permit fee doesn't blur the house, nor a lump sum for a task another room" with scenarios {
-  with_house_catalog(
+  with_estimates(
     ["General,Permit fee,,LS,,450", "Roof,Shingles,,LS,,9000"],
     ["General,Permit fee,,LS,,425", "Roof,Shingles,20,SQ,350,", "Garage,Shingles,6,SQ,350,"],
     () => {
@@ -812,7 +791,7 @@ test "a permit fee doesn't blur the house, nor a lump sum for a task another roo
 }
 
 test "rooms that General joins are valued at an average, and the sheet says so" with scenarios {
-  with_house_catalog(
+  with_estimates(
     ["Den,Paint,100,SF,1.00,", "Hall,Paint,100,SF,2.00,", "General,Paint,10,SF,1.00,"],
     ["Den,Paint,300,SF,1.00,", "Hall,Paint,100,SF,2.00,", "General,Paint,10,SF,1.00,"],
     () => {
@@ -907,10 +886,7 @@ fn expect_groups_of(model: Model, items: [Item]) {
 }
 
 fn expect_agreement(house: House, model: Model) {
-  with_example(() => {
-    write_file("a.csv", model.csv(:adjuster))
-    write_file("c.csv", model.csv(:contractor))
-    write_file("catalog.json", house.recipes.json())
+  with_files(model.csv(:adjuster), model.csv(:contractor), house.recipes.json(), () => {
     write_file("agreed.csv", model.agreements())
     run = run_command("{compare}{model.options()}")
     expect run.exit_code == 0 and run.stderr == ""
@@ -954,28 +930,6 @@ test "the sheet agrees with the model when some groups are settled" (
   expect_agreement(house, model)
 }
 
-const storm_catalog = `
-  {"tasks": [
-     {"name": "Tear off", "unit": "SQ"}, {"name": "Felt", "unit": "SQ"},
-     {"name": "Shingles", "unit": "SQ"}, {"name": "Drywall", "unit": "SF"},
-     {"name": "Primer", "unit": "SF"}, {"name": "Paint", "unit": "SF"},
-     {"name": "Cabinets", "unit": "LF"}, {"name": "Gutters", "unit": "LF"}],
-   "bundles": [
-     {"name": "Replace roof", "unit": "SQ", "includes": [{"item": "Tear off", "quantity": 1},
-       {"item": "Felt", "quantity": 1}, {"item": "Shingles", "quantity": 1}]},
-     {"name": "Prime and paint", "unit": "SF",
-      "includes": [{"item": "Primer", "quantity": 1}, {"item": "Paint", "quantity": 1}]}],
-   "markups": [{"name": "O&P", "aliases": ["Overhead", "Profit"]}, {"name": "Tax"},
-     {"name": "Service fee"}]}
-  `
-
-fn with_storm_catalog(adjuster: [Str], contractor: [Str], scene: fn()) {
-  with_estimates(adjuster, contractor, () => {
-    write_file("catalog.json", storm_catalog)
-    scene()
-  })
-}
-
 fn next_round(agreed: Str) -> CommandResult {
   write_file("agreed.csv", agreed)
   run_command("{compare} --agreed agreed.csv")
@@ -1004,7 +958,7 @@ const contractor_house: List<Str> = [
 ]
 
 test "--agreed prints the gap that's left, and what's agreed in the order named" with scenarios {
-  with_storm_catalog(adjuster_house, contractor_house, () => {
+  with_estimates(adjuster_house, contractor_house, () => {
     agreed = """
       line,agreed,note
       Contractor row 5,"$4,500.00",met on site
@@ -1090,7 +1044,7 @@ test "--agreed prints the gap that's left, and what's agreed in the order named"
 }
 
 test "quantities and prices are agreed apart, or together" with scenarios {
-  with_storm_catalog(
+  with_estimates(
     [
       "Den,Paint,100,SF,1,", "Hall,Paint,100,SF,1,", "Attic,Paint,100,SF,1.10,",
       "Loft,Paint,100,SF,1,", "Study,Paint,100,SF,1,", "Porch,Paint,100,SF,1,",
@@ -1188,7 +1142,7 @@ fn expect_refusal(agreed: [Str], message: Str) {
 }
 
 test "a lump sum's prices can't be agreed" with scenarios {
-  with_storm_catalog(adjuster_house, contractor_house, () => {
+  with_estimates(adjuster_house, contractor_house, () => {
     expect_refusal(
       ["Adjuster row 3,adjuster", "Adjuster row 4,adjuster prices"],
       "row 3: this line's group has a lump sum, so it can be agreed only as a whole",
@@ -1197,7 +1151,7 @@ test "a lump sum's prices can't be agreed" with scenarios {
 }
 
 test "nor can quantities that the other side's prices don't fit" with scenarios {
-  with_storm_catalog(
+  with_estimates(
     ["Roof,Replace roof,20,SQ,400,"],
     ["Roof,Tear off,22,SQ,80,", "Roof,Felt,22,SQ,40,", "Roof,Shingles,25,SQ,330,"],
     () => {
@@ -1210,7 +1164,7 @@ test "nor can quantities that the other side's prices don't fit" with scenarios 
 }
 
 test "a group can't have both quantities and an amount" with scenarios {
-  with_storm_catalog(adjuster_house, contractor_house, () => {
+  with_estimates(adjuster_house, contractor_house, () => {
     expect_refusal(
       ["Adjuster row 2,contractor quantities", "Adjuster row 3,adjuster", "Contractor row 4,11000"],
       "row 4: row 2 already names this line's group, "
@@ -1236,7 +1190,7 @@ const contractor_without_tax: List<Str> = [
 ]
 
 test "a percentage of something else follows the work, and dollars don't" with scenarios {
-  with_storm_catalog(adjuster_with_tax, contractor_without_tax, () => {
+  with_estimates(adjuster_with_tax, contractor_without_tax, () => {
     agreed = """
       line,agreed
       Contractor row 3,contractor quantities
@@ -1304,7 +1258,7 @@ test "a percentage of something else follows the work, and dollars don't" with s
 }
 
 test "taking the contractor on every group leaves both at the contractor's total" with scenarios {
-  with_storm_catalog(adjuster_with_tax, contractor_without_tax, () => {
+  with_estimates(adjuster_with_tax, contractor_without_tax, () => {
     agreed = """
       line,agreed
       Adjuster row 2,contractor
@@ -1373,7 +1327,7 @@ test "taking the contractor on every group leaves both at the contractor's total
 }
 
 test "an amount for a markup isn't work, and a bundle's notes stay" with scenarios {
-  with_storm_catalog(
+  with_estimates(
     [
       "Den,Paint,1000,SF,1,",
       "Hall,Prime and paint,100,SF,2,",
@@ -1460,7 +1414,7 @@ test "an amount for a markup isn't work, and a bundle's notes stay" with scenari
 
 test "markup that has moved says so, even if it's on one side or no longer differs" with scenarios {
   adjuster: List<Str> = ["Den,Paint,100,SF,1,", ",O&P,20,%,,", ",Tax,5,%,,"]
-  with_storm_catalog(adjuster, ["Den,Paint,100,SF,2,", ",O&P,20,%,,"], () => {
+  with_estimates(adjuster, ["Den,Paint,100,SF,2,", ",O&P,20,%,,"], () => {
     printed = next_round(agreed_csv(["Adjuster row 2,contractor"])).stdout
     expect printed.contains(
       "    The contractor has no markup by this name.\n"
@@ -1544,7 +1498,7 @@ fn expect_standing_of(group: Group, groups: [Group], paragraphs: [Str]) {
 test "the next round's sheet agrees with a model" (call: Call, keeps_to_the_rules: Bool)
     with scenarios {
   groups = call.groups(keeps_to_the_rules)
-  with_storm_catalog([], [], () => {
+  with_estimates([], [], () => {
     write_file("a.csv", calls.estimate_csv(groups, :adjuster))
     write_file("c.csv", calls.estimate_csv(groups, :contractor))
     run = next_round(calls.agreements_csv(groups))
@@ -1570,24 +1524,8 @@ test "the next round's sheet agrees with a model" (call: Call, keeps_to_the_rule
   })
 }
 
-const plain_catalog = `
-  {"tasks": [
-     {"name": "Shingles", "unit": "SQ"}, {"name": "Window screen", "unit": "EA"},
-     {"name": "Gutters", "unit": "LF"}, {"name": "Drywall", "unit": "SF"},
-     {"name": "Paint", "unit": "SF"}, {"name": "Carpet", "unit": "SF"},
-     {"name": "Baseboard", "unit": "LF"}],
-   "markups": [{"name": "O&P"}]}
-  `
-
-fn with_plain_catalog(adjuster: [Str], contractor: [Str], scene: fn()) {
-  with_estimates(adjuster, contractor, () => {
-    write_file("catalog.json", plain_catalog)
-    scene()
-  })
-}
-
 test "an agreement may be worded as the sheet words it" with scenarios {
-  with_plain_catalog(
+  with_estimates(
     [
       "Roof,Shingles,24,SQ,400,", "Den,Paint,100,SF,1,", "Den,Drywall,100,SF,3,",
       "Den,Baseboard,40,LF,4,",
@@ -1666,7 +1604,7 @@ test "an agreement may be worded as the sheet words it" with scenarios {
 }
 
 test "a wording that's only like the sheet's is refused" with scenarios {
-  with_plain_catalog(
+  with_estimates(
     ["Den,Paint,100,SF,1,", "Den,Drywall,100,SF,3,"],
     ["Den,Paint,300,SF,2,", "Den,Drywall,120,SF,3.50,"],
     () => {
@@ -1682,7 +1620,7 @@ test "a wording that's only like the sheet's is refused" with scenarios {
 test "both wordings of an agreement give the same sheet" with scenarios {
   side = each("adjuster", "contractor")
   (short, long) = each(("", "figures"), ("quantities", "quantities"), ("prices", "prices"))
-  with_plain_catalog(["Den,Paint,100,SF,1,"], ["Den,Paint,300,SF,2,"], () => {
+  with_estimates(["Den,Paint,100,SF,1,"], ["Den,Paint,300,SF,2,"], () => {
     run = next_round(agreed_csv(["Adjuster row 2,{side} {short}"]))
     expect run.stdout.contains("Agreed: the {side}'s {long}.")
     expect next_round(agreed_csv(["Adjuster row 2,the {side}'s {long}."])) == run
@@ -1690,7 +1628,7 @@ test "both wordings of an agreement give the same sheet" with scenarios {
 }
 
 test "a settled line that isn't in the catalog no longer holds back omitted work" with scenarios {
-  with_plain_catalog(
+  with_estimates(
     [
       "Roof,Shingles,24,SQ,400,",
       "Roof,Gutters,50,LF,9,",
@@ -1760,7 +1698,7 @@ test "a settled line that isn't in the catalog no longer holds back omitted work
 }
 
 test "another line that isn't settled is cited instead" with scenarios {
-  with_plain_catalog(
+  with_estimates(
     ["Den,Drywall,100,SF,3,", "Den,Baseboard,40,LF,4,"],
     [
       "Den,Drywall,100,SF,3,",
@@ -1823,7 +1761,7 @@ test "another line that isn't settled is cited instead" with scenarios {
 }
 
 test "work is omitted once the same work in another room is settled" with scenarios {
-  with_plain_catalog(
+  with_estimates(
     ["Den,Drywall,100,SF,3,", "Den,Paint,400,SF,1,", "Hall,Baseboard,30,LF,4,"],
     ["Den,Drywall,100,SF,3,", "Hall,Baseboard,30,LF,4,", "Hall,Paint,200,SF,1.25,"],
     () => {
@@ -1880,7 +1818,7 @@ test "work is omitted once the same work in another room is settled" with scenar
 }
 
 test "the reason and its line are chosen from those that aren't settled" with scenarios {
-  with_plain_catalog(
+  with_estimates(
     [
       "Bedroom 2,Paint,132,SF,1,",
       "Bedroom 3,Paint,121,SF,1,",
@@ -1957,7 +1895,7 @@ test "the reason and its line are chosen from those that aren't settled" with sc
 }
 
 test "work that isn't in the catalog stays to clarify until it's agreed itself" with scenarios {
-  with_plain_catalog(
+  with_estimates(
     ["Roof,Shingles,24,SQ,400,", "Roof,Tarp,300,SF,1,"],
     ["Roof,Shingles,24,SQ,400,", "Garage,Tarp,200,SF,2,"],
     () => {
@@ -2010,23 +1948,6 @@ test "work that isn't in the catalog stays to clarify until it's agreed itself" 
   )
 }
 
-const roof_bundle_catalog = `
-  {"tasks": [
-     {"name": "Shingle removal", "unit": "SQ"}, {"name": "Roofing felt", "unit": "SQ"},
-     {"name": "Shingles", "unit": "SQ"}, {"name": "Gutters", "unit": "LF"},
-     {"name": "Carpet", "unit": "SF"}, {"name": "Paint", "unit": "SF"}],
-   "bundles": [{"name": "Replace roof", "unit": "SQ", "includes": [
-     {"item": "Shingle removal", "quantity": 1}, {"item": "Roofing felt", "quantity": 1},
-     {"item": "Shingles", "quantity": 1}]}]}
-  `
-
-fn with_catalog(source: Str, adjuster: [Str], contractor: [Str], scene: fn()) {
-  with_estimates(adjuster, contractor, () => {
-    write_file("catalog.json", source)
-    scene()
-  })
-}
-
 test "a smaller roof costs less, though it's part bundled and part itemized" with scenarios {
   adjuster = [
     "Roof,Replace roof,6,SQ,600,",
@@ -2035,7 +1956,7 @@ test "a smaller roof costs less, though it's part bundled and part itemized" wit
     "Roof,Shingles,24,SQ,290,",
   ]
   contractor = ["Roof,Replace roof,29,SQ,600,"]
-  with_catalog(roof_bundle_catalog, adjuster, contractor, () => {
+  with_estimates(adjuster, contractor, example_json, () => {
     expect_sheet("""
       NEGOTIATION SHEET
 
@@ -2127,7 +2048,7 @@ test "a deduction is compared with the work that it comes off" with scenarios {
     "Den,Paint,400,SF,1,",
     "Den,Paint,-40,SF,1,",
   ]
-  with_catalog(roof_bundle_catalog, adjuster, contractor, () => {
+  with_estimates(adjuster, contractor, example_json, () => {
     expect_sheet("""
       NEGOTIATION SHEET
 
@@ -2182,7 +2103,7 @@ test "a deduction is compared with the work that it comes off" with scenarios {
 test "an agreement doesn't take a deduction off twice" with scenarios {
   adjuster = ["Roof,Roofing felt,24,SQ,35,", "Roof,Shingles,24,SQ,290,"]
   contractor = ["Roof,Replace roof,24,SQ,410,", "Roof,Shingle removal,-24,SQ,85,"]
-  with_catalog(roof_bundle_catalog, adjuster, contractor, () => {
+  with_estimates(adjuster, contractor, example_json, () => {
     expect_next_sheet(agreed_csv(["Adjuster row 2,adjuster"]), """
       NEGOTIATION SHEET
 
@@ -2220,18 +2141,10 @@ test "an agreement doesn't take a deduction off twice" with scenarios {
   })
 }
 
-const drip_edge_catalog = `
-  {"tasks": [
-     {"name": "Shingles", "unit": "SQ"}, {"name": "Felt", "unit": "SQ"},
-     {"name": "Drip edge", "unit": "LF"}],
-   "bundles": [{"name": "Replace roof", "unit": "SQ", "includes": [
-     {"item": "Shingles", "quantity": 1}, {"item": "Felt", "quantity": 1}, {"item": "Drip edge"}]}]}
-  `
-
 test "prices can't be agreed for work on top of a bundle that leaves it unstated" with scenarios {
   adjuster = ["Roof,Replace roof,24,SQ,410,"]
   contractor = ["Roof,Replace roof,24,SQ,410,", "Roof,Drip edge,200,LF,3,"]
-  with_catalog(drip_edge_catalog, adjuster, contractor, () => {
+  with_estimates(adjuster, contractor, house_catalog(:with_some_drip_edge), () => {
     why =
       "this line's group has Drip edge on top of a bundle that doesn't say how much it includes, "
         + "so it can be agreed only as a whole or by quantities alone"
@@ -2246,7 +2159,7 @@ test "prices can't be agreed for work on top of a bundle that leaves it unstated
 test "a quantity of 0 is listed alone, and doesn't change a measurement" with scenarios {
   adjuster = ["Roof,Replace roof,24,SQ,410,"]
   contractor = ["Roof,Shingles,30,SQ,300,", "Roof,Felt,30,SQ,40,", "Roof,Drip edge,0,LF,3,"]
-  with_catalog(drip_edge_catalog, adjuster, contractor, () => {
+  with_estimates(adjuster, contractor, house_catalog(:with_some_drip_edge), () => {
     expect_sheet("""
       NEGOTIATION SHEET
 
@@ -2304,7 +2217,7 @@ test "a zeroed bundle doesn't get an agreement refused" with scenarios {
     "Roof,Replace roof,0,SQ,410,",
   ]
   contractor = ["Roof,Replace roof,30,SQ,600,"]
-  with_catalog(roof_bundle_catalog, adjuster, contractor, () => {
+  with_estimates(adjuster, contractor, example_json, () => {
     expect_next_sheet(agreed_csv(["Adjuster row 2,contractor quantities"]), """
       NEGOTIATION SHEET
 

@@ -7,11 +7,46 @@ import ./groups { Alignment, Index }
 import ./rooms { Rooms }
 import ./sheet
 
-pub const catalog_json: [u8] = embed "../example/catalog.json"
+pub const example_json: [u8] = embed "../example/catalog.json"
 pub const header = "room,item,quantity,unit,unit_price,amount"
 
 pub fn example_catalog() -> Catalog {
-  catalog.read(catalog_json.utf8() else panic("the example is UTF-8"))
+  catalog.read(example_json.utf8() else panic("the example is UTF-8"))
+}
+
+// What the bundle "Replace roof" includes.
+pub type Roof = with_felt | without_felt | with_some_drip_edge
+
+fn one_of(item: Str) -> Text { `{"item": "ITEM", "quantity": 1}`.replace("ITEM", item) }
+
+// The catalog that most of the command's tests use, as JSON.
+pub fn house_catalog(roof: Roof = :with_felt) -> Text {
+  includes: List<Text> = match roof {
+    :with_felt => [one_of("Tear off"), one_of("Felt"), one_of("Shingles")]
+    :without_felt => [one_of("Tear off"), one_of("Shingles")]
+    :with_some_drip_edge => [one_of("Shingles"), one_of("Felt"), `{"item": "Drip edge"}`]
+  }
+
+  template = `
+    {"tasks": [
+       {"name": "Tear off", "unit": "SQ"}, {"name": "Shingles", "unit": "SQ"},
+       {"name": "Felt", "unit": "SQ"},
+       {"name": "Drip edge", "unit": "LF"}, {"name": "Gutters", "unit": "LF"},
+       {"name": "Drywall", "unit": "SF"}, {"name": "Primer", "unit": "SF"},
+       {"name": "Paint", "unit": "SF"}, {"name": "Carpet", "unit": "SF"},
+       {"name": "Baseboard", "unit": "LF"}, {"name": "Cabinets", "unit": "LF"},
+       {"name": "Window screen", "unit": "EA"}],
+     "bundles": [
+       {"name": "Replace roof", "unit": "SQ", "aliases": ["Total roof"], "includes": [ROOF]},
+       {"name": "Replace ceiling", "unit": "SF", "includes": [{"item": "Drywall", "quantity": 1},
+         {"item": "Primer", "quantity": 1}, {"item": "Paint", "quantity": 1}]},
+       {"name": "Prime and paint", "unit": "SF",
+        "includes": [{"item": "Primer", "quantity": 1}, {"item": "Paint", "quantity": 1}]}],
+     "rooms": [{"name": "Master bedroom", "aliases": ["MBR"]}],
+     "markups": [{"name": "O&P", "aliases": ["Overhead", "Profit"]}, {"name": "Tax"},
+       {"name": "Service fee"}]}
+    `
+  template.replace("ROOF", includes.join(", "))
 }
 
 pub fn csv_of(rows: [Str]) -> Text { "{header}\n{rows.join("\n")}\n" }
