@@ -1,16 +1,13 @@
 // These tests run the real main on a simulated machine.
 import server/scenarios { CommandResult, run_command, start_command, write_file }
-import ./calls { Call, Group }
-import ./money { dollars, signed_dollars }
-import ./houses { AllRepairs, House, Model, Settlements }
 import ./samples { agreed_csv, csv_of, example_json, house_catalog }
 
 const adjuster_csv: [u8] = embed "../example/adjuster.csv"
 const contractor_csv: [u8] = embed "../example/contractor.csv"
 const example_sheet: [u8] = embed "../example/sheet.txt"
-const compare = "a.csv c.csv --catalog catalog.json"
+pub const compare = "a.csv c.csv --catalog catalog.json"
 
-fn with_files(adjuster: [u8], contractor: [u8], catalog: [u8], scene: fn()) {
+pub fn with_files(adjuster: [u8], contractor: [u8], catalog: [u8], scene: fn()) {
   scenarios.run(
     main,
     autostart: false,
@@ -840,97 +837,7 @@ test "rooms that General joins are valued at an average, and the sheet says so" 
   )
 }
 
-// A paragraph of the sheet. It has no rank or heading if there's no difference in dollars.
-data Item { rank: Int?, cents: Int, heading: Text, cited: List<Text>, lines_under: Int? }
-
-fn cells_of(row: Str) -> List<Text> {
-  row.split_text("  ").map(cell => Text(cell.trim())).filter(cell => not cell.is_empty())
-}
-
-fn read_item(paragraph: Str) -> Item {
-  rows = paragraph.lines().map(row => cells_of(row))
-  (rank, amount) = rows[0][0].cut_text(". ")
-  Item {
-    rank: rank.to_int(),
-    cents: amount?.replace("$", "").replace(",", "").replace(".", "").to_int() else 0,
-    heading: rows[0].get(1) else "",
-    cited: rows[1..].filter(cells => cells.size == 4).map(cells => cells[0]),
-    lines_under: paragraph.cut_text("The lines are under item ").1?.cut('.').0.to_int(),
-  }
-}
-
-fn read_room_row(row: Str) -> Text {
-  cells_of(row).map(cell => cell.split_text(" + ").list().sorted().join(" + ")).join("|")
-}
-
-fn expect_groups_of(model: Model, items: [Item]) {
-  for at, entry in model.entries {
-    [item] = items.filter(item => item.cited.has(model.citation(at)))
-      else panic("a line isn't under exactly one item")
-    group = model.group_of(at)
-    expect item.cited.sorted() == group.map(member => model.citation(member)).sorted()
-
-    rest = items.filter(other => other.lines_under is not none and other.lines_under == item.rank)
-    expect item.cents + rest.sum(other => other.cents) == group.sum(member => model.gap_now(member))
-    if model.settled.has(at) {
-      expect item.rank is none
-    } else if group.all(member => model.entries[member].side == entry.side) {
-      heading = model.one_sided_heading(group.map(member => model.entries[member]))
-      expect rest.is_empty() and item.heading == if item.cents == 0 { "" } else { heading }
-    } else if group.any(member => model.entries[member].is_lump_sum()) {
-      expect rest.is_empty() and (item.cents == 0 or item.heading == "Lump sum")
-    } else {
-      expect item.heading is not "Omitted work" | "To clarify" | "Lump sum"
-    }
-  }
-}
-
-fn expect_agreement(house: House, model: Model) {
-  with_files(model.csv(:adjuster), model.csv(:contractor), house.recipes.json(), () => {
-    write_file("agreed.csv", model.agreements())
-    run = run_command("{compare}{model.options()}")
-    expect run.exit_code == 0 and run.stderr == ""
-
-    (above, rooms) = run.stdout.cut_text("\nROOMS\n\n")
-    expect (rooms?.cut('\n').1 else "").lines().map(row => read_room_row(row)).sorted()
-      == model.room_rows()
-
-    items =
-      above.split_text("\n\n").filter(text => text.contains("\n    ")).map(text => read_item(text))
-    expect items.sum(item => item.cents)
-      == List.filled_by(model.entries.size, at => model.gap_now(at)).sum()
-    expect items.map(item => -item.cents.abs()).is_sorted()
-    for at, item in items {
-      expect item.rank == if item.cents == 0 { none } else { at + 1 }
-    }
-
-    expect_groups_of(model, items)
-  })
-}
-
-test "the sheet agrees with a model, for any catalog, --pair and guess" (house: House)
-    with scenarios {
-  expect_agreement(house, Model(house))
-}
-
-test "the sheet agrees with the model when an unknown lump sum is matched" (
-  house: House,
-  repairs: AllRepairs,
-) with scenarios {
-  expect_agreement(house, Model(house, repairs))
-}
-
-test "the sheet agrees with the model when some groups are settled" (
-  house: House,
-  repairs: AllRepairs,
-  settlements: Settlements,
-) with scenarios {
-  var model = Model(house, repairs)
-  for settlement in settlements { model.settle(settlement) }
-  expect_agreement(house, model)
-}
-
-fn next_round(agreed: Str) -> CommandResult {
+pub fn next_round(agreed: Str) -> CommandResult {
   write_file("agreed.csv", agreed)
   run_command("{compare} --agreed agreed.csv")
 }
@@ -1457,70 +1364,6 @@ test "a file of agreements that can't be read ends with 2" with scenarios {
     write_file("x", [u8(0xff)])
     run = run_command("{compare} --agreed x")
     expect run.exit_code == 2 and run.stdout == ""
-  })
-}
-
-fn expect_totals_of(groups: [Group], printed: Str) {
-  written = Side.all.map(side => groups.sum(group => group.written(side, groups)))
-  now = Side.all.map(side => groups.sum(group => group.now(side, groups)))
-  expect printed.lines()[3..6].map(row => cells_of(row)[1..].map(cell => Text(cell))) == [
-    [dollars(written[0]), dollars(now[0])],
-    [dollars(written[1]), dollars(now[1])],
-    [signed_dollars(written[1] - written[0]), signed_dollars(now[1] - now[0])],
-  ]
-  total = printed.lines().first_where(row => row.starts_with("Total")) else panic("there's a total")
-  expect cells_of(total)[1] == signed_dollars(now[1] - now[0])
-}
-
-fn expect_standing_of(group: Group, groups: [Group], paragraphs: [Str]) {
-  own = paragraphs.filter(text => text.lines()[0].ends_with(group.subject()))
-  items = own.map(text => read_item(text))
-  (adjuster, contractor) = (group.now(:adjuster, groups), group.now(:contractor, groups))
-  expect items.sum(item => item.cents) == contractor - adjuster
-  expect items.sum(item => item.cited.size) == group.lines.count(line => line is not none)
-
-  is_named = not group.values().is_empty()
-  has_moved = Side.all.any(side => group.now(side, groups) != group.written(side, groups))
-  sentence = if adjuster == contractor {
-    "Both are now at {dollars(adjuster)}."
-  } else {
-    "The adjuster is now at {dollars(adjuster)}, and the contractor at {dollars(contractor)}."
-  }
-
-  expect own.count(text => text.contains("now at")) == if is_named or has_moved { 1 } else { 0 }
-  expect own.all(text => text.contains("now at") == text.contains("\n    {sentence}\n      "))
-  expect own.any(text => text.contains("Agreed: ")) == is_named
-  if is_named {
-    expect items.size == 1 and (adjuster == contractor or items[0].heading == group.open_heading())
-  }
-}
-
-test "the next round's sheet agrees with a model" (call: Call, keeps_to_the_rules: Bool)
-    with scenarios {
-  groups = call.groups(keeps_to_the_rules)
-  with_estimates([], [], () => {
-    write_file("a.csv", calls.estimate_csv(groups, :adjuster))
-    write_file("c.csv", calls.estimate_csv(groups, :contractor))
-    run = next_round(calls.agreements_csv(groups))
-    if calls.refused_row(groups) is some(row) {
-      expect run.exit_code == 1 and run.stdout == ""
-      expect run.stderr.starts_with("reconcile: agreed.csv: row {row}: this line's group has ")
-      return
-    }
-
-    expect run.exit_code == 0 and run.stderr == ""
-    expect_totals_of(groups, run.stdout)
-    paragraphs = run.stdout.cut_text("Total").1.map(rest => rest.split_text("\n\n").list()) else []
-    entries = paragraphs.filter(text => text.contains("\n    "))
-    expect entries.map(text => -read_item(text).cents.abs()).is_sorted()
-    for group in groups { expect_standing_of(group, groups, entries) }
-
-    start = paragraphs.find("AGREED") else paragraphs.size - 1
-    under_agreed = paragraphs[start + 1..].split_where(text => not text.contains("\n    ")).first()
-    expect (under_agreed else []).map(text => Text(text.lines()[0]))
-      == calls.named_in_order(groups)
-        .filter(group => group.now(:adjuster, groups) == group.now(:contractor, groups))
-        .map(group => group.subject())
   })
 }
 
