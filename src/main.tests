@@ -1,4 +1,5 @@
-// These tests run the real main on a simulated machine.
+// Runs the real main on a simulated machine, and tests its command line and exit codes. The files
+// in command/ use these helpers to test its rules, a subject to a file.
 import server/scenarios { CommandResult, run_command, start_command, write_file }
 import ./samples { agreed_csv, csv_of, example_json, house_catalog }
 
@@ -16,8 +17,35 @@ pub fn with_files(adjuster: [u8], contractor: [u8], catalog: [u8], scene: fn()) 
   )
 }
 
-fn with_example(scene: fn()) {
+pub fn with_example(scene: fn()) {
   with_files(adjuster_csv, contractor_csv, example_json, scene)
+}
+
+pub fn with_estimates(
+  adjuster: [Str],
+  contractor: [Str],
+  catalog: [u8] = house_catalog(),
+  scene: fn(),
+) {
+  with_files(csv_of(adjuster), csv_of(contractor), catalog, scene)
+}
+
+pub fn expect_sheet(printed: Str) {
+  expect run_command(compare) == CommandResult { stdout: "{printed}\n" }
+}
+
+pub fn next_round(agreed: Str) -> CommandResult {
+  write_file("agreed.csv", agreed)
+  run_command("{compare} --agreed agreed.csv")
+}
+
+pub fn expect_next_sheet(agreed: Str, printed: Str) {
+  expect next_round(agreed) == CommandResult { stdout: "{printed}\n" }
+}
+
+pub fn expect_refusal(agreed: [Str], message: Str) {
+  expect next_round(agreed_csv(agreed))
+    == CommandResult { exit_code: 1, stderr: "reconcile: agreed.csv: {message}\n" }
 }
 
 test "the example prints its sheet" with scenarios {
@@ -31,25 +59,6 @@ test "two empty estimates have no gap" with scenarios {
     write_file("empty.csv", csv_of([]))
     printed = run_command("empty.csv empty.csv -c catalog.json").stdout
     expect printed.contains("Gap                    $0.00") and not printed.contains("DIFFERENCES")
-  })
-}
-
-test "--pair joins two rooms" with scenarios {
-  with_example(() => {
-    write_file("a.csv", csv_of(["Den,Paint,10,SF,1,"]))
-    write_file("c.csv", csv_of(["Study,Paint,10,SF,2,"]))
-    printed = run_command("{compare} --pair den=study").stdout
-    expect printed.contains("1. +$10.00  Unit price  Den: Paint")
-    expect printed.ends_with("Den       Study       paired by --pair\n")
-  })
-}
-
-test "a guess is marked, and --no-guess turns it off" with scenarios {
-  with_example(() => {
-    write_file("a.csv", csv_of(["Den,Prime and paint,10,SF,1,"]))
-    write_file("c.csv", csv_of(["Study,Prime and paint,10,SF,2,"]))
-    expect run_command(compare).stdout.ends_with("Den       Study       guessed from the work\n")
-    expect run_command("{compare} --no-guess").stdout.contains("1. +$20.00  To clarify  Study:")
   })
 }
 
@@ -127,194 +136,6 @@ test "a reader that goes away ends the tool with 141" with scenarios {
     process.close_output()
     expect process.wait_for_exit(1m) == 141
   })
-}
-
-fn with_estimates(
-  adjuster: [Str],
-  contractor: [Str],
-  catalog: [u8] = house_catalog(),
-  scene: fn(),
-) {
-  with_files(csv_of(adjuster), csv_of(contractor), catalog, scene)
-}
-
-fn expect_sheet(printed: Str) {
-  expect run_command(compare) == CommandResult { stdout: "{printed}\n" }
-}
-
-test "a lump sum that's written L.S. is compared as a whole" with scenarios {
-  with_estimates(["Roof,Replace roof,1,L.S.,9000,"], ["Roof,Replace roof,1,L.S.,12000,"], () => {
-    expect_sheet("""
-      NEGOTIATION SHEET
-
-      Adjuster's estimate     $9,000.00
-      Contractor's estimate  $12,000.00
-      Gap                    +$3,000.00
-
-      A plus means that the contractor is higher, and a minus that the adjuster is.
-
-      WHERE THE GAP COMES FROM
-
-      Omitted work       $0.00
-      Measurement        $0.00
-      Unit price         $0.00
-      Markup             $0.00
-      Lump sum      +$3,000.00
-      Total         +$3,000.00
-
-      DIFFERENCES, LARGEST FIRST
-
-      1. +$3,000.00  Lump sum  Roof: Replace roof
-          A lump sum has no unit prices, so this work is compared only as a whole.
-            Adjuster row 2    Replace roof  lump sum   $9,000.00
-            Contractor row 2  Replace roof  lump sum  $12,000.00
-
-      ROOMS
-
-      Adjuster  Contractor
-      Roof      Roof
-      """)
-  })
-}
-
-test "dotted units convert and print as the plain ones do" with scenarios {
-  with_estimates(
-    ["Den,Paint,100,SF,1.00,", "Roof,Gutters,50,LF,8.00,", "Roof,Tear off,20,SQ,60.00,"],
-    ["Den,Paint,12,S.Y.,13.50,", "Roof,Gutters,60,l. f.,8.00,", "Roof,Tear off,1,L/S,1500,"],
-    () => {
-      write_file("catalog.json", house_catalog().replace(`"SF"`, `"S.F."`))
-      expect_sheet("""
-        NEGOTIATION SHEET
-
-        Adjuster's estimate    $1,700.00
-        Contractor's estimate  $2,142.00
-        Gap                     +$442.00
-
-        A plus means that the contractor is higher, and a minus that the adjuster is.
-
-        WHERE THE GAP COMES FROM
-
-        Omitted work     $0.00
-        Measurement    +$88.00
-        Unit price     +$54.00
-        Markup           $0.00
-        Lump sum      +$300.00
-        Total         +$442.00
-
-        DIFFERENCES, LARGEST FIRST
-
-        1. +$300.00  Lump sum  Roof: Tear off
-            A lump sum has no unit prices, so this work is compared only as a whole.
-              Adjuster row 4    Tear off  20 SQ at $60.00  $1,200.00
-              Contractor row 4  Tear off  lump sum         $1,500.00
-
-        2. +$80.00  Measurement  Roof: Gutters
-            Gutters: the adjuster has 50 LF, and the contractor 60 LF.
-            Valued at the adjuster's prices.
-              Adjuster row 3    Gutters  50 LF at $8.00  $400.00
-              Contractor row 3  Gutters  60 LF at $8.00  $480.00
-
-        3. +$54.00  Unit price  Den: Paint
-            At the contractor's quantities, the adjuster's prices come to $108.00, against the
-            contractor's $162.00.
-              Adjuster row 2    Paint  100 SF at $1.00  $100.00
-              Contractor row 2  Paint  12 SY at $13.50  $162.00
-
-        4. +$8.00  Measurement  Den: Paint
-            Paint: the adjuster has 100 SF, and the contractor 108 SF.
-            Valued at the adjuster's prices.
-            The lines are under item 3.
-
-        ROOMS
-
-        Adjuster  Contractor
-        Den       Den
-        Roof      Roof
-        """)
-    },
-  )
-}
-
-test "totals aren't counted, but work with total in its name is" with scenarios {
-  with_estimates(
-    [
-      "Roof,Replace roof,24,SQ,400,",
-      "Roof,Totals: Roof,,,,9600",
-      "Den,Paint,100,SF,1,",
-      "Den,Den total,,,,100",
-      ",Overhead,10,%,,",
-      ",Sub-total,,,,9700",
-      ",Totals,,,,10670",
-    ],
-    [
-      "Roof,Total roof,24,SQ,450,",
-      "Roof,Sub total,,,,10800",
-      "Den,Paint,100,SF,1,",
-      "Den,Total den cleanup,,,,80",
-    ],
-    house_catalog().replace(`"Overhead", `, ""),  // This markup isn't in the catalog.
-    () => {
-      expect_sheet("""
-        NEGOTIATION SHEET
-
-        Adjuster's estimate    $10,670.00
-        Contractor's estimate  $10,980.00
-        Gap                      +$310.00
-
-        A plus means that the contractor is higher, and a minus that the adjuster is.
-
-        WHERE THE GAP COMES FROM
-
-        Omitted work       $0.00
-        Measurement        $0.00
-        Unit price    +$1,200.00
-        Markup          -$970.00
-        To clarify       +$80.00
-        Total           +$310.00
-
-        DIFFERENCES, LARGEST FIRST
-
-        1. +$1,200.00  Unit price  Roof: Replace roof
-            At the contractor's quantities, the adjuster's prices come to $9,600.00, against the
-            contractor's $10,800.00.
-              Adjuster row 2    Replace roof  24 SQ at $400.00   $9,600.00
-              Contractor row 2  Total roof    24 SQ at $450.00  $10,800.00
-
-        2. -$970.00  Markup  Overhead
-            The contractor has no markup by this name.
-              Adjuster row 6  Overhead  10%  $970.00
-
-        3. +$80.00  To clarify  Den: Total den cleanup
-            This isn't in the catalog, so the other estimate may have it in other words.
-              Contractor row 5  Total den cleanup  lump sum  $80.00
-
-        NO DIFFERENCE IN DOLLARS
-
-        Den: Paint
-              Adjuster row 4    Paint  100 SF at $1.00  $100.00
-              Contractor row 4  Paint  100 SF at $1.00  $100.00
-
-        ROOMS
-
-        Adjuster  Contractor
-        Roof      Roof
-        Den       Den
-        """)
-    },
-  )
-}
-
-test "a total that names its room is checked" with scenarios {
-  with_estimates(
-    ["Roof,Replace roof,24,SQ,400,", "Roof,Roof total,,,,9500"],
-    ["Roof,Replace roof,24,SQ,400,"],
-    () => {
-      expect run_command(compare) == CommandResult {
-        exit_code: 1,
-        stderr: "reconcile: a.csv: row 3: the total is $9,500.00, but its lines add up to $9,600.00\n",
-      }
-    },
-  )
 }
 
 test "a garage roof isn't omitted while the roof bundle has some to spare" with scenarios {
@@ -586,93 +407,6 @@ test "a bundle with more work in it gives way only where it would be stretched" 
   )
 }
 
-fn expect_taken_for_a_total(source: Str) {
-  message = `this looks like a total, so remove it, call it "Total" `
-    + "(with no room, if it's for the whole estimate), or add it to the catalog if it's work"
-  expect run_command(compare)
-    == CommandResult { exit_code: 1, stderr: "reconcile: {source}: {message}\n" }
-}
-
-test "an estimate's total in other words is refused" with scenarios {
-  with_estimates(
-    ["Den,Paint,100,SF,1.00,", "General,Estimate total,,,,100"],
-    ["Den,Paint,100,SF,2.00,"],
-    () => { expect_taken_for_a_total("a.csv: row 3") },
-  )
-}
-
-test "so is a total that calls its room by another name" with scenarios {
-  with_estimates(
-    ["MBR,Paint,100,SF,1.00,"],
-    ["MBR,Paint,100,SF,2.00,", "MBR,Totals: Master bedroom,1,LS,200,"],
-    () => { expect_taken_for_a_total("c.csv: row 3") },
-  )
-}
-
-test "a job, an allowance and a bid are lump sums" with scenarios {
-  with_estimates(
-    [
-      "Roof,Replace roof,1,Job,9000,",
-      "Kitchen,Cabinets,1,allowance,5000,",
-      "Den,Paint,100,SF,1.00,",
-    ],
-    [
-      "Roof,Replace roof,1,JOB,12000,",
-      "Kitchen,Cabinets,30,LF,200,",
-      "Den,Paint,2,Bids,150,",
-      ",Fee on total,10,%,,",
-    ],
-    () => {
-      expect_sheet("""
-        NEGOTIATION SHEET
-
-        Adjuster's estimate    $14,100.00
-        Contractor's estimate  $20,130.00
-        Gap                    +$6,030.00
-
-        A plus means that the contractor is higher, and a minus that the adjuster is.
-
-        WHERE THE GAP COMES FROM
-
-        Omitted work       $0.00
-        Measurement        $0.00
-        Unit price         $0.00
-        Markup        +$1,830.00
-        Lump sum      +$4,200.00
-        Total         +$6,030.00
-
-        DIFFERENCES, LARGEST FIRST
-
-        1. +$3,000.00  Lump sum  Roof: Replace roof
-            A lump sum has no unit prices, so this work is compared only as a whole.
-              Adjuster row 2    Replace roof  lump sum   $9,000.00
-              Contractor row 2  Replace roof  lump sum  $12,000.00
-
-        2. +$1,830.00  Markup  Fee on total
-            The adjuster has no markup by this name.
-              Contractor row 5  Fee on total  10%  $1,830.00
-
-        3. +$1,000.00  Lump sum  Kitchen: Cabinets
-            A lump sum has no unit prices, so this work is compared only as a whole.
-              Adjuster row 3    Cabinets  lump sum          $5,000.00
-              Contractor row 3  Cabinets  30 LF at $200.00  $6,000.00
-
-        4. +$200.00  Lump sum  Den: Paint
-            A lump sum has no unit prices, so this work is compared only as a whole.
-              Adjuster row 4    Paint  100 SF at $1.00  $100.00
-              Contractor row 4  Paint  lump sum         $300.00
-
-        ROOMS
-
-        Adjuster  Contractor
-        Roof      Roof
-        Kitchen   Kitchen
-        Den       Den
-        """)
-    },
-  )
-}
-
 test "work isn't omitted in a room where the other side's lump sum is the larger" with scenarios {
   with_estimates(
     ["Den,Repairs,,LS,,5000", "Den,Drywall,100,SF,3.00,", "Roof,Tear off,20,SQ,60,"],
@@ -835,15 +569,6 @@ test "rooms that General joins are valued at an average, and the sheet says so" 
         """)
     },
   )
-}
-
-pub fn next_round(agreed: Str) -> CommandResult {
-  write_file("agreed.csv", agreed)
-  run_command("{compare} --agreed agreed.csv")
-}
-
-fn expect_next_sheet(agreed: Str, printed: Str) {
-  expect next_round(agreed) == CommandResult { stdout: "{printed}\n" }
 }
 
 const adjuster_house: List<Str> = [
@@ -1041,11 +766,6 @@ test "quantities and prices are agreed apart, or together" with scenarios {
         """)
     },
   )
-}
-
-fn expect_refusal(agreed: [Str], message: Str) {
-  expect next_round(agreed_csv(agreed))
-    == CommandResult { exit_code: 1, stderr: "reconcile: agreed.csv: {message}\n" }
 }
 
 test "a lump sum's prices can't be agreed" with scenarios {
