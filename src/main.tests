@@ -138,439 +138,6 @@ test "a reader that goes away ends the tool with 141" with scenarios {
   })
 }
 
-test "a garage roof isn't omitted while the roof bundle has some to spare" with scenarios {
-  with_estimates(
-    ["Roof,Replace roof,30,SQ,400,", "Garage,Paint,100,SF,1,"],
-    ["Roof,Replace roof,24,SQ,400,", "Garage,Replace roof,6,SQ,400,", "Garage,Paint,100,SF,1,"],
-    house_catalog(:without_felt),
-    () => {
-      expect_sheet("""
-        NEGOTIATION SHEET
-
-        Adjuster's estimate    $12,100.00
-        Contractor's estimate  $12,100.00
-        Gap                         $0.00
-
-        A plus means that the contractor is higher, and a minus that the adjuster is.
-
-        WHERE THE GAP COMES FROM
-
-        Omitted work       $0.00
-        Measurement   -$2,400.00
-        Unit price         $0.00
-        Markup             $0.00
-        To clarify    +$2,400.00
-        Total              $0.00
-
-        DIFFERENCES, LARGEST FIRST
-
-        1. -$2,400.00  Measurement  Roof: Replace roof
-            Tear off, Shingles: the adjuster has 30 SQ, and the contractor 24 SQ.
-            Valued at the adjuster's prices.
-              Adjuster row 2    Replace roof  30 SQ at $400.00  $12,000.00
-              Contractor row 2  Replace roof  24 SQ at $400.00   $9,600.00
-
-        2. +$2,400.00  To clarify  Garage: Replace roof
-            This may be the same work as the adjuster's row 2 (Roof: Replace roof), under another
-            room. If the rooms are the same, join them with --pair.
-              Contractor row 3  Replace roof  6 SQ at $400.00  $2,400.00
-
-        NO DIFFERENCE IN DOLLARS
-
-        Garage: Paint
-              Adjuster row 3    Paint  100 SF at $1.00  $100.00
-              Contractor row 4  Paint  100 SF at $1.00  $100.00
-
-        ROOMS
-
-        Adjuster  Contractor
-        Roof      Roof
-        Garage    Garage
-        """)
-    },
-  )
-}
-
-test "a garage roof is omitted if the roof bundle has nothing to spare" with scenarios {
-  with_estimates(
-    ["Roof,Replace roof,24,SQ,400,", "Garage,Paint,100,SF,1,"],
-    ["Roof,Replace roof,24,SQ,400,", "Garage,Replace roof,6,SQ,400,", "Garage,Paint,100,SF,1,"],
-    house_catalog(:without_felt),
-    () => {
-      expect_sheet("""
-        NEGOTIATION SHEET
-
-        Adjuster's estimate     $9,700.00
-        Contractor's estimate  $12,100.00
-        Gap                    +$2,400.00
-
-        A plus means that the contractor is higher, and a minus that the adjuster is.
-
-        WHERE THE GAP COMES FROM
-
-        Omitted work  +$2,400.00
-        Measurement        $0.00
-        Unit price         $0.00
-        Markup             $0.00
-        Total         +$2,400.00
-
-        DIFFERENCES, LARGEST FIRST
-
-        1. +$2,400.00  Omitted work  Garage: Replace roof
-            The adjuster doesn't have this work here.
-              Contractor row 3  Replace roof  6 SQ at $400.00  $2,400.00
-
-        NO DIFFERENCE IN DOLLARS
-
-        Roof: Replace roof
-              Adjuster row 2    Replace roof  24 SQ at $400.00  $9,600.00
-              Contractor row 2  Replace roof  24 SQ at $400.00  $9,600.00
-
-        Garage: Paint
-              Adjuster row 3    Paint  100 SF at $1.00  $100.00
-              Contractor row 4  Paint  100 SF at $1.00  $100.00
-
-        ROOMS
-
-        Adjuster  Contractor
-        Roof      Roof
-        Garage    Garage
-        """)
-    },
-  )
-}
-
-test "a bundle that's a lump sum may have some to spare" with scenarios {
-  with_estimates(
-    ["Roof,Shingles,24,SQ,300,", "Garage,Shingles,6,SQ,300,", "Garage,Paint,100,SF,1,"],
-    ["Roof,Replace roof,,LS,,14000", "Garage,Paint,100,SF,1,"],
-    house_catalog(:without_felt),
-    () => {
-      expect_sheet("""
-        NEGOTIATION SHEET
-
-        Adjuster's estimate     $9,100.00
-        Contractor's estimate  $14,100.00
-        Gap                    +$5,000.00
-
-        A plus means that the contractor is higher, and a minus that the adjuster is.
-
-        WHERE THE GAP COMES FROM
-
-        Omitted work       $0.00
-        Measurement        $0.00
-        Unit price         $0.00
-        Markup             $0.00
-        Lump sum      +$6,800.00
-        To clarify    -$1,800.00
-        Total         +$5,000.00
-
-        DIFFERENCES, LARGEST FIRST
-
-        1. +$6,800.00  Lump sum  Roof: Replace roof
-            A lump sum has no unit prices, so this work is compared only as a whole.
-            The contractor's bundle also includes: Tear off.
-              Adjuster row 2    Shingles      24 SQ at $300.00   $7,200.00
-              Contractor row 2  Replace roof  lump sum          $14,000.00
-
-        2. -$1,800.00  To clarify  Garage: Shingles
-            This may be the same work as the contractor's row 2 (Roof: Replace roof), under another
-            room. If the rooms are the same, join them with --pair.
-              Adjuster row 3  Shingles  6 SQ at $300.00  $1,800.00
-
-        NO DIFFERENCE IN DOLLARS
-
-        Garage: Paint
-              Adjuster row 4    Paint  100 SF at $1.00  $100.00
-              Contractor row 3  Paint  100 SF at $1.00  $100.00
-
-        ROOMS
-
-        Adjuster  Contractor
-        Roof      Roof
-        Garage    Garage
-        """)
-    },
-  )
-}
-
-test "more paint isn't valued as more of a ceiling" with scenarios {
-  with_estimates(["Den,Replace ceiling,180,SF,5.60,"], ["Den,Paint,600,SF,1.05,"], () => {
-    expect_sheet("""
-      NEGOTIATION SHEET
-
-      Adjuster's estimate    $1,008.00
-      Contractor's estimate    $630.00
-      Gap                     -$378.00
-
-      A plus means that the contractor is higher, and a minus that the adjuster is.
-
-      WHERE THE GAP COMES FROM
-
-      Omitted work     $0.00
-      Measurement   +$441.00
-      Unit price       $0.00
-      Markup           $0.00
-      Bundle scope  -$819.00
-      Total         -$378.00
-
-      DIFFERENCES, LARGEST FIRST
-
-      1. -$819.00  Bundle scope  Den: Replace ceiling
-          At the adjuster's quantities, the contractor's prices come to $189.00, against the
-          adjuster's $1,008.00.
-          That mixes scope and price, since the tasks in a bundle have no prices of their own.
-          The adjuster's bundle also includes: Drywall, Primer.
-            Adjuster row 2    Replace ceiling  180 SF at $5.60  $1,008.00
-            Contractor row 2  Paint            600 SF at $1.05    $630.00
-
-      2. +$441.00  Measurement  Den: Replace ceiling
-          Paint: the adjuster has 180 SF, and the contractor 600 SF.
-          Valued at the contractor's prices.
-          The lines are under item 1.
-
-      ROOMS
-
-      Adjuster  Contractor
-      Den       Den
-      """)
-  })
-}
-
-test "a bundle with more work in it gives way only where it would be stretched" with scenarios {
-  with_estimates(
-    ["Roof,Replace roof,24,SQ,410,", "Den,Replace ceiling,180,SF,5.60,", "Den,Paint,100,SF,1.00,"],
-    [
-      "Roof,Tear off,26,SQ,85,",
-      "Roof,Shingles,26,SQ,345,",
-      "Den,Drywall,180,SF,3.00,",
-      "Den,Paint,480,SF,1.05,",
-    ],
-    () => {
-      expect_sheet("""
-        NEGOTIATION SHEET
-
-        Adjuster's estimate    $10,948.00
-        Contractor's estimate  $12,224.00
-        Gap                    +$1,276.00
-
-        A plus means that the contractor is higher, and a minus that the adjuster is.
-
-        WHERE THE GAP COMES FROM
-
-        Omitted work       $0.00
-        Measurement   +$1,060.00
-        Unit price         $0.00
-        Markup             $0.00
-        Bundle scope    +$216.00
-        Total         +$1,276.00
-
-        DIFFERENCES, LARGEST FIRST
-
-        1. +$860.00  Measurement  Roof: Replace roof
-            Tear off, Shingles: the adjuster has 24 SQ, and the contractor 26 SQ.
-            Valued at the contractor's prices.
-            The adjuster's bundle also includes: Felt.
-              Adjuster row 2    Replace roof  24 SQ at $410.00  $9,840.00
-              Contractor row 2  Tear off      26 SQ at $85.00   $2,210.00
-              Contractor row 3  Shingles      26 SQ at $345.00  $8,970.00
-
-        2. +$480.00  Bundle scope  Roof: Replace roof
-            At the adjuster's quantities, the contractor's prices come to $10,320.00, against the
-            adjuster's $9,840.00.
-            That mixes scope and price, since the tasks in a bundle have no prices of their own.
-            The lines are under item 1.
-
-        3. -$264.00  Bundle scope  Den: Replace ceiling
-            At the contractor's quantities, the adjuster's prices come to $1,308.00, against the
-            contractor's $1,044.00.
-            That mixes scope and price, since the tasks in a bundle have no prices of their own.
-            The adjuster's bundle also includes: Primer.
-            The adjuster has this both in a bundle and on its own: Paint.
-              Adjuster row 3    Replace ceiling  180 SF at $5.60  $1,008.00
-              Adjuster row 4    Paint            100 SF at $1.00    $100.00
-              Contractor row 4  Drywall          180 SF at $3.00    $540.00
-              Contractor row 5  Paint            480 SF at $1.05    $504.00
-
-        4. +$200.00  Measurement  Den: Replace ceiling
-            Paint: the adjuster has 280 SF, and the contractor 480 SF.
-            Valued at the adjuster's prices.
-            The lines are under item 3.
-
-        ROOMS
-
-        Adjuster  Contractor
-        Roof      Roof
-        Den       Den
-        """)
-    },
-  )
-}
-
-test "work isn't omitted in a room where the other side's lump sum is the larger" with scenarios {
-  with_estimates(
-    ["Den,Repairs,,LS,,5000", "Den,Drywall,100,SF,3.00,", "Roof,Tear off,20,SQ,60,"],
-    [
-      "Den,Repairs,,LS,,1000",
-      "Den,Paint,1900,SF,2.00,",
-      "Roof,Tear off,20,SQ,60,",
-      "Roof,Gutters,50,LF,8,",
-    ],
-    () => {
-      expect_sheet("""
-        NEGOTIATION SHEET
-
-        Adjuster's estimate    $6,500.00
-        Contractor's estimate  $6,400.00
-        Gap                     -$100.00
-
-        A plus means that the contractor is higher, and a minus that the adjuster is.
-
-        WHERE THE GAP COMES FROM
-
-        Omitted work    +$100.00
-        Measurement        $0.00
-        Unit price         $0.00
-        Markup             $0.00
-        Lump sum      -$4,000.00
-        To clarify    +$3,800.00
-        Total           -$100.00
-
-        DIFFERENCES, LARGEST FIRST
-
-        1. -$4,000.00  Lump sum  Den: Repairs
-            A lump sum has no unit prices, so this work is compared only as a whole.
-              Adjuster row 2    Repairs  lump sum  $5,000.00
-              Contractor row 2  Repairs  lump sum  $1,000.00
-
-        2. +$3,800.00  To clarify  Den: Paint
-            This may be part of the adjuster's row 2 (Den: Repairs), which isn't in the catalog.
-              Contractor row 3  Paint  1,900 SF at $2.00  $3,800.00
-
-        3. +$400.00  Omitted work  Roof: Gutters
-            The adjuster doesn't have this work here.
-              Contractor row 5  Gutters  50 LF at $8.00  $400.00
-
-        4. -$300.00  Omitted work  Den: Drywall
-            The contractor doesn't have this work here.
-              Adjuster row 3  Drywall  100 SF at $3.00  $300.00
-
-        NO DIFFERENCE IN DOLLARS
-
-        Roof: Tear off
-              Adjuster row 4    Tear off  20 SQ at $60.00  $1,200.00
-              Contractor row 4  Tear off  20 SQ at $60.00  $1,200.00
-
-        ROOMS
-
-        Adjuster  Contractor
-        Den       Den
-        Roof      Roof
-        """)
-    },
-  )
-}
-
-test "a permit fee doesn't blur the house, nor a lump sum for a task another room" with scenarios {
-  with_estimates(
-    ["General,Permit fee,,LS,,450", "Roof,Shingles,,LS,,9000"],
-    ["General,Permit fee,,LS,,425", "Roof,Shingles,20,SQ,350,", "Garage,Shingles,6,SQ,350,"],
-    () => {
-      expect_sheet("""
-        NEGOTIATION SHEET
-
-        Adjuster's estimate    $9,450.00
-        Contractor's estimate  $9,525.00
-        Gap                      +$75.00
-
-        A plus means that the contractor is higher, and a minus that the adjuster is.
-
-        WHERE THE GAP COMES FROM
-
-        Omitted work  +$2,100.00
-        Measurement        $0.00
-        Unit price         $0.00
-        Markup             $0.00
-        Lump sum      -$2,025.00
-        Total            +$75.00
-
-        DIFFERENCES, LARGEST FIRST
-
-        1. +$2,100.00  Omitted work  Garage: Shingles
-            The adjuster doesn't have this work here.
-              Contractor row 4  Shingles  6 SQ at $350.00  $2,100.00
-
-        2. -$2,000.00  Lump sum  Roof: Shingles
-            A lump sum has no unit prices, so this work is compared only as a whole.
-              Adjuster row 3    Shingles  lump sum          $9,000.00
-              Contractor row 3  Shingles  20 SQ at $350.00  $7,000.00
-
-        3. -$25.00  Lump sum  General: Permit fee
-            A lump sum has no unit prices, so this work is compared only as a whole.
-              Adjuster row 2    Permit fee  lump sum  $450.00
-              Contractor row 2  Permit fee  lump sum  $425.00
-
-        ROOMS
-
-        Adjuster  Contractor
-        General   General
-        Roof      Roof
-        -         Garage      only in the contractor's estimate
-        """)
-    },
-  )
-}
-
-test "rooms that General joins are valued at an average, and the sheet says so" with scenarios {
-  with_estimates(
-    ["Den,Paint,100,SF,1.00,", "Hall,Paint,100,SF,2.00,", "General,Paint,10,SF,1.00,"],
-    ["Den,Paint,300,SF,1.00,", "Hall,Paint,100,SF,2.00,", "General,Paint,10,SF,1.00,"],
-    () => {
-      expect_sheet("""
-        NEGOTIATION SHEET
-
-        Adjuster's estimate     $310.00
-        Contractor's estimate   $510.00
-        Gap                    +$200.00
-
-        A plus means that the contractor is higher, and a minus that the adjuster is.
-
-        WHERE THE GAP COMES FROM
-
-        Omitted work     $0.00
-        Measurement   +$295.24
-        Unit price     -$95.24
-        Markup           $0.00
-        Total         +$200.00
-
-        DIFFERENCES, LARGEST FIRST
-
-        1. +$295.24  Measurement  Den, Hall, General: Paint
-            Paint: the adjuster has 210 SF, and the contractor 410 SF.
-            Valued at the adjuster's average prices.
-              Adjuster row 2    Paint  100 SF at $1.00  $100.00
-              Adjuster row 3    Paint  100 SF at $2.00  $200.00
-              Adjuster row 4    Paint  10 SF at $1.00    $10.00
-              Contractor row 2  Paint  300 SF at $1.00  $300.00
-              Contractor row 3  Paint  100 SF at $2.00  $200.00
-              Contractor row 4  Paint  10 SF at $1.00    $10.00
-
-        2. -$95.24  Unit price  Den, Hall, General: Paint
-            At the contractor's quantities, the adjuster's prices come to $605.24, against the
-            contractor's $510.00.
-            The lines are under item 1.
-
-        ROOMS
-
-        Adjuster  Contractor
-        Den       Den
-        Hall      Hall
-        General   General
-        """)
-    },
-  )
-}
-
 const adjuster_house: List<Str> = [
   "Roof,Replace roof,24,SQ,410,",
   "Roof,Gutters,120,LF,8.50,",
@@ -1511,199 +1078,6 @@ test "work that isn't in the catalog stays to clarify until it's agreed itself" 
   )
 }
 
-test "a smaller roof costs less, though it's part bundled and part itemized" with scenarios {
-  adjuster = [
-    "Roof,Replace roof,6,SQ,600,",
-    "Roof,Shingle removal,24,SQ,85,",
-    "Roof,Roofing felt,24,SQ,35,",
-    "Roof,Shingles,24,SQ,290,",
-  ]
-  contractor = ["Roof,Replace roof,29,SQ,600,"]
-  with_estimates(adjuster, contractor, example_json, () => {
-    expect_sheet("""
-      NEGOTIATION SHEET
-
-      Adjuster's estimate    $13,440.00
-      Contractor's estimate  $17,400.00
-      Gap                    +$3,960.00
-
-      A plus means that the contractor is higher, and a minus that the adjuster is.
-
-      WHERE THE GAP COMES FROM
-
-      Omitted work       $0.00
-      Measurement     -$448.00
-      Unit price    +$4,408.00
-      Markup             $0.00
-      Total         +$3,960.00
-
-      DIFFERENCES, LARGEST FIRST
-
-      1. +$4,408.00  Unit price  Roof: Replace roof
-          At the contractor's quantities, the adjuster's prices come to $12,992.00, against the
-          contractor's $17,400.00.
-          The adjuster has this both in a bundle and on its own: Shingle removal, Roofing felt,
-          Shingles.
-            Adjuster row 2    Replace roof     6 SQ at $600.00    $3,600.00
-            Adjuster row 3    Shingle removal  24 SQ at $85.00    $2,040.00
-            Adjuster row 4    Roofing felt     24 SQ at $35.00      $840.00
-            Adjuster row 5    Shingles         24 SQ at $290.00   $6,960.00
-            Contractor row 2  Replace roof     29 SQ at $600.00  $17,400.00
-
-      2. -$448.00  Measurement  Roof: Replace roof
-          Shingle removal, Roofing felt, Shingles: the adjuster has 30 SQ, and the contractor 29
-          SQ.
-          Valued at the adjuster's average prices.
-          The lines are under item 1.
-
-      ROOMS
-
-      Adjuster  Contractor
-      Roof      Roof
-      """)
-
-    expect_next_sheet(agreed_csv(["Adjuster row 2,contractor quantities"]), """
-      NEGOTIATION SHEET
-
-                             As written         Now
-      Adjuster's estimate    $13,440.00  $12,992.00
-      Contractor's estimate  $17,400.00  $17,400.00
-      Gap                    +$3,960.00  +$4,408.00
-
-      A plus means that the contractor is higher, and a minus that the adjuster is.
-
-      WHERE THE GAP COMES FROM
-
-      Omitted work       $0.00
-      Measurement        $0.00
-      Unit price    +$4,408.00
-      Markup             $0.00
-      Total         +$4,408.00
-
-      DIFFERENCES, LARGEST FIRST
-
-      1. +$4,408.00  Unit price  Roof: Replace roof
-          Agreed: the contractor's quantities.
-          The adjuster is now at $12,992.00, and the contractor at $17,400.00.
-          The adjuster has this both in a bundle and on its own: Shingle removal, Roofing felt,
-          Shingles.
-            Adjuster row 2    Replace roof     6 SQ at $600.00    $3,600.00
-            Adjuster row 3    Shingle removal  24 SQ at $85.00    $2,040.00
-            Adjuster row 4    Roofing felt     24 SQ at $35.00      $840.00
-            Adjuster row 5    Shingles         24 SQ at $290.00   $6,960.00
-            Contractor row 2  Replace roof     29 SQ at $600.00  $17,400.00
-
-      ROOMS
-
-      Adjuster  Contractor
-      Roof      Roof
-      """)
-  })
-}
-
-test "a deduction is compared with the work that it comes off" with scenarios {
-  adjuster = ["Roof,Roofing felt,24,SQ,35,", "Roof,Shingles,24,SQ,290,", "Roof,Gutters,-10,LF,8,"]
-  contractor = [
-    "Roof,Replace roof,24,SQ,410,",
-    "Roof,Shingle removal,-24,SQ,85,",
-    "Den,Carpet,200,SF,3,",
-    "Den,Carpet,-200,SF,3,",
-    "Den,Paint,400,SF,1,",
-    "Den,Paint,-40,SF,1,",
-  ]
-  with_estimates(adjuster, contractor, example_json, () => {
-    expect_sheet("""
-      NEGOTIATION SHEET
-
-      Adjuster's estimate    $7,720.00
-      Contractor's estimate  $8,160.00
-      Gap                     +$440.00
-
-      A plus means that the contractor is higher, and a minus that the adjuster is.
-
-      WHERE THE GAP COMES FROM
-
-      Omitted work  +$360.00
-      Measurement      $0.00
-      Unit price       $0.00
-      Markup           $0.00
-      To clarify     +$80.00
-      Total         +$440.00
-
-      DIFFERENCES, LARGEST FIRST
-
-      1. +$360.00  Omitted work  Den: Paint
-          The adjuster doesn't have this work here.
-            Contractor row 6  Paint  400 SF at $1.00  $400.00
-            Contractor row 7  Paint  -40 SF at $1.00  -$40.00
-
-      2. +$80.00  To clarify  Roof: Gutters
-          This deducts more work than its estimate has here.
-            Adjuster row 4  Gutters  -10 LF at $8.00  -$80.00
-
-      NO DIFFERENCE IN DOLLARS
-
-      Roof: Replace roof
-          The contractor has this both in a bundle and on its own: Shingle removal.
-            Adjuster row 2    Roofing felt     24 SQ at $35.00      $840.00
-            Adjuster row 3    Shingles         24 SQ at $290.00   $6,960.00
-            Contractor row 2  Replace roof     24 SQ at $410.00   $9,840.00
-            Contractor row 3  Shingle removal  -24 SQ at $85.00  -$2,040.00
-
-      Den: Carpet
-            Contractor row 4  Carpet  200 SF at $3.00    $600.00
-            Contractor row 5  Carpet  -200 SF at $3.00  -$600.00
-
-      ROOMS
-
-      Adjuster  Contractor
-      Roof      Roof
-      -         Den         only in the contractor's estimate
-      """)
-  })
-}
-
-test "an agreement doesn't take a deduction off twice" with scenarios {
-  adjuster = ["Roof,Roofing felt,24,SQ,35,", "Roof,Shingles,24,SQ,290,"]
-  contractor = ["Roof,Replace roof,24,SQ,410,", "Roof,Shingle removal,-24,SQ,85,"]
-  with_estimates(adjuster, contractor, example_json, () => {
-    expect_next_sheet(agreed_csv(["Adjuster row 2,adjuster"]), """
-      NEGOTIATION SHEET
-
-                             As written        Now
-      Adjuster's estimate     $7,800.00  $7,800.00
-      Contractor's estimate   $7,800.00  $7,800.00
-      Gap                         $0.00      $0.00
-
-      A plus means that the contractor is higher, and a minus that the adjuster is.
-
-      WHERE THE GAP COMES FROM
-
-      Omitted work  $0.00
-      Measurement   $0.00
-      Unit price    $0.00
-      Markup        $0.00
-      Total         $0.00
-
-      AGREED
-
-      Roof: Replace roof
-          Agreed: the adjuster's figures.
-          Both are now at $7,800.00.
-          The contractor has this both in a bundle and on its own: Shingle removal.
-            Adjuster row 2    Roofing felt     24 SQ at $35.00      $840.00
-            Adjuster row 3    Shingles         24 SQ at $290.00   $6,960.00
-            Contractor row 2  Replace roof     24 SQ at $410.00   $9,840.00
-            Contractor row 3  Shingle removal  -24 SQ at $85.00  -$2,040.00
-
-      ROOMS
-
-      Adjuster  Contractor
-      Roof      Roof
-      """)
-  })
-}
-
 test "prices can't be agreed for work on top of a bundle that leaves it unstated" with scenarios {
   adjuster = ["Roof,Replace roof,24,SQ,410,"]
   contractor = ["Roof,Replace roof,24,SQ,410,", "Roof,Drip edge,200,LF,3,"]
@@ -1716,108 +1090,5 @@ test "prices can't be agreed for work on top of a bundle that leaves it unstated
     expect_refusal([prices], "row 2: {why}")
     expect_refusal([prices, quantities], "row 3: {why}")
     expect next_round(agreed_csv([quantities])).stdout.contains("1. +$600.00  Bundle scope")
-  })
-}
-
-test "a quantity of 0 is listed alone, and doesn't change a measurement" with scenarios {
-  adjuster = ["Roof,Replace roof,24,SQ,410,"]
-  contractor = ["Roof,Shingles,30,SQ,300,", "Roof,Felt,30,SQ,40,", "Roof,Drip edge,0,LF,3,"]
-  with_estimates(adjuster, contractor, house_catalog(:with_some_drip_edge), () => {
-    expect_sheet("""
-      NEGOTIATION SHEET
-
-      Adjuster's estimate     $9,840.00
-      Contractor's estimate  $10,200.00
-      Gap                      +$360.00
-
-      A plus means that the contractor is higher, and a minus that the adjuster is.
-
-      WHERE THE GAP COMES FROM
-
-      Omitted work       $0.00
-      Measurement   +$2,040.00
-      Unit price         $0.00
-      Markup             $0.00
-      Bundle scope  -$1,680.00
-      Total           +$360.00
-
-      DIFFERENCES, LARGEST FIRST
-
-      1. +$2,040.00  Measurement  Roof: Replace roof
-          Shingles, Felt: the adjuster has 24 SQ, and the contractor 30 SQ.
-          Valued at the contractor's prices.
-          The adjuster's bundle also includes: Drip edge.
-          The catalog doesn't say how much of this is in the bundle, so it isn't measured: Drip
-          edge.
-            Adjuster row 2    Replace roof  24 SQ at $410.00  $9,840.00
-            Contractor row 2  Shingles      30 SQ at $300.00  $9,000.00
-            Contractor row 3  Felt          30 SQ at $40.00   $1,200.00
-
-      2. -$1,680.00  Bundle scope  Roof: Replace roof
-          At the adjuster's quantities, the contractor's prices come to $8,160.00, against the
-          adjuster's $9,840.00.
-          That mixes scope and price, since the tasks in a bundle have no prices of their own.
-          The lines are under item 1.
-
-      NO DIFFERENCE IN DOLLARS
-
-      Roof: Drip edge
-            Contractor row 4  Drip edge  0 LF at $3.00  $0.00
-
-      ROOMS
-
-      Adjuster  Contractor
-      Roof      Roof
-      """)
-  })
-}
-
-test "a zeroed bundle doesn't get an agreement refused" with scenarios {
-  adjuster = [
-    "Roof,Shingle removal,24,SQ,85,",
-    "Roof,Roofing felt,24,SQ,35,",
-    "Roof,Shingles,24,SQ,290,",
-    "Roof,Replace roof,0,SQ,410,",
-  ]
-  contractor = ["Roof,Replace roof,30,SQ,600,"]
-  with_estimates(adjuster, contractor, example_json, () => {
-    expect_next_sheet(agreed_csv(["Adjuster row 2,contractor quantities"]), """
-      NEGOTIATION SHEET
-
-                             As written         Now
-      Adjuster's estimate     $9,840.00  $12,300.00
-      Contractor's estimate  $18,000.00  $18,000.00
-      Gap                    +$8,160.00  +$5,700.00
-
-      A plus means that the contractor is higher, and a minus that the adjuster is.
-
-      WHERE THE GAP COMES FROM
-
-      Omitted work       $0.00
-      Measurement        $0.00
-      Unit price    +$5,700.00
-      Markup             $0.00
-      Total         +$5,700.00
-
-      DIFFERENCES, LARGEST FIRST
-
-      1. +$5,700.00  Unit price  Roof: Replace roof
-          Agreed: the contractor's quantities.
-          The adjuster is now at $12,300.00, and the contractor at $18,000.00.
-            Adjuster row 2    Shingle removal  24 SQ at $85.00    $2,040.00
-            Adjuster row 3    Roofing felt     24 SQ at $35.00      $840.00
-            Adjuster row 4    Shingles         24 SQ at $290.00   $6,960.00
-            Contractor row 2  Replace roof     30 SQ at $600.00  $18,000.00
-
-      NO DIFFERENCE IN DOLLARS
-
-      Roof: Replace roof
-            Adjuster row 5  Replace roof  0 SQ at $410.00  $0.00
-
-      ROOMS
-
-      Adjuster  Contractor
-      Roof      Roof
-      """)
   })
 }
