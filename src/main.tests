@@ -30,8 +30,10 @@ pub fn with_estimates(
   with_files(csv_of(adjuster), csv_of(contractor), catalog, scene)
 }
 
-pub fn expect_sheet(printed: Str) {
-  expect run_command(compare) == CommandResult { stdout: "{printed}\n" }
+pub fn expect_sheet(printed: Str) { expect_sheet_with("", printed) }
+
+pub fn expect_sheet_with(options: Str, printed: Str) {
+  expect run_command("{compare} {options}") == CommandResult { stdout: "{printed}\n" }
 }
 
 pub fn next_round(agreed: Str) -> CommandResult {

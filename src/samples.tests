@@ -30,7 +30,7 @@ pub fn house_catalog(roof: Roof = :with_felt) -> Text {
   template = `
     {"tasks": [
        {"name": "Tear off", "unit": "SQ"}, {"name": "Shingles", "unit": "SQ"},
-       {"name": "Felt", "unit": "SQ"},
+       {"name": "Felt", "unit": "SQ", "other_units": {"roll": 4}},
        {"name": "Drip edge", "unit": "LF"}, {"name": "Gutters", "unit": "LF"},
        {"name": "Drywall", "unit": "SF"}, {"name": "Primer", "unit": "SF"},
        {"name": "Paint", "unit": "SF"}, {"name": "Carpet", "unit": "SF"},

@@ -105,3 +105,88 @@ test "an agreement doesn't take a deduction off twice" with scenarios {
       """)
   })
 }
+
+test "work that nets to 0 still holds back the other side's work in another room" with scenarios {
+  adjuster = ["Hall,Carpet,100,SF,3,"]
+  contractor = ["Den,Carpet,200,SF,3,", "Den,Carpet,-200,SF,3,"]
+  with_estimates(adjuster, contractor, () => {
+    expect_sheet("""
+      NEGOTIATION SHEET
+
+      Adjuster's estimate     $300.00
+      Contractor's estimate     $0.00
+      Gap                    -$300.00
+
+      A plus means that the contractor is higher, and a minus that the adjuster is.
+
+      WHERE THE GAP COMES FROM
+
+      Omitted work     $0.00
+      Measurement      $0.00
+      Unit price       $0.00
+      Markup           $0.00
+      To clarify    -$300.00
+      Total         -$300.00
+
+      DIFFERENCES, LARGEST FIRST
+
+      1. -$300.00  To clarify  Hall: Carpet
+          This may be the same work as the contractor's row 3 (Den: Carpet), under another room.
+          If the rooms are the same, join them with --pair.
+            Adjuster row 2  Carpet  100 SF at $3.00  $300.00
+
+      NO DIFFERENCE IN DOLLARS
+
+      Den: Carpet
+            Contractor row 2  Carpet  200 SF at $3.00    $600.00
+            Contractor row 3  Carpet  -200 SF at $3.00  -$600.00
+
+      ROOMS
+
+      Adjuster  Contractor
+      Hall      -           only in the adjuster's estimate
+      -         Den         only in the contractor's estimate
+      """)
+  })
+}
+
+test "a deduction under General joins every room that has its task" with scenarios {
+  adjuster = ["Den,Paint,400,SF,1,"]
+  contractor = ["Den,Paint,400,SF,1,", "Hall,Paint,200,SF,1,", "General,Paint,-50,SF,1,"]
+  with_estimates(adjuster, contractor, () => {
+    expect_sheet("""
+      NEGOTIATION SHEET
+
+      Adjuster's estimate     $400.00
+      Contractor's estimate   $550.00
+      Gap                    +$150.00
+
+      A plus means that the contractor is higher, and a minus that the adjuster is.
+
+      WHERE THE GAP COMES FROM
+
+      Omitted work     $0.00
+      Measurement   +$150.00
+      Unit price       $0.00
+      Markup           $0.00
+      Total         +$150.00
+
+      DIFFERENCES, LARGEST FIRST
+
+      1. +$150.00  Measurement  Den, Hall, General: Paint
+          Paint: the adjuster has 400 SF, and the contractor 550 SF.
+          Valued at the adjuster's prices.
+            Adjuster row 2    Paint  400 SF at $1.00  $400.00
+            Contractor row 2  Paint  400 SF at $1.00  $400.00
+            Contractor row 3  Paint  200 SF at $1.00  $200.00
+            Contractor row 4  Paint  -50 SF at $1.00  -$50.00
+
+      ROOMS
+
+      Adjuster  Contractor
+      Den       Den
+      -         Hall        only in the contractor's estimate
+      -         General     only in the contractor's estimate
+      """)
+  })
+}
