@@ -38,7 +38,7 @@ test "the sheet's own wording means the same as the short one" {
   expect read_terms("{each("", "the ", "The  ")}{side}{each("'s", "’s", "'S")} {long}") == terms
 }
 
-test "no other wording is read" {
+test "an agreement is read only in its short wording or the sheet's own" {
   value = each(
     "the adjuster",
     "adjuster's",

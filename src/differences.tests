@@ -138,7 +138,7 @@ test "a bundle that's answered in its own room doesn't excuse another room" {
   expect found([roof], [roof, "Shed,Shingles,2,SQ,300,"]) == "omitted +$600.00, rounding $0.00"
 }
 
-test "but one that's only half answered may include a room that the other side adds" {
+test "a bundle that's only half answered may include a room that the other side adds" {
   expect found([roof], ["Roof,Replace roof,10,SQ,400,", "Back slope,Shingles,10,SQ,300,"])
     == "measurement -$4,000.00, unresolved +$3,000.00"
 }
@@ -171,7 +171,7 @@ test "a named group is one difference, for what's left of its gap" {
   ) == "unit_price +$1,000.00, markup +$200.00"
 }
 
-test "other markup is compared on the work now" {
+test "markup that isn't agreed is compared on the work now" {
   expect found(
     [adjuster_paint, ",O&P,10,%,,"],
     [contractor_paint, "Roof,Gutters,10,LF,10,", ",O&P,20,%,,"],
@@ -188,7 +188,7 @@ test "an agreement doesn't turn a tax on materials into a percentage of all the 
   ) == "omitted +$100.00, markup +$7.00, markup $0.00"
 }
 
-test "what's still open is named as it would be for any other group" {
+test "what an agreement leaves open is named as it would be for any other group" {
   expect found([adjuster_paint], [contractor_paint], ["Adjuster row 2,adjuster quantities"])
     == "unit_price +$1,000.00"
   expect found([adjuster_paint], [contractor_paint], ["Adjuster row 2,contractor prices"])

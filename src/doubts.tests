@@ -183,7 +183,7 @@ test "the same number of bundles on each side doesn't say how much of a task the
   ) is :unresolved(:in_other_room(_))
 }
 
-test "nor does a bundle's quantity in a unit that the catalog can't convert" {
+test "a bundle in a unit that doesn't convert may have some of its tasks to spare" {
   expect cause_of_last(
     ["Roof,Replace roof,1,EA,12000,"],
     ["Roof,Replace roof,1,EA,9600,", "Garage,Shingles,6,SQ,400,"],
@@ -213,13 +213,13 @@ test "a matched lump sum may cover other work only if its side comes to more in 
     == "part of row 2"
 }
 
-test "it may be matched by a measured line or a percentage, but has to be a lump sum itself" {
+test "a matched line covers other work only if it's a lump sum, whatever it's matched by" {
   answer = each("Den,Repairs,10,HR,50,", ",Repairs,5,%,,10")
   expect doubt_about_last([repairs], [answer, den_paint]) == "part of row 2"
   expect doubt_about_last(["Den,Repairs,100,HR,50,"], [fewer_repairs, den_paint]) == "omitted"
 }
 
-test "it speaks only for its own room, and General is a room like any other" {
+test "a matched lump sum speaks only for its own room, and General is a room like any other" {
   (general, dumpster) = ("General,Repairs,,,,5000", "Job site,Dumpster,1,EA,550,")
   expect doubt_about_last([general], [fewer_repairs, dumpster]) == "part of row 2"
   expect doubt_about_last([general], [fewer_repairs, den_paint]) == "omitted"
@@ -298,7 +298,7 @@ test "a settled bundle still keeps its work from being called omitted" {
   expect deal.cited([den], [den, loft_paint], [2]) == "omitted"
 }
 
-test "so does a settled lump sum that's matched, if it was written as the larger" {
+test "a settled lump sum still holds back work if it's matched, and was written as the larger" {
   deal = each_deal()
   expect deal.cited([repairs], [fewer_repairs, den_paint], [2]) == "row 2"
   expect deal.cited([fewer_repairs], [repairs, den_paint], [2]) == "omitted"

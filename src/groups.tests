@@ -53,7 +53,7 @@ test "a deduction joins its own side's work in its room, and under General" {
   expect grouped(["Den,Paint,-1,SF,1,", "General,Paint,,,,9"]) == " | a1 a2"
 }
 
-test "a credit doesn't, and nor does a negative markup" {
+test "neither a credit nor a negative markup joins its own side's lines" {
   expect grouped(["Den,Paint,9,SF,1,", "Den,Paint,,,,-5"]) == " | a1, a2"
   expect grouped([",O&P,9,HR,1,", ",O&P,-1,HR,1,"]) == " | a1, a2"
 }

@@ -12,22 +12,22 @@ test "a percentage of all the work is worked out again, even if it was rounded a
   expect followed("0", ",O&P,20,%,,", 150_000) == 30_000
 }
 
-test "any other percentage is in proportion to the work" {
+test "a percentage that isn't of all the work moves in proportion to the work" {
   expect followed("9000", ",Tax,7,%,,252", 980_000) == 27_440
   expect followed("1000", ",O&P,20,%,,200.02", 900_000) == 180_018
   expect followed("9000", "Den,Tax,7,%,,252", 0) == 0
 }
 
-test "it keeps its amount if its estimate had no work" {
+test "a percentage that isn't of all the work keeps its amount if its estimate had no work" {
   expect followed("0", ",Tax,7,%,,252", 980_000) == 25_200
 }
 
-test "either kind keeps its amount while the work is as written" {
+test "any percentage keeps its amount while the work is as written" {
   expect followed("1000", ",O&P,20,%,,200.01", 100_000) == 20_001
   expect followed("1000", ",Tax,7,%,,30", 100_000) == 3000
 }
 
-test "half a cent is rounded away from zero" {
+test "half a cent of a percentage is rounded away from zero" {
   sign = each(1, -1)
   expect followed("1000", ",O&P,10,%,,", sign * 105) == sign * 11
   expect followed("1000", ",Tax,7,%,,10", sign * 250) == sign * 3

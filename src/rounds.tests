@@ -88,7 +88,7 @@ test "each side keeps its own prices or quantities, unless those are agreed too"
   expect agreeing(paint, ["contractor prices", "contractor quantities"]) == "$600.00 $600.00"
 }
 
-test "any other repeat is refused at the later row" {
+test "a group's later row is refused, unless one agrees quantities and the other prices" {
   value = each("adjuster", "5", "adjuster prices", "contractor prices")
   expect agreeing(paint, ["adjuster prices", value]) == "row 3: row 2 {repeated}"
   expect agreeing(paint, [value, "adjuster prices"]) == "row 3: row 2 {repeated}"

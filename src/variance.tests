@@ -18,7 +18,7 @@ test "several lines for one task are stretched together" {
     == "measurement -150, price 50, by adjuster"
 }
 
-test "so are lines that call it by different names" {
+test "lines that call one task by different names are stretched together" {
   expect split(["Den,Primer,100,SF,1,", "Den,Seal and prime,100,SF,2,"], ["Den,Primer,100,SF,2,"])
     == "measurement -150, price 50, by adjuster"
 }
@@ -49,12 +49,12 @@ test "a bundle is stretched if its tasks all differ alike" {
   expect split([roof], itemized) == "measurement 1,600, price 240, by adjuster"
 }
 
-test "otherwise the itemized side's prices are used" {
+test "the itemized side's prices are used if a bundle's tasks don't all differ alike" {
   itemized = ["Roof,RFG TEAR,20,SQ,70,", "Roof,Roofing felt,20,SQ,40,", "Roof,Shingles,23,SQ,300,"]
   expect split([roof], itemized) == "measurement 900, price 200, by contractor"
 }
 
-test "they're used too if the bundle has a task that they lack, and it would grow or shrink" {
+test "the other side's prices are used if a bundle with a task that it lacks would be stretched" {
   ceiling = "Den,Replace ceiling,180,SF,5.60,"
   expect split([ceiling], ["Den,Paint,600,SF,1.05,"])
     == "measurement 441, price -819, by contractor"
@@ -62,7 +62,7 @@ test "they're used too if the bundle has a task that they lack, and it would gro
     == "measurement -200, price -648, by contractor"
 }
 
-test "such a bundle still values a measurement if the other side's prices don't fit" {
+test "a bundle with an unshared task values a measurement if the other side's prices don't fit" {
   nothing = ["Roof,Shingles,1,SQ,300,", "Roof,Shingles,-1,SQ,300,"]
   expect split([roof], nothing) == "measurement -8,000, price 0, by adjuster"
   expect split(nothing, [roof]) == "measurement 8,000, price 0, by contractor"
@@ -82,12 +82,12 @@ fn split_of_finishes(adjuster: [Str], contractor: [Str]) -> Text? {
   split(adjuster, contractor, catalog.read(source))
 }
 
-test "or if the other side's would stretch a bundle like that too" {
+test "the adjuster's bundle values a measurement if each side's has an unshared task" {
   expect split_of_finishes(["Den,Ceiling,100,SF,5,"], ["Den,Finish,300,SF,2,"])
     == "measurement 1,000, price -900, by adjuster"
 }
 
-test "but not if a side's own line for the task can take the whole difference" {
+test "bundles with unshared tasks stay as they are if an itemized line can take the difference" {
   with_paint = ["Den,Ceiling,100,SF,5,", "Den,Paint,50,SF,1,"]
   finish = ["Den,Finish,300,SF,2,"]
   expect split_of_finishes(with_paint, finish) == "measurement 150, price -100, by adjuster"
@@ -121,7 +121,7 @@ test "units that don't convert aren't split" {
   expect split(["Roof,Replace roof,1,EA,9000,"], ["Roof,Shingles,20,SQ,300,"]) is none
 }
 
-test "nor is a group in which only some of them convert" {
+test "a group isn't split if only some of its units convert" {
   bundle = "Den,Prime and paint,100,SF,2,"
   itemized: List<Str> = ["Den,Primer,120,SF,1,", "Den,Paint,3,HR,50,"]
   expect split([bundle], itemized) is none
@@ -135,7 +135,7 @@ test "overlapping bundles at the same prices differ only in measurement" {
   expect split(adjuster, contractor) == "measurement 140, price 0, by adjuster"
 }
 
-test "so do a bundle and all of its tasks" {
+test "a bundle beside all of its tasks, at the same prices, differs only in measurement" {
   tasks = ["Den,Primer,10,SF,1,", "Den,Paint,10,SF,3,"]
   expect split(tasks + ["Den,Prime and paint,50,SF,2,"], tasks + ["Den,Prime and paint,80,SF,2,"])
     == "measurement 60, price 0, by adjuster"
@@ -159,13 +159,13 @@ test "prices that would make less work cost more give way to the other side's" {
   expect split(mixed, less) == "measurement -30, price 70, by contractor"
 }
 
-test "the group isn't split if both sides' prices would do that" {
+test "a group isn't split if both sides' prices would make less work cost more" {
   mixed = ["Den,Prime and paint,10,SF,5,", "Den,Primer,90,SF,1,", "Den,Paint,90,SF,1,"]
   less = ["Den,Prime and paint,80,SF,5,", "Den,Primer,10,SF,1,", "Den,Paint,10,SF,1,"]
   expect split(mixed, less) is none and split(less, mixed) is none
 }
 
-test "nor if the cents that lines were rounded by would" {
+test "a group isn't split if its lines' rounded cents would make less work cost more" {
   halves = ["Den,Paint,0.5,SF,1.01,", "Den,Paint,0.5,SF,1.01,"]
   expect split(["Den,Paint,1.001,SF,1.01,"], halves) is none
 }

@@ -70,7 +70,7 @@ type CentsPerFoot = Int where 0 <= it <= 2
 data Felt { count: Count, unit: FeltUnit, price: CentsPerFoot }
 type Felts = List<Felt> where it.size <= 4
 
-test "it's an average just if the work has several prices, once units are converted" (
+test "one task is valued at an average just if it has several prices, once units are converted" (
   drawn: Felts,
 ) {
   felts = drawn + [Felt { count: 1, unit: :foot, price: 1 }]
@@ -172,7 +172,7 @@ test "a task with no quantity in its bundle counts toward price, and the sheet s
   ]
 }
 
-test "the adjuster's own line for that task isn't stretched" {
+test "a line isn't stretched if the other side's bundle leaves its task unstated" {
   found = differences_with_drip_edge(
     ["Roof,Shingles,24,SQ,400,", "Roof,Drip edge,150,LF,4,"],
     :contractor,
@@ -181,14 +181,14 @@ test "the adjuster's own line for that task isn't stretched" {
     == ["measurement -160000", "unit_price -20000"]
 }
 
-test "that task is scope if it's charged on top of the bundle, and can't be split alone" {
+test "an unstated task is scope if it's charged on top of its bundle, and can't be split alone" {
   edge = "Roof,Drip edge,150,LF,4,"
   on_top = differences_with_drip_edge(["Roof,Roof,20,SQ,420,", edge])
   expect on_top.size == 1 and on_top[0].cause is :bundle_scope(_) and on_top[0].amount == 60000
   expect differences_with_drip_edge([edge])[0].cause is :inseparable
 }
 
-test "it's still scope once the quantities are agreed" {
+test "an unstated task on top of its bundle is still scope once the quantities are agreed" {
   [open] = differences_with_drip_edge(
     ["Roof,Roof,24,SQ,420,", "Roof,Drip edge,150,LF,4,"],
     agreed: ["Adjuster row 2,contractor quantities"],

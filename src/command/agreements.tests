@@ -219,7 +219,7 @@ test "a lump sum's prices can't be agreed" with scenarios {
   })
 }
 
-test "nor can quantities that the other side's prices don't fit" with scenarios {
+test "quantities can't be agreed if the other side's prices don't fit them" with scenarios {
   with_estimates(
     ["Roof,Replace roof,20,SQ,400,"],
     ["Roof,Tear off,22,SQ,80,", "Roof,Felt,22,SQ,40,", "Roof,Shingles,25,SQ,330,"],

@@ -73,7 +73,8 @@ test "a settled line that isn't in the catalog no longer holds back omitted work
   )
 }
 
-test "another line that isn't settled is cited instead" with scenarios {
+test "once a cited line is settled, another that isn't settled is cited in its place"
+    with scenarios {
   with_estimates(
     ["Den,Drywall,100,SF,3,", "Den,Baseboard,40,LF,4,"],
     [

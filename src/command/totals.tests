@@ -100,7 +100,7 @@ test "an estimate's total in other words is refused" with scenarios {
   )
 }
 
-test "so is a total that calls its room by another name" with scenarios {
+test "a total that calls its room by another name is refused" with scenarios {
   with_estimates(
     ["MBR,Paint,100,SF,1.00,"],
     ["MBR,Paint,100,SF,2.00,", "MBR,Totals: Master bedroom,1,LS,200,"],

@@ -260,7 +260,7 @@ test "a measurement has no price for work that one side lacks, if either side is
   expect_only_shared_work_measured(stated(drawn), sides, task_prices)
 }
 
-test "nor if a side has its own line for each shared task, whatever the bundles are called" (
+test "a measurement has no price for unshared work, if a side has a line for each shared task" (
   drawn: Recipes,
   bundle_size: Quantity,
   itemized: [Quantity; 4],
