@@ -398,22 +398,20 @@ fn price_cause(lines: [Line], priced_by: Side) -> Cause {
   if differs_in_scope { :bundle_scope(priced_by) } else { :unit_price(priced_by) }
 }
 
-// Divides a group's gap between two causes, given the exact dollars of each. The lines were rounded
-// to cents, and those cents never go to a cause that's exactly nothing.
+// Divides a group's gap between two causes, given the exact dollars of each.
 fn in_two(
   lines: [Line],
   now: Standing,
   first: (Cause, Fraction),
   second: (Cause, Fraction),
 ) -> List<Difference> {
-  match (first.1.is_zero(), second.1.is_zero()) {
-    (true, true) => [as_a_whole(lines, now, :rounding)]
-    (true, false) => [as_a_whole(lines, now, second.0)]
-    (false, true) => [as_a_whole(lines, now, first.0)]
-    (false, false) => {
-      amount = money.to_cents(first.1) else fail TooLarge { line: lines[0] }
-      rest = now.gap() - amount
-      portions: (Portion, Portion) = if i128(amount).abs() >= rest.abs() {
+  division = money.divide(now.gap(), first.1, second.1) else fail TooLarge { line: lines[0] }
+  match (division.first, division.second) {
+    (none, none) => [as_a_whole(lines, now, :rounding)]
+    (none, some(_)) => [as_a_whole(lines, now, second.0)]
+    (some(_), none) => [as_a_whole(lines, now, first.0)]
+    (some(amount), some(rest)) => {
+      portions: (Portion, Portion) = if amount.abs() >= rest.abs() {
         (:larger, :smaller)
       } else {
         (:smaller, :larger)

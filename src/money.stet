@@ -27,6 +27,24 @@ pub fn read_number(text: Str, places: Int) -> Int? {
 // Rounds to the nearest cent, or returns none if the amount is too large for an Int.
 pub fn to_cents(dollars: Fraction) -> Int? { dollars.times(Fraction(100)).rounded() }
 
+// The cents that go to each of two causes. A cause that's exactly nothing gets none.
+pub data Division { first: Cents? = none, second: Cents? = none }
+
+// Divides a gap between two causes, given the exact dollars of each. The gap also has the cents by
+// which its lines were rounded, and those go to the last cause that isn't exactly nothing. Returns
+// none if the first cause's part is too large.
+pub fn divide(gap: Cents, first: Fraction, second: Fraction) -> Division? {
+  match (first.is_zero(), second.is_zero()) {
+    (true, true) => Division {}
+    (true, false) => Division { second: gap }
+    (false, true) => Division { first: gap }
+    (false, false) => {
+      cents = i128(try to_cents(first))
+      Division { first: cents, second: gap - cents }
+    }
+  }
+}
+
 // The result is in dollars.
 pub fn percent_of(percent: Fraction, amount: Cents) -> Fraction {
   percent.times(Fraction(amount)).over(Fraction(10_000))
@@ -68,6 +86,13 @@ test read_number {
   "$-$5", 2      => none
   "1e3", 2       => none
   "", 2          => none
+}
+
+test divide {
+  1, Fraction(0), Fraction(0)   => Division { first: none, second: none }
+  201, Fraction(0), Fraction(2) => Division { first: none, second: some(201) }
+  101, Fraction(1), Fraction(0) => Division { first: some(101), second: none }
+  301, Fraction(1), Fraction(2) => Division { first: some(100), second: some(201) }
 }
 
 test is_within_a_cent {

@@ -19,11 +19,10 @@ pub data Variance {
 // task that the other side lacks.
 pub type Method = in_proportion | item_by_item | holding_unshared_work
 
-// The cents of the group's gap that the sheet calls Measurement, or none if that's too large. The
-// cents by which the lines were rounded never go to a cause that's exactly nothing.
+// The cents of the group's gap that the sheet calls Measurement, or none if that's too large.
 pub fn Variance.measurement_in(self, gap: Cents) -> Cents? {
-  if @price.is_zero() and not @measurement.is_zero() { return gap }
-  i128(try money.to_cents(@measurement))
+  division = try money.divide(gap, @measurement, @price)
+  division.first else 0
 }
 
 // Returns none if the units don't convert, if there's no quantity to compare, or if neither side's
