@@ -26,6 +26,8 @@ pub type Cause =
   | lump_sum
   | inseparable
   | rounding
+  | no_difference  // the quantities, the prices and the cents all agree
+  | settled        // an agreement has brought both sides to one amount
 
 // How much of its group's gap a difference is. A smaller portion doesn't list the lines again.
 pub type Portion = whole | larger | smaller
@@ -132,11 +134,17 @@ spec fn is_fair_to(difference: Difference, group: [Line], rooms: Rooms) -> Bool 
   }
 }
 
+spec fn agrees_if_it_says_so(difference: Difference) -> Bool {
+  (difference.cause is :settled) == difference.now.is_settled()
+    and if difference.cause is :settled | :no_difference { difference.amount == 0 }
+}
+
 pub spec fn keeps_lump_sums_whole(difference: Difference) -> Bool {
   if difference.lines.any(line => line.pricing is :lump_sum) {
     difference.amount == difference.now.exact_gap()
       and not difference.now.is_agreed_in_parts()
-      and difference.cause is :lump_sum | :markup | :omitted | :unresolved(_)
+      and (difference.cause is :lump_sum | :markup | :omitted | :unresolved(_)
+        or (difference.cause is :settled and difference.amount == 0))
   }
 }
 
@@ -216,6 +224,11 @@ pub fn find(lines: [Line], rooms: Rooms, agreed: [Agreement] = []) -> List<Diffe
   // A lump sum is only ever compared or agreed as a whole.
   claim if succeeds {
     every difference in result { keeps_lump_sums_whole(difference) }
+  }
+
+  // No dollars go to a cause which says that the sides agree.
+  claim if succeeds {
+    every difference in result { agrees_if_it_says_so(difference) }
   }
 
   index = Index(lines, rooms)
@@ -303,8 +316,15 @@ fn as_a_whole(lines: [Line], now: Standing, cause: Cause) -> Difference {
   Difference { cause, amount: now.gap(), lines, now, portion: :whole }
 }
 
+// The exact dollars agree, so only rounding can leave a cent (rule 5 in NOTES.md).
+fn of_agreeing_group(lines: [Line], now: Standing) -> Difference {
+  as_a_whole(lines, now, if now.gap() == 0 { :no_difference } else { :rounding })
+}
+
 // A named group is one difference, for whatever its terms leave open.
 fn of_named_group(lines: [Line], now: Standing, terms: Terms) -> Difference {
+  if now.is_settled() { return as_a_whole(lines, now, :settled) }
+
   cause: Cause = match terms {
     :quantities(side) if variance.of(lines, side.other())?.price.is_zero() == true => :rounding
     :quantities(side) => price_cause(lines, side.other())
@@ -320,6 +340,7 @@ fn of_one_sided_group(lines: [Line], now: Standing, doubt: Doubt?) -> Difference
   proved require now.keeps_lump_sums_whole(lines)
   claim result.amount == now.exact_gap() and result.now == now and result.portion is :whole
   claim identical(result.lines[..], lines) and keeps_lump_sums_whole(result)
+  claim agrees_if_it_says_so(result)
   claim (result.cause is :omitted)
     == (now.deal is none
       and doubt is none
@@ -328,13 +349,12 @@ fn of_one_sided_group(lines: [Line], now: Standing, doubt: Doubt?) -> Difference
 
   if now.deal is some(deal) { return of_named_group(lines, now, deal.terms) }
   if lines.any(line => line.is_markup()) { return as_a_whole(lines, now, :markup) }
-  if comes_to_nothing(lines) { return as_a_whole(lines, now, :rounding) }
+  if comes_to_nothing(lines) { return of_agreeing_group(lines, now) }
 
   as_a_whole(lines, now, if doubt is some(reason) { :unresolved(reason) } else { :omitted })
 }
 
-// The quantities and the exact dollars are 0, so only rounding can leave a cent (rule 5 in
-// NOTES.md).
+// The stated quantities and the exact dollars both net to 0.
 fn comes_to_nothing(lines: [Line]) -> Bool {
   var dollars = Fraction(0)
   for line in lines {
@@ -366,7 +386,9 @@ fn of_group(lines: [Line], now: Standing, round: Round) -> List<Difference> {
 
   claim if succeeds {
     every difference in result {
-      difference.cause is not :omitted and keeps_lump_sums_whole(difference)
+      difference.cause is not :omitted
+        and keeps_lump_sums_whole(difference)
+        and agrees_if_it_says_so(difference)
     }
   }
 
@@ -407,7 +429,7 @@ fn in_two(
 ) -> List<Difference> {
   division = money.divide(now.gap(), first.1, second.1) else fail TooLarge { line: lines[0] }
   match (division.first, division.second) {
-    (none, none) => [as_a_whole(lines, now, :rounding)]
+    (none, none) => [of_agreeing_group(lines, now)]
     (none, some(_)) => [as_a_whole(lines, now, second.0)]
     (some(_), none) => [as_a_whole(lines, now, first.0)]
     (some(amount), some(rest)) => {

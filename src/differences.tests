@@ -13,7 +13,7 @@ const felt = "Roof,Roofing felt,5,roll,160,"
 const shingles = "Roof,Shingles,2000,SF,3,"
 
 test "a bundle agrees with its tasks in other units" {
-  expect found([roof], [removal, felt, shingles]) == "rounding $0.00"
+  expect found([roof], [removal, felt, shingles]) == "no_difference $0.00"
 }
 
 test "omissions, measurements and prices are ranked by size, whichever side is higher" {
@@ -40,7 +40,7 @@ test "work that only one side has is omitted at its net amount, unless any of it
 
 test "work that faces only a quantity of 0 is omitted" {
   zeroed = "{each("Roof", "Shed", "General")},{each("Replace roof", "Shingles", "Tarp")},0,SQ,9,"
-  expect found([roof], [zeroed]) == "omitted -$8,000.00, rounding $0.00"
+  expect found([roof], [zeroed]) == "omitted -$8,000.00, no_difference $0.00"
 }
 
 test "a cent that's written for a quantity of 0 stays in the gap" {
@@ -135,7 +135,7 @@ test "work that a bundle includes isn't called omitted when it's written under a
 }
 
 test "a bundle that's answered in its own room doesn't excuse another room" {
-  expect found([roof], [roof, "Shed,Shingles,2,SQ,300,"]) == "omitted +$600.00, rounding $0.00"
+  expect found([roof], [roof, "Shed,Shingles,2,SQ,300,"]) == "omitted +$600.00, no_difference $0.00"
 }
 
 test "a bundle that's only half answered may include a room that the other side adds" {
@@ -152,8 +152,8 @@ test "work that the catalog doesn't know isn't called omitted, and nor is what i
 test "unknown work casts no doubt on other rooms, or once it's matched" {
   tarp = "Den,Tarp,1,EA,50,"
   expect found([roof, "Den,Paint,1,SF,1,"], ["Den,Paint,1,SF,1,", tarp])
-    == "omitted -$8,000.00, unresolved +$50.00, rounding $0.00"
-  expect found([tarp, "Den,Paint,1,SF,1,"], [tarp]) == "omitted -$1.00, rounding $0.00"
+    == "omitted -$8,000.00, unresolved +$50.00, no_difference $0.00"
+  expect found([tarp, "Den,Paint,1,SF,1,"], [tarp]) == "omitted -$1.00, no_difference $0.00"
 }
 
 const adjuster_paint = "Den,Paint,1000,SF,1,"
@@ -161,9 +161,9 @@ const contractor_paint = "Den,Paint,1500,SF,2,"
 
 test "a named group is one difference, for what's left of its gap" {
   expect found([adjuster_paint, roof], [contractor_paint], ["Adjuster row 2,1200"])
-    == "omitted -$8,000.00, markup $0.00"
+    == "omitted -$8,000.00, settled $0.00"
   expect found([adjuster_paint, roof], [contractor_paint], ["Adjuster row 3,adjuster"])
-    == "unit_price +$1,500.00, measurement +$500.00, markup $0.00"
+    == "unit_price +$1,500.00, measurement +$500.00, settled $0.00"
   expect found(
     [adjuster_paint, ",O&P,10,%,,"],
     ["Den,Paint,1000,SF,2,", ",O&P,20,%,,"],
@@ -176,7 +176,7 @@ test "markup that isn't agreed is compared on the work now" {
     [adjuster_paint, ",O&P,10,%,,"],
     [contractor_paint, "Roof,Gutters,10,LF,10,", ",O&P,20,%,,"],
     ["Adjuster row 2,1200"],
-  ) == "markup_rate +$130.00, omitted +$100.00, markup_carried +$10.00, markup $0.00"
+  ) == "markup_rate +$130.00, omitted +$100.00, markup_carried +$10.00, settled $0.00"
 }
 
 // With no work left, 7% of all of it and 7% of its materials are both nothing.
@@ -185,7 +185,7 @@ test "an agreement doesn't turn a tax on materials into a percentage of all the 
     [adjuster_paint, ",Tax,7,%,,30"],
     ["Roof,Gutters,10,LF,10,", ",Tax,7,%,,"],
     ["Adjuster row 2,contractor"],
-  ) == "omitted +$100.00, markup +$7.00, markup $0.00"
+  ) == "omitted +$100.00, markup +$7.00, settled $0.00"
 }
 
 test "what an agreement leaves open is named as it would be for any other group" {

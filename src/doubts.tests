@@ -165,7 +165,7 @@ test "work under General matches the bundles of several rooms, but only once" {
 }
 
 test "a deduction under General comes off the garage too, which is then compared with the bundle" {
-  expect garage_paint([den], [den, "General,Paint,-5,SF,1,"]) == "rounding"
+  expect garage_paint([den], [den, "General,Paint,-5,SF,1,"]) == "no_difference"
 }
 
 test "a bundle may have some to spare if the catalog doesn't say how much it has" {

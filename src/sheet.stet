@@ -22,6 +22,7 @@ table Heading  | label: Str      | is_always_shown: Bool {
   inseparable  | "Not separable" | false
   unresolved   | "To clarify"    | false
   rounding     | "Rounding"      | false
+  nothing      | "No difference" | false  // It has no dollars, so it's never printed.
 }
 
 table heading_of(cause: Cause) -> Heading {
@@ -34,6 +35,7 @@ table heading_of(cause: Cause) -> Heading {
   :lump_sum                                  => :lump_sum
   :inseparable                               => :inseparable
   :rounding                                  => :rounding
+  :no_difference or :settled                 => :nothing
 }
 
 // Only what was found to be omitted is headed so.
@@ -171,7 +173,7 @@ type Ranks = Map<LineId, Int>
 fn group_of(difference: Difference) -> LineId { difference.lines[0].id() }
 
 fn ranked_entry(rank: Size, difference: Difference, rank_of_group: Ranks, rooms: Rooms) -> Text {
-  proved require keeps_lump_sums_whole(difference)
+  proved require keeps_lump_sums_whole(difference), difference.amount != 0
   claim shows(result, difference, rank)
   claim evidence.calls.size == if difference.portion is :smaller { 0 } else { 1 }
 
@@ -196,6 +198,8 @@ fn subject(lines: [Line], rooms: Rooms) -> Text {
 }
 
 fn title(rank: Size, difference: Difference) -> Text {
+  proved require difference.amount != 0
+
   // A lump sum is never under a heading that would give it a quantity or a unit price.
   claim if keeps_lump_sums_whole(difference)
       and difference.lines.any(line => line.pricing is :lump_sum) {

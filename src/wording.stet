@@ -57,6 +57,7 @@ pub fn reasons(difference: Difference) -> List<Text> {
     :inseparable => quantities(lines)
       + ["These quantities can't be lined up, so this work is compared only as a whole."]
     :rounding => ["The quantities and prices agree, but the lines were rounded differently."]
+    :no_difference | :settled => []
   }
 }
 

@@ -1,5 +1,5 @@
 // What an agreement moves and what it leaves alone, on generated estimates.
-import ../differences { Difference }
+import ../differences { Cause, Difference }
 import ../estimate { Side }
 import ../interiors { Entries, Entry, Hundredths, Percent, Price, Unit, marked_up, rows_of }
 import ../samples { Estimates }
@@ -137,6 +137,7 @@ test "quantities settle just the Measurement, and prices all the rest" (all: All
 
     left =
       estimates.differences(agreeing([named], value)).filter(after => after.lines == named.lines)
-    expect left.map(after => (after.cause, after.amount)) == [(named.cause, named.amount)]
+    cause: Cause = if named.amount == 0 { :settled } else { named.cause }
+    expect left.map(after => (after.cause, after.amount)) == [(cause, named.amount)]
   }
 }

@@ -152,7 +152,7 @@ test "the same work at the same prices agrees, however each side bundles it" (
     jobs.flat_map(job => written(recipes, job.work, job.quantity, job.contractor, prices))
   expect recipes.estimates(adjuster, contractor)
     .differences()
-    .all(difference => difference.cause is :rounding and difference.amount == 0)
+    .all(difference => difference.cause is :no_difference and difference.amount == 0)
 }
 
 test "the same quantities are never a measurement, whatever each bundle costs" (
@@ -170,7 +170,7 @@ test "the same quantities are never a measurement, whatever each bundle costs" (
   )
   expect recipes.estimates(adjuster, contractor)
     .differences()
-    .all(difference => difference.cause is :unit_price(_) | :rounding)
+    .all(difference => difference.cause is :unit_price(_) | :no_difference)
 }
 
 test "a measurement is each task's extra quantity at the prices of the side that it names" (
@@ -199,7 +199,7 @@ test "a measurement is each task's extra quantity at the prices of the side that
     expect match difference.cause {
       :measurement(side) => difference.amount == at_prices[Int(side)]
       :unit_price(side) => difference.amount == gap - at_prices[Int(side)]
-      :rounding => gap == 0 and at_prices.has(0)
+      :no_difference => gap == 0 and at_prices.has(0)
       :inseparable => difference.lines.size > 2
       else => false
     }
@@ -237,7 +237,7 @@ fn expect_only_shared_work_measured(
     match difference.cause {
       :measurement(side) => expect difference.amount == extra[Int(side)]
       :unit_price(side) | :bundle_scope(side) => expect difference.amount == gap - extra[Int(side)]
-      :rounding => expect gap == 0 and extra.has(0)
+      :no_difference => expect gap == 0 and extra.has(0)
       else => expect difference.lines.size == 1
     }
   }

@@ -45,7 +45,10 @@ test "the same work in several lines differs only by the cents that were rounded
   // The lines are one group, apart from those with a quantity of 0.
   zeros = pieces.count(piece => piece == 0) + if pieces.sum(piece => piece) == 0 { 1 } else { 0 }
   expect found.size == zeros + if pieces.any(piece => piece != 0) { 1 } else { 0 }
-  expect found.all(difference => difference.cause is :rounding)
+  for difference in found {
+    expect difference.cause == if difference.amount == 0 { :no_difference } else { :rounding }
+  }
+
   expect 2 * found.sum(difference => difference.amount.abs()) <= pieces.size + 1
 }
 
