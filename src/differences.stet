@@ -9,7 +9,7 @@ import ./money { Cents }
 import ./rooms { Rooms }
 import ./rounds { Round, Standing, are_standings_of }
 import ./tally
-import ./variance
+import ./variance { Valuation }
 
 part proofs/differences
 
@@ -17,7 +17,7 @@ part proofs/differences
 pub type Cause =
   | omitted
   | unresolved(Doubt)
-  | measurement(Side)
+  | measurement(Valuation)
   | unit_price(Side)
   | bundle_scope(Side)  // price and scope together, since a bundle's tasks have no prices
   | markup
@@ -325,12 +325,14 @@ fn of_agreeing_group(lines: [Line], now: Standing) -> Difference {
 fn of_named_group(lines: [Line], now: Standing, terms: Terms) -> Difference {
   if now.is_settled() { return as_a_whole(lines, now, :settled) }
 
-  cause: Cause = match terms {
-    :quantities(side) if variance.of(lines, side.other())?.price.is_zero() == true => :rounding
-    :quantities(side) => price_cause(lines, side.other())
-    :prices(side) => :measurement(side)
-    // Both sides use the same figures, so only a percentage can still differ.
-    :figures(_) | :amount(_) | :both(_, _) => :markup
+  // If nothing was repriced, both sides use the same figures, and only a percentage can differ.
+  split = now.repricing else return as_a_whole(lines, now, :markup)
+  cause: Cause = if terms is :prices(_) {
+    :measurement(split.valuation)
+  } else if split.price.is_zero() {
+    :rounding
+  } else {
+    price_cause(lines, split.valuation.priced_by)
   }
 
   as_a_whole(lines, now, cause)
@@ -410,8 +412,8 @@ fn of_markup(lines: [Line], now: Standing, round: Round) -> List<Difference> {
 
 fn of_measured_work(lines: [Line], now: Standing) -> List<Difference> {
   split = variance.of(lines) else return [as_a_whole(lines, now, :inseparable)]
-  measurement = Cause.measurement(split.priced_by)
-  price = price_cause(lines, split.priced_by)
+  measurement = Cause.measurement(split.valuation)
+  price = price_cause(lines, split.valuation.priced_by)
   in_two(lines, now, (measurement, split.measurement), (price, split.price))
 }
 

@@ -7,15 +7,16 @@ import ./markup { Subtotals }
 import ./money { Cents }
 import ./spreadsheet { InvalidRow }
 import ./tally
-import ./variance
+import ./variance { Variance }
 
 // What's agreed for one group, and the rows that name it, which may be one and the same.
 pub data Deal { terms: Terms, first_row: Size, last_row: Size }
 
 fn Deal.refusal(self, message: Str) -> InvalidRow { InvalidRow { row: @last_row, message } }
 
-// What each side is now at for one group.
-pub data Standing { adjuster: Cents, contractor: Cents, deal: Deal? }
+// What each side is now at for one group. If the deal puts one side's prices at the other's
+// quantities, `repricing` is how that was valued.
+pub data Standing { adjuster: Cents, contractor: Cents, deal: Deal?, repricing: Variance? }
 
 pub fn Standing.of_side(self, side: Side) -> Cents {
   if side is :adjuster { @adjuster } else { @contractor }
@@ -179,7 +180,11 @@ fn joined(earlier: Deal, later: Deal) -> Deal {
 }
 
 // What a side uses for a group: one estimate's lines, or an amount that stays as it is.
-type Basis = lines_of(Side) | work(Cents) | markup(Cents)
+type Basis = lines_of(Side) | work(Cents) | repriced(Cents, Variance) | markup(Cents)
+
+fn Basis.repricing(self) -> Variance? {
+  if self is :repriced(_, split) { split } else { none }
+}
 
 type Plan {
   lines: [Line],
@@ -212,6 +217,8 @@ fn plan_for(lines: [Line], deal: Deal) -> Plan {
     identical(result.lines, lines) and result.deal == deal and result.follows(deal)
   }
 
+  if deal.terms is not :figures(_) | :amount(_) { check_parts(lines, deal) }
+
   Plan {
     lines,
     deal,
@@ -225,14 +232,27 @@ fn basis_for(side: Side, lines: [Line], deal: Deal) -> Basis {
     :figures(chosen) => :lines_of(chosen)
     :amount(cents) if lines.any(line => line.is_markup()) => :markup(cents)
     :amount(cents) => :work(cents)
-    :quantities(measured_by) => :work(value_of(lines, measured_by, side, deal))
-    :prices(priced_by) => :work(value_of(lines, side, priced_by, deal))
-    :both(measured_by, priced_by) => :work(value_of(lines, measured_by, priced_by, deal))
+    :quantities(measured_by) => basis_in_parts(lines, measured_by, side, deal)
+    :prices(priced_by) => basis_in_parts(lines, side, priced_by, deal)
+    :both(measured_by, priced_by) => basis_in_parts(lines, measured_by, priced_by, deal)
   }
 }
 
 // What a group comes to at one side's quantities and one side's prices.
-fn value_of(lines: [Line], measured_by: Side, priced_by: Side, deal: Deal) -> Cents {
+fn basis_in_parts(lines: [Line], measured_by: Side, priced_by: Side, deal: Deal) -> Basis {
+  own = estimate.total_of(lines, priced_by)
+  if measured_by == priced_by { return :work(own) }
+
+  split = variance.of(lines, priced_by) else fail deal.refusal(
+    "the {priced_by.name}'s prices don't fit the {measured_by.name}'s quantities"
+  )
+  measurement = split.measurement_in(estimate.gap(lines))
+    else fail deal.refusal("the amount is too large to work out")
+  :repriced(if priced_by is :adjuster { own + measurement } else { own - measurement }, split)
+}
+
+// Fails unless the group's quantities or prices can be agreed apart from the rest.
+fn check_parts(lines: [Line], deal: Deal) {
   claim if succeeds {
     every line in lines { line.pricing is not :lump_sum }
   }
@@ -247,16 +267,6 @@ fn value_of(lines: [Line], measured_by: Side, priced_by: Side, deal: Deal) -> Ce
         + "so it can be agreed only as a whole or by quantities alone"
     )
   }
-
-  own = estimate.total_of(lines, priced_by)
-  if measured_by == priced_by { return own }
-
-  split = variance.of(lines, priced_by) else fail deal.refusal(
-    "the {priced_by.name}'s prices don't fit the {measured_by.name}'s quantities"
-  )
-  measurement = split.measurement_in(estimate.gap(lines))
-    else fail deal.refusal("the amount is too large to work out")
-  if priced_by is :adjuster { own + measurement } else { own - measurement }
 }
 
 fn why_only_whole(lines: [Line]) -> Str? {
@@ -304,7 +314,7 @@ fn work_of(plans: [Plan]) -> Subtotals {
 fn Basis.subtotal(self, lines: [Line]) -> Cents {
   match self {
     :lines_of(side) => estimate.subtotal(lines, side)
-    :work(cents) => cents
+    :work(cents) | :repriced(cents, _) => cents
     :markup(_) => 0
   }
 }
@@ -337,6 +347,7 @@ fn Plan.standing(self, written: Subtotals, now: Subtotals) -> Standing {
     adjuster: @adjuster.total(@lines, now.adjuster, written),
     contractor: @contractor.total(@lines, now.contractor, written),
     deal: @deal,
+    repricing: @adjuster.repricing() else @contractor.repricing(),
   }
 }
 
@@ -354,6 +365,6 @@ fn Basis.total(self, lines: [Line], work: Cents, written: Subtotals) -> Cents {
 
       total
     }
-    :work(cents) | :markup(cents) => cents
+    :work(cents) | :repriced(cents, _) | :markup(cents) => cents
   }
 }

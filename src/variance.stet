@@ -8,13 +8,11 @@ import ./names
 import ./stretching { Fit, Items, Method, items_of, written_dollars }
 import ./tally { Tally }
 
+// Whose prices value a measurement, and whether that's at an average of several.
+pub data Valuation { priced_by: Side, is_averaged: Bool }
+
 // Both amounts are exact dollars, and are positive where the contractor is higher.
-pub data Variance {
-  priced_by: Side,
-  measurement: Fraction,
-  price: Fraction,
-  method: Method = :item_by_item,
-}
+pub data Variance { valuation: Valuation, measurement: Fraction, price: Fraction }
 
 // The cents of the group's gap that the sheet calls Measurement, or none if that's too large.
 pub fn Variance.measurement_in(self, gap: Cents) -> Cents? {
@@ -37,16 +35,11 @@ pub fn of(lines: [Line], priced_by: Side? = none) -> Variance? {
   // Stretching could trade a bundle for its tasks, and call what that costs a measurement.
   if not tallies.any((_, task) => task.differs_in_quantity()) {
     price = written_dollars(contractor).minus(written_dollars(adjuster))
-    return Variance { priced_by: priced_by else :adjuster, measurement: Fraction(0), price }
+    valuation = Valuation { priced_by: priced_by else :adjuster, is_averaged: false }
+    return Variance { valuation, measurement: Fraction(0), price }
   }
 
-  comparison = Comparison {
-    adjuster,
-    contractor,
-    gap: estimate.gap(lines),
-    larger: side_with_more(tallies),
-  }
-
+  comparison = Comparison { lines, adjuster, contractor, larger: side_with_more(tallies) }
   if priced_by is some(side) { comparison.fairest([side]) } else { comparison.fairest(Side.all) }
 }
 
@@ -58,33 +51,7 @@ fn side_with_more(tallies: Map<Text, Tally>) -> Side? {
   if sides is [side] { side } else { none }
 }
 
-// The side that values this group's measurement does so at an average of its prices.
-pub fn is_averaged(lines: [Line], side: Side) -> Bool {
-  if has_several_prices(lines, side) { return true }
-
-  forms =
-    Set.of(lines.filter_map(line => if line.side == side { line.contents.form } else { none }))
-  if forms.size == 1 { return false }  // This is only for speed.
-  of(lines)?.method == :in_proportion
-}
-
-// The side has some task or bundle at more than one price. Deductions don't count.
-fn has_several_prices(lines: [Line], side: Side) -> Bool {
-  var prices = Map<Text, (Fraction, Text)>()
-  for line in lines {
-    :measured(rate) = line.pricing else continue
-    if line.side != side or line.is_deduction() { continue }
-
-    // A task's measure is already converted, so its price is in the same unit on every line.
-    measure = line.contents.parts.filter_map(part => part.measure)[0]
-    price = (rate.exact_dollars().over(measure.quantity), measure.unit)
-    if prices.get_or_insert(names.key(line.contents.name), price) != price { return true }
-  }
-
-  false
-}
-
-type Comparison { adjuster: Items, contractor: Items, gap: Cents, larger: Side? }
+type Comparison { lines: [Line], adjuster: Items, contractor: Items, larger: Side? }
 
 // More or less of a bundle is more or less of all its tasks, even those that the other side lacks,
 // so that's a last resort. Prices that make less work cost more, or more cost less, are never used.
@@ -133,7 +100,27 @@ fn Comparison.variance_at(self, repriced: Fraction, side: Side, method: Method) 
     :contractor => (to_contractor, from_adjuster)
   }
 
-  Variance { priced_by: side, measurement, price, method }
+  is_averaged = method is :in_proportion or @has_several_prices(side)
+  Variance { valuation: Valuation { priced_by: side, is_averaged }, measurement, price }
+}
+
+// The side has some task or bundle at more than one price. Deductions don't count.
+fn Comparison.has_several_prices(self, side: Side) -> Bool {
+  // This is only for speed.
+  if @lines.count(line => line.side == side) == @items(side).size { return false }
+
+  var prices = Map<Text, (Fraction, Text)>()
+  for line in @lines {
+    :measured(rate) = line.pricing else continue
+    if line.side != side or line.is_deduction() { continue }
+
+    // A task's measure is already converted, so its price is in the same unit on every line.
+    measure = line.contents.parts.filter_map(part => part.measure)[0]
+    price = (rate.exact_dollars().over(measure.quantity), measure.unit)
+    if prices.get_or_insert(names.key(line.contents.name), price) != price { return true }
+  }
+
+  false
 }
 
 fn Comparison.flaw_of(self, fit: Fit, variance: Variance) -> Flaw? {
@@ -144,6 +131,7 @@ fn Comparison.flaw_of(self, fit: Fit, variance: Variance) -> Flaw? {
 // This goes by the cents that the sheet would show, since rounding can outweigh a tiny measurement.
 fn Comparison.runs_backward(self, variance: Variance) -> Bool {
   larger = @larger else return false
-  shown = variance.measurement_in(@gap).map(cents => Fraction(cents)) else variance.measurement
+  gap = estimate.gap(@lines)
+  shown = variance.measurement_in(gap).map(cents => Fraction(cents)) else variance.measurement
   not shown.is_zero() and shown.is_negative() == (larger is :contractor)
 }

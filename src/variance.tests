@@ -3,7 +3,8 @@ import ./samples { Estimates, example_catalog }
 
 fn split(adjuster: [Str], contractor: [Str], known: Catalog = example_catalog()) -> Text? {
   found = try of(Estimates(adjuster, contractor, known).lines)
-  "measurement {found.measurement.text()}, price {found.price.text()}, by {found.priced_by.name}"
+  side = found.valuation.priced_by
+  "measurement {found.measurement.text()}, price {found.price.text()}, by {side.name}"
 }
 
 const roof = "Roof,Replace roof,20,SQ,400,"

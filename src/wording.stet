@@ -8,7 +8,7 @@ import ./money
 import ./rooms { Rooms }
 import ./rounds { Standing }
 import ./tally { Extent, Tally }
-import ./variance
+import ./variance { Valuation }
 
 // Names the rooms and the work, as in "Roof: Replace roof".
 pub fn subject(lines: [Line], rooms: Rooms) -> Text {
@@ -37,7 +37,7 @@ pub fn reasons(difference: Difference) -> List<Text> {
   match difference.cause {
     :omitted => ["The {lines[0].side.other().name} doesn't have this work here."]
     :unresolved(doubt) => [doubt_text(doubt)]
-    :measurement(side) => quantities(lines) + [valuation(lines, side)]
+    :measurement(valuation) => quantities(lines) + [valuation_text(valuation)]
     :unit_price(side) => [repricing(difference, side)]
     :bundle_scope(side) => [
       repricing(difference, side),
@@ -90,9 +90,9 @@ fn standing_text(now: Standing) -> Text {
   "The adjuster is now at {adjuster}, and the contractor at {contractor}."
 }
 
-fn valuation(lines: [Line], side: Side) -> Text {
-  prices = if variance.is_averaged(lines, side) { "average prices" } else { "prices" }
-  "Valued at the {side.name}'s {prices}."
+fn valuation_text(valuation: Valuation) -> Text {
+  prices = if valuation.is_averaged { "average prices" } else { "prices" }
+  "Valued at the {valuation.priced_by.name}'s {prices}."
 }
 
 fn doubt_text(doubt: Doubt) -> Text {

@@ -121,7 +121,12 @@ test "quantities settle just the Measurement, and prices all the rest" (all: All
   estimates = marked_up(entries, [0, 0])
   before = estimates.differences()
   for named in before {
-    :measurement(priced_by) | :unit_price(priced_by) = named.cause else continue
+    priced_by = match named.cause {
+      :measurement(valuation) => valuation.priced_by
+      :unit_price(side) => side
+      else => continue
+    }
+
     value = if named.cause is :measurement(_) {
       "{priced_by.name} prices"
     } else {

@@ -197,7 +197,7 @@ test "a measurement is each task's extra quantity at the prices of the side that
 
     gap = estimate.gap(difference.lines)
     expect match difference.cause {
-      :measurement(side) => difference.amount == at_prices[Int(side)]
+      :measurement(valuation) => difference.amount == at_prices[Int(valuation.priced_by)]
       :unit_price(side) => difference.amount == gap - at_prices[Int(side)]
       :no_difference => gap == 0 and at_prices.has(0)
       :inseparable => difference.lines.size > 2
@@ -235,7 +235,7 @@ fn expect_only_shared_work_measured(
     extra = task_prices.map(prices => recipes.extra_of_shared_tasks(in_group, prices))
     gap = estimate.gap(difference.lines)
     match difference.cause {
-      :measurement(side) => expect difference.amount == extra[Int(side)]
+      :measurement(valuation) => expect difference.amount == extra[Int(valuation.priced_by)]
       :unit_price(side) | :bundle_scope(side) => expect difference.amount == gap - extra[Int(side)]
       :no_difference => expect gap == 0 and extra.has(0)
       else => expect difference.lines.size == 1
@@ -294,8 +294,8 @@ test "a measurement is never valued above or below all the prices that its side 
   entries = quotes.map(side => side.map(((quantity, price)) => Entry { work, quantity, price }))
   extra = entries[1].sum(entry => entry.quantity) - entries[0].sum(entry => entry.quantity)
   for difference in drawn.estimates(entries[0], entries[1]).differences() {
-    :measurement(side) = difference.cause else continue
-    at_each_price = entries[Int(side)].map(entry => extra * entry.price)
+    :measurement(valuation) = difference.cause else continue
+    at_each_price = entries[Int(valuation.priced_by)].map(entry => extra * entry.price)
     expect at_each_price.any(cents => cents <= difference.amount)
     expect at_each_price.any(cents => cents >= difference.amount)
   }
