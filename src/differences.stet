@@ -365,7 +365,7 @@ fn comes_to_nothing(lines: [Line]) -> Bool {
   }
 
   dollars.is_zero()
-    and tally.of_group(lines).all((_, task) => not task.is_one_sided() or task.lacks_a_quantity())
+    and tally.by_task(lines).all((_, task) => task.nets_to_zero() or task.lacks_a_quantity())
 }
 
 fn of_group(lines: [Line], now: Standing, round: Round) -> List<Difference> {

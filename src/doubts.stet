@@ -349,27 +349,17 @@ pub fn Leads.doubt_about(self, group: [Line], rooms: Rooms) -> Doubt? {
   @first_doubt(:open, group, rooms) else @first_doubt(:settled, group, rooms)
 }
 
-// The deductions of some task come to more than its work. That can't be told of work that has no
-// quantity or is in other units, and a credit isn't work.
+// The deductions of some task come to more than its work, in a group that one side has. A credit
+// isn't work.
 fn deducts_too_much(group: [Line]) -> Bool {
   deductions = group.filter(line => line.is_deduction())
-  if deductions.is_empty() { return false }  // This is only for speed.
-
-  var left = tally.by_task(group.filter(line => not line.is_deduction() and not line.is_credit()))
-  for line in deductions {
-    for part in line.contents.parts {
-      edit work = left.get(part.task) else return true
-      edit share = if line.side is :adjuster { work.adjuster } else { work.contractor }
-      if edit share.extent is :measured(rest)
-          and part.measure is some(deducted)
-          and deducted.unit == rest.unit {
-        rest.quantity = rest.quantity.plus(deducted.quantity)
-        if rest.quantity.is_negative() { return true }
-      }
-    }
-  }
-
-  false
+  side = deductions.first()?.side else return false
+  work = tally.by_task(group.filter(line => not line.is_deduction() and not line.is_credit()))
+  deducted = deductions.flat_map(line => line.contents.parts).group_by(part => part.task)
+  deducted.any((task, parts) => {
+    counts = work.get(task) else Tally {}
+    counts.share(side).extent.is_overdrawn_by(parts)
+  })
 }
 
 fn Leads.first_doubt(self, status: Status, group: [Line], rooms: Rooms) -> Doubt? {

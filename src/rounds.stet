@@ -1,6 +1,5 @@
 // Works out where both sides stand on each group, given what they've agreed so far.
 import ./agreements { Agreement, Terms }
-import ./catalog { Part }
 import ./estimate { Line, LineId, Side, TooLarge, exact_total }
 import ./groups { is_one_sided }
 import ./markup { Subtotals }
@@ -261,7 +260,9 @@ fn check_parts(lines: [Line], deal: Deal) {
     fail deal.refusal("this line's group has {reason}, so it can be agreed only as a whole")
   }
 
-  if deal.terms is not :quantities(_) and partly_stated_task(lines) is some(task) {
+  // A task that's only partly stated isn't measured, so more of it would pass for a higher price,
+  // and agreeing prices would add or cancel that work.
+  if deal.terms is not :quantities(_) and tally.partly_stated_task(lines) is some(task) {
     fail deal.refusal(
       "this line's group has {task} on top of a bundle that doesn't say how much it includes, "
         + "so it can be agreed only as a whole or by quantities alone"
@@ -275,30 +276,6 @@ fn why_only_whole(lines: [Line]) -> Str? {
   if lines.any(line => line.is_zeroed()) { return "a quantity of 0" }
   if is_one_sided(lines) or tally.of_group(lines).any((_, task) => task.is_one_sided()) {
     return "a task that one side lacks"
-  }
-
-  none
-}
-
-// What a line says about how much of a task it has.
-type Statement = nothing | count_of_bundles | quantity
-
-fn statement_of(part: Part) -> Statement {
-  if part.measure is none { return :nothing }
-  if part.counts_bundles { :count_of_bundles } else { :quantity }
-}
-
-// A task that a side has on top of a bundle which leaves it unstated. That work isn't measured, so
-// it would pass for a difference in price, and agreeing prices would add or cancel it.
-fn partly_stated_task(lines: [Line]) -> Text? {
-  var statements = Map<(Side, Text), Statement>()
-  for line in lines {
-    for part in line.contents.parts {
-      statement = statement_of(part)
-      if statements.get_or_insert((line.side, part.task), statement) != statement {
-        return part.task
-      }
-    }
   }
 
   none

@@ -125,6 +125,13 @@ test "some groups can be agreed only as a whole" {
   expect agreeing(group, ["adjuster quantities", "{side} prices"]) == "row 3: {why}"
 }
 
+test "a refusal of prices names the first task that's written on top of its bundle" {
+  kitchen = "Kitchen,Cabinets and counters,1,EA,900,"
+  on_top: Rows = ([kitchen], [kitchen, "Kitchen,Countertop,4,LF,60,", "Kitchen,Cabinets,4,LF,50,"])
+  expect agreeing(on_top, ["adjuster prices"])
+    .starts_with("row 2: this line's group has Countertop on top")
+}
+
 test "a task that nets to 0 isn't one that the other side lacks" {
   deducted: Rows =
     (["Den,Paint,50,SF,1,"], ["Den,Prime and paint,100,SF,3,", "Den,Primer,-100,SF,1,"])

@@ -1,5 +1,5 @@
 // Adds up how much of each task the two sides of a group have.
-import ./catalog { Part }
+import ./catalog { Form, Part }
 import ./estimate { Line, Side }
 import ./fraction { Scale }
 import ./units { Measure }
@@ -23,19 +23,63 @@ fn Extent.plus(self, more: Extent) -> Extent {
   }
 }
 
-// One side's lines for a task.
-pub data Share { extent: Extent = :absent, is_itemized: Bool = false, is_bundled: Bool = false }
+fn Extent.is_nothing(self) -> Bool {
+  self is :absent or (self is :measured(net) and net.quantity.is_zero())
+}
+
+// These deductions of a task come to more than this much work. That can't be told of work that has
+// no quantity, and a deduction that has none, or is in another unit, may be very little.
+pub fn Extent.is_overdrawn_by(self, deductions: [Part]) -> Bool {
+  :measured(work) = self else return self is :absent and not deductions.is_empty()
+  var net = work.quantity
+  for part in deductions {
+    if part.measure is some(deducted) and deducted.unit == work.unit {
+      net = net.plus(deducted.quantity)
+    }
+  }
+
+  net.is_negative()
+}
+
+// One side's lines for a task. Each flag is set if it's true of any of them.
+pub data Share {
+  extent: Extent = :absent,
+  is_itemized: Bool = false,
+  is_bundled: Bool = false,
+  states_a_quantity: Bool = false,
+  counts_bundles: Bool = false,
+  states_nothing: Bool = false,
+}
+
+fn Share.of_part(part: Part, form: Form) -> Share {
+  is_measured = part.measure is not none
+  Share {
+    extent: if part.measure is some(measure) { :measured(measure) } else { :unstated },
+    is_itemized: form is not :bundle,
+    is_bundled: form is :bundle,
+    states_a_quantity: is_measured and not part.counts_bundles,
+    counts_bundles: part.counts_bundles,
+    states_nothing: not is_measured,
+  }
+}
 
 fn Share.plus(self, more: Share) -> Share {
   Share {
     extent: @extent.plus(more.extent),
     is_itemized: @is_itemized or more.is_itemized,
     is_bundled: @is_bundled or more.is_bundled,
+    states_a_quantity: @states_a_quantity or more.states_a_quantity,
+    counts_bundles: @counts_bundles or more.counts_bundles,
+    states_nothing: @states_nothing or more.states_nothing,
   }
 }
 
 // The side has the task in a bundle, and also charges for it on a line of its own.
 pub fn Share.is_doubled(self) -> Bool { @is_itemized and @is_bundled }
+
+fn Share.is_partly_stated(self) -> Bool {
+  [@states_a_quantity, @counts_bundles, @states_nothing].count(is_so => is_so) > 1
+}
 
 pub data Tally { adjuster: Share = Share {}, contractor: Share = Share {} }
 
@@ -91,6 +135,11 @@ pub fn Tally.has_unit_clash(self) -> Bool {
 
 pub fn Tally.lacks_a_quantity(self) -> Bool {
   @adjuster.extent is :unstated or @contractor.extent is :unstated
+}
+
+// Neither side has any of the task, once its deductions come off.
+pub fn Tally.nets_to_zero(self) -> Bool {
+  @adjuster.extent.is_nothing() and @contractor.extent.is_nothing()
 }
 
 pub fn Tally.is_one_sided(self) -> Bool {
@@ -182,17 +231,26 @@ pub fn by_task(lines: [Line]) -> Map<Text, Tally> {
 pub fn of_group(lines: [Line]) -> Map<Text, Tally> {
   var tallies = by_task(lines)
   for _, edit tally in tallies {
-    tally.adjuster.match_a_zero(tally.contractor)
-    tally.contractor.match_a_zero(tally.adjuster)
+    if not tally.nets_to_zero() { continue }
+    if tally.adjuster.extent is :absent { tally.adjuster.extent = tally.contractor.extent }
+    if tally.contractor.extent is :absent { tally.contractor.extent = tally.adjuster.extent }
   }
 
   tallies
 }
 
-fn Share.match_a_zero(edit self, other: Share) {
-  if @extent is :absent and other.extent is :measured(net) and net.quantity.is_zero() {
-    @extent = other.extent
+// The first task that a side turns out to have on top of a bundle which leaves it unstated, as the
+// lines are read in order.
+pub fn partly_stated_task(lines: [Line]) -> Text? {
+  var tallies = Map<Text, Tally>()
+  for line in lines {
+    add_line(edit tallies, line)
+    for part in line.contents.parts {
+      if tallies[part.task].share(line.side).is_partly_stated() { return part.task }
+    }
   }
+
+  none
 }
 
 fn add_line(edit tallies: Map<Text, Tally>, line: Line) {
@@ -210,9 +268,7 @@ fn add_line(edit tallies: Map<Text, Tally>, line: Line) {
     spec before = tallies
     edit tally = tallies.get_or_insert(part.task, Tally {})
     edit share = if line.side is :adjuster { tally.adjuster } else { tally.contractor }
-    extent: Extent = if part.measure is some(measure) { :measured(measure) } else { :unstated }
-    share.extent = share.extent.plus(extent)
-    if line.contents.form is :bundle { share.is_bundled = true } else { share.is_itemized = true }
+    share = share.plus(Share.of_part(part, line.contents.form))
     prove every task: Text {
       tally_in(tallies, task)
         .has_added(tally_in(old tallies, task), line.side, line.contents.parts[..at + 1], task)
