@@ -325,14 +325,12 @@ fn of_agreeing_group(lines: [Line], now: Standing) -> Difference {
 fn of_named_group(lines: [Line], now: Standing, terms: Terms) -> Difference {
   if now.is_settled() { return as_a_whole(lines, now, :settled) }
 
-  // If nothing was repriced, both sides use the same figures, and only a percentage can differ.
-  split = now.repricing else return as_a_whole(lines, now, :markup)
-  cause: Cause = if terms is :prices(_) {
-    :measurement(split.valuation)
-  } else if split.price.is_zero() {
-    :rounding
-  } else {
-    price_cause(lines, split.valuation.priced_by)
+  cause: Cause = match (terms, now.repricing) {
+    (:quantities(_), some(split)) if split.price.is_zero() => :rounding
+    (:quantities(side), _) => price_cause(lines, side.other())
+    (:prices(_), some(split)) => :measurement(split.valuation)
+    // Both sides use the same figures, so only a percentage can still differ.
+    else => :markup
   }
 
   as_a_whole(lines, now, cause)
