@@ -56,36 +56,6 @@ type Entry { kind: Kind, place: Text?, task: Text }
 // The position of a line that has each entry.
 pub type Index { positions: Map<Entry, Size> }
 
-spec fn is_of_kind(line: Line, kind: Kind) -> Bool {
-  kind == :any_line(line.side) or (kind == :deduction(line.side) and line.is_deduction())
-}
-
-spec fn has_entry(line: Line, entry: Entry, rooms: Rooms) -> Bool {
-  is_of_kind(line, entry.kind)
-    and line.has_task(entry.task)
-    and (entry.place is none or entry.place == rooms.place_of(line))
-}
-
-spec fn Index.points_into(self, lines: [Line], rooms: Rooms) -> Bool {
-  every entry, at in @positions { at < lines.size and has_entry(lines[at], entry, rooms) }
-}
-
-pub spec fn Index.is_for(self, lines: [Line], rooms: Rooms) -> Bool {
-  @points_into(lines, rooms) and every line in lines { @lists(line, rooms) }
-}
-
-spec fn Index.lists(self, line: Line, rooms: Rooms) -> Bool {
-  @lists_as(:any_line(line.side), line, rooms)
-    and if line.is_deduction() { @lists_as(:deduction(line.side), line, rooms) }
-}
-
-spec fn Index.lists_as(self, kind: Kind, line: Line, rooms: Rooms) -> Bool {
-  every part in line.contents.parts {
-    @positions.has(Entry { kind, place: rooms.place_of(line), task: part.task })
-      and @positions.has(Entry { kind, place: none, task: part.task })
-  }
-}
-
 pub fn Index.new(lines: [Line], rooms: Rooms) -> Index {
   claim result.is_for(lines, rooms)
 
@@ -291,6 +261,8 @@ fn linked_groups(lines: [Line], index: Index, rooms: Rooms) -> List<List<Line>> 
   groups.values()
 }
 
+// A line with no links goes by its row, and not by a number. That changes nothing for lines read
+// from files, but keeps `is_complete` true even of a list that has the same line twice.
 type Label = linked(number: Size) | alone(LineId)
 
 // Returns a label for each line, which is the same for the lines of one group.
@@ -298,61 +270,33 @@ fn group_labels(lines: [Line], index: Index, rooms: Rooms) -> List<Label> {
   proved require index.is_for(lines, rooms)
   claim are_labels_of(result, lines, rooms)
 
-  numbers = group_numbers(lines, index, rooms)
-  var labels = List<Label>()
-  for at, line in lines {
-    invariant labels.size == at
-      and every done, label in labels { is_label_of(label, lines[done], numbers, lines, rooms) }
+  links = lines.map(line => index.links(line, rooms))
+  numbers = group_numbers(links)
+  labels: List<Label> = List.filled_by(lines.size, at => if links[at].is_empty() {
+    :alone(lines[at].id())
+  } else {
+    :linked(numbers[at])
+  })
 
-    labels.push(label_of(line, numbers, index, rooms))
-  }
-
-  proof labels_follow_the_numbers(labels, numbers, lines, rooms)
+  proof labels_follow_the_links(labels, numbers, links, lines, index, rooms)
   labels
 }
 
-fn label_of(line: Line, numbers: [Size], index: Index, rooms: Rooms) -> Label {
-  claim every lines: List<Line> {
-    if index.is_for(lines, rooms) and keeps_together(numbers, lines, rooms) {
-      is_label_of(result, line, numbers, lines, rooms)
-    }
-  }
-
-  if index.links(line, rooms).first() is some(at) {
-    :linked(numbers[at])
-  } else {
-    :alone(line.id())
-  }
-}
-
-// Returns a number for each line, which is the same for lines that belong together.
-fn group_numbers(lines: [Line], index: Index, rooms: Rooms) -> List<Size> {
-  proved require index.is_for(lines, rooms)
-  claim keeps_together(result, lines, rooms)
+// Given the positions that each line links to, returns a number for each line, which is the same
+// all along a chain of links.
+fn group_numbers(links: [List<Size>]) -> List<Size> {
+  claim follow_links(result, links)
 
   var linked = UnionFind()
-  for at, line in lines { link(edit linked, at, line, index, rooms) }
+  for at, others in links {
+    invariant every done, its in links[..at] { has_joined(linked, done, its) }
 
-  prove every a, line in lines {
-    every b, other in lines {
-      if belongs_with(line, other, rooms) { are_joined(linked, a, b) }
-    }
-  } by {
-    if belongs_with(line, other, rooms) {
-      lines_that_belong_are_joined(linked, a, b, lines, index, rooms)
+    for next, other in others {
+      invariant has_joined(linked, at, others[..next])
+
+      _ = linked.union(at, other)
     }
   }
 
-  linked.labels(lines.size)
-}
-
-fn link(edit linked: UnionFind, at: Size, line: Line, index: Index, rooms: Rooms) {
-  claim is_linked(linked, at, line, index, rooms) and only_joins(old linked, linked)
-
-  links = index.links(line, rooms)
-  for next, other in links {
-    invariant every earlier in links[..next] { are_joined(linked, at, earlier) }
-
-    _ = linked.union(at, other)
-  }
+  linked.labels(links.size)
 }

@@ -1,6 +1,36 @@
 // Why lines that belong together end up in one group, though each is linked to only a few others.
 part of groups
 
+spec fn is_of_kind(line: Line, kind: Kind) -> Bool {
+  kind == :any_line(line.side) or (kind == :deduction(line.side) and line.is_deduction())
+}
+
+spec fn has_entry(line: Line, entry: Entry, rooms: Rooms) -> Bool {
+  is_of_kind(line, entry.kind)
+    and line.has_task(entry.task)
+    and (entry.place is none or entry.place == rooms.place_of(line))
+}
+
+spec fn Index.points_into(self, lines: [Line], rooms: Rooms) -> Bool {
+  every entry, at in @positions { at < lines.size and has_entry(lines[at], entry, rooms) }
+}
+
+pub spec fn Index.is_for(self, lines: [Line], rooms: Rooms) -> Bool {
+  @points_into(lines, rooms) and every line in lines { @lists(line, rooms) }
+}
+
+spec fn Index.lists(self, line: Line, rooms: Rooms) -> Bool {
+  @lists_as(:any_line(line.side), line, rooms)
+    and if line.is_deduction() { @lists_as(:deduction(line.side), line, rooms) }
+}
+
+spec fn Index.lists_as(self, kind: Kind, line: Line, rooms: Rooms) -> Bool {
+  every part in line.contents.parts {
+    @positions.has(Entry { kind, place: rooms.place_of(line), task: part.task })
+      and @positions.has(Entry { kind, place: none, task: part.task })
+  }
+}
+
 // The index gives this position for a line of this kind that has the task and is near the place.
 spec fn Index.leads_to(self, at: Size, place: Str, kind: Kind, task: Str) -> Bool {
   here: Text? = if place == whole_house { none } else { place }
@@ -28,21 +58,23 @@ spec fn are_partners(first: Kind, second: Kind) -> Bool {
   }
 }
 
-spec fn are_joined(linked: UnionFind, a: Int, b: Int) -> Bool {
-  linked.smallest_in_set(a) == linked.smallest_in_set(b)
+spec fn are_joined(numbers: [Size], a: Int, b: Int) -> Bool { numbers.get(a) == numbers.get(b) }
+
+spec fn has_joined(linked: UnionFind, at: Int, others: [Size]) -> Bool {
+  every other in others { linked.smallest_in_set(at) == linked.smallest_in_set(other) }
 }
 
-spec fn only_joins(before: UnionFind, after: UnionFind) -> Bool {
-  every a: Size {
-    every b: Size {
-      if are_joined(before, a, b) { are_joined(after, a, b) }
+spec fn follow_links(numbers: [Size], links: [List<Size>]) -> Bool {
+  numbers.size == links.size and every at, others in links {
+    every other in others {
+      if other < links.size { are_joined(numbers, at, other) }
     }
   }
 }
 
-spec fn is_linked(linked: UnionFind, at: Int, line: Line, index: Index, rooms: Rooms) -> Bool {
+spec fn is_linked(numbers: [Size], at: Int, line: Line, index: Index, rooms: Rooms) -> Bool {
   every other: Size {
-    if index.links_to(other, line, rooms) { are_joined(linked, at, other) }
+    if index.links_to(other, line, rooms) { are_joined(numbers, at, other) }
   }
 }
 
@@ -57,7 +89,7 @@ spec fn keeps_together(numbers: [Size], lines: [Line], rooms: Rooms) -> Bool {
 // The second line leads to one that's in the first one's place, and that leads where the first
 // does.
 proof fn joined_through_the_index(
-  linked: UnionFind,
+  numbers: [Size],
   a: Size,
   b: Size,
   kinds: (Kind, Kind),
@@ -67,14 +99,14 @@ proof fn joined_through_the_index(
   rooms: Rooms,
 ) {
   require index.is_for(lines, rooms), a < lines.size, b < lines.size
-  require every at, line in lines { is_linked(linked, at, line, index, rooms) }
+  require every at, line in lines { is_linked(numbers, at, line, index, rooms) }
   require is_of_kind(lines[a], kinds.0),
     is_of_kind(lines[b], kinds.1),
     are_partners(kinds.0, kinds.1)
   require lines[a].has_task(task), lines[b].has_task(task)
   require rooms.place_of(lines[a]) == whole_house
     or rooms.place_of(lines[a]) == rooms.place_of(lines[b])
-  claim are_joined(linked, a, b)
+  claim are_joined(numbers, a, b)
 
   place = rooms.place_of(lines[a])
   here: Text? = if place == whole_house { none } else { place }
@@ -88,7 +120,7 @@ proof fn joined_through_the_index(
 }
 
 proof fn lines_that_belong_are_joined(
-  linked: UnionFind,
+  numbers: [Size],
   a: Size,
   b: Size,
   lines: [Line],
@@ -96,9 +128,9 @@ proof fn lines_that_belong_are_joined(
   rooms: Rooms,
 ) {
   require index.is_for(lines, rooms), a < lines.size, b < lines.size
-  require every at, line in lines { is_linked(linked, at, line, index, rooms) }
+  require every at, line in lines { is_linked(numbers, at, line, index, rooms) }
   require belongs_with(lines[a], lines[b], rooms)
-  claim are_joined(linked, a, b)
+  claim are_joined(numbers, a, b)
 
   (first, second) = (lines[a].side, lines[b].side)
   kinds: (Kind, Kind) = if first != second {
@@ -111,9 +143,9 @@ proof fn lines_that_belong_are_joined(
 
   if lines[a].contents.parts.first_where(part => lines[b].has_task(part.task)) is some(part) {
     if rooms.place_of(lines[b]) == whole_house {
-      joined_through_the_index(linked, b, a, (kinds.1, kinds.0), part.task, lines, index, rooms)
+      joined_through_the_index(numbers, b, a, (kinds.1, kinds.0), part.task, lines, index, rooms)
     } else {
-      joined_through_the_index(linked, a, b, kinds, part.task, lines, index, rooms)
+      joined_through_the_index(numbers, a, b, kinds, part.task, lines, index, rooms)
     }
   }
 }
@@ -144,6 +176,84 @@ spec fn are_labels_of(labels: [Label], lines: [Line], rooms: Rooms) -> Bool {
         line != other and not belongs_with(line, other, rooms)
       }
     }
+  }
+}
+
+proof fn labels_follow_the_links(
+  labels: [Label],
+  numbers: [Size],
+  links: [List<Size>],
+  lines: [Line],
+  index: Index,
+  rooms: Rooms,
+) {
+  require index.is_for(lines, rooms), follow_links(numbers, links)
+  require links.size == lines.size, labels.size == lines.size
+  require every at, line in lines {
+    every other: Size { links[at].has(other) == index.links_to(other, line, rooms) }
+  }
+
+  require every at, label in labels {
+    label
+      == if links[at].size == 0 {
+        :alone((lines[at].side, lines[at].row))
+      } else {
+        :linked(numbers[at])
+      }
+  }
+
+  claim are_labels_of(labels, lines, rooms)
+
+  prove every at, line in lines { is_linked(numbers, at, line, index, rooms) }
+  prove every a, line in lines {
+    every b, other in lines {
+      if belongs_with(line, other, rooms) { are_joined(numbers, a, b) }
+    }
+  } by {
+    if belongs_with(line, other, rooms) {
+      lines_that_belong_are_joined(numbers, a, b, lines, index, rooms)
+    }
+  }
+
+  prove keeps_together(numbers, lines, rooms)
+  prove every at, label in labels { is_label_of(label, lines[at], numbers, lines, rooms) } by {
+    has_links_just_if_it_belongs(lines[at], links[at], lines, index, rooms)
+  }
+
+  labels_follow_the_numbers(labels, numbers, lines, rooms)
+}
+
+proof fn has_links_just_if_it_belongs(
+  line: Line,
+  links: [Size],
+  lines: [Line],
+  index: Index,
+  rooms: Rooms,
+) {
+  require index.is_for(lines, rooms)
+  require every other: Size { links.has(other) == index.links_to(other, line, rooms) }
+  claim (links.size > 0) == any other in lines { belongs_with(line, other, rooms) }
+
+  if links.first() is some(at) {
+    prove index.links_to(at, line, rooms)
+    prove at < lines.size and belongs_with(line, lines[at], rooms)
+  } else {
+    prove every at: Size { not index.links_to(at, line, rooms) }
+    prove every other in lines { not meets(line, other, rooms) }
+    prove every other in lines { not comes_off(line, other, rooms) }
+    prove every part in line.contents.parts {
+      every at: Size {
+        not index.leads_to(at, rooms.place_of(line), :deduction(line.side), part.task)
+      }
+    }
+
+    prove every other in lines {
+      if comes_off(other, line, rooms) {
+        any part in line.contents.parts { other.has_task(part.task) }
+      }
+    }
+
+    prove every other in lines { not comes_off(other, line, rooms) }
   }
 }
 
