@@ -237,88 +237,58 @@ pub fn find(lines: [Line], rooms: Rooms, agreed: [Agreement] = []) -> List<Diffe
   all = alignment.all()
   round = Round(all, agreed)
   leads = Leads(lines, alignment.matched, index, rooms, round.settled_lines(all))
-  var found = List<Difference>()
-  for at, group in alignment.matched {
-    invariant stand_for(found, round.standings[..at])
-    invariant every difference in found {
-      difference.now.moves_only_if_agreed(difference.lines, agreed)
-    }
+  proof groups_are_sound(alignment, all, lines, rooms, leads)
 
-    invariant every one: Line {
-      times_listed(one, found) == alignment.matched[..at].sum(done => done.count_of(one))
-    }
-
-    invariant every difference in found { has_all_that_belongs(difference, lines, rooms) }
-    invariant every difference in found {
-      groups.leaves_lone_lines_alone(difference.lines, lines, rooms)
-    }
-
-    invariant every difference in found { accounts_for_its_lines(difference, found) }
-    invariant every difference in found {
-      difference.cause is not :omitted and leads.has_lump_sums(difference.lines, rooms)
-    }
-
-    invariant every done in 0..at { lists_if_settled(found, all[done], round.standings[done]) }
-
-    found += of_group(group, round.standings[at], round)
-  }
-
-  for at, group in alignment.one_sided {
-    invariant stand_for(found, round.standings[..alignment.matched.size + at])
-    invariant every difference in found {
-      difference.now.moves_only_if_agreed(difference.lines, agreed)
-    }
-
-    invariant every one: Line {
-      times_listed(one, found)
-        == alignment.matched.sum(done => done.count_of(one))
-          + alignment.one_sided[..at].sum(done => done.count_of(one))
-    }
-
-    invariant every difference in found { has_all_that_belongs(difference, lines, rooms) }
-    invariant every difference in found {
-      groups.leaves_lone_lines_alone(difference.lines, lines, rooms)
-    }
-
-    invariant every difference in found { accounts_for_its_lines(difference, found) }
-    invariant every difference in found { leads.has_lump_sums(difference.lines, rooms) }
-    invariant every difference in found {
-      every other: List<Line> {
-        if leads.has_lump_sums(other, rooms) { is_fair_to(difference, other, rooms) }
-      }
-    }
-
-    invariant every done in 0..alignment.matched.size + at {
-      lists_if_settled(found, all[done], round.standings[done])
-    }
-
-    invariant every difference in found {
-      if difference.cause is :omitted {
-        every one in difference.lines {
-          groups.meets_nothing(one, lines, rooms)
-            and doubts.is_beyond_doubt(one, lines, rooms, leads.settled)
-        }
-      }
-    }
-
-    now = round.standings[alignment.matched.size + at]
-    found.push(of_one_sided_group(group, now, leads.doubt_about(group, rooms)))
-  }
-
-  prove stand_for(found, round.standings)
+  var found = of_groups(all, round, leads, rooms)
   found.sort_by(difference => -difference.amount.abs())
+  prove cover(found, all, round.standings)
+  prove every difference in found { is_sound(difference.lines, lines, rooms, leads) }
+  prove every difference in found { has_a_fair_cause(difference, leads, rooms) }
   proof settled_lines_are_under_agreed(found, round.standings, all)
   proof totals_follow_the_groups(found, round.standings, all, lines, agreed)
   found
 }
 
-fn as_a_whole(lines: [Line], now: Standing, cause: Cause) -> Difference {
-  Difference { cause, amount: now.gap(), lines, now, portion: :whole }
+fn of_groups(all: [[Line]], round: Round, leads: Leads, rooms: Rooms) -> List<Difference> {
+  proved require round.standings.size == all.size
+  proved require every at, now in round.standings { now.keeps_lump_sums_whole(all[at]) }
+  claim if succeeds { cover(result, all, round.standings) }
+  claim if succeeds {
+    every difference in result { has_a_fair_cause(difference, leads, rooms) }
+  }
+
+  var found = List<Difference>()
+  for at, group in all {
+    invariant cover(found, all[..at], round.standings[..at])
+
+    found += of_group(group, round.standings[at], round, leads, rooms)
+  }
+
+  found
 }
 
-// The exact dollars agree, so only rounding can leave a cent (rule 5 in NOTES.md).
-fn of_agreeing_group(lines: [Line], now: Standing) -> Difference {
-  as_a_whole(lines, now, if now.gap() == 0 { :no_difference } else { :rounding })
+fn of_group(
+  lines: [Line],
+  now: Standing,
+  round: Round,
+  leads: Leads,
+  rooms: Rooms,
+) -> List<Difference> {
+  proved require now.keeps_lump_sums_whole(lines)
+  claim if succeeds {
+    cover_one(result, lines, now) and lists_if_settled(result, lines, now)
+  }
+
+  claim if succeeds {
+    every difference in result { has_a_fair_cause(difference, leads, rooms) }
+  }
+
+  if now.deal is some(deal) { return [of_named_group(lines, now, deal.terms)] }
+  if groups.is_one_sided(lines) {
+    return [of_one_sided_group(lines, now, leads.doubt_about(lines, rooms))]
+  }
+
+  of_matched_group(lines, now, round)
 }
 
 // A named group is one difference, for whatever its terms leave open.
@@ -337,17 +307,10 @@ fn of_named_group(lines: [Line], now: Standing, terms: Terms) -> Difference {
 }
 
 fn of_one_sided_group(lines: [Line], now: Standing, doubt: Doubt?) -> Difference {
-  proved require now.keeps_lump_sums_whole(lines)
   claim result.amount == now.exact_gap() and result.now == now and result.portion is :whole
-  claim identical(result.lines[..], lines) and keeps_lump_sums_whole(result)
-  claim agrees_if_it_says_so(result)
   claim (result.cause is :omitted)
-    == (now.deal is none
-      and doubt is none
-      and not lines.any(line => line.is_markup())
-      and not comes_to_nothing(lines))
+    == (doubt is none and not lines.any(line => line.is_markup()) and not comes_to_nothing(lines))
 
-  if now.deal is some(deal) { return of_named_group(lines, now, deal.terms) }
   if lines.any(line => line.is_markup()) { return as_a_whole(lines, now, :markup) }
   if comes_to_nothing(lines) { return of_agreeing_group(lines, now) }
 
@@ -366,24 +329,9 @@ fn comes_to_nothing(lines: [Line]) -> Bool {
     and tally.by_task(lines).all((_, task) => task.nets_to_zero() or task.lacks_a_quantity())
 }
 
-fn of_group(lines: [Line], now: Standing, round: Round) -> List<Difference> {
-  proved require now.keeps_lump_sums_whole(lines)
-  claim if succeeds {
-    stand_for(result, [now]) and lists_if_settled(result, lines, now)
-  }
-
-  claim if succeeds {
-    every line: Line { times_listed(line, result) == lines.count_of(line) }
-  }
-
-  claim if succeeds {
-    every difference in result {
-      difference.lines == lines
-        and difference.now == now
-        and accounts_for_its_lines(difference, result)
-    }
-  }
-
+fn of_matched_group(lines: [Line], now: Standing, round: Round) -> List<Difference> {
+  proved require now.deal is none
+  claim if succeeds { cover_one(result, lines, now) }
   claim if succeeds {
     every difference in result {
       difference.cause is not :omitted
@@ -391,8 +339,6 @@ fn of_group(lines: [Line], now: Standing, round: Round) -> List<Difference> {
         and agrees_if_it_says_so(difference)
     }
   }
-
-  if now.deal is some(deal) { return [of_named_group(lines, now, deal.terms)] }
 
   is_markup = lines.any(line => line.is_markup())
   if lines.any(line => line.pricing is :lump_sum) {
@@ -427,6 +373,15 @@ fn in_two(
   first: (Cause, Fraction),
   second: (Cause, Fraction),
 ) -> List<Difference> {
+  claim if succeeds { cover_one(result, lines, now) }
+  claim if succeeds {
+    every difference in result {
+      difference.cause == first.0
+        or difference.cause == second.0
+        or difference == of_agreeing_group(lines, now)
+    }
+  }
+
   division = money.divide(now.gap(), first.1, second.1) else fail TooLarge { line: lines[0] }
   match (division.first, division.second) {
     (none, none) => [of_agreeing_group(lines, now)]
@@ -445,4 +400,13 @@ fn in_two(
       ]
     }
   }
+}
+
+// The exact dollars agree, so only rounding can leave a cent (rule 5 in NOTES.md).
+fn of_agreeing_group(lines: [Line], now: Standing) -> Difference {
+  as_a_whole(lines, now, if now.gap() == 0 { :no_difference } else { :rounding })
+}
+
+fn as_a_whole(lines: [Line], now: Standing, cause: Cause) -> Difference {
+  Difference { cause, amount: now.gap(), lines, now, portion: :whole }
 }

@@ -330,20 +330,24 @@ fn pool_surpluses(by_room: ByRoom) -> Pools {
   pools
 }
 
-pub fn Leads.doubt_about(self, group: [Line], rooms: Rooms) -> Doubt? {
-  claim every lines: List<Line> {
+// There's no reason to doubt the group, in any estimates and lump sums that these leads are for.
+pub spec fn Leads.leave_no_doubt(self, group: [Line], rooms: Rooms) -> Bool {
+  (every lines: List<Line> {
     every line in group {
-      if result is none and @are_for(lines, rooms) and meets_nothing(line, lines, rooms) {
+      if @are_for(lines, rooms) and meets_nothing(line, lines, rooms) {
         is_beyond_doubt(line, lines, rooms, @settled)
       }
     }
-  }
-
-  claim every other: List<Line> {
-    if result is none and @has_lump_sums(other, rooms) {
-      every line in group { not may_be_in_a_lump_sum(line, other, rooms) }
+  })
+    and every other: List<Line> {
+      if @has_lump_sums(other, rooms) {
+        every line in group { not may_be_in_a_lump_sum(line, other, rooms) }
+      }
     }
-  }
+}
+
+pub fn Leads.doubt_about(self, group: [Line], rooms: Rooms) -> Doubt? {
+  claim if result is none { @leave_no_doubt(group, rooms) }
 
   if deducts_too_much(group) { return :deducts_too_much }
   @first_doubt(:open, group, rooms) else @first_doubt(:settled, group, rooms)

@@ -34,6 +34,10 @@ pub data Division { first: Cents? = none, second: Cents? = none }
 // which its lines were rounded, and those go to the last cause that isn't exactly nothing. Returns
 // none if the first cause's part is too large.
 pub fn divide(gap: Cents, first: Fraction, second: Fraction) -> Division? {
+  claim if result is some(Division { first: some(cents), second: some(rest) }) {
+    cents + rest == gap
+  }
+
   match (first.is_zero(), second.is_zero()) {
     (true, true) => Division {}
     (true, false) => Division { second: gap }
