@@ -142,6 +142,7 @@ pub fn Alignment.all(self) -> List<[Line]> {
   claim result.size == @matched.size + @one_sided.size
   claim every at, group in @matched { identical(result[at], group[..]) }
   claim every at, group in @one_sided { identical(result[@matched.size + at], group[..]) }
+  claim every line: Line { result.sum(group => group.count_of(line)) == @count_of(line) }
   claim every side: Side {
     result.sum(group => exact_total(group, side)) == @exact_total_of(side)
   }

@@ -84,9 +84,6 @@ proof fn groups_are_sound(
   }
 
   claim every group in all { is_sound(group, lines, rooms, leads) }
-
-  prove every group in alignment.matched { is_sound(group, lines, rooms, leads) }
-  prove every group in alignment.one_sided { is_sound(group, lines, rooms, leads) }
 }
 
 proof fn settled_lines_are_under_agreed(found: [Difference], standings: [Standing], all: [[Line]]) {

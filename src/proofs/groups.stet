@@ -78,14 +78,6 @@ spec fn is_linked(numbers: [Size], at: Int, line: Line, index: Index, rooms: Roo
   }
 }
 
-spec fn keeps_together(numbers: [Size], lines: [Line], rooms: Rooms) -> Bool {
-  numbers.size == lines.size and every a, line in lines {
-    every b, other in lines {
-      if belongs_with(line, other, rooms) { numbers[a] == numbers[b] }
-    }
-  }
-}
-
 // The second line leads to one that's in the first one's place, and that leads where the first
 // does.
 proof fn joined_through_the_index(
@@ -204,6 +196,7 @@ proof fn labels_follow_the_links(
 
   claim are_labels_of(labels, lines, rooms)
 
+  // Each line is joined to those that the index gives for it, and through them to the rest.
   prove every at, line in lines { is_linked(numbers, at, line, index, rooms) }
   prove every a, line in lines {
     every b, other in lines {
@@ -215,12 +208,9 @@ proof fn labels_follow_the_links(
     }
   }
 
-  prove keeps_together(numbers, lines, rooms)
   prove every at, label in labels { is_label_of(label, lines[at], numbers, lines, rooms) } by {
     has_links_just_if_it_belongs(lines[at], links[at], lines, index, rooms)
   }
-
-  labels_follow_the_numbers(labels, numbers, lines, rooms)
 }
 
 proof fn has_links_just_if_it_belongs(
@@ -255,12 +245,6 @@ proof fn has_links_just_if_it_belongs(
 
     prove every other in lines { not comes_off(other, line, rooms) }
   }
-}
-
-proof fn labels_follow_the_numbers(labels: [Label], numbers: [Size], lines: [Line], rooms: Rooms) {
-  require keeps_together(numbers, lines, rooms), labels.size == lines.size
-  require every at, label in labels { is_label_of(label, lines[at], numbers, lines, rooms) }
-  claim are_labels_of(labels, lines, rooms)
 }
 
 // The line has this label wherever it's written.
