@@ -26,7 +26,7 @@ pub type Cause =
   | lump_sum
   | inseparable
   | rounding
-  | no_difference  // the quantities, the prices and the cents all agree
+  | no_difference  // the two sides already agree, to the cent
   | settled        // an agreement has brought both sides to one amount
 
 // How much of its group's gap a difference is. A smaller portion doesn't list the lines again.
